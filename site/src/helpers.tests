@@ -1,0 +1,42 @@
+// Days that tests can write down in a line.
+import ./limits { Limits }
+import ./plan { Day, Shift }
+import ./weather { Forecast, Limit, Weather }
+
+// Every activity has different limits, so that mixing two up shows.
+pub const test_limits = Limits {
+  sailing: Limit { wind: 18, waves: 2.5 },
+  climbing: Limit { wind: 15, waves: 1.5 },
+  lifting: Limit { wind: 10, waves: 1.8 },
+  inside: Limit { wind: 17, waves: 3 },
+  outside: Limit { wind: 8, waves: 2.8 },
+  leaving: Limit { wind: 16, waves: 1.2 },
+}
+
+pub table Sky | mark: Char | weather: Weather {
+  calm        | '.'        | Weather { wind: 5, waves: 1 }
+  windy       | 'w'        | Weather { wind: 12, waves: 1 }  // This stops lifting and work outside.
+  choppy      | 'c'        | Weather { wind: 5, waves: 1.4 }  // This only stops leaving.
+  swell       | 's'        | Weather { wind: 5, waves: 1.6 }  // This stops climbing aboard too.
+  storm       | 'X'        | Weather { wind: 5, waves: 2.6 }  // This stops sailing.
+}
+
+// A day whose shift begins at 06:00, and has an hour for each of `skies`. The night is calm.
+pub fn day_with(skies: [Sky]) -> Day {
+  hours = List.filled_by(24, hour => (skies.get(hour - 6) else Sky.calm).weather)
+  Day {
+    forecast: Forecast { hours },
+    limits: test_limits,
+    shift: Shift { start: 6, end: 6 + skies.size },
+  }
+}
+
+// The same, with each hour written as its Sky's mark, as in "..ww.X".
+pub fn day_of(marks: Str) -> Day {
+  var skies = List<Sky>()
+  for mark in marks.chars {
+    skies.push(Sky.all.first_where(sky => sky.mark == mark) else panic("no sky has this mark"))
+  }
+
+  day_with(skies)
+}

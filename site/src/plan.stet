@@ -1,0 +1,62 @@
+// What a plan is, and what makes one safe. Finding one is left to schedule.stet.
+import ./clock { hours_in_day, quarters_in_day, quarters_in_hour }
+import ./limits { Activity, Limits }
+import ./weather { Forecast }
+
+// A stage takes a whole number of quarter hours.
+pub type Length = Int where 1 <= it <= quarters_in_day
+
+pub data Stage { name: Text, activity: Activity, length: Length, can_pause: Bool = false }
+
+// The crew can sail from the hour `start`, and has to be home by the hour `end`.
+pub data Shift { start: Int, end: Int } where 0 <= start < end <= hours_in_day
+
+pub fn Shift.first_quarter(self) -> Int { @start * quarters_in_hour }
+pub fn Shift.end_quarter(self) -> Int { @end * quarters_in_hour }
+
+// All that a plan has to fit into.
+pub data Day { forecast: Forecast, limits: Limits, shift: Shift }
+
+// Nothing is allowed outside the forecast, where the weather isn't known.
+pub fn Day.allows(self, activity: Activity, quarter: Int) -> Bool {
+  0 <= quarter < quarters_in_day
+    and @limits.of(activity).allows(@forecast.hours[quarter / quarters_in_hour])
+}
+
+// The quarter hours in which one stage is done, in order.
+pub data Booking { quarters: List<Int> } where quarters.size >= 1
+
+pub fn Booking.start(self) -> Int { @quarters[0] }
+pub fn Booking.end(self) -> Int { @quarters[@quarters.size - 1] + 1 }
+
+// A trip, with a booking for each of its stages. The crew waits in any gaps between them.
+pub data Plan { bookings: List<Booking> } where bookings.size >= 1
+
+pub fn Plan.departure(self) -> Int { @bookings[0].start() }
+pub fn Plan.home(self) -> Int { @bookings[@bookings.size - 1].end() }
+
+// The stage gets all the time that it needs, within its own limits, and in one piece unless it can
+// be paused.
+pub spec fn is_sound(booking: Booking, stage: Stage, day: Day) -> Bool {
+  quarters = booking.quarters
+  quarters.size == stage.length
+    and every quarter in quarters { day.allows(stage.activity, quarter) }
+    and every i in 0..quarters.size {
+      every j in i + 1..quarters.size { quarters[i] < quarters[j] }
+    }
+    and (stage.can_pause or every i in 0..quarters.size { quarters[i] == quarters[0] + i })
+}
+
+// Every stage is soundly booked, one after another, inside the shift. The boat stands by while the
+// crew works or waits, so the weather has to be fit for sailing from departure until it's home.
+pub spec fn is_safe(plan: Plan, stages: [Stage], day: Day) -> Bool {
+  bookings = plan.bookings
+  bookings.size == stages.size
+    and every i in 0..stages.size { is_sound(bookings[i], stages[i], day) }
+    and every i in 0..stages.size {
+      every j in i + 1..stages.size { bookings[i].end() <= bookings[j].start() }
+    }
+    and day.shift.first_quarter() <= plan.departure()
+    and plan.home() <= day.shift.end_quarter()
+    and every quarter in plan.departure()..plan.home() { day.allows(:sailing, quarter) }
+}

@@ -1,0 +1,94 @@
+import ./clock { time_of }
+import ./helpers { Sky, day_of, day_with }
+import ./limits { Activity }
+
+// An hour for each of sailing out, climbing aboard, leaving and sailing home, with a lift between.
+fn trip_with_lift(hours: Int, can_pause: Bool = false) -> List<Stage> {
+  [
+    Stage { name: "Out", activity: :sailing, length: 4 },
+    Stage { name: "Climb", activity: :climbing, length: 4 },
+    Stage { name: "Lift", activity: :lifting, length: hours * 4, can_pause },
+    Stage { name: "Leave", activity: :leaving, length: 4 },
+    Stage { name: "Home", activity: :sailing, length: 4 },
+  ]
+}
+
+fn first_times(stages: [Stage], marks: Str) -> Text {
+  plan = all_plans(stages, day_of(marks)).first() else return "no plan"
+  plan.bookings.map(booking => "{time_of(booking.start())}-{time_of(booking.end())}").join(" ")
+}
+
+test "a trip that exactly fills a calm shift fits, and a longer one doesn't" {
+  expect first_times(trip_with_lift(2), "......")
+    == "06:00-07:00 07:00-08:00 08:00-10:00 10:00-11:00 11:00-12:00"
+  expect first_times(trip_with_lift(3), "......") == "no plan"
+}
+
+test "a lift that can't pause waits until it has one clear run" {
+  expect first_times(trip_with_lift(2), "...w....")
+    == "06:00-07:00 07:00-08:00 10:00-12:00 12:00-13:00 13:00-14:00"
+  expect first_times(trip_with_lift(2), "...w...") == "no plan"
+}
+
+test "a stage that can pause sits out the bad hour" {
+  plans = all_plans(trip_with_lift(2, can_pause: true), day_of("...w..."))
+  expect plans.map(plan => plan.bookings[2].quarters) == [[32, 33, 34, 35, 40, 41, 42, 43]]
+}
+
+test "work that can be finished isn't planned if the crew couldn't leave or sail home" {
+  expect first_times(trip_with_lift(1), "...ccc") == "no plan"
+  expect first_times(trip_with_lift(1), "....XX") == "no plan"
+  expect first_times(trip_with_lift(1), "ccc.c") != "no plan"
+}
+
+test "the boat doesn't wait out a storm at sea" {
+  expect first_times(trip_with_lift(1), "...s..") != "no plan"
+  expect first_times(trip_with_lift(1), "...X..") == "no plan"
+}
+
+test "a trip can end with the forecast, but not run past it" {
+  expect all_plans(trip_with_lift(1), day_of("XXXXXXXXXXXXX.....")).map(plan => plan.home()) == [96]
+  expect all_plans(trip_with_lift(1), day_of("XXXXXXXXXXXXXX....")).is_empty()
+}
+
+// A slow model, which follows every state that the crew could be in from one quarter to the next. A
+// state is a stage's position and how many of its quarters are done.
+fn model_can_sail_at(departure: Int, stages: [Stage], day: Day) -> Bool {
+  var states = Set.of([(0, 0)])
+  for quarter in departure..day.shift.end * 4 {
+    weather = day.forecast.hours[quarter / 4]
+    if not day.limits.sailing.allows(weather) { return false }
+    var next = Set<(Int, Int)>()
+    for (at, done) in states {
+      stage = stages[at]
+      if quarter > departure and (done == 0 or stage.can_pause) { next.add((at, done)) }
+      if not day.limits.of(stage.activity).allows(weather) { continue }
+      if done + 1 == stage.length and at + 1 == stages.size { return true }
+      next.add(if done + 1 == stage.length { (at + 1, 0) } else { (at, done + 1) })
+    }
+
+    states = next
+  }
+
+  false
+}
+
+type Short = Int where 1 <= it <= 7
+
+test "the departures are the ones that a slow model finds" (
+  skies: [Sky; 10],
+  work: [(Activity, Short, Bool); 3],
+) {
+  day = day_with(skies)
+  var stages: List<Stage> = [Stage { name: "Out", activity: :sailing, length: 2 }]
+  for (activity, length, can_pause) in work {
+    stages.push(Stage { name: "Work", activity, length, can_pause })
+  }
+
+  var expected = List<Int>()
+  for departure in 24..64 {
+    if model_can_sail_at(departure, stages, day) { expected.push(departure) }
+  }
+
+  expect all_plans(stages, day).map(plan => plan.departure()) == expected
+}
