@@ -1,6 +1,7 @@
-// Days that tests can write down in a line.
-import ./limits { Limits }
-import ./plan { Day, Shift }
+// Days and jobs that tests can write down in a line.
+import ./job { Job, Percent }
+import ./limits { Activity, Limits }
+import ./plan { Day, Length, Shift, Stage }
 import ./weather { Forecast, Limit, Weather }
 
 // Every activity has different limits, so that mixing two up shows.
@@ -39,4 +40,18 @@ pub fn day_of(marks: Str) -> Day {
   }
 
   day_with(skies)
+}
+
+// A job that's an hour's sail away at 20 knots, and has one stage of work.
+pub fn job_with(id: Int, activity: Activity, length: Length, percent_lost: Percent = 100) -> Job {
+  Job {
+    id,
+    title: "Job {id}",
+    turbine: "A0{id}",
+    miles: 20,
+    percent_lost,
+    hands: 2,
+    skills: [:mechanical],
+    work: [Stage { name: "Work", activity, length }],
+  }
 }
