@@ -1,5 +1,6 @@
 // Days and jobs that tests can write down in a line.
-import ./job { Job, Percent }
+import ./job { Boat, Crew, Job, Percent }
+import ./setup { Setup }
 import ./limits { Activity, Limits }
 import ./plan { Day, Length, Shift, Stage }
 import ./weather { Forecast, Limit, Weather }
@@ -53,5 +54,16 @@ pub fn job_with(id: Int, activity: Activity, length: Length, percent_lost: Perce
     hands: 2,
     skills: [:mechanical],
     work: [Stage { name: "Work", activity, length }],
+  }
+}
+
+// Two mechanics in a boat that makes 20 knots, with five days until the next chance.
+pub fn setup_for(day: Day) -> Setup {
+  Setup {
+    forecast: day.forecast,
+    boat: Boat { name: "Test", knots: 20, limits: day.limits },
+    crew: Crew { hands: 2, skills: [:mechanical] },
+    shift: day.shift,
+    days_to_next: 5,
   }
 }

@@ -1,0 +1,78 @@
+// The rules of SPEC.md, and the harms that they're there to prevent, said of the list that the page
+// shows. Nothing here runs. `stet prove` proves it for every backlog, boat, crew and forecast.
+import ./clock { quarters_in_day, quarters_in_hour }
+import ./job { Job }
+import ./setup { Setup, is_possible, possible_in_calmer_weather }
+import ./shortlist { shortlist }
+import ./weather { Forecast, Limit, Worsening, is_no_calmer, worsening_never_calms }
+
+// This reads the forecast for itself, so that it shares no mistake with the scheduler.
+spec fn is_within(limit: Limit, forecast: Forecast, quarter: Int) -> Bool {
+  0 <= quarter < quarters_in_day
+    and forecast.hours[quarter / quarters_in_hour].wind <= limit.wind
+    and forecast.hours[quarter / quarters_in_hour].waves <= limit.waves
+}
+
+pub proof fn every_stage_stays_within_its_limits(backlog: [Job], setup: Setup) {
+  claim every choice in shortlist(backlog, setup) {
+    every i, stage in setup.trip(choice.job) {
+      quarters = choice.plan.bookings[i].quarters
+      limit = setup.boat.limits.of(stage.activity)
+      quarters.size == stage.length
+        and every quarter in quarters { is_within(limit, setup.forecast, quarter) }
+    }
+  }
+}
+
+pub proof fn no_unbroken_stage_is_split(backlog: [Job], setup: Setup) {
+  claim every choice in shortlist(backlog, setup) {
+    every i, stage in setup.trip(choice.job) {
+      booking = choice.plan.bookings[i]
+      if not stage.can_pause { booking.end() - booking.start() == stage.length }
+    }
+  }
+}
+
+// The crew steps off the turbine in weather that's fit for it, and is home by the end of the shift.
+// The boat is never out in weather that's too much for it, even while it only waits.
+pub proof fn nobody_is_stranded(backlog: [Job], setup: Setup) {
+  claim every choice in shortlist(backlog, setup) {
+    plan = choice.plan
+    limits = setup.boat.limits
+    leaving = plan.bookings[plan.bookings.size - 2]
+    plan.home() <= setup.shift.end * quarters_in_hour
+      and every quarter in leaving.quarters { is_within(limits.leaving, setup.forecast, quarter) }
+      and every quarter in plan.departure()..plan.home() {
+        is_within(limits.sailing, setup.forecast, quarter)
+      }
+  }
+}
+
+// This covers any change that lowers no hour's wind or waves, whether it's drawn, typed or pasted.
+pub proof fn worse_weather_adds_no_job(backlog: [Job], setup: Setup, worse: Forecast) {
+  require is_no_calmer(worse, setup.forecast)
+  claim every choice in shortlist(backlog, Setup { ..setup, forecast: worse }) {
+    any earlier in shortlist(backlog, setup) { earlier.job == choice.job }
+  }
+
+  prove every job in backlog {
+    if is_possible(job, Setup { ..setup, forecast: worse }) { is_possible(job, setup) }
+  } by {
+    possible_in_calmer_weather(job, setup, worse)
+  }
+}
+
+pub proof fn the_slider_adds_no_job(
+  backlog: [Job],
+  setup: Setup,
+  less: Worsening,
+  more: Worsening,
+) {
+  require less <= more
+  claim every choice in shortlist(backlog, setup.worsened(more)) {
+    any earlier in shortlist(backlog, setup.worsened(less)) { earlier.job == choice.job }
+  }
+
+  proof worsening_never_calms(setup.forecast, less, more)
+  proof worse_weather_adds_no_job(backlog, setup.worsened(less), setup.forecast.worsened(more))
+}

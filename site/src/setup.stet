@@ -1,0 +1,28 @@
+// All that the lead enters, apart from the backlog.
+import ./job { Boat, Crew, Days, Job }
+import ./plan { Day, Plan, Shift, Stage, is_safe }
+import ./weather { Forecast, Worsening, is_no_calmer }
+
+// `days_to_next` is how long a job that's left tomorrow will have to wait.
+pub data Setup { forecast: Forecast, boat: Boat, crew: Crew, shift: Shift, days_to_next: Days }
+
+pub fn Setup.day(self) -> Day {
+  Day { forecast: @forecast, limits: @boat.limits, shift: @shift }
+}
+
+pub fn Setup.trip(self, job: Job) -> List<Stage> { job.trip(@boat.knots) }
+
+pub fn Setup.worsened(self, percent: Worsening) -> Setup {
+  Setup { ..self, forecast: @forecast.worsened(percent) }
+}
+
+// The crew can do the job, and there's some safe way to fit it into the day.
+pub spec fn is_possible(job: Job, setup: Setup) -> Bool {
+  setup.crew.can_do(job) and any plan: Plan { is_safe(plan, setup.trip(job), setup.day()) }
+}
+
+// Whatever plan is safe in worse weather is safe in calmer weather too.
+pub proof fn possible_in_calmer_weather(job: Job, setup: Setup, worse: Forecast) {
+  require is_no_calmer(worse, setup.forecast)
+  claim if is_possible(job, Setup { ..setup, forecast: worse }) { is_possible(job, setup) }
+}
