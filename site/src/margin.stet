@@ -1,0 +1,72 @@
+// How much worse the forecast can get before a job drops off the list.
+import ./job { Job }
+import ./schedule { all_plans }
+import ./setup { Setup, is_possible, possible_in_calmer_weather }
+import ./weather { Worsening, max_worsening, worsening_never_calms }
+
+fn fits(job: Job, setup: Setup) -> Bool {
+  claim result == is_possible(job, setup)
+
+  setup.crew.can_do(job) and not all_plans(setup.trip(job), setup.day()).is_empty()
+}
+
+// The furthest that the slider can go with the job still listed, or none if it isn't listed at all.
+pub fn margin(job: Job, setup: Setup) -> Worsening? {
+  claim every percent: Worsening {
+    is_possible(job, setup.worsened(percent)) == (result is some(most) and percent <= most)
+  }
+
+  // A job that has dropped off never comes back, so the range can be halved.
+  var holds = -1, breaks = max_worsening + 1
+  while breaks - holds > 1 {
+    invariant -1 <= holds < breaks <= max_worsening + 1
+    invariant every percent: Worsening {
+      (if percent <= holds { is_possible(job, setup.worsened(percent)) })
+        and (if percent >= breaks { not is_possible(job, setup.worsened(percent)) })
+    }
+
+    middle: Worsening = (holds + breaks) / 2
+    prove every less: Worsening {
+      if less <= middle and is_possible(job, setup.worsened(middle)) {
+        is_possible(job, setup.worsened(less))
+      }
+    } by {
+      never_comes_back(job, setup, less, middle)
+    }
+
+    prove every more: Worsening {
+      if middle <= more and is_possible(job, setup.worsened(more)) {
+        is_possible(job, setup.worsened(middle))
+      }
+    } by {
+      never_comes_back(job, setup, middle, more)
+    }
+
+    if fits(job, setup.worsened(middle)) { holds = middle } else { breaks = middle }
+  }
+
+  Worsening.of(holds)
+}
+
+proof fn never_comes_back(job: Job, setup: Setup, less: Worsening, more: Worsening) {
+  claim if less <= more and is_possible(job, setup.worsened(more)) {
+    is_possible(job, setup.worsened(less))
+  }
+
+  if less <= more {
+    worsening_never_calms(setup.forecast, less, more)
+    possible_in_calmer_weather(job, setup.worsened(less), setup.forecast.worsened(more))
+  }
+}
+
+pub table Grade | label: Str {
+  fragile       | "Fragile"
+  fair          | "Fair"
+  sturdy        | "Sturdy"
+}
+
+pub table grade_of(percent: Worsening) -> Grade {
+  0..=9   => :fragile
+  10..=24 => :fair
+  else    => :sturdy
+}
