@@ -1,0 +1,107 @@
+// Why a job isn't on the list, in words that tell the lead what would have to change.
+import unicode
+import ./clock { length_of, time_of }
+import ./job { Job, Skill }
+import ./plan { Booking, Day, Stage }
+import ./schedule { book_all, deadline_for }
+import ./setup { Setup }
+
+// A trip that got stuck. Its next stage had to be done between `ready` and `deadline`.
+pub data Attempt { bookings: List<Booking>, ready: Int, deadline: Int }
+
+pub type Obstacle = skills(List<Skill>) | hands | too_long(quarters: Int) | weather(Attempt)
+
+// This is only for a job that the shortlist has left off.
+pub fn obstacle_to(job: Job, setup: Setup) -> Obstacle {
+  lacking = setup.crew.lacks(job)
+  if not lacking.is_empty() { return :skills(lacking) }
+  if setup.crew.hands < job.hands { return :hands }
+
+  stages = setup.trip(job)
+  length = stages.sum(stage => Int(stage.length))
+  if length > setup.shift.end_quarter() - setup.shift.first_quarter() { return :too_long(length) }
+  :weather(furthest_attempt(stages, setup.day()))
+}
+
+// The attempt that gets through the most stages, with the most time left. Of those that tie, it's
+// the last to sail, which waits the least.
+fn furthest_attempt(stages: [Stage], day: Day) -> Attempt {
+  var best = attempt_from(day.shift.first_quarter(), stages, day)
+  for departure in day.shift.first_quarter() + 1..day.shift.end_quarter() {
+    attempt = attempt_from(departure, stages, day)
+    if attempt.progress() >= best.progress() { best = attempt }
+  }
+
+  best
+}
+
+fn attempt_from(departure: Int, stages: [Stage], day: Day) -> Attempt {
+  deadline = deadline_for(departure, day)
+  bookings = book_all(stages, day, departure, deadline)
+  ready = bookings.last()?.end() else departure
+  Attempt { bookings, ready, deadline }
+}
+
+fn Attempt.progress(self) -> (Int, Int) { (@bookings.size, @deadline - @ready) }
+
+pub data Reason { headline: Text, detail: Text }
+
+pub fn Obstacle.reason(self, job: Job, setup: Setup) -> Reason {
+  match self {
+    :skills(lacking) => {
+      names = lacking.map(skill => unicode.lower(skill.label))
+      Reason {
+        headline: "Needs {names.join(", ")}",
+        detail: "Nobody in the crew is qualified for {names.join(" or ")}.",
+      }
+    }
+    :hands => Reason {
+      headline: "Needs {job.hands} technicians",
+      detail: "It takes {job.hands} technicians, and the crew has {setup.crew.hands}.",
+    }
+    :too_long(quarters) => Reason {
+      headline: "Longer than the shift",
+      detail: "Even in a flat calm the trip takes {length_of(quarters)}, and the shift is {setup.shift.end - setup.shift.start} h.",
+    }
+    :weather(attempt) => attempt.reason(setup.trip(job), setup.day())
+  }
+}
+
+fn Attempt.reason(self, stages: [Stage], day: Day) -> Reason {
+  stage = stages[@bookings.size]
+  limit = day.limits.of(stage.activity)
+  how = if stage.can_pause { "in all" } else { "unbroken" }
+  needs = "“{stage.name}” needs {length_of(stage.length)} {how}, with wind up to {limit.wind} m/s and waves up to {limit.waves} m."
+  if @bookings.is_empty() {
+    return Reason { headline: "Too rough to sail", detail: "{needs} The shift has no such spell." }
+  }
+
+  cutoff = if @deadline == day.shift.end_quarter() {
+    "the shift ends"
+  } else {
+    "it gets too rough for the boat"
+  }
+
+  before = "before {cutoff} at {time_of(@deadline)}"
+  is_out_of_time = @deadline - @ready < stage.length
+  Reason {
+    headline: headline_for(stage, is_out_of_time),
+    detail: if is_out_of_time {
+      "At best, the crew is ready for “{stage.name}” at {time_of(@ready)}. That takes {length_of(stage.length)}, so it can't be done {before}."
+    } else {
+      "{needs} The crew could be ready at {time_of(@ready)}, but wouldn't get that {before}."
+    },
+  }
+}
+
+fn headline_for(stage: Stage, is_out_of_time: Bool) -> Str {
+  match stage.activity {
+    :sailing => "Couldn't get home"
+    :leaving => "Couldn't leave the turbine"
+    :climbing => "Couldn't climb aboard"
+    _ if is_out_of_time => "Couldn't finish in time"
+    :lifting => "No window for lifting"
+    :inside => "No window for work inside"
+    :outside => "No window for work outside"
+  }
+}

@@ -1,0 +1,43 @@
+import ./helpers { Sky, day_of, day_with, job_with, setup_for }
+import ./limits { Activity }
+import ./shortlist { shortlist }
+
+fn reason_for(job: Job, marks: Str) -> Reason {
+  setup = setup_for(day_of(marks))
+  expect shortlist([job], setup).is_empty()
+  obstacle_to(job, setup).reason(job, setup)
+}
+
+const lift = job_with(1, :lifting, 4)
+
+test "the crew and the shift are blamed before the weather is" {
+  skilled = Job { ..lift, skills: [:rigging, :mechanical, :high_voltage] }
+  expect reason_for(skilled, "XXXX").headline == "Needs rigging, high voltage"
+  expect reason_for(Job { ..lift, hands: 4 }, "XXXX").detail
+    == "It takes 4 technicians, and the crew has 2."
+  expect reason_for(lift, "XXX").detail
+    == "Even in a flat calm the trip takes 4 h, and the shift is 3 h."
+}
+
+test "the headline names the stage at which the best attempt gets stuck" {
+  expect reason_for(lift, "XXXX").headline == "Too rough to sail"
+  expect reason_for(lift, "ssss").headline == "Couldn't climb aboard"
+  expect reason_for(lift, "wwww").headline == "No window for lifting"
+  expect reason_for(lift, "cccc").headline == "Couldn't leave the turbine"
+  expect reason_for(lift, "...XX").headline == "Couldn't get home"
+  expect reason_for(lift, "..XXX").headline == "Couldn't finish in time"
+}
+
+test "the detail gives the stage's needs and the times" {
+  expect reason_for(lift, "wwwww").detail
+    == "“Work” needs 1 h unbroken, with wind up to 10.0 m/s and waves up to 1.8 m. The crew could be ready at 07:30, but wouldn't get that before the shift ends at 11:00."
+  expect reason_for(lift, "...XX").detail
+    == "At best, the crew is ready for “Sail home” at 09:00. That takes 1 h, so it can't be done before it gets too rough for the boat at 09:00."
+}
+
+test "every job that's left off has a reason" (skies: [Sky; 6], activity: Activity) {
+  (job, setup) = (job_with(1, activity, 7), setup_for(day_with(skies)))
+  if shortlist([job], setup).is_empty() {
+    expect not obstacle_to(job, setup).reason(job, setup).detail.is_empty()
+  }
+}
