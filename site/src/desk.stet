@@ -1,0 +1,42 @@
+// Everything on the lead's desk, as one value.
+import ./job { Boat, Crew, Days, Job }
+import ./plan { Shift }
+import ./sample_jobs { sample_jobs }
+import ./samples { Outlook, sample_fleet }
+import ./setup { Setup }
+import ./weather { Forecast }
+
+pub data Desk {
+  forecast: Forecast,
+  fleet: List<Boat>,
+  chosen_boat: Size,
+  crew: Crew,
+  shift: Shift,
+  days_to_next: Days,
+  backlog: List<Job>,
+} where chosen_boat < fleet.size
+
+pub fn Desk.sample() -> Desk {
+  Desk {
+    forecast: Outlook.closing.forecast(),
+    fleet: sample_fleet,
+    chosen_boat: 0,
+    crew: Crew {
+      hands: 4,
+      skills: [:mechanical, :electrical, :hydraulics, :rigging, :rope_access],
+    },
+    shift: Shift { start: 6, end: 20 },
+    days_to_next: 6,
+    backlog: sample_jobs,
+  }
+}
+
+pub fn Desk.setup(self) -> Setup {
+  Setup {
+    forecast: @forecast,
+    boat: @fleet[@chosen_boat],
+    crew: @crew,
+    shift: @shift,
+    days_to_next: @days_to_next,
+  }
+}
