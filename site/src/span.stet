@@ -1,0 +1,29 @@
+// Stretches of the day, for drawing.
+import ./clock { quarters_in_day, time_of }
+
+// The quarter hours from `start` up to, but not including, `end`.
+pub data Span { start: Int, end: Int }
+
+pub fn Span.text(self) -> Text { "{time_of(@start)}–{time_of(@end)}" }
+
+// Joins quarters that follow one another into spans.
+pub fn spans_of(quarters: [Int]) -> List<Span> {
+  var spans = List<Span>()
+  for quarter in quarters {
+    if spans.last()?.end == quarter {
+      spans[spans.size - 1].end += 1
+    } else {
+      spans.push(Span { start: quarter, end: quarter + 1 })
+    }
+  }
+
+  spans
+}
+
+pub fn spans_where(is_in: fn(Int) -> Bool) -> List<Span> {
+  spans_of(List.filled_by(quarters_in_day, quarter => quarter).filter(is_in))
+}
+
+expect spans_of([]).is_empty()
+expect spans_of([4, 5, 6, 8]).map(span => span.text()) == ["01:00–01:45", "02:00–02:15"]
+expect spans_where(quarter => quarter >= 94) == [Span { start: 94, end: 96 }]

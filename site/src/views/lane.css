@@ -1,0 +1,32 @@
+.lane {
+  position: relative;
+  display: block;
+  align-self: stretch;
+  background: linear-gradient(to right, var(--rule) 1px, transparent 1px) 0 0 / calc(100% / 12) 100%;
+  box-shadow: 1px 0 var(--rule);
+}
+
+.block { position: absolute; top: 50%; height: var(--block-height, 20px); translate: 0 -50% }
+.off-shift { height: 100%; background: var(--night) }
+.at-sea { height: 0; border-top: 2px dotted var(--muted-foreground) }
+.at-sea, .stage { transition: left 0.18s, width 0.18s }
+
+.stage { background: var(--activity); border-inline: 0.5px solid var(--panel); border-radius: 4px }
+
+/* Stripes mark a stage that can be paused. */
+.stage.can-pause {
+  background-image: repeating-linear-gradient(to right, transparent 0 4px, #ffffff47 4px 6px);
+}
+
+.axis {
+  display: grid;
+  grid-template-columns: repeat(12, 1fr);
+  font-size: 11px;
+  color: var(--muted-foreground);
+}
+
+.axis > span { justify-self: start; translate: -50% }
+
+@media (prefers-reduced-motion: reduce) {
+  .at-sea, .stage { transition: none }
+}
