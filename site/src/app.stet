@@ -1,14 +1,15 @@
 import widgets/tooltips
 import ./state
+import ./views/forecast_panel { ForecastPanel }
 import ./views/job_list { JobList }
 
 view Page() {
-  <div class="page">
+  <div class="page" on.keydown.escape={state.cancel_stroke()}>
     <header class="masthead">
       <h1>"Jobs for the Weather Window"</h1>
       <p role="status">"{state.choices.size} of {state.backlog.size} jobs fit tomorrow"</p>
     </header>
-    <main class="board"><JobList/></main>
+    <main class="board"><ForecastPanel/><JobList/></main>
     <tooltips.Tooltips/>
   </div>
 }

@@ -2,12 +2,7 @@
 import ./clock { quarters_in_hour }
 import ./limits { Activity }
 import ./plan { Day, Plan, Stage }
-import ./weather { Tenths }
-
-pub table Measure | label: Str | unit: Str {
-  wind            | "Wind"     | "m/s"
-  waves           | "Waves"    | "m"
-}
+import ./weather { Measure, Tenths }
 
 pub data Pinch { quarter: Int, activity: Activity, measure: Measure, value: Tenths, limit: Tenths }
 

@@ -18,9 +18,20 @@ const top_waves: Tenths = 20
 pub const max_worsening = 50
 pub type Worsening = Int where 0 <= it <= max_worsening
 
+pub table Measure | label: Str | unit: Str {
+  wind            | "Wind"     | "m/s"
+  waves           | "Waves"    | "m"
+}
+
 pub data Weather { wind: Wind, waves: Waves }
 pub data Limit { wind: WindLimit, waves: WavesLimit }
 pub data Forecast { hours: List<Weather> } where hours.size == hours_in_day
+
+pub fn Weather.of(self, measure: Measure) -> Tenths {
+  if measure == :wind { @wind } else { @waves }
+}
+
+pub fn Limit.text(self) -> Text { "{@wind} m/s · {@waves} m" }
 
 // Weather that's exactly at a limit is within it.
 pub fn Limit.allows(self, weather: Weather) -> Bool {

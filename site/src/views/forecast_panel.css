@@ -1,0 +1,57 @@
+.panel { padding-bottom: 12px }
+
+.panel > header {
+  display: flex;
+  flex-wrap: wrap;
+  align-items: center;
+  gap: 8px;
+  padding: 12px 16px 8px;
+}
+
+.panel > header h2 { margin-inline-end: auto }
+
+[data-measure="wind"] { --bar: light-dark(#9db3c2, #587588) }
+[data-measure="waves"] { --bar: light-dark(#78b9d6, #2f7a9c) }
+
+.measure { display: flex; align-items: center; gap: 10px }
+.measure :global(svg) { width: 26px; height: 22px; color: var(--primary-text) }
+.measure small { display: block }
+small { font-size: 12px; color: var(--muted-foreground) }
+small strong { color: var(--foreground) }
+.peak, .limit { text-align: end; white-space: nowrap }
+
+.bars {
+  position: relative;
+  display: grid;
+  grid-template-columns: repeat(24, minmax(0, 1fr));
+  align-items: end;
+  height: 70px;
+  margin-top: 12px;
+  cursor: crosshair;
+  user-select: none;
+
+  /* A finger draws sideways, and can still scroll the page. */
+  touch-action: pan-y;
+}
+
+.bar { position: relative; margin-inline: 1px; border-radius: 3px 3px 0 0; background: var(--bar) }
+
+.value {
+  position: absolute;
+  bottom: 100%;
+  left: 50%;
+  translate: -50%;
+  font-size: 10px;
+  line-height: 12px;
+  letter-spacing: -0.03em;
+  color: var(--muted-foreground);
+}
+
+.hours { padding-block: 3px }
+
+.windows { margin: 0; padding: 0; list-style: none; --block-height: 8px }
+.windows li { margin: 0; line-height: 17px }
+.window { border-radius: 4px; background: var(--activity) }
+
+.activity { display: flex; align-items: center; gap: 18px; padding-inline-start: 8px; font-size: 12px }
+.activity::before { content: ""; width: 10px; height: 10px; border-radius: 3px; background: var(--activity) }

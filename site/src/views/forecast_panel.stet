@@ -1,0 +1,104 @@
+// The forecast, to draw on, and below it the hours in which each activity is within its limits.
+import icons { Icon }
+import ../clock { time_of_hour }
+import ../limits { Activity }
+import ../samples { Outlook }
+import ../span { spans_where }
+import ../state
+import ../stroke { Point, chart_top, point_on }
+import ../weather { Measure, Tenths }
+import ./lane { Block, HourAxis, Lane }
+
+pub view ForecastPanel() {
+  <section class="panel" id="forecast" aria-label="Tomorrow's forecast">
+    <header>
+      <h2>"Tomorrow's forecast"</h2>
+      <div class="segmented" role="group" aria-label="Sample forecasts">
+        for outlook in Outlook.all {
+          <button
+            class="small"
+            aria-pressed={state.desk.forecast == outlook.forecast()}
+            on.click={state.set_forecast(outlook.forecast())}
+          >
+            {outlook.label}
+          </button>
+        }
+      </div>
+    </header>
+    for measure in Measure.all { <Chart measure={measure}/> }
+    <div class="track hours"><span></span><HourAxis/></div>
+    <ul class="windows" aria-label="When each activity is within its limits">
+      for activity in Activity.all { <Windows activity={activity}/> }
+    </ul>
+  </section>
+}
+
+view Chart(measure: Measure) {
+  live values = state.setup.forecast.hours.map(weather => weather.of(measure))
+
+  fn point_at(event: PointerEvent) -> Point {
+    point_on(measure, event.x / event.width, 1.0 - event.y / event.height)
+  }
+
+  <div class="track chart" data-measure={measure.name}>
+    <div class="measure">
+      <Icon name={if measure == :wind { icons.wind } else { icons.waves }}/>
+      <span>
+        <strong>{measure.label}</strong>
+        " in {measure.unit}"
+        <small>"Drag over the bars to redraw"</small>
+      </span>
+    </div>
+    <Lane>
+      <span
+        class="bars"
+        role="img"
+        aria-label="{measure.label} by the hour"
+        on.pointerdown={if event.button == 0 { state.begin_stroke(measure, point_at(event)) }}
+        on.pointermove={state.extend_stroke(point_at(event))}
+        on.pointerup={state.end_stroke()}
+        on.pointercancel={state.cancel_stroke()}
+      >
+        for hour, value in @values key hour {
+          <span class="bar" style.height="{height_of(value, measure)}%">
+            <span class="value">"{value}"</span>
+          </span>
+        }
+      </span>
+    </Lane>
+    <small class="peak">
+      if peak_hour(@values) is some(hour) {
+        "Peaks at "
+        <strong>"{@values[hour]} {measure.unit}"</strong> <br/>
+        "at {time_of_hour(hour)}"
+      }
+    </small>
+  </div>
+}
+
+fn peak_hour(values: [Tenths]) -> Size? { values.find(try values.max()) }
+
+fn height_of(value: Tenths, measure: Measure) -> F64 {
+  min(100.0, F64(value.units) * 100.0 / F64(chart_top(measure).units))
+}
+
+view Windows(activity: Activity) {
+  live day = state.setup.day()
+  live spans = spans_where(quarter => @day.allows(activity, quarter))
+
+  <li class="track" data-activity={activity.name}>
+    <span class="activity">{activity.label}</span>
+    <Lane>
+      for span in @spans key span.start {
+        <Block
+          class="window"
+          span={span}
+          role="img"
+          aria-label={span.text()}
+          data-tip="{activity.label}, {span.text()}"
+        />
+      }
+    </Lane>
+    <small class="limit">"≤ {@day.limits.of(activity).text()}"</small>
+  </li>
+}

@@ -1,0 +1,60 @@
+import test_tabs { BrowserTab, css, open_tab, role }
+
+with test_tabs
+
+const wind_chart = role(:img, "Wind by the hour")
+
+fn values(tab: BrowserTab, measure: Str) -> List<Text> {
+  tab.texts(css("[data-measure={measure}] .value"))
+}
+
+// Puts the pointer on the wind chart, in the middle of an hour.
+fn point_at_wind(tab: BrowserTab, hour: F64, speed: F64) {
+  box = tab.bounding_box(wind_chart)
+  tab.point_at(wind_chart, box.width * (hour + 0.5) / 24.0, box.height * (1.0 - speed / 24.0))
+}
+
+test "the charts and each activity's windows are the forecast's" {
+  tab = open_tab("/")
+  expect values(tab, "wind")[11..14] == ["8.6", "10.4", "9.2"]
+  expect values(tab, "waves")[11..14] == ["1.0", "1.1", "1.2"]
+  expect tab.has_text(css("[data-measure=wind] .peak"), "19.4 m/s")
+
+  // Lifting is held to 10 m/s, which the wind passes at noon and again from 16:00.
+  expect tab.count(css("#forecast [data-activity=lifting] .window")) == 2
+  expect tab.count(css(`[data-tip="Lifting, 05:00–12:00"]`)) == 1
+  expect tab.count(css(`[data-tip="Lifting, 13:00–16:00"]`)) == 1
+  expect tab.count(css(`[data-tip="Leaving, 06:00–16:00"]`)) == 1
+}
+
+test "choosing another sample forecast changes the list" {
+  tab = open_tab("/")
+  tab.click("Settled")
+  expect tab.attribute("Settled", "aria-pressed") == "true"
+  expect tab.texts(css("#left-off .title")) == ["Remake the cable joint"]
+}
+
+test "a gale that's drawn across the day empties the list" {
+  tab = open_tab("/")
+  point_at_wind(tab, 6.0, 23.9)
+  tab.pointer_down()
+  tab.point_at(wind_chart, tab.bounding_box(wind_chart).width * 19.5 / 24.0, -30.0)
+  tab.pointer_up()
+  expect values(tab, "wind")[19..21] == ["24.0", "17.2"]
+  expect tab.is_visible("Nothing fits. The boat stays in harbor.")
+
+  // Moving the pointer afterward draws nothing.
+  point_at_wind(tab, 5.0, 1.0)
+  expect values(tab, "wind")[5] == "9.3"
+}
+
+test "Escape takes back a line that's still being drawn" {
+  tab = open_tab("/")
+  point_at_wind(tab, 9.0, 12.0)
+  tab.pointer_down()
+  expect values(tab, "wind")[9] == "12.0"
+  tab.press("escape")
+  point_at_wind(tab, 10.0, 12.0)
+  tab.pointer_up()
+  expect values(tab, "wind")[9..11] == ["6.8", "7.4"]
+}
