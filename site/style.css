@@ -11,6 +11,7 @@
   --rule: light-dark(#dde6eb, #233946);
   --night: light-dark(#0c2b4010, #0000004d);
   --alarm: light-dark(#b9312b, #ff8f85);
+  --worse: light-dark(#c8501c, #ff9c66);
 
   /* The board's three columns: a name, the day, and figures. */
   --name-width: 16rem;
@@ -23,6 +24,10 @@
 [data-activity="inside"] { --activity: light-dark(#17917e, #36bca6) }
 [data-activity="outside"] { --activity: light-dark(#7ca524, #a3cb4b) }
 [data-activity="leaving"] { --activity: light-dark(#d2558f, #ec84b5) }
+
+[data-grade="fragile"] { --grade: var(--alarm) }
+[data-grade="fair"] { --grade: light-dark(#8a5a00, #f2c25e) }
+[data-grade="sturdy"] { --grade: light-dark(#14714a, #6fd6a4) }
 
 body { background: var(--paper); font-variant-numeric: tabular-nums }
 

@@ -13,8 +13,8 @@ test "the jobs that fit are ranked by the energy that they save" {
   expect tab.texts(css("#fits .saved")).last() == "60.3 MWh"
 }
 
-test "the other jobs say what stops them" {
+test "the other jobs say what stops them, with the most valuable first" {
   tab = open_tab("/")
   expect tab.texts(css("#left-off .reason"))
-    == ["Couldn't leave the turbine", "Needs high voltage", "No window for work outside"]
+    == ["Needs high voltage", "Couldn't leave the turbine", "No window for work outside"]
 }

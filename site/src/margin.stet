@@ -59,6 +59,15 @@ proof fn never_comes_back(job: Job, setup: Setup, less: Worsening, more: Worseni
   }
 }
 
+pub fn margins_of(backlog: [Job], setup: Setup) -> Map<Int, Worsening> {
+  var margins = Map<Int, Worsening>()
+  for job in backlog {
+    if margin(job, setup) is some(percent) { margins[job.id] = percent }
+  }
+
+  margins
+}
+
 pub table Grade | label: Str {
   fragile       | "Fragile"
   fair          | "Fair"

@@ -1,19 +1,38 @@
 // What the lead has entered, and what follows from it.
 import ./desk { Desk }
+import ./margin { margins_of }
 import ./setup { Setup }
 import ./shortlist { shortlist }
 import ./stroke { Point, Stroke }
-import ./weather { Forecast, Measure }
+import ./weather { Forecast, Measure, Worsening }
 
 pub var desk = Desk.sample()
 
 // A line that's being drawn on the forecast. The page follows it, but it's only kept once it ends.
 pub var stroke: Stroke? = none
 
+// The slider's position.
+pub var worsening: Worsening = 0
+
 pub live backlog = @desk.backlog
-pub live setup = Setup { ..@desk.setup(), forecast: @stroke?.forecast else @desk.forecast }
+
+// `as_forecast` is what was entered, and `setup` is that with the slider applied.
+pub live as_forecast = Setup { ..@desk.setup(), forecast: @stroke?.forecast else @desk.forecast }
+pub live setup = @as_forecast.worsened(@worsening)
+
 pub live choices = shortlist(@backlog, @setup)
-pub live left_off = @backlog.filter(job => not @choices.any(choice => choice.job.id == job.id))
+
+// By job id, for the jobs that fit the forecast as it was entered.
+pub live margins = margins_of(@backlog, @as_forecast)
+
+live unlisted = @backlog
+  .filter(job => not @choices.any(choice => choice.job.id == job.id))
+  .sorted_by(job => -job.kwh_saved(@setup.days_to_next))
+
+pub live lost = @unlisted.filter(job => @margins.has(job.id))
+pub live left_off = @unlisted.filter(job => not @margins.has(job.id))
+
+pub fn set_worsening(percent: Worsening) { @worsening = percent }
 
 pub fn set_forecast(forecast: Forecast) { @desk.forecast = forecast }
 

@@ -24,7 +24,6 @@ small strong { color: var(--foreground) }
   position: relative;
   display: grid;
   grid-template-columns: repeat(24, minmax(0, 1fr));
-  align-items: end;
   height: 70px;
   margin-top: 12px;
   cursor: crosshair;
@@ -34,7 +33,11 @@ small strong { color: var(--foreground) }
   touch-action: pan-y;
 }
 
-.bar { position: relative; margin-inline: 1px; border-radius: 3px 3px 0 0; background: var(--bar) }
+.hour { position: relative }
+.bar { position: absolute; inset: auto 1px 0; border-radius: 2px 2px 0 0 }
+.bar.entered { background: var(--bar) }
+.bar.raised { background: color-mix(in srgb, var(--worse) 70%, transparent) }
+.worse { color: var(--worse) }
 
 .value {
   position: absolute;

@@ -12,7 +12,10 @@ import ./lane { Block, HourAxis, Lane }
 pub view ForecastPanel() {
   <section class="panel" id="forecast" aria-label="Tomorrow's forecast">
     <header>
-      <h2>"Tomorrow's forecast"</h2>
+      <h2>
+        "Tomorrow's forecast"
+        if state.worsening > 0 { <span class="worse">", {state.worsening}% worse"</span> }
+      </h2>
       <div class="segmented" role="group" aria-label="Sample forecasts">
         for outlook in Outlook.all {
           <button
@@ -60,8 +63,16 @@ view Chart(measure: Measure) {
         on.pointercancel={state.cancel_stroke()}
       >
         for hour, value in @values key hour {
-          <span class="bar" style.height="{height_of(value, measure)}%">
-            <span class="value">"{value}"</span>
+          entered = state.as_forecast.forecast.hours[hour].of(measure)
+          <span class="hour">
+            <span
+              class="bar"
+              class.raised={value > entered}
+              style.height="{height_of(value, measure)}%"
+            >
+              <span class="value">"{value}"</span>
+            </span>
+            <span class="bar entered" style.height="{height_of(entered, measure)}%"></span>
           </span>
         }
       </span>

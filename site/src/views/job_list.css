@@ -41,3 +41,16 @@
     color-mix(in srgb, var(--alarm) 35%, transparent) 4px 6px
   );
 }
+
+.margin {
+  padding: 0 7px;
+  border-radius: 9px;
+  background: color-mix(in srgb, var(--grade) 13%, transparent);
+  color: var(--grade);
+  font-size: 11px;
+  font-weight: 600;
+  line-height: 17px;
+  white-space: nowrap;
+}
+
+#lost { border-color: color-mix(in srgb, var(--alarm) 45%, var(--rule)) }

@@ -1,0 +1,44 @@
+import test_tabs { css, open_tab }
+
+with test_tabs
+
+const slider = "Percent worse than forecast"
+
+test "a fragile job stays until its margin, and is lost just after" {
+  tab = open_tab("/")
+
+  // The pitch motor's crew is still leaving after 14:00, in waves of 1.3 m against a limit of 1.4.
+  expect tab.texts(css("#fits .margin"))[0] == "Fragile · to +7%"
+  tab.type(slider, "7")
+  expect tab.count(css("#lost")) == 0
+  tab.type(slider, "8")
+  expect tab.texts(css("#lost .title")) == ["Swap the pitch motor", "Change the gearbox oil"]
+  expect tab.is_visible("Lost at 8% worse") and tab.is_visible("7 of 9 left")
+  expect tab.texts(css("#fits .title"))[0] == "Reset the tripped converter"
+  expect tab.count(css("#left-off .title")) == 3
+}
+
+test "the charts show the worse weather, and the forecast comes back untouched" {
+  tab = open_tab("/")
+  tab.type(slider, "25")
+  expect tab.texts(css("[data-measure=wind] .value"))[12] == "13.0"
+  expect tab.texts(css("[data-measure=waves] .value"))[13] == "1.5"
+  tab.type(slider, "0")
+  expect tab.texts(css("[data-measure=wind] .value"))[12] == "10.4"
+  expect tab.is_visible("9 on the list")
+}
+
+test "no step of the slider adds a job, in any sample forecast" {
+  tab = open_tab("/")
+  for outlook in ["Closing window", "Midday squall", "Easing swell"] {
+    tab.click(outlook)
+    tab.type(slider, "0")
+    var before = tab.texts(css("#fits .title"))
+    for percent in 5..=50 by 5 {
+      tab.type(slider, "{percent}")
+      after = tab.texts(css("#fits .title"))
+      expect after.all(title => before.has(title))
+      before = after
+    }
+  }
+}
