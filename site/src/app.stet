@@ -1,16 +1,44 @@
+import widgets/shortcuts
+import widgets/toasts
 import widgets/tooltips
 import ./state
 import ./views/forecast_panel { ForecastPanel }
 import ./views/job_list { JobList }
+import ./views/masthead { Masthead }
 import ./views/worse_slider { WorseSlider }
 
+type Action = undo | redo
+
+const commands = [
+  shortcuts.Command { id: Action.undo, label: "Undo", keys: "mod+z" },
+  shortcuts.Command { id: Action.redo, label: "Redo", keys: "mod+shift+z" },
+]
+
 view Page() {
-  <div class="page" on.keydown.escape={state.cancel_stroke()}>
-    <header class="masthead">
-      <h1>"Jobs for the Weather Window"</h1>
-      <p role="status">"{state.choices.size} of {state.backlog.size} jobs fit tomorrow"</p>
-    </header>
-    <main class="board"><ForecastPanel/><WorseSlider/><JobList/></main>
+  var listener = shortcuts.Listener()
+
+  fn press(event: KeyEvent) {
+    if event.key == "Escape" { state.cancel_stroke() }
+    chosen = @listener.press(event, commands) else return
+    match chosen {
+      :undo => state.step_back()
+      :redo => state.step_forward()
+    }
+  }
+
+  <div class="page" on.keydown={press(event)}>
+    <Masthead/>
+    <main class="board">
+      if state.is_unreadable {
+        <p class="alert warning" role="alert">
+          "What was saved here couldn't be read, so this is the sample day. Check the boat's limits before you rely on it."
+        </p>
+      }
+      <ForecastPanel/>
+      <WorseSlider/>
+      <JobList/>
+    </main>
+    <toasts.ToastList/>
     <tooltips.Tooltips/>
   </div>
 }

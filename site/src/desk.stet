@@ -1,4 +1,5 @@
-// Everything on the lead's desk, as one value.
+// Everything on the lead's desk, as the one value that's saved.
+import json { Json }
 import ./job { Boat, Crew, Days, Job }
 import ./plan { Shift }
 import ./sample_jobs { sample_jobs }
@@ -15,6 +16,8 @@ pub data Desk {
   days_to_next: Days,
   backlog: List<Job>,
 } where chosen_boat < fleet.size
+
+pub Desk is Json
 
 pub fn Desk.sample() -> Desk {
   Desk {

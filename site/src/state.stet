@@ -1,4 +1,6 @@
 // What the lead has entered, and what follows from it.
+import storage
+import extra/undo
 import ./desk { Desk }
 import ./margin { margins_of }
 import ./setup { Setup }
@@ -6,7 +8,15 @@ import ./shortlist { shortlist }
 import ./stroke { Point, Stroke }
 import ./weather { Forecast, Measure, Worsening }
 
-pub var desk = Desk.sample()
+var history = undo.History<Desk>.new(max_steps: 200)
+
+// Undoing after another tab's change would erase that change, so the history starts over.
+live store = storage.slot("desk", Desk.sample(), on.outside_change: @history.clear())
+
+pub live desk = @store.value
+pub live is_unreadable = @store.is_unreadable
+pub live can_undo = @history.can_undo()
+pub live can_redo = @history.can_redo()
 
 // A line that's being drawn on the forecast. The page follows it, but it's only kept once it ends.
 pub var stroke: Stroke? = none
@@ -34,7 +44,26 @@ pub live left_off = @unlisted.filter(job => not @margins.has(job.id))
 
 pub fn set_worsening(percent: Worsening) { @worsening = percent }
 
-pub fn set_forecast(forecast: Forecast) { @desk.forecast = forecast }
+// Saves a change to the desk, as one step for Undo.
+pub fn change(make_change: pure fn(edit Desk)) {
+  before = copy @desk
+  @store.change(make_change)
+  if @desk != before { @history.record(before) }
+}
+
+pub fn step_back() {
+  cancel_stroke()
+  var restored = copy @desk
+  if @history.undo(edit restored) { @store.set(restored) }
+}
+
+pub fn step_forward() {
+  cancel_stroke()
+  var restored = copy @desk
+  if @history.redo(edit restored) { @store.set(restored) }
+}
+
+pub fn set_forecast(forecast: Forecast) { change(it => it.forecast = forecast) }
 
 pub fn begin_stroke(measure: Measure, point: Point) {
   @stroke = Stroke(@desk.forecast, measure, point)

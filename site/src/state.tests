@@ -1,0 +1,49 @@
+import test_tabs { css, open_tab }
+
+with test_tabs
+
+const as_sampled = "9 of 12 jobs fit tomorrow"
+const when_settled = "11 of 12 jobs fit tomorrow"
+
+test "the desk outlasts a reload, and the slider goes back to the forecast" {
+  tab = open_tab("/")
+  tab.click("Settled")
+  tab.type("Percent worse than forecast", "50")
+  tab.reload()
+  expect tab.is_visible(when_settled) and tab.is_visible("As forecast")
+}
+
+test "a change can be undone and redone, and one that changes nothing isn't a step" {
+  tab = open_tab("/")
+  expect tab.is_disabled("Undo")
+  tab.click("Settled")
+  tab.click("Settled")
+  tab.click("Undo")
+  expect tab.is_visible(as_sampled) and tab.is_disabled("Undo")
+  tab.press("ctrl+shift+z")
+  expect tab.is_visible(when_settled) and tab.is_disabled("Redo")
+}
+
+test "starting over can be undone" {
+  tab = open_tab("/")
+  tab.click("Settled")
+  tab.click("Start over")
+  expect tab.is_visible(as_sampled)
+  tab.press("ctrl+z")
+  expect tab.is_visible(when_settled)
+}
+
+test "two tabs share the desk, and neither can undo the other's change" {
+  (first, second) = (open_tab("/"), open_tab("/"))
+  first.click("Midday squall")
+  second.click("Settled")
+  expect first.is_visible(when_settled) and first.is_disabled("Undo")
+}
+
+test "a damaged save is owned up to" {
+  tab = open_tab("/")
+  expect tab.count(css(".alert")) == 0
+  tab.store(:local, "desk", `{"forecast":{"hours":[]}}`)
+  tab.reload()
+  expect tab.has_text(css(".alert"), "couldn't be read") and tab.is_visible(as_sampled)
+}

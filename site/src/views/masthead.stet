@@ -1,0 +1,45 @@
+// The page's title, its answer in a sentence, and the buttons that act on the whole desk.
+import icons { Icon }
+import widgets/toasts
+import ../desk { Desk }
+import ../state
+
+pub view Masthead() {
+  <header class="masthead">
+    <div class="words">
+      <h1>"Jobs for the Weather Window"</h1>
+      <p class="answer" role="status">
+        "{state.choices.size} of {state.backlog.size} jobs fit tomorrow"
+      </p>
+    </div>
+    <div class="tools">
+      <button
+        class="ghost icon"
+        aria-label="Undo"
+        data-tip="Undo"
+        disabled={not state.can_undo}
+        on.click={state.step_back()}
+      >
+        <Icon name={icons.undo_2}/>
+      </button>
+      <button
+        class="ghost icon"
+        aria-label="Redo"
+        data-tip="Redo"
+        disabled={not state.can_redo}
+        on.click={state.step_forward()}
+      >
+        <Icon name={icons.redo_2}/>
+      </button>
+      <button class="ghost" disabled={state.desk == Desk.sample()} on.click={start_over()}>
+        "Start over"
+      </button>
+    </div>
+  </header>
+}
+
+fn start_over() {
+  state.change(desk => desk = Desk.sample())
+  state.set_worsening(0)
+  toasts.show("The sample day is back. Undo brings back yours.")
+}
