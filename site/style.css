@@ -29,7 +29,18 @@
 [data-grade="fair"] { --grade: light-dark(#8a5a00, #f2c25e) }
 [data-grade="sturdy"] { --grade: light-dark(#14714a, #6fd6a4) }
 
-body { background: var(--paper); font-variant-numeric: tabular-nums }
+html, body { background: var(--paper); font-variant-numeric: tabular-nums }
+
+.page {
+  display: grid;
+  grid-template-columns: 16.5rem minmax(0, 1fr);
+  align-content: start;
+  gap: 12px;
+  max-width: 1560px;
+  min-height: 100dvh;
+  margin-inline: auto;
+  padding: 12px 16px 24px;
+}
 
 .board { display: grid; grid-template-columns: minmax(0, 1fr); gap: 12px; align-content: start }
 

@@ -5,6 +5,7 @@ import ./state
 import ./views/forecast_panel { ForecastPanel }
 import ./views/job_list { JobList }
 import ./views/masthead { Masthead }
+import ./views/setup_panels { SetupPanels }
 import ./views/worse_slider { WorseSlider }
 
 type Action = undo | redo
@@ -28,6 +29,7 @@ view Page() {
 
   <div class="page" on.keydown={press(event)}>
     <Masthead/>
+    <SetupPanels/>
     <main class="board">
       if state.is_unreadable {
         <p class="alert warning" role="alert">

@@ -4,7 +4,7 @@ import ./schedule { all_plans }
 import ./setup { Setup, is_possible, possible_in_calmer_weather }
 import ./weather { Worsening, max_worsening, worsening_never_calms }
 
-fn fits(job: Job, setup: Setup) -> Bool {
+pub fn fits(job: Job, setup: Setup) -> Bool {
   claim result == is_possible(job, setup)
 
   setup.crew.can_do(job) and not all_plans(setup.trip(job), setup.day()).is_empty()

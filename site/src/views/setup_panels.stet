@@ -1,0 +1,95 @@
+// The boat, the crew and the shift.
+import icons { Icon }
+import ../clock { hours_in_day, time_of_hour }
+import ../job { Boat, Days, max_hands, min_hands }
+import ../margin { fits }
+import ../plan { Shift }
+import ../setup { Setup }
+import ../state
+import ./skill_chips { SkillChips }
+
+pub view SetupPanels() {
+  <aside aria-label="Boat, crew and shift"><BoatPanel/><CrewPanel/><ShiftPanel/></aside>
+}
+
+view BoatPanel() {
+  <section class="panel">
+    <h2><Icon name={icons.ship}/>"Boat"</h2>
+    <div class="boats" role="radiogroup" aria-label="Boat">
+      for position, boat in state.desk.fleet key position {
+        <BoatChoice position={position} boat={boat}/>
+      }
+    </div>
+  </section>
+}
+
+view BoatChoice(position: Size, boat: Boat) {
+  live with_this_boat = Setup { ..state.setup, boat }
+  live count = state.backlog.count(job => fits(job, @with_this_boat))
+
+  <label class="boat">
+    <input
+      type="radio"
+      name="boat"
+      aria-label={boat.name}
+      checked={state.desk.chosen_boat == position}
+      on.change={state.change(desk => desk.chosen_boat = position)}
+    />
+    <span>
+      <strong>{boat.name}</strong>
+      <small>"{boat.knots} kn · boards in {boat.limits.climbing.waves} m"</small>
+    </span>
+    <small class="count">{@count.with_noun("job", "jobs")}</small>
+  </label>
+}
+
+view CrewPanel() {
+  crew = state.desk.crew
+
+  <section class="panel">
+    <h2><Icon name={icons.hard_hat}/>"Crew"</h2>
+    <label class="inline">
+      "Technicians"
+      <select value={Int(crew.hands)} on.change={state.change(desk => desk.crew.hands = value)}>
+        for hands in min_hands..=max_hands { <option value="{hands}">{hands}</option> }
+      </select>
+    </label>
+    <SkillChips
+      legend="Skills aboard"
+      skills={crew.skills}
+      on.pick={state.change(desk => desk.crew.skills = copy value)}
+    />
+  </section>
+}
+
+view ShiftPanel() {
+  fn set_shift(start: Int, end: Int) { state.change(desk => desk.shift = Shift { start, end }) }
+  fn set_days(days: Days) { state.change(desk => desk.days_to_next = days) }
+
+  shift = state.desk.shift
+
+  <section class="panel">
+    <h2><Icon name={icons.clock}/>"Shift"</h2>
+    <label class="inline">
+      "Sail from"
+      <select value={shift.start} on.change={set_shift(value, shift.end)}>
+        for hour in 0..shift.end { <option value="{hour}">{time_of_hour(hour)}</option> }
+      </select>
+    </label>
+    <label class="inline">
+      "Home by"
+      <select value={shift.end} on.change={set_shift(shift.start, value)}>
+        for hour in shift.start + 1..=hours_in_day {
+          <option value="{hour}">{time_of_hour(hour)}</option>
+        }
+      </select>
+    </label>
+    <label class="inline">
+      "Days until the next trip"
+      <input inputmode="numeric" value={state.desk.days_to_next} on.change={set_days(value)}/>
+    </label>
+    <small>
+      "A job saves what its fault would cost until then, less what's lost while the turbine is stopped for the work."
+    </small>
+  </section>
+}

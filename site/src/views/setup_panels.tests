@@ -1,0 +1,49 @@
+import test_tabs { css, open_tab }
+
+with test_tabs
+
+test "each boat says how many jobs it could do, and choosing it lists those" {
+  tab = open_tab("/")
+  expect tab.texts(css(".boat .count")) == ["9 jobs", "9 jobs", "5 jobs"]
+  tab.click("Fast launch")
+  expect tab.count(css("#fits .title")) == 5
+  expect tab.texts(css("#forecast .limit"))[2] == "≤ 9.0 m/s · 1.1 m"
+  tab.click("Undo")
+  expect tab.is_checked("Catamaran") and not tab.is_checked("Fast launch")
+}
+
+test "a skill brings its jobs onto the list, and takes them off again" {
+  tab = open_tab("/")
+  tab.click("High voltage")
+  expect tab.texts(css("#fits .title"))[..2] == ["Swap the pitch motor", "Remake the cable joint"]
+  tab.click("Electrical")
+  expect tab.texts(css("#left-off .reason")).count(reason => reason == "Needs electrical") == 4
+}
+
+test "two technicians can only do the jobs for two" {
+  tab = open_tab("/")
+  tab.type("Technicians", "2")
+  expect tab.count(css("#fits .title")) == 5
+  expect tab.texts(css("#left-off .reason"))[0] == "Needs 3 technicians"
+}
+
+test "a short shift leaves only the job that takes no longer" {
+  tab = open_tab("/")
+  tab.type("Sail from", "09:00")
+  tab.type("Home by", "13:00")
+  expect tab.texts(css("#fits .title")) == ["Clean the slip ring"]
+  expect tab.texts(css("#fits .times")) == ["09:00–13:00"]
+}
+
+test "the wait for the next trip scales what's saved, and nonsense is turned down" {
+  tab = open_tab("/")
+  tab.type("Days until the next trip", "1")
+  tab.press("enter")
+  expect tab.texts(css("#fits .saved"))[..2] == ["96.0 MWh", "63.6 MWh"]
+  for nonsense in ["0", "91", "soon", ""] {
+    tab.type("Days until the next trip", nonsense)
+    tab.press("tab")
+    expect tab.texts(css("#fits .saved"))[0] == "96.0 MWh"
+    expect tab.value("Days until the next trip") == "1"
+  }
+}
