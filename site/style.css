@@ -55,3 +55,15 @@ html, body { background: var(--paper); font-variant-numeric: tabular-nums }
   align-items: center;
   padding-inline: 16px;
 }
+
+/* An activity's name, after a dot of its color. */
+.activity { display: flex; align-items: center; gap: 8px }
+
+.activity::before {
+  content: "";
+  flex: none;
+  width: 10px;
+  height: 10px;
+  border-radius: 3px;
+  background: var(--activity);
+}

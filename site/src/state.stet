@@ -2,6 +2,7 @@
 import storage
 import extra/undo
 import ./desk { Desk }
+import ./job { Boat }
 import ./margin { margins_of }
 import ./setup { Setup }
 import ./shortlist { shortlist }
@@ -64,6 +65,8 @@ pub fn step_forward() {
 }
 
 pub fn set_forecast(forecast: Forecast) { change(it => it.forecast = forecast) }
+
+pub fn set_boat(position: Size, boat: Boat) { change(it => it.fleet[position] = boat) }
 
 pub fn begin_stroke(measure: Measure, point: Point) {
   @stroke = Stroke(@desk.forecast, measure, point)

@@ -56,5 +56,4 @@ small strong { color: var(--foreground) }
 .windows li { margin: 0; line-height: 17px }
 .window { border-radius: 4px; background: var(--activity) }
 
-.activity { display: flex; align-items: center; gap: 18px; padding-inline-start: 8px; font-size: 12px }
-.activity::before { content: ""; width: 10px; height: 10px; border-radius: 3px; background: var(--activity) }
+.activity { gap: 18px; padding-inline-start: 8px; font-size: 12px }

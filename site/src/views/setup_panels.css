@@ -8,8 +8,7 @@ small { display: block; font-size: 12px; font-weight: 400; color: var(--muted-fo
 .boats { display: grid; gap: 6px }
 
 .boat {
-  display: grid;
-  grid-template-columns: auto 1fr auto;
+  display: flex;
   align-items: center;
   gap: 8px;
   width: auto;
@@ -26,6 +25,7 @@ small { display: block; font-size: 12px; font-weight: 400; color: var(--muted-fo
 
 .boat input { margin: 0 }
 .boat strong { font-weight: 600; overflow-wrap: anywhere }
-.count { white-space: nowrap }
+.count { margin-inline-start: auto; white-space: nowrap }
 
-.inline { display: grid; grid-template-columns: 1fr 5.5rem; align-items: center; gap: 8px }
+.inline { display: flex; justify-content: space-between; align-items: center; gap: 8px }
+.inline :is(select, input) { flex: none; width: 5.5rem; margin: 0 }

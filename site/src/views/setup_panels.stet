@@ -6,6 +6,7 @@ import ../margin { fits }
 import ../plan { Shift }
 import ../setup { Setup }
 import ../state
+import ./boat_dialog { BoatDialog }
 import ./skill_chips { SkillChips }
 
 pub view SetupPanels() {
@@ -13,6 +14,8 @@ pub view SetupPanels() {
 }
 
 view BoatPanel() {
+  var editing: Size? = none
+
   <section class="panel">
     <h2><Icon name={icons.ship}/>"Boat"</h2>
     <div class="boats" role="radiogroup" aria-label="Boat">
@@ -20,6 +23,12 @@ view BoatPanel() {
         <BoatChoice position={position} boat={boat}/>
       }
     </div>
+    <button on.click={@editing = state.desk.chosen_boat}>
+      <Icon name={icons.sliders_horizontal}/>"Speed and limits"
+    </button>
+    if @editing is some(position) {
+      <BoatDialog position={position} on.close={@editing = none}/>
+    }
   </section>
 }
 

@@ -1,0 +1,80 @@
+// The chosen boat's name, speed and limits. Nothing changes until they're saved.
+import fields
+import extra/data_table
+import widgets/dialog
+import ../job { Boat, Knots }
+import ../limits { Activity }
+import ../state
+import ../weather { Limit, WavesLimit, WindLimit }
+
+data LimitRow { activity: Activity, wind: WindLimit, waves: WavesLimit }
+LimitRow is fields.Fields
+
+fn rows_of(boat: Boat) -> List<LimitRow> {
+  Activity.all.map(activity => {
+    limit = boat.limits.of(activity)
+    LimitRow { activity, wind: limit.wind, waves: limit.waves }
+  })
+}
+
+pub view BoatDialog(position: Size, on.close) {
+  var name = copy state.desk.fleet[position].name
+  var knots: Knots = state.desk.fleet[position].knots
+  var rows = rows_of(state.desk.fleet[position])
+
+  live columns = [
+    data_table.column("activity", "Activity", sortable: false),
+    data_table.column("wind", "Wind up to (m/s)", sortable: false),
+    data_table.column("waves", "Waves up to (m)", sortable: false),
+  ]
+  live table = data_table.table(@rows, row => row.activity.name, @columns, is_paged: false)
+
+  fn save() {
+    var boat = Boat { ..state.desk.fleet[position], name: @name.trim(), knots: @knots }
+    for row in @rows {
+      boat.limits.set(row.activity, Limit { wind: row.wind, waves: row.waves })
+    }
+
+    state.set_boat(position, boat)
+    on.close()
+  }
+
+  <dialog.AlertDialog aria-label="Speed and limits" role="dialog" on.close={on.close()}>
+    <form on.submit={save()}>
+      <h2>"Speed and limits"</h2>
+      <div class="pair">
+        <label>
+          "Boat's name" <input required pattern=".*\\S.*" maxlength="24" value={edit @name}/>
+        </label>
+        <label>"Speed in knots" <input required inputmode="numeric" value={edit @knots}/></label>
+      </div>
+      <data_table.Table table={@table} label="Limits" cards={false}>
+        view cell(row, field) {
+          (at, label) = (Int(row.activity), row.activity.label)
+          match field {
+            "wind" => <input
+              required
+              inputmode="decimal"
+              aria-label="{label}: wind limit"
+              value={edit @rows[at].wind}
+            />
+            "waves" => <input
+              required
+              inputmode="decimal"
+              aria-label="{label}: waves limit"
+              value={edit @rows[at].waves}
+            />
+            else => <span class="activity" data-activity={row.activity.name}>{label}</span>
+          }
+        }
+      </data_table.Table>
+      <small class="muted">
+        "The boat stands by while the crew works, so its sailing limits hold for the whole trip."
+      </small>
+      <footer>
+        <button type="button" on.click={on.close()}>"Cancel"</button>
+        <button class="primary">"Save"</button>
+      </footer>
+    </form>
+  </dialog.AlertDialog>
+}
