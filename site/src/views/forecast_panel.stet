@@ -7,9 +7,12 @@ import ../span { spans_where }
 import ../state
 import ../stroke { Point, chart_top, point_on }
 import ../weather { Measure, Tenths }
+import ./forecast_sheet { ForecastSheet }
 import ./lane { Block, HourAxis, Lane }
 
 pub view ForecastPanel() {
+  var is_typing = false
+
   <section class="panel" id="forecast" aria-label="Tomorrow's forecast">
     <header>
       <h2>
@@ -27,7 +30,11 @@ pub view ForecastPanel() {
           </button>
         }
       </div>
+      <button class="small" on.click={@is_typing = true}>
+        <Icon name={icons.table}/>"Type or paste"
+      </button>
     </header>
+    if @is_typing { <ForecastSheet on.close={@is_typing = false}/> }
     for measure in Measure.all { <Chart measure={measure}/> }
     <div class="track hours"><span></span><HourAxis/></div>
     <ul class="windows" aria-label="When each activity is within its limits">
