@@ -7,7 +7,7 @@ import ./schedule { book_all, deadline_for }
 import ./setup { Setup }
 
 // A trip that got stuck. Its next stage had to be done between `ready` and `deadline`.
-pub data Attempt { bookings: List<Booking>, ready: Int, deadline: Int }
+pub data Attempt { departure: Int, bookings: List<Booking>, ready: Int, deadline: Int }
 
 pub type Obstacle = skills(List<Skill>) | hands | too_long(quarters: Int) | weather(Attempt)
 
@@ -35,11 +35,11 @@ fn furthest_attempt(stages: [Stage], day: Day) -> Attempt {
   best
 }
 
-fn attempt_from(departure: Int, stages: [Stage], day: Day) -> Attempt {
+pub fn attempt_from(departure: Int, stages: [Stage], day: Day) -> Attempt {
   deadline = deadline_for(departure, day)
   bookings = book_all(stages, day, departure, deadline)
   ready = bookings.last()?.end() else departure
-  Attempt { bookings, ready, deadline }
+  Attempt { departure, bookings, ready, deadline }
 }
 
 fn Attempt.progress(self) -> (Int, Int) { (@bookings.size, @deadline - @ready) }
@@ -67,13 +67,16 @@ pub fn Obstacle.reason(self, job: Job, setup: Setup) -> Reason {
   }
 }
 
-fn Attempt.reason(self, stages: [Stage], day: Day) -> Reason {
+pub fn Attempt.reason(self, stages: [Stage], day: Day) -> Reason {
   stage = stages[@bookings.size]
   limit = day.limits.of(stage.activity)
   how = if stage.can_pause { "in all" } else { "unbroken" }
   needs = "“{stage.name}” needs {length_of(stage.length)} {how}, with wind up to {limit.wind} m/s and waves up to {limit.waves} m."
-  if @bookings.is_empty() {
-    return Reason { headline: "Too rough to sail", detail: "{needs} The shift has no such spell." }
+  if @bookings.is_empty() and @deadline < day.shift.end_quarter() {
+    return Reason {
+      headline: "Too rough to sail",
+      detail: "{needs} It's rougher than that at {time_of(@deadline)}.",
+    }
   }
 
   cutoff = if @deadline == day.shift.end_quarter() {
@@ -87,9 +90,9 @@ fn Attempt.reason(self, stages: [Stage], day: Day) -> Reason {
   Reason {
     headline: headline_for(stage, is_out_of_time),
     detail: if is_out_of_time {
-      "At best, the crew is ready for “{stage.name}” at {time_of(@ready)}. That takes {length_of(stage.length)}, so it can't be done {before}."
+      "The crew would be ready for “{stage.name}” at {time_of(@ready)}. That takes {length_of(stage.length)}, so it can't be done {before}."
     } else {
-      "{needs} The crew could be ready at {time_of(@ready)}, but wouldn't get that {before}."
+      "{needs} The crew would be ready at {time_of(@ready)}, but wouldn't get that {before}."
     },
   }
 }

@@ -30,9 +30,9 @@ test "the headline names the stage at which the best attempt gets stuck" {
 
 test "the detail gives the stage's needs and the times" {
   expect reason_for(lift, "wwwww").detail
-    == "“Work” needs 1 h unbroken, with wind up to 10.0 m/s and waves up to 1.8 m. The crew could be ready at 07:30, but wouldn't get that before the shift ends at 11:00."
+    == "“Work” needs 1 h unbroken, with wind up to 10.0 m/s and waves up to 1.8 m. The crew would be ready at 07:30, but wouldn't get that before the shift ends at 11:00."
   expect reason_for(lift, "...XX").detail
-    == "At best, the crew is ready for “Sail home” at 09:00. That takes 1 h, so it can't be done before it gets too rough for the boat at 09:00."
+    == "The crew would be ready for “Sail home” at 09:00. That takes 1 h, so it can't be done before it gets too rough for the boat at 09:00."
 }
 
 test "every job that's left off has a reason" (skies: [Sky; 6], activity: Activity) {

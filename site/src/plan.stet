@@ -35,6 +35,11 @@ pub data Plan { bookings: List<Booking> } where bookings.size >= 1
 pub fn Plan.departure(self) -> Int { @bookings[0].start() }
 pub fn Plan.home(self) -> Int { @bookings[@bookings.size - 1].end() }
 
+// The quarters at sea in which no stage is under way.
+pub fn Plan.waiting(self) -> Int {
+  @home() - @departure() - @bookings.sum(booking => booking.quarters.size)
+}
+
 // The stage gets all the time that it needs, within its own limits, and in one piece unless it can
 // be paused.
 pub spec fn is_sound(booking: Booking, stage: Stage, day: Day) -> Bool {

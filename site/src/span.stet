@@ -20,6 +20,9 @@ pub fn spans_of(quarters: [Int]) -> List<Span> {
   spans
 }
 
+// The times of some quarters, such as "08:00–09:00, 10:00–10:30".
+pub fn times_of(quarters: [Int]) -> Text { spans_of(quarters).map(span => span.text()).join(", ") }
+
 pub fn spans_where(is_in: fn(Int) -> Bool) -> List<Span> {
   spans_of(List.filled_by(quarters_in_day, quarter => quarter).filter(is_in))
 }

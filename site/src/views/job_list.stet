@@ -1,25 +1,20 @@
 // The backlog: first the jobs that fit, in order, and then the rest with their reasons.
-import ../figures { megawatt_hours }
 import ../job { Job }
-import ../margin { grade_of }
 import ../obstacle { obstacle_to }
 import ../shortlist { Choice }
 import ../span { Span }
 import ../state
-import ../weather { max_worsening }
-import ./lane { Block, HourAxis, Lane, TripBlocks }
+import ./job_detail { RuledOutDetail, TripDetail }
+import ./job_row { JobRow }
+import ./lane { Block, HourAxis, TripBlocks }
 
 pub view JobList() {
   <section class="panel" id="fits" aria-label="Jobs that fit">
-    <header class="track">
-      <h2>"Jobs that fit"</h2>
-      <HourAxis/>
-      <span class="column-title">"Energy saved"</span>
-    </header>
+    <Heading title="Jobs that fit" figures="Energy saved"/>
     if state.choices.is_empty() {
       <p class="nothing">"Nothing fits. The boat stays in harbor."</p>
     }
-    <ol class="jobs">
+    <ol>
       for i, choice in state.choices key choice.job.id { <ChosenJob rank={i + 1} choice={choice}/> }
     </ol>
   </section>
@@ -27,13 +22,17 @@ pub view JobList() {
   <LeftOffJobs id="left-off" title="Jobs that don't fit" jobs={state.left_off}/>
 }
 
+view Heading(title: Str, figures: Str) {
+  <header class="track">
+    <h2>{title}</h2><HourAxis/><span class="figures-title">{figures}</span>
+  </header>
+}
+
 view LeftOffJobs(id: HtmlName, title: Str, jobs: [Job]) {
   if not jobs.is_empty() {
     <section class="panel" id={id} aria-label={title}>
-      <header class="track">
-        <h2>{title}</h2><HourAxis/><span class="column-title">"Energy missed"</span>
-      </header>
-      <ul class="jobs">
+      <Heading title={title} figures="Energy missed"/>
+      <ul>
         for job in jobs { <LeftOffJob job={job}/> }
       </ul>
     </section>
@@ -41,64 +40,37 @@ view LeftOffJobs(id: HtmlName, title: Str, jobs: [Job]) {
 }
 
 view ChosenJob(rank: Int, choice: Choice) {
-  live stages = state.setup.trip(choice.job)
-
   (job, plan) = (choice.job, choice.plan)
 
-  <li class="job track">
-    <span class="job-name">
-      <span class="rank">{rank}</span>
-      <span>
-        <strong class="title">{job.title}</strong>
-        <small>
-          "{job.turbine} · "
-          <span class="times">{Span { start: plan.departure(), end: plan.home() }.text()}</span>
-        </small>
-      </span>
-    </span>
-    <Lane><TripBlocks stages={@stages} bookings={plan.bookings}/></Lane>
-    <span class="figures">
-      <strong class="saved">{megawatt_hours(choice.kwh_saved)}</strong><MarginBadge job={job}/>
-    </span>
-  </li>
+  <JobRow job={job} rank={rank} kwh={choice.kwh_saved}>
+    view subtitle() {
+      <span class="times">{Span { start: plan.departure(), end: plan.home() }.text()}</span>
+    }
+    view blocks() {
+      <TripBlocks stages={state.setup.trip(job)} bookings={plan.bookings}/>
+    }
+    view detail() { <TripDetail job={job} suggested={plan.departure()}/> }
+  </JobRow>
 }
 
 view LeftOffJob(job: Job) {
   live obstacle = obstacle_to(job, state.setup)
   live reason = @obstacle.reason(job, state.setup)
 
-  <li class="job track left-off">
-    <span class="job-name">
-      <span class="rank" aria-hidden="true">"–"</span>
-      <span>
-        <strong class="title">{job.title}</strong>
-        <small>"{job.turbine} · " <span class="reason">{@reason.headline}</span></small>
-      </span>
-    </span>
-    <Lane>
+  <JobRow job={job} rank={none} kwh={job.kwh_saved(state.setup.days_to_next)}>
+    view subtitle() { <span class="reason">{@reason.headline}</span> }
+    view blocks() {
       if @obstacle is :weather(attempt) {
         <TripBlocks stages={state.setup.trip(job)} bookings={attempt.bookings}/>
         <Block class="stuck" span={Span { start: attempt.ready, end: attempt.deadline }}/>
       }
-    </Lane>
-    <span class="figures">
-      <span class="saved">{megawatt_hours(job.kwh_saved(state.setup.days_to_next))}</span>
-      <MarginBadge job={job}/>
-    </span>
-  </li>
-}
-
-view MarginBadge(job: Job) {
-  if state.margins.get(job.id) is some(percent) {
-    grade = grade_of(percent)
-    <span class="margin" data-grade={grade.name} data-tip={margin_in_words(percent)}>
-      "{grade.label} · to +{percent}%"
-    </span>
-  }
-}
-
-fn margin_in_words(percent: Int) -> Text {
-  if percent == 0 { return "It only fits if the day is no worse than forecast." }
-  at_least = if percent == max_worsening { "at least " } else { "" }
-  "Some plan fits until wind and waves are {at_least}{percent}% higher than forecast."
+    }
+    view detail() {
+      if @obstacle is :weather(attempt) {
+        <TripDetail job={job} suggested={attempt.departure}/>
+      } else {
+        <RuledOutDetail job={job} reason={@reason}/>
+      }
+    }
+  </JobRow>
 }

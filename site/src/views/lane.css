@@ -18,6 +18,17 @@
   background-image: repeating-linear-gradient(to right, transparent 0 4px, #ffffff47 4px 6px);
 }
 
+/* The time in which an attempt's next stage found no room. */
+.stuck {
+  min-width: 3px;
+  border-left: 3px solid var(--alarm);
+  background: repeating-linear-gradient(
+    -45deg,
+    transparent 0 4px,
+    color-mix(in srgb, var(--alarm) 35%, transparent) 4px 6px
+  );
+}
+
 .axis {
   display: grid;
   grid-template-columns: repeat(12, 1fr);

@@ -1,0 +1,44 @@
+// A plan in words.
+import unicode
+import ./clock { length_of, time_of }
+import ./job { Job }
+import ./pinch { tightest }
+import ./plan { Plan }
+import ./setup { Setup }
+import ./span { times_of }
+import ./weather { Worsening }
+
+pub fn outline(plan: Plan) -> Text {
+  waiting = if plan.waiting() == 0 {
+    "no waiting"
+  } else {
+    "{length_of(plan.waiting())} of waiting"
+  }
+
+  "Sail at {time_of(plan.departure())}, home at {time_of(plan.home())}, with {waiting}."
+}
+
+pub fn closest_call(plan: Plan, job: Job, setup: Setup) -> Text {
+  pinch = tightest(plan, setup.trip(job), setup.day())
+  (activity, measure, unit) =
+    (unicode.lower(pinch.activity.label), pinch.measure.name, pinch.measure.unit)
+  "The closest call is {activity} at {time_of(pinch.quarter)}, in {measure} of {pinch.value} {unit} against a limit of {pinch.limit} {unit}."
+}
+
+// The text to send to the crew. `setup` already has the worsening applied.
+pub fn briefing(plan: Plan, job: Job, setup: Setup, worsening: Worsening) -> Text {
+  var lines: List<Text> = ["{job.turbine}: {job.title} ({setup.boat.name})", outline(plan), ""]
+  for i, stage in setup.trip(job) {
+    how = if stage.can_pause { "can pause" } else { "unbroken" }
+    limit = setup.boat.limits.of(stage.activity)
+    lines.push("{times_of(plan.bookings[i].quarters)}  {stage.name} ({how}, up to {limit.text()})")
+  }
+
+  lines.push("")
+  if worsening > 0 {
+    lines.push("This supposes weather {worsening}% worse than forecast.")
+  }
+
+  lines.push(closest_call(plan, job, setup))
+  lines.join("\n")
+}

@@ -1,0 +1,43 @@
+.detail { padding-block: 4px 14px; border-top: 1px dashed var(--rule); --block-height: 14px }
+small { font-size: 12px; color: var(--muted-foreground) }
+.alarm { color: var(--alarm) }
+
+.stages { margin: 0; padding: 0; list-style: none }
+.stages li { margin: 0 }
+
+.stage-name {
+  display: flex;
+  align-items: baseline;
+  justify-content: space-between;
+  gap: 8px;
+  padding-block: 3px;
+  font-size: 12.5px;
+}
+
+.stage-name small { flex: none; font-size: 11px }
+.stage-name .activity { overflow-wrap: anywhere }
+.stage-times { text-align: end }
+
+.over-limits { height: 100%; background: color-mix(in srgb, var(--alarm) 11%, transparent) }
+.workable { height: 10px; border-radius: 3px; background: light-dark(#58c08e, #2f9c6a) }
+
+.departure .stage-name { padding-block: 8px }
+
+/* The slider overhangs its lane by half a thumb, so that the thumb points at the time. */
+.departure input {
+  position: absolute;
+  top: 0;
+  left: -8px;
+  width: calc(100% + 16px);
+  max-width: none;
+  height: 100%;
+  margin: 0;
+}
+
+.departure input::-webkit-slider-runnable-track { background: none; box-shadow: none }
+.departure input::-moz-range-track, .departure input::-moz-range-progress { background: none }
+
+.notes { display: grid; gap: 6px; padding: 12px 16px 0 }
+.notes p { max-width: 60rem; margin: 0 }
+.facts { font-size: 13px; color: var(--muted-foreground) }
+.buttons { display: flex; flex-wrap: wrap; gap: 8px; margin-top: 4px }

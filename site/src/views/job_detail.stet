@@ -1,0 +1,152 @@
+// One job, stage by stage. Its sailing time can be slid along the day, to see what fits and what
+// gets stuck.
+import icons { Icon }
+import widgets/toasts
+import ../briefing { briefing, closest_call, outline }
+import ../clock { length_of, quarters_in_day, time_of }
+import ../figures { megawatt_hours }
+import ../job { Job }
+import ../obstacle { Attempt, Reason, attempt_from }
+import ../plan { Plan, Stage }
+import ../schedule { all_plans, plan_from }
+import ../span { Span, spans_of, spans_where, times_of }
+import ../state
+import ./lane { Block, Lane, StageBlocks }
+
+// `suggested` is the best plan's sailing time, or if there's no plan then the best attempt's.
+pub view TripDetail(job: Job, suggested: Int) {
+  var tried: Int? = none
+
+  live day = state.setup.day()
+  live stages = state.setup.trip(job)
+  live departure =
+    (@tried else suggested).clamp(@day.shift.first_quarter(), @day.shift.end_quarter() - 1)
+  live plan = plan_from(@departure, @stages, @day)
+  live attempt = attempt_from(@departure, @stages, @day)
+  live workable = all_plans(@stages, @day).map(plan => plan.departure())
+
+  <div class="detail">
+    <DepartureSlider departure={@departure} workable={@workable} on.slide={@tried = value}/>
+    <StageRows stages={@stages} attempt={@attempt}/>
+    <div class="notes">
+      if @plan is some(plan) {
+        <p class="verdict">
+          <strong>{outline(plan)}</strong> " {closest_call(plan, job, state.setup)}"
+        </p>
+      } else {
+        opening = if @workable.is_empty() {
+          "No sailing time works."
+        } else {
+          "Sailing at {time_of(@departure)} doesn't work."
+        }
+        <p class="verdict">
+          <strong class="alarm">{opening}</strong> " {@attempt.reason(@stages, @day).detail}"
+        </p>
+      }
+      <Facts job={job}/>
+      <div class="buttons">
+        if @plan is some(plan) {
+          <button class="small primary" on.click={await copy_briefing(plan, job)}>
+            <Icon name={icons.clipboard_list}/>"Copy briefing"
+          </button>
+        }
+        if @departure != suggested {
+          <button class="small" on.click={@tried = none}>"Back to {time_of(suggested)}"</button>
+        }
+      </div>
+    </div>
+  </div>
+}
+
+// A job that the crew or the shift rules out, whatever the weather.
+pub view RuledOutDetail(job: Job, reason: Reason) {
+  <div class="detail">
+    <StageRows stages={state.setup.trip(job)} attempt={none}/>
+    <div class="notes">
+      <p class="verdict"><strong class="alarm">{reason.detail}</strong></p>
+      <Facts job={job}/>
+    </div>
+  </div>
+}
+
+fn copy_briefing(plan: Plan, job: Job) {
+  if await Clipboard.write(briefing(plan, job, state.setup, state.worsening)) {
+    toasts.show("The briefing is copied.", kind: :success)
+  } else {
+    toasts.show("This browser wouldn't copy the briefing.", kind: :error)
+  }
+}
+
+view DepartureSlider(departure: Int, workable: [Int], on.slide: Int) {
+  <div class="track departure">
+    <span class="stage-name">
+      <strong>"Sail at {time_of(departure)}"</strong> <small>"Slide to try"</small>
+    </span>
+    <Lane>
+      for span in spans_of(workable) key span.start { <Block class="workable" span={span}/> }
+      <input
+        type="range"
+        aria-label="Sailing time"
+        aria-valuetext={time_of(departure)}
+        min="0"
+        max={quarters_in_day}
+        value={departure}
+        on.input={on.slide(value)}
+      />
+    </Lane>
+    <small class="stage-times">
+      if workable.last() is some(latest) { "{time_of(latest)} at the latest" }
+    </small>
+  </div>
+}
+
+view StageRows(stages: [Stage], attempt: Attempt?) {
+  <ol class="stages">
+    for i, stage in stages key i {
+      booking = attempt?.bookings.get(i)
+      <li class="track" data-activity={stage.activity.name}>
+        <span class="stage-name">
+          <span class="activity">{stage.name}</span>
+          <small>
+            {length_of(stage.length)} if stage.can_pause { ", can pause" }
+          </small>
+        </span>
+        <Lane>
+          <OverLimits stage={stage}/>
+          if booking is some(booked) { <StageBlocks stage={stage} booking={booked}/> }
+          if attempt is some(stuck) and stuck.bookings.size == i {
+            <Block class="stuck" span={Span { start: stuck.ready, end: stuck.deadline }}/>
+          }
+        </Lane>
+        <small class="stage-times">
+          if booking is some(booked) {
+            {times_of(booked.quarters)}
+          } else if attempt?.bookings.size == i {
+            <span class="alarm">"No room"</span>
+          }
+        </small>
+      </li>
+    }
+  </ol>
+}
+
+view OverLimits(stage: Stage) {
+  live day = state.setup.day()
+
+  for span in spans_where(quarter => not @day.allows(stage.activity, quarter)) key span.start {
+    <Block class="over-limits" span={span} data-tip="Over the limits, {span.text()}"/>
+  }
+}
+
+view Facts(job: Job) {
+  days = state.setup.days_to_next
+
+  <p class="facts">
+    "It takes {job.hands} technicians"
+    if not job.skills.is_empty() { " ({job.skills.map(skill => skill.label).join(", ")})" }
+    ", {job.miles} nautical miles out. The fault costs {job.percent_lost}% of the turbine's output, or {megawatt_hours(job.kwh_regained(days))} in {days.with_noun("day", "days")}."
+    if job.kwh_given_up() > 0 {
+      " Stopping it for the work gives up {megawatt_hours(job.kwh_given_up())}."
+    }
+  </p>
+}

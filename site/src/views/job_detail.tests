@@ -1,0 +1,79 @@
+import test_tabs { BrowserTab, css, open_tab }
+
+with test_tabs
+
+fn open_job(title: Str) -> BrowserTab {
+  tab = open_tab("/")
+  tab.click(css(".title", text: title))
+  tab
+}
+
+fn stage_times(tab: BrowserTab) -> List<Text> { tab.texts(css(".stages .stage-times")) }
+
+fn verdict(tab: BrowserTab) -> Text { tab.texts(css(".verdict")).join("") }
+
+test "a job opens to show each stage's times, and closes again" {
+  tab = open_job("Swap the pitch motor")
+
+  // The old motor can't be lowered until the noon gust has passed, so the boat sails late.
+  expect stage_times(tab) == [
+    "07:30–08:30", "08:30–09:00", "09:00–10:00", "10:00–13:00", "13:00–13:45", "13:45–14:15",
+    "14:15–15:15",
+  ]
+  expect verdict(tab)
+    == "Sail at 07:30, home at 15:15, with no waiting. The closest call is leaving at 14:00, in waves of 1.3 m against a limit of 1.4 m."
+
+  // Leaving can end at 16:00, which is 1 h 45 min later.
+  expect tab.is_visible("09:15 at the latest")
+  tab.click(css(".title", text: "Swap the pitch motor"))
+  expect tab.count(css(".detail")) == 0
+}
+
+test "a stage is drawn at its time, with the hours that are over its limits" {
+  tab = open_job("Swap the pitch motor")
+  lane = tab.bounding_box(css(".stages li:nth-child(5) .lane"))
+  for (block, start, end) in [(".stage", 13.0, 13.75), (`[data-tip$="12:00–13:00"]`, 12.0, 13.0)] {
+    box = tab.bounding_box(css(".stages li:nth-child(5) {block}"))
+    expect (box.x - lane.x - lane.width * start / 24.0).abs() < 0.1
+    expect (box.width - lane.width * (end - start) / 24.0).abs() < 0.1
+  }
+}
+
+test "sailing early means waiting, and sailing late means being stuck on the turbine" {
+  tab = open_job("Swap the pitch motor")
+  tab.type("Sailing time", "0")
+  expect verdict(tab).starts_with("Sail at 06:00, home at 15:15, with 1 h 30 min of waiting.")
+  expect tab.is_visible("Copy briefing")
+  tab.type("Sailing time", "38")
+  expect verdict(tab).starts_with("Sailing at 09:30 doesn't work. “Leave the turbine” needs 30 min")
+  expect stage_times(tab)[5] == "No room" and not tab.is_visible("Copy briefing")
+  tab.click("Back to 07:30")
+  expect stage_times(tab)[0] == "07:30–08:30"
+}
+
+test "the briefing that's copied is the plan that's shown" {
+  tab = open_job("Swap the pitch motor")
+  tab.type("Sailing time", "32")
+  tab.click("Copy briefing")
+  expect (tab.copied() else "").lines()[..2]
+    == ["B07: Swap the pitch motor (Catamaran)", "Sail at 08:00, home at 15:45, with no waiting."]
+}
+
+test "a job stays open when the slider takes it off the list" {
+  tab = open_job("Swap the pitch motor")
+  tab.type("Percent worse than forecast", "20")
+  expect verdict(tab).starts_with("No sailing time works.")
+}
+
+test "a job that the crew can't do has no plan to slide or copy" {
+  tab = open_job("Remake the cable joint")
+  expect verdict(tab) == "Nobody in the crew is qualified for high voltage."
+  expect not tab.is_visible("Sailing time") and not tab.is_visible("Copy briefing")
+}
+
+test "the detail shows how the saving is worked out" {
+  tab = open_job("Reset the tripped converter")
+  expect tab.texts(css(".facts")) == [
+    "It takes 2 technicians (Electrical), 17 nautical miles out. The fault costs 70% of the turbine's output, or 403 MWh in 6 days. Stopping it for the work gives up 3.6 MWh.",
+  ]
+}

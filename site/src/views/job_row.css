@@ -1,0 +1,43 @@
+.job { margin: 0; border-top: 1px solid var(--rule) }
+.job.open, .summary:hover { background: color-mix(in srgb, var(--primary) 4%, transparent) }
+
+.summary { width: 100%; border-radius: 0; text-align: start; cursor: pointer; outline-offset: -2px }
+
+.job-name { display: flex; align-items: center; gap: 10px; padding-block: 8px; min-width: 0 }
+.job-name small { display: block; font-size: 12px; color: var(--muted-foreground) }
+.title { font-weight: 600; overflow-wrap: anywhere }
+
+.rank {
+  flex: none;
+  display: grid;
+  place-items: center;
+  width: 26px;
+  height: 26px;
+  border-radius: 50%;
+  background: var(--paper);
+  font-size: 12px;
+  font-weight: 650;
+}
+
+.rank.best { background: var(--primary); color: var(--primary-foreground) }
+.rank :global(svg) { width: 13px; height: 13px; color: var(--muted-foreground) }
+
+.chevron { flex: none; margin-inline-start: auto; color: var(--muted-foreground) }
+.open .chevron { rotate: 180deg }
+
+.figures { display: grid; justify-items: end; gap: 1px }
+
+.margin {
+  padding: 0 7px;
+  border-radius: 9px;
+  background: color-mix(in srgb, var(--grade) 13%, transparent);
+  color: var(--grade);
+  font-size: 11px;
+  font-weight: 600;
+  line-height: 17px;
+  white-space: nowrap;
+}
+
+.unranked .title { font-weight: 500 }
+.unranked .saved { font-weight: 400; color: var(--muted-foreground) }
+.unranked .summary :global(.stage) { opacity: 0.35 }
