@@ -3,6 +3,7 @@ import widgets/toasts
 import widgets/tooltips
 import ./state
 import ./views/forecast_panel { ForecastPanel }
+import ./views/job_editor { JobEditor }
 import ./views/job_list { JobList }
 import ./views/masthead { Masthead }
 import ./views/setup_panels { SetupPanels }
@@ -40,6 +41,7 @@ view Page() {
       <WorseSlider/>
       <JobList/>
     </main>
+    <JobEditor/>
     <toasts.ToastList/>
     <tooltips.Tooltips/>
   </div>

@@ -1,6 +1,7 @@
 // Everything on the lead's desk, as the one value that's saved.
 import json { Json }
-import ./job { Boat, Crew, Days, Job }
+import ./backlog { Backlog }
+import ./job { Boat, Crew, Days }
 import ./plan { Shift }
 import ./sample_jobs { sample_jobs }
 import ./samples { Outlook, sample_fleet }
@@ -14,7 +15,7 @@ pub data Desk {
   crew: Crew,
   shift: Shift,
   days_to_next: Days,
-  backlog: List<Job>,
+  backlog: Backlog,
 } where chosen_boat < fleet.size
 
 pub Desk is Json
@@ -30,7 +31,7 @@ pub fn Desk.sample() -> Desk {
     },
     shift: Shift { start: 6, end: 20 },
     days_to_next: 6,
-    backlog: sample_jobs,
+    backlog: Backlog.of(sample_jobs),
   }
 }
 

@@ -2,7 +2,7 @@
 import storage
 import extra/undo
 import ./desk { Desk }
-import ./job { Boat }
+import ./job { Boat, Job }
 import ./margin { margins_of }
 import ./setup { Setup }
 import ./shortlist { shortlist }
@@ -25,7 +25,7 @@ pub var stroke: Stroke? = none
 // The slider's position.
 pub var worsening: Worsening = 0
 
-pub live backlog = @desk.backlog
+pub live backlog = @desk.backlog.jobs
 
 // `as_forecast` is what was entered, and `setup` is that with the slider applied.
 pub live as_forecast = Setup { ..@desk.setup(), forecast: @stroke?.forecast else @desk.forecast }
@@ -67,6 +67,10 @@ pub fn step_forward() {
 pub fn set_forecast(forecast: Forecast) { change(it => it.forecast = forecast) }
 
 pub fn set_boat(position: Size, boat: Boat) { change(it => it.fleet[position] = boat) }
+
+pub fn add_job(job: Job) { change(it => it.backlog.add(job)) }
+pub fn update_job(job: Job) { change(it => it.backlog.update(job)) }
+pub fn remove_job(id: Int) { change(it => it.backlog.remove(id)) }
 
 pub fn begin_stroke(measure: Measure, point: Point) {
   @stroke = Stroke(@desk.forecast, measure, point)

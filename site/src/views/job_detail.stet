@@ -11,6 +11,7 @@ import ../plan { Plan, Stage }
 import ../schedule { all_plans, plan_from }
 import ../span { Span, spans_of, spans_where, times_of }
 import ../state
+import ./job_editor
 import ./lane { Block, Lane, StageBlocks }
 
 // `suggested` is the best plan's sailing time, or if there's no plan then the best attempt's.
@@ -53,6 +54,7 @@ pub view TripDetail(job: Job, suggested: Int) {
         if @departure != suggested {
           <button class="small" on.click={@tried = none}>"Back to {time_of(suggested)}"</button>
         }
+        <JobButtons job={job}/>
       </div>
     </div>
   </div>
@@ -65,8 +67,21 @@ pub view RuledOutDetail(job: Job, reason: Reason) {
     <div class="notes">
       <p class="verdict"><strong class="alarm">{reason.detail}</strong></p>
       <Facts job={job}/>
+      <div class="buttons"><JobButtons job={job}/></div>
     </div>
   </div>
+}
+
+view JobButtons(job: Job) {
+  <button class="small" on.click={job_editor.open(job)}>
+    <Icon name={icons.pencil}/>"Edit job"
+  </button>
+  <button class="small" on.click={remove(job)}><Icon name={icons.trash_2}/>"Remove job"</button>
+}
+
+fn remove(job: Job) {
+  toasts.show("“{job.title}” is removed. Undo brings it back.")
+  state.remove_job(job.id)
 }
 
 fn copy_briefing(plan: Plan, job: Job) {

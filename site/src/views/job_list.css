@@ -7,3 +7,15 @@ header { padding-block: 12px 8px }
 
 ol, ul { margin: 0; padding: 0; list-style: none }
 .reason { color: var(--alarm); font-weight: 550 }
+
+footer {
+  display: flex;
+  flex-wrap: wrap;
+  align-items: center;
+  justify-content: space-between;
+  gap: 8px;
+  padding: 10px 16px;
+  border-top: 1px solid var(--rule);
+}
+
+footer small { font-size: 12px; color: var(--muted-foreground) }

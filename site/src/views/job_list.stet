@@ -1,22 +1,34 @@
 // The backlog: first the jobs that fit, in order, and then the rest with their reasons.
+import icons { Icon }
 import ../job { Job }
 import ../obstacle { obstacle_to }
 import ../shortlist { Choice }
 import ../span { Span }
 import ../state
 import ./job_detail { RuledOutDetail, TripDetail }
+import ./job_editor
 import ./job_row { JobRow }
 import ./lane { Block, HourAxis, TripBlocks }
 
 pub view JobList() {
   <section class="panel" id="fits" aria-label="Jobs that fit">
     <Heading title="Jobs that fit" figures="Energy saved"/>
-    if state.choices.is_empty() {
+    if state.backlog.is_empty() {
+      <p class="nothing">"The backlog is empty. Add a job to see whether it fits."</p>
+    } else if state.choices.is_empty() {
       <p class="nothing">"Nothing fits. The boat stays in harbor."</p>
     }
     <ol>
       for i, choice in state.choices key choice.job.id { <ChosenJob rank={i + 1} choice={choice}/> }
     </ol>
+    <footer>
+      <button class="small" on.click={job_editor.open_new()}>
+        <Icon name={icons.plus}/>"Add a job"
+      </button>
+      <small>
+        "Each job is judged as a trip of its own. Striped stages can pause, and dots are waiting."
+      </small>
+    </footer>
   </section>
   <LeftOffJobs id="lost" title="Lost at {state.worsening}% worse" jobs={state.lost}/>
   <LeftOffJobs id="left-off" title="Jobs that don't fit" jobs={state.left_off}/>

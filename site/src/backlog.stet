@@ -1,0 +1,36 @@
+// The jobs that are waiting. The page tells them apart by id, so no two may share one.
+import json { Json }
+import ./job { Job }
+
+pub type Backlog { pub readonly jobs: List<Job> = [], next_id: Int = 1 }
+  claim every job in @jobs { job.id < @next_id }
+  claim every later in 0..@jobs.size {
+    every earlier in 0..later { @jobs[earlier].id != @jobs[later].id }
+  }
+
+pub Backlog is Json
+
+pub fn Backlog.of(jobs: [Job]) -> Backlog {
+  var backlog = Backlog {}
+  for job in jobs { backlog.add(job) }
+  backlog
+}
+
+// The job is given an id that has never been used.
+pub fn Backlog.add(edit self, job: Job) {
+  @jobs.push(Job { ..job, id: @next_id })
+  @next_id += 1
+}
+
+// A job that another tab has removed is added again, so that the edit isn't lost.
+pub fn Backlog.update(edit self, job: Job) {
+  if @jobs.find_where(other => other.id == job.id) is some(at) {
+    @jobs[at] = job
+  } else {
+    @add(job)
+  }
+}
+
+pub fn Backlog.remove(edit self, id: Int) {
+  if @jobs.find_where(job => job.id == id) is some(at) { _ = @jobs.remove(at) }
+}

@@ -1,0 +1,88 @@
+// The stages of a job's work, to change and put in order.
+import icons { Icon }
+import extra/sortable { Sortable }
+import ../clock { length_of }
+import ../limits { Activity }
+import ../plan { Stage }
+
+// A stage has no identity of its own, so it's lent an id while it can be moved about.
+pub data StageDraft { key id: Int, stage: Stage }
+
+pub fn drafts_of(stages: [Stage]) -> List<StageDraft> {
+  List.filled_by(stages.size, i => StageDraft { id: i, stage: stages[i] })
+}
+
+// Sailing and the transfers are added to every job, so they aren't offered here.
+const work_activities = [Activity.lifting, Activity.inside, Activity.outside]
+const longest_offered = 48
+
+pub view WorkEditor(edit rows: List<StageDraft>) {
+  fn add_stage() {
+    id = (@rows.map(row => row.id).max() else 0) + 1
+    @rows.push(StageDraft { id, stage: Stage { name: "", activity: :inside, length: 4 } })
+  }
+
+  <div class="work">
+    <p>
+      "Work on the turbine "
+      <small class="muted">"Sailing, climbing aboard and leaving are added for you."</small>
+    </p>
+    <Sortable
+      items={@rows}
+      id={row => row.id}
+      name={row => row.stage.name}
+      label="Stages"
+      by_handle_only
+      on.move={value.apply(edit @rows, row => row.id)}
+    >
+      view row(row) {
+        at = @rows.find_where(other => other.id == row.id) else return
+        <StageFields
+          number={at + 1}
+          stage={edit @rows[at].stage}
+          can_remove={@rows.size > 1}
+          on.remove={@rows.retain(other => other.id != row.id)}
+        />
+      }
+    </Sortable>
+    <button type="button" class="small" on.click={add_stage()}>
+      <Icon name={icons.plus}/>"Add a stage"
+    </button>
+  </div>
+}
+
+view StageFields(number: Int, edit stage: Stage, can_remove: Bool, on.remove) {
+  <div class="stage-fields">
+    <input
+      required
+      pattern=".*\\S.*"
+      maxlength="40"
+      placeholder="What's done"
+      aria-label="Stage {number}: name"
+      value={edit @stage.name}
+    />
+    <select aria-label="Stage {number}: activity" value={edit @stage.activity}>
+      for activity in work_activities { <option value={activity.name}>{activity.label}</option> }
+    </select>
+    <select aria-label="Stage {number}: length" value={edit @stage.length}>
+      for length in 1..=longest_offered { <option value="{length}">{length_of(length)}</option> }
+    </select>
+    <label>
+      <input
+        type="checkbox"
+        aria-label="Stage {number}: can pause"
+        checked={edit @stage.can_pause}
+      />
+      "Can pause"
+    </label>
+    <button
+      type="button"
+      class="ghost icon"
+      aria-label="Remove stage {number}"
+      disabled={not can_remove}
+      on.click={on.remove()}
+    >
+      <Icon name={icons.x}/>
+    </button>
+  </div>
+}
