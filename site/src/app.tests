@@ -18,3 +18,13 @@ test "the other jobs say what stops them, with the most valuable first" {
   expect tab.texts(css("#left-off .reason"))
     == ["Needs high voltage", "Couldn't leave the turbine", "No window for work outside"]
 }
+
+test "the advice follows the slider" {
+  tab = open_tab("/")
+  expect tab.texts(css(".advice")) == [
+    "Best: “Swap the pitch motor” at B07, sailing at 07:30 to save 576 MWh. It's fragile. A safer bet: “Reset the tripped converter” at A03.",
+  ]
+  tab.type("Percent worse than forecast", "12")
+  expect tab.is_visible("6 of 12 jobs fit if it's 12% worse")
+  expect tab.has_text(css(".advice"), "Best: “Reset the tripped converter” at A03")
+}

@@ -1,16 +1,21 @@
 // The page's title, its answer in a sentence, and the buttons that act on the whole desk.
 import icons { Icon }
 import widgets/toasts
+import ../advice { advice, tally }
 import ../desk { Desk }
 import ../state
+import ./seascape { Seascape }
 
 pub view Masthead() {
   <header class="masthead">
     <div class="words">
       <h1>"Jobs for the Weather Window"</h1>
-      <p class="answer" role="status">
-        "{state.choices.size} of {state.backlog.size} jobs fit tomorrow"
+      <p class="tally" role="status">
+        {tally(state.choices.size, state.backlog.size, state.worsening)}
       </p>
+      if not state.backlog.is_empty() {
+        <p class="advice">{advice(state.choices, state.margins)}</p>
+      }
     </div>
     <div class="tools">
       <button
@@ -35,6 +40,7 @@ pub view Masthead() {
         "Start over"
       </button>
     </div>
+    <Seascape/>
   </header>
 }
 

@@ -1,0 +1,34 @@
+// The page's answer, in a sentence or two.
+import ./clock { time_of }
+import ./figures { megawatt_hours }
+import ./margin { grade_of }
+import ./shortlist { Choice }
+import ./weather { Worsening }
+
+pub fn tally(fitting: Int, total: Int, worsening: Worsening) -> Text {
+  if total == 0 { return "The backlog is empty" }
+  when = if worsening == 0 { "tomorrow" } else { "if it's {worsening}% worse" }
+  if fitting == 0 { return "No job fits {when}" }
+  verb = if fitting == 1 { "fits" } else { "fit" }
+  "{fitting} of {total.with_noun("job", "jobs")} {verb} {when}"
+}
+
+// `choices` are in their ranked order, and `margins` has each one's by its job's id.
+pub fn advice(choices: [Choice], margins: Map<Int, Worsening>) -> Text {
+  best = choices.first() else return "Try another boat, a longer shift or more skills."
+  if best.kwh_saved <= 0 {
+    return "None is worth going out for: stopping the turbine would cost more than the job saves."
+  }
+
+  opening = "Best: {name_of(best)}, sailing at {time_of(best.plan.departure())} to save {megawatt_hours(best.kwh_saved)}."
+  if not is_fragile(best, margins) { return opening }
+  safer = choices.first_where(choice => choice.kwh_saved > 0 and not is_fragile(choice, margins))
+    else return "{opening} It's fragile, and there's no safer job that's worth the trip."
+  "{opening} It's fragile. A safer bet: {name_of(safer)}."
+}
+
+fn name_of(choice: Choice) -> Text { "“{choice.job.title}” at {choice.job.turbine}" }
+
+fn is_fragile(choice: Choice, margins: Map<Int, Worsening>) -> Bool {
+  grade_of(margins.get(choice.job.id) else panic("a listed job has a margin")) == :fragile
+}

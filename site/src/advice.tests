@@ -1,0 +1,33 @@
+import ./helpers { day_of, job_with, setup_for }
+import ./job { Job }
+import ./margin { margins_of }
+import ./shortlist { shortlist }
+
+fn advice_for(backlog: [Job], marks: Str) -> Text {
+  setup = setup_for(day_of(marks))
+  advice(shortlist(backlog, setup), margins_of(backlog, setup))
+}
+
+test "the tally reads well for none, one and many" {
+  expect [tally(0, 0, 0), tally(0, 3, 0), tally(1, 1, 0), tally(2, 3, 15)] == [
+    "The backlog is empty",
+    "No job fits tomorrow",
+    "1 of 1 job fits tomorrow",
+    "2 of 3 jobs fit if it's 15% worse",
+  ]
+}
+
+test "the best job is named, and a safer one too if it's fragile" {
+  // The long job has to climb aboard in the choppy hours, which leaves it 7% to spare.
+  (long, short) = (job_with(1, :inside, 12), job_with(2, :inside, 2, percent_lost: 50))
+  opening = "Best: “Job 1” at A01, sailing at 06:00 to save 480 MWh."
+  expect advice_for([long, short], "......") == opening
+  expect advice_for([long, short], "cc....")
+    == "{opening} It's fragile. A safer bet: “Job 2” at A02."
+  expect advice_for([long], "cc....").ends_with("there's no safer job that's worth the trip.")
+}
+
+test "a job that costs more than it saves is never recommended" {
+  expect advice_for([job_with(1, :inside, 4, percent_lost: 1)], "......")
+    .starts_with("None is worth")
+}
