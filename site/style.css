@@ -14,8 +14,8 @@
   --worse: light-dark(#c8501c, #ff9c66);
 
   /* The board's three columns: a name, the day, and figures. */
-  --name-width: 16rem;
-  --figures-width: 8.5rem;
+  --name-width: 16.5rem;
+  --figures-width: 7.25rem;
 }
 
 [data-activity="sailing"] { --activity: light-dark(#2f7dc0, #56a3e4) }
@@ -33,7 +33,7 @@ html, body { background: var(--paper); font-variant-numeric: tabular-nums }
 
 .page {
   display: grid;
-  grid-template-columns: 16.5rem minmax(0, 1fr);
+  grid-template-columns: 16rem minmax(0, 1fr);
   align-content: start;
   gap: 12px;
   max-width: 1560px;
@@ -66,4 +66,16 @@ html, body { background: var(--paper); font-variant-numeric: tabular-nums }
   height: 10px;
   border-radius: 3px;
   background: var(--activity);
+}
+
+/* The boat, crew and shift move below the board. */
+@media (width < 1200px) {
+  .page { grid-template-columns: minmax(0, 1fr) }
+}
+
+/* The day takes the whole width, under the name and the figures. */
+@media (width < 820px) {
+  .page { padding: 8px 8px 24px }
+  .track { grid-template-columns: minmax(0, 1fr) auto; padding-inline: 12px }
+  .track > :nth-child(2) { grid-area: 2 / 1 / auto / -1 }
 }

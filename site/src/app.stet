@@ -6,7 +6,7 @@ import ./views/forecast_panel { ForecastPanel }
 import ./views/job_editor { JobEditor }
 import ./views/job_list { JobList }
 import ./views/masthead { Masthead }
-import ./views/setup_panels { SetupPanels }
+import ./views/setup_panels { SetupLink, SetupPanels }
 import ./views/worse_slider { WorseSlider }
 
 type Action = undo | redo
@@ -37,6 +37,7 @@ view Page() {
           "What was saved here couldn't be read, so this is the sample day. Check the boat's limits before you rely on it."
         </p>
       }
+      <SetupLink/>
       <ForecastPanel/>
       <WorseSlider/>
       <JobList/>

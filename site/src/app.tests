@@ -28,3 +28,17 @@ test "the advice follows the slider" {
   expect tab.is_visible("6 of 12 jobs fit if it's 12% worse")
   expect tab.has_text(css(".advice"), "Best: “Reset the tripped converter” at A03")
 }
+
+test "nothing runs off the side, from a phone to a wide screen" {
+  tab = open_tab("/")
+  tab.click(css(".title", text: "Swap the pitch motor"))
+  for width in [360, 820, 1200, 1600] {
+    tab.resize(width, 800)
+    expect not tab.overflows_horizontally(css("html"))
+
+    // A job's lane is only true if it lines up with the hours of the forecast.
+    chart = tab.bounding_box(css("[data-measure=wind] .lane"))
+    row = tab.bounding_box(css(".job.open .summary .lane"))
+    expect (chart.x - row.x).abs() < 0.5 and (chart.width - row.width).abs() < 0.5
+  }
+}

@@ -4,6 +4,7 @@ import ./job { Job }
 
 pub type Backlog { pub readonly jobs: List<Job> = [], next_id: Int = 1 }
   claim every job in @jobs { job.id < @next_id }
+  // allow(slow-guard): a backlog is typed in by hand, so it stays small.
   claim every later in 0..@jobs.size {
     every earlier in 0..later { @jobs[earlier].id != @jobs[later].id }
   }

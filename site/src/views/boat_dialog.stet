@@ -23,9 +23,9 @@ pub view BoatDialog(position: Size, on.close) {
   var rows = rows_of(state.desk.fleet[position])
 
   live columns = [
-    data_table.column("activity", "Activity", sortable: false),
-    data_table.column("wind", "Wind up to (m/s)", sortable: false),
-    data_table.column("waves", "Waves up to (m)", sortable: false),
+    data_table.column("activity", "Activity", sortable: false, width: 130),
+    data_table.column("wind", "Wind (m/s)", sortable: false, width: 72),
+    data_table.column("waves", "Waves (m)", sortable: false, width: 72),
   ]
   live table = data_table.table(@rows, row => row.activity.name, @columns, is_paged: false)
 
@@ -69,7 +69,7 @@ pub view BoatDialog(position: Size, on.close) {
         }
       </data_table.Table>
       <small class="muted">
-        "The boat stands by while the crew works, so its sailing limits hold for the whole trip."
+        "Each activity is allowed up to these limits. The boat stands by while the crew works, so its sailing limits hold for the whole trip."
       </small>
       <footer>
         <button type="button" on.click={on.close()}>"Cancel"</button>

@@ -42,3 +42,11 @@ test "a limit that's blank or out of range isn't saved, and Cancel forgets the r
   tab.click("Speed and limits")
   expect tab.value("Lifting: wind limit") == "10.0"
 }
+
+test "both limits can be seen on a phone" {
+  tab = open_tab("/")
+  tab.resize(360, 800)
+  tab.click("Speed and limits")
+  (field, form) = (tab.bounding_box("Leaving: waves limit"), tab.bounding_box(css("dialog form")))
+  expect field.x + field.width <= form.x + form.width + 0.5
+}

@@ -57,3 +57,13 @@ small strong { color: var(--foreground) }
 .window { border-radius: 4px; background: var(--activity) }
 
 .activity { gap: 18px; padding-inline-start: 8px; font-size: 12px }
+
+@media (width < 820px) {
+  .panel > header { padding-inline: 12px }
+  .panel > header h2 { flex: 1 0 100% }
+  .segmented button { padding-inline: 6px; font-size: 12px }
+  .chart { margin-top: 8px }
+  .hour:nth-child(even) .value { visibility: hidden }
+  .activity { gap: 8px; padding: 0 }
+  .windows li { grid-template-rows: auto 10px; margin-top: 3px }
+}

@@ -19,6 +19,7 @@ pub view ForecastPanel() {
         "Tomorrow's forecast"
         if state.worsening > 0 { <span class="worse">", {state.worsening}% worse"</span> }
       </h2>
+      <small class="wide-only" aria-hidden="true">"Samples"</small>
       <div class="segmented" role="group" aria-label="Sample forecasts">
         for outlook in Outlook.all {
           <button

@@ -19,9 +19,9 @@ pub view ForecastSheet(on.close) {
   })
 
   live columns = [
-    data_table.column("time", "From", sortable: false),
-    data_table.column("wind", "Wind (m/s)", sortable: false),
-    data_table.column("waves", "Waves (m)", sortable: false),
+    data_table.column("time", "From", sortable: false, width: 72),
+    data_table.column("wind", "Wind (m/s)", sortable: false, width: 96),
+    data_table.column("waves", "Waves (m)", sortable: false, width: 96),
   ]
   live table = data_table.table(@rows, row => row.time, @columns, is_paged: false)
   live cursor = grid.cursor(@table, can_edit: (_, _) => true, on.edit: save(value))
@@ -31,7 +31,7 @@ pub view ForecastSheet(on.close) {
   <dialog.Sheet side={:left} aria-label="Hourly forecast" on.close={on.close()}>
     <h2>"Hourly forecast"</h2>
     <small class="muted">
-      "Pick a cell and type, or paste two columns from a spreadsheet. Give the worst that's expected in each hour, to one decimal."
+      "Pick a cell and type, or paste two columns from a spreadsheet. Give the worst that's expected in each of the 24 hours, to one decimal."
     </small>
     <grid.Grid table={@table} cursor={@cursor} label="Wind and waves" class="hours"/>
     <footer>

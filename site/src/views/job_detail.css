@@ -18,7 +18,7 @@ small { font-size: 12px; color: var(--muted-foreground) }
 .stage-name .activity { overflow-wrap: anywhere }
 .stage-times { text-align: end }
 
-.over-limits { height: 100%; background: color-mix(in srgb, var(--alarm) 11%, transparent) }
+.over-limits { height: 100%; background: light-dark(#d63a3021, #ff4d4033) }
 .workable { height: 10px; border-radius: 3px; background: light-dark(#58c08e, #2f9c6a) }
 
 .departure .stage-name { padding-block: 8px }
@@ -32,12 +32,17 @@ small { font-size: 12px; color: var(--muted-foreground) }
   max-width: none;
   height: 100%;
   margin: 0;
+  background: none;
 }
-
-.departure input::-webkit-slider-runnable-track { background: none; box-shadow: none }
-.departure input::-moz-range-track, .departure input::-moz-range-progress { background: none }
 
 .notes { display: grid; gap: 6px; padding: 12px 16px 0 }
 .notes p { max-width: 60rem; margin: 0 }
 .facts { font-size: 13px; color: var(--muted-foreground) }
-.buttons { display: flex; flex-wrap: wrap; gap: 8px; margin-top: 4px }
+.buttons { display: flex; flex-wrap: wrap; align-items: center; gap: 8px; margin-top: 4px }
+.key { margin-inline-start: auto }
+
+@media (width < 820px) {
+  .track { grid-template-rows: auto 18px }
+  .stage-name { justify-content: start }
+  .notes { padding-inline: 12px }
+}

@@ -55,6 +55,9 @@ pub view TripDetail(job: Job, suggested: Int) {
           <button class="small" on.click={@tried = none}>"Back to {time_of(suggested)}"</button>
         }
         <JobButtons job={job}/>
+        <small class="key">
+          "Green sailing times work. Red hours are over that stage's limits."
+        </small>
       </div>
     </div>
   </div>
@@ -115,7 +118,7 @@ view DepartureSlider(departure: Int, workable: [Int], on.slide: Int) {
   </div>
 }
 
-view StageRows(stages: [Stage], attempt: Attempt?) {
+view StageRows(stages: [Stage], attempt: read Attempt?) {
   <ol class="stages">
     for i, stage in stages key i {
       booking = attempt?.bookings.get(i)

@@ -41,3 +41,8 @@
 .unranked .title { font-weight: 500 }
 .unranked .saved { font-weight: 400; color: var(--muted-foreground) }
 .unranked .summary :global(.stage) { opacity: 0.35 }
+
+@media (width < 820px) {
+  .summary { grid-template-rows: auto 28px; padding-bottom: 8px }
+  .chevron { display: none }
+}

@@ -14,10 +14,12 @@
   color: #fff;
 }
 
-.words { max-width: min(44rem, 58%) }
+.words { max-width: min(44rem, 100% - 460px) }
 h1 { margin: 0; font-size: 14px; font-weight: 600; letter-spacing: 0.02em; color: #9ed2ec }
 .tally { margin: 0; font-size: 27px; font-weight: 700; line-height: 1.3; letter-spacing: -0.02em }
-.advice { margin: 2px 0 0; color: #d8e9f2 }
+
+/* Room is kept for the longest advice, so that the charts don't move while they're drawn on. */
+.advice { min-height: 2lh; margin: 2px 0 0; color: #d8e9f2 }
 
 .tools { display: flex; flex: none; gap: 2px }
 .tools button { color: #fff }
@@ -25,8 +27,13 @@ h1 { margin: 0; font-size: 14px; font-weight: 600; letter-spacing: 0.02em; color
 .tools button:focus-visible { outline-color: #fff }
 
 @media (width < 1100px) {
-  .masthead { padding: 14px 8px 104px 16px; flex-wrap: wrap }
-  .words { max-width: none; flex: 1 1 100% }
-  .tally { font-size: 23px }
-  .tools { position: absolute; inset: auto auto 8px 8px; border-radius: 8px; background: #0a2c44b3 }
+  .advice { min-height: 3lh }
+}
+
+@media (width < 820px) {
+  .masthead { padding: 14px 14px 84px }
+  .words { max-width: none }
+  .tally { font-size: 22px }
+  .advice { min-height: 4lh }
+  .tools { position: absolute; inset: auto auto 20px 10px; border-radius: 8px; background: #0e3a57 }
 }

@@ -22,6 +22,10 @@ svg {
 @keyframes bob { from { rotate: -4deg } to { rotate: 3deg; translate: 0 -2px } }
 @keyframes roll { to { translate: -80px } }
 
+@media (width < 820px) {
+  svg { right: -90px; width: 480px; height: 98px }
+}
+
 @media (prefers-reduced-motion: reduce) {
   .rotor, .boat, .swell { animation: none }
 }

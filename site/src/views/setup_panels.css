@@ -29,3 +29,11 @@ small { display: block; font-size: 12px; font-weight: 400; color: var(--muted-fo
 
 .inline { display: flex; justify-content: space-between; align-items: center; gap: 8px }
 .inline :is(select, input) { flex: none; width: 5.5rem; margin: 0 }
+
+.setup-link { display: none; justify-content: space-between; padding-block: 10px; text-decoration: none }
+.setup-link span { color: var(--foreground) }
+
+@media (width < 1200px) {
+  .setup-link { display: flex }
+  aside { order: 1; grid-template-columns: repeat(auto-fit, minmax(15rem, 1fr)) }
+}

@@ -10,7 +10,19 @@ import ./boat_dialog { BoatDialog }
 import ./skill_chips { SkillChips }
 
 pub view SetupPanels() {
-  <aside aria-label="Boat, crew and shift"><BoatPanel/><CrewPanel/><ShiftPanel/></aside>
+  <aside id="setup" aria-label="Boat, crew and shift"><BoatPanel/><CrewPanel/><ShiftPanel/></aside>
+}
+
+// On a narrow screen the panels are below the list, so this sums them up and leads to them.
+pub view SetupLink() {
+  setup = state.setup
+
+  <a class="panel setup-link" href="#setup">
+    <span>
+      "{setup.boat.name} · crew of {setup.crew.hands} · {time_of_hour(setup.shift.start)}–{time_of_hour(setup.shift.end)}"
+    </span>
+    <strong>"Change"</strong>
+  </a>
 }
 
 view BoatPanel() {
@@ -94,7 +106,7 @@ view ShiftPanel() {
       </select>
     </label>
     <label class="inline">
-      "Days until the next trip"
+      "Days to next trip"
       <input inputmode="numeric" value={state.desk.days_to_next} on.change={set_days(value)}/>
     </label>
     <small>

@@ -37,13 +37,13 @@ test "a short shift leaves only the job that takes no longer" {
 
 test "the wait for the next trip scales what's saved, and nonsense is turned down" {
   tab = open_tab("/")
-  tab.type("Days until the next trip", "1")
+  tab.type("Days to next trip", "1")
   tab.press("enter")
   expect tab.texts(css("#fits .saved"))[..2] == ["96.0 MWh", "63.6 MWh"]
   for nonsense in ["0", "91", "soon", ""] {
-    tab.type("Days until the next trip", nonsense)
+    tab.type("Days to next trip", nonsense)
     tab.press("tab")
     expect tab.texts(css("#fits .saved"))[0] == "96.0 MWh"
-    expect tab.value("Days until the next trip") == "1"
+    expect tab.value("Days to next trip") == "1"
   }
 }

@@ -9,11 +9,11 @@
 small { display: block; font-size: 12px; color: var(--muted-foreground) }
 
 .slider { display: grid }
-.slider input { width: 100%; height: 18px; min-height: 0; margin: 0; padding: 0; --primary: var(--worse) }
+.slider input { width: 100%; height: 18px; min-height: 0; margin: 0; padding: 0 }
 
 /* The margin lines each step up with the middle of the slider's thumb. */
 .steps { display: flex; align-items: end; gap: 1px; height: 20px; margin-inline: 3px }
-.steps span { flex: 1; min-height: 1px; border-radius: 1px; background: var(--rule) }
+.steps span { flex: 1; min-height: 1px; border-radius: 1px; background: light-dark(#c9d7df, #35505f) }
 .steps .reached { background: var(--worse) }
 
 .ticks {
@@ -28,3 +28,9 @@ small { display: block; font-size: 12px; color: var(--muted-foreground) }
 .reading { text-align: end }
 .reading strong { font-size: 17px }
 .worse { color: var(--worse) }
+
+@media (width < 820px) {
+  .question small { display: none }
+  .reading { display: flex; align-items: baseline; gap: 8px }
+  .reading strong { font-size: 15px }
+}
