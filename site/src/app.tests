@@ -42,3 +42,8 @@ test "nothing runs off the side, from a phone to a wide screen" {
     expect (chart.x - row.x).abs() < 0.5 and (chart.width - row.width).abs() < 0.5
   }
 }
+
+test "random clicking and typing never breaks the page" {
+  set_time_limit(120s)
+  open_tab("/").run_random_steps(150)
+}

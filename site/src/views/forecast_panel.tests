@@ -1,4 +1,4 @@
-import test_tabs { BrowserTab, css, open_tab, role }
+import test_tabs { BrowserTab, css, open_blank_tab, open_tab, role }
 
 with test_tabs
 
@@ -57,4 +57,34 @@ test "Escape takes back a line that's still being drawn" {
   point_at_wind(tab, 10.0, 12.0)
   tab.pointer_up()
   expect values(tab, "wind")[9..11] == ["6.8", "7.4"]
+}
+
+test "a line is one step for Undo, and is drawn on the forecast and not on the worse weather" {
+  tab = open_tab("/")
+  tab.type("Percent worse than forecast", "50")
+  point_at_wind(tab, 8.0, 12.0)
+  tab.pointer_down()
+  for hour in 9..=14 { point_at_wind(tab, F64(hour), 12.0) }
+  tab.pointer_up()
+  tab.type("Percent worse than forecast", "0")
+  expect values(tab, "wind")[7..10] == ["7.6", "12.0", "12.0"]
+  tab.click("Undo")
+  expect values(tab, "wind")[7..10] == ["7.6", "7.0", "6.8"] and tab.is_disabled("Undo")
+}
+
+test "a finger that turns out to be scrolling changes nothing" {
+  tab = open_blank_tab()
+  tab.add_touch_screen()
+  tab.visit("/")
+  tab.finger_down(wind_chart, 5.0, 5.0)
+  expect values(tab, "wind")[0] != "12.4"
+  tab.cancel_touch()
+  expect values(tab, "wind")[0] == "12.4" and tab.is_disabled("Undo")
+}
+
+test "a bar's height is its share of the chart" {
+  tab = open_tab("/")
+  chart = tab.bounding_box(wind_chart)
+  bar = tab.bounding_box(css("[data-measure=wind] .hour:nth-child(2) .entered"))
+  expect (bar.height - chart.height / 2.0).abs() < 0.1  // It's 12 m/s, of 24.
 }

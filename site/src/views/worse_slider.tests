@@ -42,3 +42,11 @@ test "no step of the slider adds a job, in any sample forecast" {
     }
   }
 }
+
+test "the steps over the slider are the share of jobs that's left at each position" {
+  tab = open_tab("/")
+  for (percent, share) in [(7, 100), (8, 77), (9, 66), (50, 22)] {
+    style = tab.attribute(css(".steps span:nth-child({percent + 1})"), "style") else ""
+    expect style.contains("height: {share}%")
+  }
+}
