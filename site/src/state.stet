@@ -47,8 +47,13 @@ pub fn set_worsening(percent: Worsening) { @worsening = percent }
 
 // Saves a change to the desk, as one step for Undo.
 pub fn change(make_change: pure fn(edit Desk)) {
-  before = copy @desk
-  @store.change(make_change)
+  // The step begins from the newest saved desk, which another tab may only just have changed.
+  before = @store.change(it => {
+    found = copy it
+    make_change(edit it)
+    found
+  })
+
   if @desk != before { @history.record(before) }
 }
 

@@ -47,3 +47,12 @@ test "a damaged save is owned up to" {
   tab.reload()
   expect tab.has_text(css(".alert"), "couldn't be read") and tab.is_visible(as_sampled)
 }
+
+test "Undo keeps a change from another tab that this one hadn't yet heard of" {
+  (tab, other) = (open_tab("/"), open_tab("/", browser: "other"))
+  other.click("High voltage")
+  tab.store(:local, "desk", other.stored(:local, "desk"), is_heard: false)
+  tab.click("Settled")
+  tab.click("Undo")
+  expect tab.is_checked("High voltage")
+}
