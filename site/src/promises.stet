@@ -2,11 +2,24 @@
 // shows. Nothing here runs. `stet prove` proves it for every backlog, boat, crew and forecast.
 import ./clock { quarters_in_day, quarters_in_hour }
 import ./job { Job }
+import ./limits { Activity, Limits }
 import ./setup { Setup, is_possible, possible_in_calmer_weather }
 import ./shortlist { shortlist }
 import ./weather { Forecast, Limit, Worsening, is_no_calmer, worsening_never_calms }
 
-// This reads the forecast for itself, so that it shares no mistake with the scheduler.
+// These two read the limits and the forecast for themselves, so that they share no mistake with the
+// scheduler.
+spec fn limit_for(activity: Activity, limits: Limits) -> Limit {
+  match activity {
+    :sailing => limits.sailing
+    :climbing => limits.climbing
+    :lifting => limits.lifting
+    :inside => limits.inside
+    :outside => limits.outside
+    :leaving => limits.leaving
+  }
+}
+
 spec fn is_within(limit: Limit, forecast: Forecast, quarter: Int) -> Bool {
   0 <= quarter < quarters_in_day
     and forecast.hours[quarter / quarters_in_hour].wind <= limit.wind
@@ -17,7 +30,7 @@ pub proof fn every_stage_stays_within_its_limits(backlog: [Job], setup: Setup) {
   claim every choice in shortlist(backlog, setup) {
     every i, stage in setup.trip(choice.job) {
       quarters = choice.plan.bookings[i].quarters
-      limit = setup.boat.limits.of(stage.activity)
+      limit = limit_for(stage.activity, setup.boat.limits)
       quarters.size == stage.length
         and every quarter in quarters { is_within(limit, setup.forecast, quarter) }
     }
