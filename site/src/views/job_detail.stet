@@ -118,10 +118,10 @@ view DepartureSlider(departure: Int, workable: [Int], on.slide: Int) {
   </div>
 }
 
-view StageRows(stages: [Stage], attempt: read Attempt?) {
+view StageRows(stages: [Stage], attempt: Attempt?) {
   <ol class="stages">
     for i, stage in stages key i {
-      booking = attempt?.bookings.get(i)
+      booking = copy attempt?.bookings.get(i)
       <li class="track" data-activity={stage.activity.name}>
         <span class="stage-name">
           <span class="activity">{stage.name}</span>
