@@ -26,6 +26,8 @@ pub fn margin(job: Job, setup: Setup) -> Worsening? {
     }
 
     middle: Worsening = (holds + breaks) / 2
+
+    // If the job fits at the middle, it fits at all that's below.
     prove every less: Worsening {
       if less <= middle and is_possible(job, setup.worsened(middle)) {
         is_possible(job, setup.worsened(less))
@@ -34,6 +36,7 @@ pub fn margin(job: Job, setup: Setup) -> Worsening? {
       never_comes_back(job, setup, less, middle)
     }
 
+    // If it doesn't, it fits at nothing above.
     prove every more: Worsening {
       if middle <= more and is_possible(job, setup.worsened(more)) {
         is_possible(job, setup.worsened(middle))
@@ -54,6 +57,7 @@ proof fn never_comes_back(job: Job, setup: Setup, less: Worsening, more: Worseni
   }
 
   if less <= more {
+    // Less worsening is calmer weather, in which the same plan is safe.
     worsening_never_calms(setup.forecast, less, more)
     possible_in_calmer_weather(job, setup.worsened(less), setup.forecast.worsened(more))
   }

@@ -68,6 +68,7 @@ pub proof fn worse_weather_adds_no_job(backlog: [Job], setup: Setup, worse: Fore
     any earlier in shortlist(backlog, setup) { earlier.job == choice.job }
   }
 
+  // The list is exactly the jobs that are possible, and worse weather makes none possible.
   prove every job in backlog {
     if is_possible(job, Setup { ..setup, forecast: worse }) { is_possible(job, setup) }
   } by {
@@ -86,6 +87,7 @@ pub proof fn the_slider_adds_no_job(
     any earlier in shortlist(backlog, setup.worsened(less)) { earlier.job == choice.job }
   }
 
+  // Moving the slider up is one such change.
   proof worsening_never_calms(setup.forecast, less, more)
   proof worse_weather_adds_no_job(backlog, setup.worsened(less), setup.forecast.worsened(more))
 }
