@@ -50,3 +50,12 @@ test "the steps over the slider are the share of jobs that's left at each positi
     expect style.contains("height: {share}%")
   }
 }
+
+test "the activities' windows and the boats' counts follow the slider" {
+  tab = open_tab("/")
+  tab.type(slider, "12")
+
+  // The 9.2 m/s at 13:00 becomes 10.4, and only the 8.8 at 14:00 stays within 10.
+  expect tab.count(css(`[data-tip="Lifting, 14:00–15:00"]`)) == 1
+  expect tab.texts(css(".boat .count")) == ["6 jobs", "8 jobs", "3 jobs"]
+}

@@ -1,0 +1,40 @@
+import test_tabs { BrowserTab, css, open_tab }
+
+with test_tabs
+
+const first_row = "#fits .job:first-child .summary"
+
+// Measures what's drawn in a lane, and gives each block's start and end in quarter hours.
+fn drawn(tab: BrowserTab, row: Str, blocks: Str) -> List<(Int, Int)> {
+  lane = tab.bounding_box(css("{row} .lane"))
+  tab.bounding_boxes(css("{row} {blocks}")).map(box => {
+    (start, end) = ((box.x - lane.x) / lane.width, (box.x + box.width - lane.x) / lane.width)
+    ((start * 96.0).round().to_int_clamped(0, 96), (end * 96.0).round().to_int_clamped(0, 96))
+  })
+}
+
+test "the ranks count from one, and the jobs that are left off say what's missed" {
+  tab = open_tab("/")
+  expect tab.texts(css("#fits .rank")).join("") == "123456789"
+
+  // The bearing's 90% is 518.4 MWh, less 0.4 MW for nine and a quarter hours.
+  expect tab.texts(css("#left-off .saved")) == ["576 MWh", "515 MWh", "336 MWh"]
+}
+
+test "a row draws each stage in its own color at its own time, between the ends of the shift" {
+  tab = open_tab("/")
+  expect drawn(tab, first_row, "[data-activity=sailing]") == [(30, 34), (57, 61)]
+  expect drawn(tab, first_row, "[data-activity=lifting]") == [(36, 40), (52, 55)]
+  expect drawn(tab, first_row, ".can-pause") == [(40, 52)]
+  expect drawn(tab, first_row, ".off-shift") == [(0, 24), (80, 96)]
+}
+
+test "a stuck attempt is marked from when the crew is ready until the boat has to be in" {
+  expect drawn(open_tab("/"), "#left-off .job:nth-child(2)", ".stuck") == [(64, 76)]
+}
+
+test "the sailing times that work are marked, from 06:00 to the one at 09:15" {
+  tab = open_tab("/")
+  tab.click(css(first_row))
+  expect drawn(tab, ".departure", ".workable") == [(24, 38)]
+}
