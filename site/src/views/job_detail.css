@@ -32,7 +32,6 @@ small { font-size: 12px; color: var(--muted-foreground) }
   max-width: none;
   height: 100%;
   margin: 0;
-  background: none;
 }
 
 .notes { display: grid; gap: 6px; padding: 12px 16px 0 }
