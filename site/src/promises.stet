@@ -91,3 +91,21 @@ pub proof fn the_slider_adds_no_job(
   proof worsening_never_calms(setup.forecast, less, more)
   proof worse_weather_adds_no_job(backlog, setup.worsened(less), setup.forecast.worsened(more))
 }
+
+// Wherever the slider is, an hour is judged as if its wind and its waves were both higher by
+// exactly that much, with no rounding.
+pub proof fn the_slider_raises_every_hour_in_full(
+  setup: Setup,
+  percent: Worsening,
+  activity: Activity,
+) {
+  claim every quarter in 0..96 {
+    entered = setup.forecast.hours[quarter / 4]
+    limit = limit_for(activity, setup.boat.limits)
+    setup.worsened(percent).day().allows(activity, quarter)
+      == (entered.wind.units * (100 + percent) <= limit.wind.units * 100
+        and entered.waves.units * (100 + percent) <= limit.waves.units * 100)
+  }
+
+  claim setup.worsened(0) == setup
+}

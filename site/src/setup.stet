@@ -13,6 +13,12 @@ pub fn Setup.day(self) -> Day {
 pub fn Setup.trip(self, job: Job) -> List<Stage> { job.trip(@boat.knots) }
 
 pub fn Setup.worsened(self, percent: Worsening) -> Setup {
+  claim every hour, weather in @forecast.hours {
+    result.forecast.hours[hour] == weather.worsened(percent)
+  }
+
+  claim identical(self, Setup { ..result, forecast: @forecast })
+
   Setup { ..self, forecast: @forecast.worsened(percent) }
 }
 

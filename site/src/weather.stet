@@ -38,7 +38,15 @@ pub fn Limit.allows(self, weather: Weather) -> Bool {
   weather.wind <= @wind and weather.waves <= @waves
 }
 
+// `after` is `before` with `percent` added, rounded up to a tenth, and no more than `top`.
+spec fn is_raised(after: Tenths, before: Tenths, percent: Int, top: Tenths) -> Bool {
+  exact = before.units * (100 + percent)
+  after <= top and (after.units - 1) * 100 < exact and (exact <= after.units * 100 or after == top)
+}
+
 pub fn Weather.worsened(self, percent: Worsening) -> Weather {
+  claim is_raised(result.wind, @wind, percent, 60) and is_raised(result.waves, @waves, percent, 20)
+
   // Rounding and capping never move the weather to the other side of a limit.
   claim every limit: Limit {
     limit.allows(result)
@@ -57,6 +65,8 @@ fn raised(value: Tenths, percent: Worsening) -> Tenths {
 }
 
 pub fn Forecast.worsened(self, percent: Worsening) -> Forecast {
+  claim every hour in 0..hours_in_day { result.hours[hour] == @hours[hour].worsened(percent) }
+
   Forecast { hours: @hours.map(weather => weather.worsened(percent)) }
 }
 
