@@ -65,7 +65,13 @@ pub fn Job.trip(self, knots: Knots) -> List<Stage> {
   claim result[0].activity == :sailing and result[1].activity == :climbing
   claim result[last - 1].activity == :leaving and result[last].activity == :sailing
   claim every i in [0, 1, last - 1, last] { not result[i].can_pause }
-  claim every i in [0, last] { result[i].length * knots >= @miles * quarters_in_hour }
+
+  // Each passage is rounded up to a quarter hour, and each transfer takes half an hour.
+  claim every i in [0, last] {
+    (result[i].length - 1) * knots < @miles * quarters_in_hour <= result[i].length * knots
+  }
+
+  claim every i in [1, last - 1] { result[i].length * 2 == quarters_in_hour }
 
   passage = passage_length(@miles, knots)
   var stages: List<Stage> = [
@@ -92,4 +98,11 @@ pub fn Job.kwh_given_up(self) -> Int {
   (100 - @percent_lost) * quarters_stopped * kwh_per_percent_quarter
 }
 
-pub fn Job.kwh_saved(self, days: Days) -> Int { @kwh_regained(days) - @kwh_given_up() }
+pub fn Job.kwh_saved(self, days: Days) -> Int {
+  // The turbine makes 4000 kW, and stops for the work and for an hour of transfers. Both sides are
+  // scaled by 100 percent and 4 quarters, so that nothing is rounded.
+  spec stopped = @work.sum(stage => Int(stage.length)) + 4
+  claim result * 100 * 4 == 4000 * (@percent_lost * days * 24 * 4 - (100 - @percent_lost) * stopped)
+
+  @kwh_regained(days) - @kwh_given_up()
+}

@@ -37,6 +37,43 @@ pub proof fn every_stage_stays_within_its_limits(backlog: [Job], setup: Setup) {
   }
 }
 
+// The scheduler is no stricter than the limits either, so no job is missed for a good hour that was
+// taken for a bad one.
+pub proof fn only_the_limits_rule_an_hour_out(setup: Setup, activity: Activity, quarter: Int) {
+  claim setup.day().allows(activity, quarter)
+    == is_within(limit_for(activity, setup.boat.limits), setup.forecast, quarter)
+}
+
+// This goes by the job and the boat as they were entered, and not by the trip that's made of them.
+pub proof fn every_stage_gets_the_time_that_it_takes(backlog: [Job], setup: Setup) {
+  claim every choice in shortlist(backlog, setup) {
+    (job, bookings) = (choice.job, choice.plan.bookings)
+    last = job.work.size + 3
+    bookings.size == last + 1
+      and every i in [0, last] {
+        (quarters, knots) = (bookings[i].quarters.size, setup.boat.knots)
+        (quarters - 1) * knots < job.miles * 4 <= quarters * knots
+      }
+      and every i in [1, last - 1] { bookings[i].quarters.size * 15 == 30 }
+      and every i, stage in job.work { bookings[i + 2].quarters.size == stage.length }
+  }
+}
+
+// This reads the booked quarters themselves, and not the starts and ends that a plan reports.
+pub proof fn stages_take_turns_inside_the_shift(backlog: [Job], setup: Setup) {
+  claim every choice in shortlist(backlog, setup) {
+    every i, booking in choice.plan.bookings {
+      every quarter in booking.quarters {
+        setup.shift.start * 4 <= choice.plan.departure() <= quarter
+          and quarter < choice.plan.home() <= setup.shift.end * 4
+          and every j in i + 1..choice.plan.bookings.size {
+            every later in choice.plan.bookings[j].quarters { quarter < later }
+          }
+      }
+    }
+  }
+}
+
 pub proof fn no_unbroken_stage_is_split(backlog: [Job], setup: Setup) {
   claim every choice in shortlist(backlog, setup) {
     every i, stage in setup.trip(choice.job) {

@@ -7,6 +7,9 @@ import ./weather { Forecast, Worsening, is_no_calmer }
 pub data Setup { forecast: Forecast, boat: Boat, crew: Crew, shift: Shift, days_to_next: Days }
 
 pub fn Setup.day(self) -> Day {
+  claim result.shift.first_quarter() == @shift.start * 4
+  claim result.shift.end_quarter() == @shift.end * 4
+
   Day { forecast: @forecast, limits: @boat.limits, shift: @shift }
 }
 
