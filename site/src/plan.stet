@@ -8,6 +8,11 @@ pub type Length = Int where 1 <= it <= quarters_in_day
 
 pub data Stage { name: Text, activity: Activity, length: Length, can_pause: Bool = false }
 
+// Every job's trip does, so its first stage never waits: the boat either sails or stays in harbor.
+pub spec fn begins_by_sailing(stages: [Stage]) -> Bool {
+  stages.size > 0 and stages[0].activity == :sailing
+}
+
 // The crew can sail from the hour `start`, and has to be home by the hour `end`.
 pub data Shift { start: Int, end: Int } where 0 <= start < end <= hours_in_day
 
@@ -35,9 +40,11 @@ pub data Plan { bookings: List<Booking> } where bookings.size >= 1
 pub fn Plan.departure(self) -> Int { @bookings[0].start() }
 pub fn Plan.home(self) -> Int { @bookings[@bookings.size - 1].end() }
 
+pub fn Plan.time_at_sea(self) -> Int { @home() - @departure() }
+
 // The quarters at sea in which no stage is under way.
 pub fn Plan.waiting(self) -> Int {
-  @home() - @departure() - @bookings.sum(booking => booking.quarters.size)
+  @time_at_sea() - @bookings.sum(booking => booking.quarters.size)
 }
 
 // The stage gets all the time that it needs, within its own limits, and in one piece unless it can

@@ -1,6 +1,6 @@
 // Slides a trip's stages along the forecast. Each stage is booked as early as it can be, which
 // leaves the most room for the rest, so if that fails then nothing else would have worked.
-import ./plan { Booking, Day, Plan, Stage, is_safe, is_sound }
+import ./plan { Booking, Day, Plan, Stage, begins_by_sailing, is_safe, is_sound }
 
 // Books a stage so that it ends as early as it can, starting no sooner than `ready`.
 fn book(stage: Stage, day: Day, ready: Int, deadline: Int) -> Booking? {
@@ -12,6 +12,11 @@ fn book(stage: Stage, day: Day, ready: Int, deadline: Int) -> Booking? {
     if is_sound(other, stage, day) and ready <= other.start() and other.end() <= deadline {
       result is some(booking) and booking.end() <= other.end()
     }
+  }
+
+  // Only bad weather holds a stage back.
+  claim if result is some(booking) and booking.start() != ready {
+    any quarter in ready..deadline { not day.allows(stage.activity, quarter) }
   }
 
   var quarters = List<Int>()
@@ -70,8 +75,12 @@ pub fn book_all(stages: [Stage], day: Day, departure: Int, deadline: Int) -> Lis
 
   claim every other: Plan {
     if is_safe(other, stages, day) and departure <= other.departure() and other.home() <= deadline {
-      result.size == stages.size
+      result.size == stages.size and result[result.size - 1].end() <= other.home()
     }
+  }
+
+  claim if result.size > 0 and result[0].start() != departure {
+    any quarter in departure..deadline { not day.allows(stages[0].activity, quarter) }
   }
 
   var bookings = List<Booking>(), ready = departure
@@ -95,9 +104,10 @@ pub fn book_all(stages: [Stage], day: Day, departure: Int, deadline: Int) -> Lis
 // The plan that gets home soonest, for a boat that's ready to sail at `departure`.
 pub fn plan_from(departure: Int, stages: [Stage], day: Day) -> Plan? {
   claim if result is some(plan) { is_safe(plan, stages, day) }
-  claim if result is none {
-    every other: Plan {
-      not (is_safe(other, stages, day) and other.departure() == departure)
+  claim if result is some(plan) and begins_by_sailing(stages) { plan.departure() == departure }
+  claim every other: Plan {
+    if is_safe(other, stages, day) and other.departure() == departure {
+      result is some(plan) and plan.home() <= other.home()
     }
   }
 
@@ -113,11 +123,29 @@ pub fn all_plans(stages: [Stage], day: Day) -> List<Plan> {
     every other: Plan { not is_safe(other, stages, day) }
   }
 
+  claim every other: Plan {
+    if is_safe(other, stages, day) and begins_by_sailing(stages) {
+      any plan in result {
+        plan.departure() == other.departure() and plan.home() <= other.home()
+      }
+    }
+  }
+
   var plans = List<Plan>()
   for departure in day.shift.first_quarter()..day.shift.end_quarter() {
     invariant if plans.is_empty() {
       every other: Plan {
         if is_safe(other, stages, day) { departure <= other.departure() }
+      }
+    }
+
+    invariant every other: Plan {
+      if is_safe(other, stages, day)
+          and begins_by_sailing(stages)
+          and other.departure() < departure {
+        any plan in plans {
+          plan.departure() == other.departure() and plan.home() <= other.home()
+        }
       }
     }
 

@@ -52,30 +52,31 @@ test "a trip can end with the forecast, but not run past it" {
 }
 
 // A slow model, which follows every state that the crew could be in from one quarter to the next. A
-// state is a stage's position and how many of its quarters are done.
-fn model_can_sail_at(departure: Int, stages: [Stage], day: Day) -> Bool {
+// state is a stage's position and how many of its quarters are done. It gives the soonest that a
+// boat which sails at `departure` can be home.
+fn model_home(departure: Int, stages: [Stage], day: Day) -> Int? {
   var states = Set.of([(0, 0)])
   for quarter in departure..day.shift.end * 4 {
     weather = day.forecast.hours[quarter / 4]
-    if not day.limits.sailing.allows(weather) { return false }
+    if not day.limits.sailing.allows(weather) { return none }
     var next = Set<(Int, Int)>()
     for (at, done) in states {
       stage = stages[at]
       if quarter > departure and (done == 0 or stage.can_pause) { next.add((at, done)) }
       if not day.limits.of(stage.activity).allows(weather) { continue }
-      if done + 1 == stage.length and at + 1 == stages.size { return true }
+      if done + 1 == stage.length and at + 1 == stages.size { return quarter + 1 }
       next.add(if done + 1 == stage.length { (at + 1, 0) } else { (at, done + 1) })
     }
 
     states = next
   }
 
-  false
+  none
 }
 
 type Short = Int where 1 <= it <= 7
 
-test "the departures are the ones that a slow model finds" (
+test "the sailing times and the times home are the ones that a slow model finds" (
   skies: [Sky; 10],
   work: [(Activity, Short, Bool); 3],
 ) {
@@ -85,10 +86,10 @@ test "the departures are the ones that a slow model finds" (
     stages.push(Stage { name: "Work", activity, length, can_pause })
   }
 
-  var expected = List<Int>()
+  var expected = List<(Int, Int)>()
   for departure in 24..64 {
-    if model_can_sail_at(departure, stages, day) { expected.push(departure) }
+    if model_home(departure, stages, day) is some(home) { expected.push((departure, home)) }
   }
 
-  expect all_plans(stages, day).map(plan => plan.departure()) == expected
+  expect all_plans(stages, day).map(plan => (plan.departure(), plan.home())) == expected
 }

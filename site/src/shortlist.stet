@@ -1,11 +1,19 @@
 // The backlog, narrowed to the jobs that fit and ranked by the energy that they save.
 import ./job { Job }
 import ./pinch { tightest }
-import ./plan { Day, Plan, Stage, is_safe }
+import ./plan { Day, Plan, Stage, begins_by_sailing, is_safe }
 import ./schedule { all_plans }
 import ./setup { Setup, is_possible }
 
 pub data Choice { job: Job, plan: Plan, kwh_saved: Int }
+
+spec fn is_shortest(plan: Plan, stages: [Stage], day: Day) -> Bool {
+  every other: Plan {
+    if is_safe(other, stages, day) {
+      plan.home() - plan.departure() <= other.home() - other.departure()
+    }
+  }
+}
 
 // The plan with the least time at sea. Of those that tie, it's the one that stays furthest inside
 // its limits, and then the earliest.
@@ -15,9 +23,9 @@ fn best_plan(stages: [Stage], day: Day) -> Plan? {
     every other: Plan { not is_safe(other, stages, day) }
   }
 
-  all_plans(stages, day).min_by(plan => {
-    (plan.home() - plan.departure(), tightest(plan, stages, day).strain())
-  })
+  claim if result is some(plan) and begins_by_sailing(stages) { is_shortest(plan, stages, day) }
+
+  all_plans(stages, day).min_by(plan => (plan.time_at_sea(), tightest(plan, stages, day).strain()))
 }
 
 fn choice_for(job: Job, setup: Setup) -> Choice? {
@@ -26,6 +34,7 @@ fn choice_for(job: Job, setup: Setup) -> Choice? {
     choice.job == job
       and choice.kwh_saved == job.kwh_saved(setup.days_to_next)
       and is_safe(choice.plan, setup.trip(job), setup.day())
+      and is_shortest(choice.plan, setup.trip(job), setup.day())
   }
 
   if not setup.crew.can_do(job) { return none }
@@ -43,6 +52,9 @@ pub fn shortlist(backlog: [Job], setup: Setup) -> List<Choice> {
 
   claim every choice in result { backlog.has(choice.job) and is_possible(choice.job, setup) }
   claim every choice in result { is_safe(choice.plan, setup.trip(choice.job), setup.day()) }
+  claim every choice in result {
+    is_shortest(choice.plan, setup.trip(choice.job), setup.day())
+  }
 
   // The job that saves the most comes first.
   claim every choice in result { choice.kwh_saved == choice.job.kwh_saved(setup.days_to_next) }
