@@ -1,10 +1,37 @@
 // Where a plan comes closest to one of its limits.
-import ./clock { quarters_in_hour }
+import ./clock { quarters_in_day, quarters_in_hour }
 import ./limits { Activity }
-import ./plan { Day, Plan, Stage }
+import ./plan { Day, Plan, Stage, is_safe }
 import ./weather { Measure, Tenths }
 
-pub data Pinch { quarter: Int, activity: Activity, measure: Measure, value: Tenths, limit: Tenths }
+// A part of a limit, in thousandths.
+pub type Share = Int where 0 <= it <= 1000
+
+// In this quarter, the wind and the waves are each less than `share` of the activity's limit.
+pub spec fn is_under(share: Share, activity: Activity, quarter: Int, day: Day) -> Bool {
+  if not (0 <= quarter < 96) { return false }
+  (weather, limit) = (day.forecast.hours[quarter / 4], day.limits.of(activity))
+  weather.wind.units * 1000 < share * limit.wind.units
+    and weather.waves.units * 1000 < share * limit.waves.units
+}
+
+// Every stage stays under `share` of its limits, and so does the boat for as long as it's out.
+pub spec fn keeps_under(share: Share, plan: Plan, stages: [Stage], day: Day) -> Bool {
+  every i, booking in plan.bookings {
+    every quarter in booking.quarters { is_under(share, stages[i].activity, quarter, day) }
+  } and every quarter in plan.departure()..plan.home() { is_under(share, :sailing, quarter, day) }
+}
+
+// A wind speed or a wave height. The wind's scale is the longer of the two.
+pub type Reading = Tenths where 0 <= it <= 60
+
+pub data Pinch {
+  quarter: Int,
+  activity: Activity,
+  measure: Measure,
+  value: Reading,
+  limit: Reading,
+}
 
 // How much of the limit is used, in thousandths.
 pub fn Pinch.strain(self) -> Int {
@@ -12,6 +39,11 @@ pub fn Pinch.strain(self) -> Int {
 }
 
 fn pinch_at(quarter: Int, activity: Activity, day: Day) -> Pinch {
+  require 0 <= quarter < quarters_in_day
+  claim every share: Share {
+    (result.strain() < share) == is_under(share, activity, quarter, day)
+  }
+
   weather = day.forecast.hours[quarter / quarters_in_hour]
   limit = day.limits.of(activity)
   wind = Pinch { quarter, activity, measure: :wind, value: weather.wind, limit: limit.wind }
@@ -20,17 +52,61 @@ fn pinch_at(quarter: Int, activity: Activity, day: Day) -> Pinch {
 }
 
 pub fn tightest(plan: Plan, stages: [Stage], day: Day) -> Pinch {
-  var worst = pinch_at(plan.departure(), :sailing, day)
-  for i, booking in plan.bookings {
-    for quarter in booking.quarters {
-      pinch = pinch_at(quarter, stages[i].activity, day)
-      if pinch.strain() > worst.strain() { worst = pinch }
+  // The plan comes this close to a limit, and no closer.
+  claim every share: Share {
+    if is_safe(plan, stages, day) {
+      (result.strain() < share) == keeps_under(share, plan, stages, day)
     }
   }
 
+  var worst = pinch_at(plan.departure(), :sailing, day)
+  for i, booking in plan.bookings {
+    invariant every share: Share {
+      (worst.strain() < share)
+        == (is_under(share, :sailing, plan.departure(), day) and every j in 0..i {
+          every quarter in plan.bookings[j].quarters {
+            is_under(share, stages[j].activity, quarter, day)
+          }
+        })
+    }
+
+    worst = tighter_in(booking.quarters, stages[i].activity, day, worst)
+  }
+
   // The boat is held to its sailing limits for as long as it stands by.
+  spec in_stages = worst.strain()
   for quarter in plan.departure()..plan.home() {
+    invariant every share: Share {
+      (worst.strain() < share)
+        == (in_stages < share and every earlier in plan.departure()..quarter {
+          is_under(share, :sailing, earlier, day)
+        })
+    }
+
     pinch = pinch_at(quarter, :sailing, day)
+    if pinch.strain() > worst.strain() { worst = pinch }
+  }
+
+  worst
+}
+
+// The tightest of these quarters, unless `so_far` is as tight.
+fn tighter_in(quarters: [Int], activity: Activity, day: Day, so_far: Pinch) -> Pinch {
+  claim every share: Share {
+    (result.strain() < share)
+      == (so_far.strain() < share
+        and every quarter in quarters { is_under(share, activity, quarter, day) })
+  }
+
+  var worst = so_far
+  for at, quarter in quarters {
+    invariant every share: Share {
+      (worst.strain() < share)
+        == (so_far.strain() < share
+          and every earlier in quarters[..at] { is_under(share, activity, earlier, day) })
+    }
+
+    pinch = pinch_at(quarter, activity, day)
     if pinch.strain() > worst.strain() { worst = pinch }
   }
 
