@@ -1,4 +1,6 @@
 // Days and jobs that tests can write down in a line.
+import ./backlog { Backlog }
+import ./desk { Desk }
 import ./job { Boat, Crew, Job, Percent }
 import ./setup { Setup }
 import ./limits { Activity, Limits }
@@ -65,5 +67,19 @@ pub fn setup_for(day: Day) -> Setup {
     crew: Crew { hands: 2, skills: [:mechanical] },
     shift: day.shift,
     days_to_next: 5,
+  }
+}
+
+// The same as a desk, on which the jobs are numbered from 1.
+pub fn desk_for(day: Day, jobs: [Job]) -> Desk {
+  Setup { forecast, boat, crew, shift, days_to_next } = setup_for(day)
+  Desk {
+    forecast,
+    fleet: [boat],
+    chosen_boat: 0,
+    crew,
+    shift,
+    days_to_next,
+    backlog: Backlog.of(jobs),
   }
 }

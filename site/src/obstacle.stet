@@ -2,11 +2,13 @@
 import unicode
 import ./clock { length_of, time_of }
 import ./job { Job, Skill }
-import ./plan { Booking, Day, Stage }
+import ./plan { Booking, Day, Plan, Stage, begins_by_sailing }
+import ./room { plan_at, roomiest }
 import ./schedule { book_all, deadline_for }
 import ./setup { Setup }
 
-// A trip that got stuck. Its next stage had to be done between `ready` and `deadline`.
+// A trip, as far as it gets. If it's stuck, its next stage had to be done between `ready` and
+// `deadline`.
 pub data Attempt { departure: Int, bookings: List<Booking>, ready: Int, deadline: Int }
 
 pub type Obstacle = skills(List<Skill>) | hands | too_long(quarters: Int) | weather(Attempt)
@@ -35,9 +37,17 @@ fn furthest_attempt(stages: [Stage], day: Day) -> Attempt {
   best
 }
 
+// An opened job draws this, and takes its verdict and its briefing from `plan_at`.
 pub fn attempt_from(departure: Int, stages: [Stage], day: Day) -> Attempt {
+  require begins_by_sailing(stages) and day.shift.first_quarter() <= departure
+  claim match plan_at(departure, stages, day) {
+    some(plan) => result.bookings == plan.bookings
+    none => result.bookings.size < stages.size
+  }
+
   deadline = deadline_for(departure, day)
-  bookings = book_all(stages, day, departure, deadline)
+  var bookings = book_all(stages, day, departure, deadline)
+  if bookings.size == stages.size { bookings = roomiest(Plan { bookings }, stages, day).bookings }
   ready = bookings.last()?.end() else departure
   Attempt { departure, bookings, ready, deadline }
 }

@@ -52,6 +52,13 @@ fn pinch_at(quarter: Int, activity: Activity, day: Day) -> Pinch {
 }
 
 pub fn tightest(plan: Plan, stages: [Stage], day: Day) -> Pinch {
+  require plan.bookings.size == stages.size
+  require every booking in plan.bookings { is_in_day(booking.quarters) }
+  claim never panics
+  claim if is_safe(plan, stages, day) {
+    result.value <= result.limit and 0 <= result.strain() <= 1000
+  }
+
   // The plan comes this close to a limit, and no closer.
   claim every share: Share {
     if is_safe(plan, stages, day) {
@@ -92,6 +99,7 @@ pub fn tightest(plan: Plan, stages: [Stage], day: Day) -> Pinch {
 
 // The tightest of these quarters, unless `so_far` is as tight.
 fn tighter_in(quarters: [Int], activity: Activity, day: Day, so_far: Pinch) -> Pinch {
+  require is_in_day(quarters)
   claim every share: Share {
     (result.strain() < share)
       == (so_far.strain() < share
@@ -112,3 +120,5 @@ fn tighter_in(quarters: [Int], activity: Activity, day: Day, so_far: Pinch) -> P
 
   worst
 }
+
+fn is_in_day(quarters: [Int]) -> Bool { quarters.all(quarter => 0 <= quarter < quarters_in_day) }

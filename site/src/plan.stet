@@ -9,7 +9,7 @@ pub type Length = Int where 1 <= it <= quarters_in_day
 pub data Stage { name: Text, activity: Activity, length: Length, can_pause: Bool = false }
 
 // Every job's trip does, so its first stage never waits: the boat either sails or stays in harbor.
-pub spec fn begins_by_sailing(stages: [Stage]) -> Bool {
+pub fn begins_by_sailing(stages: [Stage]) -> Bool {
   stages.size > 0 and stages[0].activity == :sailing
 }
 

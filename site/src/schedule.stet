@@ -119,6 +119,10 @@ pub fn plan_from(departure: Int, stages: [Stage], day: Day) -> Plan? {
 // A plan for each quarter hour at which the boat could sail, from the earliest to the latest.
 pub fn all_plans(stages: [Stage], day: Day) -> List<Plan> {
   claim every plan in result { is_safe(plan, stages, day) }
+  claim every plan in result {
+    if begins_by_sailing(stages) { plan_from(plan.departure(), stages, day) == plan }
+  }
+
   claim if result.is_empty() {
     every other: Plan { not is_safe(other, stages, day) }
   }

@@ -2,30 +2,48 @@
 import ./job { Job }
 import ./pinch { tightest }
 import ./plan { Day, Plan, Stage, begins_by_sailing, is_safe }
+import ./room { is_as_good, plan_at, roomiest }
 import ./schedule { all_plans }
 import ./setup { Setup, is_possible }
 
 pub data Choice { job: Job, plan: Plan, kwh_saved: Int }
 
-spec fn is_shortest(plan: Plan, stages: [Stage], day: Day) -> Bool {
+// No safe plan has less time at sea, and none that ties stays further inside its limits.
+pub spec fn is_best(plan: Plan, stages: [Stage], day: Day) -> Bool {
   every other: Plan {
-    if is_safe(other, stages, day) {
-      plan.home() - plan.departure() <= other.home() - other.departure()
-    }
+    if is_safe(other, stages, day) { is_as_good(plan, other, stages, day) }
   }
 }
 
-// The plan with the least time at sea. Of those that tie, it's the one that stays furthest inside
-// its limits, and then the earliest.
+// The roomiest plan for each sailing time that gives the least time at sea.
+fn shortest_plans(stages: [Stage], day: Day) -> List<Plan> {
+  proved require begins_by_sailing(stages)
+  claim every plan in result {
+    is_safe(plan, stages, day) and plan_at(plan.departure(), stages, day) == plan
+  }
+
+  claim every plan in result { plan.time_at_sea() == result[0].time_at_sea() }
+  claim every other: Plan {
+    if is_safe(other, stages, day) {
+      any plan in result { is_as_good(plan, other, stages, day) }
+    }
+  }
+
+  plans = all_plans(stages, day)
+  least = plans.map(plan => plan.time_at_sea()).min() else return []
+  plans.filter(plan => plan.time_at_sea() == least).map(plan => roomiest(plan, stages, day))
+}
+
+// Of the best plans, this is the first to sail.
 fn best_plan(stages: [Stage], day: Day) -> Plan? {
-  claim if result is some(plan) { is_safe(plan, stages, day) }
+  proved require begins_by_sailing(stages)
+  claim if result is some(plan) { is_safe(plan, stages, day) and is_best(plan, stages, day) }
+  claim if result is some(plan) { plan_at(plan.departure(), stages, day) == plan }
   claim if result is none {
     every other: Plan { not is_safe(other, stages, day) }
   }
 
-  claim if result is some(plan) and begins_by_sailing(stages) { is_shortest(plan, stages, day) }
-
-  all_plans(stages, day).min_by(plan => (plan.time_at_sea(), tightest(plan, stages, day).strain()))
+  shortest_plans(stages, day).min_by(plan => tightest(plan, stages, day).strain())
 }
 
 fn choice_for(job: Job, setup: Setup) -> Choice? {
@@ -34,7 +52,7 @@ fn choice_for(job: Job, setup: Setup) -> Choice? {
     choice.job == job
       and choice.kwh_saved == job.kwh_saved(setup.days_to_next)
       and is_safe(choice.plan, setup.trip(job), setup.day())
-      and is_shortest(choice.plan, setup.trip(job), setup.day())
+      and is_best(choice.plan, setup.trip(job), setup.day())
   }
 
   if not setup.crew.can_do(job) { return none }
@@ -52,9 +70,7 @@ pub fn shortlist(backlog: [Job], setup: Setup) -> List<Choice> {
 
   claim every choice in result { backlog.has(choice.job) and is_possible(choice.job, setup) }
   claim every choice in result { is_safe(choice.plan, setup.trip(choice.job), setup.day()) }
-  claim every choice in result {
-    is_shortest(choice.plan, setup.trip(choice.job), setup.day())
-  }
+  claim every choice in result { is_best(choice.plan, setup.trip(choice.job), setup.day()) }
 
   // The job that saves the most comes first.
   claim every choice in result { choice.kwh_saved == choice.job.kwh_saved(setup.days_to_next) }

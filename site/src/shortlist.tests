@@ -42,3 +42,13 @@ test "of two equally short trips, the one with more room under its limits is cho
   expect tightest(plan, setup.trip(job), setup.day())
     == Pinch { quarter: 42, activity: :leaving, measure: :waves, value: 1, limit: 1.2 }
 }
+
+test "a crew that has to wait anyway does its lift in the calmer hour" {
+  // The swell keeps the crew on the turbine from 08:00 to 11:00. The first of those hours is right
+  // at the limit for lifting.
+  var day = day_of("..sss..")
+  day.forecast.hours[8].wind = 10
+  plan = shortlist([job_with(1, :lifting, 4)], setup_for(day))[0].plan
+  expect plan.bookings.map(booking => time_of(booking.start()))
+    == ["06:30", "07:30", "09:00", "11:00", "11:30"]
+}

@@ -8,7 +8,8 @@ import ../figures { megawatt_hours }
 import ../job { Job }
 import ../obstacle { Attempt, Reason, attempt_from }
 import ../plan { Plan, Stage }
-import ../schedule { all_plans, plan_from }
+import ../room { plan_at }
+import ../schedule { all_plans }
 import ../span { Span, spans_of, spans_where, times_of }
 import ../state
 import ./job_editor
@@ -22,7 +23,7 @@ pub view TripDetail(job: Job, suggested: Int) {
   live stages = state.setup.trip(job)
   live departure =
     (@tried else suggested).clamp(@day.shift.first_quarter(), @day.shift.end_quarter() - 1)
-  live plan = plan_from(@departure, @stages, @day)
+  live plan = plan_at(@departure, @stages, @day)
   live attempt = attempt_from(@departure, @stages, @day)
   live workable = all_plans(@stages, @day).map(plan => plan.departure())
 

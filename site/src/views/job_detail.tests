@@ -1,4 +1,6 @@
 import test_tabs { BrowserTab, css, open_tab }
+import ../helpers { day_of, desk_for, job_with }
+import ../page_helpers { open_desk }
 
 with test_tabs
 
@@ -76,4 +78,18 @@ test "the detail shows how the saving is worked out" {
   expect tab.texts(css(".facts")) == [
     "It takes 2 technicians (Electrical), 17 nautical miles out. The fault costs 70% of the turbine's output, or 403 MWh in 6 days. Stopping it for the work gives up 3.6 MWh.",
   ]
+}
+
+test "a lift that's put off to a calmer hour has that hour in the stages and in the briefing" {
+  var day = day_of("..sss..")
+  day.forecast.hours[8].wind = 10
+  tab = open_desk(desk_for(day, [job_with(1, :lifting, 4)]))
+  tab.click(css(".title"))
+  for departure in ["26", "24"] {
+    tab.type("Sailing time", departure)
+    expect stage_times(tab)[2] == "09:00–10:00"
+    expect verdict(tab).ends_with("lifting at 09:00, in waves of 1.6 m against a limit of 1.8 m.")
+    tab.click("Copy briefing")
+    expect (tab.copied() else "").lines()[5].starts_with("09:00–10:00  Work")
+  }
 }
