@@ -1,5 +1,6 @@
 // The rules of SPEC.md, and the harms that they're there to prevent, said of the list that the page
 // shows. Nothing here runs. `stet prove` proves it for every backlog, boat, crew and forecast.
+import ./backlog { Backlog }
 import ./clock { quarters_in_day, quarters_in_hour }
 import ./job { Job }
 import ./limits { Activity, Limits }
@@ -145,4 +146,25 @@ pub proof fn the_slider_raises_every_hour_in_full(
   }
 
   claim setup.worsened(0) == setup
+}
+
+// Two jobs that are listed at two positions of the slider are in the same order at both, even if
+// they save the same.
+pub proof fn the_slider_never_reorders_the_list(
+  backlog: Backlog,
+  setup: Setup,
+  one: Worsening,
+  another: Worsening,
+) {
+  spec here = shortlist(backlog.jobs, setup.worsened(one))
+  spec there = shortlist(backlog.jobs, setup.worsened(another))
+  claim every j in 0..here.size {
+    every i in 0..j {
+      every l in 0..there.size {
+        every k in 0..l {
+          not (here[i].job.id == there[l].job.id and here[j].job.id == there[k].job.id)
+        }
+      }
+    }
+  }
 }

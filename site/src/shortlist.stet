@@ -1,5 +1,5 @@
 // The backlog, narrowed to the jobs that fit and ranked by the energy that they save.
-import ./job { Job }
+import ./job { Days, Job }
 import ./pinch { tightest }
 import ./plan { Day, Plan, Stage, begins_by_sailing, is_safe }
 import ./room { is_as_good, plan_at, roomiest }
@@ -60,6 +60,12 @@ fn choice_for(job: Job, setup: Setup) -> Choice? {
   Choice { job, plan, kwh_saved: job.kwh_saved(setup.days_to_next) }
 }
 
+// Which of two jobs comes first. The weather has no say in it.
+pub spec fn outranks(job: Job, other: Job, backlog: [Job], days: Days) -> Bool {
+  job.kwh_saved(days) > other.kwh_saved(days)
+    or (job.kwh_saved(days) == other.kwh_saved(days) and appears_before(backlog, job, other))
+}
+
 pub fn shortlist(backlog: [Job], setup: Setup) -> List<Choice> {
   // A job is listed if it's possible, and not otherwise.
   claim every job in backlog {
@@ -72,12 +78,28 @@ pub fn shortlist(backlog: [Job], setup: Setup) -> List<Choice> {
   claim every choice in result { is_safe(choice.plan, setup.trip(choice.job), setup.day()) }
   claim every choice in result { is_best(choice.plan, setup.trip(choice.job), setup.day()) }
 
-  // The job that saves the most comes first.
+  // None is listed twice.
+  claim if backlog.all_distinct(job => job.id) { result.all_distinct(choice => choice.job.id) }
+
+  // The job that saves the most comes first, and jobs that tie keep the backlog's order.
   claim every choice in result { choice.kwh_saved == choice.job.kwh_saved(setup.days_to_next) }
   claim every i in 1..result.size { result[i - 1].kwh_saved >= result[i].kwh_saved }
+  claim every j in 0..result.size {
+    every i in 0..j {
+      outranks(result[i].job, result[j].job, backlog, setup.days_to_next)
+    }
+  }
 
   var choices = List<Choice>()
-  for job in backlog {
+  for at, job in backlog {
+    invariant every choice in choices {
+      any i in 0..at { identical(backlog[i], choice.job) }
+    }
+
+    invariant every j in 0..choices.size {
+      every i in 0..j { appears_before(backlog, choices[i].job, choices[j].job) }
+    }
+
     if choice_for(job, setup) is some(choice) { choices.push(choice) }
   }
 
