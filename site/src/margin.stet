@@ -63,9 +63,28 @@ proof fn never_comes_back(job: Job, setup: Setup, less: Worsening, more: Worseni
   }
 }
 
+// Each job that fits has its own margin under its id, and there's nothing else.
+pub spec fn are_margins_of(margins: Map<Int, Worsening>, backlog: [Job], setup: Setup) -> Bool {
+  every id, _ in margins {
+    any job in backlog { job.id == id }
+  }
+    and every job in backlog {
+      every percent: Worsening {
+        is_possible(job, setup.worsened(percent))
+          == (margins.get(job.id) is some(most) and percent <= most)
+      }
+    }
+}
+
 pub fn margins_of(backlog: [Job], setup: Setup) -> Map<Int, Worsening> {
+  claim if backlog.all_distinct(job => job.id) { are_margins_of(result, backlog, setup) }
+
   var margins = Map<Int, Worsening>()
-  for job in backlog {
+  for at, job in backlog {
+    invariant if backlog.all_distinct(other => other.id) {
+      are_margins_of(margins, backlog[..at], setup)
+    }
+
     if margin(job, setup) is some(percent) { margins[job.id] = percent }
   }
 

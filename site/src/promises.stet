@@ -1,11 +1,14 @@
 // The rules of SPEC.md, and the harms that they're there to prevent, said of the list that the page
 // shows. Nothing here runs. `stet prove` proves it for every backlog, boat, crew and forecast.
 import ./backlog { Backlog }
+import ./board { Board, Survey, as_drawn }
 import ./clock { quarters_in_day, quarters_in_hour }
+import ./desk { Desk }
 import ./job { Job }
 import ./limits { Activity, Limits }
 import ./setup { Setup, is_possible, possible_in_calmer_weather }
 import ./shortlist { shortlist }
+import ./stroke { Stroke }
 import ./weather { Forecast, Limit, Worsening, is_no_calmer, worsening_never_calms }
 
 // These two read the limits and the forecast for themselves, so that they share no mistake with the
@@ -166,5 +169,53 @@ pub proof fn the_slider_never_reorders_the_list(
         }
       }
     }
+  }
+}
+
+// This ties the promises above to the desk. The page's list is the shortlist of the whole backlog,
+// for the boat that's chosen, in the forecast as it's being drawn, with the slider applied.
+pub proof fn the_list_is_for_what_was_entered(desk: Desk, stroke: Stroke?, percent: Worsening) {
+  spec board = Board(Survey(as_drawn(desk, stroke)), percent)
+  spec forecast = if stroke is some(line) { line.forecast } else { desk.forecast }
+  claim identical(board.choices, shortlist(desk.backlog.jobs, board.setup))
+  claim board.setup.forecast == forecast.worsened(percent)
+  claim board.setup.boat == desk.fleet[desk.chosen_boat] and board.setup.crew == desk.crew
+  claim board.setup.shift == desk.shift and board.setup.days_to_next == desk.days_to_next
+}
+
+// No job goes missing from the page or shows twice, and none is there that isn't in the backlog.
+pub proof fn each_job_is_in_exactly_one_list(survey: Survey, percent: Worsening) {
+  spec board = Board(survey, percent)
+  claim every job in survey.backlog.jobs {
+    board.choices.count(choice => choice.job.id == job.id)
+        + board.lost.count(other => other.id == job.id)
+        + board.left_off.count(other => other.id == job.id)
+      == 1
+  }
+
+  claim every choice in board.choices { survey.backlog.jobs.has(choice.job) }
+  claim every job in board.lost + board.left_off { survey.backlog.jobs.has(job) }
+
+  // No list repeats an id, so each counts a job once or not at all.
+  counted_once(board.choices, choice => choice.job.id)
+  counted_once(board.lost, job => job.id)
+  counted_once(board.left_off, job => job.id)
+}
+
+proof fn counted_once<T: Exact>(items: [T], id_of: fn(T) -> Int) {
+  require items.all_distinct(id_of)
+  claim every id: Int {
+    items.count(item => id_of(item) == id)
+      == if items.any(item => id_of(item) == id) { 1 } else { 0 }
+  }
+
+  if items.size > 0 { counted_once(items[..items.size - 1], id_of) }
+}
+
+pub proof fn a_job_is_lost_only_to_the_slider(survey: Survey, percent: Worsening) {
+  claim every job in survey.backlog.jobs {
+    Board(survey, percent).lost.has(job)
+      == (is_possible(job, survey.as_forecast.worsened(0))
+        and not is_possible(job, survey.as_forecast.worsened(percent)))
   }
 }

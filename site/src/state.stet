@@ -1,11 +1,9 @@
 // What the lead has entered, and what follows from it.
 import storage
 import extra/undo
+import ./board { Board, Survey, as_drawn }
 import ./desk { Desk }
 import ./job { Boat, Job }
-import ./margin { margins_of }
-import ./setup { Setup }
-import ./shortlist { shortlist }
 import ./stroke { Point, Stroke }
 import ./weather { Forecast, Measure, Worsening }
 
@@ -25,23 +23,22 @@ pub var stroke: Stroke? = none
 // The slider's position.
 pub var worsening: Worsening = 0
 
+live drawn_desk = as_drawn(@desk, @stroke)
+live survey = Survey(@drawn_desk)
+live board = Board(@survey, @worsening)
+
 pub live backlog = @desk.backlog.jobs
 
 // `as_forecast` is what was entered, and `setup` is that with the slider applied.
-pub live as_forecast = Setup { ..@desk.setup(), forecast: @stroke?.forecast else @desk.forecast }
-pub live setup = @as_forecast.worsened(@worsening)
-
-pub live choices = shortlist(@backlog, @setup)
+pub live as_forecast = @survey.as_forecast
+pub live setup = @board.setup
 
 // By job id, for the jobs that fit the forecast as it was entered.
-pub live margins = margins_of(@backlog, @as_forecast)
+pub live margins = @survey.margins
 
-live unlisted = @backlog
-  .filter(job => not @choices.any(choice => choice.job.id == job.id))
-  .sorted_by(job => -job.kwh_saved(@setup.days_to_next))
-
-pub live lost = @unlisted.filter(job => @margins.has(job.id))
-pub live left_off = @unlisted.filter(job => not @margins.has(job.id))
+pub live choices = @board.choices
+pub live lost = @board.lost
+pub live left_off = @board.left_off
 
 pub fn set_worsening(percent: Worsening) { @worsening = percent }
 
