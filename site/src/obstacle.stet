@@ -2,10 +2,10 @@
 import unicode
 import ./clock { length_of, time_of }
 import ./job { Job, Skill }
-import ./plan { Booking, Day, Plan, Stage, begins_by_sailing }
+import ./plan { Booking, Day, Plan, Stage, begins_by_sailing, is_safe, is_sound }
 import ./room { plan_at, roomiest }
 import ./schedule { book_all, deadline_for }
-import ./setup { Setup }
+import ./setup { Setup, is_possible }
 
 // A trip, as far as it gets. If it's stuck, its next stage had to be done between `ready` and
 // `deadline`.
@@ -15,6 +15,23 @@ pub type Obstacle = skills(List<Skill>) | hands | too_long(quarters: Int) | weat
 
 // This is only for a job that the shortlist has left off.
 pub fn obstacle_to(job: Job, setup: Setup) -> Obstacle {
+  // Whatever is blamed really is in the way, and the weather only once the rest is in order.
+  spec trip = setup.trip(job)
+  spec needed = trip.sum(stage => Int(stage.length))
+  spec available = (setup.shift.end - setup.shift.start) * 4
+  claim match result {
+    :skills(missing) => missing.size > 0 and every skill: Skill {
+      missing.has(skill) == (job.skills.has(skill) and not setup.crew.skills.has(skill))
+    }
+    :hands => setup.crew.hands < job.hands
+    :too_long(quarters) => quarters == needed and needed > available
+    :weather(_) => setup.crew.can_do(job) and needed <= available
+  }
+
+  claim if result is :weather(attempt) and not is_possible(job, setup) {
+    attempt.bookings.size < trip.size
+  }
+
   lacking = setup.crew.lacks(job)
   if not lacking.is_empty() { return :skills(lacking) }
   if setup.crew.hands < job.hands { return :hands }
@@ -28,6 +45,8 @@ pub fn obstacle_to(job: Job, setup: Setup) -> Obstacle {
 // The attempt that gets through the most stages, with the most time left. Of those that tie, it's
 // the last to sail, which waits the least.
 fn furthest_attempt(stages: [Stage], day: Day) -> Attempt {
+  claim result.bookings.size < stages.size or any plan: Plan { is_safe(plan, stages, day) }
+
   var best = attempt_from(day.shift.first_quarter(), stages, day)
   for departure in day.shift.first_quarter() + 1..day.shift.end_quarter() {
     attempt = attempt_from(departure, stages, day)
@@ -44,6 +63,10 @@ pub fn attempt_from(departure: Int, stages: [Stage], day: Day) -> Attempt {
     some(plan) => result.bookings == plan.bookings
     none => result.bookings.size < stages.size
   }
+
+  // Even if it gets stuck, no stage is drawn in an hour that's over its limits.
+  claim every i, booking in result.bookings { is_sound(booking, stages[i], day) }
+  claim if result.bookings.first() is some(first) { first.start() == departure }
 
   deadline = deadline_for(departure, day)
   var bookings = book_all(stages, day, departure, deadline)

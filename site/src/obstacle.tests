@@ -28,6 +28,13 @@ test "the headline names the stage at which the best attempt gets stuck" {
   expect reason_for(lift, "..XXX").headline == "Couldn't finish in time"
 }
 
+test "wind that only stops work inside is named as that" {
+  var setup = setup_for(day_of("...."))
+  setup.boat.limits.inside.wind = 4
+  job = job_with(1, :inside, 4)
+  expect obstacle_to(job, setup).reason(job, setup).headline == "No window for work inside"
+}
+
 test "the detail gives the stage's needs and the times" {
   expect reason_for(lift, "wwwww").detail
     == "“Work” needs 1 h unbroken, with wind up to 10.0 m/s and waves up to 1.8 m. The crew would be ready at 07:30, but wouldn't get that before the shift ends at 11:00."

@@ -6,6 +6,10 @@ import ./clock { quarters_in_day, quarters_in_hour }
 import ./desk { Desk }
 import ./job { Job }
 import ./limits { Activity, Limits }
+import ./margin { grade_of }
+import ./obstacle { attempt_from }
+import ./room { plan_at }
+import ./schedule { all_plans }
 import ./setup { Setup, is_possible, possible_in_calmer_weather }
 import ./shortlist { shortlist }
 import ./stroke { Stroke }
@@ -218,4 +222,27 @@ pub proof fn a_job_is_lost_only_to_the_slider(survey: Survey, percent: Worsening
       == (is_possible(job, survey.as_forecast.worsened(0))
         and not is_possible(job, survey.as_forecast.worsened(percent)))
   }
+}
+
+pub proof fn a_grade_says_what_a_job_survives(survey: Survey) {
+  claim every job in survey.backlog.jobs {
+    if survey.margins.get(job.id) is some(margin) {
+      (grade_of(margin) == :fragile) == not is_possible(job, survey.as_forecast.worsened(10))
+        and (grade_of(margin) == :sturdy) == is_possible(job, survey.as_forecast.worsened(25))
+    }
+  }
+}
+
+// A job opens at its row's sailing time, where its stages and its briefing are the row's plan.
+pub proof fn an_opened_job_shows_the_listed_plan(backlog: [Job], setup: Setup) {
+  claim every choice in shortlist(backlog, setup) {
+    (departure, stages) = (choice.plan.departure(), setup.trip(choice.job))
+    plan_at(departure, stages, setup.day()) == choice.plan
+      and attempt_from(departure, stages, setup.day()).bookings == choice.plan.bookings
+  }
+}
+
+pub proof fn the_green_sailing_times_are_those_that_work(job: Job, setup: Setup, departure: Int) {
+  claim all_plans(setup.trip(job), setup.day()).any(plan => plan.departure() == departure)
+    == (plan_at(departure, setup.trip(job), setup.day()) is not none)
 }

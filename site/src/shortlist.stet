@@ -53,6 +53,7 @@ fn choice_for(job: Job, setup: Setup) -> Choice? {
       and choice.kwh_saved == job.kwh_saved(setup.days_to_next)
       and is_safe(choice.plan, setup.trip(job), setup.day())
       and is_best(choice.plan, setup.trip(job), setup.day())
+      and plan_at(choice.plan.departure(), setup.trip(job), setup.day()) == choice.plan
   }
 
   if not setup.crew.can_do(job) { return none }
@@ -77,6 +78,9 @@ pub fn shortlist(backlog: [Job], setup: Setup) -> List<Choice> {
   claim every choice in result { backlog.has(choice.job) and is_possible(choice.job, setup) }
   claim every choice in result { is_safe(choice.plan, setup.trip(choice.job), setup.day()) }
   claim every choice in result { is_best(choice.plan, setup.trip(choice.job), setup.day()) }
+  claim every choice in result {
+    plan_at(choice.plan.departure(), setup.trip(choice.job), setup.day()) == choice.plan
+  }
 
   // None is listed twice.
   claim if backlog.all_distinct(job => job.id) { result.all_distinct(choice => choice.job.id) }

@@ -6,10 +6,20 @@ pub data Span { start: Int, end: Int }
 
 pub fn Span.text(self) -> Text { "{time_of(@start)}–{time_of(@end)}" }
 
+spec fn covers(spans: [Span], quarter: Int) -> Bool {
+  any span in spans { span.start <= quarter < span.end }
+}
+
 // Joins quarters that follow one another into spans.
 pub fn spans_of(quarters: [Int]) -> List<Span> {
+  // So a stage that pauses is never drawn or printed as running through the bad hour.
+  claim every quarter: Int { covers(result, quarter) == quarters.has(quarter) }
+
   var spans = List<Span>()
-  for quarter in quarters {
+  for at, quarter in quarters {
+    invariant every span in spans { span.start < span.end }
+    invariant every other: Int { covers(spans, other) == quarters[..at].has(other) }
+
     if spans.last()?.end == quarter {
       spans[spans.size - 1].end += 1
     } else {
