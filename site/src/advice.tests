@@ -31,3 +31,9 @@ test "a job that costs more than it saves is never recommended" {
   expect advice_for([job_with(1, :inside, 4, percent_lost: 1)], "......")
     .starts_with("None is worth")
 }
+
+test "a job that costs more than it saves isn't offered as the safer bet" {
+  (fragile, costly) = (job_with(1, :inside, 12), job_with(2, :inside, 2, percent_lost: 1))
+  expect advice_for([fragile, costly], "cc....")
+    .ends_with("there's no safer job that's worth the trip.")
+}

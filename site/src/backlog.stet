@@ -19,12 +19,24 @@ pub fn Backlog.of(jobs: [Job]) -> Backlog {
 
 // The job is given an id that has never been used.
 pub fn Backlog.add(edit self, job: Job) {
+  claim @jobs == old @jobs + [Job { ..job, id: old @next_id }]
+
   @jobs.push(Job { ..job, id: @next_id })
   @next_id += 1
 }
 
 // A job that another tab has removed is added again, so that the edit isn't lost.
 pub fn Backlog.update(edit self, job: Job) {
+  claim every i, other in old @jobs {
+    @jobs[i] == if other.id == job.id { job } else { other }
+  }
+
+  claim if (old @jobs).any(other => other.id == job.id) {
+    @jobs.size == old @jobs.size
+  } else {
+    @jobs == old @jobs + [Job { ..job, id: old @next_id }]
+  }
+
   if @jobs.find_where(other => other.id == job.id) is some(at) {
     @jobs[at] = job
   } else {
@@ -33,5 +45,7 @@ pub fn Backlog.update(edit self, job: Job) {
 }
 
 pub fn Backlog.remove(edit self, id: Int) {
+  claim @jobs == (old @jobs).filter(job => job.id != id)
+
   if @jobs.find_where(job => job.id == id) is some(at) { _ = @jobs.remove(at) }
 }
