@@ -1,4 +1,13 @@
 import test_tabs { css, open_tab }
+import ./board { Board, Survey }
+import ./desk { Desk }
+import ./margin { grade_of }
+import ./obstacle { attempt_from, obstacle_to }
+import ./page_helpers { open_desk }
+import ./room { plan_at }
+import ./samples { Outlook }
+import ./span { Span, times_of }
+import ./weather { Worsening }
 
 with test_tabs
 
@@ -27,6 +36,48 @@ test "the advice follows the slider" {
   tab.type("Percent worse than forecast", "12")
   expect tab.is_visible("6 of 12 jobs fit if it's 12% worse")
   expect tab.has_text(css(".advice"), "Best: “Reset the tripped converter” at A03")
+}
+
+type SampleBoat = Int where 0 <= it < 3
+type InShift = Int where 24 <= it < 80
+
+// The rules are proved, so they can say what's right. This tests that the views ask them about the
+// right boat and weather, and print their answers in the right places.
+test "the page shows what the rules give, for any boat, slider and sailing time" (
+  outlook: Outlook,
+  chosen_boat: SampleBoat,
+  percent: Worsening,
+  departure: InShift,
+) {
+  set_time_limit(120s)
+  desk = Desk { ..Desk.sample(), forecast: outlook.forecast(), chosen_boat }
+  survey = Survey(desk)
+  Board { setup, choices, lost, left_off } = Board(survey, percent)
+  tab = open_desk(desk)
+  tab.type("Percent worse than forecast", "{percent}")
+
+  expect tab.texts(css("#fits .title")) == choices.map(choice => choice.job.title)
+  expect tab.texts(css("#fits .times")) == choices.map(
+    choice => Span { start: choice.plan.departure(), end: choice.plan.home() }.text()
+  )
+  for (id, jobs) in [("lost", lost), ("left-off", left_off)] {
+    expect tab.texts(css("#{id} .title")) == jobs.map(job => job.title)
+    expect tab.texts(css("#{id} .reason"))
+      == jobs.map(job => obstacle_to(job, setup).reason(job, setup).headline)
+  }
+
+  margins = (choices.map(choice => choice.job) + lost).filter_map(job => survey.margins.get(job.id))
+  expect tab.texts(css(".margin")) == margins.map(most => "{grade_of(most).label} · to +{most}%")
+
+  if choices.last() is some(choice) {
+    stages = setup.trip(choice.job)
+    tab.click(css(".title", text: choice.job.title))
+    tab.type("Sailing time", "{departure}")
+    times = attempt_from(departure, stages, setup.day()).bookings
+      .map(booking => times_of(booking.quarters))
+    expect tab.texts(css(".stages .stage-times")).filter(text => text.contains(":")) == times
+    expect tab.is_visible("Copy briefing") == (plan_at(departure, stages, setup.day()) is not none)
+  }
 }
 
 test "nothing runs off the side, from a phone to a wide screen" {

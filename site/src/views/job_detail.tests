@@ -1,6 +1,8 @@
 import test_tabs { BrowserTab, css, open_tab }
+import ../desk { Desk }
 import ../helpers { day_of, desk_for, job_with }
 import ../page_helpers { open_desk }
+import ../samples { sample_fleet }
 
 with test_tabs
 
@@ -91,5 +93,43 @@ test "a lift that's put off to a calmer hour has that hour in the stages and in 
     expect verdict(tab).ends_with("lifting at 09:00, in waves of 1.6 m against a limit of 1.8 m.")
     tab.click("Copy briefing")
     expect (tab.copied() else "").lines()[5].starts_with("09:00–10:00  Work")
+  }
+}
+
+// The slider takes the 9.5 m/s at 08:00 over the limit for lifting. The boat that's chosen is the
+// second, and the first is slower and could lift in that.
+fn open_interrupted_lift() -> BrowserTab {
+  var day = day_of("....."), job = job_with(1, :lifting, 4)
+  day.forecast.hours[8].wind = 9.5
+  job.work[0].can_pause = true
+  desk = desk_for(day, [job])
+  tab = open_desk(Desk { ..desk, fleet: [sample_fleet[1], desk.fleet[0]], chosen_boat: 1 })
+  tab.click(css(".title"))
+  tab.type("Percent worse than forecast", "10")
+  tab
+}
+
+test "an opened job and its briefing follow the slider and the chosen boat" {
+  tab = open_interrupted_lift()
+  expect stage_times(tab)
+    == ["06:00–07:00", "07:00–07:30", "07:30–08:00, 09:00–09:30", "09:30–10:00", "10:00–11:00"]
+  closest = "The closest call is leaving at 09:30, in waves of 1.1 m against a limit of 1.2 m."
+  expect verdict(tab) == "Sail at 06:00, home at 11:00, with 1 h of waiting. {closest}"
+  tab.click("Copy briefing")
+  expect (tab.copied() else "").ends_with(
+    "This supposes weather 10% worse than forecast.\n{closest}"
+  )
+}
+
+test "a paused stage is drawn on each side of the hour that the slider has turned red" {
+  tab = open_interrupted_lift()
+  expect tab.count(css(".over-limits")) == 1
+  expect tab.attribute(css("[data-activity=lifting] .over-limits"), "data-tip")
+    == "Over the limits, 08:00–09:00"
+  for place in [".summary", ".stages"] {
+    expect tab.count(css("{place} .stage[data-activity=lifting]")) == 2
+    for times in ["07:30–08:00", "09:00–09:30"] {
+      expect tab.count(css("{place} [data-tip='Work, {times}']")) == 1
+    }
   }
 }

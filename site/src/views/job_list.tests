@@ -33,6 +33,12 @@ test "a stuck attempt is marked from when the crew is ready until the boat has t
   expect drawn(open_tab("/"), "#left-off .job:nth-child(2)", ".stuck") == [(64, 76)]
 }
 
+test "a stuck attempt draws the stages that it gets through, and no trip home" {
+  // The bearing is 29 miles out, which takes five quarters at 24 knots.
+  passages = drawn(open_tab("/"), "#left-off .job:nth-child(2)", "[data-activity=sailing]")
+  expect passages == [(24, 29)]
+}
+
 test "the sailing times that work are marked, from 06:00 to the one at 09:15" {
   tab = open_tab("/")
   tab.click(css(first_row))
