@@ -1,4 +1,6 @@
 import test_tabs { css, open_tab }
+import ./helpers { day_of, desk_for }
+import ./page_helpers { open_desk }
 
 with test_tabs
 
@@ -55,4 +57,41 @@ test "Undo keeps a change from another tab that this one hadn't yet heard of" {
   tab.click("Settled")
   tab.click("Undo")
   expect tab.is_checked("High voltage")
+}
+
+test "starting over puts the slider back too" {
+  tab = open_tab("/")
+  tab.click("Settled")
+  tab.type("Percent worse than forecast", "30")
+  tab.click("Start over")
+  expect tab.is_visible(as_sampled) and tab.is_visible("As forecast")
+}
+
+// The proofs rely on these, and a save is the one way in for a desk that the code didn't make.
+test "a save is refused if it repeats an id, would reuse one, or has no such boat or shift" {
+  (good, bad) = each(
+    (`"id":2,`, `"id":1,`),
+    (`"next_id":13`, `"next_id":12`),
+    (`"chosen_boat":0`, `"chosen_boat":3`),
+    (`"end":20`, `"end":25`),
+  )
+  tab = open_tab("/")
+  tab.click("Settled")
+  tab.store(
+    :local,
+    "desk",
+    (tab.stored(:local, "desk") else panic("it's saved")).replace(good, bad),
+  )
+  tab.reload()
+  expect tab.has_text(css(".alert"), "couldn't be read") and tab.is_visible(as_sampled)
+}
+
+test "Undo goes back 200 changes, and no further" {
+  set_time_limit(120s)
+  tab = open_desk(desk_for(day_of("."), []))
+  for _ in 0..201 { tab.click("Rigging") }
+  for _ in 0..199 { tab.click("Undo") }
+  expect not tab.is_disabled("Undo")
+  tab.click("Undo")
+  expect tab.is_disabled("Undo") and tab.is_checked("Rigging")
 }

@@ -88,3 +88,47 @@ test "a bar's height is its share of the chart" {
   bar = tab.bounding_box(css("[data-measure=wind] .hour:nth-child(2) .entered"))
   expect (bar.height - chart.height / 2.0).abs() < 0.1  // It's 12 m/s, of 24.
 }
+
+test "waves are drawn on their own scale, and leave the wind alone" {
+  tab = open_tab("/")
+  chart = role(:img, "Waves by the hour")
+  box = tab.bounding_box(chart)
+  tab.point_at(chart, box.width * 9.5 / 24.0, box.height / 4.0)
+  tab.pointer_down()
+  tab.pointer_up()
+  expect values(tab, "waves")[8..11] == ["1.0", "3.0", "0.9"]
+  expect values(tab, "wind")[9] == "6.8"
+}
+
+test "the list follows a line that's still being drawn, with the slider applied to it" {
+  tab = open_tab("/")
+  tab.type("Percent worse than forecast", "12")
+  expect tab.count(css("#fits .title")) == 6
+
+  // A crew could climb aboard in 14 m/s, but not in 12% more.
+  point_at_wind(tab, 6.0, 14.0)
+  tab.pointer_down()
+  point_at_wind(tab, 19.0, 14.0)
+  expect values(tab, "wind")[12] == "15.7" and tab.count(css("#fits .title")) == 0
+  expect tab.texts(css("#lost .title")) == ["Reset the tripped converter", "Clean the slip ring"]
+  expect tab.is_disabled("Undo")
+}
+
+test "Undo in the middle of a line isn't overwritten when the line ends" {
+  tab = open_tab("/")
+  tab.click("Settled")
+  point_at_wind(tab, 9.0, 12.0)
+  tab.pointer_down()
+  tab.press("ctrl+z")
+  tab.pointer_up()
+  expect tab.attribute("Closing window", "aria-pressed") == "true"
+}
+
+test "the forecast's own bar stays its height under the worse one" {
+  tab = open_tab("/")
+  tab.type("Percent worse than forecast", "50")
+  for (bar, height) in [(".entered", 50), (".raised", 75)] {
+    style = tab.attribute(css("[data-measure=wind] .hour:nth-child(2) {bar}"), "style") else ""
+    expect style.contains("height: {height}%")
+  }
+}

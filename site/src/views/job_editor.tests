@@ -28,6 +28,21 @@ test "a new job is planned and ranked with the rest" {
   expect tab.texts(css("#fits .saved"))[1] == "458 MWh"
 }
 
+test "a new job's distance, people and skills are kept, and can rule it out" {
+  tab = open_tab("/")
+  begin_new_job(tab, "Change the switchgear")
+  tab.type("Nautical miles out", "31")
+  tab.type("Technicians needed", "3")
+  tab.click(css("dialog label", text: "High voltage"))
+  tab.click("Save")
+  expect tab.is_visible("“Change the switchgear” is added, but doesn't fit.")
+  tab.click(css(".title", text: "Change the switchgear"))
+  expect tab.has_text(
+    css(".facts"),
+    "It takes 3 technicians (High voltage), 31 nautical miles out.",
+  )
+}
+
 test "a form that's half filled isn't saved, and is blank the next time" {
   tab = open_tab("/")
   begin_new_job(tab, "   ")
