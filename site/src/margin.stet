@@ -42,6 +42,7 @@ pub fn margin(job: Job, setup: Setup) -> Worsening? {
         is_possible(job, setup.worsened(middle))
       }
     } by {
+      // It's the same fact as above, read the other way.
       never_comes_back(job, setup, middle, more)
     }
 

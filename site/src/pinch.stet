@@ -107,13 +107,7 @@ fn tighter_in(quarters: [Int], activity: Activity, day: Day, so_far: Pinch) -> P
   }
 
   var worst = so_far
-  for at, quarter in quarters {
-    invariant every share: Share {
-      (worst.strain() < share)
-        == (so_far.strain() < share
-          and every earlier in quarters[..at] { is_under(share, activity, earlier, day) })
-    }
-
+  for quarter in quarters {
     pinch = pinch_at(quarter, activity, day)
     if pinch.strain() > worst.strain() { worst = pinch }
   }

@@ -117,6 +117,7 @@ pub proof fn worse_weather_adds_no_job(backlog: [Job], setup: Setup, worse: Fore
   prove every job in backlog {
     if is_possible(job, Setup { ..setup, forecast: worse }) { is_possible(job, setup) }
   } by {
+    // The plan that's safe in the worse weather is safe in the calmer too.
     possible_in_calmer_weather(job, setup, worse)
   }
 }

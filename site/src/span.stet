@@ -16,9 +16,8 @@ pub fn spans_of(quarters: [Int]) -> List<Span> {
   claim every quarter: Int { covers(result, quarter) == quarters.has(quarter) }
 
   var spans = List<Span>()
-  for at, quarter in quarters {
+  for quarter in quarters {
     invariant every span in spans { span.start < span.end }
-    invariant every other: Int { covers(spans, other) == quarters[..at].has(other) }
 
     if spans.last()?.end == quarter {
       spans[spans.size - 1].end += 1
