@@ -32,26 +32,33 @@ Where the spec is silent, these were decided:
 - **The boat stands by.** The crew may wait between stages, or in one that can pause, but the boat's sailing limits hold from departure until it's home. Waiting has no other limit, so a crew can be on a turbine during an hour in which it couldn't leave.
 - The forecast is one day of 24 hours, with one wind speed and one wave height for each. Weather that's exactly at a limit is within it. Plans are in quarter hours, and passages are rounded up. Climbing aboard and leaving take half an hour each.
 - A crew can do a job if it has enough people, and each skill is aboard.
-- The plan that's shown has the least time at sea. Of those that tie, it's the one that stays furthest inside its limits. A job's margin is for the job, and reaching it may take another sailing time.
+- The plan that's shown has the least time at sea. Of those that tie, it's the one that stays furthest inside its limits, going by its closest call in thousandths of the limit. So a crew that has to wait anyway may do its waiting first, and the work in a calmer hour. A job's margin is for the job, and reaching it may take another sailing time.
 - A job saves what its fault would cost until the next trip, less what's lost while the turbine is stopped for the transfers and the work. A healthy turbine is taken to average 4 MW, whatever the forecast, so the slider never reorders the list. A job that costs more than it saves is still listed, but isn't recommended.
 
 ## What's proved, and what's only tested
 
 These are proved for every backlog, boat, crew, shift and forecast. Most are stated in [promises.stet](site/src/promises.stet) and [shortlist.stet](site/src/shortlist.stet), and what makes a plan safe is in [plan.stet](site/src/plan.stet).
 
-- The three rules from the spec hold of the list. The third covers the slider, and any other change that lowers no hour's wind or waves.
-- Every listed plan sails out, climbs aboard, does the work in order, leaves and sails home, inside the shift. The boat is never out beyond its sailing limits, even while it waits.
-- No job is missed. If the crew can do it and any safe plan in quarter hours exists, it's listed.
-- The list is in order of energy saved. The sum that gives that energy is only tested.
-- A job's margin is exactly the last position of the slider at which it fits.
-- Rounding never moves the slider's worse weather to the other side of a limit.
-- No two jobs in the backlog share an id.
+| About | Proved | Where the proof stops, and only tests go on |
+|-|-|-|
+| The spec | Its three rules hold of the list. The third covers the slider, and any other change that lowers no hour's wind or waves. | |
+| A listed trip | It sails out, climbs aboard, does the work in order, leaves and sails home, inside the shift. Each transfer gets half an hour, and each passage its time at the boat's speed, rounded up. The boat is never out beyond its sailing limits, even while it waits. | Printing and drawing its times |
+| The lists | If the crew can do a job and any safe plan in quarter hours exists, it's listed. Each job is in exactly one of the three lists, once, and it's *lost* just when only the slider rules it out. | The counts beside the boats and the slider |
+| The ranking | The jobs that fit are in order of energy saved, by the sum above, and ties keep the backlog's order. The slider never reorders them. | The order of the other two lists, and rounding to MWh |
+| The plan that's shown | No safe plan has less time at sea, and none that ties has more room under its limits. | Which is taken if they tie on both, and the hour and activity that are named as the closest call |
+| The slider | It raises every hour's wind and waves by its full percentage, and changes nothing else. Rounding up, and stopping at the top of the scale, never move the weather to the other side of a limit. | |
+| Margins | A job's margin is exactly the last position of the slider at which it fits. *Fragile* and *sturdy* mean what's said above. | The advice at the top of the page |
+| An opened job | At its row's sailing time, it has the row's plan. At any time that has a safe plan, it has one that sails then, and the stages that it draws are that plan's. The green times are exactly those. | The words of the verdict and the briefing, and the red hours |
+| A job that doesn't fit | If a skill, the crew's size or the shift is blamed, it really falls short. The weather is only blamed when none of them does. | Which stuck attempt is shown, and its wording |
+| What's entered | The list is for the desk's backlog, chosen boat, crew and shift, in its forecast or the line that's being drawn, with the slider applied. A line changes only its own measure, in the hours that it crosses. Adding, editing or removing a job leaves the others alone, and no two jobs share an id. | The pointer, pasting, the forms, saving, Undo and two tabs |
 
-The rest is only tested: which of a job's safe plans is shown, the reasons why a job doesn't fit, the advice and the briefing, drawing and pasting a forecast, the forms, saving and Undo, and that the page passes the rules what was entered and draws what they return. The sailing times that work are also compared with a slow model, on generated days.
+Every proof is about the rules' functions, and most assume that a call returns and doesn't panic. None is about state.stet or a view, so it's only tested that the page calls those functions with the right values and shows what they return. One test compares the page with the rules over generated choices of sample forecast, boat, slider and sailing time, and others read back figures that were worked out by hand. The sailing times that work, and their times home, are also compared with a slow model on generated days.
+
+A saved desk is checked at run time, as it's read. If a number is out of range, an id is repeated or the chosen boat doesn't exist, the page says that it couldn't be read and shows the sample day.
 
 ## The code
 
-The files in site/src are rules, with no vars or views, apart from state.stet and app.stet. The views and their styles are in site/src/views.
+The files in site/src are rules, with no vars or views, apart from state.stet and app.stet. [board.stet](site/src/board.stet) leads from the saved desk to the three lists. The views and their styles are in site/src/views.
 
 The page uses Stet's look, icons, dialogs, toasts, tooltips and shortcuts, with extra/data_table for the limits and the forecast, extra/sortable for a job's stages, and extra/undo. It leaves these:
 
