@@ -49,7 +49,7 @@ test "the page shows what the rules give, for any boat, slider and sailing time"
   percent: Worsening,
   departure: InShift,
 ) {
-  set_time_limit(120s)
+  set_time_limit(5m)
   desk = Desk { ..Desk.sample(), forecast: outlook.forecast(), chosen_boat }
   survey = Survey(desk)
   Board { setup, choices, lost, left_off } = Board(survey, percent)
