@@ -72,10 +72,15 @@ test "a line is one step for Undo, and is drawn on the forecast and not on the w
   expect values(tab, "wind")[7..10] == ["7.6", "7.0", "6.8"] and tab.is_disabled("Undo")
 }
 
-test "a finger that turns out to be scrolling changes nothing" {
+fn open_on_touch_screen() -> BrowserTab {
   tab = open_blank_tab()
   tab.add_touch_screen()
   tab.visit("/")
+  tab
+}
+
+test "a finger that turns out to be scrolling changes nothing" {
+  tab = open_on_touch_screen()
   tab.finger_down(wind_chart, 5.0, 5.0)
   expect values(tab, "wind")[0] != "12.4"
   tab.cancel_touch()
@@ -131,4 +136,16 @@ test "the forecast's own bar stays its height under the worse one" {
     style = tab.attribute(css("[data-measure=wind] .hour:nth-child(2) {bar}"), "style") else ""
     expect style.contains("height: {height}%")
   }
+}
+
+test "a thumb that brushes the wind chart doesn't turn the waves being drawn into wind" {
+  tab = open_on_touch_screen()
+  (waves_chart, wind) = (role(:img, "Waves by the hour"), values(tab, "wind"))
+  tab.finger_down(waves_chart, 200.0, 35.0)
+  tab.finger_down(wind_chart, 20.0, 5.0, finger: 2)
+  tab.finger_move(waves_chart, 500.0, 35.0)
+  tab.finger_up()
+  tab.finger_up(finger: 2)
+  expect values(tab, "wind") == wind
+  expect values(tab, "waves")[12] == "2.0"
 }
