@@ -149,3 +149,26 @@ test "a thumb that brushes the wind chart doesn't turn the waves being drawn int
   expect values(tab, "wind") == wind
   expect values(tab, "waves")[12] == "2.0"
 }
+
+test "a line is what its own finger draws, whatever another finger does meanwhile" {
+  set_time_limit(120s)
+  (drawn_on, touched) = (each("Wind", "Waves"), each("Wind", "Waves"))
+  other_finger = each("rests", "taps", "slides")
+  (chart, other) = (role(:img, "{drawn_on} by the hour"), role(:img, "{touched} by the hour"))
+  tab = open_on_touch_screen()
+  tab.finger_down(chart, 200.0, 5.0)
+  tab.finger_move(chart, 500.0, 20.0)
+  tab.finger_up()
+  drawn_alone = tab.texts(css(".value"))
+  tab.click("Undo")
+  expect tab.texts(css(".value")) != drawn_alone
+
+  tab.finger_down(chart, 200.0, 5.0)
+  tab.finger_down(other, 20.0, 60.0, finger: 2)
+  if other_finger == "slides" { tab.finger_move(other, 120.0, 60.0, finger: 2) }
+  if other_finger != "rests" { tab.finger_up(finger: 2) }
+  tab.finger_move(chart, 500.0, 20.0)
+  tab.finger_up()
+  if other_finger == "rests" { tab.finger_up(finger: 2) }
+  expect tab.texts(css(".value")) == drawn_alone
+}
