@@ -19,6 +19,7 @@ pub live can_redo = @history.can_redo()
 
 // A line that's being drawn on the forecast. The page follows it, but it's only kept once it ends.
 pub var stroke: Stroke? = none
+var drawing_pointer = 0
 
 // The slider's position.
 pub var worsening: Worsening = 0
@@ -74,7 +75,12 @@ pub fn add_job(job: Job) { change(it => it.backlog.add(job)) }
 pub fn update_job(job: Job) { change(it => it.backlog.update(job)) }
 pub fn remove_job(id: Int) { change(it => it.backlog.remove(id)) }
 
-pub fn begin_stroke(measure: Measure, point: Point) {
+// Other pointers are ignored until the line ends, since they may be on another chart's scale.
+pub fn is_drawing(pointer: Int) -> Bool { @stroke is not none and @drawing_pointer == pointer }
+
+pub fn begin_stroke(pointer: Int, measure: Measure, point: Point) {
+  if @stroke is not none and not is_drawing(pointer) { return }
+  @drawing_pointer = pointer
   @stroke = Stroke(@desk.forecast, measure, point)
 }
 

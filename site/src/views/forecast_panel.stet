@@ -65,10 +65,12 @@ view Chart(measure: Measure) {
         class="bars"
         role="img"
         aria-label="{measure.label} by the hour"
-        on.pointerdown={if event.button == 0 { state.begin_stroke(measure, point_at(event)) }}
-        on.pointermove={state.extend_stroke(point_at(event))}
-        on.pointerup={state.end_stroke()}
-        on.pointercancel={state.cancel_stroke()}
+        on.pointerdown={
+          if event.button == 0 { state.begin_stroke(event.id, measure, point_at(event)) }
+        }
+        on.pointermove={if state.is_drawing(event.id) { state.extend_stroke(point_at(event)) }}
+        on.pointerup={if state.is_drawing(event.id) { state.end_stroke() }}
+        on.pointercancel={if state.is_drawing(event.id) { state.cancel_stroke() }}
       >
         for hour, value in @values key hour {
           entered = state.as_forecast.forecast.hours[hour].of(measure)

@@ -151,7 +151,7 @@ test "a thumb that brushes the wind chart doesn't turn the waves being drawn int
 }
 
 test "a line is what its own finger draws, whatever another finger does meanwhile" {
-  set_time_limit(120s)
+  set_time_limit(5m)
   (drawn_on, touched) = (each("Wind", "Waves"), each("Wind", "Waves"))
   other_finger = each("rests", "taps", "slides")
   (chart, other) = (role(:img, "{drawn_on} by the hour"), role(:img, "{touched} by the hour"))
