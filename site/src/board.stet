@@ -11,7 +11,7 @@ import ./weather { Worsening }
 
 // The page follows a line that's being drawn, though it isn't saved yet.
 pub fn as_drawn(desk: Desk, stroke: Stroke?) -> Desk {
-  Desk { ..desk, forecast: stroke?.forecast else desk.forecast }
+  Desk { ..desk, forecast: stroke?.over(desk.forecast) else desk.forecast }
 }
 
 // How the backlog stands in the forecast as it was entered. Only the jobs that fit have a margin.

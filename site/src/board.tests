@@ -29,7 +29,7 @@ test "the slider moves a job to the lost ones just past its margin, and each lis
 }
 
 test "a line that's being drawn counts as the forecast, so what it rules out isn't merely lost" {
-  stroke = Stroke(breezy_desk().forecast, :wind, Point { hour: 8, value: 11 })
+  stroke = Stroke(:wind, Point { hour: 8, value: 11 })
   expect lists(breezy_desk(), stroke, 6) == [[3], [], [4, 5, 1, 2]]
 }
 

@@ -181,7 +181,7 @@ pub proof fn the_slider_never_reorders_the_list(
 // for the boat that's chosen, in the forecast as it's being drawn, with the slider applied.
 pub proof fn the_list_is_for_what_was_entered(desk: Desk, stroke: Stroke?, percent: Worsening) {
   spec board = Board(Survey(as_drawn(desk, stroke)), percent)
-  spec forecast = if stroke is some(line) { line.forecast } else { desk.forecast }
+  spec forecast = if stroke is some(line) { line.over(desk.forecast) } else { desk.forecast }
   claim identical(board.choices, shortlist(desk.backlog.jobs, board.setup))
   claim board.setup.forecast == forecast.worsened(percent)
   claim board.setup.boat == desk.fleet[desk.chosen_boat] and board.setup.crew == desk.crew

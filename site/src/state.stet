@@ -4,6 +4,7 @@ import extra/undo
 import ./board { Board, Survey, as_drawn }
 import ./desk { Desk }
 import ./job { Boat, Job }
+import ./merge { merged_boat, merged_job }
 import ./stroke { Point, Stroke }
 import ./weather { Forecast, Measure, Worsening }
 
@@ -43,7 +44,8 @@ pub live left_off = @board.left_off
 
 pub fn set_worsening(percent: Worsening) { @worsening = percent }
 
-// Saves a change to the desk, as one step for Undo.
+// Saves a change to the desk, as one step for Undo. It's given the newest desk, and mustn't put
+// back anything that the page read from an older one.
 pub fn change(make_change: pure fn(edit Desk)) {
   // The step begins from the newest saved desk, which another tab may only just have changed.
   before = @store.change(it => {
@@ -58,22 +60,36 @@ pub fn change(make_change: pure fn(edit Desk)) {
 pub fn step_back() {
   cancel_stroke()
   var restored = copy @desk
-  if @history.undo(edit restored) { @store.set(restored) }
+  if @history.undo(edit restored) { restore(restored) }
 }
 
 pub fn step_forward() {
   cancel_stroke()
   var restored = copy @desk
-  if @history.redo(edit restored) { @store.set(restored) }
+  if @history.redo(edit restored) { restore(restored) }
+}
+
+// If another tab has changed the desk unheard, its change stays, and the history starts over.
+fn restore(restored: Desk) {
+  seen = copy @desk
+  @store.change(it => if it == seen { it = copy restored })
 }
 
 pub fn set_forecast(forecast: Forecast) { change(it => it.forecast = forecast) }
 
-pub fn set_boat(position: Size, boat: Boat) { change(it => it.fleet[position] = boat) }
+pub fn update_boat(position: Size, seen: Boat, edited: Boat) {
+  change(it => it.fleet[position] = merged_boat(seen, edited, it.fleet[position]))
+}
 
 pub fn add_job(job: Job) { change(it => it.backlog.add(job)) }
-pub fn update_job(job: Job) { change(it => it.backlog.update(job)) }
 pub fn remove_job(id: Int) { change(it => it.backlog.remove(id)) }
+
+pub fn update_job(seen: Job, edited: Job) {
+  change(it => {
+    saved = it.backlog.jobs.first_where(job => job.id == seen.id) else seen
+    it.backlog.update(merged_job(seen, edited, saved))
+  })
+}
 
 // Other pointers are ignored until the line ends, since they may be on another chart's scale.
 pub fn is_drawing(pointer: Int) -> Bool { @stroke is not none and @drawing_pointer == pointer }
@@ -81,7 +97,7 @@ pub fn is_drawing(pointer: Int) -> Bool { @stroke is not none and @drawing_point
 pub fn begin_stroke(pointer: Int, measure: Measure, point: Point) {
   if @stroke is not none and not is_drawing(pointer) { return }
   @drawing_pointer = pointer
-  @stroke = Stroke(@desk.forecast, measure, point)
+  @stroke = Stroke(measure, point)
 }
 
 pub fn extend_stroke(point: Point) {
@@ -89,7 +105,9 @@ pub fn extend_stroke(point: Point) {
 }
 
 pub fn end_stroke() {
-  if replace(edit @stroke, none) is some(drawn) { set_forecast(drawn.forecast) }
+  if replace(edit @stroke, none) is some(drawn) {
+    change(it => it.forecast = drawn.over(it.forecast))
+  }
 }
 
 pub fn cancel_stroke() { @stroke = none }

@@ -1,4 +1,4 @@
-import test_tabs { css, open_tab }
+import test_tabs { css, open_tab, role }
 import ./helpers { day_of, desk_for }
 import ./page_helpers { open_desk }
 
@@ -94,4 +94,16 @@ test "Undo goes back 200 changes, and no further" {
   expect not tab.is_disabled("Undo")
   tab.click("Undo")
   expect tab.is_disabled("Undo") and tab.is_checked("Rigging")
+}
+
+test "changes and Undo go on working while nothing can be saved, and the page says so" {
+  tab = open_tab("/")
+  tab.click("Midday squall")
+  tab.set_storage_full(true)
+  tab.click("Settled")
+  tab.click("High voltage")
+  tab.click("Undo")
+  expect tab.is_visible(when_settled) and tab.has_text(role(:alert), "couldn't be saved")
+  tab.click("Redo")
+  expect tab.is_visible("12 of 12 jobs fit tomorrow")
 }

@@ -5,6 +5,7 @@ import ./desk { Desk }
 import ./helpers { day_of, desk_for, job_with }
 import ./job { Boat, Job, Skill }
 import ./page_helpers { open_desk }
+import ./plan { Shift }
 
 with test_tabs
 
@@ -187,4 +188,13 @@ test "Undo and Redo keep whatever was saved meanwhile, heard of or not" {
   tab.press(keys)
   expect tab.stored(:local, "desk") == theirs
   expect tab.is_checked("Spare") and tab.is_disabled("Undo") and tab.is_disabled("Redo")
+}
+
+test "a shift isn't moved past the other end that another tab has just given it" {
+  (field, hour) = each(("Sail from", "10:00"), ("Home by", "08:00"))
+  tab = open_desk(first_desk())
+  theirs = Desk { ..first_desk(), shift: Shift { start: 8, end: 10 } }
+  tab.store(:local, "desk", json.encode(theirs), is_heard: false)
+  tab.type(field, hour)
+  expect (tab.value("Sail from"), tab.value("Home by")) == ("8", "10")
 }

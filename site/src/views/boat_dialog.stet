@@ -18,9 +18,10 @@ fn rows_of(boat: Boat) -> List<LimitRow> {
 }
 
 pub view BoatDialog(position: Size, on.close) {
-  var name = copy state.desk.fleet[position].name
-  var knots: Knots = state.desk.fleet[position].knots
-  var rows = rows_of(state.desk.fleet[position])
+  var seen = copy state.desk.fleet[position]
+  var name = copy @seen.name
+  var knots: Knots = @seen.knots
+  var rows = rows_of(@seen)
 
   live columns = [
     data_table.column("activity", "Activity", sortable: false, width: 130),
@@ -30,12 +31,12 @@ pub view BoatDialog(position: Size, on.close) {
   live table = data_table.table(@rows, row => row.activity.name, @columns, is_paged: false)
 
   fn save() {
-    var boat = Boat { ..state.desk.fleet[position], name: @name.trim(), knots: @knots }
+    var boat = Boat { ..@seen, name: @name.trim(), knots: @knots }
     for row in @rows {
       boat.limits.set(row.activity, Limit { wind: row.wind, waves: row.waves })
     }
 
-    state.set_boat(position, boat)
+    state.update_boat(position, @seen, boat)
     on.close()
   }
 

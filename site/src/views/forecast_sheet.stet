@@ -6,11 +6,14 @@ import extra/data_table/grid
 import widgets/dialog
 import widgets/toasts
 import ../clock { hours_in_day, time_of_hour }
+import ../merge { merged_weather }
 import ../state
 import ../weather { Waves, Weather, Wind }
 
 data HourRow { hour: Size, time: Text, wind: Wind, waves: Waves }
 HourRow is fields.Fields
+
+fn HourRow.weather(self) -> Weather { Weather { wind: @wind, waves: @waves } }
 
 pub view ForecastSheet(on.close) {
   live rows = List.filled_by(hours_in_day, hour => {
@@ -52,8 +55,8 @@ fn save(edits: [grid.Edit<HourRow>]) {
 
   state.change(desk => {
     for change in edits {
-      row = change.after
-      desk.forecast.hours[row.hour] = Weather { wind: row.wind, waves: row.waves }
+      edit saved = desk.forecast.hours[change.after.hour]
+      saved = merged_weather(change.before.weather(), change.after.weather(), saved)
     }
   })
 }

@@ -33,7 +33,7 @@ pub view JobEditor() {
       key={job.id}
       heading="Edit job"
       job={job}
-      on.save={state.update_job(value)}
+      on.save={state.update_job(job, value)}
     />
   }
 }

@@ -3,7 +3,7 @@ import icons { Icon }
 import ../clock { hours_in_day, time_of_hour }
 import ../job { Boat, Days, max_hands, min_hands }
 import ../margin { fits }
-import ../plan { Shift }
+import ../merge { merged_skills }
 import ../setup { Setup }
 import ../state
 import ./boat_dialog { BoatDialog }
@@ -78,13 +78,23 @@ view CrewPanel() {
     <SkillChips
       legend="Skills aboard"
       skills={crew.skills}
-      on.pick={state.change(desk => desk.crew.skills = copy value)}
+      on.pick={state.change(
+        desk => desk.crew.skills = merged_skills(crew.skills, value, desk.crew.skills)
+      )}
     />
   </section>
 }
 
 view ShiftPanel() {
-  fn set_shift(start: Int, end: Int) { state.change(desk => desk.shift = Shift { start, end }) }
+  // Another tab may only just have moved the other end past this hour.
+  fn set_start(hour: Int) {
+    state.change(desk => if hour < desk.shift.end { desk.shift.start = hour })
+  }
+
+  fn set_end(hour: Int) {
+    state.change(desk => if hour > desk.shift.start { desk.shift.end = hour })
+  }
+
   fn set_days(days: Days) { state.change(desk => desk.days_to_next = days) }
 
   shift = state.desk.shift
@@ -93,13 +103,13 @@ view ShiftPanel() {
     <h2><Icon name={icons.clock}/>"Shift"</h2>
     <label class="inline">
       "Sail from"
-      <select value={shift.start} on.change={set_shift(value, shift.end)}>
+      <select value={shift.start} on.change={set_start(value)}>
         for hour in 0..shift.end { <option value="{hour}">{time_of_hour(hour)}</option> }
       </select>
     </label>
     <label class="inline">
       "Home by"
-      <select value={shift.end} on.change={set_shift(shift.start, value)}>
+      <select value={shift.end} on.change={set_end(value)}>
         for hour in shift.start + 1..=hours_in_day {
           <option value="{hour}">{time_of_hour(hour)}</option>
         }
