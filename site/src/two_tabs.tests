@@ -198,3 +198,22 @@ test "a shift isn't moved past the other end that another tab has just given it"
   tab.type(field, hour)
   expect (tab.value("Sail from"), tab.value("Home by")) == ("8", "10")
 }
+
+fn add_job(tab: BrowserTab, title: Str) {
+  tab.click("Add a job")
+  tab.type("Job", title)
+  tab.type("Turbine", "F01")
+  tab.click("Save")
+}
+
+test "an edit to a job that another tab has undone doesn't land on the next job that's added" {
+  (tab, other) = (open_desk(desk_for(day_of("......"), [])), open_tab("/"))
+  add_job(other, "Old job")
+  tab.click(css(".title"))
+  tab.click("Edit job")
+  tab.type("Job", "Old job, renamed")
+  other.click("Undo")
+  add_job(other, "New job")
+  tab.click("Save")
+  expect other.texts(css(".title")) == ["New job", "Old job, renamed"]
+}
