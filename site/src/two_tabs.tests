@@ -217,3 +217,25 @@ test "an edit to a job that another tab has undone doesn't land on the next job 
   tab.click("Save")
   expect other.texts(css(".title")) == ["New job", "Old job, renamed"]
 }
+
+// An open form knows its job only by its id.
+test "an id never comes to mean another job, whatever is done between adding two" {
+  set_time_limit(5m)
+  steps = ["Undo", "Redo", "Start over", "Remove job"]
+  tab = open_desk(Desk.sample())
+  var titles = Map<Int, Text>()
+  for at, step in ["Add", each(steps), each(steps), "Add"] {
+    match step {
+      "Add" => add_job(tab, "Added at step {at}")
+      "Remove job" => {
+        if not tab.is_visible(step) { tab.click(css("#fits .job:first-child .title")) }
+        tab.click(step)
+      }
+      else => if tab.is_enabled(step) { tab.click(step) }
+    }
+
+    for job in json.decode<Desk>(tab.stored(:local, "desk") else "").backlog.jobs {
+      expect titles.get_or_insert(job.id, job.title) == job.title
+    }
+  }
+}
