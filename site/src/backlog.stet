@@ -49,3 +49,10 @@ pub fn Backlog.remove(edit self, id: Int) {
 
   if @jobs.find_where(job => job.id == id) is some(at) { _ = @jobs.remove(at) }
 }
+
+// The jobs are all `other`'s, but the ids that this backlog has given out stay used.
+pub fn Backlog.replaced_by(self, other: Backlog) -> Backlog {
+  claim result.jobs == other.jobs and result.next_id >= @next_id
+
+  Backlog { jobs: other.jobs, next_id: max(@next_id, other.next_id) }
+}

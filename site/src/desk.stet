@@ -35,6 +35,13 @@ pub fn Desk.sample() -> Desk {
   }
 }
 
+// Undo, Redo and starting over each put a whole other desk in this one's place.
+pub fn Desk.replaced_by(self, other: Desk) -> Desk {
+  Desk { ..other, backlog: @backlog.replaced_by(other.backlog) }
+}
+
+pub fn Desk.is_sample(self) -> Bool { @replaced_by(Desk.sample()) == self }
+
 pub fn Desk.setup(self) -> Setup {
   Setup {
     forecast: @forecast,

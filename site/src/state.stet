@@ -72,7 +72,7 @@ pub fn step_forward() {
 // If another tab has changed the desk unheard, its change stays, and the history starts over.
 fn restore(restored: Desk) {
   seen = copy @desk
-  @store.change(it => if it == seen { it = copy restored })
+  @store.change(it => if it == seen { it = it.replaced_by(restored) })
 }
 
 pub fn set_forecast(forecast: Forecast) { change(it => it.forecast = forecast) }

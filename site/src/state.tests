@@ -35,6 +35,17 @@ test "starting over can be undone" {
   expect tab.is_visible(when_settled)
 }
 
+test "there's nothing to start over from, once a job that was added is undone" {
+  tab = open_tab("/")
+  tab.click("Add a job")
+  tab.type("Job", "Paint it")
+  tab.type("Turbine", "F01")
+  tab.click("Save")
+  expect tab.is_enabled("Start over")
+  tab.click("Undo")
+  expect tab.is_disabled("Start over")
+}
+
 test "two tabs share the desk, and neither can undo the other's change" {
   (first, second) = (open_tab("/"), open_tab("/"))
   first.click("Midday squall")

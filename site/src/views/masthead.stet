@@ -36,7 +36,7 @@ pub view Masthead() {
       >
         <Icon name={icons.redo_2}/>
       </button>
-      <button class="ghost" disabled={state.desk == Desk.sample()} on.click={start_over()}>
+      <button class="ghost" disabled={state.desk.is_sample()} on.click={start_over()}>
         "Start over"
       </button>
     </div>
@@ -45,7 +45,7 @@ pub view Masthead() {
 }
 
 fn start_over() {
-  state.change(desk => desk = Desk.sample())
+  state.change(desk => desk = desk.replaced_by(Desk.sample()))
   state.set_worsening(0)
   toasts.show("The sample day is back. Undo brings back yours.")
 }
