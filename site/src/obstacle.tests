@@ -28,6 +28,10 @@ test "the headline names the stage at which the best attempt gets stuck" {
   expect reason_for(lift, "..XXX").headline == "Couldn't finish in time"
 }
 
+test "a storm that ends too late for the boat to get out is blamed on sailing out" {
+  expect reason_for(Job { ..lift, miles: 25 }, "XXXXX.").headline == "Too rough to sail"
+}
+
 test "wind that only stops work inside is named as that" {
   var setup = setup_for(day_of("...."))
   setup.boat.limits.inside.wind = 4
