@@ -52,3 +52,24 @@ test "every job that's left off has a reason" (skies: [Sky; 6], activity: Activi
     expect not obstacle_to(job, setup).reason(job, setup).detail.is_empty()
   }
 }
+
+// A storm is the only bad weather here. The work is inside, where only the boat's limits stop it,
+// so the longest calm says how far a crew gets: 5 quarters out, 2 to climb, 3 of work and 2 to
+// leave.
+test "the headline is about the first stage that no calm is long enough for" {
+  storms = each(0..256)
+  var marks = "", calm = 0, longest = 0
+  for hour in 0..8 {
+    is_storm = (storms >> hour) & 1 == 1
+    marks.add(if is_storm { "X" } else { "." })
+    calm = if is_storm { 0 } else { calm + 4 }
+    longest = max(longest, calm)
+  }
+
+  if longest >= 17 { return }
+  expect reason_for(Job { ..job_with(1, :inside, 3), miles: 25 }, marks).headline == match longest {
+    0 | 4 => "Too rough to sail"
+    8 => "Couldn't finish in time"
+    else => "Couldn't get home"
+  }
+}
