@@ -105,11 +105,10 @@ pub fn Attempt.reason(self, stages: [Stage], day: Day) -> Reason {
   limit = day.limits.of(stage.activity)
   how = if stage.can_pause { "in all" } else { "unbroken" }
   needs = "“{stage.name}” needs {length_of(stage.length)} {how}, with wind up to {limit.wind} m/s and waves up to {limit.waves} m."
+  is_out_of_time = @deadline - @ready < stage.length
+  headline = headline_for(stage, has_sailed: not @bookings.is_empty(), is_out_of_time)
   if @bookings.is_empty() and @deadline < day.shift.end_quarter() {
-    return Reason {
-      headline: "Too rough to sail",
-      detail: "{needs} It's rougher than that at {time_of(@deadline)}.",
-    }
+    return Reason { headline, detail: "{needs} It's rougher than that at {time_of(@deadline)}." }
   }
 
   cutoff = if @deadline == day.shift.end_quarter() {
@@ -119,9 +118,8 @@ pub fn Attempt.reason(self, stages: [Stage], day: Day) -> Reason {
   }
 
   before = "before {cutoff} at {time_of(@deadline)}"
-  is_out_of_time = @deadline - @ready < stage.length
   Reason {
-    headline: headline_for(stage, is_out_of_time),
+    headline,
     detail: if is_out_of_time {
       "The crew would be ready for “{stage.name}” at {time_of(@ready)}. That takes {length_of(stage.length)}, so it can't be done {before}."
     } else {
@@ -130,9 +128,9 @@ pub fn Attempt.reason(self, stages: [Stage], day: Day) -> Reason {
   }
 }
 
-fn headline_for(stage: Stage, is_out_of_time: Bool) -> Str {
+fn headline_for(stage: Stage, has_sailed: Bool, is_out_of_time: Bool) -> Str {
   match stage.activity {
-    :sailing => "Couldn't get home"
+    :sailing => if has_sailed { "Couldn't get home" } else { "Too rough to sail" }
     :leaving => "Couldn't leave the turbine"
     :climbing => "Couldn't climb aboard"
     _ if is_out_of_time => "Couldn't finish in time"
