@@ -1,4 +1,6 @@
 import test_tabs { css, open_tab }
+import ../helpers { day_of, desk_for, job_with }
+import ../page_helpers { open_desk }
 
 with test_tabs
 
@@ -58,4 +60,25 @@ test "the activities' windows and the boats' counts follow the slider" {
   // The 9.2 m/s at 13:00 becomes 10.4, and only the 8.8 at 14:00 stays within 10.
   expect tab.count(css(`[data-tip="Lifting, 14:00–15:00"]`)) == 1
   expect tab.texts(css(".boat .count")) == ["6 jobs", "8 jobs", "3 jobs"]
+}
+
+test "a sturdy job whose shortest trip has nothing to spare says so" {
+  // Sailing at 06:00 means waiting out the wind at 08:00. Sailing at 07:30 saves that wait, but the
+  // crew then leaves at 10:00, when the waves have risen right to the limit.
+  var day = day_of("..w......."), job = job_with(1, :lifting, 4)
+  for hour in 0..24 {
+    day.forecast.hours[hour].waves = if hour < 10 { 0.5 } else { 1.2 }
+  }
+
+  job.work[0].can_pause = true
+  tab = open_desk(desk_for(day, [job]))
+  expect tab.texts(css(".advice")) == [
+    "Best: “Job 1” at A01, sailing at 07:30 to save 480 MWh. That sailing time is fragile. Move the slider up for a safer one.",
+  ]
+  expect tab.texts(css(".margin")) == ["Sturdy · to +50%"]
+  expect tab.texts(css(".sailing-margin")) == ["Sailing at 07:30, only to +0%"]
+
+  tab.type(slider, "1")
+  expect tab.texts(css(".advice")) == ["Best: “Job 1” at A01, sailing at 06:00 to save 480 MWh."]
+  expect tab.count(css(".sailing-margin")) == 0
 }
