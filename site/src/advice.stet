@@ -1,7 +1,9 @@
 // The page's answer, in a sentence or two.
+import ./board { Survey }
 import ./clock { time_of }
 import ./figures { megawatt_hours }
 import ./margin { grade_of }
+import ./setup { can_sail_at }
 import ./shortlist { Choice }
 import ./weather { Worsening }
 
@@ -13,22 +15,31 @@ pub fn tally(fitting: Int, total: Int, worsening: Worsening) -> Text {
   "{fitting} of {total.with_noun("job", "jobs")} {verb} {when}"
 }
 
-// `choices` are in their ranked order, and `margins` has each one's by its job's id.
-pub fn advice(choices: [Choice], margins: Map<Int, Worsening>) -> Text {
+// `choices` are in their ranked order.
+pub fn advice(choices: [Choice], survey: Survey) -> Text {
   best = choices.first() else return "Try another boat, a longer shift or more skills."
   if best.kwh_saved <= 0 {
     return "None is worth going out for: stopping the turbine would cost more than the job saves."
   }
 
   opening = "Best: {name_of(best)}, sailing at {time_of(best.plan.departure())} to save {megawatt_hours(best.kwh_saved)}."
-  if not is_fragile(best, margins) { return opening }
-  safer = choices.first_where(choice => choice.kwh_saved > 0 and not is_fragile(choice, margins))
+  if not needs_warning(best, survey) { return opening }
+  safer = choices.first_where(choice => choice.kwh_saved > 0 and not is_fragile(choice, survey))
     else return "{opening} It's fragile, and there's no safer job that's worth the trip."
   "{opening} It's fragile. A safer bet: {name_of(safer)}."
 }
 
 fn name_of(choice: Choice) -> Text { "“{choice.job.title}” at {choice.job.turbine}" }
 
-fn is_fragile(choice: Choice, margins: Map<Int, Worsening>) -> Bool {
-  grade_of(margins.get(choice.job.id) else panic("a listed job has a margin")) == :fragile
+fn needs_warning(choice: Choice, survey: Survey) -> Bool {
+  // A crew is only sent out without a warning if it could still do the job and get home, from that
+  // sailing time, on a day that's 10% worse.
+  claim result
+    == not can_sail_at(choice.plan.departure(), choice.job, survey.as_forecast.worsened(10))
+
+  is_fragile(choice, survey)
+}
+
+fn is_fragile(choice: Choice, survey: Survey) -> Bool {
+  grade_of(survey.margins.get(choice.job.id) else panic("a listed job has a margin")) == :fragile
 }

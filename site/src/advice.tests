@@ -1,11 +1,10 @@
-import ./helpers { day_of, job_with, setup_for }
+import ./board { Board }
+import ./helpers { day_of, desk_for, job_with }
 import ./job { Job }
-import ./margin { margins_of }
-import ./shortlist { shortlist }
 
 fn advice_for(backlog: [Job], marks: Str) -> Text {
-  setup = setup_for(day_of(marks))
-  advice(shortlist(backlog, setup), margins_of(backlog, setup))
+  survey = Survey(desk_for(day_of(marks), backlog))
+  advice(Board(survey, 0).choices, survey)
 }
 
 test "the tally reads well for none, one and many" {

@@ -30,6 +30,11 @@ pub spec fn is_possible(job: Job, setup: Setup) -> Bool {
   setup.crew.can_do(job) and any plan: Plan { is_safe(plan, setup.trip(job), setup.day()) }
 }
 
+// Some safe plan for the job sails at `departure`.
+pub spec fn can_sail_at(departure: Int, job: Job, setup: Setup) -> Bool {
+  any plan: Plan { is_safe(plan, setup.trip(job), setup.day()) and plan.departure() == departure }
+}
+
 // Whatever plan is safe in worse weather is safe in calmer weather too.
 pub proof fn possible_in_calmer_weather(job: Job, setup: Setup, worse: Forecast) {
   require is_no_calmer(worse, setup.forecast)

@@ -26,7 +26,7 @@ var drawing_pointer = 0
 pub var worsening: Worsening = 0
 
 live drawn_desk = as_drawn(@desk, @stroke)
-live survey = Survey(@drawn_desk)
+pub live survey = Survey(@drawn_desk)
 live board = Board(@survey, @worsening)
 
 pub live backlog = @desk.backlog.jobs

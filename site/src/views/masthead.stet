@@ -14,7 +14,7 @@ pub view Masthead() {
         {tally(state.choices.size, state.backlog.size, state.worsening)}
       </p>
       if not state.backlog.is_empty() {
-        <p class="advice">{advice(state.choices, state.margins)}</p>
+        <p class="advice">{advice(state.choices, state.survey)}</p>
       }
     </div>
     <div class="tools">
