@@ -2,7 +2,7 @@
 import ./board { Survey }
 import ./clock { time_of }
 import ./figures { megawatt_hours }
-import ./margin { grade_of }
+import ./margin { grade_of, sailing_margin }
 import ./setup { can_sail_at }
 import ./shortlist { Choice }
 import ./weather { Worsening }
@@ -24,6 +24,10 @@ pub fn advice(choices: [Choice], survey: Survey) -> Text {
 
   opening = "Best: {name_of(best)}, sailing at {time_of(best.plan.departure())} to save {megawatt_hours(best.kwh_saved)}."
   if not needs_warning(best, survey) { return opening }
+  if not is_fragile(best, survey) {
+    return "{opening} That sailing time is fragile. Move the slider up for a safer one."
+  }
+
   safer = choices.first_where(choice => choice.kwh_saved > 0 and not is_fragile(choice, survey))
     else return "{opening} It's fragile, and there's no safer job that's worth the trip."
   "{opening} It's fragile. A safer bet: {name_of(safer)}."
@@ -37,7 +41,8 @@ fn needs_warning(choice: Choice, survey: Survey) -> Bool {
   claim result
     == not can_sail_at(choice.plan.departure(), choice.job, survey.as_forecast.worsened(10))
 
-  is_fragile(choice, survey)
+  margin = sailing_margin(choice.plan.departure(), choice.job, survey.as_forecast)
+  grade_of(margin else panic("a listed plan is safe in the forecast")) == :fragile
 }
 
 fn is_fragile(choice: Choice, survey: Survey) -> Bool {

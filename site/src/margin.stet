@@ -1,7 +1,8 @@
 // How much worse the forecast can get before a job drops off the list.
 import ./job { Job }
-import ./schedule { all_plans }
-import ./setup { Setup, is_possible, possible_in_calmer_weather }
+import ./plan { is_safe }
+import ./schedule { all_plans, plan_from }
+import ./setup { Setup, can_sail_at, is_possible, possible_in_calmer_weather }
 import ./weather { Worsening, max_worsening, worsening_never_calms }
 
 pub fn fits(job: Job, setup: Setup) -> Bool {
@@ -62,6 +63,34 @@ proof fn never_comes_back(job: Job, setup: Setup, less: Worsening, more: Worseni
     worsening_never_calms(setup.forecast, less, more)
     possible_in_calmer_weather(job, setup.worsened(less), setup.forecast.worsened(more))
   }
+}
+
+// The same for a boat that sails at `departure`. It can be less than the job's margin, which may
+// take a longer trip, or one at another time of day.
+pub fn sailing_margin(departure: Int, job: Job, setup: Setup) -> Worsening? {
+  claim every percent: Worsening {
+    can_sail_at(departure, job, setup.worsened(percent)) == (result is some(most) and percent <= most)
+  }
+
+  stages = setup.trip(job)
+  for most in reverse 0..=max_worsening {
+    invariant every percent: Worsening {
+      if percent > most { not can_sail_at(departure, job, setup.worsened(percent)) }
+    }
+
+    if plan_from(departure, stages, setup.worsened(most).day()) is some(plan) {
+      // The same plan is safe in all the calmer weather.
+      prove every less: Worsening {
+        if less <= most { is_safe(plan, stages, setup.worsened(less).day()) }
+      } by {
+        if less <= most { worsening_never_calms(setup.forecast, less, most) }
+      }
+
+      return most
+    }
+  }
+
+  none
 }
 
 // Each job that fits has its own margin under its id, and there's nothing else.

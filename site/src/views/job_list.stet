@@ -1,6 +1,8 @@
 // The backlog: first the jobs that fit, in order, and then the rest with their reasons.
 import icons { Icon }
+import ../clock { time_of }
 import ../job { Job }
+import ../margin { grade_of, sailing_margin }
 import ../obstacle { obstacle_to }
 import ../shortlist { Choice }
 import ../span { Span }
@@ -57,12 +59,24 @@ view ChosenJob(rank: Int, choice: Choice) {
   <JobRow job={job} rank={rank} kwh={choice.kwh_saved}>
     view subtitle() {
       <span class="times">{Span { start: plan.departure(), end: plan.home() }.text()}</span>
+      <SailingMargin job={job} departure={plan.departure()}/>
     }
     view blocks() {
       <TripBlocks stages={state.setup.trip(job)} bookings={plan.bookings}/>
     }
     view detail() { <TripDetail job={job} suggested={plan.departure()}/> }
   </JobRow>
+}
+
+// The badge is for the job's sturdiest plan, so this warns if the row's sailing time gives out sooner.
+view SailingMargin(job: Job, departure: Int) {
+  live margin = sailing_margin(departure, job, state.as_forecast)
+
+  if @margin is some(percent) and @margin != state.margins.get(job.id) {
+    <span class="sailing-margin" data-grade={grade_of(percent).name}>
+      "Sailing at {time_of(departure)}, only to +{percent}%"
+    </span>
+  }
 }
 
 view LeftOffJob(job: Job) {

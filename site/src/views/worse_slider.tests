@@ -82,3 +82,15 @@ test "a sturdy job whose shortest trip has nothing to spare says so" {
   expect tab.texts(css(".advice")) == ["Best: “Job 1” at A01, sailing at 06:00 to save 480 MWh."]
   expect tab.count(css(".sailing-margin")) == 0
 }
+
+test "a sailing time's margin is counted from the forecast, and the time changes just past it" {
+  tab = open_tab("/")
+  for control in ["Midday squall", "Heavy SWATH"] { tab.click(control) }
+  for percent in ["0", "4"] {
+    tab.type(slider, percent)
+    expect tab.texts(css(".sailing-margin")) == ["Sailing at 07:30, only to +4%"]
+  }
+
+  tab.type(slider, "5")
+  expect tab.count(css(".sailing-margin")) == 0
+}
