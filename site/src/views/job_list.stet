@@ -68,7 +68,8 @@ view ChosenJob(rank: Int, choice: Choice) {
   </JobRow>
 }
 
-// The badge is for the job's sturdiest plan, so this warns if the row's sailing time gives out sooner.
+// The badge is for the job's sturdiest plan, so this warns if the row's sailing time gives out
+// sooner.
 view SailingMargin(job: Job, departure: Int) {
   live margin = sailing_margin(departure, job, state.as_forecast)
 

@@ -44,3 +44,14 @@ test "the sailing times that work are marked, from 06:00 to the one at 09:15" {
   tab.click(css(first_row))
   expect drawn(tab, ".departure", ".workable") == [(24, 38)]
 }
+
+const worse_panel = css("[aria-label='A worse forecast']")
+
+test "the sailing time isn't hidden under the slider when Shift+Tab goes back to it" {
+  tab = open_tab("/")
+  tab.resize(1280, 640)
+  tab.click(css(first_row))
+  tab.focus(css("#left-off .job:last-child .summary"))
+  while not tab.is_focused("Sailing time") { tab.press("shift+tab") }
+  expect not tab.bounding_box("Sailing time").overlaps(tab.bounding_box(worse_panel))
+}
