@@ -55,3 +55,15 @@ test "the sailing time isn't hidden under the slider when Shift+Tab goes back to
   while not tab.is_focused("Sailing time") { tab.press("shift+tab") }
   expect not tab.bounding_box("Sailing time").overlaps(tab.bounding_box(worse_panel))
 }
+
+test "no control in the lists is under the slider while it has the focus, at any width" {
+  set_time_limit(120s)
+  tab = open_tab("/")
+  tab.resize(each(360, 820, 1280), 640)
+  tab.click(css(first_row))
+  tab.focus(css("#left-off .job:last-child .summary"))
+  while not tab.is_focused("Percent worse than forecast") {
+    expect not tab.bounding_box(css(":focus")).overlaps(tab.bounding_box(worse_panel))
+    tab.press("shift+tab")
+  }
+}
