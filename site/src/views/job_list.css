@@ -1,6 +1,9 @@
 .panel { overflow: clip }
 #lost { border-color: color-mix(in srgb, var(--alarm) 45%, var(--rule)) }
 
+/* The slider sticks to the top of the window, and mustn't cover the control that gets the focus. */
+.panel :global(:is(button, input)) { scroll-margin-top: 8rem }
+
 header { padding-block: 12px 8px }
 .figures-title { text-align: end; font-size: 12px; color: var(--muted-foreground) }
 .nothing { margin: 0; padding: 28px 16px; text-align: center; color: var(--muted-foreground) }
