@@ -61,3 +61,10 @@ test "the cursor starts at the wind, and a paste that's a column out is refused"
   tab.click("Done")
   expect charted(tab, "wind")[..2] == ["3.0", "12.0"]
 }
+
+test "the keys reach the first wind cell as soon as the sheet is open" {
+  tab = open_tab("/")
+  tab.press_in("Type or paste", "enter")
+  for key in ["3", "enter"] { tab.press(key) }
+  expect charted(tab, "wind")[..2] == ["3.0", "12.0"]
+}
