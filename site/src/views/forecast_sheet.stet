@@ -29,7 +29,10 @@ pub view ForecastSheet(on.close) {
   live table = data_table.table(@rows, row => row.time, @columns, is_paged: false)
   live cursor = grid.cursor(@table, can_edit: (_, _) => true, on.edit: save(value))
 
-  task start_at_the_wind { @cursor.go_to(Cell { line: 0, column: 1 }) }
+  task start_at_the_wind {
+    @cursor.go_to(Cell { line: 0, column: 1 })
+    Window.focus(@cursor.id)
+  }
 
   <dialog.Sheet side={:left} aria-label="Hourly forecast" on.close={on.close()}>
     <h2>"Hourly forecast"</h2>
