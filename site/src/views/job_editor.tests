@@ -107,3 +107,13 @@ test "two tabs that add, edit and remove at once lose nothing" {
   first.click("Save")
   expect second.is_visible("Edited") and second.is_visible("From the second")
 }
+
+test "Escape asks before it throws away a job that's being typed in" {
+  tab = open_tab("/")
+  begin_new_job(tab, "Free the yaw drive")
+  for _ in 0..4 { tab.press("escape") }
+  expect tab.value("Job") == "Free the yaw drive"
+  tab.press("escape")
+  tab.click("Discard")
+  expect not tab.is_visible(role(:dialog)) and tab.is_disabled("Undo")
+}
