@@ -69,7 +69,8 @@ proof fn never_comes_back(job: Job, setup: Setup, less: Worsening, more: Worseni
 // take a longer trip, or one at another time of day.
 pub fn sailing_margin(departure: Int, job: Job, setup: Setup) -> Worsening? {
   claim every percent: Worsening {
-    can_sail_at(departure, job, setup.worsened(percent)) == (result is some(most) and percent <= most)
+    can_sail_at(departure, job, setup.worsened(percent))
+      == (result is some(most) and percent <= most)
   }
 
   stages = setup.trip(job)

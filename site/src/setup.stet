@@ -32,7 +32,9 @@ pub spec fn is_possible(job: Job, setup: Setup) -> Bool {
 
 // Some safe plan for the job sails at `departure`.
 pub spec fn can_sail_at(departure: Int, job: Job, setup: Setup) -> Bool {
-  any plan: Plan { is_safe(plan, setup.trip(job), setup.day()) and plan.departure() == departure }
+  any plan: Plan {
+    is_safe(plan, setup.trip(job), setup.day()) and plan.departure() == departure
+  }
 }
 
 // Whatever plan is safe in worse weather is safe in calmer weather too.
