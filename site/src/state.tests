@@ -1,4 +1,6 @@
+import json
 import test_tabs { css, open_tab, role }
+import ./entry_helpers { Entry, desk_with, enter, first_desk }
 import ./helpers { day_of, desk_for }
 import ./page_helpers { open_desk }
 
@@ -117,4 +119,25 @@ test "changes and Undo go on working while nothing can be saved, and the page sa
   expect tab.is_visible(when_settled) and tab.has_text(role(:alert), "couldn't be saved")
   tab.click("Redo")
   expect tab.is_visible("12 of 12 jobs fit tomorrow")
+}
+
+test "whatever has been changed in a form outlasts Escape, and can still be saved" {
+  set_time_limit(5m)
+  entry = each(Entry.all.filter(entry => entry.needs_save()))
+  tab = open_desk(first_desk())
+  enter(tab, entry, () => {})
+  tab.press("escape")
+  expect tab.is_visible("Keep editing")
+  tab.click("Keep editing")
+  tab.click("Save")
+  expect tab.stored(:local, "desk") == json.encode(desk_with([entry]))
+}
+
+test "Escape closes a form that hasn't been changed, without asking" {
+  tab = open_tab("/")
+  tab.click(css(".title", text: "Remake the cable joint"))
+  tab.click(each("Speed and limits", "Add a job", "Edit job"))
+  expect tab.is_visible(role(:dialog))
+  tab.press("escape")
+  expect tab.count(css("dialog")) == 0
 }
