@@ -6,6 +6,7 @@ import ../job { Boat, Knots }
 import ../limits { Activity }
 import ../state
 import ../weather { Limit, WavesLimit, WindLimit }
+import ./discarding { may_discard }
 
 data LimitRow { activity: Activity, wind: WindLimit, waves: WavesLimit }
 LimitRow is fields.Fields
@@ -30,17 +31,25 @@ pub view BoatDialog(position: Size, on.close) {
   ]
   live table = data_table.table(@rows, row => row.activity.name, @columns, is_paged: false)
 
-  fn save() {
+  fn edited() -> Boat {
     var boat = Boat { ..@seen, name: @name.trim(), knots: @knots }
     for row in @rows {
       boat.limits.set(row.activity, Limit { wind: row.wind, waves: row.waves })
     }
 
-    state.update_boat(position, @seen, boat)
+    boat
+  }
+
+  fn save() {
+    state.update_boat(position, @seen, edited())
     on.close()
   }
 
-  <dialog.AlertDialog aria-label="Speed and limits" role="dialog" on.close={on.close()}>
+  <dialog.AlertDialog
+    aria-label="Speed and limits"
+    role="dialog"
+    on.close={if await may_discard(edited() != @seen) { await on.close() }}
+  >
     <form on.submit={save()}>
       <h2>"Speed and limits"</h2>
       <div class="pair">

@@ -4,6 +4,7 @@ import widgets/toasts
 import ../job { Job }
 import ../plan { Stage }
 import ../state
+import ./discarding { may_discard }
 import ./skill_chips { SkillChips }
 import ./work_editor { WorkEditor, drafts_of }
 
@@ -52,18 +53,26 @@ view JobForm(heading: Str, job: Job, on.save: Job) {
   var draft = copy job
   var work = drafts_of(job.work)
 
-  fn save() {
-    on.save(Job {
+  fn edited() -> Job {
+    Job {
       ..@draft,
       title: @draft.title.trim(),
       turbine: @draft.turbine.trim(),
       work: @work.map(row => Stage { ..row.stage, name: row.stage.name.trim() }),
-    })
+    }
+  }
 
+  fn save() {
+    on.save(edited())
     @editing = none
   }
 
-  <dialog.AlertDialog class="editor" role="dialog" aria-label={heading} on.close={@editing = none}>
+  <dialog.AlertDialog
+    class="editor"
+    role="dialog"
+    aria-label={heading}
+    on.close={if await may_discard(edited() != job) { @editing = none }}
+  >
     <form on.submit={save()}>
       <h2>{heading}</h2>
       <div class="fields">
