@@ -8,6 +8,7 @@ import ./job { Job }
 import ./limits { Activity, Limits }
 import ./margin { grade_of }
 import ./obstacle { attempt_from }
+import ./plan { Booking }
 import ./room { plan_at }
 import ./schedule { all_plans }
 import ./setup { Setup, is_possible, possible_in_calmer_weather }
@@ -65,6 +66,31 @@ pub proof fn every_stage_gets_the_time_that_it_takes(backlog: [Job], setup: Setu
       and every i in [1, last - 1] { bookings[i].quarters.size * 15 == 30 }
       and every i, stage in job.work { bookings[i + 2].quarters.size == stage.length }
   }
+}
+
+// So does this, for which limits each stage is held to and whether it may be split.
+pub proof fn every_stage_is_held_to_what_was_entered(backlog: [Job], setup: Setup) {
+  claim every choice in shortlist(backlog, setup) {
+    (job, bookings, limits) = (choice.job, choice.plan.bookings, setup.boat.limits)
+    last = job.work.size + 3
+    is_in_one_piece(bookings[0])
+      and is_in_one_piece(bookings[last])
+      and is_in_one_piece(bookings[1])
+      and is_in_one_piece(bookings[last - 1])
+      and every quarter in bookings[1].quarters {
+        is_within(limits.climbing, setup.forecast, quarter)
+      }
+      and every i, stage in job.work {
+        (stage.can_pause or is_in_one_piece(bookings[i + 2]))
+          and every quarter in bookings[i + 2].quarters {
+            is_within(limit_for(stage.activity, limits), setup.forecast, quarter)
+          }
+      }
+  }
+}
+
+spec fn is_in_one_piece(booking: Booking) -> Bool {
+  every i, quarter in booking.quarters { quarter == booking.quarters[0] + i }
 }
 
 // This reads the booked quarters themselves, and not the starts and ends that a plan reports.
