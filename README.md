@@ -9,14 +9,26 @@ It's written in Stet, whose pages are experimental. This one has only been tried
     stet prove
     stet release        # writes the site to site/dist
 
+## Questions for the owner
+
+The spec doesn't settle these. The first three bear on the crew's safety.
+
+1. **May a crew be on a turbine in hours when it couldn't leave?** Today it may, as long as the boat can stand by. In the *Midday squall* sample, the best job keeps the catamaran's crew aboard from 11:00 to 15:00 with no way off, and for one of those hours the wind is over the limit for work inside too. The alternative is to hold the limits for leaving for the whole stay, which would drop such jobs.
+2. **Should a forecast expire?** It has no date, so last week's is still shown and planned on as tomorrow's. The alternative is to save the day that it was entered for, and warn once that has passed.
+3. **Should a plan keep time in hand for an overrun?** None is required, and a stage is put off for any calmer hour. A lift can move from 08:00 to 10:00 to gain 0.1 m/s, and be left with half an hour before the last chance to leave, where it had two and a half. The alternatives are to work as early as possible, or to require some slack.
+4. **Should the plan that's shown be the shortest, or the sturdiest?** It's the shortest, with a warning if its sailing time gives out before the job does.
+5. **Is the turbine stopped while the crew waits on it?** The energy sum supposes not, so it overstates what a plan with waiting saves, by up to 4 MWh an hour. Counting that would let the slider reorder the list.
+
 ## Using it
 
 1. **Enter the forecast.** Drag over the wind and wave bars, or choose *Type or paste* for numbers from a spreadsheet. There are four samples to play with.
 2. **Choose the boat, the crew's skills and the shift.** *Speed and limits* has each boat's limits for sailing, climbing aboard, lifting, working inside and outside, and leaving.
 3. **Read the list.** Open a job to see its stages against the bad hours, slide its sailing time, and copy a briefing. A job that doesn't fit shows where its best attempt gets stuck.
-4. **Ask what happens if it's worse.** The slider raises every hour's wind and waves by up to 50%. A job is *fragile* if 10% would rule it out, and *sturdy* if it survives 25%.
+4. **Ask what happens if it's worse.** The slider raises every hour's wind and waves by up to 50%. A job is *fragile* if 10% would rule it out, and *sturdy* if it survives 25%. If the sailing time that's shown gives out sooner than the job, its row says so.
 
-Jobs can be added, edited and removed, and Undo takes back the changes made since the page was opened, up to 200.
+Jobs can be added, edited and removed, and Undo takes back the changes made since the page was opened, up to 200. Escape asks before it discards a form that's been changed, but Cancel and a reload don't.
+
+Tabs share what's entered, and each saves only what was changed in it. If two change the same thing, the later save wins, and a job's list of stages counts as one thing. A change in another tab clears this one's Undo.
 
 ## The rules
 
@@ -32,7 +44,7 @@ Where the spec is silent, these were decided:
 - **The boat stands by.** The crew may wait between stages, or in one that can pause, but the boat's sailing limits hold from departure until it's home. Waiting has no other limit, so a crew can be on a turbine during an hour in which it couldn't leave.
 - The forecast is one day of 24 hours, with one wind speed and one wave height for each. Weather that's exactly at a limit is within it. Plans are in quarter hours, and passages are rounded up. Climbing aboard and leaving take half an hour each.
 - A crew can do a job if it has enough people, and each skill is aboard.
-- The plan that's shown has the least time at sea. Of those that tie, it's the one that stays furthest inside its limits, going by its closest call in thousandths of the limit. So a crew that has to wait anyway may do its waiting first, and the work in a calmer hour. A job's margin is for the job, and reaching it may take another sailing time.
+- The plan that's shown has the least time at sea. Of those that tie, it's the one that stays furthest inside its limits, going by its closest call in thousandths of the limit. So a crew that has to wait anyway may do its waiting first, and the work in a calmer hour. A job's margin is for the job, and reaching it may take another sailing time. A sailing time's margin supposes that the crew moves its stages to suit the weather once it's out.
 - A job saves what its fault would cost until the next trip, less what's lost while the turbine is stopped for the transfers and the work. A healthy turbine is taken to average 4 MW, whatever the forecast, so the slider never reorders the list. A job that costs more than it saves is still listed, but isn't recommended.
 
 ## What's proved, and what's only tested
@@ -47,12 +59,12 @@ These are proved for every backlog, boat, crew, shift and forecast. Most are sta
 | The ranking | The jobs that fit are in order of energy saved, by the sum above, and ties keep the backlog's order. The slider never reorders them. | The order of the other two lists, and rounding to MWh |
 | The plan that's shown | No safe plan has less time at sea, and none that ties has more room under its limits. | Which is taken if they tie on both, and the hour and activity that are named as the closest call |
 | The slider | It raises every hour's wind and waves by its full percentage, and changes nothing else. Rounding up, and stopping at the top of the scale, never move the weather to the other side of a limit. | |
-| Margins | A job's margin is exactly the last position of the slider at which it fits. *Fragile* and *sturdy* mean what's said above. | The advice at the top of the page |
+| Margins | A job's margin is exactly the last position of the slider at which it fits. *Fragile* and *sturdy* mean what's said above. A sailing time's margin is exactly the last position at which some safe plan sails then, and the advice's check for a fragile one is whether it survives 10%. | The rest of the advice, and when a row shows its warning |
 | An opened job | At its row's sailing time, it has the row's plan. At any time that has a safe plan, it has one that sails then, and the stages that it draws are that plan's. The green times are exactly those. | The words of the verdict and the briefing, and the red hours |
 | A job that doesn't fit | If a skill, the crew's size or the shift is blamed, it really falls short. The weather is only blamed when none of them does. | Which stuck attempt is shown, and its wording |
-| What's entered | The list is for the desk's backlog, chosen boat, crew and shift, in its forecast or the line that's being drawn, with the slider applied. A line changes only its own measure, in the hours that it crosses. Adding, editing or removing a job leaves the others alone, and no two jobs share an id. | The pointer, pasting, the forms, saving, Undo and two tabs |
+| What's entered | The list is for the desk's backlog, chosen boat, crew and shift, in its forecast or the line that's being drawn, with the slider applied. A line changes only its own measure, in the hours that it crosses. Adding, editing or removing a job leaves the others alone, and no two jobs share an id. | The pointer, pasting, the forms, saving, Undo, merging two tabs' changes, and that an id is never used again |
 
-Every proof is about the rules' functions, and most assume that a call returns and doesn't panic. None is about state.stet or a view, so it's only tested that the page calls those functions with the right values and shows what they return. One test compares the page with the rules over generated choices of sample forecast, boat, slider and sailing time, and others read back figures that were worked out by hand. The sailing times that work, and their times home, are also compared with a slow model on generated days.
+Every proof is about the rules' functions, and most assume that a call returns and doesn't panic. None is about state.stet or a view, so it's only tested that the page calls those functions with the right values and shows what they return. One test compares the page with the rules over generated choices of sample forecast, boat, slider and sailing time, and others read back figures that were worked out by hand. The sailing times that work, and their times home, are also compared with a slow model on generated days. Another test makes each kind of entry just after a second tab has changed all the others.
 
 A saved desk is checked at run time, as it's read. If a number is out of range, an id is repeated or the chosen boat doesn't exist, the page says that it couldn't be read and shows the sample day.
 
