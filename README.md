@@ -1,6 +1,6 @@
 # Jobs for the Weather Window
 
-A page for the lead of an offshore wind farm's technicians. It narrows the maintenance backlog to the jobs that the crew can start, finish and get home from within tomorrow's forecast, and ranks them by the energy that they save. It has no server, and keeps what's entered in the browser. The farm, its jobs, the boats and their limits are made up, so don't go to sea on them.
+A page for the lead of an offshore wind farm's technicians. It narrows the maintenance backlog to the jobs that the crew can start, finish and get home from within a day's forecast, and ranks them by the energy that they save. It has no server, and keeps what's entered in the browser. The farm, its jobs, the boats and their limits are made up, so don't go to sea on them.
 
 It's written in Stet, whose pages are experimental. This one has only been tried in Chromium.
 
@@ -9,19 +9,17 @@ It's written in Stet, whose pages are experimental. This one has only been tried
     stet prove
     stet release        # writes the site to site/dist
 
-## Questions for the owner
+## The owner's decisions
 
-The spec doesn't settle these. The first three bear on the crew's safety.
-
-1. **May a crew be on a turbine in hours when it couldn't leave?** Today it may, as long as the boat can stand by. In the *Midday squall* sample, the best job keeps the catamaran's crew aboard from 11:00 to 15:00 with no way off, and for one of those hours the wind is over the limit for work inside too. The alternative is to hold the limits for leaving for the whole stay, which would drop such jobs.
-2. **Should a forecast expire?** It has no date, so last week's is still shown and planned on as tomorrow's. The alternative is to save the day that it was entered for, and warn once that has passed.
-3. **Should a plan keep time in hand for an overrun?** None is required, and a stage is put off for any calmer hour. A lift can move from 08:00 to 10:00 to gain 0.1 m/s, and be left with half an hour before the last chance to leave, where it had two and a half. The alternatives are to work as early as possible, or to require some slack.
-4. **Should the plan that's shown be the shortest, or the sturdiest?** It's the shortest, with a warning if its sailing time gives out before the job does.
-5. **Is the turbine stopped while the crew waits on it?** The energy sum supposes not, so it overstates what a plan with waiting saves, by up to 4 MWh an hour. Counting that would let the slider reorder the list.
+1. **A crew is never on a turbine when it couldn't leave.** The limits for leaving hold from the end of climbing aboard to the end of leaving, whether the crew works or waits, on top of each stage's own limits and the boat's. The climb keeps only its own and the boat's, and the crew may wait in the boat before it.
+2. **A forecast is for a date,** by the device's own calendar. Once that has passed, a warning takes the place of the advice and heads any briefing, even in a page that was left open. The lists are still shown. A desk that was saved without a date has such a warning until it's given one. The date changes no plan, so **hours of today that have already gone are not ruled out.**
+3. **No slack is required, but the crew is told what it has.** An opened job and its briefing give the last chance to leave, and how long that is after the plan starts leaving. It's the latest that the crew, having stayed aboard, could start leaving and still get home under all the rules, with the slider applied. A crew that waits anyway still works in the calmer hour.
+4. **The plan that's shown is the shortest,** and not the sturdiest. Its row warns if its sailing time gives out before the job does.
+5. **The energy sum keeps its 4 MW, and doesn't count waiting** as time that the turbine is stopped.
 
 ## Using it
 
-1. **Enter the forecast.** Drag over the wind and wave bars, or choose *Type or paste* for numbers from a spreadsheet. There are four samples to play with.
+1. **Enter the forecast.** Drag over the wind and wave bars, or choose *Type or paste* for numbers from a spreadsheet. There are four samples to play with. A first visit, *Start over* and choosing a sample set its date to tomorrow. Drawing, typing and pasting leave the date alone, so change it by the chart.
 2. **Choose the boat, the crew's skills and the shift.** *Speed and limits* has each boat's limits for sailing, climbing aboard, lifting, working inside and outside, and leaving.
 3. **Read the list.** Open a job to see its stages against the bad hours, slide its sailing time, and copy a briefing. A job that doesn't fit shows where its best attempt gets stuck.
 4. **Ask what happens if it's worse.** The slider raises every hour's wind and waves by up to 50%. A job is *fragile* if 10% would rule it out, and *sturdy* if it survives 25%. If the sailing time that's shown gives out sooner than the job, its row says so.
@@ -38,13 +36,18 @@ From [the spec](SPEC.md):
 - A stage that can't be interrupted is never split across a bad hour.
 - Making the forecast worse never adds a job to the list.
 
-Where the spec is silent, these were decided:
+From the owner's decisions:
+
+- No plan that the page shows has the crew on a turbine in weather in which it couldn't leave, and every job that has a safe plan is listed. No stuck attempt is drawn with the crew working or waiting aboard in such weather either.
+- A forecast whose date has passed is never advised on, or copied into a briefing without a warning.
+
+Where those are silent, these were decided:
 
 - **Each job is judged as a trip of its own.** The list doesn't say that two of them fit into one day.
-- **The boat stands by.** The crew may wait between stages, or in one that can pause, but the boat's sailing limits hold from departure until it's home. Waiting has no other limit, so a crew can be on a turbine during an hour in which it couldn't leave.
+- **The boat stands by.** The crew may wait between stages, or in one that can pause, but the boat's sailing limits hold from departure until it's home.
 - The forecast is one day of 24 hours, with one wind speed and one wave height for each. Weather that's exactly at a limit is within it. Plans are in quarter hours, and passages are rounded up. Climbing aboard and leaving take half an hour each.
 - A crew can do a job if it has enough people, and each skill is aboard.
-- The plan that's shown has the least time at sea. Of those that tie, it's the one that stays furthest inside its limits, going by its closest call in thousandths of the limit. So a crew that has to wait anyway may do its waiting first, and the work in a calmer hour. A job's margin is for the job, and reaching it may take another sailing time. A sailing time's margin supposes that the crew moves its stages to suit the weather once it's out.
+- The plan that's shown has the least time at sea. Of those that tie, it's the one that stays furthest inside its limits, going by its closest call in thousandths of the limit. That counts the limits for leaving over the whole stay. So a crew that has to wait anyway may do its waiting first, and the work in a calmer hour. A job's margin is for the job, and reaching it may take another sailing time. A sailing time's margin supposes that the crew moves its stages to suit the weather once it's out.
 - A job saves what its fault would cost until the next trip, less what's lost while the turbine is stopped for the transfers and the work. A healthy turbine is taken to average 4 MW, whatever the forecast, so the slider never reorders the list. A job that costs more than it saves is still listed, but isn't recommended.
 
 ## What's proved, and what's only tested
