@@ -1,10 +1,18 @@
 import ./board { Board }
 import ./helpers { day_of, desk_for, job_with }
 import ./job { Job }
+import ./plan { Day }
 
-fn advice_for(backlog: [Job], marks: Str) -> Text {
-  survey = Survey(desk_for(day_of(marks), backlog))
+fn advice_for(backlog: [Job], day: Day) -> Text {
+  survey = Survey(desk_for(day, backlog))
   advice(Board(survey, 0).choices, survey)
+}
+
+// A job that takes the whole shift has to climb aboard in the gust, which leaves it 7% to spare.
+fn gusty_day() -> Day {
+  var day = day_of("......")
+  day.forecast.hours[7].wind = 14
+  day
 }
 
 test "the tally reads well for none, one and many" {
@@ -17,22 +25,21 @@ test "the tally reads well for none, one and many" {
 }
 
 test "the best job is named, and a safer one too if it's fragile" {
-  // The long job has to climb aboard in the choppy hours, which leaves it 7% to spare.
   (long, short) = (job_with(1, :inside, 12), job_with(2, :inside, 2, percent_lost: 50))
   opening = "Best: “Job 1” at A01, sailing at 06:00 to save 480 MWh."
-  expect advice_for([long, short], "......") == opening
-  expect advice_for([long, short], "cc....")
+  expect advice_for([long, short], day_of("......")) == opening
+  expect advice_for([long, short], gusty_day())
     == "{opening} It's fragile. A safer bet: “Job 2” at A02."
-  expect advice_for([long], "cc....").ends_with("there's no safer job that's worth the trip.")
+  expect advice_for([long], gusty_day()).ends_with("there's no safer job that's worth the trip.")
 }
 
 test "a job that costs more than it saves is never recommended" {
-  expect advice_for([job_with(1, :inside, 4, percent_lost: 1)], "......")
+  expect advice_for([job_with(1, :inside, 4, percent_lost: 1)], day_of("......"))
     .starts_with("None is worth")
 }
 
 test "a job that costs more than it saves isn't offered as the safer bet" {
   (fragile, costly) = (job_with(1, :inside, 12), job_with(2, :inside, 2, percent_lost: 1))
-  expect advice_for([fragile, costly], "cc....")
+  expect advice_for([fragile, costly], gusty_day())
     .ends_with("there's no safer job that's worth the trip.")
 }

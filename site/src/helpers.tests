@@ -5,7 +5,7 @@ import ./job { Boat, Crew, Job, Percent }
 import ./setup { Setup }
 import ./limits { Activity, Limits }
 import ./plan { Day, Length, Shift, Stage }
-import ./weather { Forecast, Limit, Weather }
+import ./weather { Forecast, Limit, Weather, WindLimit }
 
 // Every activity has different limits, so that mixing two up shows.
 pub const test_limits = Limits {
@@ -57,6 +57,26 @@ pub fn job_with(id: Int, activity: Activity, length: Length, percent_lost: Perce
     skills: [:mechanical],
     work: [Stage { name: "Work", activity, length }],
   }
+}
+
+// A lift between two short stages outside, which need less wind than it does.
+pub fn roped_lift() -> Job {
+  Job {
+    ..job_with(1, :lifting, 4),
+    work: [
+      Stage { name: "Rig", activity: :outside, length: 1 },
+      Stage { name: "Lift", activity: :lifting, length: 4 },
+      Stage { name: "Unrig", activity: :outside, length: 2 },
+    ],
+  }
+}
+
+// A shift until 13:00, with these winds from 08:00. Three hours of more than 8 m/s keep a roped
+// lift's crew aboard from before 08:00 until after 11:00.
+pub fn day_with_winds(winds: [WindLimit]) -> Day {
+  var day = day_of(".......")
+  for i, wind in winds { day.forecast.hours[8 + i].wind = wind }
+  day
 }
 
 // Two mechanics in a boat that makes 20 knots, with five days until the next chance.

@@ -2,14 +2,20 @@
 import unicode
 import ./clock { length_of, time_of }
 import ./job { Job, Skill }
-import ./plan { Booking, Day, Plan, Stage, begins_by_sailing, is_safe, is_sound }
-import ./room { plan_at, roomiest }
-import ./schedule { book_all, deadline_for }
+import ./plan { Booking, Day, Plan, Stage, is_aboard_for, is_safe, is_sound, is_trip }
+import ./room { plan_at }
+import ./schedule { allowed_until, book, book_all, deadline_for, next_way_off }
 import ./setup { Setup, is_possible }
 
 // A trip, as far as it gets. If it's stuck, its next stage had to be done between `ready` and
-// `deadline`.
-pub data Attempt { departure: Int, bookings: List<Booking>, ready: Int, deadline: Int }
+// `deadline`. That's when the boat has to be home, or sooner if the crew would have no way off.
+pub data Attempt {
+  departure: Int,
+  bookings: List<Booking>,
+  ready: Int,
+  deadline: Int,
+  home_by: Int,
+}
 
 pub type Obstacle = skills(List<Skill>) | hands | too_long(quarters: Int) | weather(Attempt)
 
@@ -58,7 +64,7 @@ fn furthest_attempt(stages: [Stage], day: Day) -> Attempt {
 
 // An opened job draws this, and takes its verdict and its briefing from `plan_at`.
 pub fn attempt_from(departure: Int, stages: [Stage], day: Day) -> Attempt {
-  require begins_by_sailing(stages) and day.shift.first_quarter() <= departure
+  require is_trip(stages) and day.shift.first_quarter() <= departure
   claim match plan_at(departure, stages, day) {
     some(plan) => result.bookings == plan.bookings
     none => result.bookings.size < stages.size
@@ -68,14 +74,52 @@ pub fn attempt_from(departure: Int, stages: [Stage], day: Day) -> Attempt {
   claim every i, booking in result.bookings { is_sound(booking, stages[i], day) }
   claim if result.bookings.first() is some(first) { first.start() == departure }
 
-  deadline = deadline_for(departure, day)
-  var bookings = book_all(stages, day, departure, deadline)
-  if bookings.size == stages.size { bookings = roomiest(Plan { bookings }, stages, day).bookings }
-  ready = bookings.last()?.end() else departure
-  Attempt { departure, bookings, ready, deadline }
+  home_by = deadline_for(departure, day)
+  if plan_at(departure, stages, day) is some(plan) {
+    return Attempt {
+      departure,
+      bookings: plan.bookings,
+      ready: plan.home(),
+      deadline: home_by,
+      home_by,
+    }
+  }
+
+  // Waiting in the boat for a later way off may get further.
+  var best = stuck_attempt(departure, departure, home_by, stages, day), aboard_from = departure
+  while aboard_from < home_by {
+    aboard_from = next_way_off(aboard_from, home_by, day)
+    if aboard_from == home_by { break }
+    attempt = stuck_attempt(departure, aboard_from, home_by, stages, day)
+    if attempt.progress() > best.progress() { best = attempt }
+  }
+
+  best
 }
 
-fn Attempt.progress(self) -> (Int, Int) { (@bookings.size, @deadline - @ready) }
+fn stuck_attempt(
+  departure: Int,
+  aboard_from: Int,
+  home_by: Int,
+  stages: [Stage],
+  day: Day,
+) -> Attempt {
+  proved require is_trip(stages)
+
+  bookings = book_all(stages, day, departure, aboard_from, home_by)
+  ready = bookings.last()?.end() else departure
+  deadline = if is_aboard_for(bookings.size, stages) {
+    allowed_until(:leaving, bookings[1].end(), home_by, day)
+  } else {
+    home_by
+  }
+
+  Attempt { departure, bookings, ready, deadline, home_by }
+}
+
+fn Attempt.progress(self) -> (Int, Int, Int) {
+  (@bookings.size, @deadline - @ready, @home_by - @ready)
+}
 
 pub data Reason { headline: Text, detail: Text }
 
@@ -105,8 +149,17 @@ pub fn Attempt.reason(self, stages: [Stage], day: Day) -> Reason {
   limit = day.limits.of(stage.activity)
   how = if stage.can_pause { "in all" } else { "unbroken" }
   needs = "“{stage.name}” needs {length_of(stage.length)} {how}, with wind up to {limit.wind} m/s and waves up to {limit.waves} m."
-  is_out_of_time = @deadline - @ready < stage.length
+  is_out_of_time = @home_by - @ready < stage.length
   headline = headline_for(stage, has_sailed: not @bookings.is_empty(), is_out_of_time)
+  if @deadline < @home_by {
+    // The way off only gets the headline if the stage would have had room without it.
+    has_room = book(stage, day, @ready, @home_by) is not none
+    return Reason {
+      headline: if has_room { "No way off from {time_of(@deadline)}" } else { headline },
+      detail: "{needs} The crew would be ready at {time_of(@ready)}, but wouldn't get that in time: it would have no way off from {time_of(@deadline)}.",
+    }
+  }
+
   if @bookings.is_empty() and @deadline < day.shift.end_quarter() {
     return Reason { headline, detail: "{needs} It's rougher than that at {time_of(@deadline)}." }
   }

@@ -23,7 +23,8 @@ test "the headline names the stage at which the best attempt gets stuck" {
   expect reason_for(lift, "XXXX").headline == "Too rough to sail"
   expect reason_for(lift, "ssss").headline == "Couldn't climb aboard"
   expect reason_for(lift, "wwww").headline == "No window for lifting"
-  expect reason_for(lift, "cccc").headline == "Couldn't leave the turbine"
+  expect reason_for(lift, "cccc").headline == "No way off from 07:30"
+  expect reason_for(job_with(1, :lifting, 2), "..cc").headline == "Couldn't leave the turbine"
   expect reason_for(lift, "...XX").headline == "Couldn't get home"
   expect reason_for(lift, "..XXX").headline == "Couldn't finish in time"
 }
@@ -44,6 +45,28 @@ test "the detail gives the stage's needs and the times" {
     == "“Work” needs 1 h unbroken, with wind up to 10.0 m/s and waves up to 1.8 m. The crew would be ready at 07:30, but wouldn't get that before the shift ends at 11:00."
   expect reason_for(lift, "...XX").detail
     == "The crew would be ready for “Sail home” at 09:00. That takes 1 h, so it can't be done before it gets too rough for the boat at 09:00."
+}
+
+test "an attempt that would have no way off says from when" {
+  expect reason_for(lift, "..cc") == Reason {
+    headline: "No way off from 08:00",
+    detail: "“Work” needs 1 h unbroken, with wind up to 10.0 m/s and waves up to 1.8 m. The crew would be ready at 07:30, but wouldn't get that in time: it would have no way off from 08:00.",
+  }
+}
+
+test "a stage that has no window anyway keeps the headline, though the way off ends the attempt" {
+  var setup = setup_for(day_of("...cc"))
+  setup.boat.limits.lifting.wind = 4
+  reason = obstacle_to(lift, setup).reason(lift, setup)
+  expect reason.headline == "No window for lifting"
+  expect reason.detail.ends_with("no way off from 09:00.")
+}
+
+test "an attempt waits in the boat for a later way off, if it gets further that way" {
+  day = day_of("..c...")
+  attempt = attempt_from(24, setup_for(day).trip(job_with(1, :inside, 8)), day)
+  expect attempt.bookings.map(booking => time_of(booking.start()))
+    == ["06:00", "08:30", "09:00", "11:00"]
 }
 
 test "every job that's left off has a reason" (skies: [Sky; 6], activity: Activity) {

@@ -16,10 +16,13 @@ pub spec fn is_under(share: Share, activity: Activity, quarter: Int, day: Day) -
 }
 
 // Every stage stays under `share` of its limits, and so does the boat for as long as it's out.
+// The limits for leaving count for the whole stay.
 pub spec fn keeps_under(share: Share, plan: Plan, stages: [Stage], day: Day) -> Bool {
   every i, booking in plan.bookings {
     every quarter in booking.quarters { is_under(share, stages[i].activity, quarter, day) }
-  } and every quarter in plan.departure()..plan.home() { is_under(share, :sailing, quarter, day) }
+  }
+    and every quarter in plan.departure()..plan.home() { is_under(share, :sailing, quarter, day) }
+    and every quarter in plan.aboard()..plan.off() { is_under(share, :leaving, quarter, day) }
 }
 
 // A wind speed or a wave height. The wind's scale is the longer of the two.
@@ -80,17 +83,24 @@ pub fn tightest(plan: Plan, stages: [Stage], day: Day) -> Pinch {
     worst = tighter_in(booking.quarters, stages[i].activity, day, worst)
   }
 
-  // The boat is held to its sailing limits for as long as it stands by.
-  spec in_stages = worst.strain()
-  for quarter in plan.departure()..plan.home() {
-    invariant every share: Share {
-      (worst.strain() < share)
-        == (in_stages < share and every earlier in plan.departure()..quarter {
-          is_under(share, :sailing, earlier, day)
-        })
-    }
+  // The boat is held to its limits for as long as it stands by, and the crew needs a way off for as
+  // long as it's aboard.
+  worst = tighter_between(plan.departure(), plan.home(), :sailing, day, worst)
+  tighter_between(plan.aboard(), plan.off(), :leaving, day, worst)
+}
 
-    pinch = pinch_at(quarter, :sailing, day)
+// The tightest of the quarters from `start` up to `end`, unless `so_far` is as tight.
+fn tighter_between(start: Int, end: Int, activity: Activity, day: Day, so_far: Pinch) -> Pinch {
+  require 0 <= start and end <= quarters_in_day
+  claim every share: Share {
+    (result.strain() < share)
+      == (so_far.strain() < share
+        and every quarter in start..end { is_under(share, activity, quarter, day) })
+  }
+
+  var worst = so_far
+  for quarter in start..end {
+    pinch = pinch_at(quarter, activity, day)
     if pinch.strain() > worst.strain() { worst = pinch }
   }
 

@@ -7,11 +7,19 @@ fn tightest_on(day: Day) -> Pinch {
 }
 
 test "the closest call can come while the boat only stands by" {
-  // The lift is done by 08:00, and the crew waits out an hour in which it can't leave.
+  // The crew waits in the boat for an hour in which it can't climb aboard.
   var day = day_of(".....")
-  day.forecast.hours[8].wind = 17.5
+  day.forecast.hours[7].wind = 17.5
   expect tightest_on(day)
-    == Pinch { quarter: 32, activity: :sailing, measure: :wind, value: 17.5, limit: 18 }
+    == Pinch { quarter: 28, activity: :sailing, measure: :wind, value: 17.5, limit: 18 }
+}
+
+test "the closest call can be the way off, in an hour when the crew is only working" {
+  var day = day_of("......")
+  day.forecast.hours[8].waves = 1.1
+  stages = setup_for(day).trip(job_with(1, :inside, 12))
+  expect tightest(all_plans(stages, day)[0], stages, day)
+    == Pinch { quarter: 32, activity: :leaving, measure: :waves, value: 1.1, limit: 1.2 }
 }
 
 test "a flat sea against a limit of nothing is as close as a call can be" {

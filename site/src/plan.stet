@@ -8,10 +8,17 @@ pub type Length = Int where 1 <= it <= quarters_in_day
 
 pub data Stage { name: Text, activity: Activity, length: Length, can_pause: Bool = false }
 
-// Every job's trip does, so its first stage never waits: the boat either sails or stays in harbor.
-pub fn begins_by_sailing(stages: [Stage]) -> Bool {
-  stages.size > 0 and stages[0].activity == :sailing
+// A trip sails out, climbs aboard, does its work, leaves and sails home. Its first stage never
+// waits: the boat either sails or stays in harbor.
+pub fn is_trip(stages: [Stage]) -> Bool {
+  stages.size >= 4
+    and stages[0].activity == :sailing
+    and not stages[1].can_pause
+    and stages[stages.size - 2].activity == :leaving
 }
+
+// The crew is on the turbine for the stage at this position, which is work or leaving.
+pub fn is_aboard_for(position: Int, stages: [Stage]) -> Bool { 2 <= position < stages.size - 1 }
 
 // The crew can sail from the hour `start`, and has to be home by the hour `end`.
 pub data Shift { start: Int, end: Int } where 0 <= start < end <= hours_in_day
@@ -35,10 +42,14 @@ pub fn Booking.start(self) -> Int { @quarters[0] }
 pub fn Booking.end(self) -> Int { @quarters[@quarters.size - 1] + 1 }
 
 // A trip, with a booking for each of its stages. The crew waits in any gaps between them.
-pub data Plan { bookings: List<Booking> } where bookings.size >= 1
+pub data Plan { bookings: List<Booking> } where bookings.size >= 4
 
 pub fn Plan.departure(self) -> Int { @bookings[0].start() }
 pub fn Plan.home(self) -> Int { @bookings[@bookings.size - 1].end() }
+
+// The crew's stay on the turbine runs from the end of climbing aboard to the end of leaving.
+pub fn Plan.aboard(self) -> Int { @bookings[1].end() }
+pub fn Plan.off(self) -> Int { @bookings[@bookings.size - 2].end() }
 
 pub fn Plan.time_at_sea(self) -> Int { @home() - @departure() }
 
@@ -61,6 +72,7 @@ pub spec fn is_sound(booking: Booking, stage: Stage, day: Day) -> Bool {
 
 // Every stage is soundly booked, one after another, inside the shift. The boat stands by while the
 // crew works or waits, so the weather has to be fit for sailing from departure until it's home.
+// Someone may have to be fetched at any moment, so it has to be fit for leaving for the whole stay.
 pub spec fn is_safe(plan: Plan, stages: [Stage], day: Day) -> Bool {
   bookings = plan.bookings
   bookings.size == stages.size
@@ -71,4 +83,5 @@ pub spec fn is_safe(plan: Plan, stages: [Stage], day: Day) -> Bool {
     and day.shift.first_quarter() <= plan.departure()
     and plan.home() <= day.shift.end_quarter()
     and every quarter in plan.departure()..plan.home() { day.allows(:sailing, quarter) }
+    and every quarter in plan.aboard()..plan.off() { day.allows(:leaving, quarter) }
 }

@@ -2,7 +2,7 @@
 // the calmer hours, without keeping the boat out any longer.
 import ./limits { Activity, Limits }
 import ./pinch { Share, is_under, keeps_under, tightest }
-import ./plan { Day, Plan, Stage, begins_by_sailing, is_safe }
+import ./plan { Day, Plan, Stage, is_safe, is_trip }
 import ./schedule { plan_from }
 import ./weather { Limit, Tenths, WindLimit }
 
@@ -53,7 +53,7 @@ spec fn leaves_room(share: Share, limit: Limit) -> Bool {
 
 // The plan that gets home soonest, of those that sail at `departure` and keep under `share`.
 fn plan_under(share: Share, departure: Int, stages: [Stage], day: Day) -> Plan? {
-  proved require begins_by_sailing(stages)
+  proved require is_trip(stages)
   claim if result is some(plan) { is_safe(plan, stages, day) and plan.departure() == departure }
   claim every other: Plan {
     if is_safe(other, stages, day)
@@ -68,7 +68,7 @@ fn plan_under(share: Share, departure: Int, stages: [Stage], day: Day) -> Plan? 
 
 // The plan with the most room, of those that sail with `plan` and are home no later.
 pub fn roomiest(plan: Plan, stages: [Stage], day: Day) -> Plan {
-  proved require begins_by_sailing(stages) and is_safe(plan, stages, day)
+  proved require is_trip(stages) and is_safe(plan, stages, day)
   claim never panics
   claim terminates
   claim is_safe(result, stages, day)
@@ -98,7 +98,7 @@ pub fn roomiest(plan: Plan, stages: [Stage], day: Day) -> Plan {
 
 // The plan that's shown for a sailing time.
 pub fn plan_at(departure: Int, stages: [Stage], day: Day) -> Plan? {
-  require begins_by_sailing(stages)
+  require is_trip(stages)
   claim if result is some(plan) { is_safe(plan, stages, day) and plan.departure() == departure }
   claim every other: Plan {
     if is_safe(other, stages, day) and other.departure() == departure {

@@ -1,9 +1,11 @@
-// Slides a trip's stages along the forecast. Each stage is booked as early as it can be, which
-// leaves the most room for the rest, so if that fails then nothing else would have worked.
-import ./plan { Booking, Day, Plan, Stage, begins_by_sailing, is_safe, is_sound }
+// Slides a trip's stages along the forecast. The crew's stay has to fit into one spell of weather
+// that it could leave in, so those are tried in turn. In each, every stage is booked as early as it
+// can be, which leaves the most room for the rest, so if that fails then nothing else would work.
+import ./limits { Activity }
+import ./plan { Booking, Day, Plan, Stage, is_aboard_for, is_safe, is_sound, is_trip }
 
 // Books a stage so that it ends as early as it can, starting no sooner than `ready`.
-fn book(stage: Stage, day: Day, ready: Int, deadline: Int) -> Booking? {
+pub fn book(stage: Stage, day: Day, ready: Int, deadline: Int) -> Booking? {
   claim if result is some(booking) {
     is_sound(booking, stage, day) and ready <= booking.start() and booking.end() <= deadline
   }
@@ -47,23 +49,53 @@ fn book(stage: Stage, day: Day, ready: Int, deadline: Int) -> Booking? {
   none
 }
 
+// The first quarter from `start` on that's over the activity's limits, or `end` if that's sooner.
+pub fn allowed_until(activity: Activity, start: Int, end: Int, day: Day) -> Int {
+  claim result <= end
+  claim every quarter in start..result { day.allows(activity, quarter) }
+  claim result == end or (start <= result and not day.allows(activity, result))
+
+  for quarter in start..end {
+    if not day.allows(activity, quarter) { return quarter }
+  }
+
+  end
+}
+
 // When a boat that sails at `departure` has to be home: the end of the shift, or sooner if the
 // weather goes over its sailing limits.
 pub fn deadline_for(departure: Int, day: Day) -> Int {
-  claim result <= day.shift.end_quarter()
-  claim every quarter in departure..result { day.allows(:sailing, quarter) }
-  claim result == day.shift.end_quarter()
-    or (departure <= result and not day.allows(:sailing, result))
-
-  for quarter in departure..day.shift.end_quarter() {
-    if not day.allows(:sailing, quarter) { return quarter }
-  }
-
-  day.shift.end_quarter()
+  allowed_until(:sailing, departure, day.shift.end_quarter(), day)
 }
 
-// Books the stages in order, and stops at the first that can't be done before the deadline.
-pub fn book_all(stages: [Stage], day: Day, departure: Int, deadline: Int) -> List<Booking> {
+// The next time after `start` that a crew could leave again, when it couldn't just before.
+pub fn next_way_off(start: Int, deadline: Int, day: Day) -> Int {
+  proved require start < deadline
+  claim start < result <= deadline
+  claim every quarter in start..result {
+    if day.allows(:leaving, quarter) {
+      every earlier in start..quarter { day.allows(:leaving, earlier) }
+    }
+  }
+
+  for quarter in allowed_until(:leaving, start, deadline, day)..deadline {
+    if day.allows(:leaving, quarter) { return quarter }
+  }
+
+  deadline
+}
+
+// Books the stages in order, for a crew that waits in the boat so as not to be aboard before
+// `aboard_from`. It stops at the first stage that can't be done before the deadline, or while the
+// crew still has a way off.
+pub fn book_all(
+  stages: [Stage],
+  day: Day,
+  departure: Int,
+  aboard_from: Int,
+  deadline: Int,
+) -> List<Booking> {
+  proved require is_trip(stages)
   claim result.size <= stages.size
   claim every i, booking in result {
     is_sound(booking, stages[i], day) and departure <= booking.start() and booking.end() <= deadline
@@ -73,9 +105,24 @@ pub fn book_all(stages: [Stage], day: Day, departure: Int, deadline: Int) -> Lis
     every j in i + 1..result.size { result[i].end() <= result[j].start() }
   }
 
+  claim every i, booking in result {
+    if is_aboard_for(i, stages) {
+      every quarter in result[1].end()..booking.end() { day.allows(:leaving, quarter) }
+    }
+  }
+
+  // No safe plan that's aboard this late is home sooner. If one has a way off from `aboard_from`
+  // on, then this gets home too.
   claim every other: Plan {
-    if is_safe(other, stages, day) and departure <= other.departure() and other.home() <= deadline {
-      result.size == stages.size and result[result.size - 1].end() <= other.home()
+    if is_safe(other, stages, day)
+        and departure <= other.departure()
+        and aboard_from <= other.aboard()
+        and other.home() <= deadline {
+      if result.size == stages.size {
+        result[result.size - 1].end() <= other.home()
+      } else {
+        any quarter in aboard_from..other.aboard() { not day.allows(:leaving, quarter) }
+      }
     }
   }
 
@@ -83,17 +130,23 @@ pub fn book_all(stages: [Stage], day: Day, departure: Int, deadline: Int) -> Lis
     any quarter in departure..deadline { not day.allows(stages[0].activity, quarter) }
   }
 
-  var bookings = List<Booking>(), ready = departure
+  var bookings = List<Booking>(), ready = departure, off_by = deadline
   for at, stage in stages {
     // No safe plan is ready for the next stage any sooner.
     invariant bookings.size == at
     invariant every other: Plan {
-      if is_safe(other, stages, day) and departure <= other.departure() and at < stages.size {
+      if is_safe(other, stages, day)
+          and departure <= other.departure()
+          and aboard_from <= other.aboard()
+          and at < stages.size {
         ready <= other.bookings[at].start()
       }
     }
 
-    booking = book(stage, day, ready, deadline) else break
+    if at == 1 { ready = max(ready, aboard_from - stage.length) }
+    if at == 2 { off_by = allowed_until(:leaving, ready, deadline, day) }
+    booking =
+      book(stage, day, ready, if is_aboard_for(at, stages) { off_by } else { deadline }) else break
     ready = booking.end()
     bookings.push(booking)
   }
@@ -101,34 +154,46 @@ pub fn book_all(stages: [Stage], day: Day, departure: Int, deadline: Int) -> Lis
   bookings
 }
 
-// The plan that gets home soonest, for a boat that's ready to sail at `departure`.
+// The plan that gets home soonest, for a boat that sails at `departure`.
 pub fn plan_from(departure: Int, stages: [Stage], day: Day) -> Plan? {
-  claim if result is some(plan) { is_safe(plan, stages, day) }
-  claim if result is some(plan) and begins_by_sailing(stages) { plan.departure() == departure }
+  require is_trip(stages)
+  claim if result is some(plan) { is_safe(plan, stages, day) and plan.departure() == departure }
   claim every other: Plan {
     if is_safe(other, stages, day) and other.departure() == departure {
       result is some(plan) and plan.home() <= other.home()
     }
   }
 
-  if departure < day.shift.first_quarter() or stages.is_empty() { return none }
-  bookings = book_all(stages, day, departure, deadline_for(departure, day))
-  if bookings.size == stages.size { Plan { bookings } } else { none }
+  if departure < day.shift.first_quarter() { return none }
+  deadline = deadline_for(departure, day)
+  var aboard_from = departure
+  while aboard_from < deadline {
+    // No safe plan is aboard any sooner.
+    invariant every other: Plan {
+      if is_safe(other, stages, day) and other.departure() == departure {
+        aboard_from <= other.aboard()
+      }
+    }
+
+    bookings = book_all(stages, day, departure, aboard_from, deadline)
+    if bookings.size == stages.size { return Plan { bookings } }
+    aboard_from = next_way_off(aboard_from, deadline, day)
+  }
+
+  none
 }
 
 // A plan for each quarter hour at which the boat could sail, from the earliest to the latest.
 pub fn all_plans(stages: [Stage], day: Day) -> List<Plan> {
+  require is_trip(stages)
   claim every plan in result { is_safe(plan, stages, day) }
-  claim every plan in result {
-    if begins_by_sailing(stages) { plan_from(plan.departure(), stages, day) == plan }
-  }
-
+  claim every plan in result { plan_from(plan.departure(), stages, day) == plan }
   claim if result.is_empty() {
     every other: Plan { not is_safe(other, stages, day) }
   }
 
   claim every other: Plan {
-    if is_safe(other, stages, day) and begins_by_sailing(stages) {
+    if is_safe(other, stages, day) {
       any plan in result {
         plan.departure() == other.departure() and plan.home() <= other.home()
       }
@@ -144,9 +209,7 @@ pub fn all_plans(stages: [Stage], day: Day) -> List<Plan> {
     }
 
     invariant every other: Plan {
-      if is_safe(other, stages, day)
-          and begins_by_sailing(stages)
-          and other.departure() < departure {
+      if is_safe(other, stages, day) and other.departure() < departure {
         any plan in plans {
           plan.departure() == other.departure() and plan.home() <= other.home()
         }

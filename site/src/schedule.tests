@@ -38,12 +38,26 @@ test "a stage that can pause sits out the bad hour" {
 test "work that can be finished isn't planned if the crew couldn't leave or sail home" {
   expect first_times(trip_with_lift(1), "...ccc") == "no plan"
   expect first_times(trip_with_lift(1), "....XX") == "no plan"
-  expect first_times(trip_with_lift(1), "ccc.c") != "no plan"
+  expect first_times(trip_with_lift(1), "cc..c") != "no plan"
 }
 
 test "the boat doesn't wait out a storm at sea" {
-  expect first_times(trip_with_lift(1), "...s..") != "no plan"
+  expect first_times(trip_with_lift(1), ".s....") != "no plan"
+  expect first_times(trip_with_lift(1), ".X....") == "no plan"
   expect first_times(trip_with_lift(1), "...X..") == "no plan"
+}
+
+test "the crew neither works nor waits aboard through an hour in which it couldn't leave" {
+  expect first_times(trip_with_lift(2), "...c..") == "no plan"
+  expect first_times(trip_with_lift(1), "...s..") == "no plan"
+  expect first_times(trip_with_lift(2, can_pause: true), "...wc...") == "no plan"
+}
+
+test "the crew waits in the boat, and climbs so as to be aboard just as there's a way off again" {
+  expect first_times(trip_with_lift(1), "...c...")
+    == "06:00-07:00 09:00-10:00 10:00-11:00 11:00-12:00 12:00-13:00"
+  expect first_times(trip_with_lift(1), "...s....")
+    == "06:00-07:00 10:00-11:00 11:00-12:00 12:00-13:00 13:00-14:00"
 }
 
 test "a trip can end with the forecast, but not run past it" {
@@ -53,7 +67,8 @@ test "a trip can end with the forecast, but not run past it" {
 
 // A slow model, which follows every state that the crew could be in from one quarter to the next. A
 // state is a stage's position and how many of its quarters are done. It gives the soonest that a
-// boat which sails at `departure` can be home.
+// boat which sails at `departure` can be home. The crew is on the turbine once it has finished the
+// second stage, until it has finished the last but one.
 fn model_home(departure: Int, stages: [Stage], day: Day) -> Int? {
   var states = Set.of([(0, 0)])
   for quarter in departure..day.shift.end * 4 {
@@ -62,6 +77,7 @@ fn model_home(departure: Int, stages: [Stage], day: Day) -> Int? {
     var next = Set<(Int, Int)>()
     for (at, done) in states {
       stage = stages[at]
+      if at > 1 and at + 1 < stages.size and not day.limits.leaving.allows(weather) { continue }
       if quarter > departure and (done == 0 or stage.can_pause) { next.add((at, done)) }
       if not day.limits.of(stage.activity).allows(weather) { continue }
       if done + 1 == stage.length and at + 1 == stages.size { return quarter + 1 }
@@ -78,13 +94,24 @@ type Short = Int where 1 <= it <= 7
 
 test "the sailing times and the times home are the ones that a slow model finds" (
   skies: [Sky; 10],
+  calms: [Bool; 10],
   work: [(Activity, Short, Bool); 3],
 ) {
-  day = day_with(skies)
-  var stages: List<Stage> = [Stage { name: "Out", activity: :sailing, length: 2 }]
+  // Three skies in five leave no way off, so with no more calms than that, little would fit.
+  day = each(
+    day_with(skies),
+    day_with(List.filled_by(10, i => if calms[i] { Sky.calm } else { skies[i] })),
+  )
+  var stages: List<Stage> = [
+    Stage { name: "Out", activity: :sailing, length: 2 },
+    Stage { name: "Climb", activity: :climbing, length: 2 },
+  ]
   for (activity, length, can_pause) in work {
     stages.push(Stage { name: "Work", activity, length, can_pause })
   }
+
+  stages.push(Stage { name: "Leave", activity: :leaving, length: 2 })
+  stages.push(Stage { name: "Home", activity: :sailing, length: 2 })
 
   var expected = List<(Int, Int)>()
   for departure in 24..64 {

@@ -1,7 +1,7 @@
 // The backlog, narrowed to the jobs that fit and ranked by the energy that they save.
 import ./job { Days, Job }
 import ./pinch { tightest }
-import ./plan { Day, Plan, Stage, begins_by_sailing, is_safe }
+import ./plan { Day, Plan, Stage, is_safe, is_trip }
 import ./room { is_as_good, plan_at, roomiest }
 import ./schedule { all_plans }
 import ./setup { Setup, is_possible }
@@ -17,7 +17,7 @@ pub spec fn is_best(plan: Plan, stages: [Stage], day: Day) -> Bool {
 
 // The roomiest plan for each sailing time that gives the least time at sea.
 fn shortest_plans(stages: [Stage], day: Day) -> List<Plan> {
-  proved require begins_by_sailing(stages)
+  proved require is_trip(stages)
   claim every plan in result {
     is_safe(plan, stages, day) and plan_at(plan.departure(), stages, day) == plan
   }
@@ -36,7 +36,7 @@ fn shortest_plans(stages: [Stage], day: Day) -> List<Plan> {
 
 // Of the best plans, this is the first to sail.
 fn best_plan(stages: [Stage], day: Day) -> Plan? {
-  proved require begins_by_sailing(stages)
+  proved require is_trip(stages)
   claim if result is some(plan) { is_safe(plan, stages, day) and is_best(plan, stages, day) }
   claim if result is some(plan) { plan_at(plan.departure(), stages, day) == plan }
   claim if result is none {

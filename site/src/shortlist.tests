@@ -1,5 +1,5 @@
 import ./clock { time_of }
-import ./helpers { day_of, job_with, setup_for }
+import ./helpers { day_of, day_with_winds, job_with, roped_lift, setup_for }
 import ./pinch { Pinch }
 
 fn listed(backlog: [Job], marks: Str) -> List<Int> {
@@ -44,11 +44,8 @@ test "of two equally short trips, the one with more room under its limits is cho
 }
 
 test "a crew that has to wait anyway does its lift in the calmer hour" {
-  // The swell keeps the crew on the turbine from 08:00 to 11:00. The first of those hours is right
-  // at the limit for lifting.
-  var day = day_of("..sss..")
-  day.forecast.hours[8].wind = 10
-  plan = shortlist([job_with(1, :lifting, 4)], setup_for(day))[0].plan
+  // The first hour of the wait is right at the limit for lifting.
+  plan = shortlist([roped_lift()], setup_for(day_with_winds([10, 9, 9])))[0].plan
   expect plan.bookings.map(booking => time_of(booking.start()))
-    == ["06:30", "07:30", "09:00", "11:00", "11:30"]
+    == ["06:15", "07:15", "07:45", "09:00", "11:00", "11:30", "12:00"]
 }

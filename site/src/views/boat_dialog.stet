@@ -79,7 +79,7 @@ pub view BoatDialog(position: Size, on.close) {
         }
       </data_table.Table>
       <small class="muted">
-        "Each activity is allowed up to these limits. The boat stands by while the crew works, so its sailing limits hold for the whole trip."
+        "Each activity is allowed up to these limits. The boat stands by while the crew works, so its sailing limits hold for the whole trip. The limits for leaving hold for as long as the crew is on the turbine."
       </small>
       <footer>
         <button type="button" on.click={on.close()}>"Cancel"</button>

@@ -1,6 +1,6 @@
 import test_tabs { BrowserTab, css, open_tab }
 import ../desk { Desk }
-import ../helpers { day_of, desk_for, job_with }
+import ../helpers { day_of, day_with_winds, desk_for, job_with, roped_lift }
 import ../page_helpers { open_desk }
 import ../samples { sample_fleet }
 
@@ -83,16 +83,15 @@ test "the detail shows how the saving is worked out" {
 }
 
 test "a lift that's put off to a calmer hour has that hour in the stages and in the briefing" {
-  var day = day_of("..sss..")
-  day.forecast.hours[8].wind = 10
-  tab = open_desk(desk_for(day, [job_with(1, :lifting, 4)]))
+  tab = open_desk(desk_for(day_with_winds([10, 9, 9]), [roped_lift()]))
   tab.click(css(".title"))
-  for departure in ["26", "24"] {
+  for departure in ["25", "24"] {
     tab.type("Sailing time", departure)
-    expect stage_times(tab)[2] == "09:00–10:00"
-    expect verdict(tab).ends_with("lifting at 09:00, in waves of 1.6 m against a limit of 1.8 m.")
+    expect stage_times(tab)[3] == "09:00–10:00"
+    expect verdict(tab)
+      .ends_with("lifting at 09:00, in wind of 9.0 m/s against a limit of 10.0 m/s.")
     tab.click("Copy briefing")
-    expect (tab.copied() else "").lines()[5].starts_with("09:00–10:00  Work")
+    expect (tab.copied() else "").lines()[6].starts_with("09:00–10:00  Lift")
   }
 }
 

@@ -1,4 +1,6 @@
 import test_tabs { BrowserTab, css, open_tab }
+import ../helpers { day_of, desk_for, job_with }
+import ../page_helpers { open_desk }
 
 with test_tabs
 
@@ -29,8 +31,13 @@ test "a row draws each stage in its own color at its own time, between the ends 
   expect drawn(tab, first_row, ".off-shift") == [(0, 24), (80, 96)]
 }
 
-test "a stuck attempt is marked from when the crew is ready until the boat has to be in" {
-  expect drawn(open_tab("/"), "#left-off .job:nth-child(2)", ".stuck") == [(64, 76)]
+test "a stuck attempt is marked from when the crew is ready until it would have no way off" {
+  expect drawn(open_tab("/"), "#left-off .job:nth-child(3)", ".stuck") == [(34, 64)]
+}
+
+test "a crew that can't climb aboard is marked as stuck until the boat has to be in" {
+  tab = open_desk(desk_for(day_of("ssssXX"), [job_with(1, :inside, 4)]))
+  expect drawn(tab, "#left-off .job", ".stuck") == [(28, 40)]
 }
 
 test "a stuck attempt draws the stages that it gets through, and no trip home" {

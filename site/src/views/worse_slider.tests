@@ -1,6 +1,7 @@
-import test_tabs { css, open_tab }
+import test_tabs { BrowserTab, css, open_tab }
 import ../helpers { day_of, desk_for, job_with }
 import ../page_helpers { open_desk }
+import ../weather { Waves }
 
 with test_tabs
 
@@ -47,7 +48,7 @@ test "no step of the slider adds a job, in any sample forecast" {
 
 test "the steps over the slider are the share of jobs that's left at each position" {
   tab = open_tab("/")
-  for (percent, share) in [(7, 100), (8, 77), (9, 66), (50, 22)] {
+  for (percent, share) in [(7, 100), (8, 77), (9, 66), (40, 22), (50, 11)] {
     style = tab.attribute(css(".steps span:nth-child({percent + 1})"), "style") else ""
     expect style.contains("height: {share}%")
   }
@@ -59,23 +60,29 @@ test "the activities' windows and the boats' counts follow the slider" {
 
   // The 9.2 m/s at 13:00 becomes 10.4, and only the 8.8 at 14:00 stays within 10.
   expect tab.count(css(`[data-tip="Lifting, 14:00–15:00"]`)) == 1
-  expect tab.texts(css(".boat .count")) == ["6 jobs", "8 jobs", "3 jobs"]
+  expect tab.texts(css(".boat .count")) == ["6 jobs", "8 jobs", "2 jobs"]
 }
 
-test "a sturdy job whose shortest trip has nothing to spare says so" {
-  // Sailing at 06:00 means waiting out the wind at 08:00. Sailing at 07:30 saves that wait, but the
-  // crew then leaves at 10:00, when the waves have risen right to the limit.
+// Sailing at 06:00 means waiting out the wind at 08:00. Sailing at 07:30 saves that wait, but the
+// crew then leaves at 10:00, when the waves have risen to `later_waves`.
+fn open_rising_sea(later_waves: Waves) -> BrowserTab {
   var day = day_of("..w......."), job = job_with(1, :lifting, 4)
   for hour in 0..24 {
-    day.forecast.hours[hour].waves = if hour < 10 { 0.5 } else { 1.2 }
+    day.forecast.hours[hour].waves = if hour < 10 { 0.5 } else { later_waves }
   }
 
   job.work[0].can_pause = true
-  tab = open_desk(desk_for(day, [job]))
+  open_desk(desk_for(day, [job]))
+}
+
+test "a sturdy job whose shortest trip has nothing to spare says so" {
+  tab = open_rising_sea(1.2)
   expect tab.texts(css(".advice")) == [
     "Best: “Job 1” at A01, sailing at 07:30 to save 480 MWh. That sailing time is fragile. Move the slider up for a safer one.",
   ]
-  expect tab.texts(css(".margin")) == ["Sturdy · to +50%"]
+
+  // The crew that sails at 06:00 is aboard in 12 m/s, and can leave in up to 16.
+  expect tab.texts(css(".margin")) == ["Sturdy · to +33%"]
   expect tab.texts(css(".sailing-margin")) == ["Sailing at 07:30, only to +0%"]
 
   tab.type(slider, "1")
@@ -84,13 +91,12 @@ test "a sturdy job whose shortest trip has nothing to spare says so" {
 }
 
 test "a sailing time's margin is counted from the forecast, and the time changes just past it" {
-  tab = open_tab("/")
-  for control in ["Midday squall", "Heavy SWATH"] { tab.click(control) }
-  for percent in ["0", "4"] {
+  tab = open_rising_sea(1.1)
+  for percent in ["0", "9"] {
     tab.type(slider, percent)
-    expect tab.texts(css(".sailing-margin")) == ["Sailing at 07:30, only to +4%"]
+    expect tab.texts(css(".sailing-margin")) == ["Sailing at 07:30, only to +9%"]
   }
 
-  tab.type(slider, "5")
+  tab.type(slider, "10")
   expect tab.count(css(".sailing-margin")) == 0
 }
