@@ -22,7 +22,14 @@ pub fn closest_call(plan: Plan, job: Job, setup: Setup) -> Text {
   pinch = tightest(plan, setup.trip(job), setup.day())
   (activity, measure, unit) =
     (unicode.lower(pinch.activity.label), pinch.measure.name, pinch.measure.unit)
-  "The closest call is {activity} at {time_of(pinch.quarter)}, in {measure} of {pinch.value} {unit} against a limit of {pinch.limit} {unit}."
+  when = "at {time_of(pinch.quarter)}, in {measure} of {pinch.value} {unit} against a limit of {pinch.limit} {unit}"
+
+  // "Leaving at 12:00" would tell a crew that's still at work then the wrong time to go.
+  if pinch.activity == :leaving and pinch.quarter < plan.leaving() {
+    return "The closest call is the way off {when} for leaving."
+  }
+
+  "The closest call is {activity} {when}."
 }
 
 // The text to send to the crew. `setup` already has the worsening applied.

@@ -49,6 +49,7 @@ pub fn Plan.home(self) -> Int { @bookings[@bookings.size - 1].end() }
 
 // The crew's stay on the turbine runs from the end of climbing aboard to the end of leaving.
 pub fn Plan.aboard(self) -> Int { @bookings[1].end() }
+pub fn Plan.leaving(self) -> Int { @bookings[@bookings.size - 2].start() }
 pub fn Plan.off(self) -> Int { @bookings[@bookings.size - 2].end() }
 
 pub fn Plan.time_at_sea(self) -> Int { @home() - @departure() }

@@ -18,7 +18,7 @@ small { font-size: 12px; color: var(--muted-foreground) }
 .stage-name .activity { overflow-wrap: anywhere }
 .stage-times { text-align: end }
 
-.over-limits { height: 100%; background: light-dark(#d63a3021, #ff4d4033) }
+.over-limits, .no-way-off { height: 100%; background: light-dark(#d63a3021, #ff4d4033) }
 .workable { height: 10px; border-radius: 3px; background: light-dark(#58c08e, #2f9c6a) }
 
 .departure .stage-name { padding-block: 8px }

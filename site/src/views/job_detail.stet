@@ -7,7 +7,7 @@ import ../clock { length_of, quarters_in_day, time_of }
 import ../figures { megawatt_hours }
 import ../job { Job }
 import ../obstacle { Attempt, Reason, attempt_from }
-import ../plan { Plan, Stage }
+import ../plan { Plan, Stage, is_aboard_for }
 import ../room { plan_at }
 import ../schedule { all_plans }
 import ../span { Span, spans_of, spans_where, times_of }
@@ -57,7 +57,7 @@ pub view TripDetail(job: Job, suggested: Int) {
         }
         <JobButtons job={job}/>
         <small class="key">
-          "Green sailing times work. Red hours are over that stage's limits."
+          "Green sailing times work. Red hours are over that stage's limits, or leave the crew no way off."
         </small>
       </div>
     </div>
@@ -131,6 +131,7 @@ view StageRows(stages: [Stage], attempt: Attempt?) {
           </small>
         </span>
         <Lane>
+          if is_aboard_for(i, stages) and stage.activity != :leaving { <NoWayOff/> }
           <OverLimits stage={stage}/>
           if booking is some(booked) { <StageBlocks stage={stage} booking={booked}/> }
           if attempt is some(stuck) and stuck.bookings.size == i {
@@ -154,6 +155,14 @@ view OverLimits(stage: Stage) {
 
   for span in spans_where(quarter => not @day.allows(stage.activity, quarter)) key span.start {
     <Block class="over-limits" span={span} data-tip="Over the limits, {span.text()}"/>
+  }
+}
+
+view NoWayOff() {
+  live day = state.setup.day()
+
+  for span in spans_where(quarter => not @day.allows(:leaving, quarter)) key span.start {
+    <Block class="no-way-off" span={span} data-tip="No way off, {span.text()}"/>
   }
 }
 
