@@ -2,6 +2,7 @@
 import unicode
 import ./clock { length_of, time_of }
 import ./job { Job }
+import ./last_chance { last_chance }
 import ./pinch { tightest }
 import ./plan { Plan }
 import ./setup { Setup }
@@ -32,6 +33,13 @@ pub fn closest_call(plan: Plan, job: Job, setup: Setup) -> Text {
   "The closest call is {activity} {when}."
 }
 
+pub fn time_in_hand(plan: Plan, job: Job, setup: Setup) -> Text {
+  latest = last_chance(plan, setup.trip(job), setup.day())
+  opening = "The last chance to leave is {time_of(latest)}"
+  if latest == plan.leaving() { return "{opening}, as planned, so there's no time in hand." }
+  "{opening}, which is {length_of(latest - plan.leaving())} in hand after the planned {time_of(plan.leaving())}."
+}
+
 // The text to send to the crew. `setup` already has the worsening applied.
 pub fn briefing(plan: Plan, job: Job, setup: Setup, worsening: Worsening) -> Text {
   var lines: List<Text> = ["{job.turbine}: {job.title} ({setup.boat.name})", outline(plan), ""]
@@ -46,6 +54,7 @@ pub fn briefing(plan: Plan, job: Job, setup: Setup, worsening: Worsening) -> Tex
     lines.push("This supposes weather {worsening}% worse than forecast.")
   }
 
+  lines.push(time_in_hand(plan, job, setup))
   lines.push(closest_call(plan, job, setup))
   lines.join("\n")
 }

@@ -97,3 +97,36 @@ test "the hours with no way off follow the slider" {
   tab.type(slider, "5")
   expect tab.count(css("[data-tip='No way off, 15:00–24:00']")) == 1
 }
+
+// What an opened job says of its last chance, which its briefing has to say too.
+fn last_chance_on(tab: BrowserTab) -> Text {
+  shown = tab.texts(css(".last-chance")).join("")
+  tab.click("Copy briefing")
+  expect (tab.copied() else "").lines().has(shown)
+  shown
+}
+
+test "the last chance to leave comes before the sea rises, and sooner if it's worse" {
+  tab = open_tab("/")
+  tab.click(css(".title", text: "Swap the pitch motor"))
+  expect last_chance_on(tab)
+    == "The last chance to leave is 15:30, which is 1 h 45 min in hand after the planned 13:45."
+  tab.type(slider, "5")
+  expect verdict(tab).starts_with("Sail at 07:30")
+  expect last_chance_on(tab)
+    == "The last chance to leave is 14:30, which is 45 min in hand after the planned 13:45."
+}
+
+test "on a settled day, the last chance to leave is set by the end of the shift" {
+  tab = open_tab("/")
+  tab.click("Settled")
+  tab.click(css(".title", text: "Swap the pitch motor"))
+  tab.type("Sailing time", "24")
+  expect last_chance_on(tab)
+    == "The last chance to leave is 18:30, which is 6 h 15 min in hand after the planned 12:15."
+  tab.type("Sailing time", "49")
+  expect last_chance_on(tab)
+    == "The last chance to leave is 18:30, as planned, so there's no time in hand."
+  tab.type("Sailing time", "50")
+  expect tab.count(css(".last-chance")) == 0
+}

@@ -2,7 +2,7 @@
 // gets stuck.
 import icons { Icon }
 import widgets/toasts
-import ../briefing { briefing, closest_call, outline }
+import ../briefing { briefing, closest_call, outline, time_in_hand }
 import ../clock { length_of, quarters_in_day, time_of }
 import ../figures { megawatt_hours }
 import ../job { Job }
@@ -35,6 +35,7 @@ pub view TripDetail(job: Job, suggested: Int) {
         <p class="verdict">
           <strong>{outline(plan)}</strong> " {closest_call(plan, job, state.setup)}"
         </p>
+        <p class="last-chance">{time_in_hand(plan, job, state.setup)}</p>
       } else {
         opening = if @workable.is_empty() {
           "No sailing time works."

@@ -116,7 +116,7 @@ test "an opened job and its briefing follow the slider and the chosen boat" {
   expect verdict(tab) == "Sail at 06:00, home at 11:00, with 1 h of waiting. {closest}"
   tab.click("Copy briefing")
   expect (tab.copied() else "").ends_with(
-    "This supposes weather 10% worse than forecast.\n{closest}"
+    "This supposes weather 10% worse than forecast.\nThe last chance to leave is 09:30, as planned, so there's no time in hand.\n{closest}"
   )
 }
 
