@@ -1,15 +1,16 @@
 // The page's answer, in a sentence or two.
 import ./board { Survey }
 import ./clock { time_of }
+import ./dating { Dating }
 import ./figures { megawatt_hours }
 import ./margin { grade_of, sailing_margin }
 import ./setup { can_sail_at }
 import ./shortlist { Choice }
 import ./weather { Worsening }
 
-pub fn tally(fitting: Int, total: Int, worsening: Worsening) -> Text {
+pub fn tally(fitting: Int, total: Int, worsening: Worsening, dating: Dating) -> Text {
   if total == 0 { return "The backlog is empty" }
-  when = if worsening == 0 { "tomorrow" } else { "if it's {worsening}% worse" }
+  when = if worsening == 0 { dating.when() } else { "if it's {worsening}% worse" }
   if fitting == 0 { return "No job fits {when}" }
   verb = if fitting == 1 { "fits" } else { "fit" }
   "{fitting} of {total.with_noun("job", "jobs")} {verb} {when}"

@@ -1,5 +1,5 @@
 import ./board { Board }
-import ./helpers { day_of, desk_for, job_with }
+import ./helpers { day_of, desk_for, for_tomorrow, job_with }
 import ./job { Job }
 import ./plan { Day }
 
@@ -16,12 +16,15 @@ fn gusty_day() -> Day {
 }
 
 test "the tally reads well for none, one and many" {
-  expect [tally(0, 0, 0), tally(0, 3, 0), tally(1, 1, 0), tally(2, 3, 15)] == [
-    "The backlog is empty",
-    "No job fits tomorrow",
-    "1 of 1 job fits tomorrow",
-    "2 of 3 jobs fit if it's 15% worse",
-  ]
+  expect [(0, 0, 0), (0, 3, 0), (1, 1, 0), (2, 3, 15)].map(
+    ((fitting, total, percent)) => tally(fitting, total, Worsening(percent), for_tomorrow)
+  )
+    == [
+      "The backlog is empty",
+      "No job fits tomorrow",
+      "1 of 1 job fits tomorrow",
+      "2 of 3 jobs fit if it's 15% worse",
+    ]
 }
 
 test "the best job is named, and a safer one too if it's fragile" {

@@ -1,6 +1,7 @@
 import test_tabs { css, open_tab }
 import ./board { Board, Survey }
 import ./desk { Desk }
+import ./helpers { test_today }
 import ./margin { grade_of }
 import ./obstacle { attempt_from, obstacle_to }
 import ./page_helpers { open_desk }
@@ -50,7 +51,7 @@ test "the page shows what the rules give, for any boat, slider and sailing time"
   departure: InShift,
 ) {
   set_time_limit(5m)
-  desk = Desk { ..Desk.sample(), forecast: outlook.forecast(), chosen_boat }
+  desk = Desk { ..Desk.sample(test_today), forecast: outlook.forecast(), chosen_boat }
   survey = Survey(desk)
   Board { setup, choices, lost, left_off } = Board(survey, percent)
   tab = open_desk(desk)

@@ -1,6 +1,8 @@
 // Everything on the lead's desk, as the one value that's saved.
 import json { Json }
+import time { Date }
 import ./backlog { Backlog }
+import ./dating { day_after }
 import ./job { Boat, Crew, Days }
 import ./plan { Shift }
 import ./sample_jobs { sample_jobs }
@@ -8,8 +10,10 @@ import ./samples { Outlook, sample_fleet }
 import ./setup { Setup }
 import ./weather { Forecast }
 
+// `date` is the day that the forecast is for.
 pub data Desk {
   forecast: Forecast,
+  date: Date? = none,
   fleet: List<Boat>,
   chosen_boat: Size,
   crew: Crew,
@@ -20,9 +24,10 @@ pub data Desk {
 
 pub Desk is Json
 
-pub fn Desk.sample() -> Desk {
+pub fn Desk.sample(today: Date) -> Desk {
   Desk {
     forecast: Outlook.closing.forecast(),
+    date: day_after(today),
     fleet: sample_fleet,
     chosen_boat: 0,
     crew: Crew {
@@ -40,7 +45,7 @@ pub fn Desk.replaced_by(self, other: Desk) -> Desk {
   Desk { ..other, backlog: @backlog.replaced_by(other.backlog) }
 }
 
-pub fn Desk.is_sample(self) -> Bool { @replaced_by(Desk.sample()) == self }
+pub fn Desk.is_sample(self, today: Date) -> Bool { @replaced_by(Desk.sample(today)) == self }
 
 pub fn Desk.setup(self) -> Setup {
   Setup {

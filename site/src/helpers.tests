@@ -1,11 +1,19 @@
 // Days and jobs that tests can write down in a line.
+import time { Date }
 import ./backlog { Backlog }
+import ./dating { Dating }
 import ./desk { Desk }
 import ./job { Boat, Crew, Job, Percent }
 import ./setup { Setup }
 import ./limits { Activity, Limits }
 import ./plan { Day, Length, Shift, Stage }
 import ./weather { Forecast, Limit, Weather, WindLimit }
+
+pub fn date_of(text: Str) -> Date { Date.parse(text) else panic("it's a date") }
+
+// A page test's clock starts on this day.
+pub const test_today = date_of("2027-03-01")
+pub const for_tomorrow = Dating { date: date_of("2027-03-02"), today: test_today }
 
 // Every activity has different limits, so that mixing two up shows.
 pub const test_limits = Limits {
@@ -95,6 +103,7 @@ pub fn desk_for(day: Day, jobs: [Job]) -> Desk {
   Setup { forecast, boat, crew, shift, days_to_next } = setup_for(day)
   Desk {
     forecast,
+    date: for_tomorrow.date,
     fleet: [boat],
     chosen_boat: 0,
     crew,

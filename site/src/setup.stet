@@ -3,7 +3,7 @@ import ./job { Boat, Crew, Days, Job }
 import ./plan { Day, Plan, Shift, Stage, is_safe }
 import ./weather { Forecast, Worsening, is_no_calmer }
 
-// `days_to_next` is how long a job that's left tomorrow will have to wait.
+// `days_to_next` is how long a job that's left undone will have to wait.
 pub data Setup { forecast: Forecast, boat: Boat, crew: Crew, shift: Shift, days_to_next: Days }
 
 pub fn Setup.day(self) -> Day {

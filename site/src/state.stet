@@ -2,19 +2,30 @@
 import storage
 import extra/undo
 import ./board { Board, Survey, as_drawn }
+import ./calendar
+import ./dating { Dating, day_after }
 import ./desk { Desk }
 import ./job { Boat, Job }
 import ./merge { merged_boat, merged_job }
+import ./samples { Outlook }
 import ./stroke { Point, Stroke }
-import ./weather { Forecast, Measure, Worsening }
+import ./weather { Measure, Worsening }
 
 var history = undo.History<Desk>.new(max_steps: 200)
 
+var first_desk = Desk.sample(calendar.today)
+
 // Undoing after another tab's change would erase that change, so the history starts over.
-live store = storage.slot("desk", Desk.sample(), on.outside_change: @history.clear())
+live store = storage.slot("desk", @first_desk, on.outside_change: @history.clear())
+
+// If a first visit saved nothing, each later one would date the same forecast afresh.
+task keep_first_visit {
+  if @store.found is none and not @store.is_unreadable { @store.change(_ => {}) }
+}
 
 pub live desk = @store.value
 pub live is_unreadable = @store.is_unreadable
+pub live dating = Dating { date: @desk.date, today: calendar.today }
 pub live can_undo = @history.can_undo()
 pub live can_redo = @history.can_redo()
 
@@ -75,7 +86,10 @@ fn restore(restored: Desk) {
   @store.change(it => if it == seen { it = it.replaced_by(restored) })
 }
 
-pub fn set_forecast(forecast: Forecast) { change(it => it.forecast = forecast) }
+pub fn choose_sample(outlook: Outlook) {
+  tomorrow = day_after(calendar.checked_today())
+  change(it => it = Desk { ..it, forecast: outlook.forecast(), date: tomorrow })
+}
 
 pub fn update_boat(position: Size, seen: Boat, edited: Boat) {
   change(it => it.fleet[position] = merged_boat(seen, edited, it.fleet[position]))

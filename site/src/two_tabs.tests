@@ -3,7 +3,7 @@ import json
 import test_tabs { BrowserTab, css, open_tab, role }
 import ./desk { Desk }
 import ./entry_helpers { Entry, desk_with, enter, first_desk }
-import ./helpers { day_of, desk_for }
+import ./helpers { day_of, desk_for, test_today }
 import ./page_helpers { open_desk }
 import ./plan { Shift }
 
@@ -95,7 +95,7 @@ test "an edit to a job that another tab has undone doesn't land on the next job 
 test "an id never comes to mean another job, whatever is done between adding two" {
   set_time_limit(5m)
   steps = ["Undo", "Redo", "Start over", "Remove job"]
-  tab = open_desk(Desk.sample())
+  tab = open_desk(Desk.sample(test_today))
   var titles = Map<Int, Text>()
   for at, step in ["Add", each(steps), each(steps), "Add"] {
     match step {

@@ -1,6 +1,7 @@
 // The owner's cases for a crew's way off the turbine, each from the sample desk.
 import test_tabs { BrowserTab, css, open_tab }
 import ./desk { Desk }
+import ./helpers { test_today }
 import ./page_helpers { open_desk }
 import ./weather { Forecast, Waves, Weather }
 
@@ -11,7 +12,7 @@ const slider = "Percent worse than forecast"
 // The wind is 5 m/s all day.
 fn open_with_waves(waves_at: fn(Int) -> Waves) -> BrowserTab {
   hours = List.filled_by(24, hour => Weather { wind: 5, waves: waves_at(hour) })
-  open_desk(Desk { ..Desk.sample(), forecast: Forecast { hours } })
+  open_desk(Desk { ..Desk.sample(test_today), forecast: Forecast { hours } })
 }
 
 fn listed(tab: BrowserTab) -> List<Text> { tab.texts(css("#fits .title")) }

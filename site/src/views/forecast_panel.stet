@@ -13,10 +13,10 @@ import ./lane { Block, HourAxis, Lane }
 pub view ForecastPanel() {
   var is_typing = false
 
-  <section class="panel" id="forecast" aria-label="Tomorrow's forecast">
+  <section class="panel" id="forecast" aria-label={state.dating.title()}>
     <header>
       <h2>
-        "Tomorrow's forecast"
+        {state.dating.title()}
         if state.worsening > 0 { <span class="worse">", {state.worsening}% worse"</span> }
       </h2>
       <small class="wide-only" aria-hidden="true">"Samples"</small>
@@ -25,7 +25,7 @@ pub view ForecastPanel() {
           <button
             class="small"
             aria-pressed={state.desk.forecast == outlook.forecast()}
-            on.click={state.set_forecast(outlook.forecast())}
+            on.click={state.choose_sample(outlook)}
           >
             {outlook.label}
           </button>

@@ -2,6 +2,7 @@
 import icons { Icon }
 import widgets/toasts
 import ../advice { advice, tally }
+import ../calendar
 import ../desk { Desk }
 import ../state
 import ./seascape { Seascape }
@@ -11,7 +12,7 @@ pub view Masthead() {
     <div class="words">
       <h1>"Jobs for the Weather Window"</h1>
       <p class="tally" role="status">
-        {tally(state.choices.size, state.backlog.size, state.worsening)}
+        {tally(state.choices.size, state.backlog.size, state.worsening, state.dating)}
       </p>
       if not state.backlog.is_empty() {
         <p class="advice">{advice(state.choices, state.survey)}</p>
@@ -36,7 +37,7 @@ pub view Masthead() {
       >
         <Icon name={icons.redo_2}/>
       </button>
-      <button class="ghost" disabled={state.desk.is_sample()} on.click={start_over()}>
+      <button class="ghost" disabled={state.desk.is_sample(calendar.today)} on.click={start_over()}>
         "Start over"
       </button>
     </div>
@@ -45,7 +46,8 @@ pub view Masthead() {
 }
 
 fn start_over() {
-  state.change(desk => desk = desk.replaced_by(Desk.sample()))
+  sample = Desk.sample(calendar.checked_today())
+  state.change(desk => desk = desk.replaced_by(sample))
   state.set_worsening(0)
   toasts.show("The sample day is back. Undo brings back yours.")
 }
