@@ -17,7 +17,10 @@ pub fn tally(fitting: Int, total: Int, worsening: Worsening, dating: Dating) -> 
 }
 
 // `choices` are in their ranked order.
-pub fn advice(choices: [Choice], survey: Survey) -> Text {
+pub fn advice(choices: [Choice], survey: Survey, dating: Dating) -> Text {
+  claim if dating.warning() is some(warning) { result == warning }
+
+  if dating.warning() is some(warning) { return warning }
   best = choices.first() else return "Try another boat, a longer shift or more skills."
   if best.kwh_saved <= 0 {
     return "None is worth going out for: stopping the turbine would cost more than the job saves."

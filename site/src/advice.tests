@@ -5,7 +5,7 @@ import ./plan { Day }
 
 fn advice_for(backlog: [Job], day: Day) -> Text {
   survey = Survey(desk_for(day, backlog))
-  advice(Board(survey, 0).choices, survey)
+  advice(Board(survey, 0).choices, survey, for_tomorrow)
 }
 
 // A job that takes the whole shift has to climb aboard in the gust, which leaves it 7% to spare.

@@ -1,6 +1,7 @@
 // A plan in words.
 import unicode
 import ./clock { length_of, time_of }
+import ./dating { Dating, name_of }
 import ./job { Job }
 import ./last_chance { last_chance }
 import ./pinch { tightest }
@@ -41,8 +42,12 @@ pub fn time_in_hand(plan: Plan, job: Job, setup: Setup) -> Text {
 }
 
 // The text to send to the crew. `setup` already has the worsening applied.
-pub fn briefing(plan: Plan, job: Job, setup: Setup, worsening: Worsening) -> Text {
-  var lines: List<Text> = ["{job.turbine}: {job.title} ({setup.boat.name})", outline(plan), ""]
+pub fn briefing(plan: Plan, job: Job, setup: Setup, worsening: Worsening, dating: Dating) -> Text {
+  claim if dating.warning() is some(warning) { result.starts_with(warning) }
+
+  // It names the date, since "tomorrow" would be wrong by the time that the crew reads it.
+  day = if dating.date is some(date) { ", {name_of(date, dating.today)}" } else { "" }
+  var lines: List<Text> = ["{job.turbine}: {job.title} ({setup.boat.name}){day}", outline(plan), ""]
   for i, stage in setup.trip(job) {
     how = if stage.can_pause { "can pause" } else { "unbroken" }
     limit = setup.boat.limits.of(stage.activity)
@@ -56,5 +61,6 @@ pub fn briefing(plan: Plan, job: Job, setup: Setup, worsening: Worsening) -> Tex
 
   lines.push(time_in_hand(plan, job, setup))
   lines.push(closest_call(plan, job, setup))
-  lines.join("\n")
+  text = lines.join("\n")
+  if dating.warning() is some(warning) { "{warning}\n\n{text}" } else { text }
 }

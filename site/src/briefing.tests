@@ -1,4 +1,4 @@
-import ./helpers { day_of, job_with, setup_for }
+import ./helpers { day_of, for_tomorrow, job_with, setup_for }
 import ./plan { Stage }
 import ./shortlist { shortlist }
 
@@ -6,8 +6,8 @@ test "a briefing gives each piece of a paused stage, the waiting and the closest
   work = Stage { name: "Hoist", activity: :lifting, length: 4, can_pause: true }
   job = Job { ..job_with(1, :lifting, 4), work: [work] }
   setup = setup_for(day_of("..w..")).worsened(10)
-  expect briefing(shortlist([job], setup)[0].plan, job, setup, 10) == """
-    A01: Job 1 (Test)
+  expect briefing(shortlist([job], setup)[0].plan, job, setup, 10, for_tomorrow) == """
+    A01: Job 1 (Test), Tuesday 2 March
     Sail at 06:00, home at 11:00, with 1 h of waiting.
 
     06:00–07:00  Sail out (unbroken, up to 18.0 m/s · 2.5 m)

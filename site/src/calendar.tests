@@ -1,7 +1,12 @@
 // The forecast's date, on a page whose device is given a clock and a time zone.
 import clock { FakeClock }
 import json
-import test_tabs { BrowserTab, open_blank_tab, wait }
+import test_tabs { BrowserTab, css, open_blank_tab, role, wait }
+import ./desk { Desk }
+import ./entry_helpers { Entry, enter, first_desk }
+import ./helpers { date_of, day_of, desk_for, job_with }
+import ./job { Job }
+import ./page_helpers { open_desk }
 
 with test_tabs
 
@@ -48,4 +53,60 @@ test "a sample and Start over are for tomorrow, however old the page is"
   expect saved_date(tab) == "2027-01-13" and tab.is_visible("9 of 12 jobs fit tomorrow")
   tab.click("Undo")
   expect saved_date(tab) == "2027-01-12" and tab.is_visible("9 of 12 jobs fit today")
+}
+
+const passed = "This forecast was for Tuesday 12 January, which has passed. Don't sail on it: a new forecast and date are needed."
+
+fn advice_on(tab: BrowserTab) -> Text { tab.texts(css(".advice")).join("") }
+
+fn briefing_on(tab: BrowserTab) -> List<Text> {
+  tab.click("Copy briefing")
+  (tab.copied() else "").lines().map(line => Text(line))
+}
+
+test "a page that's left open warns from just after the forecast's day"
+    with Clock = clock_at("2027-01-11T21:00:00Z") {
+  set_time_limit(10m)
+
+  // It's Monday at 16:00 in New York, whose midnight comes five hours after UTC's.
+  tab = open_in("America/New_York")
+  tab.click("Settled")
+  tab.click(css(".title", text: "Swap the pitch motor"))
+  expect tab.is_visible("11 of 12 jobs fit tomorrow")
+  expect briefing_on(tab)[0] == "B07: Swap the pitch motor (Catamaran), Tuesday 12 January"
+
+  wait(31h + 59m)
+  expect tab.is_visible("11 of 12 jobs fit today") and advice_on(tab).starts_with("Best: ")
+  expect briefing_on(tab)[0].starts_with("B07: ")
+
+  wait(61s)
+  expect advice_on(tab) == passed and tab.is_visible("11 of 12 jobs fit on Tuesday 12 January")
+  expect briefing_on(tab)[0] == passed and tab.count(css("#fits .title")) == 11
+}
+
+fn open_tuesdays(desk: Desk) -> BrowserTab {
+  open_desk(Desk { ..desk, date: date_of("2027-01-12") })
+}
+
+test "a briefing has the warning even before the page has noticed midnight"
+    with Clock = clock_at("2027-01-12T23:59:59.700Z") {
+  tab = open_tuesdays(first_desk())
+  tab.click(css(".title", text: "Job 1"))
+  wait(400ms)
+  expect advice_on(tab).starts_with("Best: ")
+  expect briefing_on(tab)[0] == passed
+}
+
+test "drawing and pasting leave a date that has passed, and its warning" {
+  tab = open_tuesdays(first_desk())
+  before = tab.stored(:local, "desk")
+  enter(tab, each(Entry.drawn_wind, Entry.typed_wind), () => {})
+  expect tab.stored(:local, "desk") != before
+  expect saved_date(tab) == "2027-01-12" and advice_on(tab) == passed
+}
+
+test "the warning shows even if nothing fits, or the backlog is empty" {
+  jobs: List<Job> = if each(true, false) { [] } else { [job_with(1, :inside, 4)] }
+  tab = open_tuesdays(desk_for(day_of("XXXX"), jobs))
+  expect tab.texts(role(:alert)) == [passed]
 }

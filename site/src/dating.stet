@@ -32,3 +32,13 @@ pub fn Dating.title(self) -> Text {
     else => "Forecast for {name_of(date, @today)}"
   }
 }
+
+// Why the forecast mustn't be relied on, if it mustn't.
+pub fn Dating.warning(self) -> Text? {
+  claim (result is none) == (@date is some(date) and date >= @today)
+
+  date = @date
+    else return "This forecast has no date, so it may be an old one. Don't sail on it until it has been checked and dated."
+  if date >= @today { return none }
+  "This forecast was for {name_of(date, @today)}, which has passed. Don't sail on it: a new forecast and date are needed."
+}

@@ -14,3 +14,10 @@ test words_for {
   "2026-01-12", "2027-01-11" => ("Forecast for Monday 12 January 2026", "on Monday 12 January 2026")
   "", "2027-01-11"           => ("Undated forecast", "this forecast")
 }
+
+test "a forecast is warned of just when its date is before today" (date: Date, today: Date) {
+  has_passed = (date.year, date.month, date.day) < (today.year, today.month, today.day)
+  expect (Dating { date, today }.warning() is not none) == has_passed
+  expect Dating { date: today, today }.warning() is none
+  expect Dating { date: none, today }.warning() is not none
+}

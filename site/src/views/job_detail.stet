@@ -3,7 +3,9 @@
 import icons { Icon }
 import widgets/toasts
 import ../briefing { briefing, closest_call, outline, time_in_hand }
+import ../calendar
 import ../clock { length_of, quarters_in_day, time_of }
+import ../dating { Dating }
 import ../figures { megawatt_hours }
 import ../job { Job }
 import ../obstacle { Attempt, Reason, attempt_from }
@@ -90,7 +92,8 @@ fn remove(job: Job) {
 }
 
 fn copy_briefing(plan: Plan, job: Job) {
-  if await Clipboard.write(briefing(plan, job, state.setup, state.worsening)) {
+  dating = Dating { date: state.desk.date, today: calendar.checked_today() }
+  if await Clipboard.write(briefing(plan, job, state.setup, state.worsening, dating)) {
     toasts.show("The briefing is copied.", kind: :success)
   } else {
     toasts.show("This browser wouldn't copy the briefing.", kind: :error)

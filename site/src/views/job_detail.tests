@@ -59,8 +59,10 @@ test "the briefing that's copied is the plan that's shown" {
   tab = open_job("Swap the pitch motor")
   tab.type("Sailing time", "32")
   tab.click("Copy briefing")
-  expect (tab.copied() else "").lines()[..2]
-    == ["B07: Swap the pitch motor (Catamaran)", "Sail at 08:00, home at 15:45, with no waiting."]
+  expect (tab.copied() else "").lines()[..2] == [
+    "B07: Swap the pitch motor (Catamaran), Tuesday 2 March",
+    "Sail at 08:00, home at 15:45, with no waiting.",
+  ]
 }
 
 test "a job stays open when the slider takes it off the list" {

@@ -21,6 +21,13 @@ h1 { margin: 0; font-size: 14px; font-weight: 600; letter-spacing: 0.02em; color
 /* Room is kept for the longest advice, so that the charts don't move while they're drawn on. */
 .advice { min-height: 2lh; margin: 2px 0 0; color: #d8e9f2 }
 
+.advice.out-of-date {
+  padding-inline-start: 10px;
+  border-inline-start: 4px solid;
+  color: #ffd27a;
+  font-weight: 600;
+}
+
 .tools { display: flex; flex: none; gap: 2px }
 .tools button { color: #fff }
 .tools button:hover:enabled { background: #ffffff26 }

@@ -14,8 +14,11 @@ pub view Masthead() {
       <p class="tally" role="status">
         {tally(state.choices.size, state.backlog.size, state.worsening, state.dating)}
       </p>
-      if not state.backlog.is_empty() {
-        <p class="advice">{advice(state.choices, state.survey)}</p>
+      is_warning = state.dating.warning() is not none
+      if is_warning or not state.backlog.is_empty() {
+        <p class="advice" class.out-of-date={is_warning} role={if is_warning { "alert" } else { none }}>
+          {advice(state.choices, state.survey, state.dating)}
+        </p>
       }
     </div>
     <div class="tools">
