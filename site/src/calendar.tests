@@ -72,7 +72,7 @@ test "a page that's left open warns from just after the forecast's day"
   tab = open_in("America/New_York")
   tab.click("Settled")
   tab.click(css(".title", text: "Swap the pitch motor"))
-  expect tab.is_visible("11 of 12 jobs fit tomorrow")
+  expect tab.is_visible("11 of 12 jobs fit tomorrow") and tab.is_visible("Tuesday 12 January")
   expect briefing_on(tab)[0] == "B07: Swap the pitch motor (Catamaran), Tuesday 12 January"
 
   wait(31h + 59m)
@@ -82,6 +82,14 @@ test "a page that's left open warns from just after the forecast's day"
   wait(61s)
   expect advice_on(tab) == passed and tab.is_visible("11 of 12 jobs fit on Tuesday 12 January")
   expect briefing_on(tab)[0] == passed and tab.count(css("#fits .title")) == 11
+
+  enter(tab, :typed_wind, () => {})
+  tab.click("Done")
+  expect advice_on(tab) == passed
+  tab.type("Date", "2027-01-14")
+  expect advice_on(tab).starts_with("Best: ") and tab.is_visible("Thursday 14 January")
+  tab.click("Undo")
+  expect advice_on(tab) == passed
 }
 
 fn open_tuesdays(desk: Desk) -> BrowserTab {

@@ -1,7 +1,7 @@
 // Each thing that the lead can enter: how it's done on the page, and what it does to the desk.
 import test_tabs { BrowserTab, css, role }
 import ./desk { Desk }
-import ./helpers { day_of, desk_for, job_with }
+import ./helpers { date_of, day_of, desk_for, job_with }
 import ./job { Boat, Skill }
 
 const wind_chart = role(:img, "Wind by the hour")
@@ -11,6 +11,7 @@ pub type Form = no_form | sheet | boat | job
 
 pub table Entry | form: Form {
   drawn_wind    | :no_form
+  date          | :no_form
   typed_wind    | :sheet
   typed_waves   | :sheet
   boat_name     | :boat
@@ -53,6 +54,7 @@ pub fn desk_with(entries: [Entry]) -> Desk {
   for entry in entries {
     match entry {
       :drawn_wind => desk.forecast.hours[11].wind = 12
+      :date => desk.date = date_of("2027-03-05")
       :typed_wind => desk.forecast.hours[0].wind = 9
       :typed_waves => desk.forecast.hours[0].waves = 2
       :boat_name => desk.fleet[0].name = "Petrel"
@@ -105,6 +107,7 @@ pub fn enter(tab: BrowserTab, entry: Entry, meanwhile: fn()) {
   meanwhile()
   match entry {
     :drawn_wind => tab.pointer_up()
+    :date => tab.type("Date", "2027-03-05")
     :typed_wind => tab.paste(hours_grid, "9")
     :typed_waves => tab.paste(hours_grid, "2")
     :boat_name => tab.type("Boat's name", "Petrel")

@@ -1,5 +1,6 @@
 // What the lead has entered, and what follows from it.
 import storage
+import time { Date }
 import extra/undo
 import ./board { Board, Survey, as_drawn }
 import ./calendar
@@ -20,7 +21,9 @@ live store = storage.slot("desk", @first_desk, on.outside_change: @history.clear
 
 // If a first visit saved nothing, each later one would date the same forecast afresh.
 task keep_first_visit {
-  if @store.found is none and not @store.is_unreadable { @store.change(_ => {}) }
+  if @store.found is none and not @store.is_unreadable {
+    @store.change(_ => {})
+  }
 }
 
 pub live desk = @store.value
@@ -58,15 +61,31 @@ pub fn set_worsening(percent: Worsening) { @worsening = percent }
 // Saves a change to the desk, as one step for Undo. It's given the newest desk, and mustn't put
 // back anything that the page read from an older one.
 pub fn change(make_change: pure fn(edit Desk)) {
-  // The step begins from the newest saved desk, which another tab may only just have changed.
-  before = @store.change(it => {
+  before = save(make_change)
+  if @desk != before { @history.record(before) }
+}
+
+// Returns the desk that was changed, which another tab may only just have saved.
+fn save(make_change: pure fn(edit Desk)) -> Desk {
+  @store.change(it => {
     found = copy it
     make_change(edit it)
     found
   })
-
-  if @desk != before { @history.record(before) }
 }
+
+// The desk as the last key left it, while a date is being typed.
+var typed_desk: Desk? = none
+
+// Each key changes the date, so typing "14" passes through the 1st. They're all one step for Undo.
+pub fn type_date(date: Date) {
+  before = save(it => it.date = date)
+  if @desk == before { return }
+  if @typed_desk != before { @history.record(before) }
+  @typed_desk = @desk
+}
+
+pub fn end_typing() { @typed_desk = none }
 
 pub fn step_back() {
   cancel_stroke()

@@ -7,6 +7,7 @@ import ../span { spans_where }
 import ../state
 import ../stroke { Point, chart_top, point_on }
 import ../weather { Measure, Tenths }
+import ./date_field { DateField }
 import ./forecast_sheet { ForecastSheet }
 import ./lane { Block, HourAxis, Lane }
 
@@ -35,6 +36,7 @@ pub view ForecastPanel() {
         <Icon name={icons.table}/>"Type or paste"
       </button>
     </header>
+    <DateField/>
     if @is_typing { <ForecastSheet on.close={@is_typing = false}/> }
     for measure in Measure.all { <Chart measure={measure}/> }
     <div class="track hours"><span></span><HourAxis/></div>

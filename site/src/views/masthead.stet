@@ -16,7 +16,11 @@ pub view Masthead() {
       </p>
       is_warning = state.dating.warning() is not none
       if is_warning or not state.backlog.is_empty() {
-        <p class="advice" class.out-of-date={is_warning} role={if is_warning { "alert" } else { none }}>
+        <p
+          class="advice"
+          class.out-of-date={is_warning}
+          role={if is_warning { "alert" } else { none }}
+        >
           {advice(state.choices, state.survey, state.dating)}
         </p>
       }

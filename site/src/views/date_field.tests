@@ -1,0 +1,87 @@
+import test_tabs { BrowserTab, css, open_blank_tab, open_tab }
+import ../desk { Desk }
+import ../helpers { date_of, test_today }
+import ../page_helpers { open_desk }
+
+with test_tabs
+
+fn shown(tab: BrowserTab) -> (Text, Text) {
+  (tab.value("Date"), tab.texts(css(".date-name")).join(""))
+}
+
+fn advice_on(tab: BrowserTab) -> Text { tab.texts(css(".advice")).join("") }
+
+test "a new date clears the warning, changes no plan, and is one step for Undo" {
+  tab = open_desk(Desk { ..Desk.sample(test_today), date: date_of("2027-02-28") })
+  (warning, rows) = (advice_on(tab), tab.texts(css(".summary")))
+  expect warning.contains("Sunday 28 February, which has passed")
+  tab.type("Date", "2027-03-04")
+  expect shown(tab) == ("2027-03-04", "Thursday 4 March") and advice_on(tab).starts_with("Best: ")
+  expect tab.is_visible("9 of 12 jobs fit on Thursday 4 March")
+  expect tab.is_visible("Forecast for Thursday 4 March")
+  expect tab.texts(css(".summary")) == rows
+  tab.click("Undo")
+  expect shown(tab) == ("2027-02-28", "Sunday 28 February") and advice_on(tab) == warning
+  expect tab.is_disabled("Undo")
+}
+
+test "a date that's typed a key at a time is one step for Undo, and the next date is another" {
+  tab = open_tab("/")
+
+  // The field has the month, the day and then the year.
+  tab.focus("Date")
+  for key in ["0", "4", "1", "4", "2", "0", "2", "8"] { tab.press(key) }
+  expect shown(tab) == ("2028-04-14", "Friday 14 April 2028")
+  if each(true, false) { tab.press("enter") } else { tab.focus("Type or paste") }
+  tab.type("Date", "2027-03-05")
+  tab.click("Undo")
+  expect shown(tab) == ("2028-04-14", "Friday 14 April 2028")
+  tab.click("Undo")
+  expect shown(tab) == ("2027-03-02", "Tuesday 2 March") and tab.is_disabled("Undo")
+}
+
+test "a date that's rubbed out comes back" {
+  tab = open_tab("/")
+  tab.type("Date", "")
+  tab.focus("Type or paste")
+  expect shown(tab) == ("2027-03-02", "Tuesday 2 March") and tab.is_disabled("Undo")
+}
+
+test "another tab's date is shown, and passing through the field doesn't put the old one back" {
+  (tab, other) = (open_tab("/"), open_tab("/"))
+  tab.focus("Date")
+  other.type("Date", "2027-03-01")
+  tab.focus("Type or paste")
+  expect shown(tab) == ("2027-03-01", "Monday 1 March") and shown(other) == shown(tab)
+  expect tab.is_visible("9 of 12 jobs fit today")
+}
+
+// This is as the release before dates wrote it, with the wind drawn up to 12 m/s at 08:00.
+fn undated_save() -> Text {
+  calm = `{"wind":5.0,"waves":1.0}`
+  hours = List.filled_by(24, hour => if hour == 8 { `{"wind":12.0,"waves":1.0}` } else { calm })
+  `{"forecast":{"hours":[`
+    + hours.join(",")
+    + `]},"fleet":[{"name":"Test","knots":20,"limits":{"sailing":{"wind":18.0,"waves":2.5},"climbing":{"wind":15.0,"waves":1.5},"lifting":{"wind":10.0,"waves":1.8},"inside":{"wind":17.0,"waves":3.0},"outside":{"wind":8.0,"waves":2.8},"leaving":{"wind":16.0,"waves":1.2}}}],"chosen_boat":0,"crew":{"hands":2,"skills":["mechanical"]},"shift":{"start":6,"end":12},"days_to_next":5,"backlog":{"jobs":[{"id":1,"title":"Her own job","turbine":"A01","miles":20,"percent_lost":100,"hands":2,"skills":["mechanical"],"work":[{"name":"Work","activity":"inside","length":4,"can_pause":false}]}],"next_id":2}}`
+}
+
+test "a desk that was saved without a date keeps its entries, and warns until it's given one" {
+  tab = open_blank_tab()
+  tab.store(:local, "desk", undated_save())
+  tab.visit("/")
+  expect tab.texts(css("#fits .title")) == ["Her own job"]
+  expect tab.texts(css("[data-measure=wind] .value"))[7..10] == ["5.0", "12.0", "5.0"]
+  expect shown(tab) == ("", "No date yet") and tab.is_visible("1 of 1 job fits this forecast")
+  expect advice_on(tab).starts_with("This forecast has no date")
+  tab.click(css(".title"))
+  tab.click("Copy briefing")
+  expect (tab.copied() else "").lines()[..3] == [advice_on(tab), "", "A01: Her own job (Test)"]
+
+  // Another entry doesn't date it.
+  tab.click("Rigging")
+  tab.reload()
+  expect advice_on(tab).starts_with("This forecast has no date")
+  tab.type("Date", "2027-03-02")
+  expect advice_on(tab).starts_with("Best: “Her own job”")
+  expect tab.is_visible("1 of 1 job fits tomorrow")
+}
