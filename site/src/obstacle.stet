@@ -4,7 +4,7 @@ import ./clock { length_of, time_of }
 import ./job { Job, Skill }
 import ./plan { Booking, Day, Plan, Stage, is_aboard_for, is_safe, is_sound, is_trip }
 import ./room { plan_at }
-import ./schedule { allowed_until, book, book_all, deadline_for, next_way_off }
+import ./schedule { allowed_until, book, book_all, deadline_for, next_way_off, plan_from }
 import ./setup { Setup, is_possible }
 
 // A trip, as far as it gets. If it's stuck, its next stage had to be done between `ready` and
@@ -62,6 +62,22 @@ fn furthest_attempt(stages: [Stage], day: Day) -> Attempt {
   best
 }
 
+// The crew is neither drawn nor marked as stuck aboard without a way off. If the attempt is cut
+// short before the boat has to be home, that's because it really would have none.
+pub spec fn Attempt.ends_with_the_way_off(self, stages: [Stage], day: Day) -> Bool {
+  every i, booking in @bookings {
+    if is_aboard_for(i, stages) {
+      every quarter in @bookings[1].end()..booking.end() { day.allows(:leaving, quarter) }
+    }
+  }
+    and if is_aboard_for(@bookings.size, stages) {
+      every quarter in @bookings[1].end()..@deadline { day.allows(:leaving, quarter) }
+        and (@deadline == @home_by or not day.allows(:leaving, @deadline))
+    } else {
+      @deadline == @home_by
+    }
+}
+
 // An opened job draws this, and takes its verdict and its briefing from `plan_at`.
 pub fn attempt_from(departure: Int, stages: [Stage], day: Day) -> Attempt {
   require is_trip(stages) and day.shift.first_quarter() <= departure
@@ -73,6 +89,7 @@ pub fn attempt_from(departure: Int, stages: [Stage], day: Day) -> Attempt {
   // Even if it gets stuck, no stage is drawn in an hour that's over its limits.
   claim every i, booking in result.bookings { is_sound(booking, stages[i], day) }
   claim if result.bookings.first() is some(first) { first.start() == departure }
+  claim result.ends_with_the_way_off(stages, day)
 
   home_by = deadline_for(departure, day)
   if plan_at(departure, stages, day) is some(plan) {
@@ -88,6 +105,8 @@ pub fn attempt_from(departure: Int, stages: [Stage], day: Day) -> Attempt {
   // Waiting in the boat for a later way off may get further.
   var best = stuck_attempt(departure, departure, home_by, stages, day), aboard_from = departure
   while aboard_from < home_by {
+    invariant aboard_from >= 0 and best.is_stuck_from(departure, stages, day)
+
     aboard_from = next_way_off(aboard_from, home_by, day)
     if aboard_from == home_by { break }
     attempt = stuck_attempt(departure, aboard_from, home_by, stages, day)
@@ -97,6 +116,13 @@ pub fn attempt_from(departure: Int, stages: [Stage], day: Day) -> Attempt {
   best
 }
 
+spec fn Attempt.is_stuck_from(self, departure: Int, stages: [Stage], day: Day) -> Bool {
+  @bookings.size < stages.size
+    and every i, booking in @bookings { is_sound(booking, stages[i], day) }
+    and (@bookings.is_empty() or @bookings[0].start() == departure)
+    and @ends_with_the_way_off(stages, day)
+}
+
 fn stuck_attempt(
   departure: Int,
   aboard_from: Int,
@@ -104,9 +130,14 @@ fn stuck_attempt(
   stages: [Stage],
   day: Day,
 ) -> Attempt {
-  proved require is_trip(stages)
+  proved require is_trip(stages) and day.shift.first_quarter() <= departure and aboard_from >= 0
+  proved require home_by == deadline_for(departure, day)
+  claim if plan_from(departure, stages, day) is none {
+    result.is_stuck_from(departure, stages, day)
+  }
 
   bookings = book_all(stages, day, departure, aboard_from, home_by)
+  prove if bookings.size == stages.size { is_safe(Plan { bookings }, stages, day) }
   ready = bookings.last()?.end() else departure
   deadline = if is_aboard_for(bookings.size, stages) {
     allowed_until(:leaving, bookings[1].end(), home_by, day)

@@ -5,6 +5,7 @@ import ./board { Board, Survey, as_drawn }
 import ./clock { quarters_in_day, quarters_in_hour }
 import ./desk { Desk }
 import ./job { Job }
+import ./last_chance { last_chance }
 import ./limits { Activity, Limits }
 import ./margin { grade_of }
 import ./obstacle { attempt_from }
@@ -129,6 +130,61 @@ pub proof fn nobody_is_stranded(backlog: [Job], setup: Setup) {
       and every quarter in plan.departure()..plan.home() {
         is_within(limits.sailing, setup.forecast, quarter)
       }
+  }
+}
+
+// From the quarter after its last on the ladder to its last on the turbine, the crew could leave.
+// The bookings may stop short, as a stuck attempt's do.
+spec fn keeps_a_way_off(bookings: [Booking], job: Job, setup: Setup) -> Bool {
+  every i in 2..min(bookings.size, job.work.size + 3) {
+    every there in bookings[i].quarters {
+      every quarter in bookings[1].quarters[1] + 1..=there {
+        is_within(setup.boat.limits.leaving, setup.forecast, quarter)
+      }
+    }
+  }
+}
+
+// If someone is hurt, at work or while waiting, the boat can take them off.
+pub proof fn a_listed_crew_can_always_be_fetched(backlog: [Job], setup: Setup) {
+  claim every choice in shortlist(backlog, setup) {
+    keeps_a_way_off(choice.plan.bookings, choice.job, setup)
+  }
+}
+
+// The same goes for whatever is drawn at any sailing time, and for the time that it's marked as
+// stuck.
+pub proof fn a_drawn_crew_can_always_be_fetched(job: Job, setup: Setup, departure: Int) {
+  require setup.shift.first_quarter() <= departure
+
+  spec attempt = attempt_from(departure, setup.trip(job), setup.day())
+  claim keeps_a_way_off(attempt.bookings, job, setup)
+  claim if 2 <= attempt.bookings.size < job.work.size + 3 {
+    every quarter in attempt.bookings[1].end()..attempt.deadline {
+      is_within(setup.boat.limits.leaving, setup.forecast, quarter)
+    }
+  }
+}
+
+// A crew that overruns can start leaving at any time up to its last chance, and at none after it.
+pub proof fn the_last_chance_is_the_last_that_gets_home(job: Job, setup: Setup, departure: Int) {
+  spec trip = setup.trip(job)
+  spec limits = setup.boat.limits
+  claim if plan_at(departure, trip, setup.day()) is some(plan) {
+    latest = last_chance(plan, trip, setup.day())
+    plan.leaving() <= latest and every start: Int {
+      (off, home) = (start + 2, start + 2 + trip[trip.size - 1].length)
+      if start >= plan.leaving() {
+        (start <= latest)
+          == (home <= setup.shift.end * 4
+            and every quarter in plan.aboard()..off {
+              is_within(limits.leaving, setup.forecast, quarter)
+            }
+            and every quarter in departure..home {
+              is_within(limits.sailing, setup.forecast, quarter)
+            })
+      }
+    }
   }
 }
 

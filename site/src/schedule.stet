@@ -95,7 +95,7 @@ pub fn book_all(
   aboard_from: Int,
   deadline: Int,
 ) -> List<Booking> {
-  proved require is_trip(stages)
+  proved require is_trip(stages) and aboard_from >= 0
   claim result.size <= stages.size
   claim every i, booking in result {
     is_sound(booking, stages[i], day) and departure <= booking.start() and booking.end() <= deadline
@@ -132,22 +132,42 @@ pub fn book_all(
 
   var bookings = List<Booking>(), ready = departure, off_by = deadline
   for at, stage in stages {
+    invariant bookings.size == at and off_by <= deadline
+    invariant ready == (bookings.last()?.end() else departure) and departure <= ready
+    invariant every i, booking in bookings {
+      is_sound(booking, stages[i], day)
+        and departure <= booking.start()
+        and booking.end() <= min(ready, if is_aboard_for(i, stages) { off_by } else { deadline })
+    }
+
+    invariant every i in 0..at {
+      every j in i + 1..at { bookings[i].end() <= bookings[j].start() }
+    }
+
+    invariant if at > 0 and bookings[0].start() != departure {
+      any quarter in departure..deadline { not day.allows(stages[0].activity, quarter) }
+    }
+
+    invariant if at >= 2 {
+      aboard_from <= bookings[1].end() <= off_by
+        and every quarter in bookings[1].end()..off_by { day.allows(:leaving, quarter) }
+        and (off_by == deadline or not day.allows(:leaving, off_by))
+    }
+
     // No safe plan is ready for the next stage any sooner.
-    invariant bookings.size == at
     invariant every other: Plan {
       if is_safe(other, stages, day)
           and departure <= other.departure()
-          and aboard_from <= other.aboard()
-          and at < stages.size {
-        ready <= other.bookings[at].start()
+          and aboard_from <= other.aboard() {
+        ready <= (if at < stages.size { other.bookings[at].start() } else { other.home() })
       }
     }
 
     if at == 1 { ready = max(ready, aboard_from - stage.length) }
-    if at == 2 { off_by = allowed_until(:leaving, ready, deadline, day) }
     booking =
       book(stage, day, ready, if is_aboard_for(at, stages) { off_by } else { deadline }) else break
     ready = booking.end()
+    if at == 1 { off_by = allowed_until(:leaving, ready, deadline, day) }
     bookings.push(booking)
   }
 

@@ -31,7 +31,31 @@ fn shortest_plans(stages: [Stage], day: Day) -> List<Plan> {
 
   plans = all_plans(stages, day)
   least = plans.map(plan => plan.time_at_sea()).min() else return []
-  plans.filter(plan => plan.time_at_sea() == least).map(plan => roomiest(plan, stages, day))
+  shortest = plans.filter(plan => plan.time_at_sea() == least)
+
+  // Any safe plan is longer than these, or is no shorter than the one that sails with it.
+  prove shortest.size > 0 and every other: Plan {
+    if is_safe(other, stages, day) {
+      least < other.home() - other.departure() or any plan in shortest {
+        plan.departure() == other.departure() and plan.home() == other.home()
+      }
+    }
+  }
+
+  roomy = shortest.map(plan => roomiest(plan, stages, day))
+  prove every i, plan in shortest {
+    roomy[i].departure() == plan.departure()
+      and roomy[i].home() <= plan.home()
+      and every other: Plan {
+        if is_safe(other, stages, day)
+            and plan.departure() == other.departure()
+            and plan.home() == other.home() {
+          is_as_good(roomy[i], other, stages, day)
+        }
+      }
+  }
+
+  roomy
 }
 
 // Of the best plans, this is the first to sail.
