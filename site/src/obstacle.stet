@@ -148,6 +148,7 @@ fn stuck_attempt(
   Attempt { departure, bookings, ready, deadline, home_by }
 }
 
+// The time until the boat has to be home settles ties between attempts that have no way off at all.
 fn Attempt.progress(self) -> (Int, Int, Int) {
   (@bookings.size, @deadline - @ready, @home_by - @ready)
 }

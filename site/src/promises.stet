@@ -287,6 +287,12 @@ pub proof fn each_job_is_in_exactly_one_list(survey: Survey, percent: Worsening)
   counted_once(board.choices, choice => choice.job.id)
   counted_once(board.lost, job => job.id)
   counted_once(board.left_off, job => job.id)
+
+  // No two jobs share an id, so a list has a job's id just when it has the job.
+  prove every job in survey.backlog.jobs {
+    board.lost.any(other => other.id == job.id) == board.lost.has(job)
+      and board.left_off.any(other => other.id == job.id) == board.left_off.has(job)
+  }
 }
 
 proof fn counted_once<T: Exact>(items: [T], id_of: fn(T) -> Int) {

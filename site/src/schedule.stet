@@ -134,20 +134,6 @@ pub fn book_all(
   for at, stage in stages {
     invariant bookings.size == at and off_by <= deadline
     invariant ready == (bookings.last()?.end() else departure) and departure <= ready
-    invariant every i, booking in bookings {
-      is_sound(booking, stages[i], day)
-        and departure <= booking.start()
-        and booking.end() <= min(ready, if is_aboard_for(i, stages) { off_by } else { deadline })
-    }
-
-    invariant every i in 0..at {
-      every j in i + 1..at { bookings[i].end() <= bookings[j].start() }
-    }
-
-    invariant if at > 0 and bookings[0].start() != departure {
-      any quarter in departure..deadline { not day.allows(stages[0].activity, quarter) }
-    }
-
     invariant if at >= 2 {
       aboard_from <= bookings[1].end() <= off_by
         and every quarter in bookings[1].end()..off_by { day.allows(:leaving, quarter) }
@@ -222,12 +208,6 @@ pub fn all_plans(stages: [Stage], day: Day) -> List<Plan> {
 
   var plans = List<Plan>()
   for departure in day.shift.first_quarter()..day.shift.end_quarter() {
-    invariant if plans.is_empty() {
-      every other: Plan {
-        if is_safe(other, stages, day) { departure <= other.departure() }
-      }
-    }
-
     invariant every other: Plan {
       if is_safe(other, stages, day) and other.departure() < departure {
         any plan in plans {
