@@ -7,7 +7,7 @@ import ./last_chance { last_chance }
 import ./pinch { tightest }
 import ./plan { Plan }
 import ./setup { Setup }
-import ./span { times_of }
+import ./span { Span, times_of }
 import ./weather { Worsening }
 
 pub fn outline(plan: Plan) -> Text {
@@ -59,6 +59,8 @@ pub fn briefing(plan: Plan, job: Job, setup: Setup, worsening: Worsening, dating
     lines.push("This supposes weather {worsening}% worse than forecast.")
   }
 
+  stay = Span { start: plan.aboard(), end: plan.off() }
+  lines.push("The limits for leaving hold for the whole stay, {stay.text()}.")
   lines.push(time_in_hand(plan, job, setup))
   lines.push(closest_call(plan, job, setup))
   text = lines.join("\n")

@@ -17,6 +17,7 @@ test "a briefing gives each piece of a paused stage, the waiting and the closest
     10:00–11:00  Sail home (unbroken, up to 18.0 m/s · 2.5 m)
 
     This supposes weather 10% worse than forecast.
+    The limits for leaving hold for the whole stay, 07:30–10:00.
     The last chance to leave is 09:30, as planned, so there's no time in hand.
     The closest call is leaving at 09:30, in waves of 1.1 m against a limit of 1.2 m.
     """

@@ -117,9 +117,12 @@ test "an opened job and its briefing follow the slider and the chosen boat" {
   closest = "The closest call is leaving at 09:30, in waves of 1.1 m against a limit of 1.2 m."
   expect verdict(tab) == "Sail at 06:00, home at 11:00, with 1 h of waiting. {closest}"
   tab.click("Copy briefing")
-  expect (tab.copied() else "").ends_with(
-    "This supposes weather 10% worse than forecast.\nThe last chance to leave is 09:30, as planned, so there's no time in hand.\n{closest}"
-  )
+  expect (tab.copied() else "").lines()[9..] == [
+    "This supposes weather 10% worse than forecast.",
+    "The limits for leaving hold for the whole stay, 07:30–10:00.",
+    "The last chance to leave is 09:30, as planned, so there's no time in hand.",
+    closest,
+  ]
 }
 
 test "a paused stage is drawn on each side of the hour that the slider has turned red" {
