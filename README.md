@@ -19,9 +19,9 @@ It's written in Stet, whose pages are experimental. This one has only been tried
 
 ## Using it
 
-1. **Enter the forecast.** Drag over the wind and wave bars, or choose *Type or paste* for numbers from a spreadsheet. There are four samples to play with. A first visit, *Start over* and choosing a sample set its date to tomorrow. Drawing, typing and pasting leave the date alone, so change it by the chart.
+1. **Enter the forecast.** Drag over the wind and wave bars, or choose *Type or paste* for numbers from a spreadsheet. There are four samples to play with. A first visit, *Start over* and choosing a sample set its date to tomorrow. Drawing, typing and pasting leave the date alone, so change it by the chart. A date that's typed is one step for Undo, and it can't be left blank.
 2. **Choose the boat, the crew's skills and the shift.** *Speed and limits* has each boat's limits for sailing, climbing aboard, lifting, working inside and outside, and leaving.
-3. **Read the list.** Open a job to see its stages against the bad hours, slide its sailing time, and copy a briefing. A job that doesn't fit shows where its best attempt gets stuck.
+3. **Read the list.** Open a job to see its stages against the bad hours, slide its sailing time, read its last chance to leave, and copy a briefing. On its stages of work, the red hours include those with no way off. A job that doesn't fit shows where its best attempt gets stuck.
 4. **Ask what happens if it's worse.** The slider raises every hour's wind and waves by up to 50%. A job is *fragile* if 10% would rule it out, and *sturdy* if it survives 25%. If the sailing time that's shown gives out sooner than the job, its row says so.
 
 Jobs can be added, edited and removed, and Undo takes back the changes made since the page was opened, up to 200. Escape asks before it discards a form that's been changed, but Cancel and a reload don't.
@@ -45,6 +45,8 @@ Where those are silent, these were decided:
 
 - **Each job is judged as a trip of its own.** The list doesn't say that two of them fit into one day.
 - **The boat stands by.** The crew may wait between stages, or in one that can pause, but the boat's sailing limits hold from departure until it's home.
+- A sailing time that doesn't work shows the attempt that gets furthest, which may wait in the boat for a later spell. If it ends because the crew would have no way off, the opened job says so, and from when. Its row does too, unless the stage that it's stuck at had no room anyway.
+- A first visit saves the sample desk, so that its date doesn't move on at the next visit. A date's year is only given when it isn't this one.
 - The forecast is one day of 24 hours, with one wind speed and one wave height for each. Weather that's exactly at a limit is within it. Plans are in quarter hours, and passages are rounded up. Climbing aboard and leaving take half an hour each.
 - A crew can do a job if it has enough people, and each skill is aboard.
 - The plan that's shown has the least time at sea. Of those that tie, it's the one that stays furthest inside its limits, going by its closest call in thousandths of the limit. That counts the limits for leaving over the whole stay. So a crew that has to wait anyway may do its waiting first, and the work in a calmer hour. A job's margin is for the job, and reaching it may take another sailing time. A sailing time's margin supposes that the crew moves its stages to suit the weather once it's out.
@@ -57,23 +59,25 @@ These are proved for every backlog, boat, crew, shift and forecast. Most are sta
 | About | Proved | Where the proof stops, and only tests go on |
 |-|-|-|
 | The spec | Its three rules hold of the list. The third covers the slider, and any other change that lowers no hour's wind or waves. | |
-| A listed trip | It sails out, climbs aboard, does the work in order, leaves and sails home, inside the shift. Each transfer gets half an hour, and each passage its time at the boat's speed, rounded up. The boat is never out beyond its sailing limits, even while it waits. | Printing and drawing its times |
+| A listed trip | It sails out, climbs aboard, does the work in order, leaves and sails home, inside the shift. Each transfer gets half an hour, and each passage its time at the boat's speed, rounded up. The boat is never out beyond its sailing limits, even while it waits. From the end of the climb to the end of leaving, the weather is always within the limits for leaving. | Printing and drawing its times |
 | The lists | If the crew can do a job and any safe plan in quarter hours exists, it's listed. Each job is in exactly one of the three lists, once, and it's *lost* just when only the slider rules it out. | The counts beside the boats and the slider |
 | The ranking | The jobs that fit are in order of energy saved, by the sum above, and ties keep the backlog's order. The slider never reorders them. | The order of the other two lists, and rounding to MWh |
-| The plan that's shown | No safe plan has less time at sea, and none that ties has more room under its limits. | Which is taken if they tie on both, and the hour and activity that are named as the closest call |
+| The plan that's shown | No safe plan has less time at sea, and none that ties has more room under its limits, counting those for leaving over the whole stay. | Which is taken if they tie on both, and the hour and activity that are named as the closest call |
 | The slider | It raises every hour's wind and waves by its full percentage, and changes nothing else. Rounding up, and stopping at the top of the scale, never move the weather to the other side of a limit. | |
 | Margins | A job's margin is exactly the last position of the slider at which it fits. *Fragile* and *sturdy* mean what's said above. A sailing time's margin is exactly the last position at which some safe plan sails then, and the advice's check for a fragile one is whether it survives 10%. | The rest of the advice, and when a row shows its warning |
-| An opened job | At its row's sailing time, it has the row's plan. At any time that has a safe plan, it has one that sails then, and the stages that it draws are that plan's. The green times are exactly those. | The words of the verdict and the briefing, and the red hours |
-| A job that doesn't fit | If a skill, the crew's size or the shift is blamed, it really falls short. The weather is only blamed when none of them does. | Which stuck attempt is shown, and its wording |
+| An opened job | At its row's sailing time, it has the row's plan. At any time that has a safe plan, it has one that sails then, and the stages that it draws are that plan's. The green times are exactly those. Whether or not it gets stuck, no attempt has the crew working, waiting or marked as stuck aboard with no way off. | The words of the verdict and the briefing, and the red hours |
+| The last chance to leave | Having stayed aboard, the crew could start leaving at any time from the planned one up to it, and get home within the limits and the shift. At any later time it couldn't. | Printing it, and the time in hand |
+| The date | There's a warning just when the forecast has no date, or one before today. The advice is then that warning and nothing else, and a briefing begins with it. The date has no say in the list. | Reading today from the device, noticing midnight, what sets the date, and how it's named |
+| A job that doesn't fit | If a skill, the crew's size or the shift is blamed, it really falls short. The weather is only blamed when none of them does. An attempt only ends before the boat has to be home if the crew would have no way off then. | Which stuck attempt is shown, and its wording |
 | What's entered | The list is for the desk's backlog, chosen boat, crew and shift, in its forecast or the line that's being drawn, with the slider applied. A line changes only its own measure, in the hours that it crosses. Adding, editing or removing a job leaves the others alone, and no two jobs share an id. | The pointer, pasting, the forms, saving, Undo, merging two tabs' changes, and that an id is never used again |
 
-Every proof is about the rules' functions, and most assume that a call returns and doesn't panic. None is about state.stet or a view, so it's only tested that the page calls those functions with the right values and shows what they return. One test compares the page with the rules over generated choices of sample forecast, boat, slider and sailing time, and others read back figures that were worked out by hand. The sailing times that work, and their times home, are also compared with a slow model on generated days. Another test makes each kind of entry just after a second tab has changed all the others.
+Every proof is about the rules' functions, and most assume that a call returns and doesn't panic. None is about state.stet, calendar.stet or a view, so it's only tested that the page calls those functions with the right values and shows what they return. One test compares the page with the rules over generated choices of sample forecast, boat, slider and sailing time, and others read back figures that were worked out by hand. The owner's cases for the way off and the date are page tests. The sailing times that work, and their times home, are also compared with a slow model on generated days. Another test makes each kind of entry just after a second tab has changed all the others.
 
 A saved desk is checked at run time, as it's read. If a number is out of range, an id is repeated or the chosen boat doesn't exist, the page says that it couldn't be read and shows the sample day.
 
 ## The code
 
-The files in site/src are rules, with no vars or views, apart from state.stet and app.stet. [board.stet](site/src/board.stet) leads from the saved desk to the three lists. The views and their styles are in site/src/views.
+The files in site/src are rules, with no vars or views, apart from state.stet, app.stet and calendar.stet, which follows the device's date. [board.stet](site/src/board.stet) leads from the saved desk to the three lists. The views and their styles are in site/src/views.
 
 The page uses Stet's look, icons, dialogs, toasts, tooltips and shortcuts, with extra/data_table for the limits and the forecast, extra/sortable for a job's stages, and extra/undo. It leaves these:
 
