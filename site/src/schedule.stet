@@ -65,6 +65,11 @@ pub fn allowed_until(activity: Activity, start: Int, end: Int, day: Day) -> Int 
 // When a boat that sails at `departure` has to be home: the end of the shift, or sooner if the
 // weather goes over its sailing limits.
 pub fn deadline_for(departure: Int, day: Day) -> Int {
+  claim result <= day.shift.end_quarter()
+  claim every quarter in departure..result { day.allows(:sailing, quarter) }
+  claim result == day.shift.end_quarter()
+    or (departure <= result and not day.allows(:sailing, result))
+
   allowed_until(:sailing, departure, day.shift.end_quarter(), day)
 }
 
