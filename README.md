@@ -1,6 +1,6 @@
 # Jobs for the Weather Window
 
-A page for the lead of an offshore wind farm's technicians. It narrows the maintenance backlog to the jobs that the crew can start, finish and get home from within a day's forecast, and ranks them by the energy that they save. It has no server, and keeps what's entered in the browser. The farm, its jobs, the boats and their limits are made up, so don't go to sea on them.
+A page for the lead of an offshore wind farm's technicians. It narrows the maintenance backlog to the jobs that the crew can start, finish and get home from within a day's forecast, ranks them by the energy that they save, and plans the one trip of up to four jobs that saves the most. It has no server, and keeps what's entered in the browser. The farm, its jobs, the boats and their limits are made up, so don't go to sea on them.
 
 It's written in Stet, whose pages are experimental. This one has only been tried in Chromium.
 
@@ -16,6 +16,20 @@ It's written in Stet, whose pages are experimental. This one has only been tried
 3. **No slack is required, but the crew is told what it has.** An opened job and its briefing give the last chance to leave, and how long that is after the plan starts leaving. It's the latest that the crew, having stayed aboard, could start leaving and still get home under all the rules, with the slider applied. A crew that waits anyway still works in the calmer hour.
 4. **The plan that's shown is the shortest,** and not the sturdiest. Its row warns if its sailing time gives out before the job does.
 5. **The energy sum keeps its 4 MW, and doesn't count waiting** as time that the turbine is stopped.
+
+## The day
+
+The day is one trip, in which the boat drops off and fetches teams for up to four jobs.
+
+- The boat sails once, inside the shift and its sailing limits until it's home, and may wait. Each job keeps every rule that it has alone, its team's way off included.
+- Only climbing and leaving need the boat at the turbine, and it makes one transfer at a time.
+- **Hops are estimates.** The page has no map, so a hop between turbines is the difference in their miles from harbor, plus the *miles across*, rounded up like a passage.
+- A team is out from the start of its climb to the end of its leaving, and may then take another job. Teams that are out together never need more technicians than the crew has, and no more of them need a skill than there are people who hold it.
+- **The page doesn't know who holds two skills.** If the only electrician is also the only rigger, it may still plan two teams at once that each need one of those.
+- No two jobs are at one turbine, going by its name, whatever the capitals.
+- The candidates are the listed jobs that save something and aren't marked *Leave out*. Only the first twenty count.
+- The day is the safe one that saves the most, with the slider applied. Ties go to the least time at sea, and a day of one job has that job's own plan.
+- A team's last chance is the latest that it could start leaving, with the boat then fetching the others who are out at its planned leaving, in their planned order, and getting home under all the rules. Jobs not yet begun would be given up.
 
 ## Using it
 
@@ -40,12 +54,16 @@ From the owner's decisions:
 
 - No plan that the page shows has the crew on a turbine in weather in which it couldn't leave, and every job that has a safe plan is listed. No stuck attempt is drawn with the crew working or waiting aboard in such weather either.
 - A forecast whose date has passed is never advised on, or copied into a briefing without a warning.
+- Every day that's shown is safe: nobody, the boat included, is needed in two places at once, and every team always has a way off.
+- No safe day of the candidates saves more.
+- With twenty candidates or fewer, making the forecast worse never raises what the day saves.
 
 Where those are silent, these were decided:
 
-- **Each job is judged as a trip of its own.** The list doesn't say that two of them fit into one day.
+- **In the lists, each job is judged as a trip of its own.** Only the day says that several fit into one.
 - **The boat stands by.** The crew may wait between stages, or in one that can pause, but the boat's sailing limits hold from departure until it's home.
 - A sailing time that doesn't work shows the attempt that gets furthest, which may wait in the boat for a later spell. If it ends because the crew would have no way off, the opened job says so, and from when. Its row does too, unless the stage that it's stuck at had no room anyway.
+- A row says "Runs out of shift" if the shift ends before its attempt's next stage could, and the rest of the forecast wouldn't have stopped it.
 - A first visit saves the sample desk, so that its date doesn't move on at the next visit. A date's year is only given when it isn't this one.
 - The forecast is one day of 24 hours, with one wind speed and one wave height for each. Weather that's exactly at a limit is within it. Plans are in quarter hours, and passages are rounded up. Climbing aboard and leaving take half an hour each.
 - A crew can do a job if it has enough people, and each skill is aboard.
