@@ -1,8 +1,8 @@
 // Why a job isn't on the list, in words that tell the lead what would have to change.
 import unicode
-import ./clock { length_of, time_of }
+import ./clock { hours_in_day, length_of, time_of }
 import ./job { Job, Skill }
-import ./plan { Booking, Day, Plan, Stage, is_aboard_for, is_safe, is_sound, is_trip }
+import ./plan { Booking, Day, Plan, Shift, Stage, is_aboard_for, is_safe, is_sound, is_trip }
 import ./room { plan_at }
 import ./schedule { allowed_until, book, book_all, deadline_for, next_way_off, plan_from }
 import ./setup { Setup, is_possible }
@@ -204,13 +204,26 @@ pub fn Attempt.reason(self, stages: [Stage], day: Day) -> Reason {
 
   before = "before {cutoff} at {time_of(@deadline)}"
   Reason {
-    headline,
+    headline: if @only_runs_out_of_shift(stages, day) { "Runs out of shift" } else { headline },
     detail: if is_out_of_time {
       "The crew would be ready for “{stage.name}” at {time_of(@ready)}. That takes {length_of(stage.length)}, so it can't be done {before}."
     } else {
       "{needs} The crew would be ready at {time_of(@ready)}, but wouldn't get that {before}."
     },
   }
+}
+
+// The shift ends before the next stage could, whatever the weather.
+fn Attempt.meets_end_of_shift(self, stages: [Stage], day: Day) -> Bool {
+  @deadline == day.shift.end_quarter() and @deadline - @ready < stages[@bookings.size].length
+}
+
+// The shift isn't blamed if the weather would stop a crew that stayed out later.
+fn Attempt.only_runs_out_of_shift(self, stages: [Stage], day: Day) -> Bool {
+  if @bookings.is_empty() or not @meets_end_of_shift(stages, day) { return false }
+  until_midnight = Day { ..day, shift: Shift { start: day.shift.start, end: hours_in_day } }
+  longer = attempt_from(@departure, stages, until_midnight)
+  longer.bookings.size == stages.size or longer.meets_end_of_shift(stages, until_midnight)
 }
 
 fn headline_for(stage: Stage, has_sailed: Bool, is_out_of_time: Bool) -> Str {

@@ -33,6 +33,16 @@ test "a storm that ends too late for the boat to get out is blamed on sailing ou
   expect reason_for(Job { ..lift, miles: 25 }, "XXXXX.").headline == "Too rough to sail"
 }
 
+test "a job that only runs out of shift says that, whichever stage it has got to" {
+  expect reason_for(lift, each("XX..", "X...", "sss.")).headline == "Runs out of shift"
+}
+
+test "the shift isn't blamed if the weather would have stopped the crew just after it" {
+  var setup = setup_for(day_of("X..."))
+  setup.forecast.hours[10] = Sky.storm.weather
+  expect obstacle_to(lift, setup).reason(lift, setup).headline == "Couldn't get home"
+}
+
 test "wind that only stops work inside is named as that" {
   var setup = setup_for(day_of("...."))
   setup.boat.limits.inside.wind = 4
@@ -92,6 +102,7 @@ test "the headline is about the first stage that no calm is long enough for" {
   if longest >= 17 { return }
   expect reason_for(Job { ..job_with(1, :inside, 3), miles: 25 }, marks).headline == match longest {
     0 | 4 => "Too rough to sail"
+    _ if calm == longest => "Runs out of shift"  // The last calm goes on into the night.
     8 => "Couldn't finish in time"
     else => "Couldn't get home"
   }

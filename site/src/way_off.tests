@@ -39,6 +39,15 @@ test "the squall leaves only the jobs that fit on one side of it" {
   expect tab.texts(css("#lost .title")) == ["Mend the hydraulic leak", "Patch the eroded blade"]
 }
 
+test "after the squall, the pitch motor only runs out of shift" {
+  tab = open_tab("/")
+  tab.click("Midday squall")
+  expect tab.texts(css("#left-off .title"))[0] == "Swap the pitch motor"
+  expect tab.texts(css("#left-off .reason"))[0] == "Runs out of shift"
+  tab.type("Home by", "22:00")
+  expect listed(tab)[0] == "Swap the pitch motor"
+}
+
 test "a crew waits out the squall in the boat, and climbs in waves that it couldn't leave in" {
   tab = open_tab("/")
   tab.click("Midday squall")
