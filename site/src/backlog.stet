@@ -44,6 +44,16 @@ pub fn Backlog.update(edit self, job: Job) {
   }
 }
 
+// Unlike an edit, a mark doesn't bring back a job that another tab has removed.
+pub fn Backlog.mark(edit self, id: Int, is_left_out: Bool) {
+  claim @jobs.size == old @jobs.size
+  claim every i, job in old @jobs {
+    @jobs[i] == if job.id == id { Job { ..job, is_left_out } } else { job }
+  }
+
+  if @jobs.find_where(job => job.id == id) is some(at) { @jobs[at].is_left_out = is_left_out }
+}
+
 pub fn Backlog.remove(edit self, id: Int) {
   claim @jobs == (old @jobs).filter(job => job.id != id)
 

@@ -3,7 +3,7 @@ import json { Json }
 import time { Date }
 import ./backlog { Backlog }
 import ./dating { day_after }
-import ./job { Boat, Crew, Days }
+import ./job { Boat, Crew, Days, MilesAcross }
 import ./plan { Shift }
 import ./sample_jobs { sample_jobs }
 import ./samples { Outlook, sample_fleet }
@@ -19,6 +19,7 @@ pub data Desk {
   crew: Crew,
   shift: Shift,
   days_to_next: Days,
+  miles_across: MilesAcross = 3,
   backlog: Backlog,
 } where chosen_boat < fleet.size
 
@@ -54,5 +55,6 @@ pub fn Desk.setup(self) -> Setup {
     crew: @crew,
     shift: @shift,
     days_to_next: @days_to_next,
+    miles_across: @miles_across,
   }
 }

@@ -22,6 +22,8 @@ pub table Entry | form: Form {
   crew_size     | :no_form
   crew_skill    | :no_form
   other_skill   | :no_form
+  holders       | :no_form
+  miles_across  | :no_form
   shift_start   | :no_form
   shift_end     | :no_form
   days          | :no_form
@@ -33,6 +35,7 @@ pub table Entry | form: Form {
   job_skill     | :job
   other_need    | :job
   stages        | :job
+  left_out      | :no_form
   removed_job   | :no_form
 }
 
@@ -65,6 +68,8 @@ pub fn desk_with(entries: [Entry]) -> Desk {
       :crew_size => desk.crew.hands = 5
       :crew_skill => desk.crew.skills = with_skill(desk.crew.skills, :rigging)
       :other_skill => desk.crew.skills = with_skill(desk.crew.skills, :electrical)
+      :holders => desk.crew.holders.mechanical = 2
+      :miles_across => desk.miles_across = 7
       :shift_start => desk.shift.start = 5
       :shift_end => desk.shift.end = 14
       :days => desk.days_to_next = 9
@@ -76,6 +81,7 @@ pub fn desk_with(entries: [Entry]) -> Desk {
       :job_skill => job.skills = with_skill(job.skills, :rigging)
       :other_need => job.skills = with_skill(job.skills, :electrical)
       :stages => job.work[0].length = 2
+      :left_out => job.is_left_out = true
       :removed_job => desk.backlog.remove(2)
     }
   }
@@ -102,6 +108,7 @@ pub fn enter(tab: BrowserTab, entry: Entry, meanwhile: fn()) {
     tab.pointer_down()
   }
 
+  if entry == :left_out { tab.click(css(".title", text: "Job 1")) }
   if entry == :removed_job { tab.click(css(".title", text: "Job 2")) }
   if entry == :typed_waves { tab.press_in(hours_grid, "right") }
   meanwhile()
@@ -118,6 +125,11 @@ pub fn enter(tab: BrowserTab, entry: Entry, meanwhile: fn()) {
     :crew_size => tab.type("Technicians", "5")
     :crew_skill => tab.click("Rigging")
     :other_skill => tab.click("Electrical")
+    :holders => tab.type("How many hold Mechanical", "2")
+    :miles_across => {
+      tab.type("Miles across", "7")
+      tab.press("enter")
+    }
     :shift_start => tab.type("Sail from", "05:00")
     :shift_end => tab.type("Home by", "14:00")
     :days => {
@@ -132,6 +144,7 @@ pub fn enter(tab: BrowserTab, entry: Entry, meanwhile: fn()) {
     :job_skill => tab.click(css("dialog label", text: "Rigging"))
     :other_need => tab.click(css("dialog label", text: "Electrical"))
     :stages => tab.type("Stage 1: length", "30 min")
+    :left_out => tab.click("Leave out")
     :removed_job => tab.click("Remove job")
   }
 }

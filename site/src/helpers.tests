@@ -95,12 +95,13 @@ pub fn setup_for(day: Day) -> Setup {
     crew: Crew { hands: 2, skills: [:mechanical] },
     shift: day.shift,
     days_to_next: 5,
+    miles_across: 3,
   }
 }
 
 // The same as a desk, on which the jobs are numbered from 1.
 pub fn desk_for(day: Day, jobs: [Job]) -> Desk {
-  Setup { forecast, boat, crew, shift, days_to_next } = setup_for(day)
+  Setup { forecast, boat, crew, shift, days_to_next, miles_across } = setup_for(day)
   Desk {
     forecast,
     date: for_tomorrow.date,
@@ -109,6 +110,7 @@ pub fn desk_for(day: Day, jobs: [Job]) -> Desk {
     crew,
     shift,
     days_to_next,
+    miles_across,
     backlog: Backlog.of(jobs),
   }
 }

@@ -18,15 +18,53 @@ pub const max_hands = 12
 
 pub type Hands = Int where min_hands <= it <= max_hands, "must be from 2 to 12"
 pub type Miles = Int where 1 <= it <= 100, "must be from 1 to 100 nautical miles"
+pub type MilesAcross = Int where 1 <= it <= 30, "must be from 1 to 30 nautical miles"
 pub type Knots = Int where 5 <= it <= 50, "must be from 5 to 50 knots"
 pub type Percent = Int where 1 <= it <= 100, "must be from 1 to 100"
 pub type Days = Int where 1 <= it <= 90, "must be from 1 to 90 days"
 
-pub data Crew { hands: Hands, skills: List<Skill> }
+pub type Count = Int where 1 <= it <= max_hands, "must be from 1 to 12"
+
+// How many of the crew hold each skill. A count only matters while its skill is aboard.
+pub data Holders {
+  mechanical: Count = 1,
+  electrical: Count = 1,
+  hydraulics: Count = 1,
+  high_voltage: Count = 1,
+  rigging: Count = 1,
+  rope_access: Count = 1,
+}
+
+pub fn Holders.of(self, skill: Skill) -> Count {
+  match skill {
+    :mechanical => @mechanical
+    :electrical => @electrical
+    :hydraulics => @hydraulics
+    :high_voltage => @high_voltage
+    :rigging => @rigging
+    :rope_access => @rope_access
+  }
+}
+
+pub fn Holders.set(edit self, skill: Skill, count: Count) {
+  claim @of(skill) == count
+  claim every other: Skill { other == skill or @of(other) == (old self).of(other) }
+
+  match skill {
+    :mechanical => @mechanical = count
+    :electrical => @electrical = count
+    :hydraulics => @hydraulics = count
+    :high_voltage => @high_voltage = count
+    :rigging => @rigging = count
+    :rope_access => @rope_access = count
+  }
+}
+
+pub data Crew { hands: Hands, skills: List<Skill>, holders: Holders = Holders {} }
 pub data Boat { name: Text, knots: Knots, limits: Limits }
 
 // `percent_lost` is how much of the turbine's output the fault costs, and `work` is what's done
-// between climbing aboard and leaving.
+// between climbing aboard and leaving. A job that `is_left_out` is listed, but isn't in the day.
 pub data Job {
   key id: Int,
   title: Text,
@@ -36,6 +74,7 @@ pub data Job {
   hands: Hands,
   skills: List<Skill>,
   work: List<Stage>,
+  is_left_out: Bool = false,
 }
 
 pub fn Crew.lacks(self, job: Job) -> List<Skill> {

@@ -56,5 +56,6 @@ pub fn merged_job(seen: Job, ours: Job, theirs: Job) -> Job {
     hands: merged(seen.hands, ours.hands, theirs.hands),
     skills: merged_skills(seen.skills, ours.skills, theirs.skills),
     work: merged(seen.work, ours.work, theirs.work),
+    is_left_out: merged(seen.is_left_out, ours.is_left_out, theirs.is_left_out),
   }
 }

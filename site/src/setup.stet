@@ -1,10 +1,18 @@
 // All that the lead enters, apart from the backlog.
-import ./job { Boat, Crew, Days, Job }
+import ./job { Boat, Crew, Days, Job, MilesAcross }
 import ./plan { Day, Plan, Shift, Stage, is_safe }
 import ./weather { Forecast, Worsening, is_no_calmer }
 
-// `days_to_next` is how long a job that's left undone will have to wait.
-pub data Setup { forecast: Forecast, boat: Boat, crew: Crew, shift: Shift, days_to_next: Days }
+// `days_to_next` is how long a job that's left undone will have to wait. `miles_across` is how far
+// apart two turbines are taken to be if they're the same distance from harbor.
+pub data Setup {
+  forecast: Forecast,
+  boat: Boat,
+  crew: Crew,
+  shift: Shift,
+  days_to_next: Days,
+  miles_across: MilesAcross,
+}
 
 pub fn Setup.day(self) -> Day {
   claim result.shift.first_quarter() == @shift.start * 4

@@ -116,6 +116,7 @@ pub fn update_boat(position: Size, seen: Boat, edited: Boat) {
 
 pub fn add_job(job: Job) { change(it => it.backlog.add(job)) }
 pub fn remove_job(id: Int) { change(it => it.backlog.remove(id)) }
+pub fn mark_job(id: Int, is_left_out: Bool) { change(it => it.backlog.mark(id, is_left_out)) }
 
 pub fn update_job(seen: Job, edited: Job) {
   change(it => {

@@ -38,6 +38,8 @@ small { font-size: 12px; color: var(--muted-foreground) }
 .notes p { max-width: 60rem; margin: 0 }
 .facts { font-size: 13px; color: var(--muted-foreground) }
 .buttons { display: flex; flex-wrap: wrap; align-items: center; gap: 8px; margin-top: 4px }
+.leave-out { display: flex; align-items: center; gap: 6px; width: auto; margin: 0 4px; font-size: 13px }
+.leave-out input { margin: 0 }
 .key { margin-inline-start: auto }
 
 @media (width < 820px) {

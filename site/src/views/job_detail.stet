@@ -80,6 +80,10 @@ pub view RuledOutDetail(job: Job, reason: Reason) {
 }
 
 view JobButtons(job: Job) {
+  <label class="leave-out">
+    <input type="checkbox" checked={job.is_left_out} on.change={state.mark_job(job.id, checked)}/>
+    "Leave out"
+  </label>
   <button class="small" on.click={job_editor.open(job)}>
     <Icon name={icons.pencil}/>"Edit job"
   </button>

@@ -74,3 +74,16 @@ test "no control in the lists is under the slider while it has the focus, at any
     tab.press("shift+tab")
   }
 }
+
+test "a job in any list can be left out, and keeps its place with a mark" {
+  tab = open_tab("/")
+  tab.type("Percent worse than forecast", "8")
+  titles = tab.texts(css(".title"))
+  list = each("fits", "lost", "left-off")
+  tab.click(css("#{list} .job:first-child .summary"))
+  tab.click("Leave out")
+  expect tab.texts(css("#{list} .job:first-child .left-out")) == ["Left out"]
+  expect tab.count(css(".left-out")) == 1 and tab.texts(css(".title")) == titles
+  tab.click("Leave out")
+  expect tab.count(css(".left-out")) == 0
+}

@@ -6,6 +6,7 @@
 .job-name { display: flex; align-items: center; gap: 10px; padding-block: 8px; min-width: 0 }
 .job-name small { display: block; font-size: 12px; color: var(--muted-foreground) }
 .title { font-weight: 600; overflow-wrap: anywhere }
+.job-name .badge { margin-top: 2px; font-size: 11px }
 
 .rank {
   flex: none;

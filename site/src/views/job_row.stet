@@ -27,6 +27,7 @@ pub view JobRow(job: Job, rank: Int?, kwh: Int, subtitle: view(), blocks: view()
         <span>
           <strong class="title">{job.title}</strong>
           <small>"{job.turbine} · " subtitle()</small>
+          if job.is_left_out { <span class="badge warning left-out">"Left out"</span> }
         </span>
         <Icon class="chevron" name={icons.chevron_down}/>
       </span>

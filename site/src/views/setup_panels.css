@@ -30,6 +30,10 @@ small { display: block; font-size: 12px; font-weight: 400; color: var(--muted-fo
 .inline { display: flex; justify-content: space-between; align-items: center; gap: 8px }
 .inline :is(select, input) { flex: none; width: 5.5rem; margin: 0 }
 
+.holders { display: grid; gap: 4px; margin: 0; padding: 0; border: 0 }
+.holders legend { margin-bottom: 6px; padding: 0; font-size: inherit; font-weight: 500 }
+.holders label { font-weight: 400 }
+
 .setup-link { display: none; justify-content: space-between; padding-block: 10px; text-decoration: none }
 .setup-link span { color: var(--foreground) }
 

@@ -1,7 +1,7 @@
 // The boat, the crew and the shift.
 import icons { Icon }
 import ../clock { hours_in_day, time_of_hour }
-import ../job { Boat, Days, max_hands, min_hands }
+import ../job { Boat, Days, MilesAcross, Skill, max_hands, min_hands }
 import ../margin { fits }
 import ../merge { merged_skills }
 import ../setup { Setup }
@@ -28,6 +28,8 @@ pub view SetupLink() {
 view BoatPanel() {
   var editing: Size? = none
 
+  fn set_miles_across(miles: MilesAcross) { state.change(desk => desk.miles_across = miles) }
+
   <section class="panel">
     <h2><Icon name={icons.ship}/>"Boat"</h2>
     <div class="boats" role="radiogroup" aria-label="Boat">
@@ -41,6 +43,17 @@ view BoatPanel() {
     if @editing is some(position) {
       <BoatDialog position={position} on.close={@editing = none}/>
     }
+    <label class="inline">
+      "Miles across"
+      <input
+        inputmode="numeric"
+        value={state.desk.miles_across}
+        on.change={set_miles_across(value)}
+      />
+    </label>
+    <small>
+      "A hop between turbines is taken to be this, plus the difference in their miles from harbor."
+    </small>
   </section>
 }
 
@@ -82,7 +95,28 @@ view CrewPanel() {
         desk => desk.crew.skills = merged_skills(crew.skills, value, desk.crew.skills)
       )}
     />
+    if not crew.skills.is_empty() {
+      <fieldset class="holders">
+        <legend>"How many hold each"</legend>
+        for skill in Skill.all.filter(skill => crew.skills.has(skill)) {
+          <HoldersField skill={skill}/>
+        }
+      </fieldset>
+    }
   </section>
+}
+
+view HoldersField(skill: Skill) {
+  <label class="inline">
+    {skill.label}
+    <select
+      aria-label="How many hold {skill.label}"
+      value={Int(state.desk.crew.holders.of(skill))}
+      on.change={state.change(desk => desk.crew.holders.set(skill, value))}
+    >
+      for count in 1..=max_hands { <option value="{count}">{count}</option> }
+    </select>
+  </label>
 }
 
 view ShiftPanel() {

@@ -47,3 +47,27 @@ test "the wait for the next trip scales what's saved, and nonsense is turned dow
     expect tab.value("Days to next trip") == "1"
   }
 }
+
+test "the miles across start at 3, go from 1 to 30, and can be undone" {
+  tab = open_tab("/")
+  for (typed, kept) in [("0", "3"), ("31", "3"), ("", "3"), ("30", "30"), ("1", "1")] {
+    tab.type("Miles across", typed)
+    tab.press("tab")
+    expect tab.value("Miles across") == kept
+  }
+
+  tab.click("Undo")
+  expect tab.value("Miles across") == "30"
+}
+
+test "each skill aboard has a count from 1 to 12, which starts at 1 and can be undone" {
+  tab = open_tab("/")
+  expect tab.count(css(".holders select")) == 5
+  tab.click("High voltage")
+  expect tab.value("How many hold High voltage") == "1"
+  expect tab.count(css("[aria-label='How many hold High voltage'] option")) == 12
+  tab.type("How many hold Rigging", "12")
+  expect (tab.value("How many hold Rigging"), tab.value("How many hold Electrical")) == ("12", "1")
+  tab.click("Undo")
+  expect tab.value("How many hold Rigging") == "1"
+}
