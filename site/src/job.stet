@@ -88,9 +88,9 @@ pub fn Crew.can_do(self, job: Job) -> Bool {
 }
 
 // Getting people and tools between the boat and the turbine takes half an hour each way.
-const transfer_length = 2
+pub const transfer_length = 2
 
-fn passage_length(miles: Miles, knots: Knots) -> Length {
+pub fn passage_length(miles: Miles, knots: Knots) -> Length {
   // It's the fewest quarter hours in which the boat can cover the distance.
   claim (result - 1) * knots < miles * quarters_in_hour <= result * knots
 

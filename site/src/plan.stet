@@ -47,6 +47,8 @@ pub data Plan { bookings: List<Booking> } where bookings.size >= 4
 pub fn Plan.departure(self) -> Int { @bookings[0].start() }
 pub fn Plan.home(self) -> Int { @bookings[@bookings.size - 1].end() }
 
+pub fn Plan.climbing(self) -> Int { @bookings[1].start() }
+
 // The crew's stay on the turbine runs from the end of climbing aboard to the end of leaving.
 pub fn Plan.aboard(self) -> Int { @bookings[1].end() }
 pub fn Plan.leaving(self) -> Int { @bookings[@bookings.size - 2].start() }

@@ -1,5 +1,6 @@
 // All that the lead enters, apart from the backlog.
-import ./job { Boat, Crew, Days, Job, MilesAcross }
+import ./clock { quarters_in_hour }
+import ./job { Boat, Crew, Days, Job, Miles, MilesAcross }
 import ./plan { Day, Plan, Shift, Stage, is_safe }
 import ./weather { Forecast, Worsening, is_no_calmer }
 
@@ -22,6 +23,11 @@ pub fn Setup.day(self) -> Day {
 }
 
 pub fn Setup.trip(self, job: Job) -> List<Stage> { job.trip(@boat.knots) }
+
+// The quarter hours that the boat takes between turbines that are these distances from harbor.
+pub fn Setup.hop(self, from: Miles, to: Miles) -> Int {
+  (((from - to).abs() + @miles_across) * quarters_in_hour).ceil_div(@boat.knots)
+}
 
 pub fn Setup.worsened(self, percent: Worsening) -> Setup {
   claim every hour, weather in @forecast.hours {
