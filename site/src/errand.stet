@@ -1,5 +1,6 @@
 // A job, boiled down to what the boat needs to know: when its team could be put on the turbine, and
 // when it could then be fetched.
+import ./clock { quarters_in_day }
 import ./job { Hands, Job, Miles, Skill, passage_length, transfer_length }
 import ./plan { Booking, Day, Length, Stage }
 import ./schedule { allowed_until, book }
@@ -8,14 +9,24 @@ import ./setup { Setup }
 // A team that starts to climb at `climb` can start leaving at any time from `ready` to `last`.
 pub data Stay { climb: Int, ready: Int, last: Int }
 
-// `stays[quarter]` is the first stay that's open to a boat which gets there at that quarter.
+// `stays` has the first stay that's open to a boat which gets there at each quarter. An errand that's
+// in a flat calm has none listed, since its shortest stay can begin at any time.
 pub data Errand {
   miles: Miles,
   passage: Length,
   hands: Hands,
   skills: List<Skill>,
-  stays: Frozen<List<Stay>>,
+  shortest_stay: Int,
+  stays: Frozen<List<Stay>>?,
 }
+
+pub fn Errand.first_stay(self, arrival: Int) -> Stay? {
+  if not (0 <= arrival < quarters_in_day) { return none }
+  if @stays is some(stays) { return stays.get(arrival) }
+  Stay { climb: arrival, ready: arrival + @shortest_stay, last: quarters_in_day }
+}
+
+pub fn Errand.in_a_calm(self) -> Errand { Errand { ..self, stays: none } }
 
 // Books the stages in order, each as early as it can be, between `aboard` and `deadline`.
 pub fn book_work(work: [Stage], day: Day, aboard: Int, deadline: Int) -> List<Booking>? {
@@ -50,6 +61,7 @@ pub fn Errand.new(job: Job, setup: Setup) -> Errand {
     passage: passage_length(job.miles, setup.boat.knots),
     hands: job.hands,
     skills: job.skills,
+    shortest_stay: stays.map(stay => stay.ready - stay.climb).min() else quarters_in_day,
     stays: Frozen.of(stays),
   }
 }

@@ -8,7 +8,7 @@ import ./setup { Setup }
 pub data Visit { climb: Int, leave: Int }
 
 // It has a visit for each errand.
-pub data Timetable { visits: List<Visit>, home: Int }
+pub data Timetable { departure: Int, visits: List<Visit>, home: Int }
 
 type Phase = in_boat | out | fetched
 
@@ -20,7 +20,7 @@ data Progress { phase: Phase, climb: Int, leave: Int, last: Int }
 pub type Aim = any_at_all | soonest
 
 fn waiting_for(errand: Errand, arrival: Int) -> Progress? {
-  stay = try errand.stays.get(arrival)
+  stay = try errand.first_stay(arrival)
   Progress { phase: :in_boat, climb: stay.climb, leave: stay.ready, last: stay.last }
 }
 
@@ -107,6 +107,14 @@ fn next_calls(
   nexts
 }
 
+// The soonest that the boat could be home.
+fn home_of(teams: [Progress], errands: [Errand]) -> Int {
+  var home = 0
+  for i, team in teams { home = max(home, home_after(team.leave, errands[i])) }
+  home
+}
+
+// Makes the rest of the calls, so that every team is fetched.
 fn finish(
   teams: [Progress],
   errands: [Errand],
@@ -114,31 +122,24 @@ fn finish(
   home_by: Int,
   aim: Aim,
   edit steps: Int,
-) -> Timetable? {
+) -> List<Progress>? {
   steps += 1
-  var home = 0
-  for i, team in teams { home = max(home, home_after(team.leave, errands[i])) }
-  if home > home_by { return none }
-  if teams.all(team => team.phase == :fetched) {
-    return Timetable {
-      visits: teams.map(team => Visit { climb: team.climb, leave: team.leave }),
-      home,
-    }
-  }
+  if home_of(teams, errands) > home_by { return none }
+  if teams.all(team => team.phase == :fetched) { return teams }
 
-  var best: Timetable? = none, to_beat = home_by + 1
+  var best: List<Progress>? = none, deadline = home_by
   for next in next_calls(teams, errands, setup, home_by) {
-    found = finish(next, errands, setup, to_beat - 1, aim, edit steps) else continue
+    // allow(may-not-terminate): each level makes a call, and an errand only has two.
+    found = finish(next, errands, setup, deadline, aim, edit steps) else continue
     if aim == :any_at_all { return found }
-    to_beat = found.home
+    deadline = home_of(found, errands) - 1
     best = found
   }
 
   best
 }
 
-// A timetable for a boat that's free from `departure` until `home_by`. `steps` counts the work
-// done.
+// A timetable for a boat that sails at `departure`. `steps` counts the work that's done.
 pub fn timetable_from(
   departure: Int,
   home_by: Int,
@@ -152,5 +153,7 @@ pub fn timetable_from(
     teams.push(try waiting_for(errand, departure + errand.passage))
   }
 
-  finish(teams, errands, setup, home_by, aim, edit steps)
+  fetched = try finish(teams, errands, setup, home_by, aim, edit steps)
+  visits = fetched.map(team => Visit { climb: team.climb, leave: team.leave })
+  Timetable { departure, visits, home: home_of(fetched, errands) }
 }
