@@ -27,7 +27,7 @@ fn plan_for(job: Job, visit: Visit, departure: Int, home: Int, setup: Setup) -> 
   Plan { bookings }
 }
 
-fn voyage_by(timetable: Timetable, jobs: [Job], setup: Setup) -> Voyage {
+pub fn voyage_by(timetable: Timetable, jobs: [Job], setup: Setup) -> Voyage {
   var teams = List<Team>()
   for i, job in jobs {
     plan = plan_for(job, timetable.visits[i], timetable.departure, timetable.home, setup)
