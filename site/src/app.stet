@@ -3,6 +3,7 @@ import widgets/shortcuts
 import widgets/toasts
 import widgets/tooltips
 import ./state
+import ./views/day_panel { DayPanel }
 import ./views/forecast_panel { ForecastPanel }
 import ./views/job_editor { JobEditor }
 import ./views/job_list { JobList }
@@ -41,6 +42,7 @@ view Page() {
       <SetupLink/>
       <ForecastPanel/>
       <WorseSlider/>
+      <DayPanel/>
       <JobList/>
     </main>
     <JobEditor/>

@@ -68,7 +68,8 @@ test "the page shows what the rules give, for any boat, slider and sailing time"
   }
 
   margins = (choices.map(choice => choice.job) + lost).filter_map(job => survey.margins.get(job.id))
-  expect tab.texts(css(".margin")) == margins.map(most => "{grade_of(most).label} · to +{most}%")
+  expect tab.texts(css(".job .margin"))
+    == margins.map(most => "{grade_of(most).label} · to +{most}%")
 
   if choices.last() is some(choice) {
     stages = setup.trip(choice.job)
@@ -90,8 +91,9 @@ test "nothing runs off the side, from a phone to a wide screen" {
 
     // A job's lane is only true if it lines up with the hours of the forecast.
     chart = tab.bounding_box(css("[data-measure=wind] .lane"))
-    row = tab.bounding_box(css(".job.open .summary .lane"))
-    expect (chart.x - row.x).abs() < 0.5 and (chart.width - row.width).abs() < 0.5
+    for row in tab.bounding_boxes(css(".job.open .summary .lane, #day .lane")) {
+      expect (chart.x - row.x).abs() < 0.5 and (chart.width - row.width).abs() < 0.5
+    }
   }
 }
 

@@ -21,6 +21,8 @@ pub fn candidates_of(choices: [Choice]) -> List<Choice> {
   wanted
 }
 
+pub fn has_too_many(choices: [Choice]) -> Bool { choices.count(is_wanted) > max_candidates }
+
 // The search has taken more steps than it was allowed.
 pub data TooLong {}
 

@@ -2,6 +2,7 @@
 import ./job { passage_length, transfer_length }
 import ./schedule { allowed_until, deadline_for }
 import ./setup { Setup }
+import ./span { Span }
 import ./voyage { Team, Voyage }
 
 pub table Transfer | label: Str {
@@ -20,6 +21,31 @@ pub fn calls_of(voyage: Voyage) -> List<Call> {
   }
 
   calls.sorted_by(call => call.start)
+}
+
+pub fn Call.span(self) -> Span { Span { start: @start, end: @start + transfer_length } }
+
+// When the boat is under way. It hops as soon as a transfer ends, and waits at the next turbine.
+pub fn legs_of(voyage: Voyage, setup: Setup) -> List<Span> {
+  var legs = List<Span>(), free = voyage.departure(), previous: Size? = none
+  for call in calls_of(voyage) {
+    miles = voyage.teams[call.team].job.miles
+    length: Int = match previous {
+      none => passage_length(miles, setup.boat.knots)
+      some(at) if at == call.team => 0
+      some(at) => setup.hop(voyage.teams[at].job.miles, miles)
+    }
+
+    if length > 0 { legs.push(Span { start: free, end: free + length }) }
+    (free, previous) = (call.span().end, call.team)
+  }
+
+  legs + [Span { start: free, end: voyage.home() }]
+}
+
+pub fn Call.label(self, voyage: Voyage) -> Text {
+  job = voyage.teams[@team].job
+  "{@transfer.label} at {job.turbine}: {job.title}"
 }
 
 // The team, and then the others who are out at its planned leaving, in the order that they leave.

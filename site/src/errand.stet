@@ -9,8 +9,8 @@ import ./setup { Setup }
 // A team that starts to climb at `climb` can start leaving at any time from `ready` to `last`.
 pub data Stay { climb: Int, ready: Int, last: Int }
 
-// `stays` has the first stay that's open to a boat which gets there at each quarter. An errand that's
-// in a flat calm has none listed, since its shortest stay can begin at any time.
+// `stays` has the first stay that's open to a boat which gets there at each quarter. An errand
+// that's in a flat calm has none listed, since its shortest stay can begin at any time.
 pub data Errand {
   miles: Miles,
   passage: Length,

@@ -8,6 +8,7 @@ import ./dating { Dating, day_after }
 import ./desk { Desk }
 import ./job { Boat, Job }
 import ./merge { merged_boat, merged_job }
+import ./proposal { proposal_for }
 import ./samples { Outlook }
 import ./stroke { Point, Stroke }
 import ./weather { Measure, Worsening }
@@ -55,6 +56,8 @@ pub live margins = @survey.margins
 pub live choices = @board.choices
 pub live lost = @board.lost
 pub live left_off = @board.left_off
+
+pub live day = proposal_for(@board, @survey, none) catch _ { panic("it has no limit") }
 
 pub fn set_worsening(percent: Worsening) { @worsening = percent }
 

@@ -19,6 +19,8 @@ pub fn Voyage.time_at_sea(self) -> Int { @home() - @departure() }
 pub fn Voyage.jobs(self) -> List<Job> { @teams.map(team => team.job) }
 pub fn Voyage.kwh_saved(self, days: Days) -> Int { @teams.sum(team => team.job.kwh_saved(days)) }
 
+pub fn Voyage.teams_by_climb(self) -> List<Team> { @teams.sorted_by(team => team.plan.climbing()) }
+
 pub fn Team.is_out_at(self, quarter: Int) -> Bool { @plan.climbing() <= quarter < @plan.off() }
 
 // It's the same for two jobs just when they're at one turbine.
@@ -62,6 +64,8 @@ pub spec fn is_safe_voyage(voyage: Voyage, setup: Setup) -> Bool {
     }
     and every quarter: Int { hands_out(teams, quarter) <= setup.crew.hands }
     and every skill: Skill {
-      every quarter: Int { holders_out(teams, skill, quarter) <= setup.crew.holders.of(skill) }
+      every quarter: Int {
+        holders_out(teams, skill, quarter) <= setup.crew.holders.of(skill)
+      }
     }
 }

@@ -10,7 +10,6 @@ header { padding-block: 12px 8px }
 
 ol, ul { margin: 0; padding: 0; list-style: none }
 .reason { color: var(--alarm); font-weight: 550 }
-.sailing-margin { display: block; color: var(--grade); font-weight: 550 }
 
 footer {
   display: flex;

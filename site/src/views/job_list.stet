@@ -1,8 +1,7 @@
 // The backlog: first the jobs that fit, in order, and then the rest with their reasons.
 import icons { Icon }
-import ../clock { time_of }
 import ../job { Job }
-import ../margin { grade_of, sailing_margin }
+import ../margin { sailing_margin }
 import ../obstacle { obstacle_to }
 import ../shortlist { Choice }
 import ../span { Span }
@@ -11,6 +10,7 @@ import ./job_detail { RuledOutDetail, TripDetail }
 import ./job_editor
 import ./job_row { JobRow }
 import ./lane { Block, HourAxis, TripBlocks }
+import ./margins { SailingWarning }
 
 pub view JobList() {
   <section class="panel" id="fits" aria-label="Jobs that fit">
@@ -28,7 +28,7 @@ pub view JobList() {
         <Icon name={icons.plus}/>"Add a job"
       </button>
       <small>
-        "Each job is judged as a trip of its own. Striped stages can pause, and dots are waiting."
+        "Here each job is judged as a trip of its own. Striped stages can pause, and dots are waiting."
       </small>
     </footer>
   </section>
@@ -74,9 +74,7 @@ view SailingMargin(job: Job, departure: Int) {
   live margin = sailing_margin(departure, job, state.as_forecast)
 
   if @margin is some(percent) and @margin != state.margins.get(job.id) {
-    <span class="sailing-margin" data-grade={grade_of(percent).name}>
-      "Sailing at {time_of(departure)}, only to +{percent}%"
-    </span>
+    <SailingWarning departure={departure} percent={percent}/>
   }
 }
 

@@ -1,19 +1,10 @@
-import test_tabs { BrowserTab, css, open_tab }
+import test_tabs { css, open_tab }
 import ../helpers { day_of, desk_for, job_with }
-import ../page_helpers { open_desk }
+import ../page_helpers { drawn, open_desk }
 
 with test_tabs
 
 const first_row = "#fits .job:first-child .summary"
-
-// Measures what's drawn in a lane, and gives each block's start and end in quarter hours.
-fn drawn(tab: BrowserTab, row: Str, blocks: Str) -> List<(Int, Int)> {
-  lane = tab.bounding_box(css("{row} .lane"))
-  tab.bounding_boxes(css("{row} {blocks}")).map(box => {
-    (start, end) = ((box.x - lane.x) / lane.width, (box.x + box.width - lane.x) / lane.width)
-    ((start * 96.0).round().to_int_clamped(0, 96), (end * 96.0).round().to_int_clamped(0, 96))
-  })
-}
 
 test "the ranks count from one, and the jobs that are left off say what's missed" {
   tab = open_tab("/")

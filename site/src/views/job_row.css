@@ -6,7 +6,7 @@
 .job-name { display: flex; align-items: center; gap: 10px; padding-block: 8px; min-width: 0 }
 .job-name small { display: block; font-size: 12px; color: var(--muted-foreground) }
 .title { font-weight: 600; overflow-wrap: anywhere }
-.job-name .badge { margin-top: 2px; font-size: 11px }
+.job-name .badge { margin-inline-start: 6px; padding-block: 0; font-size: 11px; line-height: 16px }
 
 .rank {
   flex: none;
@@ -27,17 +27,6 @@
 .open .chevron { rotate: 180deg }
 
 .figures { display: grid; justify-items: end; gap: 1px }
-
-.margin {
-  padding: 0 7px;
-  border-radius: 9px;
-  background: color-mix(in srgb, var(--grade) 13%, transparent);
-  color: var(--grade);
-  font-size: 11px;
-  font-weight: 600;
-  line-height: 17px;
-  white-space: nowrap;
-}
 
 .unranked .title { font-weight: 500 }
 .unranked .saved { font-weight: 400; color: var(--muted-foreground) }

@@ -82,8 +82,8 @@ test "a sturdy job whose shortest trip has nothing to spare says so" {
   ]
 
   // The crew that sails at 06:00 is aboard in 12 m/s, and can leave in up to 16.
-  expect tab.texts(css(".margin")) == ["Sturdy · to +33%"]
-  expect tab.texts(css(".sailing-margin")) == ["Sailing at 07:30, only to +0%"]
+  expect tab.texts(css(".job .margin")) == ["Sturdy · to +33%"]
+  expect tab.texts(css(".job .sailing-margin")) == ["Sailing at 07:30, only to +0%"]
 
   tab.type(slider, "1")
   expect tab.texts(css(".advice")) == ["Best: “Job 1” at A01, sailing at 06:00 to save 480 MWh."]
@@ -94,7 +94,7 @@ test "a sailing time's margin is counted from the forecast, and the time changes
   tab = open_rising_sea(1.1)
   for percent in ["0", "9"] {
     tab.type(slider, percent)
-    expect tab.texts(css(".sailing-margin")) == ["Sailing at 07:30, only to +9%"]
+    expect tab.texts(css(".job .sailing-margin")) == ["Sailing at 07:30, only to +9%"]
   }
 
   tab.type(slider, "10")

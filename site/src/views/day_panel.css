@@ -1,0 +1,57 @@
+.panel { overflow: clip; border-color: color-mix(in srgb, var(--primary) 55%, var(--rule)) }
+
+/* The slider sticks to the top of the window, and mustn't cover the control that gets the focus. */
+.panel button { scroll-margin-top: 8rem }
+
+header { padding-block: 12px 8px }
+small, .figures-title { font-size: 12px; color: var(--muted-foreground) }
+.figures-title { text-align: end }
+.no-day { margin: 0; padding: 28px 16px; text-align: center; color: var(--muted-foreground) }
+
+ol { margin: 0; padding: 0; list-style: none }
+li { margin: 0 }
+.boat-lane, .teams li, .calls, footer { border-top: 1px solid var(--rule) }
+.boat-lane { background: color-mix(in srgb, var(--primary) 5%, transparent) }
+
+.name { display: flex; align-items: center; gap: 10px; min-width: 0; padding-block: 7px }
+.name :global(svg) { flex: none; width: 26px; height: 18px; color: var(--primary-text) }
+.name strong { font-weight: 600; overflow-wrap: anywhere }
+.name small { display: block }
+
+.figures { display: grid; justify-items: end; gap: 1px; white-space: nowrap }
+.day-saved { font-size: 17px }
+.chance strong { color: var(--foreground) }
+.alarm { color: var(--alarm); font-weight: 550 }
+
+.afloat { height: 0; border-top: 2px dotted var(--muted-foreground) }
+.leg { background: var(--activity); border-inline: 0.5px solid var(--panel); border-radius: 4px }
+.latest { height: calc(var(--block-height, 20px) + 8px); border-left: 2px solid var(--foreground) }
+
+.calls { columns: 22rem; padding: 10px 16px; font-size: 13px }
+
+.calls li {
+  margin-bottom: 3px;
+  padding-inline-start: 3.9em;
+  border-inline-start: 3px solid var(--activity);
+  text-indent: -3.3em;
+  overflow-wrap: anywhere;
+  break-inside: avoid;
+}
+
+.calls strong { margin-inline-end: 0.3em }
+
+footer {
+  display: flex;
+  flex-wrap: wrap;
+  align-items: center;
+  justify-content: space-between;
+  gap: 8px;
+  padding: 10px 16px;
+}
+
+.too-many { flex: 1 0 100%; margin: 0; font-size: 13px; color: var(--worse) }
+
+@media (width < 820px) {
+  .boat-lane, .teams li { grid-template-rows: auto 28px; padding-bottom: 8px }
+  .calls, footer { padding-inline: 12px }
+}

@@ -1,0 +1,135 @@
+// The day: a lane for the boat and one for each team, and the boat's calls.
+import icons { Icon }
+import ../best_voyage { has_too_many, max_candidates }
+import ../calls { calls_of, last_chance_of, legs_of }
+import ../clock { length_of, time_of }
+import ../figures { megawatt_hours }
+import ../proposal { Proposal, why_no_day }
+import ../span { Span }
+import ../state
+import ../voyage { Team, Voyage }
+import ./lane { Block, HourAxis, Lane, StageBlocks }
+import ./margins { MarginBadge, SailingWarning }
+
+pub view DayPanel() {
+  <section class="panel" id="day" aria-label="The day">
+    <header class="track">
+      <h2>"The day"</h2><HourAxis/>
+      <span class="figures-title">
+        if state.day is not none { "Energy saved" }
+      </span>
+    </header>
+    if state.day is some(day) {
+      <BoatLane day={day}/>
+      <ol class="teams">
+        for team in day.voyage.teams_by_climb() key team.job.id {
+          <TeamLane team={team} voyage={day.voyage}/>
+        }
+      </ol>
+      <Calls voyage={day.voyage}/>
+      <Notes/>
+    } else {
+      <p class="no-day">{why_no_day(state.choices)}</p>
+    }
+  </section>
+}
+
+view BoatLane(day: Proposal) {
+  (voyage, setup) = (day.voyage, state.setup)
+  at_sea = Span { start: voyage.departure(), end: voyage.home() }
+
+  <div class="track boat-lane">
+    <span class="name">
+      <Icon name={icons.ship}/>
+      <span>
+        <strong>{setup.boat.name}</strong>
+        <small>
+          <span class="day-times">
+            "{at_sea.text()} · {length_of(voyage.time_at_sea())} at sea"
+          </span>
+          if day.sailing_margin < day.margin {
+            <SailingWarning departure={voyage.departure()} percent={day.sailing_margin}/>
+          }
+        </small>
+      </span>
+    </span>
+    <Lane>
+      <Block class="afloat" span={at_sea}/>
+      for leg in legs_of(voyage, setup) key leg.start {
+        <Block class="leg" data-activity="sailing" span={leg} data-tip="Under way, {leg.text()}"/>
+      }
+      for call in calls_of(voyage) {
+        <Block
+          class="leg"
+          data-activity={if call.transfer == :on { "climbing" } else { "leaving" }}
+          span={call.span()}
+          data-tip="{call.label(voyage)}, {call.span().text()}"
+        />
+      }
+    </Lane>
+    <span class="figures">
+      <strong class="day-saved">{megawatt_hours(voyage.kwh_saved(setup.days_to_next))}</strong>
+      <MarginBadge percent={day.margin}/>
+    </span>
+  </div>
+}
+
+view TeamLane(team: Team, voyage: Voyage) {
+  (job, plan) = (team.job, team.plan)
+  latest = last_chance_of(team, voyage, state.setup)
+  in_hand = latest - plan.leaving()
+
+  <li class="track">
+    <span class="name">
+      <Icon name={icons.hard_hat}/>
+      <span>
+        <strong class="day-job">{job.title}</strong>
+        <small>"{job.turbine} · {job.hands} technicians"</small>
+      </span>
+    </span>
+    <Lane>
+      <Block class="afloat" span={Span { start: plan.climbing(), end: plan.off() }}/>
+      for i, stage in state.setup.trip(job) key i {
+        if 0 < i < plan.bookings.size - 1 {
+          <StageBlocks stage={stage} booking={plan.bookings[i]}/>
+        }
+      }
+      <Block
+        class="latest"
+        span={Span { start: latest, end: latest }}
+        data-tip="Last chance to leave, {time_of(latest)}"
+      />
+    </Lane>
+    <small class="figures">
+      <span class="chance">"Last chance " <strong>{time_of(latest)}</strong></span>
+      <span class="in-hand" class.alarm={in_hand == 0}>
+        if in_hand == 0 { "No time in hand" } else { "{length_of(in_hand)} in hand" }
+      </span>
+    </small>
+  </li>
+}
+
+view Calls(voyage: Voyage) {
+  <ol class="calls" aria-label="The boat's calls">
+    <li data-activity="sailing"><strong>{time_of(voyage.departure())}</strong> " Sail"</li>
+    for call in calls_of(voyage) {
+      <li data-activity={if call.transfer == :on { "climbing" } else { "leaving" }}>
+        <strong>{time_of(call.start)}</strong> " {call.label(voyage)}"
+      </li>
+    }
+    <li data-activity="sailing"><strong>{time_of(voyage.home())}</strong> " Home"</li>
+  </ol>
+}
+
+view Notes() {
+  <footer>
+    if has_too_many(state.choices) {
+      <p class="too-many">
+        "More than {max_candidates} jobs could be in the day, and only the first {max_candidates} count. Leave some out to let others in."
+      </p>
+    }
+    <small>
+      "A last chance to leave, marked by a line, allows for fetching the other teams that are out. Jobs not yet begun would be given up."
+    </small>
+  </footer>
+}

@@ -1,0 +1,225 @@
+// The owner's cases for the day, each from the sample desk, and then what else the panel shows.
+import test_tabs { BrowserTab, css, open_blank_tab, open_tab }
+import ../helpers { day_of, desk_for, job_with }
+import ../job { Job }
+import ../page_helpers { drawn, open_desk }
+
+with test_tabs
+
+const slider = "Percent worse than forecast"
+const pitch_motor = "Swap the pitch motor"
+const converter = "Reset the tripped converter"
+const leak = "Mend the hydraulic leak"
+const slip_ring = "Clean the slip ring"
+const wind_vane = "Replace the wind vane"
+
+fn shown(tab: BrowserTab, part: Str) -> Text { tab.texts(css("#day {part}")).join(" | ") }
+
+// The day has lanes for just these jobs, which are also the ones that are marked in the list.
+fn is_day_of(tab: BrowserTab, titles: [Str]) -> Bool {
+  expected = titles.map(title => Text(title)).sorted()
+  marked = List
+    .filled_by(tab.count(css("#fits .job")), i => "#fits .job:nth-child({i + 1})")
+    .filter(row => tab.count(css("{row} .in-day")) == 1)
+    .flat_map(row => tab.texts(css("{row} .title")))
+  tab.texts(css(".day-job")).sorted() == expected and marked.sorted() == expected
+}
+
+fn calls(tab: BrowserTab) -> Text {
+  tab.texts(css(".calls li")).map(call => Text(call.cut_text(": ").0)).join(", ")
+}
+
+fn set_miles_across(tab: BrowserTab, miles: Int) {
+  tab.type("Miles across", "{miles}")
+  tab.press("enter")
+}
+
+test "in the closing window, the converter is done before the pitch motor" {
+  tab = open_tab("/")
+  expect is_day_of(tab, [converter, pitch_motor])
+  expect shown(tab, ".day-saved") == "976 MWh" and shown(tab, ".margin") == "Fragile · to +0%"
+  expect tab.texts(css(".calls li")) == [
+    "06:00 Sail", "06:45 Drop off at A03: {converter}", "09:15 Fetch at A03: {converter}",
+    "10:15 Drop off at B07: {pitch_motor}", "15:30 Fetch at B07: {pitch_motor}", "17:00 Home",
+  ]
+  expect shown(tab, ".chance") == "Last chance 15:30 | Last chance 15:30"
+  expect shown(tab, ".in-hand") == "6 h 15 min in hand | No time in hand"
+}
+
+test "the day follows the slider" {
+  tab = open_tab("/")
+  for percent in [1, 16] {
+    tab.type(slider, "{percent}")
+    expect is_day_of(tab, [converter, leak, slip_ring])
+    expect shown(tab, ".day-saved") == "845 MWh" and shown(tab, ".margin") == "Fair · to +16%"
+  }
+
+  for percent in [17, 27] {
+    tab.type(slider, "{percent}")
+    expect is_day_of(tab, [converter, leak]) and shown(tab, ".day-saved") == "709 MWh"
+  }
+
+  for (percent, title) in [(28, converter), (40, converter), (41, slip_ring), (50, slip_ring)] {
+    tab.type(slider, "{percent}")
+    expect is_day_of(tab, [title])
+    expect shown(tab, ".day-times").starts_with(tab.texts(css("#fits .times"))[0])
+  }
+}
+
+test "everyone waits out the squall in the boat" {
+  tab = open_tab("/")
+  tab.click("Midday squall")
+  expect is_day_of(tab, [converter, leak, slip_ring]) and shown(tab, ".day-saved") == "845 MWh"
+  expect calls(tab)
+    == "07:15 Sail, 08:00 Drop off at A03, 10:30 Fetch at A03, 14:30 Drop off at C02, 15:30 Drop off at A12, 17:30 Fetch at A12, 18:30 Fetch at C02, 20:00 Home"
+  expect shown(tab, ".in-hand") == "No time in hand | No time in hand | No time in hand"
+}
+
+test "a fifth technician lets four jobs into the closing window" {
+  tab = open_tab("/")
+  tab.type("Technicians", "5")
+  expect shown(tab, ".day-saved") == "1,421 MWh"
+  expect calls(tab)
+    == "06:00 Sail, 06:45 Drop off at A03, 07:45 Drop off at C02, 09:15 Fetch at A03, 10:15 Drop off at B07, 11:30 Fetch at C02, 12:30 Drop off at A12, 14:30 Fetch at A12, 15:30 Fetch at B07, 17:00 Home"
+  expect tab.texts(css(".day-job")) == [converter, leak, pitch_motor, slip_ring]
+  expect tab.texts(css(".chance strong")) == ["14:30", "14:45", "15:30", "14:30"]
+}
+
+test "each holder of a skill lets another team out, while there are the hands" {
+  tab = open_tab("/")
+  tab.click("Settled")
+  tab.type("Technicians", "6")
+  tab.type("Home by", "12:00")
+  expect is_day_of(tab, [converter]) and shown(tab, ".day-saved") == "400 MWh"
+  tab.type("How many hold Electrical", "2")
+  expect is_day_of(tab, [converter, slip_ring]) and shown(tab, ".day-saved") == "536 MWh"
+  expect shown(tab, ".day-times").ends_with(" · 5 h 15 min at sea")
+  tab.type("How many hold Electrical", "3")
+  expect is_day_of(tab, [converter, slip_ring, wind_vane]) and shown(tab, ".day-saved") == "596 MWh"
+  expect shown(tab, ".day-times") == "06:00–12:00 · 6 h at sea"
+  tab.type("Technicians", "4")
+  expect shown(tab, ".day-saved") == "536 MWh"
+}
+
+fn has_four_short_jobs(tab: BrowserTab, time_at_sea: Str) -> Bool {
+  is_day_of(tab, [converter, leak, slip_ring, wind_vane])
+    and shown(tab, ".day-saved") == "906 MWh"
+    and shown(tab, ".day-times").ends_with(" · {time_at_sea} at sea")
+}
+
+test "a longer hop, or a shared turbine, takes the pitch motor out of the day" {
+  tab = open_tab("/")
+  first_calls = calls(tab)
+  set_miles_across(tab, 7)
+  expect calls(tab) == first_calls
+  set_miles_across(tab, 8)
+  expect has_four_short_jobs(tab, "10 h 45 min")
+  set_miles_across(tab, 3)
+  tab.click(css(".title", text: converter))
+  tab.click("Edit job")
+  tab.type("Turbine", "b07")
+  tab.click("Save")
+  expect has_four_short_jobs(tab, "10 h")
+}
+
+fn leave_out(tab: BrowserTab, title: Str) {
+  tab.click(css(".title", text: title))
+  tab.click("Leave out")
+}
+
+test "a job that's left out stays listed, and Undo puts it back in the day" {
+  tab = open_tab("/")
+  first_calls = calls(tab)
+  leave_out(tab, pitch_motor)
+  expect tab.texts(css("#fits .title"))[0] == pitch_motor and tab.count(css("#fits .job")) == 9
+  expect has_four_short_jobs(tab, "10 h")
+  tab.click("Undo")
+  expect calls(tab) == first_calls and not tab.is_checked("Leave out")
+}
+
+test "a mark shows in a second tab, and outlasts a reload" {
+  (tab, other) = (open_tab("/"), open_tab("/"))
+  leave_out(tab, pitch_motor)
+  tab.reload()
+  for page in [tab, other] {
+    expect page.texts(css("#fits .job:first-child .left-out")) == ["Left out"]
+    expect has_four_short_jobs(page, "10 h")
+  }
+}
+
+test "with every job left out there's no day, and the page says why" {
+  tab = open_tab("/")
+  for title in tab.texts(css("#fits .title")) { leave_out(tab, title) }
+  expect is_day_of(tab, []) and tab.count(css("#day .lane")) == 0
+  expect shown(tab, ".no-day") == "There's no day to plan, because every job that fits is left out."
+}
+
+// This is as the last release wrote it, for a date that has passed.
+fn open_older_desk() -> BrowserTab {
+  limit = `{"wind":15,"waves":1.5}`
+  limits = ["sailing", "climbing", "lifting", "inside", "outside", "leaving"].map(
+    activity => "\"{activity}\":{limit}"
+  )
+  hours = List.filled(24, `{"wind":5,"waves":1}`)
+  parts: List<Text> = [
+    `{"forecast":{"hours":[`,
+    hours.join(","),
+    `]},"date":"2027-02-27",`,
+    `"fleet":[{"name":"Petrel","knots":20,"limits":{`,
+    limits.join(","),
+    `}}],"chosen_boat":0,`,
+    `"crew":{"hands":5,"skills":["mechanical","rigging"]},"shift":{"start":7,"end":15},`,
+    `"days_to_next":4,"backlog":{"jobs":[{"id":13,"title":"Her own job","turbine":"F01","miles":20,`,
+    `"percent_lost":100,"hands":2,"skills":["rigging"],"work":[{"name":"Work","activity":"inside",`,
+    `"length":4,"can_pause":false}]}],"next_id":14}}`,
+  ]
+  tab = open_blank_tab()
+  tab.store(:local, "desk", parts.join(""))
+  tab.visit("/")
+  tab
+}
+
+test "an older desk opens with its entries and the starting values, and its day is drawn" {
+  tab = open_older_desk()
+  expect tab.count(css(".alert")) == 0 and tab.is_checked("Petrel")
+  expect [
+    "Technicians", "Sail from", "Home by", "Days to next trip", "Miles across",
+    "How many hold Mechanical", "How many hold Rigging",
+  ].map(field => tab.value(field)) == ["5", "7", "15", "4", "3", "1", "1"]
+  expect tab.count(css(".left-out")) == 0
+  expect is_day_of(tab, ["Her own job"]) and shown(tab, ".day-saved") == "384 MWh"
+}
+
+test "the lanes draw the boat's legs and transfers, and each team's stay and last chance" {
+  tab = open_tab("/")
+  expect drawn(tab, ".boat-lane", "[data-activity=sailing]") == [(24, 27), (39, 41), (64, 68)]
+  expect drawn(tab, ".boat-lane", "[data-activity=climbing]") == [(27, 29), (41, 43)]
+  expect drawn(tab, ".boat-lane", "[data-activity=leaving]") == [(37, 39), (62, 64)]
+  expect drawn(tab, ".teams li:last-child", ".stage")
+    == [(41, 43), (43, 47), (47, 59), (59, 62), (62, 64)]
+  expect drawn(tab, ".teams li:first-child", ".latest") == [(62, 62)]
+}
+
+test "the day warns if its sailing time gives out before its jobs do" {
+  // To be off before the sea rises, a team is either aboard in the 12 m/s at 08:00, against a limit
+  // of 16, or takes a shorter trip and climbs in it, against a limit of 15.
+  var day = day_of("..w...........")
+  for hour in 0..24 {
+    day.forecast.hours[hour].waves = if hour < 13 { 0.5 } else { 1.2 }
+  }
+
+  tab = open_desk(desk_for(day, [job_with(1, :lifting, 4), job_with(2, :lifting, 4)]))
+  expect shown(tab, ".margin") == "Sturdy · to +33%"
+  expect shown(tab, ".sailing-margin") == "Sailing at 07:30, only to +25%"
+  expect shown(open_tab("/", browser: "other"), ".sailing-margin") == ""
+}
+
+test "only the first twenty candidates count, and the page says so" {
+  // The last job is the only one that's quick enough to be done as well as another.
+  var jobs = List.filled_by(20, i => job_with(i + 1, :inside, 10))
+  jobs.push(Job { ..job_with(21, :inside, 1, percent_lost: 50), title: "Quick" })
+  tab = open_desk(desk_for(day_of("......."), jobs))
+  expect is_day_of(tab, ["Job 1"]) and tab.has_text(css(".too-many"), "only the first 20 count")
+  leave_out(tab, "Job 20")
+  expect is_day_of(tab, ["Job 1", "Quick"]) and tab.count(css(".too-many")) == 0
+}
