@@ -1,11 +1,12 @@
 // The page's answer, in a sentence or two.
-import ./board { Survey }
 import ./clock { time_of }
 import ./dating { Dating }
 import ./figures { megawatt_hours }
-import ./margin { grade_of, sailing_margin }
-import ./setup { can_sail_at }
+import ./job { Days }
+import ./margin { grade_of }
+import ./proposal { Proposal, safer_at, why_no_day }
 import ./shortlist { Choice }
+import ./voyage { Voyage }
 import ./weather { Worsening }
 
 pub fn tally(fitting: Int, total: Int, worsening: Worsening, dating: Dating) -> Text {
@@ -16,39 +17,31 @@ pub fn tally(fitting: Int, total: Int, worsening: Worsening, dating: Dating) -> 
   "{fitting} of {total.with_noun("job", "jobs")} {verb} {when}"
 }
 
-// `choices` are in their ranked order.
-pub fn advice(choices: [Choice], survey: Survey, dating: Dating) -> Text {
+// `choices` are the listed jobs, and `day` is the one that's proposed for them.
+pub fn advice(day: Proposal?, choices: [Choice], days: Days, dating: Dating) -> Text {
   claim if dating.warning() is some(warning) { result == warning }
 
   if dating.warning() is some(warning) { return warning }
-  best = choices.first() else return "Try another boat, a longer shift or more skills."
-  if best.kwh_saved <= 0 {
-    return "None is worth going out for: stopping the turbine would cost more than the job saves."
-  }
-
-  opening = "Best: {name_of(best)}, sailing at {time_of(best.plan.departure())} to save {megawatt_hours(best.kwh_saved)}."
-  if not needs_warning(best, survey) { return opening }
-  if not is_fragile(best, survey) {
+  Proposal { voyage, margin, sailing_margin, safer } = day else return without_a_day(choices)
+  opening = "Best: {summary_of(voyage, days)}."
+  if grade_of(sailing_margin) != :fragile { return opening }
+  if grade_of(margin) != :fragile {
     return "{opening} That sailing time is fragile. Move the slider up for a safer one."
   }
 
-  safer = choices.first_where(choice => choice.kwh_saved > 0 and not is_fragile(choice, survey))
-    else return "{opening} It's fragile, and there's no safer job that's worth the trip."
-  "{opening} It's fragile. A safer bet: {name_of(safer)}."
+  other = safer else return "{opening} It's fragile, and at +{safer_at}% there's no day."
+  "{opening} It's fragile. A safer bet, at +{safer_at}%: {summary_of(other, days)}."
 }
 
-fn name_of(choice: Choice) -> Text { "“{choice.job.title}” at {choice.job.turbine}" }
-
-fn needs_warning(choice: Choice, survey: Survey) -> Bool {
-  // A crew is only sent out without a warning if it could still do the job and get home, from that
-  // sailing time, on a day that's 10% worse.
-  claim result
-    == not can_sail_at(choice.plan.departure(), choice.job, survey.as_forecast.worsened(10))
-
-  margin = sailing_margin(choice.plan.departure(), choice.job, survey.as_forecast)
-  grade_of(margin else panic("a listed plan is safe in the forecast")) == :fragile
+fn without_a_day(choices: [Choice]) -> Str {
+  if choices.is_empty() { return "Try another boat, a longer shift or more skills." }
+  if choices.any(choice => choice.kwh_saved > 0) { return why_no_day(choices) }
+  "None is worth going out for: stopping the turbine would cost more than the job saves."
 }
 
-fn is_fragile(choice: Choice, survey: Survey) -> Bool {
-  grade_of(survey.margins.get(choice.job.id) else panic("a listed job has a margin")) == :fragile
+fn summary_of(voyage: Voyage, days: Days) -> Text {
+  names = voyage.teams_by_climb().map(team => "“{team.job.title}” at {team.job.turbine}")
+  (rest, last) = (names[..names.size - 1], names[names.size - 1])
+  jobs = if rest.is_empty() { last } else { "{rest.join(", ")} and {last}" }
+  "{jobs}, sailing at {time_of(voyage.departure())} to save {megawatt_hours(voyage.kwh_saved(days))}"
 }

@@ -1,11 +1,14 @@
-import ./board { Board }
+import ./board { Board, Survey }
 import ./helpers { day_of, desk_for, for_tomorrow, job_with }
 import ./job { Job }
 import ./plan { Day }
+import ./proposal { proposal_for }
 
 fn advice_for(backlog: [Job], day: Day) -> Text {
   survey = Survey(desk_for(day, backlog))
-  advice(Board(survey, 0).choices, survey, for_tomorrow)
+  board = Board(survey, 0)
+  proposal = proposal_for(board, survey, none) catch _ { panic("it has no limit") }
+  advice(proposal, board.choices, 5, for_tomorrow)
 }
 
 // A job that takes the whole shift has to climb aboard in the gust, which leaves it 7% to spare.
@@ -32,8 +35,8 @@ test "the best job is named, and a safer one too if it's fragile" {
   opening = "Best: “Job 1” at A01, sailing at 06:00 to save 480 MWh."
   expect advice_for([long, short], day_of("......")) == opening
   expect advice_for([long, short], gusty_day())
-    == "{opening} It's fragile. A safer bet: “Job 2” at A02."
-  expect advice_for([long], gusty_day()).ends_with("there's no safer job that's worth the trip.")
+    == "{opening} It's fragile. A safer bet, at +10%: “Job 2” at A02, sailing at 07:00 to save 237 MWh."
+  expect advice_for([long], gusty_day()).ends_with("It's fragile, and at +10% there's no day.")
 }
 
 test "a job that costs more than it saves is never recommended" {
@@ -44,5 +47,13 @@ test "a job that costs more than it saves is never recommended" {
 test "a job that costs more than it saves isn't offered as the safer bet" {
   (fragile, costly) = (job_with(1, :inside, 12), job_with(2, :inside, 2, percent_lost: 1))
   expect advice_for([fragile, costly], gusty_day())
-    .ends_with("there's no safer job that's worth the trip.")
+    .ends_with("It's fragile, and at +10% there's no day.")
+}
+
+test "a job that's left out is neither advised nor offered as the safer bet" {
+  (long, short) = (job_with(1, :inside, 12), Job { ..job_with(2, :inside, 2), is_left_out: true })
+  expect advice_for([long, short], gusty_day())
+    == "Best: “Job 1” at A01, sailing at 06:00 to save 480 MWh. It's fragile, and at +10% there's no day."
+  expect advice_for([short], gusty_day())
+    == "There's no day to plan, because every job that fits is left out."
 }

@@ -32,7 +32,7 @@ test "the other jobs say what stops them, with the most valuable first" {
 test "the advice follows the slider" {
   tab = open_tab("/")
   expect tab.texts(css(".advice")) == [
-    "Best: “Swap the pitch motor” at B07, sailing at 07:30 to save 576 MWh. It's fragile. A safer bet: “Reset the tripped converter” at A03.",
+    "Best: “Reset the tripped converter” at A03 and “Swap the pitch motor” at B07, sailing at 06:00 to save 976 MWh. It's fragile. A safer bet, at +10%: “Reset the tripped converter” at A03, “Mend the hydraulic leak” at C02 and “Clean the slip ring” at A12, sailing at 06:15 to save 845 MWh.",
   ]
   tab.type("Percent worse than forecast", "12")
   expect tab.is_visible("6 of 12 jobs fit if it's 12% worse")

@@ -2,6 +2,7 @@
 import storage
 import time { Date }
 import extra/undo
+import ./advice { advice }
 import ./board { Board, Survey, as_drawn }
 import ./calendar
 import ./dating { Dating, day_after }
@@ -58,6 +59,14 @@ pub live lost = @board.lost
 pub live left_off = @board.left_off
 
 pub live day = proposal_for(@board, @survey, none) catch _ { panic("it has no limit") }
+pub live advised = advice(@day, @choices, @setup.days_to_next, @dating)
+
+// The advice as it was when a chart or the slider was taken hold of. It keeps its room until she
+// lets go, since a longer or a shorter one would move what she's dragging.
+pub var advice_when_grabbed: Text? = none
+
+pub fn grab() { @advice_when_grabbed = @advised }
+pub fn let_go() { @advice_when_grabbed = none }
 
 pub fn set_worsening(percent: Worsening) { @worsening = percent }
 
@@ -133,6 +142,7 @@ pub fn is_drawing(pointer: Int) -> Bool { @stroke is not none and @drawing_point
 
 pub fn begin_stroke(pointer: Int, measure: Measure, point: Point) {
   if @stroke is not none and not is_drawing(pointer) { return }
+  grab()
   @drawing_pointer = pointer
   @stroke = Stroke(measure, point)
 }
@@ -142,9 +152,13 @@ pub fn extend_stroke(point: Point) {
 }
 
 pub fn end_stroke() {
+  let_go()
   if replace(edit @stroke, none) is some(drawn) {
     change(it => it.forecast = drawn.over(it.forecast))
   }
 }
 
-pub fn cancel_stroke() { @stroke = none }
+pub fn cancel_stroke() {
+  let_go()
+  @stroke = none
+}

@@ -18,8 +18,12 @@
 h1 { margin: 0; font-size: 14px; font-weight: 600; letter-spacing: 0.02em; color: #9ed2ec }
 .tally { margin: 0; font-size: 27px; font-weight: 700; line-height: 1.3; letter-spacing: -0.02em }
 
-/* Room is kept for the longest advice, so that the charts don't move while they're drawn on. */
-.advice { min-height: 2lh; margin: 2px 0 0; color: #d8e9f2 }
+.room { position: relative; min-height: 3lh; margin-top: 2px; overflow-wrap: anywhere }
+.advice { margin: 0; color: #d8e9f2 }
+
+/* During a drag, the advice that it began with sets the height, so that the charts don't move. */
+.room[data-held]::before { content: attr(data-held); visibility: hidden }
+.room[data-held] .advice { position: absolute; inset: 0; overflow: clip }
 
 .advice.out-of-date {
   padding-inline-start: 10px;
@@ -33,14 +37,10 @@ h1 { margin: 0; font-size: 14px; font-weight: 600; letter-spacing: 0.02em; color
 .tools button:hover:enabled { background: #ffffff26 }
 .tools button:focus-visible { outline-color: #fff }
 
-@media (width < 1100px) {
-  .advice { min-height: 3lh }
-}
-
 @media (width < 820px) {
   .masthead { padding: 14px 14px 84px }
   .words { max-width: none }
   .tally { font-size: 22px }
-  .advice { min-height: 4lh }
+  .room { min-height: 4lh }
   .tools { position: absolute; inset: auto auto 20px 10px; border-radius: 8px; background: #0e3a57 }
 }

@@ -1,7 +1,7 @@
 // The page's title, its answer in a sentence, and the buttons that act on the whole desk.
 import icons { Icon }
 import widgets/toasts
-import ../advice { advice, tally }
+import ../advice { tally }
 import ../calendar
 import ../desk { Desk }
 import ../state
@@ -16,13 +16,15 @@ pub view Masthead() {
       </p>
       is_warning = state.dating.warning() is not none
       if is_warning or not state.backlog.is_empty() {
-        <p
-          class="advice"
-          class.out-of-date={is_warning}
-          role={if is_warning { "alert" } else { none }}
-        >
-          {advice(state.choices, state.survey, state.dating)}
-        </p>
+        <div class="room" data-held={if is_warning { none } else { state.advice_when_grabbed }}>
+          <p
+            class="advice"
+            class.out-of-date={is_warning}
+            role={if is_warning { "alert" } else { none }}
+          >
+            {state.advised}
+          </p>
+        </div>
       }
     </div>
     <div class="tools">

@@ -27,6 +27,9 @@ pub view WorseSlider() {
         max={max_worsening}
         value={state.worsening}
         on.input={state.set_worsening(value)}
+        on.pointerdown={state.grab()}
+        on.pointerup={state.let_go()}
+        on.pointercancel={state.let_go()}
       />
       <div class="ticks" aria-hidden="true">
         for percent in 0..=max_worsening by 10 { <span>"+{percent}%"</span> }
