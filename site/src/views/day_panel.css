@@ -44,11 +44,11 @@ footer {
   display: flex;
   flex-wrap: wrap;
   align-items: center;
-  justify-content: space-between;
-  gap: 8px;
+  gap: 8px 14px;
   padding: 10px 16px;
 }
 
+footer small { flex: 1 1 20rem }
 .too-many { flex: 1 0 100%; margin: 0; font-size: 13px; color: var(--worse) }
 
 @media (width < 820px) {

@@ -1,6 +1,7 @@
 // The day: a lane for the boat and one for each team, and the boat's calls.
 import icons { Icon }
 import ../best_voyage { has_too_many, max_candidates }
+import ../briefing { about_last_chances, day_briefing }
 import ../calls { calls_of, last_chance_of, legs_of }
 import ../clock { length_of, time_of }
 import ../figures { megawatt_hours }
@@ -8,6 +9,7 @@ import ../proposal { Proposal, why_no_day }
 import ../span { Span }
 import ../state
 import ../voyage { Team, Voyage }
+import ./copying { copy_briefing }
 import ./lane { Block, HourAxis, Lane, StageBlocks }
 import ./margins { MarginBadge, SailingWarning }
 
@@ -27,7 +29,7 @@ pub view DayPanel() {
         }
       </ol>
       <Calls voyage={day.voyage}/>
-      <Notes/>
+      <Notes voyage={day.voyage}/>
     } else {
       <p class="no-day">{why_no_day(state.choices)}</p>
     }
@@ -121,15 +123,21 @@ view Calls(voyage: Voyage) {
   </ol>
 }
 
-view Notes() {
+view Notes(voyage: Voyage) {
   <footer>
     if has_too_many(state.choices) {
       <p class="too-many">
         "More than {max_candidates} jobs could be in the day, and only the first {max_candidates} count. Leave some out to let others in."
       </p>
     }
-    <small>
-      "A last chance to leave, marked by a line, allows for fetching the other teams that are out. Jobs not yet begun would be given up."
-    </small>
+    <button
+      class="small primary"
+      on.click={
+        await copy_briefing(dating => day_briefing(voyage, state.setup, state.worsening, dating))
+      }
+    >
+      <Icon name={icons.clipboard_list}/>"Copy the day's briefing"
+    </button>
+    <small>"Upright lines mark the last chances to leave. {about_last_chances}"</small>
   </footer>
 }

@@ -29,6 +29,11 @@ fn calls(tab: BrowserTab) -> Text {
   tab.texts(css(".calls li")).map(call => Text(call.cut_text(": ").0)).join(", ")
 }
 
+fn briefing_on(tab: BrowserTab) -> List<Text> {
+  tab.click("Copy the day's briefing")
+  (tab.copied() else "").lines().map(line => Text(line))
+}
+
 fn set_miles_across(tab: BrowserTab, miles: Int) {
   tab.type("Miles across", "{miles}")
   tab.press("enter")
@@ -83,6 +88,14 @@ test "a fifth technician lets four jobs into the closing window" {
     == "06:00 Sail, 06:45 Drop off at A03, 07:45 Drop off at C02, 09:15 Fetch at A03, 10:15 Drop off at B07, 11:30 Fetch at C02, 12:30 Drop off at A12, 14:30 Fetch at A12, 15:30 Fetch at B07, 17:00 Home"
   expect tab.texts(css(".day-job")) == [converter, leak, pitch_motor, slip_ring]
   expect tab.texts(css(".chance strong")) == ["14:30", "14:45", "15:30", "14:30"]
+
+  briefing = briefing_on(tab)
+  expect briefing[2..12].map(line => line.cut_text(" (").0.replace("  ", " "))
+    == tab.texts(css(".calls li"))
+  expect briefing
+      .filter_map(line => line.strip_prefix("The last chance to leave is "))
+      .map(rest => rest.first_bytes(5))
+    == ["14:30", "14:45", "15:30", "14:30"]
 }
 
 test "each holder of a skill lets another team out, while there are the hands" {
@@ -151,6 +164,7 @@ test "with every job left out there's no day, and the page says why" {
   tab = open_tab("/")
   for title in tab.texts(css("#fits .title")) { leave_out(tab, title) }
   expect is_day_of(tab, []) and tab.count(css("#day .lane")) == 0
+  expect not tab.is_visible("Copy the day's briefing")
   expect shown(tab, ".no-day") == "There's no day to plan, because every job that fits is left out."
 }
 
@@ -188,6 +202,47 @@ test "an older desk opens with its entries and the starting values, and its day 
   ].map(field => tab.value(field)) == ["5", "7", "15", "4", "3", "1", "1"]
   expect tab.count(css(".left-out")) == 0
   expect is_day_of(tab, ["Her own job"]) and shown(tab, ".day-saved") == "384 MWh"
+  warning = tab.texts(css(".advice"))[0]
+  expect warning.starts_with("This forecast was for Saturday 27 February, which has passed.")
+  expect briefing_on(tab)[0] == warning
+}
+
+test "the day's briefing has the calls, and all that each team needs" {
+  tab = open_tab("/")
+  expect briefing_on(tab) == [
+    "The day: 2 jobs (Catamaran), Tuesday 2 March",
+    "",
+    "06:00  Sail (up to 18.0 m/s · 2.2 m, until home)",
+    "06:45  Drop off at A03: {converter}",
+    "09:15  Fetch at A03: {converter}",
+    "10:15  Drop off at B07: {pitch_motor}",
+    "15:30  Fetch at B07: {pitch_motor}",
+    "17:00  Home",
+    "",
+    "A03: {converter}",
+    "2 technicians. Skills: Electrical.",
+    "06:45–07:15  Climb aboard (unbroken, up to 15.0 m/s · 1.5 m)",
+    "07:15–08:30  Find the fault (can pause, up to 17.0 m/s · 2.2 m)",
+    "08:30–09:15  Test under load (unbroken, up to 17.0 m/s · 2.2 m)",
+    "09:15–09:45  Leave the turbine (unbroken, up to 15.0 m/s · 1.4 m)",
+    "The limits for leaving hold for the whole stay, 07:15–09:45.",
+    "The last chance to leave is 15:30, which is 6 h 15 min in hand after the planned 09:15.",
+    "",
+    "B07: {pitch_motor}",
+    "3 technicians. Skills: Mechanical, Rigging.",
+    "10:15–10:45  Climb aboard (unbroken, up to 15.0 m/s · 1.5 m)",
+    "10:45–11:45  Hoist the new motor (unbroken, up to 10.0 m/s · 1.6 m)",
+    "11:45–14:45  Change the motor (can pause, up to 17.0 m/s · 2.2 m)",
+    "14:45–15:30  Lower the old motor (unbroken, up to 10.0 m/s · 1.6 m)",
+    "15:30–16:00  Leave the turbine (unbroken, up to 15.0 m/s · 1.4 m)",
+    "The limits for leaving hold for the whole stay, 10:45–16:00.",
+    "The last chance to leave is 15:30, as planned, so there's no time in hand.",
+    "",
+    about_last_chances,
+  ]
+  expect tab.has_text(css("#day footer"), "Jobs not yet begun would be given up.")
+  tab.type(slider, "20")
+  expect briefing_on(tab)[1] == "This supposes weather 20% worse than forecast."
 }
 
 test "the lanes draw the boat's legs and transfers, and each team's stay and last chance" {

@@ -3,17 +3,16 @@
 import icons { Icon }
 import widgets/toasts
 import ../briefing { briefing, closest_call, outline, time_in_hand }
-import ../calendar
 import ../clock { length_of, quarters_in_day, time_of }
-import ../dating { Dating }
 import ../figures { megawatt_hours }
 import ../job { Job }
 import ../obstacle { Attempt, Reason, attempt_from }
-import ../plan { Plan, Stage, is_aboard_for }
+import ../plan { Stage, is_aboard_for }
 import ../room { plan_at }
 import ../schedule { all_plans }
 import ../span { Span, spans_of, spans_where, times_of }
 import ../state
+import ./copying { copy_briefing }
 import ./job_editor
 import ./lane { Block, Lane, StageBlocks }
 
@@ -51,7 +50,14 @@ pub view TripDetail(job: Job, suggested: Int) {
       <Facts job={job}/>
       <div class="buttons">
         if @plan is some(plan) {
-          <button class="small primary" on.click={await copy_briefing(plan, job)}>
+          <button
+            class="small primary"
+            on.click={
+              await copy_briefing(
+                dating => briefing(plan, job, state.setup, state.worsening, dating)
+              )
+            }
+          >
             <Icon name={icons.clipboard_list}/>"Copy briefing"
           </button>
         }
@@ -93,15 +99,6 @@ view JobButtons(job: Job) {
 fn remove(job: Job) {
   toasts.show("“{job.title}” is removed. Undo brings it back.")
   state.remove_job(job.id)
-}
-
-fn copy_briefing(plan: Plan, job: Job) {
-  dating = Dating { date: state.desk.date, today: calendar.checked_today() }
-  if await Clipboard.write(briefing(plan, job, state.setup, state.worsening, dating)) {
-    toasts.show("The briefing is copied.", kind: :success)
-  } else {
-    toasts.show("This browser wouldn't copy the briefing.", kind: :error)
-  }
 }
 
 view DepartureSlider(departure: Int, workable: [Int], on.slide: Int) {

@@ -1,0 +1,15 @@
+// Puts a briefing on the clipboard.
+import widgets/toasts
+import ../calendar
+import ../dating { Dating }
+import ../state
+
+// `text_for` is given the date as it stands now, which the page can be a moment behind.
+pub fn copy_briefing(text_for: fn(Dating) -> Text) {
+  text = text_for(Dating { date: state.desk.date, today: calendar.checked_today() })
+  if await Clipboard.write(text) {
+    toasts.show("The briefing is copied.", kind: :success)
+  } else {
+    toasts.show("This browser wouldn't copy the briefing.", kind: :error)
+  }
+}
