@@ -1,10 +1,11 @@
 // The page's answer, in a sentence or two.
+import ./best_voyage { is_wanted }
 import ./clock { time_of }
 import ./dating { Dating }
 import ./figures { megawatt_hours }
 import ./job { Days }
 import ./margin { grade_of }
-import ./proposal { Proposal, safer_at, why_no_day }
+import ./proposal { Proposal, safer_at, still_planning, why_no_day }
 import ./shortlist { Choice }
 import ./voyage { Voyage }
 import ./weather { Worsening }
@@ -17,7 +18,7 @@ pub fn tally(fitting: Int, total: Int, worsening: Worsening, dating: Dating) -> 
   "{fitting} of {total.with_noun("job", "jobs")} {verb} {when}"
 }
 
-// `choices` are the listed jobs, and `day` is the one that's proposed for them.
+// `choices` are the listed jobs, and `day` is the one that's proposed for them, if it's ready.
 pub fn advice(day: Proposal?, choices: [Choice], days: Days, dating: Dating) -> Text {
   claim if dating.warning() is some(warning) { result == warning }
 
@@ -35,6 +36,7 @@ pub fn advice(day: Proposal?, choices: [Choice], days: Days, dating: Dating) -> 
 
 fn without_a_day(choices: [Choice]) -> Str {
   if choices.is_empty() { return "Try another boat, a longer shift or more skills." }
+  if choices.any(is_wanted) { return still_planning }
   if choices.any(choice => choice.kwh_saved > 0) { return why_no_day(choices) }
   "None is worth going out for: stopping the turbine would cost more than the job saves."
 }

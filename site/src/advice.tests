@@ -2,13 +2,12 @@ import ./board { Board, Survey }
 import ./helpers { day_of, desk_for, for_tomorrow, job_with }
 import ./job { Job }
 import ./plan { Day }
-import ./proposal { proposal_for }
+import ./proposal { proposal_however_long }
 
 fn advice_for(backlog: [Job], day: Day) -> Text {
   survey = Survey(desk_for(day, backlog))
   board = Board(survey, 0)
-  proposal = proposal_for(board, survey, none) catch _ { panic("it has no limit") }
-  advice(proposal, board.choices, 5, for_tomorrow)
+  advice(proposal_however_long(board, survey), board.choices, 5, for_tomorrow)
 }
 
 // A job that takes the whole shift has to climb aboard in the gust, which leaves it 7% to spare.

@@ -36,6 +36,12 @@ pub fn proposal_for(board: Board, survey: Survey, patience: Int?) -> Proposal? f
   Proposal { voyage, margin, sailing_margin, safer }
 }
 
+pub fn proposal_however_long(board: Board, survey: Survey) -> Proposal? {
+  proposal_for(board, survey, none) catch _ { panic("it has no limit") }
+}
+
+pub const still_planning = "Working out the day…"
+
 // `choices` are the listed jobs, of which none is a candidate.
 pub fn why_no_day(choices: [Choice]) -> Str {
   if choices.is_empty() { return "There's no day to plan, because no job fits." }

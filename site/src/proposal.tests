@@ -6,7 +6,7 @@ import ./margin { sailing_margin }
 
 fn proposed(desk: Desk, percent: Worsening) -> Proposal? {
   survey = Survey(desk)
-  proposal_for(Board(survey, percent), survey, none) catch _ { panic("it has no limit") }
+  proposal_however_long(Board(survey, percent), survey)
 }
 
 fn turbines(voyage: Voyage) -> Text { voyage.jobs().map(job => job.turbine).join(" ") }

@@ -1,6 +1,7 @@
 // What the lead has entered, and what follows from it.
 import storage
 import time { Date }
+import worker
 import extra/undo
 import ./advice { advice }
 import ./board { Board, Survey, as_drawn }
@@ -9,7 +10,7 @@ import ./dating { Dating, day_after }
 import ./desk { Desk }
 import ./job { Boat, Job }
 import ./merge { merged_boat, merged_job }
-import ./proposal { proposal_for }
+import ./proposal { Proposal, proposal_for, proposal_however_long }
 import ./samples { Outlook }
 import ./stroke { Point, Stroke }
 import ./weather { Measure, Worsening }
@@ -58,7 +59,42 @@ pub live choices = @board.choices
 pub live lost = @board.lost
 pub live left_off = @board.left_off
 
-pub live day = proposal_for(@board, @survey, none) catch _ { panic("it has no limit") }
+// Nearly every day is found within this many steps, which take a few milliseconds. One that isn't,
+// as when many jobs save just the same, is left to a worker, so that dragging stays smooth.
+const patience = 40_000
+
+type Planning = done(Proposal?) | under_way
+
+live at_once: Planning = :done(proposal_for(@board, @survey, patience)) catch _ { :under_way }
+
+// The worker's answer, with what it was asked.
+data Answer { survey: Survey, worsening: Worsening, day: Proposal? }
+
+var answer: Answer? = none
+
+task plan_in_a_worker {
+  run while @at_once is :under_way
+  restart on @survey, @worsening
+
+  // Nothing is begun until a drag pauses.
+  await sleep(100ms)
+  (entered, percent) = (copy @survey, @worsening)
+  @answer = await worker.run(() => answer_for(entered, percent)) else answer_for(entered, percent)
+}
+
+fn answer_for(entered: Survey, percent: Worsening) -> Answer {
+  proposal = proposal_however_long(Board(entered, percent), entered)
+  Answer { survey: entered, worsening: percent, day: proposal }
+}
+
+// A day for any other weather or entries may not be safe, so it's never shown meanwhile.
+live planning: Planning = match @answer {
+  some(it) if @at_once is :under_way and it.worsening == @worsening and it.survey == @survey => :done(it.day)
+  else => @at_once
+}
+
+pub live is_planning = @planning is :under_way
+pub live day: Proposal? = if @planning is :done(proposal) { proposal } else { none }
 pub live advised = advice(@day, @choices, @setup.days_to_next, @dating)
 
 // The advice as it was when a chart or the slider was taken hold of. It keeps its room until she

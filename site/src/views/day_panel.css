@@ -8,6 +8,9 @@ small, .figures-title { font-size: 12px; color: var(--muted-foreground) }
 .figures-title { text-align: end }
 .no-day { margin: 0; padding: 28px 16px; text-align: center; color: var(--muted-foreground) }
 
+/* It's about as tall as the day that it waits for, so that the lists don't jump. */
+.planning { display: flex; align-items: center; justify-content: center; gap: 10px; min-height: 27rem }
+
 ol { margin: 0; padding: 0; list-style: none }
 li { margin: 0 }
 .boat-lane, .teams li, .calls, footer { border-top: 1px solid var(--rule) }

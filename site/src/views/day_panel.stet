@@ -5,7 +5,7 @@ import ../briefing { about_last_chances, day_briefing }
 import ../calls { calls_of, last_chance_of, legs_of }
 import ../clock { length_of, time_of }
 import ../figures { megawatt_hours }
-import ../proposal { Proposal, why_no_day }
+import ../proposal { Proposal, still_planning, why_no_day }
 import ../span { Span }
 import ../state
 import ../voyage { Team, Voyage }
@@ -30,6 +30,8 @@ pub view DayPanel() {
       </ol>
       <Calls voyage={day.voyage}/>
       <Notes voyage={day.voyage}/>
+    } else if state.is_planning {
+      <p class="no-day planning" role="status"><span class="spinner"></span>{still_planning}</p>
     } else {
       <p class="no-day">{why_no_day(state.choices)}</p>
     }

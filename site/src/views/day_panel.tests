@@ -1,5 +1,6 @@
 // The owner's cases for the day, each from the sample desk, and then what else the panel shows.
-import test_tabs { BrowserTab, css, open_blank_tab, open_tab }
+import test_tabs { BrowserTab, css, open_blank_tab, open_tab, wait }
+import ../desk { Desk }
 import ../helpers { day_of, desk_for, job_with }
 import ../job { Job }
 import ../page_helpers { drawn, open_desk }
@@ -291,4 +292,30 @@ test "a chart or the slider stays put while it's dragged, though the advice gets
   expect tab.bounding_box(css(".room")).height == room.height
   tab.pointer_up()
   expect tab.bounding_box(css(".room")).height < room.height
+}
+
+// Any four of these save the same, so every four have to be tried for the least time at sea.
+fn desk_of_ties() -> Desk {
+  var desk = desk_for(day_of(".........."), List.filled_by(20, i => job_with(i + 1, :inside, 4)))
+  desk.crew.hands = 12
+  desk.crew.holders.mechanical = 12
+  desk
+}
+
+test "a day that takes long to find comes later, and no older one is shown meanwhile" {
+  set_time_limit(5m)
+  tab = open_desk(desk_of_ties())
+  expect shown(tab, ".no-day") == "Working out the day…" and is_day_of(tab, [])
+  expect tab.texts(css(".advice")) == ["Working out the day…"]
+  wait(1s)
+  expect is_day_of(tab, ["Job 1", "Job 2", "Job 3", "Job 4"])
+  expect shown(tab, ".day-saved") == "1,920 MWh" and tab.has_text(css(".advice"), "1,920 MWh")
+
+  tab.type(slider, "1")
+  expect is_day_of(tab, []) and not tab.is_visible("Copy the day's briefing")
+  tab.type(slider, "0")
+  leave_out(tab, "Job 1")
+  expect is_day_of(tab, [])
+  wait(1s)
+  expect is_day_of(tab, ["Job 2", "Job 3", "Job 4", "Job 5"])
 }
