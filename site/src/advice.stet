@@ -1,5 +1,5 @@
 // The page's answer, in a sentence or two.
-import ./best_voyage { is_wanted }
+import ./candidates { is_wanted }
 import ./clock { time_of }
 import ./dating { Dating }
 import ./figures { megawatt_hours }

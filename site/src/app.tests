@@ -53,7 +53,8 @@ test "the page shows what the rules give, for any boat, slider and sailing time"
   set_time_limit(5m)
   desk = Desk { ..Desk.sample(test_today), forecast: outlook.forecast(), chosen_boat }
   survey = Survey(desk)
-  Board { setup, choices, lost, left_off } = Board(survey, percent)
+  board = Board(survey, percent)
+  (setup, choices, lost, left_off) = (board.setup, board.choices, board.lost, board.left_off)
   tab = open_desk(desk)
   tab.type("Percent worse than forecast", "{percent}")
 

@@ -1,104 +1,143 @@
-// Chooses the day's jobs. A day that can't be done can't be with another job added either, so sets
-// of jobs are built up from the best, and given up as soon as they fail or can't catch up.
+// Chooses the day: of the sets of jobs that save the most, the one with the least time at sea.
+import ./candidates { are_listed, is_among }
 import ./clock { quarters_in_day }
-import ./departures { any_timetable, shortest_timetable }
-import ./errand { Errand }
-import ./ferry { shortest_voyage, voyage_by }
+import ./departures { shortest_timetable }
+import ./ferry { as_rival, go_together, shortest_voyage, voyage_by }
+import ./job { Job }
+import ./leaders {
+  Entry, Leaders, TooLong, are_picks, errands_of, has_to_be_matched, includes, jobs_of, kwh_of,
+  leaders_of,
+}
 import ./setup { Setup }
 import ./shortlist { Choice }
 import ./timetable { Timetable }
-import ./voyage { Team, Voyage, max_teams, turbine_key }
-import ./weather { max_worsening }
+import ./voyage { Team, Voyage, is_safe_voyage, safe_in_calmer_weather }
+import ./weather { Worsening, max_worsening, worsening_never_calms }
 
-pub const max_candidates = 20
-
-pub fn is_wanted(choice: Choice) -> Bool { choice.kwh_saved > 0 and not choice.job.is_left_out }
-
-// `choices` are in their ranked order.
-pub fn candidates_of(choices: [Choice]) -> List<Choice> {
-  var wanted = choices.filter(is_wanted)
-  wanted.truncate(max_candidates)
-  wanted
+// It's safe, no safe day of the candidates is better, and if it has one job then it has that job's
+// own plan.
+pub spec fn is_the_day(voyage: Voyage, candidates: [Choice], setup: Setup) -> Bool {
+  opaque
+  is_safe_voyage(voyage, setup)
+    and is_among(voyage, candidates)
+    and every other: Voyage {
+      if is_safe_voyage(other, setup) and is_among(other, candidates) {
+        voyage.is_as_good_as(other, setup.days_to_next)
+      }
+    }
+    and if voyage.teams is [team] {
+      any choice in candidates { choice.job == team.job and choice.plan == team.plan }
+    }
 }
 
-pub fn has_too_many(choices: [Choice]) -> Bool { choices.count(is_wanted) > max_candidates }
+// It takes no more than about `patience` steps, if that's given.
+pub fn best_voyage(candidates: [Choice], setup: Setup, patience: Int?) -> Voyage fails TooLong {
+  proved require are_listed(candidates, setup)
+    and every choice in candidates { choice.kwh_saved > 0 }
+  claim if patience is none { succeeds }
+  claim if succeeds { is_the_day(result, candidates, setup) }
 
-// The search has taken more steps than it was allowed.
-pub data TooLong {}
-
-// What the search needs of each candidate, by its position.
-data Pool { kwh: List<Int>, turbines: List<Text>, errands: List<Errand> }
-
-fn Pool.errands_at(self, picks: [Size]) -> List<Errand> { picks.map(at => @errands[at]) }
-
-// The sets of candidates that save the most, of those that have been found to fit into a day.
-data Leaders { kwh: Int = 0, sets: List<List<Size>> = [] }
-
-fn Leaders.offer(edit self, picks: [Size], kwh: Int) {
-  if kwh > @kwh { self = Leaders { kwh } }
-  if kwh == @kwh { @sets.push(picks) }
+  var steps = 0
+  leaders = leaders_of(candidates, setup, patience, edit steps)
+  (picks, timetable) = quickest(leaders, candidates, setup, patience, edit steps)
+  voyage_for(picks, timetable, candidates, setup)
 }
 
-// Tries each way of adding candidates, from the position `next` on, to `picks`, which save `kwh`.
-fn extend(
-  picks: [Size],
-  kwh: Int,
-  next: Size,
-  pool: Pool,
+// Of the leaders, the set that takes the least time at sea.
+fn quickest(
+  leaders: Leaders,
+  candidates: [Choice],
   setup: Setup,
   patience: Int?,
-  edit leaders: Leaders,
   edit steps: Int,
-) fails TooLong {
-  if picks.size == max_teams or next == pool.kwh.size { return }
-  if kwh + (max_teams - picks.size) * pool.kwh[next] < leaders.kwh { return }
-  if patience is some(most) and steps > most { fail TooLong {} }
-
-  more = picks + [next]
-  if picks.all(at => pool.turbines[at] != pool.turbines[next])
-      and any_timetable(pool.errands_at(more), setup, edit steps) is not none {
-    leaders.offer(more, kwh + pool.kwh[next])
-    extend(more, kwh + pool.kwh[next], next + 1, pool, setup, patience, edit leaders, edit steps)
+) -> (List<Entry>, Timetable) fails TooLong {
+  proved require leaders.are_valid(candidates, setup)
+  claim if patience is none { succeeds }
+  claim if succeeds { is_a_leader(leaders, result.0, result.1, candidates, setup) }
+  claim every other: Voyage {
+    every picks in leaders.sets {
+      if succeeds and includes(other, picks, setup) {
+        result.1.home - result.1.departure <= other.time_at_sea()
+      }
+    }
   }
 
-  extend(picks, kwh, next + 1, pool, setup, patience, edit leaders, edit steps)
-}
+  var best: (List<Entry>, Timetable)? = none, shortest = quarters_in_day + 1
+  for at, picks in leaders.sets {
+    invariant match best {
+      some((chosen, found)) => is_a_leader(leaders, chosen, found, candidates, setup)
+        and found.home - found.departure == shortest
+      none => shortest == quarters_in_day + 1
+    }
 
-// The safe day that saves the most, and of those the one with the least time at sea. It takes no
-// more than about `patience` steps, if that's given.
-pub fn best_voyage(candidates: [Choice], setup: Setup, patience: Int?) -> Voyage fails TooLong {
-  pool = Pool {
-    kwh: candidates.map(choice => choice.kwh_saved),
-    turbines: candidates.map(choice => turbine_key(choice.job)),
-    errands: candidates.map(choice => Errand(choice.job, setup)),
-  }
+    invariant every other: Voyage {
+      every k in 0..at {
+        if includes(other, leaders.sets[k], setup) { shortest <= other.time_at_sea() }
+      }
+    }
 
-  var leaders = Leaders {}, steps = 0
-  extend([], 0, 0, pool, setup, patience, edit leaders, edit steps)
-
-  var best: (List<Size>, Timetable)? = none, shortest = quarters_in_day + 1
-  for picks in leaders.sets {
     if patience is some(most) and steps > most { fail TooLong {} }
-    found = shortest_timetable(pool.errands_at(picks), shortest, setup, edit steps) else continue
+    errands = errands_of(picks)
+    prove every other: Voyage {
+      if includes(other, picks, setup) { as_rival(other, jobs_of(picks)).is_safe(errands, setup) }
+    } by {
+      has_to_be_matched(other, picks, candidates, setup)
+    }
+
+    found = shortest_timetable(errands, shortest, setup, edit steps) else continue
     shortest = found.home - found.departure
     best = (picks, found)
   }
 
-  (chosen, timetable) = best else panic("a candidate fits into a day by itself")
-  if chosen is [only] {
-    return Voyage { teams: [Team { job: candidates[only].job, plan: candidates[only].plan }] }
+  best else panic("a candidate fits into a day by itself")
+}
+
+spec fn is_a_leader(
+  leaders: Leaders,
+  picks: [Entry],
+  timetable: Timetable,
+  candidates: [Choice],
+  setup: Setup,
+) -> Bool {
+  picks.size > 0
+    and are_picks(picks, candidates, setup)
+    and kwh_of(picks) == leaders.kwh
+    and timetable.is_safe(errands_of(picks), setup)
+}
+
+fn voyage_for(picks: [Entry], timetable: Timetable, candidates: [Choice], setup: Setup) -> Voyage {
+  proved require picks.size > 0
+    and are_picks(picks, candidates, setup)
+    and timetable.is_safe(errands_of(picks), setup)
+  claim is_safe_voyage(result, setup) and is_among(result, candidates)
+  claim result.worth(setup.days_to_next) == kwh_of(picks)
+  claim result.time_at_sea() <= timetable.home - timetable.departure
+  claim if result.teams is [team] {
+    any choice in candidates { choice.job == team.job and choice.plan == team.plan }
   }
 
-  sturdiest(voyage_by(timetable, chosen.map(at => candidates[at].job), setup), setup)
+  voyage = voyage_by(timetable, jobs_of(picks), errands_of(picks), setup)
+  if picks is [only] {
+    return Voyage { teams: [Team { job: only.choice.job, plan: only.choice.plan }] }
+  }
+
+  sturdiest(voyage, jobs_of(picks), setup)
 }
 
 // Of the voyages for the same jobs that are no longer, the one that stands the worst weather.
-fn sturdiest(voyage: Voyage, setup: Setup) -> Voyage {
-  jobs = voyage.jobs()
+fn sturdiest(voyage: Voyage, jobs: [Job], setup: Setup) -> Voyage {
+  proved require go_together(jobs, setup) and voyage.answers(jobs, none, setup)
+  claim result.answers(jobs, none, setup) and result.time_at_sea() <= voyage.time_at_sea()
+
   var best = copy voyage, holds = 0, breaks = max_worsening + 1
   while breaks - holds > 1 {
-    middle = (holds + breaks) / 2
+    invariant 0 <= holds < breaks <= max_worsening + 1
+    invariant best.answers(jobs, none, setup) and best.time_at_sea() <= voyage.time_at_sea()
+
+    middle: Worsening = (holds + breaks) / 2
     if shortest_voyage(jobs, voyage.time_at_sea() + 1, setup.worsened(middle)) is some(found) {
+      proof worsening_never_calms(setup.forecast, 0, middle)
+      proof safe_in_calmer_weather(found, setup, setup.forecast.worsened(middle))
       best = found
       holds = middle
     } else {

@@ -1,4 +1,5 @@
 import random
+import ./candidates { candidates_of }
 import ./helpers { Sky, day_of, day_with, job_with, setup_for }
 import ./job { Holders, Job, Skill }
 import ./limits { Activity }

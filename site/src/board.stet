@@ -1,6 +1,7 @@
 // From the saved desk to the page's three lists. It's in steps, so that the slider only has to
 // repeat the last of them.
 import ./backlog { Backlog }
+import ./candidates { are_listed }
 import ./desk { Desk }
 import ./job { Days, Job }
 import ./margin { are_margins_of, margins_of }
@@ -30,7 +31,13 @@ pub fn Survey.new(desk: Desk) -> Survey {
 
 // `setup` has the slider applied. The `lost` jobs would fit without it, and the `left_off`
 // wouldn't.
-pub data Board { setup: Setup, choices: List<Choice>, lost: List<Job>, left_off: List<Job> }
+pub type Board {
+  pub readonly setup: Setup,
+  pub readonly choices: List<Choice>,
+  pub readonly lost: List<Job>,
+  pub readonly left_off: List<Job>,
+}
+  claim are_listed(@choices, @setup)
 
 pub fn Board.new(survey: Survey, worsening: Worsening) -> Board {
   spec jobs = survey.backlog.jobs

@@ -2,60 +2,196 @@
 // when it could then be fetched.
 import ./clock { quarters_in_day }
 import ./job { Hands, Job, Miles, Skill, passage_length, transfer_length }
-import ./plan { Booking, Day, Length, Stage }
+import ./plan { Booking, Day, Length, Plan, Stage, is_safe, is_sound, is_trip }
 import ./schedule { allowed_until, book }
 import ./setup { Setup }
 
 // A team that starts to climb at `climb` can start leaving at any time from `ready` to `last`.
-pub data Stay { climb: Int, ready: Int, last: Int }
+pub type Stay { pub readonly climb: Int, pub readonly ready: Int, pub readonly last: Int }
+  claim 0 <= @climb and @climb + transfer_length <= @ready <= @last <= quarters_in_day
+
+// The weather is fit for the climb, and the team has a way off until it has left.
+pub spec fn is_fit_to_stay(climb: Int, leave: Int, day: Day) -> Bool {
+  every quarter in climb..climb + transfer_length { day.allows(:climbing, quarter) }
+    and every quarter in climb + transfer_length..leave + transfer_length {
+      day.allows(:leaving, quarter)
+    }
+}
+
+// It's no later than a stay from `climb` to `leave`, which is either in its spell or a later one.
+pub spec fn Stay.leads(self, climb: Int, leave: Int) -> Bool {
+  @climb <= climb and @ready <= leave and (leave <= @last or @last < climb)
+}
 
 // `stays` has the first stay that's open to a boat which gets there at each quarter. An errand
 // that's in a flat calm has none listed, since its shortest stay can begin at any time.
-pub data Errand {
-  miles: Miles,
-  passage: Length,
-  hands: Hands,
-  skills: List<Skill>,
+pub type Errand {
+  pub readonly miles: Miles,
+  pub readonly passage: Length,
+  pub readonly hands: Hands,
+  pub readonly skills: List<Skill>,
   shortest_stay: Int,
   stays: Frozen<List<Stay>>?,
 }
+  claim transfer_length <= @shortest_stay <= quarters_in_day
+  claim if @stays is some(stays) {
+    every arrival in 0..stays.size { arrival <= stays[arrival].climb }
+  }
 
 pub fn Errand.first_stay(self, arrival: Int) -> Stay? {
-  if not (0 <= arrival < quarters_in_day) { return none }
+  claim if result is some(stay) { arrival <= stay.climb }
+
   if @stays is some(stays) { return stays.get(arrival) }
+  if not (0 <= arrival <= quarters_in_day - @shortest_stay) { return none }
   Stay { climb: arrival, ready: arrival + @shortest_stay, last: quarters_in_day }
 }
 
-pub fn Errand.in_a_calm(self) -> Errand { Errand { ..self, stays: none } }
-
-// Books the stages in order, each as early as it can be, between `aboard` and `deadline`.
-pub fn book_work(work: [Stage], day: Day, aboard: Int, deadline: Int) -> List<Booking>? {
-  var bookings = List<Booking>(), ready = aboard
-  for stage in work {
-    booking = try book(stage, day, ready, deadline)
-    ready = booking.end()
-    bookings.push(booking)
+// A boat that takes the first stay that's open never does worse than one with these times.
+pub spec fn Errand.covers(self, climb: Int, leave: Int) -> Bool {
+  0 <= climb and climb + @shortest_stay <= leave <= quarters_in_day and every arrival in 0..=climb {
+    @first_stay(arrival) is some(stay) and stay.leads(climb, leave)
   }
-
-  bookings
 }
 
-fn stay_from(climb: Int, work: [Stage], day: Day) -> Stay? {
+// A team that climbs at `climb` still has a way off at `leave`.
+pub spec fn Errand.offers(self, climb: Int, leave: Int) -> Bool {
+  any arrival: Int {
+    @first_stay(arrival) is some(stay) and stay.climb == climb and leave <= stay.last
+  }
+}
+
+pub fn Errand.in_a_calm(self) -> Errand {
+  claim result.miles == @miles and result.passage == @passage
+  claim result.hands == @hands and result.skills == @skills
+
+  Errand { ..self, stays: none }
+}
+
+pub proof fn a_calm_covers_any_time(errand: Errand, climb: Int, leave: Int, sooner: Int) {
+  require errand.covers(climb, leave) and 0 <= sooner <= climb
+  claim errand.in_a_calm().covers(climb - sooner, leave - sooner)
+}
+
+// Books a trip's work, each stage as early as it can be, between `aboard` and `deadline`.
+pub fn book_work(stages: [Stage], day: Day, aboard: Int, deadline: Int) -> List<Booking>? {
+  proved require is_trip(stages)
+  claim if result is some(work) {
+    work.size == stages.size - 4
+      and every i, booking in work {
+        is_sound(booking, stages[i + 2], day)
+          and aboard <= booking.start()
+          and booking.end() <= deadline
+      }
+      and every i in 0..work.size {
+        every j in i + 1..work.size { work[i].end() <= work[j].start() }
+      }
+  }
+
+  // No safe plan that's aboard this late is ready to leave any sooner.
+  claim every other: Plan {
+    if is_safe(other, stages, day) and aboard <= other.aboard() and other.leaving() <= deadline {
+      result is some(work) and (work.last()?.end() else aboard) <= other.leaving()
+    }
+  }
+
+  var work = List<Booking>(), ready = aboard
+  for at in 2..stages.size - 2 {
+    invariant work.size == at - 2 and ready == (work.last()?.end() else aboard) and aboard <= ready
+    invariant every other: Plan {
+      if is_safe(other, stages, day) and aboard <= other.aboard() {
+        ready <= other.bookings[at].start()
+      }
+    }
+
+    booking = try book(stages[at], day, ready, deadline)
+    ready = booking.end()
+    work.push(booking)
+  }
+
+  work
+}
+
+fn stay_from(climb: Int, stages: [Stage], day: Day) -> Stay? {
+  proved require is_trip(stages)
+    and has_half_hour_transfers(stages)
+    and 0 <= climb < quarters_in_day
+  claim if result is some(stay) {
+    stay.climb == climb and is_fit_to_stay(climb, stay.last, day)
+  }
+
+  claim every other: Plan {
+    if is_safe(other, stages, day) and climb <= other.climbing() {
+      match result {
+        some(stay) => stay.leads(other.climbing(), other.leaving())
+        none => climb < other.climbing()
+      }
+    }
+  }
+
   aboard = climb + transfer_length
   if allowed_until(:climbing, climb, aboard, day) < aboard { return none }
   last = allowed_until(:leaving, aboard, day.shift.end_quarter(), day) - transfer_length
   if last < aboard { return none }
-  bookings = try book_work(work, day, aboard, last)
-  Stay { climb, ready: bookings.last()?.end() else aboard, last }
+  work = try book_work(stages, day, aboard, last)
+  Stay { climb, ready: work.last()?.end() else aboard, last }
+}
+
+spec fn has_half_hour_transfers(stages: [Stage]) -> Bool {
+  (climb, leave) = (stages[1], stages[stages.size - 2])
+  climb.activity == :climbing and climb.length == 2 and leave.length == 2 and not leave.can_pause
+}
+
+// Each stay that the errand offers is safe, and it covers every safe plan for the job.
+pub spec fn Errand.is_for(self, job: Job, setup: Setup) -> Bool {
+  opaque
+  @miles == job.miles
+    and @passage == passage_length(job.miles, setup.boat.knots)
+    and @hands == job.hands
+    and @skills == job.skills
+    and every arrival: Int {
+      if @first_stay(arrival) is some(stay) { is_fit_to_stay(stay.climb, stay.last, setup.day()) }
+    }
+    and every plan: Plan {
+      if is_safe(plan, setup.trip(job), setup.day()) { @covers(plan.climbing(), plan.leaving()) }
+    }
+}
+
+fn stays_for(stages: [Stage], day: Day) -> List<Stay> {
+  proved require is_trip(stages) and has_half_hour_transfers(stages)
+  claim every arrival, stay in result {
+    arrival <= stay.climb and is_fit_to_stay(stay.climb, stay.last, day)
+  }
+
+  claim every plan: Plan {
+    if is_safe(plan, stages, day) {
+      0 <= plan.climbing() < result.size and every arrival in 0..=plan.climbing() {
+        result[arrival].leads(plan.climbing(), plan.leaving())
+      }
+    }
+  }
+
+  var stays = List<Stay>()
+  for climb in day.shift.first_quarter()..day.shift.end_quarter() {
+    invariant stays.size <= climb
+    invariant every plan: Plan {
+      if is_safe(plan, stages, day) {
+        (climb <= plan.climbing() or plan.climbing() < stays.size)
+          and every arrival, stay in stays {
+            if arrival <= plan.climbing() { stay.leads(plan.climbing(), plan.leaving()) }
+          }
+      }
+    }
+
+    if stay_from(climb, stages, day) is some(stay) { stays.grow_by(climb + 1 - stays.size, stay) }
+  }
+
+  stays
 }
 
 pub fn Errand.new(job: Job, setup: Setup) -> Errand {
-  day = setup.day()
-  var stays = List<Stay>()
-  for climb in day.shift.first_quarter()..day.shift.end_quarter() {
-    if stay_from(climb, job.work, day) is some(stay) { stays.grow_by(climb + 1 - stays.size, stay) }
-  }
+  claim result.is_for(job, setup)
 
+  stays = stays_for(setup.trip(job), setup.day())
   Errand {
     miles: job.miles,
     passage: passage_length(job.miles, setup.boat.knots),

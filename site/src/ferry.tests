@@ -30,7 +30,7 @@ test "the boat waits in harbor if that makes the trip shorter" {
 test "the boat waits at sea if it must, but never through a storm" {
   expect shortest_in("...ss...") == "06:00-14:00"
   expect shortest_in("...sX...") == "none"
-  expect times_at_sea(any_voyage(two_jobs, setup_for(day_of("..X.......")))) == "09:00-15:15"
+  expect times_at_sea(any_voyage(two_jobs, none, setup_for(day_of("..X.......")))) == "09:00-15:15"
 }
 
 test "a trip that only ties with the one to beat isn't offered" {
@@ -40,6 +40,6 @@ test "a trip that only ties with the one to beat isn't offered" {
 
 test "a given sailing time is kept, if it's in the shift and leaves the time" {
   setup = setup_for(day_of("ss......."))
-  expect [23, 24, 35, 36].map(departure => times_at_sea(voyage_from(departure, two_jobs, setup)))
+  expect [23, 24, 35, 36].map(departure => times_at_sea(any_voyage(two_jobs, departure, setup)))
     == ["none", "06:00-13:15", "08:45-15:00", "none"]
 }

@@ -137,11 +137,19 @@ pub fn Job.kwh_given_up(self) -> Int {
   (100 - @percent_lost) * quarters_stopped * kwh_per_percent_quarter
 }
 
+// What `kwh_saved` gives, for claims to add up.
+pub spec fn Job.worth(self, days: Days) -> Int {
+  opaque
+  stopped = @work.sum(stage => Int(stage.length)) + 4
+  10 * (@percent_lost * days * 96 - (100 - @percent_lost) * stopped)
+}
+
 pub fn Job.kwh_saved(self, days: Days) -> Int {
   // The turbine makes 4000 kW, and stops for the work and for an hour of transfers. Both sides are
   // scaled by 100 percent and 4 quarters, so that nothing is rounded.
   spec stopped = @work.sum(stage => Int(stage.length)) + 4
   claim result * 100 * 4 == 4000 * (@percent_lost * days * 24 * 4 - (100 - @percent_lost) * stopped)
+  claim result == @worth(days)
 
   @kwh_regained(days) - @kwh_given_up()
 }

@@ -26,6 +26,10 @@ pub fn Setup.trip(self, job: Job) -> List<Stage> { job.trip(@boat.knots) }
 
 // The quarter hours that the boat takes between turbines that are these distances from harbor.
 pub fn Setup.hop(self, from: Miles, to: Miles) -> Int {
+  spec miles = max(from, to) - min(from, to) + @miles_across
+  claim (result - 1) * @boat.knots < miles * 4 <= result * @boat.knots
+  claim 1 <= result <= 104
+
   (((from - to).abs() + @miles_across) * quarters_in_hour).ceil_div(@boat.knots)
 }
 

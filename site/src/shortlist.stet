@@ -75,6 +75,7 @@ fn choice_for(job: Job, setup: Setup) -> Choice? {
   claim if result is some(choice) {
     choice.job == job
       and choice.kwh_saved == job.kwh_saved(setup.days_to_next)
+      and choice.kwh_saved == job.worth(setup.days_to_next)
       and is_safe(choice.plan, setup.trip(job), setup.day())
       and is_best(choice.plan, setup.trip(job), setup.day())
       and plan_at(choice.plan.departure(), setup.trip(job), setup.day()) == choice.plan
@@ -111,6 +112,7 @@ pub fn shortlist(backlog: [Job], setup: Setup) -> List<Choice> {
 
   // The job that saves the most comes first, and jobs that tie keep the backlog's order.
   claim every choice in result { choice.kwh_saved == choice.job.kwh_saved(setup.days_to_next) }
+  claim every choice in result { choice.kwh_saved == choice.job.worth(setup.days_to_next) }
   claim every i in 1..result.size { result[i - 1].kwh_saved >= result[i].kwh_saved }
   claim every j in 0..result.size {
     every i in 0..j {

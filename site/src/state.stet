@@ -89,7 +89,8 @@ fn answer_for(entered: Survey, percent: Worsening) -> Answer {
 
 // A day for any other weather or entries may not be safe, so it's never shown meanwhile.
 live planning: Planning = match @answer {
-  some(it) if @at_once is :under_way and it.worsening == @worsening and it.survey == @survey => :done(it.day)
+  some(it) if @at_once is :under_way and it.worsening == @worsening and it.survey == @survey =>
+    :done(it.day)
   else => @at_once
 }
 

@@ -1,8 +1,10 @@
-// Finds when the boat should call at each of a few turbines. It tries the calls in every order, and
-// makes each as early as it can be made, which leaves the most room for the rest.
+// When the boat calls at each of a few turbines, and what makes that work. Finding such a timetable
+// is left to call_order.stet and departures.stet.
 import ./errand { Errand }
-import ./job { Crew, transfer_length }
+import ./job { transfer_length }
+import ./plan { Day }
 import ./setup { Setup }
+import ./voyage { Need, are_apart }
 
 // When a team starts to climb, and when it starts leaving.
 pub data Visit { climb: Int, leave: Int }
@@ -10,150 +12,78 @@ pub data Visit { climb: Int, leave: Int }
 // It has a visit for each errand.
 pub data Timetable { departure: Int, visits: List<Visit>, home: Int }
 
-type Phase = in_boat | out | fetched
+// Any timetable that a search has to do as well as.
+pub spec data Rival { departure: Int, visits: List<Visit>, home: Int }
 
-// A call that has been made has its time here, and any other has the soonest that it could be.
-data Progress { phase: Phase, climb: Int, leave: Int, last: Int }
-
-// The search either stops at the first timetable that works, or goes on for the one that's home
-// soonest.
-pub type Aim = any_at_all | soonest
-
-fn waiting_for(errand: Errand, arrival: Int) -> Progress? {
-  stay = try errand.first_stay(arrival)
-  Progress { phase: :in_boat, climb: stay.climb, leave: stay.ready, last: stay.last }
-}
-
-// What's left of a team's chances if the boat can't be with it before `arrival`.
-fn Progress.held_until(self, arrival: Int, errand: Errand) -> Progress? {
-  match @phase {
-    :in_boat => if arrival <= @climb { self } else { waiting_for(errand, arrival) }
-    :out => if arrival > @last { none } else { Progress { ..self, leave: max(@leave, arrival) } }
-    :fetched => self
+pub spec fn Visit.takes(self, errand: Errand, need: Need, quarter: Int) -> Int {
+  if @climb <= quarter < @leave + transfer_length {
+    need.of_team(errand.hands, errand.skills)
+  } else {
+    0
   }
 }
 
-fn home_after(leave: Int, errand: Errand) -> Int { leave + transfer_length + errand.passage }
-
-// How things stand once the boat has made the call that leaves the team at `at` as `called`.
-fn after_call(
-  teams: [Progress],
-  at: Size,
-  called: Progress,
-  errands: [Errand],
-  setup: Setup,
-  home_by: Int,
-) -> List<Progress>? {
-  free = (if called.phase == :out { called.climb } else { called.leave }) + transfer_length
-  var next = List<Progress>()
-  for i, errand in errands {
-    team = if i == at {
-      called
-    } else {
-      try teams[i].held_until(free + setup.hop(errands[at].miles, errand.miles), errand)
-    }
-
-    if home_after(team.leave, errand) > home_by { return none }
-    next.push(team)
-  }
-
-  next
+pub spec fn in_use(visits: [Visit], errands: [Errand], need: Need, quarter: Int) -> Int {
+  range_list(0, errands.size).sum(i => visits[i].takes(errands[i], need, quarter))
 }
 
-// There are enough people in the boat, with the right skills, for this errand's team.
-fn can_spare(errand: Errand, teams: [Progress], errands: [Errand], crew: Crew) -> Bool {
-  var hands = Int(errand.hands)
-  for i, team in teams {
-    if team.phase == :out { hands += errands[i].hands }
-  }
-
-  if hands > crew.hands { return false }
-  for skill in errand.skills {
-    var holders = 1
-    for i, team in teams {
-      if team.phase == :out and errands[i].skills.has(skill) { holders += 1 }
-    }
-
-    if holders > crew.holders.of(skill) { return false }
-  }
-
-  true
+pub spec fn Visit.is_clear_of(self, other: Visit, hop: Int) -> Bool {
+  are_apart(@climb, other.climb, hop)
+    and are_apart(@climb, other.leave, hop)
+    and are_apart(@leave, other.climb, hop)
+    and are_apart(@leave, other.leave, hop)
 }
 
-// How things could stand after one more call.
-fn next_calls(
-  teams: [Progress],
-  errands: [Errand],
-  setup: Setup,
-  home_by: Int,
-) -> List<List<Progress>> {
-  var nexts = List<List<Progress>>()
-  for at, team in teams {
-    if team.phase == :out {
-      called = Progress { ..team, phase: :fetched }
-      if after_call(teams, at, called, errands, setup, home_by) is some(next) { nexts.push(next) }
-    } else if team.phase == :in_boat and can_spare(errands[at], teams, errands, setup.crew) {
-      // A stay has to fit into one spell of weather that the team could leave in, so each is tried.
-      var waiting = team
-      loop {
-        called = Progress { ..waiting, phase: :out }
-        next = after_call(teams, at, called, errands, setup, home_by) else break
-        nexts.push(next)
-        waiting = waiting_for(errands[at], waiting.last + 1) else break
+// Neither the boat nor the crew is needed in two places at once.
+pub spec fn take_turns(visits: [Visit], errands: [Errand], setup: Setup) -> Bool {
+  visits.size == errands.size
+    and every i in 0..errands.size {
+      every j in 0..errands.size {
+        i == j or visits[i].is_clear_of(visits[j], setup.hop(errands[i].miles, errands[j].miles))
       }
     }
-  }
-
-  nexts
+    and every need: Need {
+      every quarter: Int {
+        in_use(visits, errands, need, quarter) <= need.in_crew(setup.crew)
+      }
+    }
 }
 
-// The soonest that the boat could be home.
-fn home_of(teams: [Progress], errands: [Errand]) -> Int {
-  var home = 0
-  for i, team in teams { home = max(home, home_after(team.leave, errands[i])) }
-  home
+pub spec fn Visit.is_between(self, departure: Int, home: Int, errand: Errand) -> Bool {
+  departure + errand.passage <= @climb and @leave + transfer_length + errand.passage <= home
 }
 
-// Makes the rest of the calls, so that every team is fetched.
-fn finish(
-  teams: [Progress],
-  errands: [Errand],
-  setup: Setup,
-  home_by: Int,
-  aim: Aim,
-  edit steps: Int,
-) -> List<Progress>? {
-  steps += 1
-  if home_of(teams, errands) > home_by { return none }
-  if teams.all(team => team.phase == :fetched) { return teams }
-
-  var best: List<Progress>? = none, deadline = home_by
-  for next in next_calls(teams, errands, setup, home_by) {
-    // allow(may-not-terminate): each level makes a call, and an errand only has two.
-    found = finish(next, errands, setup, deadline, aim, edit steps) else continue
-    if aim == :any_at_all { return found }
-    deadline = home_of(found, errands) - 1
-    best = found
+pub spec fn Timetable.works(self, errands: [Errand], setup: Setup) -> Bool {
+  take_turns(@visits, errands, setup) and every i, visit in @visits {
+    visit.is_between(@departure, @home, errands[i])
+      and visit.climb + transfer_length <= visit.leave
+      and errands[i].offers(visit.climb, visit.leave)
   }
-
-  best
 }
 
-// A timetable for a boat that sails at `departure`. `steps` counts the work that's done.
-pub fn timetable_from(
-  departure: Int,
-  home_by: Int,
-  errands: [Errand],
-  setup: Setup,
-  aim: Aim,
-  edit steps: Int,
-) -> Timetable? {
-  var teams = List<Progress>()
-  for errand in errands {
-    teams.push(try waiting_for(errand, departure + errand.passage))
+pub spec fn Rival.works(self, errands: [Errand], setup: Setup) -> Bool {
+  take_turns(@visits, errands, setup) and every i, visit in @visits {
+    visit.is_between(@departure, @home, errands[i]) and errands[i].covers(visit.climb, visit.leave)
   }
+}
 
-  fetched = try finish(teams, errands, setup, home_by, aim, edit steps)
-  visits = fetched.map(team => Visit { climb: team.climb, leave: team.leave })
-  Timetable { departure, visits, home: home_of(fetched, errands) }
+pub spec fn can_be_at_sea(departure: Int, home: Int, day: Day) -> Bool {
+  day.shift.first_quarter() <= departure < home <= day.shift.end_quarter()
+    and every quarter in departure..home { day.allows(:sailing, quarter) }
+}
+
+pub spec fn Timetable.is_safe(self, errands: [Errand], setup: Setup) -> Bool {
+  @works(errands, setup) and can_be_at_sea(@departure, @home, setup.day())
+}
+
+pub spec fn Rival.is_safe(self, errands: [Errand], setup: Setup) -> Bool {
+  @works(errands, setup) and can_be_at_sea(@departure, @home, setup.day())
+}
+
+pub spec fn Visit.sooner_by(self, quarters: Int) -> Visit {
+  if 0 <= quarters <= @climb <= @leave {
+    Visit { climb: @climb - quarters, leave: @leave - quarters }
+  } else {
+    self
+  }
 }
