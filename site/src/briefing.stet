@@ -1,10 +1,10 @@
 // A plan, or the whole day, in words.
 import unicode
-import ./calls { calls_of, last_chance_of }
+import ./calls { calls_of }
 import ./clock { length_of, time_of }
 import ./dating { Dating, name_of }
 import ./job { Job }
-import ./last_chance { last_chance }
+import ./last_chance { last_chance, last_chance_of }
 import ./pinch { tightest }
 import ./plan { Plan }
 import ./setup { Setup }

@@ -2,6 +2,7 @@ import ./clock { time_of }
 import ./ferry { shortest_voyage }
 import ./helpers { day_of, job_with, setup_for }
 import ./job { Hands, Job }
+import ./last_chance { last_chance_of }
 
 // The long job's team is put aboard first, and is fetched last.
 const jobs = [Job { ..job_with(1, :inside, 2), miles: 15 }, job_with(2, :inside, 12)]

@@ -30,7 +30,7 @@ spec fn limit_for(activity: Activity, limits: Limits) -> Limit {
   }
 }
 
-spec fn is_within(limit: Limit, forecast: Forecast, quarter: Int) -> Bool {
+pub spec fn is_within(limit: Limit, forecast: Forecast, quarter: Int) -> Bool {
   0 <= quarter < quarters_in_day
     and forecast.hours[quarter / quarters_in_hour].wind <= limit.wind
     and forecast.hours[quarter / quarters_in_hour].waves <= limit.waves
@@ -135,7 +135,7 @@ pub proof fn nobody_is_stranded(backlog: [Job], setup: Setup) {
 
 // From the quarter after its last on the ladder to its last on the turbine, the crew could leave.
 // The bookings may stop short, as a stuck attempt's do.
-spec fn keeps_a_way_off(bookings: [Booking], job: Job, setup: Setup) -> Bool {
+pub spec fn keeps_a_way_off(bookings: [Booking], job: Job, setup: Setup) -> Bool {
   every i in 2..min(bookings.size, job.work.size + 3) {
     every there in bookings[i].quarters {
       every quarter in bookings[1].quarters[1] + 1..=there {
@@ -268,6 +268,7 @@ pub proof fn the_list_is_for_what_was_entered(desk: Desk, stroke: Stroke?, perce
   claim board.setup.forecast == forecast.worsened(percent)
   claim board.setup.boat == desk.fleet[desk.chosen_boat] and board.setup.crew == desk.crew
   claim board.setup.shift == desk.shift and board.setup.days_to_next == desk.days_to_next
+  claim board.setup.miles_across == desk.miles_across
 }
 
 // No job goes missing from the page or shows twice, and none is there that isn't in the backlog.

@@ -44,7 +44,8 @@ pub spec fn Voyage.is_for(self, jobs: [Job]) -> Bool {
 
 pub fn Voyage.teams_by_climb(self) -> List<Team> { @teams.sorted_by(team => team.plan.climbing()) }
 
-pub fn Team.is_out_at(self, quarter: Int) -> Bool { @plan.climbing() <= quarter < @plan.off() }
+// `call` is when one of the boat's transfers starts.
+pub fn Team.is_out_at(self, call: Int) -> Bool { @plan.climbing() <= call <= @plan.leaving() }
 
 // It's the same for two jobs just when they're at one turbine.
 pub fn turbine_key(job: Job) -> Text { unicode.name_key(job.turbine) }

@@ -1,10 +1,11 @@
 // The day: a lane for the boat and one for each team, and the boat's calls.
 import icons { Icon }
 import ../briefing { about_last_chances, day_briefing }
-import ../calls { calls_of, last_chance_of, legs_of }
+import ../calls { calls_of, legs_of }
 import ../candidates { has_too_many, max_candidates }
 import ../clock { length_of, time_of }
 import ../figures { megawatt_hours }
+import ../last_chance { last_chance_of }
 import ../proposal { Proposal, still_planning, why_no_day }
 import ../span { Span }
 import ../state
