@@ -30,7 +30,6 @@ fn next_calls(
 
   var nexts = List<List<Progress>>()
   for at in 0..teams.size {
-    invariant every next in nexts { are_sound(next, departure, errands, setup) }
     invariant every rival: Rival {
       if is_followed(rival, teams, errands, setup, home_by)
           and next_among(teams.size, teams, rival) < at {
@@ -145,12 +144,6 @@ pub fn timetable_from(
       team.phase == :in_boat
         and departure + errands[i].passage <= team.climb
         and errands[i].offers(team.climb, team.last)
-    }
-
-    invariant every rival: Rival {
-      if rival.works(errands, setup) and departure <= rival.departure {
-        every i, team in teams { team.keeps_up_with(rival.visits[i]) }
-      }
     }
 
     teams.push(try waiting_for(errand, departure + errand.passage))

@@ -17,7 +17,6 @@ pub fn any_timetable(errands: [Errand], setup: Setup, edit steps: Int) -> Timeta
   day = setup.day()
   var departure = day.shift.first_quarter()
   while departure < day.shift.end_quarter() {
-    invariant day.shift.first_quarter() <= departure
     invariant every rival: Rival {
       if rival.is_safe(errands, setup) { departure <= rival.departure }
     }

@@ -172,7 +172,6 @@ fn stays_for(stages: [Stage], day: Day) -> List<Stay> {
 
   var stays = List<Stay>()
   for climb in day.shift.first_quarter()..day.shift.end_quarter() {
-    invariant stays.size <= climb
     invariant every plan: Plan {
       if is_safe(plan, stages, day) {
         (climb <= plan.climbing() or plan.climbing() < stays.size)

@@ -81,8 +81,6 @@ pub fn voyage_by(timetable: Timetable, jobs: [Job], errands: [Errand], setup: Se
       teams.sum(team => team.takes(need, quarter))
         == in_use(timetable.visits, errands, need, quarter)
     }
-  } by {
-    take_the_same(teams, timetable.visits, errands, need, quarter)
   }
 
   Voyage { teams }
@@ -107,10 +105,6 @@ proof fn take_the_same(
   }
 
   claim teams.sum(team => team.takes(need, quarter)) == in_use(visits, errands, need, quarter)
-
-  prove every i, team in teams {
-    team.takes(need, quarter) == visits[i].takes(errands[i], need, quarter)
-  }
 }
 
 // The position of the job's team in the voyage.
@@ -166,7 +160,6 @@ pub proof fn a_voyage_is_a_rival(voyage: Voyage, jobs: [Job], errands: [Errand],
     a_safe_plan_is_covered(team.plan, team.job, errands[i], setup)
   }
 
-  a_safe_plan_is_covered(teams[0].plan, jobs[0], errands[0], setup)
   prove every i in 0..jobs.size {
     every j in 0..jobs.size {
       if i != j {

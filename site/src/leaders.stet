@@ -224,8 +224,6 @@ proof fn a_voyage_is_counted_in_full(
   prove every job in jobs { done.has(job) }
   part_is_no_more(done, jobs, _ => 1)
   part_is_no_more(jobs, done, job => job.worth(days))
-  prove done.size == count_done(entries, voyage)
-  prove done.sum(job => job.worth(days)) == kwh_done(entries, voyage)
 }
 
 pub fn leaders_of(candidates: [Choice], setup: Setup, patience: Int?, edit steps: Int) -> Leaders

@@ -266,7 +266,6 @@ fn can_spare(errand: Errand, teams: [Progress], errands: [Errand], crew: Crew) -
     if team.phase == :out { hands += errands[i].hands }
   }
 
-  prove has_enough(:hands, errand, teams, errands, crew) == (hands <= crew.hands)
   if hands > crew.hands { return false }
   for at, skill in errand.skills {
     invariant every earlier in errand.skills[..at] {
@@ -280,8 +279,6 @@ fn can_spare(errand: Errand, teams: [Progress], errands: [Errand], crew: Crew) -
       if team.phase == :out and errands[i].skills.has(skill) { holders += 1 }
     }
 
-    prove has_enough(:holders(skill), errand, teams, errands, crew)
-      == (holders <= crew.holders.of(skill))
     if holders > crew.holders.of(skill) { return false }
   }
 
@@ -336,7 +333,6 @@ proof fn a_call_takes_no_more_than_is_spare(
     gains_at_most(at, needed, positions.map(i => teams[i].takes_now(errands[i], need)), after)
   } else {
     gains_at_most(at, 0, positions.map(i => teams[i].takes(errands[i], need, quarter)), after)
-    prove taken(teams, errands, need, quarter) <= need.in_crew(setup.crew)
   }
 }
 
@@ -409,9 +405,6 @@ pub fn calls_for(
   // A stay has to fit into one spell of weather that the team could leave in, so each is tried.
   var nexts = List<List<Progress>>(), waiting = team
   loop {
-    invariant waiting.phase == :in_boat and team.climb <= waiting.climb
-    invariant errands[at].offers(waiting.climb, waiting.last)
-    invariant every next in nexts { are_sound(next, departure, errands, setup) }
     invariant every rival: Rival {
       if is_followed(rival, teams, errands, setup, home_by) and is_next(at, teams, rival) {
         waiting.keeps_up_with(rival.visits[at]) or any next in nexts { keep_up(next, rival) }

@@ -29,6 +29,5 @@ pub proof fn part_is_no_more<T: Exact>(part: [T], whole: [T], weight: fn(T) -> I
 
   if part.last() is some(last) and whole.find_where(item => identical(item, last)) is some(at) {
     part_is_no_more(part[..part.size - 1], whole.without(at), weight)
-    sum_without(whole, at, weight)
   }
 }
