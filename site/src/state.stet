@@ -61,7 +61,7 @@ pub live left_off = @board.left_off
 
 // Nearly every day is found within this many steps, which take a few milliseconds. One that isn't,
 // as when many jobs save just the same, is left to a worker, so that dragging stays smooth.
-const patience = 40_000
+const patience = 25_000
 
 type Planning = done(Proposal?) | under_way
 

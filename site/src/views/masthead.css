@@ -14,7 +14,7 @@
   color: #fff;
 }
 
-.words { max-width: min(44rem, 100% - 460px) }
+.words { max-width: min(44rem, 100% - 490px) }
 h1 { margin: 0; font-size: 14px; font-weight: 600; letter-spacing: 0.02em; color: #9ed2ec }
 .tally { margin: 0; font-size: 27px; font-weight: 700; line-height: 1.3; letter-spacing: -0.02em }
 
