@@ -31,12 +31,20 @@ The day is one trip, in which the boat drops off and fetches teams for up to fou
 - The day is the safe one that saves the most, with the slider applied. Ties go to the least time at sea, and a day of one job has that job's own plan.
 - A team's last chance is the latest that it could start leaving, with the boat then fetching the others who are out at its planned leaving, in their planned order, and getting home under all the rules. Jobs not yet begun would be given up.
 
+Where the owner left a choice, these were decided:
+
+- Of the sets of jobs that tie on energy and time at sea, the day takes the one with the higher-ranked jobs. Of that set's trips that tie, it takes the one that stands the worst weather.
+- In a day of several jobs, a team works as early as it can and then waits to be fetched, and the boat hops as soon as a transfer ends.
+- A count may be more than the crew's size. It's kept while its skill is unticked.
+- **Some days take a moment to find,** as when many candidates save exactly the same. The page then says that it's working the day out, and shows none until it has, which took up to four seconds on the hardest desks that were tried. It never settles for a worse day, or leaves an older one showing.
+
 ## Using it
 
 1. **Enter the forecast.** Drag over the wind and wave bars, or choose *Type or paste* for numbers from a spreadsheet. There are four samples to play with. A first visit, *Start over* and choosing a sample set its date to tomorrow. Drawing, typing and pasting leave the date alone, so change it by the chart. A date that's typed is one step for Undo, and it can't be left blank.
-2. **Choose the boat, the crew's skills and the shift.** *Speed and limits* has each boat's limits for sailing, climbing aboard, lifting, working inside and outside, and leaving.
-3. **Read the list.** Open a job to see its stages against the bad hours, slide its sailing time, read its last chance to leave, and copy a briefing. On its stages of work, the red hours include those with no way off. A job that doesn't fit shows where its best attempt gets stuck.
-4. **Ask what happens if it's worse.** The slider raises every hour's wind and waves by up to 50%. A job is *fragile* if 10% would rule it out, and *sturdy* if it survives 25%. If the sailing time that's shown gives out sooner than the job, its row says so.
+2. **Choose the boat, the crew's skills and the shift.** *Speed and limits* has each boat's limits for sailing, climbing aboard, lifting, working inside and outside, and leaving. The miles across go with the boat, and each skill aboard has its count.
+3. **Read the day.** It has a lane for the boat and for each team, the boat's calls, each team's last chance, and one briefing to copy. Its jobs are marked in the list.
+4. **Read the list.** Open a job to see its stages against the bad hours, slide its sailing time, read its last chance to leave, copy a briefing, or mark it *Leave out*. On its stages of work, the red hours include those with no way off. A job that doesn't fit shows where its best attempt gets stuck.
+5. **Ask what happens if it's worse.** The slider raises every hour's wind and waves by up to 50%. A job is *fragile* if 10% would rule it out, and *sturdy* if it survives 25%. If the sailing time that's shown gives out sooner than the job, its row says so. The day is graded in the same way, for its jobs in one trip, and if it's fragile the advice adds the best day at +10%.
 
 Jobs can be added, edited and removed, and Undo takes back the changes made since the page was opened, up to 200. Escape asks before it discards a form that's been changed, but Cancel and a reload don't.
 
@@ -72,7 +80,7 @@ Where those are silent, these were decided:
 
 ## What's proved, and what's only tested
 
-These are proved for every backlog, boat, crew, shift and forecast. Most are stated in [promises.stet](site/src/promises.stet) and [shortlist.stet](site/src/shortlist.stet), and what makes a plan safe is in [plan.stet](site/src/plan.stet).
+These are proved for every backlog, boat, crew, shift and forecast. Most are stated in [promises.stet](site/src/promises.stet), [day_promises.stet](site/src/day_promises.stet) and [shortlist.stet](site/src/shortlist.stet). What makes a plan safe is in [plan.stet](site/src/plan.stet), and a day in [voyage.stet](site/src/voyage.stet).
 
 | About | Proved | Where the proof stops, and only tests go on |
 |-|-|-|
@@ -82,23 +90,27 @@ These are proved for every backlog, boat, crew, shift and forecast. Most are sta
 | The ranking | The jobs that fit are in order of energy saved, by the sum above, and ties keep the backlog's order. The slider never reorders them. | The order of the other two lists, and rounding to MWh |
 | The plan that's shown | No safe plan has less time at sea, and none that ties has more room under its limits, counting those for leaving over the whole stay. | Which is taken if they tie on both, and the hour and activity that are named as the closest call |
 | The slider | It raises every hour's wind and waves by its full percentage, and changes nothing else. Rounding up, and stopping at the top of the scale, never move the weather to the other side of a limit. | |
-| Margins | A job's margin is exactly the last position of the slider at which it fits. *Fragile* and *sturdy* mean what's said above. A sailing time's margin is exactly the last position at which some safe plan sails then, and the advice's check for a fragile one is whether it survives 10%. | The rest of the advice, and when a row shows its warning |
+| Margins | A job's margin is exactly the last position of the slider at which it fits. *Fragile* and *sturdy* mean what's said above. A sailing time's margin is exactly the last position at which some safe plan sails then. | When a row shows its warning |
+| A safe day | It has up to four jobs, at different turbines, in one trip. Each keeps every rule of a listed trip, its way off included. The boat has time for the hop between any two transfers, and the teams that are out never need more technicians, or holders of a skill, than the crew has. That a team has time for its work is checked on every call, as the work is booked. | That names which differ only in capitals are one turbine, and drawing the lanes and the boat's legs |
+| Which day | There's a day just when there's a candidate, and the candidates are the first twenty listed jobs that save something and aren't left out. No safe day of them saves more, and none that ties has less time at sea. A day of one job has its row's plan. With twenty candidates or fewer, worse weather never raises what it saves. | The other ties, why there's no day, the note about twenty, and that a worker's answer is only shown for the desk that it was asked about |
+| The day's margins | Its margin is exactly the last position of the slider at which its jobs fit into one trip, and its sailing time's is the last at which they do from that time. The grades mean what they do for a job. A fragile day comes with the best one at +10%, if there is one. | The words of the advice, and when the day shows its warning |
+| A team's last chance | It could start leaving at any time from the planned one up to it, with the boat then fetching the others who are out, in their planned order, and getting home. At any later time it couldn't. | Printing it, the time in hand, and the words of the day's briefing |
 | An opened job | At its row's sailing time, it has the row's plan. At any time that has a safe plan, it has one that sails then, and the stages that it draws are that plan's. The green times are exactly those. Whether or not it gets stuck, no attempt has the crew working, waiting or marked as stuck aboard with no way off. | The words of the verdict and the briefing, and the red hours |
 | The last chance to leave | Having stayed aboard, the crew could start leaving at any time from the planned one up to it, and get home within the limits and the shift. At any later time it couldn't. | Printing it, and the time in hand |
-| The date | There's a warning just when the forecast has no date, or one before today. The advice is then that warning and nothing else, and a briefing begins with it. The date has no say in the list. | Reading today from the device, noticing midnight, what sets the date, and how it's named |
+| The date | There's a warning just when the forecast has no date, or one before today. The advice is then that warning and nothing else, and a briefing, for a job or the day, begins with it. The date has no say in the list. | Reading today from the device, noticing midnight, what sets the date, and how it's named |
 | A job that doesn't fit | If a skill, the crew's size or the shift is blamed, it really falls short. The weather is only blamed when none of them does. An attempt only ends before the boat has to be home if the crew would have no way off then. | Which stuck attempt is shown, and its wording |
-| What's entered | The list is for the desk's backlog, chosen boat, crew and shift, in its forecast or the line that's being drawn, with the slider applied. A line changes only its own measure, in the hours that it crosses. Adding, editing or removing a job leaves the others alone, and no two jobs share an id. | The pointer, pasting, the forms, saving, Undo, merging two tabs' changes, and that an id is never used again |
+| What's entered | The list is for the desk's backlog, chosen boat, crew, shift and miles across, in its forecast or the line that's being drawn, with the slider applied. A line changes only its own measure, in the hours that it crosses. Adding, editing, marking or removing a job leaves the others alone, and no two jobs share an id. | The pointer, pasting, the forms, saving, Undo, merging two tabs' changes, and that an id is never used again |
 
-Every proof is about the rules' functions, and most assume that a call returns and doesn't panic. None is about state.stet, calendar.stet or a view, so it's only tested that the page calls those functions with the right values and shows what they return. One test compares the page with the rules over generated choices of sample forecast, boat, slider and sailing time, and others read back figures that were worked out by hand. The owner's cases for the way off and the date are page tests. The sailing times that work, and their times home, are also compared with a slow model on generated days. Another test makes each kind of entry just after a second tab has changed all the others.
+Every proof is about the rules' functions, and most assume that a call returns and doesn't panic. None is about state.stet, calendar.stet or a view, so it's only tested that the page calls those functions with the right values and shows what they return. One test compares the page with the rules over generated choices of sample forecast, boat, slider and sailing time, and others read back figures that were worked out by hand. The owner's cases for the way off, the date and the day are page tests. The sailing times that work, and their times home, are also compared with a slow model on generated days, and so are the day's energy and time at sea. Another test makes each kind of entry just after a second tab has changed all the others.
 
 A saved desk is checked at run time, as it's read. If a number is out of range, an id is repeated or the chosen boat doesn't exist, the page says that it couldn't be read and shows the sample day.
 
 ## The code
 
-The files in site/src are rules, with no vars or views, apart from state.stet, app.stet and calendar.stet, which follows the device's date. [board.stet](site/src/board.stet) leads from the saved desk to the three lists. The views and their styles are in site/src/views.
+The files in site/src are rules, with no vars or views, apart from state.stet, app.stet and calendar.stet, which follows the device's date. [board.stet](site/src/board.stet) leads from the saved desk to the three lists, and [proposal.stet](site/src/proposal.stet) from those to the day, which the code calls a *voyage*. Its search picks sets of jobs in leaders.stet, sailing times in departures.stet, and the order of the boat's calls in call_order.stet. The views and their styles are in site/src/views.
 
 The page uses Stet's look, icons, dialogs, toasts, tooltips and shortcuts, with extra/data_table for the limits and the forecast, extra/sortable for a job's stages, and extra/undo. It leaves these:
 
-- **extra/data_table, for the list of jobs.** That's a ranking of timelines which have to line up with the forecast's hours, and sorting it another way would lose its meaning.
+- **extra/data_table, for the list of jobs and the day.** Those are timelines which have to line up with the forecast's hours, and sorting them or the boat's calls another way would lose their meaning.
 - **widgets/tabs, for the sample forecasts.** They replace the forecast and don't switch between panels, and none is selected once it's been edited.
 - **widgets/range_slider, for the shift.** Its ends can meet, and two selects give an exact hour more easily in a narrow column.
