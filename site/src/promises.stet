@@ -107,6 +107,15 @@ pub proof fn stages_take_turns_inside_the_shift(backlog: [Job], setup: Setup) {
       }
     }
   }
+
+  // A booking's quarters are in order, so they all lie between its start and its end.
+  prove every choice in shortlist(backlog, setup) {
+    every booking in choice.plan.bookings {
+      choice.plan.departure() <= booking.start()
+        and booking.end() <= choice.plan.home()
+        and every quarter in booking.quarters { booking.start() <= quarter < booking.end() }
+    }
+  }
 }
 
 pub proof fn no_unbroken_stage_is_split(backlog: [Job], setup: Setup) {

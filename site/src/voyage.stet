@@ -116,6 +116,7 @@ pub proof fn safe_in_calmer_weather(voyage: Voyage, setup: Setup, worse: Forecas
 
 // The voyage is safe, for just these jobs, and sails at `departure` if that's given.
 pub spec fn Voyage.answers(self, jobs: [Job], departure: Int?, setup: Setup) -> Bool {
+  opaque
   is_safe_voyage(self, setup) and @is_for(jobs) and (departure is none or departure == @departure())
 }
 
