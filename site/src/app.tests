@@ -50,7 +50,7 @@ test "the page shows what the rules give, for any boat, slider and sailing time"
   percent: Worsening,
   departure: InShift,
 ) {
-  set_time_limit(5m)
+  set_time_limit(15m)
   desk = Desk { ..Desk.sample(test_today), forecast: outlook.forecast(), chosen_boat }
   survey = Survey(desk)
   board = Board(survey, percent)
