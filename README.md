@@ -38,9 +38,18 @@ Where the owner left a choice, these were decided:
 - A count may be more than the crew's size. It's kept while its skill is unticked.
 - **Some days take a moment to find,** as when many candidates save exactly the same. The page then says that it's working the day out, and shows none until it has, which took up to four seconds on the hardest desks that were tried. It never settles for a worse day, or leaves an older one showing.
 
+## Typing and pasting the forecast
+
+- A wind or a wave height may have any number of decimals, after a point or a comma. A comma never separates thousands or columns, so 1,300 is 1.3, and a cell with two marks is refused.
+- It's rounded to one decimal, which is what's shown, saved and planned by. A number that's exactly a tenth, however it's written, is kept as that tenth.
+- The ranges are 0 to 60 m/s and 0 to 20 m, going by the number as it was given, so 60.01 and -0.01 are refused. So is a blank or a word.
+- A paste is taken whole or not at all, changes no cell outside it, and is one step for Undo. A refusal names the first bad cell's hour and column, going along each row in turn, and says what it needs.
+
+The owner didn't say which way to round. **Numbers are rounded up,** and not to the nearest tenth, because the spec keeps every stage within its limits. Waves of 1.44 m are over a limit of 1.4 m, and would pass it if they became 1.4. Every digit counts, so even a spreadsheet's 1.4000000000000001 becomes 1.5.
+
 ## Using it
 
-1. **Enter the forecast.** Drag over the wind and wave bars, or choose *Type or paste* for numbers from a spreadsheet. There are four samples to play with. A first visit, *Start over* and choosing a sample set its date to tomorrow. Drawing, typing and pasting leave the date alone, so change it by the chart. A date that's typed is one step for Undo, and it can't be left blank.
+1. **Enter the forecast.** Drag over the wind and wave bars, or choose *Type or paste* for numbers from a spreadsheet, which are rounded up to one decimal. There are four samples to play with. A first visit, *Start over* and choosing a sample set its date to tomorrow. Drawing, typing and pasting leave the date alone, so change it by the chart. A date that's typed is one step for Undo, and it can't be left blank.
 2. **Choose the boat, the crew's skills and the shift.** *Speed and limits* has each boat's limits for sailing, climbing aboard, lifting, working inside and outside, and leaving. The miles across go with the boat, and each skill aboard has its count.
 3. **Read the day.** It has a lane for the boat and for each team, the boat's calls, each team's last chance, and one briefing to copy. Its jobs are marked in the list.
 4. **Read the list.** Open a job to see its stages against the bad hours, slide its sailing time, read its last chance to leave, copy a briefing, or mark it *Leave out*. On its stages of work, the red hours include those with no way off. A job that doesn't fit shows where its best attempt gets stuck.
