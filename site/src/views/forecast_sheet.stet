@@ -4,27 +4,40 @@ import extra/data_table
 import extra/data_table/cells { Cell }
 import extra/data_table/grid
 import widgets/dialog
-import widgets/toasts
 import ../clock { hours_in_day, time_of_hour }
 import ../merge { merged_weather }
 import ../state
-import ../weather { Waves, Weather, Wind }
+import ../typed_weather { read_waves, read_wind }
+import ../weather { Weather }
 
-data HourRow { hour: Size, time: Text, wind: Wind, waves: Waves }
+// The cells are text, so that the grid takes any decimals. It refuses a whole paste at the first of
+// these conditions that a row breaks. They're on the row, and the numbers are optional, since the
+// grid would otherwise refuse a blank without saying what's needed.
+data HourRow { hour: Size, time: Text, wind: Text?, waves: Text? }
+  // If the times were merely skipped, a paste that began on one would put its waves in as wind.
+  where time == time_of_hour(hour), "From: the times are fixed, so start at a wind cell.",
+    read_wind(wind else "") is not none, "Wind (m/s): needs a number from 0 to 60.",
+    read_waves(waves else "") is not none, "Waves (m): needs a number from 0 to 20."
+
 HourRow is fields.Fields
 
-fn HourRow.weather(self) -> Weather { Weather { wind: @wind, waves: @waves } }
+fn HourRow.weather(self) -> Weather {
+  Weather {
+    wind: read_wind(@wind else "") else panic("a row's wind can be read"),
+    waves: read_waves(@waves else "") else panic("a row's waves can be read"),
+  }
+}
 
 pub view ForecastSheet(on.close) {
   live rows = List.filled_by(hours_in_day, hour => {
     weather = state.desk.forecast.hours[hour]
-    HourRow { hour, time: time_of_hour(hour), wind: weather.wind, waves: weather.waves }
+    HourRow { hour, time: time_of_hour(hour), wind: "{weather.wind}", waves: "{weather.waves}" }
   })
 
   live columns = [
     data_table.column("time", "From", sortable: false, width: 72),
-    data_table.column("wind", "Wind (m/s)", sortable: false, width: 96),
-    data_table.column("waves", "Waves (m)", sortable: false, width: 96),
+    data_table.column("wind", "Wind (m/s)", sortable: false, width: 96, numeric: true),
+    data_table.column("waves", "Waves (m)", sortable: false, width: 96, numeric: true),
   ]
   live table = data_table.table(@rows, row => row.time, @columns, is_paged: false)
   live cursor = grid.cursor(@table, can_edit: (_, _) => true, on.edit: save(value))
@@ -37,7 +50,7 @@ pub view ForecastSheet(on.close) {
   <dialog.Sheet side={:left} aria-label="Hourly forecast" on.close={on.close()}>
     <h2>"Hourly forecast"</h2>
     <small class="muted">
-      "Pick a cell and type, or paste two columns from a spreadsheet. Give the worst that's expected in each of the 24 hours, to one decimal."
+      "Pick a cell and type, or paste two columns from a spreadsheet. Give the worst that's expected in each of the 24 hours. Numbers are rounded up to a tenth."
     </small>
     <grid.Grid table={@table} cursor={@cursor} label="Wind and waves" class="hours"/>
     <footer>
@@ -50,12 +63,6 @@ pub view ForecastSheet(on.close) {
 
 // A paste may change many hours, and is one step for Undo.
 fn save(edits: [grid.Edit<HourRow>]) {
-  // If the times were merely skipped, a paste that began on one would put its waves in as wind.
-  if edits.any(change => change.after.time != change.before.time) {
-    toasts.show("The times are fixed, so nothing was changed. Start at a wind cell.", kind: :error)
-    return
-  }
-
   state.change(desk => {
     for change in edits {
       edit saved = desk.forecast.hours[change.after.hour]

@@ -1,4 +1,7 @@
+import json
 import test_tabs { BrowserTab, css, open_tab, role }
+import ../desk { Desk }
+import ../samples { Outlook }
 
 with test_tabs
 
@@ -12,6 +15,20 @@ fn open_sheet() -> BrowserTab {
 
 fn charted(tab: BrowserTab, measure: Str) -> List<Text> {
   tab.texts(css("[data-measure={measure}] .value"))
+}
+
+// The sheet's numbers, an hour at a time.
+fn in_sheet(tab: BrowserTab) -> List<Text> {
+  tab.texts(css("[role=grid] td")).filter(text => not text.is_blank() and not text.has(':'))
+}
+
+fn news(tab: BrowserTab) -> Text { tab.texts(css("dialog [role=status]")).join(" | ") }
+
+fn saved_desk(tab: BrowserTab) -> Desk { json.decode<Desk>(tab.stored(:local, "desk") else "") }
+
+fn go_to_waves_at(tab: BrowserTab, hour: Int) {
+  tab.press_in(hours_grid, "right")
+  for _ in 0..hour { tab.press("down") }
 }
 
 test "a number that's typed is kept by Done, without Enter" {
@@ -57,7 +74,8 @@ test "the cursor starts at the wind, and a paste that's a column out is refused"
   tab.paste(hours_grid, "3\t0.4")
   tab.click(css("td", text: "01:00"))
   tab.paste(hours_grid, "20\t0.5")
-  expect tab.has_text(css(".toast"), "nothing was changed")
+  expect news(tab)
+    == "Nothing was changed. In 01:00, From: the times are fixed, so start at a wind cell."
   tab.click("Done")
   expect charted(tab, "wind")[..2] == ["3.0", "12.0"]
 }
@@ -67,4 +85,117 @@ test "the keys reach the first wind cell as soon as the sheet is open" {
   tab.press_in("Type or paste", "enter")
   for key in ["3", "enter"] { tab.press(key) }
   expect charted(tab, "wind")[..2] == ["3.0", "12.0"]
+}
+
+test "pasted numbers are rounded, in the sheet and on the charts, as one step" {
+  tab = open_sheet()
+  before = saved_desk(tab)
+  tab.paste(hours_grid, "7.46\t1.28\n7.50\t1.200\n8.999999999999998\t0.06\n")
+  expect in_sheet(tab)[..8] == ["7.5", "1.3", "7.5", "1.2", "9.0", "0.1", "10.8", "1.8"]
+  tab.click("Done")
+  expect charted(tab, "wind")[..4] == ["7.5", "7.5", "9.0", "10.8"]
+  expect charted(tab, "waves")[..4] == ["1.3", "1.2", "0.1", "1.8"]
+  tab.click("Undo")
+  expect saved_desk(tab) == before and tab.is_disabled("Undo")
+}
+
+test "one paste may have points and commas, and another tab and a reload show the same" {
+  (other, tab) = (open_tab("/"), open_sheet())
+  tab.paste(hours_grid, "9,6\t0,87\r\n12.25\t1,300\r\n")
+  expect in_sheet(tab)[..4] == ["9.6", "0.9", "12.3", "1.3"]
+  tab.reload()
+  for shown in [tab, other] {
+    expect charted(shown, "wind")[..3] == ["9.6", "12.3", "11.5"]
+    expect charted(shown, "waves")[..3] == ["0.9", "1.3", "1.9"]
+  }
+}
+
+test "a whole day that's just under the closing window is rounded to it" {
+  tab = open_tab("/")
+  (wind, waves) = (charted(tab, "wind"), charted(tab, "waves"))
+  tab.click("Settled")
+  tab.click("Type or paste")
+  rows = Outlook.closing.forecast().hours.map(weather => {
+    hundredths = [weather.wind, weather.waves].map(value => value.units * 10 - 2)
+    hundredths.map(count => "{count / 100}.{(count % 100).zero_pad(2)}").join("\t")
+  })
+
+  expect rows[0] == "12.38\t2.08"
+  tab.paste(hours_grid, rows.join("\n"))
+  tab.click("Done")
+  expect charted(tab, "wind") == wind and charted(tab, "waves") == waves
+  expect tab.is_visible("9 of 12 jobs fit tomorrow") and tab.texts(css(".day-saved")) == ["976 MWh"]
+}
+
+// The limit for leaving is 1.4 m, and the pitch motor's team would leave at 15:30.
+test "typed waves that are over a limit by any amount change the day" {
+  tab = open_sheet()
+  go_to_waves_at(tab, 15)
+  tab.press("enter")
+  tab.type(css("[role=grid] input"), each("1,47", "1.41"))
+  tab.click("Done")
+  expect not tab.is_visible(role(:dialog)) and charted(tab, "waves")[15] == "1.5"
+  expect tab.is_visible("9 of 12 jobs fit tomorrow") and tab.texts(css(".day-saved")) == ["845 MWh"]
+  expect tab.texts(css(".day-job")).sorted()
+    == ["Clean the slip ring", "Mend the hydraulic leak", "Reset the tripped converter"]
+  expect tab.texts(css(".day-times"))[0].ends_with(" · 7 h 45 min at sea")
+}
+
+test "the top of each range is taken, and nothing beyond either end" {
+  tab = open_sheet()
+  tab.paste(hours_grid, "59.97\t20.000")
+  expect in_sheet(tab)[..2] == ["60.0", "20.0"]
+  before = saved_desk(tab)
+  tab.click(css("td", text: "12.0"))
+  wind = each("60.06", "-0.06", "1,2,3", "1.2,3", "gale", "60.01", "-0.01", " ")
+  tab.paste(hours_grid, wind)
+  expect news(tab) == "Nothing was changed. In 01:00, Wind (m/s): needs a number from 0 to 60."
+  tab.press("right")
+  tab.paste(hours_grid, "20.07")
+  expect news(tab) == "Nothing was changed. In 01:00, Waves (m): needs a number from 0 to 20."
+  expect saved_desk(tab) == before
+}
+
+test "a paste with a bad cell changes nothing, and the first one is named" {
+  tab = open_sheet()
+  before = saved_desk(tab)
+  (rest, needs) = each(
+    ("7.5\tcalm", "Waves (m): needs a number from 0 to 20."),
+    ("7.5\t\ngale\t1", "Waves (m): needs a number from 0 to 20."),
+    ("gale\t", "Wind (m/s): needs a number from 0 to 60."),
+    ("\n7.5\t1", "Wind (m/s): needs a number from 0 to 60."),
+  )
+  tab.paste(hours_grid, "7.46\t1.28\n{rest}")
+  expect news(tab) == "Nothing was changed. In 01:00, {needs}"
+  expect in_sheet(tab)[..4] == ["12.4", "2.1", "12.0", "2.0"]
+  tab.click("Done")
+  expect saved_desk(tab) == before and tab.is_disabled("Undo")
+}
+
+test "a paste changes only its own cells, and none if it runs past the end of the day" {
+  tab = open_tab("/")
+  tab.type("Date", "2027-03-05")
+  tab.click("Type or paste")
+  var expected = saved_desk(tab)
+  go_to_waves_at(tab, 22)
+  tab.paste(hours_grid, "0,11\n0,21\n0,31")
+  expect saved_desk(tab) == expected
+  tab.paste(hours_grid, "0,11\n0,21")
+  expected.forecast.hours[22].waves = 0.2
+  expected.forecast.hours[23].waves = 0.3
+  expect saved_desk(tab) == expected
+}
+
+test "numbers that round to what's already there leave nothing to undo" {
+  tab = open_sheet()
+  tab.paste(hours_grid, "12,38\t2.100")
+  expect in_sheet(tab)[..2] == ["12.4", "2.1"]
+  tab.click("Done")
+  expect tab.is_disabled("Undo")
+}
+
+test "the hint says that numbers are rounded" {
+  expect open_sheet()
+    .texts(css("dialog small"))[0]
+    .ends_with("in each of the 24 hours. Numbers are rounded up to a tenth.")
 }
