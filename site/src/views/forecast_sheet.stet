@@ -42,6 +42,15 @@ pub view ForecastSheet(on.close) {
   live table = data_table.table(@rows, row => row.time, @columns, is_paged: false)
   live cursor = grid.cursor(@table, can_edit: (_, _) => true, on.edit: save(value))
 
+  // Going to another cell drops an edit that won't do, and it's still needed to say why.
+  var last_edit: grid.Editing<HourRow>? = none
+
+  task remember_the_edit {
+    restart on @cursor.editing
+
+    if @cursor.editing is some(editing) { @last_edit = editing }
+  }
+
   task start_at_the_wind {
     @cursor.go_to(Cell { line: 0, column: 1 })
     Window.focus(@cursor.id)
@@ -53,12 +62,26 @@ pub view ForecastSheet(on.close) {
       "Pick a cell and type, or paste two columns from a spreadsheet. Give the worst that's expected in each of the 24 hours. Numbers are rounded up to a tenth."
     </small>
     <grid.Grid table={@table} cursor={@cursor} label="Wind and waves" class="hours"/>
+    <p class="news" role="status">{news_of(@cursor.news, @last_edit)}</p>
     <footer>
       <button class="primary" on.click={if @cursor.keep() { on.close() }}>
         "Done"
       </button>
     </footer>
   </dialog.Sheet>
+}
+
+// The grid only names the hour when it refuses a paste, so this adds it for a typed cell.
+fn news_of(news: Str, last_edit: grid.Editing<HourRow>?) -> Text {
+  editing = last_edit else return news
+  if editing.problem == news { return "In {editing.record.time}, {news}" }
+  if not news.ends_with("wasn't kept.") { return news }
+
+  var cells = Map.of(fields.values(editing.record), cell => (cell.name, cell.text))
+  cells[editing.column.field] = editing.text
+  problem =
+    fields.inspect<HourRow>(cells).filter_map(field => field.problem).first() else return news
+  "{news} In {editing.record.time}, {problem}"
 }
 
 // A paste may change many hours, and is one step for Undo.

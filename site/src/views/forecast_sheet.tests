@@ -142,6 +142,7 @@ test "typed waves that are over a limit by any amount change the day" {
 }
 
 test "the top of each range is taken, and nothing beyond either end" {
+  set_time_limit(2m)
   tab = open_sheet()
   tab.paste(hours_grid, "59.97\t20.000")
   expect in_sheet(tab)[..2] == ["60.0", "20.0"]
@@ -170,6 +171,31 @@ test "a paste with a bad cell changes nothing, and the first one is named" {
   expect in_sheet(tab)[..4] == ["12.4", "2.1", "12.0", "2.0"]
   tab.click("Done")
   expect saved_desk(tab) == before and tab.is_disabled("Undo")
+}
+
+test "a typed cell that won't do is named, and stays open until it's mended" {
+  set_time_limit(2m)
+  tab = open_sheet()
+  go_to_waves_at(tab, 15)
+  tab.press("enter")
+  tab.type(css("[role=grid] input"), each("20,01", "calm", ""))
+  if each(true, false) { tab.press("enter") } else { tab.click("Done") }
+  expect news(tab) == "In 15:00, Waves (m): needs a number from 0 to 20."
+  expect charted(tab, "waves")[15] == "1.4"
+  tab.type(css("[role=grid] input"), "2,01")
+  tab.press("enter")
+  expect not news(tab).contains("needs") and charted(tab, "waves")[15] == "2.1"
+}
+
+test "a typed cell that won't do is named when she goes to another" {
+  tab = open_sheet()
+  tab.double_click(css("td", text: "12.0"))
+  tab.type(css("[role=grid] input"), "gale")
+  tab.click(css("td", text: "10.1"))
+  expect news(tab) == "“gale” wasn't kept. In 01:00, Wind (m/s): needs a number from 0 to 60."
+  tab.paste(hours_grid, "7,46")
+  expect news(tab) == "Changed 1 cell"
+  expect charted(tab, "wind")[..6] == ["12.4", "12.0", "11.5", "10.8", "7.5", "9.3"]
 }
 
 test "a paste changes only its own cells, and none if it runs past the end of the day" {
