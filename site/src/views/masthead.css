@@ -37,10 +37,16 @@ h1 { margin: 0; font-size: 14px; font-weight: 600; letter-spacing: 0.02em; color
 .tools button:hover:enabled { background: #ffffff26 }
 .tools button:focus-visible { outline-color: #fff }
 
+/* Buttons for a finger are wide enough to reach the tallest turbine, so it has to pass below. */
+@media (pointer: coarse) {
+  .masthead { min-height: 186px }
+}
+
 @media (width < 820px) {
-  .masthead { padding: 14px 14px 84px }
+  /* The buttons have a row of their own, and the picture has the padding below it. */
+  .masthead { flex-direction: column; align-items: stretch; gap: 8px; padding: 14px 14px 96px }
   .words { max-width: none }
   .tally { font-size: 22px }
   .room { min-height: 4lh }
-  .tools { position: absolute; inset: auto auto 20px 10px; border-radius: 8px; background: #0e3a57 }
+  .tools { align-self: start; border-radius: 8px; background: #0e3a57 }
 }

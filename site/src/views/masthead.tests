@@ -1,0 +1,39 @@
+import test_tabs { BoundingBox, BrowserTab, css, open_blank_tab }
+
+with test_tabs
+
+fn overlaps(a: BoundingBox, b: BoundingBox) -> Bool {
+  a.x < b.x + b.width and b.x < a.x + a.width and a.y < b.y + b.height and b.y < a.y + a.height
+}
+
+// The square that each rotor's blades turn in. A blade is 43 long where its hub is 5.6 across.
+fn sweeps(tab: BrowserTab) -> List<BoundingBox> {
+  tab.bounding_boxes(css(".masthead .rotor + circle")).map(hub => {
+    reach = hub.width * 43.0 / 5.6
+    (x, y) = (hub.x + hub.width / 2.0, hub.y + hub.height / 2.0)
+    BoundingBox { x: x - reach, y: y - reach, width: 2.0 * reach, height: 2.0 * reach }
+  })
+}
+
+test "no button lies over a turbine, the boat or the advice" {
+  set_time_limit(2m)
+  tab = open_blank_tab()
+  if each(true, false) { tab.add_touch_screen() }
+  tab.visit("/")
+
+  // The advice is long on the first screen, and is one short sentence at +50%.
+  tab.type("Percent worse than forecast", each("0", "50"))
+
+  // A phone that's on its side is 844 wide.
+  for width in [320, 390, 667, 819, 844, 1280] {
+    tab.resize(width, 800)
+    buttons = tab.bounding_boxes(css(".masthead button"))
+    others = sweeps(tab)
+      + tab.bounding_boxes(css(".masthead :is(.platform, .steel, .boat, .words):not(.rotor *)"))
+    expect buttons.size == 3 and sweeps(tab).size == 5 and tab.count(css(".masthead .boat")) == 1
+    for button in buttons {
+      expect (width, others.filter(other => overlaps(button, other))) == (width, [])
+      expect 0.0 <= button.x and button.x + button.width <= F64(width)
+    }
+  }
+}
