@@ -40,12 +40,12 @@ Where the owner left a choice, these were decided:
 
 ## Typing and pasting the forecast
 
-- A wind or a wave height may have any number of decimals, after a point or a comma. A comma never separates thousands or columns, so 1,300 is 1.3, and a cell with two marks is refused.
+- A wind or a wave height may have any number of decimals, after a point or a comma. A comma never separates thousands or columns, so 1,300 is 1.3, and a cell with two marks is refused. It may have an exponent, as in 7.46E+00.
 - It's rounded to one decimal, which is what's shown, saved and planned by. A number that's exactly a tenth, however it's written, is kept as that tenth.
 - The ranges are 0 to 60 m/s and 0 to 20 m, going by the number as it was given, so 60.01 and -0.01 are refused. So is a blank or a word.
 - A paste is taken whole or not at all, changes no cell outside it, and is one step for Undo. A refusal names the first bad cell's hour and column, going along each row in turn, and says what it needs.
 
-The owner didn't say which way to round. **Numbers are rounded up,** and not to the nearest tenth, because the spec keeps every stage within its limits. Waves of 1.44 m are over a limit of 1.4 m, and would pass it if they became 1.4. Every digit counts, so even a spreadsheet's 1.4000000000000001 becomes 1.5.
+The owner didn't say which way to round. **Numbers are rounded up,** and not to the nearest tenth, because the spec keeps every stage within its limits. Waves of 1.44 m are over a limit of 1.4 m, and would pass it if they became 1.4. Every digit counts, so even a spreadsheet's 1.4000000000000001 becomes 1.5. The slider raises the rounded number.
 
 ## Using it
 
@@ -89,7 +89,7 @@ Where those are silent, these were decided:
 
 ## What's proved, and what's only tested
 
-These are proved for every backlog, boat, crew, shift and forecast. Most are stated in [promises.stet](site/src/promises.stet), [day_promises.stet](site/src/day_promises.stet) and [shortlist.stet](site/src/shortlist.stet). What makes a plan safe is in [plan.stet](site/src/plan.stet), and a day in [voyage.stet](site/src/voyage.stet).
+These are proved for every backlog, boat, crew, shift and forecast. Most are stated in [promises.stet](site/src/promises.stet), [day_promises.stet](site/src/day_promises.stet), [shortlist.stet](site/src/shortlist.stet) and [typed_weather.stet](site/src/typed_weather.stet). What makes a plan safe is in [plan.stet](site/src/plan.stet), and a day in [voyage.stet](site/src/voyage.stet).
 
 | About | Proved | Where the proof stops, and only tests go on |
 |-|-|-|
@@ -108,9 +108,10 @@ These are proved for every backlog, boat, crew, shift and forecast. Most are sta
 | The last chance to leave | Having stayed aboard, the crew could start leaving at any time from the planned one up to it, and get home within the limits and the shift. At any later time it couldn't. | Printing it, and the time in hand |
 | The date | There's a warning just when the forecast has no date, or one before today. The advice is then that warning and nothing else, and a briefing, for a job or the day, begins with it. The date has no say in the list. | Reading today from the device, noticing midnight, what sets the date, and how it's named |
 | A job that doesn't fit | If a skill, the crew's size or the shift is blamed, it really falls short. The weather is only blamed when none of them does. An attempt only ends before the boat has to be home if the crew would have no way off then. | Which stuck attempt is shown, and its wording |
+| A typed or pasted number | It's taken just when it's in range as it was given, and becomes the lowest tenth that's no lower. So an exact tenth is kept, and rounding never moves the weather to the other side of a limit. | Splitting the text into its sign, digits and decimal places, the refusals' words, and that a paste is taken whole and changes only its own cells |
 | What's entered | The list is for the desk's backlog, chosen boat, crew, shift and miles across, in its forecast or the line that's being drawn, with the slider applied. A line changes only its own measure, in the hours that it crosses. Adding, editing, marking or removing a job leaves the others alone, and no two jobs share an id. | The pointer, pasting, the forms, saving, Undo, merging two tabs' changes, and that an id is never used again |
 
-Every proof is about the rules' functions, and most assume that a call returns and doesn't panic. None is about state.stet, calendar.stet or a view, so it's only tested that the page calls those functions with the right values and shows what they return. One test compares the page with the rules over generated choices of sample forecast, boat, slider and sailing time, and others read back figures that were worked out by hand. The owner's cases for the way off, the date and the day are page tests. The sailing times that work, and their times home, are also compared with a slow model on generated days, and so are the day's energy and time at sea. Another test makes each kind of entry just after a second tab has changed all the others.
+Every proof is about the rules' functions, and most assume that a call returns and doesn't panic. None is about state.stet, calendar.stet or a view, so it's only tested that the page calls those functions with the right values and shows what they return. One test compares the page with the rules over generated choices of sample forecast, boat, slider and sailing time, and others read back figures that were worked out by hand. The owner's cases for the way off, the date, the day, pasted numbers and the phone's buttons are page tests. The sailing times that work, and their times home, are also compared with a slow model on generated days, and so are the day's energy and time at sea. Another test makes each kind of entry just after a second tab has changed all the others.
 
 A saved desk is checked at run time, as it's read. If a number is out of range, an id is repeated or the chosen boat doesn't exist, the page says that it couldn't be read and shows the sample day.
 

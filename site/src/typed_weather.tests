@@ -1,5 +1,3 @@
-import ./weather { Limit, Weather }
-
 fn as_wind(text: Str) -> Text { read_wind(text).map(wind => "{wind}") else "refused" }
 fn as_waves(text: Str) -> Text { read_waves(text).map(waves => "{waves}") else "refused" }
 
