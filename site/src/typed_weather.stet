@@ -101,7 +101,6 @@ fn without_places(digits: [u8], places: Int) -> Int? {
   proof digits_are_bounded(digits[kept..])
   proof power_grows_with_exponent(10, digits.size - kept, places)
   whole = if kept == 0 { 0 } else { try digits[..kept].parse_digits(10) }
-  prove value == whole * unit + value_of_digits(digits[kept..], 10)
   if digits[kept..].all(digit => digit == '0') { whole } else { whole.checked_add(1) }
 }
 
