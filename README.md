@@ -89,29 +89,31 @@ Where those are silent, these were decided:
 
 ## What's proved, and what's only tested
 
-These are proved for every backlog, boat, crew, shift and forecast. Most are stated in [promises.stet](site/src/promises.stet), [day_promises.stet](site/src/day_promises.stet), [shortlist.stet](site/src/shortlist.stet) and [typed_weather.stet](site/src/typed_weather.stet). What makes a plan safe is in [plan.stet](site/src/plan.stet), and a day in [voyage.stet](site/src/voyage.stet).
+The middle column is proved for every backlog, boat, crew, shift and forecast. **The proofs cover the calculations, and not the page.** It's only tested that the page hands them what was entered, and prints and draws their answers correctly. Most proofs also assume that the calculation finishes without an error.
 
-| About | Proved | Where the proof stops, and only tests go on |
+Most of the proved rules are stated in [promises.stet](site/src/promises.stet), [day_promises.stet](site/src/day_promises.stet), [shortlist.stet](site/src/shortlist.stet) and [typed_weather.stet](site/src/typed_weather.stet). What makes a plan safe is in [plan.stet](site/src/plan.stet), and a day in [voyage.stet](site/src/voyage.stet).
+
+| About | Proved | Only tested |
 |-|-|-|
-| The spec | Its three rules hold of the list. The third covers the slider, and any other change that lowers no hour's wind or waves. | |
-| A listed trip | It sails out, climbs aboard, does the work in order, leaves and sails home, inside the shift. Each transfer gets half an hour, and each passage its time at the boat's speed, rounded up. The boat is never out beyond its sailing limits, even while it waits. From the end of the climb to the end of leaving, the weather is always within the limits for leaving. | Printing and drawing its times |
-| The lists | If the crew can do a job and any safe plan in quarter hours exists, it's listed. Each job is in exactly one of the three lists, once, and it's *lost* just when only the slider rules it out. | The counts beside the boats and the slider |
+| The spec | Its three rules hold of the list. No job is added by the slider, or by any change to the forecast that lowers no hour's wind or waves. | |
+| A listed trip | It sails out, climbs aboard, does the work in order, leaves and sails home, inside the shift. Each transfer gets half an hour, and each passage its time at the boat's speed, rounded up. The boat is never out beyond its sailing limits, even while it waits. From the end of the climb to the end of leaving, the weather is always within the limits for leaving. | |
+| The lists | If the crew can do a job and any safe plan in quarter hours exists, it's listed. Each job is in exactly one of the three lists, once, and it's *lost* exactly when it would fit without the slider but doesn't with it. | The counts beside the boats and the slider |
 | The ranking | The jobs that fit are in order of energy saved, by the sum above, and ties keep the backlog's order. The slider never reorders them. | The order of the other two lists, and rounding to MWh |
 | The plan that's shown | No safe plan has less time at sea, and none that ties has more room under its limits, counting those for leaving over the whole stay. | Which is taken if they tie on both, and the hour and activity that are named as the closest call |
 | The slider | It raises every hour's wind and waves by its full percentage, and changes nothing else. Rounding up, and stopping at the top of the scale, never move the weather to the other side of a limit. | |
-| Margins | A job's margin is exactly the last position of the slider at which it fits. *Fragile* and *sturdy* mean what's said above. A sailing time's margin is exactly the last position at which some safe plan sails then. | When a row shows its warning |
-| A safe day | It has up to four jobs, at different turbines, in one trip. Each keeps every rule of a listed trip, its way off included. The boat has time for the hop between any two transfers, and the teams that are out never need more technicians, or holders of a skill, than the crew has. That a team has time for its work is checked on every call, as the work is booked. | That names which differ only in capitals are one turbine, and drawing the lanes and the boat's legs |
-| Which day | There's a day just when there's a candidate, and the candidates are the first twenty listed jobs that save something and aren't left out. No safe day of them saves more, and none that ties has less time at sea. A day of one job has its row's plan. With twenty candidates or fewer, worse weather never raises what it saves. | The other ties, why there's no day, the note about twenty, and that a worker's answer is only shown for the desk that it was asked about |
-| The day's margins | Its margin is exactly the last position of the slider at which its jobs fit into one trip, and its sailing time's is the last at which they do from that time. The grades mean what they do for a job. A fragile day comes with the best one at +10%, if there is one. | The words of the advice, and when the day shows its warning |
-| A team's last chance | It could start leaving at any time from the planned one up to it, with the boat then fetching the others who are out, in their planned order, and getting home. At any later time it couldn't. | Printing it, the time in hand, and the words of the day's briefing |
-| An opened job | At its row's sailing time, it has the row's plan. At any time that has a safe plan, it has one that sails then, and the stages that it draws are that plan's. The green times are exactly those. Whether or not it gets stuck, no attempt has the crew working, waiting or marked as stuck aboard with no way off. | The words of the verdict and the briefing, and the red hours |
-| The last chance to leave | Having stayed aboard, the crew could start leaving at any time from the planned one up to it, and get home within the limits and the shift. At any later time it couldn't. | Printing it, and the time in hand |
-| The date | There's a warning just when the forecast has no date, or one before today. The advice is then that warning and nothing else, and a briefing, for a job or the day, begins with it. The date has no say in the list. | Reading today from the device, noticing midnight, what sets the date, and how it's named |
-| A job that doesn't fit | If a skill, the crew's size or the shift is blamed, it really falls short. The weather is only blamed when none of them does. An attempt only ends before the boat has to be home if the crew would have no way off then. | Which stuck attempt is shown, and its wording |
-| A typed or pasted number | It's taken just when it's in range as it was given, and becomes the lowest tenth that's no lower. So an exact tenth is kept, and rounding never moves the weather to the other side of a limit. | Splitting the text into its sign, digits and decimal places, the refusals' words, and that a paste is taken whole and changes only its own cells |
+| Margins | A job's margin is the last position of the slider at which it has some safe plan. A sailing time's is the last at which some safe plan sails then. **That needn't be the plan that's shown,** whose own times may give out much sooner, and the same goes for the day. A job is *fragile* if 10% worse rules it out, and *sturdy* if it survives 25%. | When a row shows its warning |
+| A safe day | It has up to four jobs, at different turbines, in one trip. Each keeps every rule of a listed trip, its way off included. The boat has time for the estimated hop between any two transfers. The teams that are out never need more technicians than the crew has, or more holders of any one skill, though one person with two skills may be counted twice. That a team has time for its work is checked on every call, as the work is booked. | That names which differ only in capitals are one turbine, and the boat's legs between its calls |
+| Which day | The candidates are the first twenty listed jobs that save something and aren't left out. There's a day whenever there's a candidate. No safe day of them saves more, and none that ties has less time at sea. A day of one job has its row's plan. Worse weather never raises what it saves, unless more than twenty jobs could have been candidates in the calmer weather. | The other ties, why there's no day, the note about twenty, and that a day which took a moment to find is only shown if nothing has changed meanwhile |
+| The day's margins | Its margin is the last position of the slider at which its jobs fit into one trip, in any order. Its sailing time's is the last at which they do from that time. The grades mean what they do for a job. A fragile day comes with the best one at +10%, if there is one. | The words of the advice, and when the day shows its warning |
+| A team's last chance | The team could start leaving at any time from the planned one up to its last chance, and no later. The boat could then fetch the others who are out at the team's planned leaving, in their planned order, and get home. **That leaves out teams that are dropped off later,** whose jobs would be given up. | The time in hand, and the words of the day's briefing |
+| An opened job | At its row's sailing time, it has the row's plan. At any time that has a safe plan, it has one that sails then, and the stages that it draws are that plan's. The green times are exactly those. Even at a time that doesn't work, the crew is never shown working or waiting aboard with no way off. | The words of the verdict and the briefing, and the red hours |
+| The last chance to leave | Having stayed aboard, the crew could start leaving at any time from the planned one up to its last chance, and get home within the limits and the shift. At any later time it couldn't. | The time in hand |
+| The date | There's a warning exactly when the forecast has no date, or one before today. The advice is then that warning and nothing else, and a briefing, for a job or the day, begins with it. The date has no say in the list. | Reading today from the device, noticing midnight, what sets the date, and how it's named |
+| A job that doesn't fit | If a skill, the crew's size or the shift is blamed, it really falls short. The weather is only blamed when none of them does. If an opened job's attempt is cut short for want of a way off, the weather then really is over the limits for leaving. | Which stuck attempt its row shows, that the crew has a way off in that one, and the reason's words |
+| A typed or pasted number | Once it's been read, it's taken exactly when it's in range before rounding, and is rounded up to a tenth. An exact tenth is kept. With the slider at 0, rounding never moves the weather to the other side of a limit. Above 0, it may rule out an hour that the number as given would pass. | Reading the text as a number, with its point or comma. Refusals, and that a paste is taken whole and changes only its own cells |
 | What's entered | The list is for the desk's backlog, chosen boat, crew, shift and miles across, in its forecast or the line that's being drawn, with the slider applied. A line changes only its own measure, in the hours that it crosses. Adding, editing, marking or removing a job leaves the others alone, and no two jobs share an id. | The pointer, pasting, the forms, saving, Undo, merging two tabs' changes, and that an id is never used again |
 
-Every proof is about the rules' functions, and most assume that a call returns and doesn't panic. None is about state.stet, calendar.stet or a view, so it's only tested that the page calls those functions with the right values and shows what they return. One test compares the page with the rules over generated choices of sample forecast, boat, slider and sailing time, and others read back figures that were worked out by hand. The owner's cases for the way off, the date, the day, pasted numbers and the phone's buttons are page tests. The sailing times that work, and their times home, are also compared with a slow model on generated days, and so are the day's energy and time at sea. Another test makes each kind of entry just after a second tab has changed all the others.
+No proof is about state.stet, calendar.stet or a view. One test compares the page with the rules over generated choices of sample forecast, boat, slider and sailing time, and others read back figures that were worked out by hand. The owner's cases for the way off, the date, the day, pasted numbers and the phone's buttons are page tests. The sailing times that work, and their times home, are also compared with a slow model on generated days, and so are the day's energy and time at sea. Another test makes each kind of entry just after a second tab has changed all the others.
 
 A saved desk is checked at run time, as it's read. If a number is out of range, an id is repeated or the chosen boat doesn't exist, the page says that it couldn't be read and shows the sample day.
 
