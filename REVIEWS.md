@@ -34,3 +34,43 @@ These were seen, and aren't counted as bugs. Each starts from the sample desk. R
    - In a paste of two columns, a row with one number and no tab keeps that hour's old waves. With the tab, it's refused as a blank.
 
 On a screen 320 wide, the sample forecasts' buttons also run off the right edge.
+
+## 9 January 2027, a second review, at 8544ed8
+
+The code hasn't changed since the first review, so its bug is still open.
+
+### What was tried
+
+All of it was on the released page, in Chromium. No unsafe plan was found.
+
+- **Opened jobs.** A separate model checked about 15,000 sailing times on 392 generated desks, with and without the slider. It compared the green times, the red hours, the time home, the last chance, the closest call's figure, how far a stuck attempt gets, the times in its reason, and the counts beside the boats. Nothing differed. The rows' headlines led to bug 2.
+- **Changing earlier entries.** About 1,400 random edits, drawings, Undos and Redos, compared after every fifth with the same desk freshly loaded. Nothing was stale, and nothing panicked.
+- **Forms and the sheet.** Escape and double clicks in the forms, a bad number followed by another edit, pasting into a selected block or an open cell, blank and quoted rows, and dates typed across the end of a month or a year.
+- **The browser.** Going Back after another tab's change, a save without the newer fields, blocked storage, a worker that can't start, changes while a day is being worked out, scrolling over a chart by emulated touch, and high contrast.
+
+### Bugs
+
+Both are small.
+
+**1. Escape discards a changed form without asking, if the changes are numbers that it won't take.**
+
+- *Input:* On the sample desk, open *Speed and limits*. Type the six waves limits with commas, as the sheet allows: `2,0`, `1,3`, `1,4`, `2,0`, `1,6` and `1,2`. Press Save, which is refused with "This isn't valid.", and then Escape. The same happens in *Edit job* with `45.5` miles.
+- *Right answer:* "Discard your changes?". README.md says that Escape asks before it discards a form that's been changed, and it does ask if the same six have points.
+- *What it did:* The form closed with no question or notice, and all six entries were lost. The looser limits stayed, so nine jobs fit, where hers allow seven.
+
+**2. A row says "Runs out of shift" when it's the wind that stops the job.**
+
+- *Input:* On the sample desk, paste waves of 1.0 m all day, and wind of 12 m/s except for 5 at 09:00, 10:00 and 23:00. Set the shift to 05:00–13:00, and read the pitch motor's row.
+- *Right answer:* A reason that doesn't blame the shift. README.md keeps those words for when "the rest of the forecast wouldn't have stopped it". Here the crew is ready to lower the old motor at 13:00, and the wind is over the limit for lifting for the next ten hours.
+- *What it did:* The row says "Runs out of shift", and the opened job's reason blames only the shift. No later *Home by* makes it fit, and each from 14:00 to 23:00 gives "No window for lifting". With 12 m/s at 23:00 too, the 13:00 shift gives "Couldn't finish in time".
+
+### For the owner to decide
+
+These were seen, and aren't counted as bugs. Each starts from the sample desk.
+
+1. **A job that's in the day has two briefings, which disagree.** The pitch motor's row is marked "In the day", but its *Copy briefing* says to sail at 07:30, with 1 h 45 min in hand. The day's sails at 06:00, and gives that team no time in hand. The list says that each job is judged alone, but the copied text doesn't.
+2. **One tap on a chart changes the forecast.** On a phone, where every other hour's number is hidden, a tap on the waves for 17:00 saved 1.0 m in place of 1.7. Undo takes it back, but she may not know that she changed anything.
+3. **A turbine's name is cut to eight characters.** Paste `WTG-A-001` for the pitch motor and `WTG-A-002` for the converter. Both are saved as `WTG-A-00`, which the advice then names. They count as one turbine, so the day falls from 976 to 906 MWh.
+4. **Two more ways for the sheet to keep a number that she didn't mean,** like the first review's seventh point. Double-clicking the waves for 15:00 and pasting `3` gives 1.43, which is saved as 1.5. The down arrow doesn't leave a cell that's being typed in, so `1.3`, down, `2` gives 1.32 in one hour and leaves the next alone.
+5. **Adding or removing a stage puts a bad number back to the old one.** In *Edit job*, `45.5` miles goes back to 22, and Save then takes 22. A notice quotes what she typed, but doesn't name the field or say that it needs a whole number.
+6. **In high contrast (forced colors), the charts' bars and each activity's hours aren't drawn.** The numbers and the words remain.
