@@ -225,3 +225,41 @@ test "the hint says that numbers are rounded" {
     .texts(css("dialog small"))[0]
     .ends_with("in each of the 24 hours. Numbers are rounded up to a tenth.")
 }
+
+const cell_editor = css("[role=grid] input")
+
+fn type_waves_at_three(text: Str) -> BrowserTab {
+  tab = open_sheet()
+  go_to_waves_at(tab, 15)
+  tab.press("enter")
+  tab.type(cell_editor, text)
+  tab
+}
+
+// What's beside the sheet is its backdrop, which counts as the dialog itself.
+fn click_beside(tab: BrowserTab) {
+  tab.point_at(css("dialog"), 900.0, 400.0)
+  tab.pointer_down()
+  tab.pointer_up()
+}
+
+fn tap_beside(tab: BrowserTab) {
+  tab.finger_down(css("dialog"), 900.0, 400.0)
+  tab.finger_up()
+}
+
+test "a click beside the sheet refuses a bad number, and keeps it once it's mended" {
+  set_time_limit(2m)
+  (typed, is_tap) = (each("2,47 m", "24,7"), each(false, true))
+  tab = type_waves_at_three(typed)
+  if is_tap { tap_beside(tab) } else { click_beside(tab) }
+  expect tab.is_visible(role(:dialog)) and tab.value(cell_editor) == typed
+  expect news(tab) == "In 15:00, Waves (m): needs a number from 0 to 20."
+  expect tab.attribute(css("[aria-label=Undo]"), "disabled") is not none
+
+  tab.type(cell_editor, "2,47")
+  if is_tap { tap_beside(tab) } else { click_beside(tab) }
+  expect not tab.is_visible(role(:dialog)) and charted(tab, "waves")[15] == "2.5"
+  expect tab.is_visible("5 of 12 jobs fit tomorrow") and tab.texts(css(".day-saved")) == ["845 MWh"]
+  expect tab.texts(css(".day-times"))[0].starts_with("06:15–14:00")
+}
