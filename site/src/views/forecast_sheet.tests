@@ -1,5 +1,5 @@
 import json
-import test_tabs { BrowserTab, css, open_tab, role }
+import test_tabs { BrowserTab, css, in_row, open_tab, role, wait }
 import ../desk { Desk }
 import ../samples { Outlook }
 
@@ -230,8 +230,7 @@ const cell_editor = css("[role=grid] input")
 
 fn type_waves_at_three(text: Str) -> BrowserTab {
   tab = open_sheet()
-  go_to_waves_at(tab, 15)
-  tab.press("enter")
+  tab.double_click(in_row("15:00", css("td", text: "1.4")))
   tab.type(cell_editor, text)
   tab
 }
@@ -262,4 +261,68 @@ test "a click beside the sheet refuses a bad number, and keeps it once it's mend
   expect not tab.is_visible(role(:dialog)) and charted(tab, "waves")[15] == "2.5"
   expect tab.is_visible("5 of 12 jobs fit tomorrow") and tab.texts(css(".day-saved")) == ["845 MWh"]
   expect tab.texts(css(".day-times"))[0].starts_with("06:15–14:00")
+}
+
+type WayOut =
+  | enter
+  | tab_key
+  | done
+  | other_cell
+  | other_cells_editor
+  | heading
+  | escape_outside_the_cell
+  | click_beside
+  | tap_beside
+  | swipe
+  | back_button
+
+fn leave_cell(tab: BrowserTab, way: WayOut) {
+  match way {
+    :enter => tab.press("enter")
+    :tab_key => tab.press("tab")
+    :done => tab.click("Done")
+    :other_cell => tab.click(css("td", text: "8.8"))
+    :other_cells_editor => tab.double_click(css("td", text: "8.8"))
+    :heading => tab.click(css("dialog h2"))
+    :escape_outside_the_cell => tab.press_in("Done", "escape")
+    :click_beside => click_beside(tab)
+    :tap_beside => tap_beside(tab)
+    :swipe => {
+      tab.finger_down(css("dialog h2"), 280.0, 10.0)
+      tab.finger_move(css("dialog h2"), 0.0, 10.0)
+      tab.finger_up()
+    }
+    :back_button => tab.fire_event(css("dialog"), "cancel")
+  }
+
+  wait(1s)
+}
+
+test "however she leaves a cell, its number is either saved or refused where she can see it" {
+  set_time_limit(5m)
+  (way, is_good) = (each(WayOut.all), each(true, false))
+  tab = type_waves_at_three(if is_good { "2,47" } else { "2,47 m" })
+  leave_cell(tab, way)
+  expect saved_desk(tab).forecast.hours[15].waves == if is_good { 2.5 } else { 1.4 }
+  if is_good { return }
+  expect news(tab).ends_with("In 15:00, Waves (m): needs a number from 0 to 20.")
+  expect news(tab).starts_with("“2,47 m” wasn't kept.") or tab.value(cell_editor) == "2,47 m"
+  expect tab.bounding_box(css("dialog")).x == 0.0
+}
+
+test "a refusal lasts while she types in the next cell, until that's kept" {
+  tab = type_waves_at_three("2,47 m")
+  leave_cell(tab, :other_cells_editor)
+  tab.type(cell_editor, "9")
+  expect news(tab) == "“2,47 m” wasn't kept. In 15:00, Waves (m): needs a number from 0 to 20."
+  tab.press("enter")
+  expect not news(tab).contains("needs") and charted(tab, "wind")[14] == "9.0"
+}
+
+test "Escape in a cell gives up that edit, and the next one closes the sheet" {
+  tab = type_waves_at_three(each("2,47", "2,47 m"))
+  tab.press("escape")
+  expect tab.is_visible(role(:dialog)) and tab.count(cell_editor) == 0
+  tab.press("escape")
+  expect not tab.is_visible(role(:dialog)) and tab.is_disabled("Undo")
 }
