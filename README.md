@@ -44,6 +44,7 @@ Where the owner left a choice, these were decided:
 - It's rounded to one decimal, which is what's shown, saved and planned by. A number that's exactly a tenth, however it's written, is kept as that tenth.
 - The ranges are 0 to 60 m/s and 0 to 20 m, going by the number as it was given, so 60.01 and -0.01 are refused. So is a blank or a word.
 - A paste is taken whole or not at all, changes no cell outside it, and is one step for Undo. A refusal names the first bad cell's hour and column, going along each row in turn, and says what it needs.
+- Any way of closing the sheet, such as a click or a tap outside it, does what *Done* does. It keeps a good number and closes, or stays open with her text and the refusal. Escape in a cell gives up that edit. Going to another cell drops a bad number, and the sheet says so until the next entry.
 
 The owner didn't say which way to round. **Numbers are rounded up,** and not to the nearest tenth, because the spec keeps every stage within its limits. Waves of 1.44 m are over a limit of 1.4 m, and would pass it if they became 1.4. Every digit counts, so even a spreadsheet's 1.4000000000000001 becomes 1.5. The slider raises the rounded number.
 

@@ -40,7 +40,10 @@ pub view ForecastSheet(on.close) {
     data_table.column("waves", "Waves (m)", sortable: false, width: 96, numeric: true),
   ]
   live table = data_table.table(@rows, row => row.time, @columns, is_paged: false)
-  live cursor = grid.cursor(@table, can_edit: (_, _) => true, on.edit: save(value))
+  live cursor = grid.cursor(@table, can_edit: (_, _) => true, on.edit: {
+    @dropped = ""
+    save(value)
+  })
 
   // Going to another cell drops an edit that won't do, and it's still needed to say why.
   var last_edit: grid.Editing<HourRow>? = none
@@ -51,31 +54,48 @@ pub view ForecastSheet(on.close) {
     if @cursor.editing is some(editing) { @last_edit = editing }
   }
 
+  // Opening a cell clears the grid's news, so a double click would drop an edit without a word.
+  var dropped = ""
+
+  task remember_what_was_dropped {
+    restart on @cursor.news
+
+    if @cursor.news.is_empty() { return }
+    @dropped = if is_about_a_drop(@cursor.news) { news_of(@cursor.news, @last_edit) } else { "" }
+  }
+
   task start_at_the_wind {
     @cursor.go_to(Cell { line: 0, column: 1 })
     Window.focus(@cursor.id)
   }
 
-  <dialog.Sheet side={:left} aria-label="Hourly forecast" on.close={on.close()}>
+  // An edit that won't do holds the sheet open, so that she sees why.
+  fn finish() {
+    if @cursor.keep() { on.close() }
+  }
+
+  <dialog.Sheet side={:left} aria-label="Hourly forecast" on.close={finish()}>
     <h2>"Hourly forecast"</h2>
     <small class="muted">
       "Pick a cell and type, or paste two columns from a spreadsheet. Give the worst that's expected in each of the 24 hours. Numbers are rounded up to a tenth."
     </small>
     <grid.Grid table={@table} cursor={@cursor} label="Wind and waves" class="hours"/>
-    <p class="news" role="status">{news_of(@cursor.news, @last_edit)}</p>
+    <p class="news" role="status">
+      if @cursor.news.is_empty() { {@dropped} } else { {news_of(@cursor.news, @last_edit)} }
+    </p>
     <footer>
-      <button class="primary" on.click={if @cursor.keep() { on.close() }}>
-        "Done"
-      </button>
+      <button class="primary" on.click={finish()}>"Done"</button>
     </footer>
   </dialog.Sheet>
 }
+
+fn is_about_a_drop(news: Str) -> Bool { news.ends_with("wasn't kept.") }
 
 // The grid only names the hour when it refuses a paste, so this adds it for a typed cell.
 fn news_of(news: Str, last_edit: grid.Editing<HourRow>?) -> Text {
   editing = last_edit else return news
   if editing.problem == news { return "In {editing.record.time}, {news}" }
-  if not news.ends_with("wasn't kept.") { return news }
+  if not is_about_a_drop(news) { return news }
 
   var cells = Map.of(fields.values(editing.record), cell => (cell.name, cell.text))
   cells[editing.column.field] = editing.text
