@@ -117,3 +117,13 @@ test "Escape asks before it throws away a job that's being typed in" {
   tab.click("Discard")
   expect not tab.is_visible(role(:dialog)) and tab.is_disabled("Undo")
 }
+
+test "Escape asks about miles that couldn't be saved, and Discard leaves nothing to undo" {
+  tab = open_tab("/")
+  if each(true, false) { begin_edit(tab, "Swap the pitch motor") } else { tab.click("Add a job") }
+  tab.type("Nautical miles out", each("45.5", ""))
+  tab.press("escape")
+  expect tab.is_visible("Discard your changes?")
+  tab.click("Discard")
+  expect tab.count(css("dialog")) == 0 and tab.is_disabled("Undo")
+}
