@@ -127,3 +127,13 @@ test "Escape asks about miles that couldn't be saved, and Discard leaves nothing
   tab.click("Discard")
   expect tab.count(css("dialog")) == 0 and tab.is_disabled("Undo")
 }
+
+test "a number that won't do stays in its field while stages are added and removed" {
+  tab = open_tab("/")
+  begin_edit(tab, "Swap the pitch motor")
+  tab.type("Nautical miles out", "45.5")
+  for button in ["Add a stage", "Remove stage 4", "Save"] {
+    tab.click(button)
+    expect tab.value("Nautical miles out") == "45.5"
+  }
+}
