@@ -56,7 +56,7 @@ The owner didn't say which way to round. **Numbers are rounded up,** and not to 
 4. **Read the list.** Open a job to see its stages against the bad hours, slide its sailing time, read its last chance to leave, copy a briefing, or mark it *Leave out*. On its stages of work, the red hours include those with no way off. A job that doesn't fit shows where its best attempt gets stuck.
 5. **Ask what happens if it's worse.** The slider raises every hour's wind and waves by up to 50%. A job is *fragile* if 10% would rule it out, and *sturdy* if it survives 25%. If the sailing time that's shown gives out sooner than the job, its row says so. The day is graded in the same way, for its jobs in one trip, and if it's fragile the advice adds the best day at +10%.
 
-Jobs can be added, edited and removed, and Undo takes back the changes made since the page was opened, up to 200. Escape asks before it discards a form that's been changed, but Cancel and a reload don't.
+Jobs can be added, edited and removed, and Undo takes back the changes made since the page was opened, up to 200. Escape asks before it discards a form that's been changed, whether or not it could be saved, but Cancel and a reload don't. What a form won't take stays in its field as it was typed, and Save says why below it.
 
 Tabs share what's entered, and each saves only what was changed in it. If two change the same thing, the later save wins, and a job's list of stages counts as one thing. A change in another tab clears this one's Undo.
 

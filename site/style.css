@@ -68,6 +68,11 @@ html, body { background: var(--paper); font-variant-numeric: tabular-nums }
   background: var(--activity);
 }
 
+/* A field in a row of them, with room below for a refusal, so that the row stays level. */
+.entry { display: grid; grid-row: span 2; grid-template-rows: subgrid; row-gap: 0 }
+.entry > label { align-self: end }
+.entry > .field-error { margin-top: 4px }
+
 /* The boat, crew and shift move below the board. */
 @media (width < 1200px) {
   .page { grid-template-columns: minmax(0, 1fr) }

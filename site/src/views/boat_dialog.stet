@@ -1,4 +1,5 @@
 // The chosen boat's name, speed and limits. Nothing changes until they're saved.
+import editing { Draft }
 import fields
 import extra/data_table
 import widgets/dialog
@@ -11,6 +12,8 @@ import ./discarding { may_discard }
 data LimitRow { activity: Activity, wind: WindLimit, waves: WavesLimit }
 LimitRow is fields.Fields
 
+data BoatEntry { name: Text, knots: Knots, rows: List<LimitRow> }
+
 fn rows_of(boat: Boat) -> List<LimitRow> {
   Activity.all.map(activity => {
     limit = boat.limits.of(activity)
@@ -20,43 +23,47 @@ fn rows_of(boat: Boat) -> List<LimitRow> {
 
 pub view BoatDialog(position: Size, on.close) {
   var seen = copy state.desk.fleet[position]
-  var name = copy @seen.name
-  var knots: Knots = @seen.knots
-  var rows = rows_of(@seen)
+  live opened = BoatEntry { name: @seen.name, knots: @seen.knots, rows: rows_of(@seen) }
+
+  // allow(unchecked-edit): only what she changed is saved, as merge.stet says.
+  var draft = Draft.of(@opened)
 
   live columns = [
     data_table.column("activity", "Activity", sortable: false, width: 130),
     data_table.column("wind", "Wind (m/s)", sortable: false, width: 72),
     data_table.column("waves", "Waves (m)", sortable: false, width: 72),
   ]
-  live table = data_table.table(@rows, row => row.activity.name, @columns, is_paged: false)
+  live table = data_table.table(@opened.rows, row => row.activity.name, @columns, is_paged: false)
 
-  fn edited() -> Boat {
-    var boat = Boat { ..@seen, name: @name.trim(), knots: @knots }
-    for row in @rows {
+  fn save(entry: BoatEntry) {
+    var boat = Boat { ..@seen, name: entry.name.trim(), knots: entry.knots }
+    for row in entry.rows {
       boat.limits.set(row.activity, Limit { wind: row.wind, waves: row.waves })
     }
 
-    boat
-  }
-
-  fn save() {
-    state.update_boat(position, @seen, edited())
+    state.update_boat(position, @seen, boat)
     on.close()
   }
 
   <dialog.AlertDialog
     aria-label="Speed and limits"
     role="dialog"
-    on.close={if await may_discard(edited() != @seen) { await on.close() }}
+    on.close={if await may_discard(@draft.value() != @opened) { await on.close() }}
   >
-    <form on.submit={save()}>
+    <form edits={edit @draft} key={position} on.submit={save(form)}>
       <h2>"Speed and limits"</h2>
       <div class="pair">
-        <label>
-          "Boat's name" <input required pattern=".*\\S.*" maxlength="24" value={edit @name}/>
-        </label>
-        <label>"Speed in knots" <input required inputmode="numeric" value={edit @knots}/></label>
+        <div class="entry">
+          <label>
+            "Boat's name"
+            <input required pattern=".*\\S.*" maxlength="24" value={edit @draft.name}/>
+          </label>
+        </div>
+        <div class="entry">
+          <label>
+            "Speed in knots" <input required inputmode="numeric" value={edit @draft.knots}/>
+          </label>
+        </div>
       </div>
       <data_table.Table table={@table} label="Limits" cards={false}>
         view cell(row, field) {
@@ -66,13 +73,13 @@ pub view BoatDialog(position: Size, on.close) {
               required
               inputmode="decimal"
               aria-label="{label}: wind limit"
-              value={edit @rows[at].wind}
+              value={edit @draft.rows[at].wind}
             />
             "waves" => <input
               required
               inputmode="decimal"
               aria-label="{label}: waves limit"
-              value={edit @rows[at].waves}
+              value={edit @draft.rows[at].waves}
             />
             else => <span class="activity" data-activity={row.activity.name}>{label}</span>
           }

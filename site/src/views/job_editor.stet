@@ -1,4 +1,5 @@
 // The form for adding a job or changing one. Nothing changes until it's saved.
+import editing { Draft }
 import widgets/dialog
 import widgets/toasts
 import ../job { Job }
@@ -6,7 +7,7 @@ import ../plan { Stage }
 import ../state
 import ./discarding { may_discard }
 import ./skill_chips { SkillChips }
-import ./work_editor { WorkEditor, drafts_of }
+import ./work_editor { StageRow, WorkEditor, rows_of }
 
 type Editing = new_job | existing(Job)
 
@@ -49,21 +50,23 @@ fn add(job: Job) {
   })
 }
 
+// The stages are edited as `work`, where they have ids, and not in the job.
+data JobEntry { job: Job, work: List<StageRow> }
+
 view JobForm(heading: Str, job: Job, on.save: Job) {
-  var draft = copy job
-  var work = drafts_of(job.work)
+  live opened = JobEntry { job, work: rows_of(job.work) }
 
-  fn edited() -> Job {
-    Job {
-      ..@draft,
-      title: @draft.title.trim(),
-      turbine: @draft.turbine.trim(),
-      work: @work.map(row => Stage { ..row.stage, name: row.stage.name.trim() }),
-    }
-  }
+  // allow(unchecked-edit): only what she changed is saved, as merge.stet says.
+  var draft = Draft.of(@opened)
 
-  fn save() {
-    on.save(edited())
+  fn save(entry: JobEntry) {
+    on.save(Job {
+      ..entry.job,
+      title: entry.job.title.trim(),
+      turbine: entry.job.turbine.trim(),
+      work: entry.work.map(row => Stage { ..row.stage, name: row.stage.name.trim() }),
+    })
+
     @editing = none
   }
 
@@ -71,30 +74,45 @@ view JobForm(heading: Str, job: Job, on.save: Job) {
     class="editor"
     role="dialog"
     aria-label={heading}
-    on.close={if await may_discard(edited() != job) { @editing = none }}
+    on.close={if await may_discard(@draft.value() != @opened) { @editing = none }}
   >
-    <form on.submit={save()}>
+    <form edits={edit @draft} key={job.id} on.submit={save(form)}>
       <h2>{heading}</h2>
       <div class="fields">
-        <label class="title-field">
-          "Job" <input required pattern=".*\\S.*" maxlength="60" value={edit @draft.title}/>
-        </label>
-        <label>
-          "Turbine" <input required pattern=".*\\S.*" maxlength="8" value={edit @draft.turbine}/>
-        </label>
-        <label>
-          "Nautical miles out" <input required inputmode="numeric" value={edit @draft.miles}/>
-        </label>
-        <label>
-          "Percent of output lost"
-          <input required inputmode="numeric" value={edit @draft.percent_lost}/>
-        </label>
-        <label>
-          "Technicians needed" <input required inputmode="numeric" value={edit @draft.hands}/>
-        </label>
+        <div class="entry title-field">
+          <label>
+            "Job" <input required pattern=".*\\S.*" maxlength="60" value={edit @draft.job.title}/>
+          </label>
+        </div>
+        <div class="entry">
+          <label>
+            "Turbine"
+            <input required pattern=".*\\S.*" maxlength="8" value={edit @draft.job.turbine}/>
+          </label>
+        </div>
+        <div class="entry">
+          <label>
+            "Nautical miles out" <input required inputmode="numeric" value={edit @draft.job.miles}/>
+          </label>
+        </div>
+        <div class="entry">
+          <label>
+            "Percent of output lost"
+            <input required inputmode="numeric" value={edit @draft.job.percent_lost}/>
+          </label>
+        </div>
+        <div class="entry">
+          <label>
+            "Technicians needed" <input required inputmode="numeric" value={edit @draft.job.hands}/>
+          </label>
+        </div>
       </div>
-      <SkillChips legend="Skills needed" skills={@draft.skills} on.pick={@draft.skills = value}/>
-      <WorkEditor rows={edit @work}/>
+      <SkillChips
+        legend="Skills needed"
+        skills={@draft.job.skills.value() else panic("a skill is only ever ticked")}
+        on.pick={@draft.job.skills.set(value)}
+      />
+      <WorkEditor rows={edit @draft.work}/>
       <footer>
         <button type="button" on.click={@editing = none}>"Cancel"</button>
         <button class="primary">"Save"</button>

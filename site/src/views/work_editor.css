@@ -6,3 +6,4 @@
 .stage-fields > input { flex: 1 1 10rem; width: auto; min-width: 0 }
 .stage-fields select { width: auto }
 .stage-fields label { white-space: nowrap }
+.stage-fields :global(.field-error) { order: 1; flex: 1 0 100%; margin: 0 }

@@ -1,4 +1,5 @@
 // The stages of a job's work, to change and put in order.
+import editing { Draft }
 import icons { Icon }
 import extra/sortable { Sortable }
 import ../clock { length_of }
@@ -6,20 +7,28 @@ import ../limits { Activity }
 import ../plan { Stage }
 
 // A stage has no identity of its own, so it's lent an id while it can be moved about.
-pub data StageDraft { key id: Int, stage: Stage }
+pub data StageRow { key id: Int, stage: Stage }
 
-pub fn drafts_of(stages: [Stage]) -> List<StageDraft> {
-  List.filled_by(stages.size, i => StageDraft { id: i, stage: stages[i] })
+pub fn rows_of(stages: [Stage]) -> List<StageRow> {
+  List.filled_by(stages.size, i => StageRow { id: i, stage: stages[i] })
 }
+
+fn id_of(row: Draft<StageRow>) -> Int { row.id.value() else panic("an id is never typed") }
 
 // Sailing and the transfers are added to every job, so they aren't offered here.
 const work_activities = [Activity.lifting, Activity.inside, Activity.outside]
 const longest_offered = 48
 
-pub view WorkEditor(edit rows: List<StageDraft>) {
+pub view WorkEditor(edit rows: Draft<List<StageRow>>) {
   fn add_stage() {
-    id = (@rows.map(row => row.id).max() else 0) + 1
-    @rows.push(StageDraft { id, stage: Stage { name: "", activity: :inside, length: 4 } })
+    id = (@rows.map(id_of).max() else 0) + 1
+    @rows.add().set(StageRow { id, stage: Stage { name: "", activity: :inside, length: 4 } })
+  }
+
+  fn reorder(move: sortable.Move<Int>) {
+    var ids = @rows.map(id_of)
+    move.apply(edit ids, id => id)
+    @rows.sort_by(row => ids.find(id_of(row)) else panic("a move keeps every row"))
   }
 
   <div class="work">
@@ -28,20 +37,20 @@ pub view WorkEditor(edit rows: List<StageDraft>) {
       <small class="muted">"Sailing, climbing aboard and leaving are added for you."</small>
     </p>
     <Sortable
-      items={@rows}
-      id={row => row.id}
-      name={row => row.stage.name}
+      items={@rows[..]}
+      id={id_of}
+      name={row => row.stage.name.text()}
       label="Stages"
       by_handle_only
-      on.move={value.apply(edit @rows, row => row.id)}
+      on.move={reorder(value)}
     >
       view row(row) {
-        at = @rows.find_where(other => other.id == row.id) else return
+        at = @rows.find_where(other => id_of(other) == id_of(row)) else return
         <StageFields
           number={at + 1}
           stage={edit @rows[at].stage}
           can_remove={@rows.size > 1}
-          on.remove={@rows.retain(other => other.id != row.id)}
+          on.remove={@rows.retain(other => id_of(other) != id_of(row))}
         />
       }
     </Sortable>
@@ -51,7 +60,7 @@ pub view WorkEditor(edit rows: List<StageDraft>) {
   </div>
 }
 
-view StageFields(number: Int, edit stage: Stage, can_remove: Bool, on.remove) {
+view StageFields(number: Int, edit stage: Draft<Stage>, can_remove: Bool, on.remove) {
   <div class="stage-fields">
     <input
       required
