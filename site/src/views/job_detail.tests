@@ -137,3 +137,38 @@ test "a paused stage is drawn on each side of the hour that the slider has turne
     }
   }
 }
+
+const own_trip = "These times are for this job as a trip of its own. In a day with other jobs, go by the day's briefing."
+
+fn copied_by(tab: BrowserTab, button: Str) -> List<Text> {
+  tab.click(button)
+  (tab.copied() else "").lines().map(line => Text(line))
+}
+
+test "a job that's in the day says that its own times are for a trip alone" {
+  tab = open_job("Swap the pitch motor")
+  expect copied_by(tab, "Copy briefing")[..3] == [
+    "B07: Swap the pitch motor (Catamaran), Tuesday 2 March",
+    own_trip,
+    "Sail at 07:30, home at 15:15, with no waiting.",
+  ]
+  expect tab.is_visible(own_trip) and not copied_by(tab, "Copy the day's briefing").has(own_trip)
+
+  // At a sailing time that doesn't work, there are no times to mistake for the day's.
+  tab.type("Sailing time", "38")
+  expect not tab.is_visible(own_trip)
+}
+
+test "a job that isn't in the day only says so in its briefing" {
+  tab = open_job("Mend the hydraulic leak")
+  expect copied_by(tab, "Copy briefing")[1] == own_trip and not tab.is_visible(own_trip)
+}
+
+test "a warning about the date comes before the heading and the line about a trip alone" {
+  tab = open_job(each("Swap the pitch motor", "Mend the hydraulic leak"))
+  tab.type("Date", "2027-02-28")
+  warning = tab.texts(css(".advice.out-of-date"))[0]
+  lines = copied_by(tab, "Copy briefing")
+  expect lines[..2] == [warning, ""] and lines[3] == own_trip
+  expect copied_by(tab, "Copy the day's briefing")[0] == warning
+}
