@@ -77,9 +77,18 @@ fn under_any_warning(lines: [Text], dating: Dating) -> Text {
   if dating.warning() is some(warning) { "{warning}\n\n{text}" } else { text }
 }
 
+pub const about_own_trip = "These times are for this job as a trip of its own. In a day with other jobs, go by the day's briefing."
+
 // The text to send to the crew. `setup` already has the worsening applied.
 pub fn briefing(plan: Plan, job: Job, setup: Setup, worsening: Worsening, dating: Dating) -> Text {
   claim if dating.warning() is some(warning) { result.starts_with(warning) }
+
+  // Before it gives any time, it tells the crew that it isn't the day's.
+  spec top = "{heading("{job.turbine}: {job.title}", setup, dating)}\n{about_own_trip}\n"
+  claim match dating.warning() {
+    some(warning) => result.starts_with("{warning}\n\n{top}")
+    none => result.starts_with(top)
+  }
 
   var lines: List<Text> = [heading("{job.turbine}: {job.title}", setup, dating), outline(plan), ""]
   lines.extend(stage_lines(plan, job, setup))

@@ -2,7 +2,7 @@ import test_tabs { BrowserTab, css, open_tab }
 import ../desk { Desk }
 import ../helpers { day_of, day_with_winds, desk_for, job_with, roped_lift }
 import ../page_helpers { open_desk }
-import ../samples { sample_fleet }
+import ../samples { Outlook, sample_fleet }
 
 with test_tabs
 
@@ -171,4 +171,22 @@ test "a warning about the date comes before the heading and the line about a tri
   lines = copied_by(tab, "Copy briefing")
   expect lines[..2] == [warning, ""] and lines[3] == own_trip
   expect copied_by(tab, "Copy the day's briefing")[0] == warning
+}
+
+test "an opened job says that its times are its own just when it shares the day with others" {
+  set_time_limit(2m)
+  tab = open_tab("/")
+  tab.click(each(Outlook.all).label)
+  in_day = tab.texts(css(".day-job"))
+  for title in tab.texts(css("#fits .title")) {
+    tab.click(css(".title", text: title))
+    expect (title, tab.is_visible(own_trip)) == (title, in_day.has(title) and in_day.size > 1)
+  }
+}
+
+test "a day of one job has that job's own times, so the page doesn't warn of them" {
+  tab = open_desk(desk_for(day_of("......"), [job_with(1, :inside, 4)]))
+  tab.click(css(".title"))
+  expect tab.is_visible("In the day") and not tab.is_visible(own_trip)
+  expect copied_by(tab, "Copy briefing")[1] == own_trip
 }
