@@ -78,7 +78,7 @@ From the owner's decisions:
 
 Where those are silent, these were decided:
 
-- **In the lists, each job is judged as a trip of its own.** Only the day says that several fit into one.
+- **In the lists, each job is judged as a trip of its own.** Only the day says that several fit into one. A job's own times may not be those that it has in the day, so its briefing says, directly under its heading, that they're for a trip of its own. So does an opened job that shows a plan, if it's in a day of several jobs.
 - **The boat stands by.** The crew may wait between stages, or in one that can pause, but the boat's sailing limits hold from departure until it's home.
 - A sailing time that doesn't work shows the attempt that gets furthest, which may wait in the boat for a later spell. If it ends because the crew would have no way off, the opened job says so, and from when. Its row does too, unless the stage that it's stuck at had no room anyway.
 - A row says "Runs out of shift" if the shift ends before its attempt's next stage could, and the rest of the forecast wouldn't have stopped it.
@@ -107,7 +107,7 @@ Most of the proved rules are stated in [promises.stet](site/src/promises.stet), 
 | Which day | The candidates are the first twenty listed jobs that save something and aren't left out. There's a day whenever there's a candidate. No safe day of them saves more, and none that ties has less time at sea. A day of one job has its row's plan. Worse weather never raises what it saves, unless more than twenty jobs could have been candidates in the calmer weather. | The other ties, why there's no day, the note about twenty, and that a day which took a moment to find is only shown if nothing has changed meanwhile |
 | The day's margins | Its margin is the last position of the slider at which its jobs fit into one trip, in any order. Its sailing time's is the last at which they do from that time. The grades mean what they do for a job. A fragile day comes with the best one at +10%, if there is one. | The words of the advice, and when the day shows its warning |
 | A team's last chance | The team could start leaving at any time from the planned one up to its last chance, and no later. The boat could then fetch the others who are out at the team's planned leaving, in their planned order, and get home. **That leaves out teams that are dropped off later,** whose jobs would be given up. | The time in hand, and the words of the day's briefing |
-| An opened job | At its row's sailing time, it has the row's plan. At any time that has a safe plan, it has one that sails then, and the stages that it draws are that plan's. The green times are exactly those. Even at a time that doesn't work, the crew is never shown working or waiting aboard with no way off. | The words of the verdict and the briefing, and the red hours |
+| An opened job | At its row's sailing time, it has the row's plan. At any time that has a safe plan, it has one that sails then, and the stages that it draws are that plan's. The green times are exactly those. Even at a time that doesn't work, the crew is never shown working or waiting aboard with no way off. Its briefing says, directly under its heading, that its times are for a trip of its own. | The other words of the briefing, the verdict, when the page says that the times aren't the day's, and the red hours |
 | The last chance to leave | Having stayed aboard, the crew could start leaving at any time from the planned one up to its last chance, and get home within the limits and the shift. At any later time it couldn't. | The time in hand |
 | The date | There's a warning exactly when the forecast has no date, or one before today. The advice is then that warning and nothing else, and a briefing, for a job or the day, begins with it. The date has no say in the list. | Reading today from the device, noticing midnight, what sets the date, and how it's named |
 | A job that doesn't fit | If a skill, the crew's size or the shift is blamed, it really falls short. The weather is only blamed when none of them does. If an opened job's attempt is cut short for want of a way off, the weather then really is over the limits for leaving. | Which stuck attempt its row shows, that the crew has a way off in that one, and the reason's words |

@@ -72,8 +72,7 @@ fn way_off(plan: Plan) -> Text {
   "The limits for leaving hold for the whole stay, {stay.text()}."
 }
 
-fn under_any_warning(lines: [Text], dating: Dating) -> Text {
-  text = lines.join("\n")
+fn under_any_warning(text: Str, dating: Dating) -> Text {
   if dating.warning() is some(warning) { "{warning}\n\n{text}" } else { text }
 }
 
@@ -90,14 +89,15 @@ pub fn briefing(plan: Plan, job: Job, setup: Setup, worsening: Worsening, dating
     none => result.starts_with(top)
   }
 
-  var lines: List<Text> = [heading("{job.turbine}: {job.title}", setup, dating), outline(plan), ""]
+  var lines: List<Text> = [outline(plan), ""]
   lines.extend(stage_lines(plan, job, setup))
   lines.push("")
   if worsening > 0 { lines.push(supposing(worsening)) }
   lines.push(way_off(plan))
   lines.push(time_in_hand(plan, job, setup))
   lines.push(closest_call(plan, job, setup))
-  under_any_warning(lines, dating)
+  title = heading("{job.turbine}: {job.title}", setup, dating)
+  under_any_warning("{title}\n{about_own_trip}\n{lines.join("\n")}", dating)
 }
 
 pub const about_last_chances = "A team's last chance allows for fetching the others who are out. Jobs not yet begun would be given up."
@@ -123,7 +123,7 @@ pub fn day_briefing(voyage: Voyage, setup: Setup, worsening: Worsening, dating: 
 
   lines.push("")
   lines.push(about_last_chances)
-  under_any_warning(lines, dating)
+  under_any_warning(lines.join("\n"), dating)
 }
 
 // The passages are the boat's, so they're left off a team's stages.

@@ -8,6 +8,7 @@ test "a briefing gives each piece of a paused stage, the waiting and the closest
   setup = setup_for(day_of("..w..")).worsened(10)
   expect briefing(shortlist([job], setup)[0].plan, job, setup, 10, for_tomorrow) == """
     A01: Job 1 (Test), Tuesday 2 March
+    These times are for this job as a trip of its own. In a day with other jobs, go by the day's briefing.
     Sail at 06:00, home at 11:00, with 1 h of waiting.
 
     06:00–07:00  Sail out (unbroken, up to 18.0 m/s · 2.5 m)

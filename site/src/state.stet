@@ -98,6 +98,10 @@ pub live is_planning = @planning is :under_way
 pub live day: Proposal? = if @planning is :done(proposal) { proposal } else { none }
 pub live advised = advice(@day, @choices, @setup.days_to_next, @dating)
 
+pub fn is_in_day(job: Job) -> Bool {
+  @day is some(day) and day.voyage.teams.any(team => team.job.id == job.id)
+}
+
 // The advice as it was when a chart or the slider was taken hold of. It keeps its room until she
 // lets go, since a longer or a shorter one would move what she's dragging.
 pub var advice_when_grabbed: Text? = none

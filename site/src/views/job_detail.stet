@@ -2,7 +2,7 @@
 // gets stuck.
 import icons { Icon }
 import widgets/toasts
-import ../briefing { briefing, closest_call, outline, time_in_hand }
+import ../briefing { about_own_trip, briefing, closest_call, outline, time_in_hand }
 import ../clock { length_of, quarters_in_day, time_of }
 import ../figures { megawatt_hours }
 import ../job { Job }
@@ -27,12 +27,14 @@ pub view TripDetail(job: Job, suggested: Int) {
   live plan = plan_at(@departure, @stages, @day)
   live attempt = attempt_from(@departure, @stages, @day)
   live workable = all_plans(@stages, @day).map(plan => plan.departure())
+  live shares_the_day = state.is_in_day(job) and state.day?.voyage.teams.size != 1
 
   <div class="detail">
     <DepartureSlider departure={@departure} workable={@workable} on.slide={@tried = value}/>
     <StageRows stages={@stages} attempt={@attempt}/>
     <div class="notes">
       if @plan is some(plan) {
+        if @shares_the_day { <p class="own-trip">{about_own_trip}</p> }
         <p class="verdict">
           <strong>{outline(plan)}</strong> " {closest_call(plan, job, state.setup)}"
         </p>

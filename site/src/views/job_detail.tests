@@ -59,8 +59,9 @@ test "the briefing that's copied is the plan that's shown" {
   tab = open_job("Swap the pitch motor")
   tab.type("Sailing time", "32")
   tab.click("Copy briefing")
-  expect (tab.copied() else "").lines()[..2] == [
+  expect (tab.copied() else "").lines()[..3] == [
     "B07: Swap the pitch motor (Catamaran), Tuesday 2 March",
+    own_trip,
     "Sail at 08:00, home at 15:45, with no waiting.",
   ]
 }
@@ -93,7 +94,7 @@ test "a lift that's put off to a calmer hour has that hour in the stages and in 
     expect verdict(tab)
       .ends_with("lifting at 09:00, in wind of 9.0 m/s against a limit of 10.0 m/s.")
     tab.click("Copy briefing")
-    expect (tab.copied() else "").lines()[6].starts_with("09:00–10:00  Lift")
+    expect (tab.copied() else "").lines()[7].starts_with("09:00–10:00  Lift")
   }
 }
 
@@ -117,7 +118,7 @@ test "an opened job and its briefing follow the slider and the chosen boat" {
   closest = "The closest call is leaving at 09:30, in waves of 1.1 m against a limit of 1.2 m."
   expect verdict(tab) == "Sail at 06:00, home at 11:00, with 1 h of waiting. {closest}"
   tab.click("Copy briefing")
-  expect (tab.copied() else "").lines()[9..] == [
+  expect (tab.copied() else "").lines()[10..] == [
     "This supposes weather 10% worse than forecast.",
     "The limits for leaving hold for the whole stay, 07:30–10:00.",
     "The last chance to leave is 09:30, as planned, so there's no time in hand.",

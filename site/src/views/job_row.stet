@@ -12,7 +12,7 @@ var open_id: Int? = none
 // A job that doesn't fit has no rank.
 pub view JobRow(job: Job, rank: Int?, kwh: Int, subtitle: view(), blocks: view(), detail: view()) {
   live is_open = @open_id == job.id
-  live is_in_day = state.day is some(day) and day.voyage.teams.any(team => team.job.id == job.id)
+  live is_in_day = state.is_in_day(job)
 
   <li class="job" class.open={@is_open} class.unranked={rank is none}>
     <button
