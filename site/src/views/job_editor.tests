@@ -137,3 +137,48 @@ test "a number that won't do stays in its field while stages are added and remov
     expect tab.value("Nautical miles out") == "45.5"
   }
 }
+
+fn paste_over(tab: BrowserTab, field: Str, text: Str) {
+  tab.type(field, "")
+  tab.paste(field, text)
+}
+
+test "two turbines whose names only differ at the end stay two, and are named whole" {
+  tab = open_tab("/")
+  jobs = [("Swap the pitch motor", "WTG-A-001"), ("Reset the tripped converter", "WTG-A-002")]
+  for (title, turbine) in jobs {
+    begin_edit(tab, title)
+    paste_over(tab, "Turbine", turbine)
+    tab.click("Save")
+  }
+
+  if each(false, true) { tab.reload() }
+  expect tab.texts(css(".day-job")) == ["Reset the tripped converter", "Swap the pitch motor"]
+  expect tab.texts(css(".day-saved")) == ["976 MWh"]
+  expect tab.texts(css(".day-times"))[0].starts_with("06:00–17:00")
+  for (title, turbine) in jobs {
+    expect tab.has_text(css(".summary"), "{title} {turbine} · ")
+    expect tab.has_text(css(".advice"), "“{title}” at {turbine}")
+    tab.click("Copy the day's briefing")
+    expect (tab.copied() else "").lines().has("{turbine}: {title}")
+    tab.click(css(".title", text: title))
+    tab.click("Copy briefing")
+    expect (tab.copied() else "").starts_with("{turbine}: {title} (")
+  }
+}
+
+test "a turbine's name of 24 characters is saved whole, and one of 25 is refused" {
+  tab = open_tab("/")
+  begin_edit(tab, "Swap the pitch motor")
+  paste_over(tab, "Turbine", "NORTHBANK-EAST-WTG-A-001")
+  tab.click("Save")
+  expect tab.has_text(css(".open .summary"), "NORTHBANK-EAST-WTG-A-001 · ")
+  saved = tab.stored(:local, "desk")
+
+  tab.click("Edit job")
+  paste_over(tab, "Turbine", "NORTHBANK-EAST-WTG-A-0012")
+  tab.click("Save")
+  expect tab.value("Turbine") == "NORTHBANK-EAST-WTG-A-0012"
+  expect tab.texts(css(".field-error")) == ["Use 24 characters or fewer. This has 25."]
+  expect tab.stored(:local, "desk") == saved
+}
