@@ -1,6 +1,10 @@
 // What has to hold of every field that she types in, in every form. The fields are found by Tab, so
 // one that's added later is tried too.
+import json
 import test_tabs { BrowserTab, css, open_tab }
+import ./desk { Desk }
+import ./entry_helpers { first_desk }
+import ./page_helpers { open_desk }
 
 with test_tabs
 
@@ -42,4 +46,55 @@ test "Escape asks about any text in any field, and Keep editing leaves it as she
   // Everything has been put back, so there's nothing to ask about.
   tab.press("escape")
   expect tab.count(css("dialog")) == 0 and tab.is_disabled("Undo")
+}
+
+test "no field cuts a paste short, and each refuses one that's far too long" {
+  set_time_limit(2m)
+  (tab, long) = (open_any_form(), "9".repeat(200))
+  for_each_field(tab, () => {
+    tab.type(field, "")
+    tab.paste(field, long)
+    expect tab.value(field) == long
+  })
+
+  tab.click("Save")
+  expect tab.count(css("dialog .field-error")) == tab.count(css(text_fields))
+}
+
+table Named | form: Str          | label: Str      | longest: Int {
+  turbine   | "Edit job"         | "Turbine"       | 24
+  job       | "Edit job"         | "Job"           | 60
+  stage     | "Edit job"         | "Stage 1: name" | 40
+  boat      | "Speed and limits" | "Boat's name"   | 24
+}
+
+fn saved_name(tab: BrowserTab, named: Named) -> Text {
+  desk = json.decode<Desk>(tab.stored(:local, "desk") else "")
+  match named {
+    :turbine => desk.backlog.jobs[0].turbine
+    :job => desk.backlog.jobs[0].title
+    :stage => desk.backlog.jobs[0].work[0].name
+    :boat => desk.fleet[0].name
+  }
+}
+
+// The second letter is an "a" and then its ring, which is one character to her.
+test "a name is saved whole up to its limit, and past that it's refused with the limit" {
+  set_time_limit(2m)
+  (named, letter) = (each(Named.all), each("W", "a\u{30a}"))
+  (longest, tab) = (letter.repeat(named.longest), open_desk(first_desk()))
+  tab.click(css(".title", text: "Job 1"))
+  tab.click(named.form)
+  before = saved_name(tab, named)
+  tab.type(named.label, "")
+  tab.paste(named.label, longest + letter)
+  tab.click("Save")
+  expect tab.value(named.label) == longest + letter and saved_name(tab, named) == before
+  expect tab.texts(css(".field-error"))
+    == ["Use {named.longest} characters or fewer. This has {named.longest + 1}."]
+
+  tab.type(named.label, "")
+  tab.paste(named.label, " {longest} ")
+  tab.click("Save")
+  expect tab.count(css("dialog")) == 0 and saved_name(tab, named) == longest
 }
