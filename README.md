@@ -58,6 +58,8 @@ The owner didn't say which way to round. **Numbers are rounded up,** and not to 
 
 Jobs can be added, edited and removed, and Undo takes back the changes made since the page was opened, up to 200. Escape asks before it discards a form that's been changed, whether or not it could be saved, but Cancel and a reload don't. What a form won't take stays in its field as it was typed, and Save says why below it.
 
+A turbine's name may have up to 24 characters, a job's 60, a stage's 40 and a boat's 24. A longer one is never cut: it stays in its field, and Save refuses it with a message that gives the limit. Spaces at either end are trimmed and don't count, and a letter with its accents counts as one.
+
 Tabs share what's entered, and each saves only what was changed in it. If two change the same thing, the later save wins, and a job's list of stages counts as one thing. A change in another tab clears this one's Undo.
 
 ## The rules

@@ -8,6 +8,7 @@ import ../limits { Activity }
 import ../state
 import ../weather { Limit, WavesLimit, WindLimit }
 import ./discarding { may_discard }
+import ./name_field { NameField }
 
 data LimitRow { activity: Activity, wind: WindLimit, waves: WavesLimit }
 LimitRow is fields.Fields
@@ -54,10 +55,7 @@ pub view BoatDialog(position: Size, on.close) {
       <h2>"Speed and limits"</h2>
       <div class="pair">
         <div class="entry">
-          <label>
-            "Boat's name"
-            <input required pattern=".*\\S.*" maxlength="24" value={edit @draft.name}/>
-          </label>
+          <label>"Boat's name" <NameField longest={24} name={edit @draft.name}/></label>
         </div>
         <div class="entry">
           <label>

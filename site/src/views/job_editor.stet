@@ -6,6 +6,7 @@ import ../job { Job }
 import ../plan { Stage }
 import ../state
 import ./discarding { may_discard }
+import ./name_field { NameField }
 import ./skill_chips { SkillChips }
 import ./work_editor { StageRow, WorkEditor, rows_of }
 
@@ -80,15 +81,10 @@ view JobForm(heading: Str, job: Job, on.save: Job) {
       <h2>{heading}</h2>
       <div class="fields">
         <div class="entry title-field">
-          <label>
-            "Job" <input required pattern=".*\\S.*" maxlength="60" value={edit @draft.job.title}/>
-          </label>
+          <label>"Job" <NameField longest={60} name={edit @draft.job.title}/></label>
         </div>
         <div class="entry">
-          <label>
-            "Turbine"
-            <input required pattern=".*\\S.*" maxlength="8" value={edit @draft.job.turbine}/>
-          </label>
+          <label>"Turbine" <NameField longest={24} name={edit @draft.job.turbine}/></label>
         </div>
         <div class="entry">
           <label>

@@ -157,7 +157,7 @@ test "two turbines whose names only differ at the end stay two, and are named wh
   expect tab.texts(css(".day-saved")) == ["976 MWh"]
   expect tab.texts(css(".day-times"))[0].starts_with("06:00–17:00")
   for (title, turbine) in jobs {
-    expect tab.has_text(css(".summary"), "{title} {turbine} · ")
+    expect tab.has_text(css(".summary", showing: title), "{turbine} · ")
     expect tab.has_text(css(".advice"), "“{title}” at {turbine}")
     tab.click("Copy the day's briefing")
     expect (tab.copied() else "").lines().has("{turbine}: {title}")

@@ -5,6 +5,7 @@ import extra/sortable { Sortable }
 import ../clock { length_of }
 import ../limits { Activity }
 import ../plan { Stage }
+import ./name_field { NameField }
 
 // A stage has no identity of its own, so it's lent an id while it can be moved about.
 pub data StageRow { key id: Int, stage: Stage }
@@ -62,13 +63,11 @@ pub view WorkEditor(edit rows: Draft<List<StageRow>>) {
 
 view StageFields(number: Int, edit stage: Draft<Stage>, can_remove: Bool, on.remove) {
   <div class="stage-fields">
-    <input
-      required
-      pattern=".*\\S.*"
-      maxlength="40"
+    <NameField
+      longest={40}
+      name={edit @stage.name}
       placeholder="What's done"
       aria-label="Stage {number}: name"
-      value={edit @stage.name}
     />
     <select aria-label="Stage {number}: activity" value={edit @stage.activity}>
       for activity in work_activities { <option value={activity.name}>{activity.label}</option> }
