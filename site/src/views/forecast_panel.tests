@@ -172,3 +172,16 @@ test "a line is what its own finger draws, whatever another finger does meanwhil
   if other_finger == "rests" { tab.finger_up(finger: 2) }
   expect tab.texts(css(".value")) == drawn_alone
 }
+
+test "on a narrow phone, each sample's button is whole and inside the card" {
+  tab = open_tab("/")
+  tab.resize(320, 800)
+  (card, buttons) =
+    (tab.bounding_box(css("#forecast")), tab.bounding_boxes(css(".segmented button")))
+  expect buttons.size == 4
+  for button in buttons {
+    expect card.x <= button.x and button.x + button.width <= card.x + card.width
+  }
+
+  expect not tab.overflows_horizontally(css("html, .segmented, .segmented button"))
+}
