@@ -2,9 +2,11 @@ import test_tabs { css, open_tab }
 import ./board { Board, Survey }
 import ./desk { Desk }
 import ./helpers { test_today }
+import ./job { Job }
 import ./margin { grade_of }
 import ./obstacle { attempt_from, obstacle_to }
 import ./page_helpers { open_desk }
+import ./plan { Stage }
 import ./room { plan_at }
 import ./samples { Outlook }
 import ./span { Span, times_of }
@@ -95,6 +97,37 @@ test "nothing runs off the side, from a phone to a wide screen" {
     for row in tab.bounding_boxes(css(".job.open .summary .lane, #day .lane")) {
       expect (chart.x - row.x).abs() < 0.5 and (chart.width - row.width).abs() < 0.5
     }
+  }
+}
+
+// Every name is as long as it may be, in the widest letter, with nowhere to break.
+fn desk_of_long_names() -> Desk {
+  var desk = Desk.sample(test_today)
+  for edit boat in desk.fleet { boat.name = "W".repeat(24) }
+  for job in copy desk.backlog.jobs {
+    desk.backlog.update(Job {
+      ..job,
+      title: "W".repeat(60),
+      turbine: "W".repeat(22) + job.id.zero_pad(2),
+      work: job.work.map(stage => Stage { ..stage, name: "W".repeat(40) }),
+    })
+  }
+
+  desk
+}
+
+test "nothing runs out of its card on any screen, however long the names are" {
+  set_time_limit(2m)
+  tab = open_desk(each(Desk.sample(test_today), desk_of_long_names()))
+
+  // One job has a plan, and the other has a reason that names a stage.
+  tab.click(css(each("#fits .job:first-child .title", "#left-off .job:last-child .title")))
+  for width in [320, 360, 390, 819, 820, 1200] {
+    tab.resize(width, 800)
+    spilling = ["html", ".masthead .words", ".panel", ".job-name", "#day .name", ".notes"].filter(
+      part => tab.overflows_horizontally(css(part))
+    )
+    expect (width, spilling) == (width, [])
   }
 }
 
