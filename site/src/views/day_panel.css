@@ -16,9 +16,9 @@ li { margin: 0 }
 .boat-lane, .teams li, .calls, footer { border-top: 1px solid var(--rule) }
 .boat-lane { background: color-mix(in srgb, var(--primary) 5%, transparent) }
 
-.name { display: flex; align-items: center; gap: 10px; min-width: 0; padding-block: 7px }
+.name { display: flex; align-items: center; gap: 10px; min-width: 0; padding-block: 7px; overflow-wrap: anywhere }
 .name :global(svg) { flex: none; width: 26px; height: 18px; color: var(--primary-text) }
-.name strong { font-weight: 600; overflow-wrap: anywhere }
+.name strong { font-weight: 600 }
 .name small { display: block }
 
 .figures { display: grid; justify-items: end; gap: 1px; white-space: nowrap }

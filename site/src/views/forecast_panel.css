@@ -67,3 +67,8 @@ small strong { color: var(--foreground) }
   .activity { gap: 8px; padding: 0 }
   .windows li { grid-template-rows: auto 10px; margin-top: 3px }
 }
+
+/* The four samples don't fit in one row. */
+@media (width < 375px) {
+  .segmented { display: grid; grid-template-columns: 1fr 1fr; flex: 1 0 100% }
+}

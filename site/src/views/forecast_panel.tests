@@ -174,8 +174,10 @@ test "a line is what its own finger draws, whatever another finger does meanwhil
 }
 
 test "on a narrow phone, each sample's button is whole and inside the card" {
-  tab = open_tab("/")
-  tab.resize(320, 800)
+  tab = open_blank_tab()
+  if each(true, false) { tab.add_touch_screen() }
+  tab.visit("/")
+  tab.resize(each(320, 375), 800)
   (card, buttons) =
     (tab.bounding_box(css("#forecast")), tab.bounding_boxes(css(".segmented button")))
   expect buttons.size == 4

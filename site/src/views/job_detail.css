@@ -35,7 +35,7 @@ small { font-size: 12px; color: var(--muted-foreground) }
 }
 
 .notes { display: grid; gap: 6px; padding: 12px 16px 0 }
-.notes p { max-width: 60rem; margin: 0 }
+.notes p { max-width: 60rem; margin: 0; overflow-wrap: anywhere }
 .own-trip { color: var(--worse); font-weight: 550 }
 .facts { font-size: 13px; color: var(--muted-foreground) }
 .buttons { display: flex; flex-wrap: wrap; align-items: center; gap: 8px; margin-top: 4px }

@@ -83,7 +83,7 @@ view JobForm(heading: Str, job: Job, on.save: Job) {
         <div class="entry title-field">
           <label>"Job" <NameField longest={60} name={edit @draft.job.title}/></label>
         </div>
-        <div class="entry">
+        <div class="entry turbine-field">
           <label>"Turbine" <NameField longest={24} name={edit @draft.job.turbine}/></label>
         </div>
         <div class="entry">

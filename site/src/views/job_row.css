@@ -3,9 +3,9 @@
 
 .summary { width: 100%; border-radius: 0; text-align: start; cursor: pointer; outline-offset: -2px }
 
-.job-name { display: flex; align-items: center; gap: 10px; padding-block: 8px; min-width: 0 }
+.job-name { display: flex; align-items: center; gap: 10px; padding-block: 8px; min-width: 0; overflow-wrap: anywhere }
 .job-name small { display: block; font-size: 12px; color: var(--muted-foreground) }
-.title { font-weight: 600; overflow-wrap: anywhere }
+.title { font-weight: 600 }
 .job-name .badge { margin-inline-start: 6px; padding-block: 0; font-size: 11px; line-height: 16px }
 
 .rank {

@@ -35,7 +35,7 @@ small { display: block; font-size: 12px; font-weight: 400; color: var(--muted-fo
 .holders label { font-weight: 400 }
 
 .setup-link { display: none; justify-content: space-between; padding-block: 10px; text-decoration: none }
-.setup-link span { color: var(--foreground) }
+.setup-link span { color: var(--foreground); overflow-wrap: anywhere }
 
 @media (width < 1200px) {
   .setup-link { display: flex }
