@@ -1,4 +1,4 @@
-import test_tabs { css, open_tab }
+import test_tabs { BrowserTab, css, in_row, open_tab }
 import ../helpers { day_of, desk_for, job_with }
 import ../page_helpers { drawn, open_desk }
 
@@ -77,4 +77,30 @@ test "a job in any list can be left out, and keeps its place with a mark" {
   expect tab.count(css(".left-out")) == 1 and tab.texts(css(".title")) == titles
   tab.click("Leave out")
   expect tab.count(css(".left-out")) == 0
+}
+
+// It's too windy to lift, apart from at 09:00, 10:00 and one later hour.
+fn open_windy_day(calm_again: Int) -> BrowserTab {
+  tab = open_tab("/")
+  tab.click("Type or paste")
+  rows =
+    List.filled_by(24, hour => if [9, 10, calm_again].has(hour) { "5\t1.0" } else { "12\t1.0" })
+  tab.paste(css("[role=grid]"), rows.join("\n"))
+  tab.click("Done")
+  tab.type("Sail from", "05:00")
+  tab.type("Home by", "13:00")
+  tab
+}
+
+const pitch_motors_reason = in_row("Swap the pitch motor", css(".reason"))
+
+test "the shift isn't blamed when the wind would hold the crew up until the day is nearly over" {
+  expect open_windy_day(23).texts(pitch_motors_reason) == ["Couldn't finish in time"]
+}
+
+test "the shift is blamed when a later one would outlast the wind" {
+  tab = open_windy_day(14)
+  expect tab.texts(pitch_motors_reason) == ["Runs out of shift"]
+  tab.type("Home by", "17:00")
+  expect tab.texts(css("#fits .title")).has("Swap the pitch motor")
 }
