@@ -220,6 +220,15 @@ fn Attempt.meets_end_of_shift(self, stages: [Stage], day: Day) -> Bool {
 
 // The shift isn't blamed if the weather would stop a crew that stayed out later.
 fn Attempt.only_runs_out_of_shift(self, stages: [Stage], day: Day) -> Bool {
+  // Asking the crew to stay later isn't in vain, so long as the day has the hours for what's left.
+  spec left = stages[@bookings.size..].sum(stage => Int(stage.length))
+  spec all_evening = Day { ..day, shift: Shift { start: day.shift.start, end: 24 } }
+  claim if result and @ready + left <= 24 * 4 {
+    any plan: Plan {
+      is_safe(plan, stages, all_evening) and plan.departure() == @departure
+    }
+  }
+
   if @bookings.is_empty() or not @meets_end_of_shift(stages, day) { return false }
   until_midnight = Day { ..day, shift: Shift { start: day.shift.start, end: hours_in_day } }
   longer = attempt_from(@departure, stages, until_midnight)

@@ -1,5 +1,6 @@
-import ./helpers { Sky, day_of, day_with, job_with, setup_for }
+import ./helpers { Sky, day_of, day_with, job_with, roped_lift, setup_for }
 import ./limits { Activity }
+import ./schedule { plan_from }
 import ./shortlist { shortlist }
 
 fn reason_for(job: Job, marks: Str) -> Reason {
@@ -105,5 +106,37 @@ test "the headline is about the first stage that no calm is long enough for" {
     _ if calm == longest => "Runs out of shift"  // The last calm goes on into the night.
     8 => "Couldn't finish in time"
     else => "Couldn't get home"
+  }
+}
+
+// An evening's skies from 16:00, with a shift from then until `end`. It can be moved to an earlier
+// hour, to see what would become of a trip if midnight didn't cut it short.
+fn evening_of(skies: [Sky], end: Int, earlier_by: Int = 0) -> Day {
+  var day = day_with([Sky.calm])
+  for i, sky in skies { day.forecast.hours[16 - earlier_by + i] = sky.weather }
+  day.shift = Shift { start: 16 - earlier_by, end }
+  day
+}
+
+test "the shift is blamed just when staying later would do, or only midnight is in the way" {
+  set_time_limit(2m)
+  (bad, hours) = (each(Sky.windy, Sky.choppy, Sky.swell, Sky.storm), each(0..256))
+  skies = List.filled_by(8, hour => if (hours >> hour) & 1 == 1 { bad } else { Sky.calm })
+  stages = setup_for(day_of(".")).trip(roped_lift())
+  for end in 20..=24 {
+    day = evening_of(skies, end)
+    for departure in 16 * 4..end * 4 by 3 {
+      attempt = attempt_from(departure, stages, day)
+      left = stages[attempt.bookings.size..].map(stage => Int(stage.length))
+      if left.is_empty() { continue }
+      is_cut_by_shift = left.size < stages.size
+        and attempt.deadline == end * 4
+        and attempt.ready + left[0] > end * 4
+      fits_later = plan_from(departure, stages, evening_of(skies, 24)) is not none
+      never_waits = plan_from(departure - 40, stages, evening_of(skies, 24, earlier_by: 10))?.home()
+        == attempt.ready + left.sum() - 40
+      expect (end, departure, attempt.reason(stages, day).headline == "Runs out of shift")
+        == (end, departure, is_cut_by_shift and (fits_later or never_waits))
+    }
   }
 }
