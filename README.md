@@ -83,7 +83,7 @@ Where those are silent, these were decided:
 - **In the lists, each job is judged as a trip of its own.** Only the day says that several fit into one. A job's own times may not be those that it has in the day, so its briefing says, directly under its heading, that they're for a trip of its own. So does an opened job that shows a plan, if it's in a day of several jobs.
 - **The boat stands by.** The crew may wait between stages, or in one that can pause, but the boat's sailing limits hold from departure until it's home.
 - A sailing time that doesn't work shows the attempt that gets furthest, which may wait in the boat for a later spell. If it ends because the crew would have no way off, the opened job says so, and from when. Its row does too, unless the stage that it's stuck at had no room anyway.
-- A row says "Runs out of shift" if the shift ends before its attempt's next stage could, and the rest of the forecast wouldn't have stopped it.
+- A row says "Runs out of shift" if the shift ends before its attempt's next stage could, and the rest of the forecast wouldn't have stopped it. That's when a later *Home by* would make it fit, even with a wait, or when the weather would let the crew go straight on until the forecast ends at midnight.
 - A first visit saves the sample desk, so that its date doesn't move on at the next visit. A date's year is only given when it isn't this one.
 - The forecast is one day of 24 hours, with one wind speed and one wave height for each. Weather that's exactly at a limit is within it. Plans are in quarter hours, and passages are rounded up. Climbing aboard and leaving take half an hour each.
 - A crew can do a job if it has enough people, and each skill is aboard.
@@ -112,7 +112,7 @@ Most of the proved rules are stated in [promises.stet](site/src/promises.stet), 
 | An opened job | At its row's sailing time, it has the row's plan. At any time that has a safe plan, it has one that sails then, and the stages that it draws are that plan's. The green times are exactly those. Even at a time that doesn't work, the crew is never shown working or waiting aboard with no way off. Its briefing says, directly under its heading, that its times are for a trip of its own. | The other words of the briefing, the verdict, when the page says that the times aren't the day's, and the red hours |
 | The last chance to leave | Having stayed aboard, the crew could start leaving at any time from the planned one up to its last chance, and get home within the limits and the shift. At any later time it couldn't. | The time in hand |
 | The date | There's a warning exactly when the forecast has no date, or one before today. The advice is then that warning and nothing else, and a briefing, for a job or the day, begins with it. The date has no say in the list. | Reading today from the device, noticing midnight, what sets the date, and how it's named |
-| A job that doesn't fit | If a skill, the crew's size or the shift is blamed, it really falls short. The weather is only blamed when none of them does. If an opened job's attempt is cut short for want of a way off, the weather then really is over the limits for leaving. | Which stuck attempt its row shows, that the crew has a way off in that one, and the reason's words |
+| A job that doesn't fit | If a skill, the crew's size or the shift is blamed, it really falls short. The weather is only blamed when none of them does. If an opened job's attempt is cut short for want of a way off, the weather then really is over the limits for leaving. When an attempt is judged only to run out of shift, and what's left of it would take no longer than until midnight, a shift until midnight has a safe plan that sails then. | Which stuck attempt its row shows, that the crew has a way off in that one, the rest of the rule for "Runs out of shift", and the reason's words |
 | A typed or pasted number | Once it's been read, it's taken exactly when it's in range before rounding, and is rounded up to a tenth. An exact tenth is kept. With the slider at 0, rounding never moves the weather to the other side of a limit. Above 0, it may rule out an hour that the number as given would pass. | Reading the text as a number, with its point or comma. Refusals, and that a paste is taken whole and changes only its own cells |
 | What's entered | The list is for the desk's backlog, chosen boat, crew, shift and miles across, in its forecast or the line that's being drawn, with the slider applied. A line changes only its own measure, in the hours that it crosses. Adding, editing, marking or removing a job leaves the others alone, and no two jobs share an id. | The pointer, pasting, the forms, saving, Undo, merging two tabs' changes, and that an id is never used again |
 

@@ -1,6 +1,6 @@
 // Why a job isn't on the list, in words that tell the lead what would have to change.
 import unicode
-import ./clock { hours_in_day, length_of, time_of }
+import ./clock { hours_in_day, length_of, quarters_in_day, time_of }
 import ./job { Job, Skill }
 import ./plan { Booking, Day, Plan, Shift, Stage, is_aboard_for, is_safe, is_sound, is_trip }
 import ./room { plan_at }
@@ -231,8 +231,23 @@ fn Attempt.only_runs_out_of_shift(self, stages: [Stage], day: Day) -> Bool {
 
   if @bookings.is_empty() or not @meets_end_of_shift(stages, day) { return false }
   until_midnight = Day { ..day, shift: Shift { start: day.shift.start, end: hours_in_day } }
-  longer = attempt_from(@departure, stages, until_midnight)
-  longer.bookings.size == stages.size or longer.meets_end_of_shift(stages, until_midnight)
+  plan_from(@departure, stages, until_midnight) is not none or @outlasts_the_forecast(stages, day)
+}
+
+// The weather would let the crew go straight on, and it would still be out at midnight.
+fn Attempt.outlasts_the_forecast(self, stages: [Stage], day: Day) -> Bool {
+  var start = @ready
+  for i in @bookings.size..stages.size {
+    for quarter in start..min(start + stages[i].length, quarters_in_day) {
+      has_way_off = not is_aboard_for(i, stages) or day.allows(:leaving, quarter)
+      can_go_on = day.allows(stages[i].activity, quarter) and day.allows(:sailing, quarter)
+      if not (can_go_on and has_way_off) { return false }
+    }
+
+    start += stages[i].length
+  }
+
+  start > quarters_in_day
 }
 
 fn headline_for(stage: Stage, has_sailed: Bool, is_out_of_time: Bool) -> Str {
