@@ -85,3 +85,13 @@ test "a desk that was saved without a date keeps its entries, and warns until it
   expect advice_on(tab).starts_with("Best: “Her own job”")
   expect tab.is_visible("1 of 1 job fits tomorrow")
 }
+
+test "a day that the month hasn't got is refused, and she's told which date stands" {
+  tab = open_tab("/")
+  tab.focus("Date")
+  for key in ["0", "4", "3", "1"] { tab.press(key) }
+  if each(true, false) { tab.press("enter") } else { tab.focus("Type or paste") }
+  expect shown(tab) == ("2027-04-03", "Saturday 3 April")
+  expect tab.count(css(".toast")) == 1
+  expect tab.has_text(css(".toast"), "That isn't a date, so the forecast is for Saturday 3 April.")
+}
