@@ -1,5 +1,5 @@
-// What has to hold of every field that she types in, in every form. The fields are found by Tab, so
-// one that's added later is tried too.
+// What has to hold of every field that she types in. A form's fields are found by Tab, so one
+// that's added later is tried too.
 import json
 import test_tabs { BrowserTab, css, open_tab }
 import ./desk { Desk }
@@ -97,4 +97,24 @@ test "a name is saved whole up to its limit, and past that it's refused with the
   tab.paste(named.label, " {longest} ")
   tab.click("Save")
   expect tab.count(css("dialog")) == 0 and saved_name(tab, named) == longest
+}
+
+test "a field that's in no form either takes what she has typed, or says that it hasn't" {
+  set_time_limit(2m)
+  (label, keys, taken) = each(
+    ("Miles across", ["0"], some("30")),
+    ("Miles across", ["1"], none),
+    ("Miles across", [",", "5"], none),
+    ("Days to next trip", ["0"], some("60")),
+    ("Days to next trip", ["0", "0"], none),
+    ("Date", ["0", "4", "3", "0"], some("2027-04-30")),
+    ("Date", ["0", "2", "2", "9"], none),
+    ("Date", ["0", "4", "backspace"], none),
+  )
+  tab = open_tab("/")
+  tab.press_in(label, "end")
+  for key in keys { tab.press(key) }
+  tab.click(css("h1"))
+  expect tab.is_visible(css("#notices button, .toast")) == (taken is none)
+  if taken is some(value) { expect tab.value(label) == value }
 }
