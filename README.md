@@ -50,7 +50,7 @@ The owner didn't say which way to round. **Numbers are rounded up,** and not to 
 
 ## Using it
 
-1. **Enter the forecast.** Drag over the wind and wave bars, or choose *Type or paste* for numbers from a spreadsheet, which are rounded up to one decimal. There are four samples to play with. A first visit, *Start over* and choosing a sample set its date to tomorrow. Drawing, typing and pasting leave the date alone, so change it by the chart. A date that's typed is one step for Undo, and it can't be left blank.
+1. **Enter the forecast.** Drag over the wind and wave bars, or choose *Type or paste* for numbers from a spreadsheet, which are rounded up to one decimal. There are four samples to play with. A first visit, *Start over* and choosing a sample set its date to tomorrow. Drawing, typing and pasting leave the date alone, so change it by the chart. A date that's typed is one step for Undo, and it can't be left blank. If you leave one that's unfinished or doesn't exist, a notice gives the date that stands, which is the last real one that the field held.
 2. **Choose the boat, the crew's skills and the shift.** *Speed and limits* has each boat's limits for sailing, climbing aboard, lifting, working inside and outside, and leaving. The miles across go with the boat, and each skill aboard has its count.
 3. **Read the day.** It has a lane for the boat and for each team, the boat's calls, each team's last chance, and one briefing to copy. Its jobs are marked in the list.
 4. **Read the list.** Open a job to see its stages against the bad hours, slide its sailing time, read its last chance to leave, copy a briefing, or mark it *Leave out*. On its stages of work, the red hours include those with no way off. A job that doesn't fit shows where its best attempt gets stuck.

@@ -1,5 +1,6 @@
 // The forecast's date, to read and to change.
 import time { Date }
+import widgets/toasts
 import ../calendar
 import ../dating { name_of }
 import ../state
@@ -21,6 +22,13 @@ pub view DateField() {
   }
 
   fn finish() {
+    if @entered is none and state.desk.date is some(date) {
+      toasts.show(
+        "That isn't a date, so the forecast is for {name_of(date, calendar.today)}.",
+        kind: :error,
+      )
+    }
+
     @is_typing = false
     @entered = state.desk.date
     state.end_typing()
