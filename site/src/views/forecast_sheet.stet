@@ -69,9 +69,9 @@ pub view ForecastSheet(on.close) {
     Window.focus(@cursor.id)
   }
 
-  // An edit that won't do holds the sheet open, so that she sees why.
+  // An edit that won't do holds the sheet open, so that she can mend it or give it up.
   fn finish() {
-    if @cursor.keep() { on.close() }
+    if @cursor.keep() { on.close() } else { Window.focus(@cursor.editor_id) }
   }
 
   <dialog.Sheet side={:left} aria-label="Hourly forecast" on.close={finish()}>

@@ -326,3 +326,11 @@ test "Escape in a cell gives up that edit, and the next one closes the sheet" {
   tab.press("escape")
   expect not tab.is_visible(role(:dialog)) and tab.is_disabled("Undo")
 }
+
+test "a sheet that's held open puts her back in the cell, so Escape can still get her out" {
+  tab = type_waves_at_three("2,47 m")
+  leave_cell(tab, each(WayOut.click_beside, WayOut.done, WayOut.escape_outside_the_cell))
+  expect tab.is_focused(cell_editor)
+  for _ in 0..2 { tab.press("escape") }
+  expect not tab.is_visible(role(:dialog)) and tab.is_disabled("Undo")
+}
