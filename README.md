@@ -116,7 +116,7 @@ Most of the proved rules are stated in [promises.stet](site/src/promises.stet), 
 | A typed or pasted number | Once it's been read, it's taken exactly when it's in range before rounding, and is rounded up to a tenth. An exact tenth is kept. With the slider at 0, rounding never moves the weather to the other side of a limit. Above 0, it may rule out an hour that the number as given would pass. | Reading the text as a number, with its point or comma. Refusals, and that a paste is taken whole and changes only its own cells |
 | What's entered | The list is for the desk's backlog, chosen boat, crew, shift and miles across, in its forecast or the line that's being drawn, with the slider applied. A line changes only its own measure, in the hours that it crosses. Adding, editing, marking or removing a job leaves the others alone, and no two jobs share an id. | The pointer, pasting, the forms, saving, Undo, merging two tabs' changes, and that an id is never used again |
 
-No proof is about state.stet, calendar.stet or a view. One test compares the page with the rules over generated choices of sample forecast, boat, slider and sailing time, and others read back figures that were worked out by hand. The owner's cases for the way off, the date, the day, pasted numbers and the phone's buttons are page tests. The sailing times that work, and their times home, are also compared with a slow model on generated days, and so are the day's energy and time at sea. Another test makes each kind of entry just after a second tab has changed all the others.
+No proof is about state.stet, calendar.stet or a view. One test compares the page with the rules over generated choices of sample forecast, boat, slider and sailing time, and others read back figures that were worked out by hand. The owner's cases for the way off, the date, the day, pasted numbers, typing that mustn't be lost, long names and the phone's buttons are page tests. Others try each way of leaving a cell in the sheet, and Escape and a long paste in each text field of each form. The sailing times that work, and their times home, are also compared with a slow model on generated days, and so are the day's energy and time at sea. Another test makes each kind of entry just after a second tab has changed all the others.
 
 A saved desk is checked at run time, as it's read. If a number is out of range, an id is repeated or the chosen boat doesn't exist, the page says that it couldn't be read and shows the sample day.
 
