@@ -6,8 +6,11 @@ import unicode
 pub view NameField(longest: Int, edit name: Draft<Text>, ...input) {
   // A name is trimmed as it's saved.
   live length = unicode.grapheme_count(@name.text().trim())
-  live problem: Text? =
-    if @length > longest { "Use {longest} characters or fewer. This has {@length}." } else { none }
+  live problem: Text? = if @length > longest {
+    "Use {longest} characters or fewer. This has {@length}."
+  } else {
+    none
+  }
 
   <input required pattern=".*\\S.*" form-problem={@problem} value={edit @name} .../>
 }
