@@ -5,7 +5,9 @@ import ./helpers { test_today }
 import ./job { Job }
 import ./margin { grade_of }
 import ./obstacle { attempt_from, obstacle_to }
-import ./page_helpers { open_desk }
+import ./page_helpers {
+  advice_on, converter, leak, listed, open_desk, open_job, pitch_motor, slider, stage_times,
+}
 import ./plan { Stage }
 import ./room { plan_at }
 import ./samples { Outlook }
@@ -17,8 +19,7 @@ with test_tabs
 test "the jobs that fit are ranked by the energy that they save" {
   tab = open_tab("/")
   expect tab.is_visible("9 of 12 jobs fit tomorrow")
-  expect tab.texts(css("#fits .title"))[..3]
-    == ["Swap the pitch motor", "Reset the tripped converter", "Mend the hydraulic leak"]
+  expect listed(tab)[..3] == [pitch_motor, converter, leak]
 
   // Six days at 4 MW is 576 MWh. The converter costs 70% of that, and its 3 h stop gives up 3.6.
   expect tab.texts(css("#fits .saved"))[..3] == ["576 MWh", "400 MWh", "309 MWh"]
@@ -33,10 +34,9 @@ test "the other jobs say what stops them, with the most valuable first" {
 
 test "the advice follows the slider" {
   tab = open_tab("/")
-  expect tab.texts(css(".advice")) == [
-    "Best: “Reset the tripped converter” at A03 and “Swap the pitch motor” at B07, sailing at 06:00 to save 976 MWh. It's fragile. A safer bet, at +10%: “Reset the tripped converter” at A03, “Mend the hydraulic leak” at C02 and “Clean the slip ring” at A12, sailing at 06:15 to save 845 MWh.",
-  ]
-  tab.type("Percent worse than forecast", "12")
+  expect advice_on(tab)
+    == "Best: “Reset the tripped converter” at A03 and “Swap the pitch motor” at B07, sailing at 06:00 to save 976 MWh. It's fragile. A safer bet, at +10%: “Reset the tripped converter” at A03, “Mend the hydraulic leak” at C02 and “Clean the slip ring” at A12, sailing at 06:15 to save 845 MWh."
+  tab.type(slider, "12")
   expect tab.is_visible("6 of 12 jobs fit if it's 12% worse")
   expect tab.has_text(css(".advice"), "Best: “Reset the tripped converter” at A03")
 }
@@ -58,9 +58,9 @@ test "the page shows what the rules give, for any boat, slider and sailing time"
   board = Board(survey, percent)
   (setup, choices, lost, left_off) = (board.setup, board.choices, board.lost, board.left_off)
   tab = open_desk(desk)
-  tab.type("Percent worse than forecast", "{percent}")
+  tab.type(slider, "{percent}")
 
-  expect tab.texts(css("#fits .title")) == choices.map(choice => choice.job.title)
+  expect listed(tab) == choices.map(choice => choice.job.title)
   expect tab.texts(css("#fits .times")) == choices.map(
     choice => Span { start: choice.plan.departure(), end: choice.plan.home() }.text()
   )
@@ -76,18 +76,18 @@ test "the page shows what the rules give, for any boat, slider and sailing time"
 
   if choices.last() is some(choice) {
     stages = setup.trip(choice.job)
-    tab.click(css(".title", text: choice.job.title))
+    open_job(tab, choice.job.title)
     tab.type("Sailing time", "{departure}")
     times = attempt_from(departure, stages, setup.day()).bookings
       .map(booking => times_of(booking.quarters))
-    expect tab.texts(css(".stages .stage-times")).filter(text => text.contains(":")) == times
+    expect stage_times(tab).filter(text => text.contains(":")) == times
     expect tab.is_visible("Copy briefing") == (plan_at(departure, stages, setup.day()) is not none)
   }
 }
 
 test "nothing runs off the side, from a phone to a wide screen" {
   tab = open_tab("/")
-  tab.click(css(".title", text: "Swap the pitch motor"))
+  open_job(tab, pitch_motor)
   for width in [360, 820, 1200, 1600] {
     tab.resize(width, 800)
     expect not tab.overflows_horizontally(css("html"))

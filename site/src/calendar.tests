@@ -1,12 +1,13 @@
 // The forecast's date, on a page whose device is given a clock and a time zone.
 import clock { FakeClock }
-import json
 import test_tabs { BrowserTab, css, open_blank_tab, role, wait }
 import ./desk { Desk }
 import ./entry_helpers { Entry, enter, first_desk }
 import ./helpers { date_of, day_of, desk_for, job_with }
 import ./job { Job }
-import ./page_helpers { open_desk }
+import ./page_helpers {
+  advice_on, briefing_on, open_desk, open_job, pitch_motor, saved_desk, saved_text,
+}
 
 with test_tabs
 
@@ -21,16 +22,12 @@ fn open_in(zone: Str) -> BrowserTab {
   tab
 }
 
-fn saved_date(tab: BrowserTab) -> Text {
-  json.parse(tab.stored(:local, "desk") else "").at("date").text()
-}
-
 test "a first visit is for the device's own tomorrow"
     with Clock = clock_at("2027-01-11T11:30:00Z") {
   (zone, tomorrow) =
     each(("UTC", "2027-01-12"), ("Pacific/Auckland", "2027-01-13"), ("Etc/GMT+12", "2027-01-11"))
   tab = open_in(zone)
-  expect saved_date(tab) == tomorrow
+  expect saved_desk(tab).date == date_of(tomorrow)
   expect tab.is_visible("9 of 12 jobs fit tomorrow") and tab.is_visible("Tomorrow's forecast")
   expect tab.is_disabled("Undo") and tab.is_disabled("Start over")
 }
@@ -50,19 +47,13 @@ test "a sample and Start over are for tomorrow, however old the page is"
   tab = open_in("UTC")
   wait(11s)
   tab.click(each("Closing window", "Start over"))
-  expect saved_date(tab) == "2027-01-13" and tab.is_visible("9 of 12 jobs fit tomorrow")
+  expect saved_desk(tab).date == date_of("2027-01-13")
+    and tab.is_visible("9 of 12 jobs fit tomorrow")
   tab.click("Undo")
-  expect saved_date(tab) == "2027-01-12" and tab.is_visible("9 of 12 jobs fit today")
+  expect saved_desk(tab).date == date_of("2027-01-12") and tab.is_visible("9 of 12 jobs fit today")
 }
 
 const passed = "This forecast was for Tuesday 12 January, which has passed. Don't sail on it: a new forecast and date are needed."
-
-fn advice_on(tab: BrowserTab) -> Text { tab.texts(css(".advice")).join("") }
-
-fn briefing_on(tab: BrowserTab) -> List<Text> {
-  tab.click("Copy briefing")
-  (tab.copied() else "").lines().map(line => Text(line))
-}
 
 test "a page that's left open warns from just after the forecast's day"
     with Clock = clock_at("2027-01-11T21:00:00Z") {
@@ -71,7 +62,7 @@ test "a page that's left open warns from just after the forecast's day"
   // It's Monday at 16:00 in New York, whose midnight comes five hours after UTC's.
   tab = open_in("America/New_York")
   tab.click("Settled")
-  tab.click(css(".title", text: "Swap the pitch motor"))
+  open_job(tab, pitch_motor)
   expect tab.is_visible("11 of 12 jobs fit tomorrow") and tab.is_visible("Tuesday 12 January")
   expect briefing_on(tab)[0] == "B07: Swap the pitch motor (Catamaran), Tuesday 12 January"
 
@@ -99,7 +90,7 @@ fn open_tuesdays(desk: Desk) -> BrowserTab {
 test "a briefing has the warning even before the page has noticed midnight"
     with Clock = clock_at("2027-01-12T23:59:59.700Z") {
   tab = open_tuesdays(first_desk())
-  tab.click(css(".title", text: "Job 1"))
+  open_job(tab, "Job 1")
   wait(400ms)
   expect advice_on(tab).starts_with("Best: ")
   expect briefing_on(tab)[0] == passed
@@ -107,10 +98,10 @@ test "a briefing has the warning even before the page has noticed midnight"
 
 test "drawing and pasting leave a date that has passed, and its warning" {
   tab = open_tuesdays(first_desk())
-  before = tab.stored(:local, "desk")
+  before = saved_text(tab)
   enter(tab, each(Entry.drawn_wind, Entry.typed_wind), () => {})
-  expect tab.stored(:local, "desk") != before
-  expect saved_date(tab) == "2027-01-12" and advice_on(tab) == passed
+  expect saved_text(tab) != before
+  expect saved_desk(tab).date == date_of("2027-01-12") and advice_on(tab) == passed
 }
 
 test "the warning shows even if nothing fits, or the backlog is empty" {

@@ -1,11 +1,9 @@
 // Each thing that the lead can enter: how it's done on the page, and what it does to the desk.
-import test_tabs { BrowserTab, css, role }
+import test_tabs { BrowserTab, css }
 import ./desk { Desk }
 import ./helpers { date_of, day_of, desk_for, job_with }
 import ./job { Boat, Skill }
-
-const wind_chart = role(:img, "Wind by the hour")
-const hours_grid = css("[role=grid]")
+import ./page_helpers { begin_edit, hours_grid, open_job, point_at_wind }
 
 pub type Form = no_form | sheet | boat | job
 
@@ -96,20 +94,16 @@ pub fn enter(tab: BrowserTab, entry: Entry, meanwhile: fn()) {
     :no_form => {}
     :sheet => tab.click("Type or paste")
     :boat => tab.click("Speed and limits")
-    :job => {
-      tab.click(css(".title", text: "Job 1"))
-      tab.click("Edit job")
-    }
+    :job => begin_edit(tab, "Job 1")
   }
 
   if entry == :drawn_wind {
-    box = tab.bounding_box(wind_chart)
-    tab.point_at(wind_chart, box.width * 11.5 / 24.0, box.height / 2.0)
+    point_at_wind(tab, 11.0, 12.0)
     tab.pointer_down()
   }
 
-  if entry == :left_out { tab.click(css(".title", text: "Job 1")) }
-  if entry == :removed_job { tab.click(css(".title", text: "Job 2")) }
+  if entry == :left_out { open_job(tab, "Job 1") }
+  if entry == :removed_job { open_job(tab, "Job 2") }
   if entry == :typed_waves { tab.press_in(hours_grid, "right") }
   meanwhile()
   match entry {

@@ -1,10 +1,8 @@
 // What has to hold of every field that she types in. A form's fields are found by Tab, so one
 // that's added later is tried too.
-import json
 import test_tabs { BrowserTab, css, open_tab }
-import ./desk { Desk }
 import ./entry_helpers { first_desk }
-import ./page_helpers { open_desk }
+import ./page_helpers { converter, open_desk, open_job, paste_over, saved_desk }
 
 with test_tabs
 
@@ -13,7 +11,7 @@ const field = css("{text_fields}:focus")
 
 fn open_any_form() -> BrowserTab {
   tab = open_tab("/")
-  tab.click(css(".title", text: "Reset the tripped converter"))
+  open_job(tab, converter)
   tab.click(each("Speed and limits", "Add a job", "Edit job"))
   tab
 }
@@ -52,8 +50,7 @@ test "no field cuts a paste short, and each refuses one that's far too long" {
   set_time_limit(2m)
   (tab, long) = (open_any_form(), "9".repeat(200))
   for_each_field(tab, () => {
-    tab.type(field, "")
-    tab.paste(field, long)
+    paste_over(tab, field, long)
     expect tab.value(field) == long
   })
 
@@ -69,7 +66,7 @@ table Named | form: Str          | label: Str      | longest: Int {
 }
 
 fn saved_name(tab: BrowserTab, named: Named) -> Text {
-  desk = json.decode<Desk>(tab.stored(:local, "desk") else "")
+  desk = saved_desk(tab)
   match named {
     :turbine => desk.backlog.jobs[0].turbine
     :job => desk.backlog.jobs[0].title
@@ -83,18 +80,16 @@ test "a name is saved whole up to its limit, and past that it's refused with the
   set_time_limit(2m)
   (named, letter) = (each(Named.all), each("W", "a\u{30a}"))
   (longest, tab) = (letter.repeat(named.longest), open_desk(first_desk()))
-  tab.click(css(".title", text: "Job 1"))
+  open_job(tab, "Job 1")
   tab.click(named.form)
   before = saved_name(tab, named)
-  tab.type(named.label, "")
-  tab.paste(named.label, longest + letter)
+  paste_over(tab, named.label, longest + letter)
   tab.click("Save")
   expect tab.value(named.label) == longest + letter and saved_name(tab, named) == before
   expect tab.texts(css(".field-error"))
     == ["Use {named.longest} characters or fewer. This has {named.longest + 1}."]
 
-  tab.type(named.label, "")
-  tab.paste(named.label, " {longest} ")
+  paste_over(tab, named.label, " {longest} ")
   tab.click("Save")
   expect tab.count(css("dialog")) == 0 and saved_name(tab, named) == longest
 }

@@ -2,7 +2,7 @@ import json
 import test_tabs { css, open_tab, role }
 import ./entry_helpers { Entry, desk_with, enter, first_desk }
 import ./helpers { day_of, desk_for }
-import ./page_helpers { open_desk }
+import ./page_helpers { open_desk, open_job, save_new_job, saved_text, slider }
 
 with test_tabs
 
@@ -12,7 +12,7 @@ const when_settled = "11 of 12 jobs fit tomorrow"
 test "the desk outlasts a reload, and the slider goes back to the forecast" {
   tab = open_tab("/")
   tab.click("Settled")
-  tab.type("Percent worse than forecast", "50")
+  tab.type(slider, "50")
   tab.reload()
   expect tab.is_visible(when_settled) and tab.is_visible("As forecast")
 }
@@ -39,10 +39,7 @@ test "starting over can be undone" {
 
 test "there's nothing to start over from, once a job that was added is undone" {
   tab = open_tab("/")
-  tab.click("Add a job")
-  tab.type("Job", "Paint it")
-  tab.type("Turbine", "F01")
-  tab.click("Save")
+  save_new_job(tab, "Paint it")
   expect tab.is_enabled("Start over")
   tab.click("Undo")
   expect tab.is_disabled("Start over")
@@ -66,7 +63,7 @@ test "a damaged save is owned up to" {
 test "Undo keeps a change from another tab that this one hadn't yet heard of" {
   (tab, other) = (open_tab("/"), open_tab("/", browser: "other"))
   other.click("High voltage")
-  tab.store(:local, "desk", other.stored(:local, "desk"), is_heard: false)
+  tab.store(:local, "desk", saved_text(other), is_heard: false)
   tab.click("Settled")
   tab.click("Undo")
   expect tab.is_checked("High voltage")
@@ -75,7 +72,7 @@ test "Undo keeps a change from another tab that this one hadn't yet heard of" {
 test "starting over puts the slider back too" {
   tab = open_tab("/")
   tab.click("Settled")
-  tab.type("Percent worse than forecast", "30")
+  tab.type(slider, "30")
   tab.click("Start over")
   expect tab.is_visible(as_sampled) and tab.is_visible("As forecast")
 }
@@ -90,11 +87,7 @@ test "a save is refused if it repeats an id, would reuse one, or has no such boa
   )
   tab = open_tab("/")
   tab.click("Settled")
-  tab.store(
-    :local,
-    "desk",
-    (tab.stored(:local, "desk") else panic("it's saved")).replace(good, bad),
-  )
+  tab.store(:local, "desk", saved_text(tab).replace(good, bad))
   tab.reload()
   expect tab.has_text(css(".alert"), "couldn't be read") and tab.is_visible(as_sampled)
 }
@@ -130,12 +123,12 @@ test "whatever has been changed in a form outlasts Escape, and can still be save
   expect tab.is_visible("Keep editing")
   tab.click("Keep editing")
   tab.click("Save")
-  expect tab.stored(:local, "desk") == json.encode(desk_with([entry]))
+  expect saved_text(tab) == json.encode(desk_with([entry]))
 }
 
 test "Escape closes a form that hasn't been changed, without asking" {
   tab = open_tab("/")
-  tab.click(css(".title", text: "Remake the cable joint"))
+  open_job(tab, "Remake the cable joint")
   tab.click(each("Speed and limits", "Add a job", "Edit job"))
   expect tab.is_visible(role(:dialog))
   tab.press("escape")

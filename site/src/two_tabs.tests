@@ -1,15 +1,15 @@
 // What one tab has saved is never lost to a change that another tab makes to something else.
 import json
-import test_tabs { BrowserTab, css, open_tab, role }
+import test_tabs { css, open_tab }
 import ./desk { Desk }
 import ./entry_helpers { Entry, desk_with, enter, first_desk }
 import ./helpers { day_of, desk_for, test_today }
-import ./page_helpers { open_desk }
+import ./page_helpers {
+  begin_edit, charted, open_desk, point_at_wind, save_new_job, saved_desk, saved_text,
+}
 import ./plan { Shift }
 
 with test_tabs
-
-const wind_chart = role(:img, "Wind by the hour")
 
 test "renaming a boat keeps a limit that another tab has lowered meanwhile" {
   (tab, other) = (open_tab("/"), open_tab("/"))
@@ -25,19 +25,18 @@ test "renaming a boat keeps a limit that another tab has lowered meanwhile" {
 
 test "a line that ends keeps the rest of a forecast that another tab has saved meanwhile" {
   (tab, other) = (open_tab("/"), open_tab("/"))
-  box = tab.bounding_box(wind_chart)
-  tab.point_at(wind_chart, box.width * 11.5 / 24.0, box.height / 2.0)
+  point_at_wind(tab, 11.0, 12.0)
   tab.pointer_down()
   other.click("Midday squall")
   tab.pointer_up()
-  expect other.texts(css("[data-measure=wind] .value"))[10..13] == ["9.8", "12.0", "17.6"]
+  expect charted(other, "wind")[10..13] == ["9.8", "12.0", "17.6"]
 }
 
 test "Undo doesn't erase a change that was made while this tab was frozen" {
   (tab, other) = (open_tab("/"), open_tab("/", browser: "other"))
   tab.click("Settled")
   other.click("High voltage")
-  tab.store(:local, "desk", other.stored(:local, "desk"), is_heard: false)
+  tab.store(:local, "desk", saved_text(other), is_heard: false)
   tab.click("Undo")
   expect tab.is_checked("High voltage")
 }
@@ -49,7 +48,7 @@ test "any entry keeps all the others that were saved meanwhile, heard of or not"
   tab = open_desk(first_desk())
   enter(tab, entry, () => tab.store(:local, "desk", theirs, is_heard))
   if entry.needs_save() { tab.click("Save") }
-  expect tab.stored(:local, "desk") == json.encode(desk_with(Entry.all))
+  expect saved_text(tab) == json.encode(desk_with(Entry.all))
 }
 
 test "Undo and Redo keep whatever was saved meanwhile, heard of or not" {
@@ -59,7 +58,7 @@ test "Undo and Redo keep whatever was saved meanwhile, heard of or not" {
   for control in ["Rigging", "Electrical", "Undo"] { tab.click(control) }
   tab.store(:local, "desk", theirs, is_heard)
   tab.press(keys)
-  expect tab.stored(:local, "desk") == theirs
+  expect saved_text(tab) == theirs
   expect tab.is_checked("Spare") and tab.is_disabled("Undo") and tab.is_disabled("Redo")
 }
 
@@ -72,21 +71,13 @@ test "a shift isn't moved past the other end that another tab has just given it"
   expect (tab.value("Sail from"), tab.value("Home by")) == ("8", "10")
 }
 
-fn add_job(tab: BrowserTab, title: Str) {
-  tab.click("Add a job")
-  tab.type("Job", title)
-  tab.type("Turbine", "F01")
-  tab.click("Save")
-}
-
 test "an edit to a job that another tab has undone doesn't land on the next job that's added" {
   (tab, other) = (open_desk(desk_for(day_of("......"), [])), open_tab("/"))
-  add_job(other, "Old job")
-  tab.click(css(".title"))
-  tab.click("Edit job")
+  save_new_job(other, "Old job")
+  begin_edit(tab, "Old job")
   tab.type("Job", "Old job, renamed")
   other.click("Undo")
-  add_job(other, "New job")
+  save_new_job(other, "New job")
   tab.click("Save")
   expect other.texts(css(".title")) == ["New job", "Old job, renamed"]
 }
@@ -99,7 +90,7 @@ test "an id never comes to mean another job, whatever is done between adding two
   var titles = Map<Int, Text>()
   for at, step in ["Add", each(steps), each(steps), "Add"] {
     match step {
-      "Add" => add_job(tab, "Added at step {at}")
+      "Add" => save_new_job(tab, "Added at step {at}")
       "Remove job" => {
         if not tab.is_visible(step) { tab.click(css("#fits .job:first-child .title")) }
         tab.click(step)
@@ -107,7 +98,7 @@ test "an id never comes to mean another job, whatever is done between adding two
       else => if tab.is_enabled(step) { tab.click(step) }
     }
 
-    for job in json.decode<Desk>(tab.stored(:local, "desk") else "").backlog.jobs {
+    for job in saved_desk(tab).backlog.jobs {
       expect titles.get_or_insert(job.id, job.title) == job.title
     }
   }

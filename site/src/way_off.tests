@@ -2,12 +2,13 @@
 import test_tabs { BrowserTab, css, open_tab }
 import ./desk { Desk }
 import ./helpers { test_today }
-import ./page_helpers { open_desk }
+import ./page_helpers {
+  briefing_on, converter, leak, listed, open_desk, open_job, pitch_motor, slider, slip_ring,
+  stage_times, verdict, wind_vane,
+}
 import ./weather { Forecast, Waves, Weather }
 
 with test_tabs
-
-const slider = "Percent worse than forecast"
 
 // The wind is 5 m/s all day.
 fn open_with_waves(waves_at: fn(Int) -> Waves) -> BrowserTab {
@@ -15,20 +16,16 @@ fn open_with_waves(waves_at: fn(Int) -> Waves) -> BrowserTab {
   open_desk(Desk { ..Desk.sample(test_today), forecast: Forecast { hours } })
 }
 
-fn listed(tab: BrowserTab) -> List<Text> { tab.texts(css("#fits .title")) }
-
 fn margin_of(tab: BrowserTab, title: Str) -> Text? {
   tab.texts(css("#fits .margin"))[try listed(tab).find(title)]
 }
-
-fn verdict(tab: BrowserTab) -> Text { tab.texts(css(".verdict")).join("") }
 
 test "the squall leaves only the jobs that fit on one side of it" {
   tab = open_tab("/")
   tab.click("Midday squall")
   expect listed(tab) == [
-    "Reset the tripped converter", "Mend the hydraulic leak", "Clean the slip ring",
-    "Patch the eroded blade", "Replace the wind vane",
+    converter, leak, slip_ring,
+    "Patch the eroded blade", wind_vane,
   ]
   expect tab.texts(css("#fits .margin")) == [
     "Sturdy · to +40%", "Fragile · to +0%", "Sturdy · to +40%", "Fragile · to +0%",
@@ -36,24 +33,24 @@ test "the squall leaves only the jobs that fit on one side of it" {
   ]
   expect tab.has_text(css(".advice"), "Best: “Reset the tripped converter”")
   tab.type(slider, "1")
-  expect tab.texts(css("#lost .title")) == ["Mend the hydraulic leak", "Patch the eroded blade"]
+  expect tab.texts(css("#lost .title")) == [leak, "Patch the eroded blade"]
 }
 
 test "after the squall, the pitch motor only runs out of shift" {
   tab = open_tab("/")
   tab.click("Midday squall")
-  expect tab.texts(css("#left-off .title"))[0] == "Swap the pitch motor"
+  expect tab.texts(css("#left-off .title"))[0] == pitch_motor
   expect tab.texts(css("#left-off .reason"))[0] == "Runs out of shift"
   tab.type("Home by", "22:00")
-  expect listed(tab)[0] == "Swap the pitch motor"
+  expect listed(tab)[0] == pitch_motor
 }
 
 test "a crew waits out the squall in the boat, and climbs in waves that it couldn't leave in" {
   tab = open_tab("/")
   tab.click("Midday squall")
-  tab.click(css(".title", text: "Mend the hydraulic leak"))
+  open_job(tab, leak)
   tab.type("Sailing time", "48")
-  expect tab.texts(css(".stages .stage-times"))[..2] == ["12:00–13:00", "14:30–15:00"]
+  expect stage_times(tab)[..2] == ["12:00–13:00", "14:30–15:00"]
   expect verdict(tab)
     == "Sail at 12:00, home at 19:45, with 1 h 30 min of waiting. The closest call is climbing aboard at 14:30, in waves of 1.5 m against a limit of 1.5 m."
   tab.type("Sailing time", "55")
@@ -66,7 +63,7 @@ test "an hour at the limit for leaving is the closest call, and one just over it
   pads = "Renew the yaw brake pads"
   tab = open_with_waves(hour => if hour == 12 { 1.4 } else { 1 })
   expect margin_of(tab, pads) == "Fragile · to +0%"
-  tab.click(css(".title", text: pads))
+  open_job(tab, pads)
   expect verdict(tab).ends_with(
     "The closest call is the way off at 12:00, in waves of 1.4 m against a limit of 1.4 m for leaving."
   )
@@ -77,14 +74,12 @@ test "an hour at the limit for leaving is the closest call, and one just over it
 
 test "a job that the sea would cut off says from when, and marks those hours on its work" {
   tab = open_with_waves(hour => if hour < 10 { 1 } else { 1.8 })
-  expect listed(tab)
-    == ["Reset the tripped converter", "Clean the slip ring", "Replace the wind vane"]
+  expect listed(tab) == [converter, slip_ring, wind_vane]
   expect tab.texts(css("#left-off .reason"))[0] == "No way off from 10:00"
-  tab.click(css(".title", text: "Swap the pitch motor"))
+  open_job(tab, pitch_motor)
   tab.type("Sailing time", "24")
   expect verdict(tab).ends_with("it would have no way off from 10:00.")
-  expect tab.texts(css(".stages .stage-times"))[..4]
-    == ["06:00–07:00", "07:00–07:30", "07:30–08:30", "No room"]
+  expect stage_times(tab)[..4] == ["06:00–07:00", "07:00–07:30", "07:30–08:30", "No room"]
 
   marked = List.filled_by(
     7,
@@ -96,13 +91,13 @@ test "a job that the sea would cut off says from when, and marks those hours on 
 test "the closing window keeps its nine jobs, but two have less margin" {
   tab = open_tab("/")
   expect listed(tab).size == 9
-  expect margin_of(tab, "Reset the tripped converter") == "Sturdy · to +40%"
+  expect margin_of(tab, converter) == "Sturdy · to +40%"
   expect margin_of(tab, "Patch the eroded blade") == "Fair · to +16%"
 }
 
 test "the hours with no way off follow the slider" {
   tab = open_tab("/")
-  tab.click(css(".title", text: "Clean the slip ring"))
+  open_job(tab, slip_ring)
   expect tab.count(css("[data-tip='No way off, 16:00–24:00']")) == 1
   tab.type(slider, "5")
   expect tab.count(css("[data-tip='No way off, 15:00–24:00']")) == 1
@@ -111,14 +106,13 @@ test "the hours with no way off follow the slider" {
 // What an opened job says of its last chance, which its briefing has to say too.
 fn last_chance_on(tab: BrowserTab) -> Text {
   shown = tab.texts(css(".last-chance")).join("")
-  tab.click("Copy briefing")
-  expect (tab.copied() else "").lines().has(shown)
+  expect briefing_on(tab).has(shown)
   shown
 }
 
 test "the last chance to leave comes before the sea rises, and sooner if it's worse" {
   tab = open_tab("/")
-  tab.click(css(".title", text: "Swap the pitch motor"))
+  open_job(tab, pitch_motor)
   expect last_chance_on(tab)
     == "The last chance to leave is 15:30, which is 1 h 45 min in hand after the planned 13:45."
   tab.type(slider, "5")
@@ -130,7 +124,7 @@ test "the last chance to leave comes before the sea rises, and sooner if it's wo
 test "on a settled day, the last chance to leave is set by the end of the shift" {
   tab = open_tab("/")
   tab.click("Settled")
-  tab.click(css(".title", text: "Swap the pitch motor"))
+  open_job(tab, pitch_motor)
   tab.type("Sailing time", "24")
   expect last_chance_on(tab)
     == "The last chance to leave is 18:30, which is 6 h 15 min in hand after the planned 12:15."

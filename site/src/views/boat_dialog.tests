@@ -1,4 +1,5 @@
 import test_tabs { css, open_tab, role }
+import ../page_helpers { listed }
 
 with test_tabs
 
@@ -8,7 +9,7 @@ test "a higher limit for leaving lets the long job get off the turbine" {
   expect tab.value("Leaving: waves limit") == "1.4"
   tab.type("Leaving: waves limit", "1.5")
   tab.click("Save")
-  expect tab.texts(css("#fits .title"))[1] == "Replace the generator bearing"
+  expect listed(tab)[1] == "Replace the generator bearing"
   expect tab.texts(css("#forecast .limit"))[5] == "≤ 15.0 m/s · 1.5 m"
 }
 

@@ -1,15 +1,13 @@
-import test_tabs { BrowserTab, css, open_blank_tab, open_tab }
+import test_tabs { BrowserTab, css, open_tab }
 import ../desk { Desk }
 import ../helpers { date_of, test_today }
-import ../page_helpers { open_desk }
+import ../page_helpers { advice_on, briefing_on, charted, listed, open_desk, open_job, open_saved }
 
 with test_tabs
 
 fn shown(tab: BrowserTab) -> (Text, Text) {
   (tab.value("Date"), tab.texts(css(".date-name")).join(""))
 }
-
-fn advice_on(tab: BrowserTab) -> Text { tab.texts(css(".advice")).join("") }
 
 test "a new date clears the warning, changes no plan, and is one step for Undo" {
   tab = open_desk(Desk { ..Desk.sample(test_today), date: date_of("2027-02-28") })
@@ -66,16 +64,13 @@ fn undated_save() -> Text {
 }
 
 test "a desk that was saved without a date keeps its entries, and warns until it's given one" {
-  tab = open_blank_tab()
-  tab.store(:local, "desk", undated_save())
-  tab.visit("/")
-  expect tab.texts(css("#fits .title")) == ["Her own job"]
-  expect tab.texts(css("[data-measure=wind] .value"))[7..10] == ["5.0", "12.0", "5.0"]
+  tab = open_saved(undated_save())
+  expect listed(tab) == ["Her own job"]
+  expect charted(tab, "wind")[7..10] == ["5.0", "12.0", "5.0"]
   expect shown(tab) == ("", "No date yet") and tab.is_visible("1 of 1 job fits this forecast")
   expect advice_on(tab).starts_with("This forecast has no date")
-  tab.click(css(".title"))
-  tab.click("Copy briefing")
-  expect (tab.copied() else "").lines()[..3] == [advice_on(tab), "", "A01: Her own job (Test)"]
+  open_job(tab, "Her own job")
+  expect briefing_on(tab)[..3] == [advice_on(tab), "", "A01: Her own job (Test)"]
 
   // Another entry doesn't date it.
   tab.click("Rigging")

@@ -1,18 +1,14 @@
 // The owner's cases for the day, each from the sample desk, and then what else the panel shows.
-import test_tabs { BrowserTab, css, open_blank_tab, open_tab, wait }
+import test_tabs { BrowserTab, css, open_tab, wait }
 import ../desk { Desk }
 import ../helpers { day_of, desk_for, job_with }
 import ../job { Job }
-import ../page_helpers { drawn, open_desk }
+import ../page_helpers {
+  advice_on, begin_edit, converter, day_briefing_on, drawn, leak, leave_out, listed, open_desk,
+  open_saved, pitch_motor, slider, slip_ring, wind_vane,
+}
 
 with test_tabs
-
-const slider = "Percent worse than forecast"
-const pitch_motor = "Swap the pitch motor"
-const converter = "Reset the tripped converter"
-const leak = "Mend the hydraulic leak"
-const slip_ring = "Clean the slip ring"
-const wind_vane = "Replace the wind vane"
 
 fn shown(tab: BrowserTab, part: Str) -> Text { tab.texts(css("#day {part}")).join(" | ") }
 
@@ -28,11 +24,6 @@ fn is_day_of(tab: BrowserTab, titles: [Str]) -> Bool {
 
 fn calls(tab: BrowserTab) -> Text {
   tab.texts(css(".calls li")).map(call => Text(call.cut_text(": ").0)).join(", ")
-}
-
-fn briefing_on(tab: BrowserTab) -> List<Text> {
-  tab.click("Copy the day's briefing")
-  (tab.copied() else "").lines().map(line => Text(line))
 }
 
 fn set_miles_across(tab: BrowserTab, miles: Int) {
@@ -90,7 +81,7 @@ test "a fifth technician lets four jobs into the closing window" {
   expect tab.texts(css(".day-job")) == [converter, leak, pitch_motor, slip_ring]
   expect tab.texts(css(".chance strong")) == ["14:30", "14:45", "15:30", "14:30"]
 
-  briefing = briefing_on(tab)
+  briefing = day_briefing_on(tab)
   expect briefing[2..12].map(line => line.cut_text(" (").0.replace("  ", " "))
     == tab.texts(css(".calls li"))
   expect briefing
@@ -129,23 +120,17 @@ test "a longer hop, or a shared turbine, takes the pitch motor out of the day" {
   set_miles_across(tab, 8)
   expect has_four_short_jobs(tab, "10 h 45 min")
   set_miles_across(tab, 3)
-  tab.click(css(".title", text: converter))
-  tab.click("Edit job")
+  begin_edit(tab, converter)
   tab.type("Turbine", "b07")
   tab.click("Save")
   expect has_four_short_jobs(tab, "10 h")
-}
-
-fn leave_out(tab: BrowserTab, title: Str) {
-  tab.click(css(".title", text: title))
-  tab.click("Leave out")
 }
 
 test "a job that's left out stays listed, and Undo puts it back in the day" {
   tab = open_tab("/")
   first_calls = calls(tab)
   leave_out(tab, pitch_motor)
-  expect tab.texts(css("#fits .title"))[0] == pitch_motor and tab.count(css("#fits .job")) == 9
+  expect listed(tab)[0] == pitch_motor and tab.count(css("#fits .job")) == 9
   expect has_four_short_jobs(tab, "10 h")
   tab.click("Undo")
   expect calls(tab) == first_calls and not tab.is_checked("Leave out")
@@ -163,7 +148,7 @@ test "a mark shows in a second tab, and outlasts a reload" {
 
 test "with every job left out there's no day, and the page says why" {
   tab = open_tab("/")
-  for title in tab.texts(css("#fits .title")) { leave_out(tab, title) }
+  for title in listed(tab) { leave_out(tab, title) }
   expect is_day_of(tab, []) and tab.count(css("#day .lane")) == 0
   expect not tab.is_visible("Copy the day's briefing")
   expect shown(tab, ".no-day") == "There's no day to plan, because every job that fits is left out."
@@ -188,10 +173,7 @@ fn open_older_desk() -> BrowserTab {
     `"percent_lost":100,"hands":2,"skills":["rigging"],"work":[{"name":"Work","activity":"inside",`,
     `"length":4,"can_pause":false}]}],"next_id":14}}`,
   ]
-  tab = open_blank_tab()
-  tab.store(:local, "desk", parts.join(""))
-  tab.visit("/")
-  tab
+  open_saved(parts.join(""))
 }
 
 test "an older desk opens with its entries and the starting values, and its day is drawn" {
@@ -203,14 +185,14 @@ test "an older desk opens with its entries and the starting values, and its day 
   ].map(field => tab.value(field)) == ["5", "7", "15", "4", "3", "1", "1"]
   expect tab.count(css(".left-out")) == 0
   expect is_day_of(tab, ["Her own job"]) and shown(tab, ".day-saved") == "384 MWh"
-  warning = tab.texts(css(".advice"))[0]
+  warning = advice_on(tab)
   expect warning.starts_with("This forecast was for Saturday 27 February, which has passed.")
-  expect briefing_on(tab)[0] == warning
+  expect day_briefing_on(tab)[0] == warning
 }
 
 test "the day's briefing has the calls, and all that each team needs" {
   tab = open_tab("/")
-  expect briefing_on(tab) == [
+  expect day_briefing_on(tab) == [
     "The day: 2 jobs (Catamaran), Tuesday 2 March",
     "",
     "06:00  Sail (up to 18.0 m/s · 2.2 m, until home)",
@@ -243,7 +225,7 @@ test "the day's briefing has the calls, and all that each team needs" {
   ]
   expect tab.has_text(css("#day footer"), "Jobs not yet begun would be given up.")
   tab.type(slider, "20")
-  expect briefing_on(tab)[1] == "This supposes weather 20% worse than forecast."
+  expect day_briefing_on(tab)[1] == "This supposes weather 20% worse than forecast."
 }
 
 test "the lanes draw the boat's legs and transfers, and each team's stay and last chance" {
@@ -306,7 +288,7 @@ test "a day that takes long to find comes later, and no older one is shown meanw
   set_time_limit(5m)
   tab = open_desk(desk_of_ties())
   expect shown(tab, ".no-day") == "Working out the day…" and is_day_of(tab, [])
-  expect tab.texts(css(".advice")) == ["Working out the day…"]
+  expect advice_on(tab) == "Working out the day…"
   wait(1s)
   expect is_day_of(tab, ["Job 1", "Job 2", "Job 3", "Job 4"])
   expect shown(tab, ".day-saved") == "1,920 MWh" and tab.has_text(css(".advice"), "1,920 MWh")

@@ -1,23 +1,15 @@
-import test_tabs { BrowserTab, css, open_blank_tab, open_tab, role }
+import test_tabs { css, open_tab }
+import ../page_helpers {
+  charted, converter, open_on_touch_screen, point_at_wind, slider, slip_ring, waves_chart,
+  wind_chart,
+}
 
 with test_tabs
 
-const wind_chart = role(:img, "Wind by the hour")
-
-fn values(tab: BrowserTab, measure: Str) -> List<Text> {
-  tab.texts(css("[data-measure={measure}] .value"))
-}
-
-// Puts the pointer on the wind chart, in the middle of an hour.
-fn point_at_wind(tab: BrowserTab, hour: F64, speed: F64) {
-  box = tab.bounding_box(wind_chart)
-  tab.point_at(wind_chart, box.width * (hour + 0.5) / 24.0, box.height * (1.0 - speed / 24.0))
-}
-
 test "the charts and each activity's windows are the forecast's" {
   tab = open_tab("/")
-  expect values(tab, "wind")[11..14] == ["8.6", "10.4", "9.2"]
-  expect values(tab, "waves")[11..14] == ["1.0", "1.1", "1.2"]
+  expect charted(tab, "wind")[11..14] == ["8.6", "10.4", "9.2"]
+  expect charted(tab, "waves")[11..14] == ["1.0", "1.1", "1.2"]
   expect tab.has_text(css("[data-measure=wind] .peak"), "19.4 m/s")
 
   // Lifting is held to 10 m/s, which the wind passes at noon and again from 16:00.
@@ -40,51 +32,44 @@ test "a gale that's drawn across the day empties the list" {
   tab.pointer_down()
   tab.point_at(wind_chart, tab.bounding_box(wind_chart).width * 19.5 / 24.0, -30.0)
   tab.pointer_up()
-  expect values(tab, "wind")[19..21] == ["24.0", "17.2"]
+  expect charted(tab, "wind")[19..21] == ["24.0", "17.2"]
   expect tab.is_visible("Nothing fits. The boat stays in harbor.")
 
   // Moving the pointer afterward draws nothing.
   point_at_wind(tab, 5.0, 1.0)
-  expect values(tab, "wind")[5] == "9.3"
+  expect charted(tab, "wind")[5] == "9.3"
 }
 
 test "Escape takes back a line that's still being drawn" {
   tab = open_tab("/")
   point_at_wind(tab, 9.0, 12.0)
   tab.pointer_down()
-  expect values(tab, "wind")[9] == "12.0"
+  expect charted(tab, "wind")[9] == "12.0"
   tab.press("escape")
   point_at_wind(tab, 10.0, 12.0)
   tab.pointer_up()
-  expect values(tab, "wind")[9..11] == ["6.8", "7.4"]
+  expect charted(tab, "wind")[9..11] == ["6.8", "7.4"]
 }
 
 test "a line is one step for Undo, and is drawn on the forecast and not on the worse weather" {
   tab = open_tab("/")
-  tab.type("Percent worse than forecast", "50")
+  tab.type(slider, "50")
   point_at_wind(tab, 8.0, 12.0)
   tab.pointer_down()
   for hour in 9..=14 { point_at_wind(tab, F64(hour), 12.0) }
   tab.pointer_up()
-  tab.type("Percent worse than forecast", "0")
-  expect values(tab, "wind")[7..10] == ["7.6", "12.0", "12.0"]
+  tab.type(slider, "0")
+  expect charted(tab, "wind")[7..10] == ["7.6", "12.0", "12.0"]
   tab.click("Undo")
-  expect values(tab, "wind")[7..10] == ["7.6", "7.0", "6.8"] and tab.is_disabled("Undo")
-}
-
-fn open_on_touch_screen() -> BrowserTab {
-  tab = open_blank_tab()
-  tab.add_touch_screen()
-  tab.visit("/")
-  tab
+  expect charted(tab, "wind")[7..10] == ["7.6", "7.0", "6.8"] and tab.is_disabled("Undo")
 }
 
 test "a finger that turns out to be scrolling changes nothing" {
   tab = open_on_touch_screen()
   tab.finger_down(wind_chart, 5.0, 5.0)
-  expect values(tab, "wind")[0] != "12.4"
+  expect charted(tab, "wind")[0] != "12.4"
   tab.cancel_touch()
-  expect values(tab, "wind")[0] == "12.4" and tab.is_disabled("Undo")
+  expect charted(tab, "wind")[0] == "12.4" and tab.is_disabled("Undo")
 }
 
 test "a bar's height is its share of the chart" {
@@ -96,26 +81,25 @@ test "a bar's height is its share of the chart" {
 
 test "waves are drawn on their own scale, and leave the wind alone" {
   tab = open_tab("/")
-  chart = role(:img, "Waves by the hour")
-  box = tab.bounding_box(chart)
-  tab.point_at(chart, box.width * 9.5 / 24.0, box.height / 4.0)
+  box = tab.bounding_box(waves_chart)
+  tab.point_at(waves_chart, box.width * 9.5 / 24.0, box.height / 4.0)
   tab.pointer_down()
   tab.pointer_up()
-  expect values(tab, "waves")[8..11] == ["1.0", "3.0", "0.9"]
-  expect values(tab, "wind")[9] == "6.8"
+  expect charted(tab, "waves")[8..11] == ["1.0", "3.0", "0.9"]
+  expect charted(tab, "wind")[9] == "6.8"
 }
 
 test "the list follows a line that's still being drawn, with the slider applied to it" {
   tab = open_tab("/")
-  tab.type("Percent worse than forecast", "12")
+  tab.type(slider, "12")
   expect tab.count(css("#fits .title")) == 6
 
   // A crew could climb aboard in 14 m/s, but not in 12% more.
   point_at_wind(tab, 6.0, 14.0)
   tab.pointer_down()
   point_at_wind(tab, 19.0, 14.0)
-  expect values(tab, "wind")[12] == "15.7" and tab.count(css("#fits .title")) == 0
-  expect tab.texts(css("#lost .title")) == ["Reset the tripped converter", "Clean the slip ring"]
+  expect charted(tab, "wind")[12] == "15.7" and tab.count(css("#fits .title")) == 0
+  expect tab.texts(css("#lost .title")) == [converter, slip_ring]
   expect tab.is_disabled("Undo")
 }
 
@@ -131,7 +115,7 @@ test "Undo in the middle of a line isn't overwritten when the line ends" {
 
 test "the forecast's own bar stays its height under the worse one" {
   tab = open_tab("/")
-  tab.type("Percent worse than forecast", "50")
+  tab.type(slider, "50")
   for (bar, height) in [(".entered", 50), (".raised", 75)] {
     style = tab.attribute(css("[data-measure=wind] .hour:nth-child(2) {bar}"), "style") else ""
     expect style.contains("height: {height}%")
@@ -140,21 +124,20 @@ test "the forecast's own bar stays its height under the worse one" {
 
 test "a thumb that brushes the wind chart doesn't turn the waves being drawn into wind" {
   tab = open_on_touch_screen()
-  (waves_chart, wind) = (role(:img, "Waves by the hour"), values(tab, "wind"))
+  wind = charted(tab, "wind")
   tab.finger_down(waves_chart, 200.0, 35.0)
   tab.finger_down(wind_chart, 20.0, 5.0, finger: 2)
   tab.finger_move(waves_chart, 500.0, 35.0)
   tab.finger_up()
   tab.finger_up(finger: 2)
-  expect values(tab, "wind") == wind
-  expect values(tab, "waves")[12] == "2.0"
+  expect charted(tab, "wind") == wind
+  expect charted(tab, "waves")[12] == "2.0"
 }
 
 test "a line is what its own finger draws, whatever another finger does meanwhile" {
   set_time_limit(5m)
-  (drawn_on, touched) = (each("Wind", "Waves"), each("Wind", "Waves"))
+  (chart, other) = (each(wind_chart, waves_chart), each(wind_chart, waves_chart))
   other_finger = each("rests", "taps", "slides")
-  (chart, other) = (role(:img, "{drawn_on} by the hour"), role(:img, "{touched} by the hour"))
   tab = open_on_touch_screen()
   tab.finger_down(chart, 200.0, 5.0)
   tab.finger_move(chart, 500.0, 20.0)
@@ -174,9 +157,7 @@ test "a line is what its own finger draws, whatever another finger does meanwhil
 }
 
 test "on a narrow phone, each sample's button is whole and inside the card" {
-  tab = open_blank_tab()
-  if each(true, false) { tab.add_touch_screen() }
-  tab.visit("/")
+  tab = if each(true, false) { open_on_touch_screen() } else { open_tab("/") }
   tab.resize(each(320, 375), 800)
   (card, buttons) =
     (tab.bounding_box(css("#forecast")), tab.bounding_boxes(css(".segmented button")))

@@ -1,20 +1,13 @@
-import json
 import test_tabs { BrowserTab, css, in_row, open_tab, role, wait }
-import ../desk { Desk }
+import ../page_helpers { charted, converter, hours_grid, leak, saved_desk, slider, slip_ring }
 import ../samples { Outlook }
 
 with test_tabs
-
-const hours_grid = css("[role=grid]")
 
 fn open_sheet() -> BrowserTab {
   tab = open_tab("/")
   tab.click("Type or paste")
   tab
-}
-
-fn charted(tab: BrowserTab, measure: Str) -> List<Text> {
-  tab.texts(css("[data-measure={measure}] .value"))
 }
 
 // The sheet's numbers, an hour at a time.
@@ -23,8 +16,6 @@ fn in_sheet(tab: BrowserTab) -> List<Text> {
 }
 
 fn news(tab: BrowserTab) -> Text { tab.texts(css("dialog [role=status]")).join(" | ") }
-
-fn saved_desk(tab: BrowserTab) -> Desk { json.decode<Desk>(tab.stored(:local, "desk") else "") }
 
 fn go_to_waves_at(tab: BrowserTab, hour: Int) {
   tab.press_in(hours_grid, "right")
@@ -63,7 +54,7 @@ test "nonsense, a blank or Delete never turns an hour into a calm" {
 
 test "the sheet has the forecast itself, wherever the slider is" {
   tab = open_tab("/")
-  tab.type("Percent worse than forecast", "50")
+  tab.type(slider, "50")
   tab.click("Type or paste")
   expect tab.texts(css("[role=grid] td")).filter(text => not text.is_blank())[..3]
     == ["00:00", "12.4", "2.1"]
@@ -136,8 +127,7 @@ test "typed waves that are over a limit by any amount change the day" {
   tab.click("Done")
   expect not tab.is_visible(role(:dialog)) and charted(tab, "waves")[15] == "1.5"
   expect tab.is_visible("9 of 12 jobs fit tomorrow") and tab.texts(css(".day-saved")) == ["845 MWh"]
-  expect tab.texts(css(".day-job")).sorted()
-    == ["Clean the slip ring", "Mend the hydraulic leak", "Reset the tripped converter"]
+  expect tab.texts(css(".day-job")).sorted() == [slip_ring, leak, converter]
   expect tab.texts(css(".day-times"))[0].ends_with(" · 7 h 45 min at sea")
 }
 

@@ -1,23 +1,17 @@
 import test_tabs { BrowserTab, css, open_tab }
 import ../desk { Desk }
 import ../helpers { day_of, day_with_winds, desk_for, job_with, roped_lift }
-import ../page_helpers { open_desk }
+import ../page_helpers {
+  briefing_on, converter, day_briefing_on, leak, listed, open_desk, open_job, pitch_motor, slider,
+  stage_times, verdict,
+}
 import ../samples { Outlook, sample_fleet }
 
 with test_tabs
 
-fn open_job(title: Str) -> BrowserTab {
-  tab = open_tab("/")
-  tab.click(css(".title", text: title))
-  tab
-}
-
-fn stage_times(tab: BrowserTab) -> List<Text> { tab.texts(css(".stages .stage-times")) }
-
-fn verdict(tab: BrowserTab) -> Text { tab.texts(css(".verdict")).join("") }
-
 test "a job opens to show each stage's times, and closes again" {
-  tab = open_job("Swap the pitch motor")
+  tab = open_tab("/")
+  open_job(tab, pitch_motor)
 
   // The old motor can't be lowered until the noon gust has passed, so the boat sails late.
   expect stage_times(tab) == [
@@ -29,12 +23,13 @@ test "a job opens to show each stage's times, and closes again" {
 
   // Leaving can end at 16:00, which is 1 h 45 min later.
   expect tab.is_visible("09:15 at the latest")
-  tab.click(css(".title", text: "Swap the pitch motor"))
+  open_job(tab, pitch_motor)
   expect tab.count(css(".detail")) == 0
 }
 
 test "a stage is drawn at its time, with the hours that are over its limits" {
-  tab = open_job("Swap the pitch motor")
+  tab = open_tab("/")
+  open_job(tab, pitch_motor)
   lane = tab.bounding_box(css(".stages li:nth-child(5) .lane"))
   for (block, start, end) in [(".stage", 13.0, 13.75), (`[data-tip$="12:00–13:00"]`, 12.0, 13.0)] {
     box = tab.bounding_box(css(".stages li:nth-child(5) {block}"))
@@ -44,7 +39,8 @@ test "a stage is drawn at its time, with the hours that are over its limits" {
 }
 
 test "sailing early means waiting, and sailing late means being stuck on the turbine" {
-  tab = open_job("Swap the pitch motor")
+  tab = open_tab("/")
+  open_job(tab, pitch_motor)
   tab.type("Sailing time", "0")
   expect verdict(tab).starts_with("Sail at 06:00, home at 15:15, with 1 h 30 min of waiting.")
   expect tab.is_visible("Copy briefing")
@@ -56,10 +52,10 @@ test "sailing early means waiting, and sailing late means being stuck on the tur
 }
 
 test "the briefing that's copied is the plan that's shown" {
-  tab = open_job("Swap the pitch motor")
+  tab = open_tab("/")
+  open_job(tab, pitch_motor)
   tab.type("Sailing time", "32")
-  tab.click("Copy briefing")
-  expect (tab.copied() else "").lines()[..3] == [
+  expect briefing_on(tab)[..3] == [
     "B07: Swap the pitch motor (Catamaran), Tuesday 2 March",
     own_trip,
     "Sail at 08:00, home at 15:45, with no waiting.",
@@ -67,19 +63,22 @@ test "the briefing that's copied is the plan that's shown" {
 }
 
 test "a job stays open when the slider takes it off the list" {
-  tab = open_job("Swap the pitch motor")
-  tab.type("Percent worse than forecast", "20")
+  tab = open_tab("/")
+  open_job(tab, pitch_motor)
+  tab.type(slider, "20")
   expect verdict(tab).starts_with("No sailing time works.")
 }
 
 test "a job that the crew can't do has no plan to slide or copy" {
-  tab = open_job("Remake the cable joint")
+  tab = open_tab("/")
+  open_job(tab, "Remake the cable joint")
   expect verdict(tab) == "Nobody in the crew is qualified for high voltage."
   expect not tab.is_visible("Sailing time") and not tab.is_visible("Copy briefing")
 }
 
 test "the detail shows how the saving is worked out" {
-  tab = open_job("Reset the tripped converter")
+  tab = open_tab("/")
+  open_job(tab, converter)
   expect tab.texts(css(".facts")) == [
     "It takes 2 technicians (Electrical), 17 nautical miles out. The fault costs 70% of the turbine's output, or 403 MWh in 6 days. Stopping it for the work gives up 3.6 MWh.",
   ]
@@ -87,14 +86,13 @@ test "the detail shows how the saving is worked out" {
 
 test "a lift that's put off to a calmer hour has that hour in the stages and in the briefing" {
   tab = open_desk(desk_for(day_with_winds([10, 9, 9]), [roped_lift()]))
-  tab.click(css(".title"))
+  open_job(tab, "Job 1")
   for departure in ["25", "24"] {
     tab.type("Sailing time", departure)
     expect stage_times(tab)[3] == "09:00–10:00"
     expect verdict(tab)
       .ends_with("lifting at 09:00, in wind of 9.0 m/s against a limit of 10.0 m/s.")
-    tab.click("Copy briefing")
-    expect (tab.copied() else "").lines()[7].starts_with("09:00–10:00  Lift")
+    expect briefing_on(tab)[7].starts_with("09:00–10:00  Lift")
   }
 }
 
@@ -106,8 +104,8 @@ fn open_interrupted_lift() -> BrowserTab {
   job.work[0].can_pause = true
   desk = desk_for(day, [job])
   tab = open_desk(Desk { ..desk, fleet: [sample_fleet[1], desk.fleet[0]], chosen_boat: 1 })
-  tab.click(css(".title"))
-  tab.type("Percent worse than forecast", "10")
+  open_job(tab, "Job 1")
+  tab.type(slider, "10")
   tab
 }
 
@@ -117,8 +115,7 @@ test "an opened job and its briefing follow the slider and the chosen boat" {
     == ["06:00–07:00", "07:00–07:30", "07:30–08:00, 09:00–09:30", "09:30–10:00", "10:00–11:00"]
   closest = "The closest call is leaving at 09:30, in waves of 1.1 m against a limit of 1.2 m."
   expect verdict(tab) == "Sail at 06:00, home at 11:00, with 1 h of waiting. {closest}"
-  tab.click("Copy briefing")
-  expect (tab.copied() else "").lines()[10..] == [
+  expect briefing_on(tab)[10..] == [
     "This supposes weather 10% worse than forecast.",
     "The limits for leaving hold for the whole stay, 07:30–10:00.",
     "The last chance to leave is 09:30, as planned, so there's no time in hand.",
@@ -141,19 +138,15 @@ test "a paused stage is drawn on each side of the hour that the slider has turne
 
 const own_trip = "These times are for this job as a trip of its own. In a day with other jobs, go by the day's briefing."
 
-fn copied_by(tab: BrowserTab, button: Str) -> List<Text> {
-  tab.click(button)
-  (tab.copied() else "").lines().map(line => Text(line))
-}
-
 test "a job that's in the day says that its own times are for a trip alone" {
-  tab = open_job("Swap the pitch motor")
-  expect copied_by(tab, "Copy briefing")[..3] == [
+  tab = open_tab("/")
+  open_job(tab, pitch_motor)
+  expect briefing_on(tab)[..3] == [
     "B07: Swap the pitch motor (Catamaran), Tuesday 2 March",
     own_trip,
     "Sail at 07:30, home at 15:15, with no waiting.",
   ]
-  expect tab.is_visible(own_trip) and not copied_by(tab, "Copy the day's briefing").has(own_trip)
+  expect tab.is_visible(own_trip) and not day_briefing_on(tab).has(own_trip)
 
   // At a sailing time that doesn't work, there are no times to mistake for the day's.
   tab.type("Sailing time", "38")
@@ -161,17 +154,19 @@ test "a job that's in the day says that its own times are for a trip alone" {
 }
 
 test "a job that isn't in the day only says so in its briefing" {
-  tab = open_job("Mend the hydraulic leak")
-  expect copied_by(tab, "Copy briefing")[1] == own_trip and not tab.is_visible(own_trip)
+  tab = open_tab("/")
+  open_job(tab, leak)
+  expect briefing_on(tab)[1] == own_trip and not tab.is_visible(own_trip)
 }
 
 test "a warning about the date comes before the heading and the line about a trip alone" {
-  tab = open_job(each("Swap the pitch motor", "Mend the hydraulic leak"))
+  tab = open_tab("/")
+  open_job(tab, each(pitch_motor, leak))
   tab.type("Date", "2027-02-28")
   warning = tab.texts(css(".advice.out-of-date"))[0]
-  lines = copied_by(tab, "Copy briefing")
+  lines = briefing_on(tab)
   expect lines[..2] == [warning, ""] and lines[3] == own_trip
-  expect copied_by(tab, "Copy the day's briefing")[0] == warning
+  expect day_briefing_on(tab)[0] == warning
 }
 
 test "an opened job says that its times are its own just when it shares the day with others" {
@@ -179,15 +174,15 @@ test "an opened job says that its times are its own just when it shares the day 
   tab = open_tab("/")
   tab.click(each(Outlook.all).label)
   in_day = tab.texts(css(".day-job"))
-  for title in tab.texts(css("#fits .title")) {
-    tab.click(css(".title", text: title))
+  for title in listed(tab) {
+    open_job(tab, title)
     expect (title, tab.is_visible(own_trip)) == (title, in_day.has(title) and in_day.size > 1)
   }
 }
 
 test "a day of one job has that job's own times, so the page doesn't warn of them" {
   tab = open_desk(desk_for(day_of("......"), [job_with(1, :inside, 4)]))
-  tab.click(css(".title"))
+  open_job(tab, "Job 1")
   expect tab.is_visible("In the day") and not tab.is_visible(own_trip)
-  expect copied_by(tab, "Copy briefing")[1] == own_trip
+  expect briefing_on(tab)[1] == own_trip
 }

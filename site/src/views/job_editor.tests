@@ -1,17 +1,10 @@
-import test_tabs { BrowserTab, css, open_tab, role }
+import test_tabs { css, open_tab, role }
+import ../page_helpers {
+  begin_edit, begin_new_job, briefing_on, converter, day_briefing_on, open_job, paste_over,
+  pitch_motor, saved_text, stage_times, wind_vane,
+}
 
 with test_tabs
-
-fn begin_new_job(tab: BrowserTab, title: Str) {
-  tab.click("Add a job")
-  tab.type("Job", title)
-  tab.type("Turbine", "F01")
-}
-
-fn begin_edit(tab: BrowserTab, title: Str) {
-  tab.click(css(".title", text: title))
-  tab.click("Edit job")
-}
 
 test "a new job is planned and ranked with the rest" {
   tab = open_tab("/")
@@ -36,7 +29,7 @@ test "a new job's distance, people and skills are kept, and can rule it out" {
   tab.click(css("dialog label", text: "High voltage"))
   tab.click("Save")
   expect tab.is_visible("“Change the switchgear” is added, but doesn't fit.")
-  tab.click(css(".title", text: "Change the switchgear"))
+  open_job(tab, "Change the switchgear")
   expect tab.has_text(
     css(".facts"),
     "It takes 3 technicians (High voltage), 31 nautical miles out.",
@@ -66,13 +59,13 @@ test "letting the blade repair pause would fit it round the gust" {
   tab.click("Stage 2: can pause")
   tab.click("Remove stage 3")
   tab.click("Save")
-  expect tab.texts(css(".stages .stage-times"))[3] == "08:30–12:00, 14:00–14:30"
+  expect stage_times(tab)[3] == "08:30–12:00, 14:00–14:30"
   expect tab.is_visible("10 of 12 jobs fit tomorrow")
 }
 
 test "stages can be put in another order" {
   tab = open_tab("/")
-  begin_edit(tab, "Replace the wind vane")
+  begin_edit(tab, wind_vane)
   tab.focus(css("dialog li:first-child button:not(.ghost)"))
   for key in ["space", "down", "space"] { tab.press(key) }
   tab.click("Save")
@@ -83,7 +76,7 @@ test "stages can be put in another order" {
 test "every job can be removed, and Undo brings the last one back" {
   tab = open_tab("/")
   for title in tab.texts(css(".title")) {
-    tab.click(css(".title", text: title))
+    open_job(tab, title)
     tab.click("Remove job")
   }
 
@@ -101,7 +94,7 @@ test "two tabs that add, edit and remove at once lose nothing" {
   expect first.is_visible("11 of 14 jobs fit tomorrow")
 
   begin_edit(first, "From the first")
-  second.click(css(".title", text: "From the first"))
+  open_job(second, "From the first")
   second.click("Remove job")
   first.type("Job", "Edited")
   first.click("Save")
@@ -120,7 +113,7 @@ test "Escape asks before it throws away a job that's being typed in" {
 
 test "Escape asks about miles that couldn't be saved, and Discard leaves nothing to undo" {
   tab = open_tab("/")
-  if each(true, false) { begin_edit(tab, "Swap the pitch motor") } else { tab.click("Add a job") }
+  if each(true, false) { begin_edit(tab, pitch_motor) } else { tab.click("Add a job") }
   tab.type("Nautical miles out", each("45.5", ""))
   tab.press("escape")
   expect tab.is_visible("Discard your changes?")
@@ -130,7 +123,7 @@ test "Escape asks about miles that couldn't be saved, and Discard leaves nothing
 
 test "a number that won't do stays in its field while stages are added and removed" {
   tab = open_tab("/")
-  begin_edit(tab, "Swap the pitch motor")
+  begin_edit(tab, pitch_motor)
   tab.type("Nautical miles out", "45.5")
   for button in ["Add a stage", "Remove stage 4", "Save"] {
     tab.click(button)
@@ -138,14 +131,9 @@ test "a number that won't do stays in its field while stages are added and remov
   }
 }
 
-fn paste_over(tab: BrowserTab, field: Str, text: Str) {
-  tab.type(field, "")
-  tab.paste(field, text)
-}
-
 test "two turbines whose names only differ at the end stay two, and are named whole" {
   tab = open_tab("/")
-  jobs = [("Swap the pitch motor", "WTG-A-001"), ("Reset the tripped converter", "WTG-A-002")]
+  jobs = [(pitch_motor, "WTG-A-001"), (converter, "WTG-A-002")]
   for (title, turbine) in jobs {
     begin_edit(tab, title)
     paste_over(tab, "Turbine", turbine)
@@ -153,32 +141,30 @@ test "two turbines whose names only differ at the end stay two, and are named wh
   }
 
   if each(false, true) { tab.reload() }
-  expect tab.texts(css(".day-job")) == ["Reset the tripped converter", "Swap the pitch motor"]
+  expect tab.texts(css(".day-job")) == [converter, pitch_motor]
   expect tab.texts(css(".day-saved")) == ["976 MWh"]
   expect tab.texts(css(".day-times"))[0].starts_with("06:00–17:00")
   for (title, turbine) in jobs {
     expect tab.has_text(css(".summary", showing: title), "{turbine} · ")
     expect tab.has_text(css(".advice"), "“{title}” at {turbine}")
-    tab.click("Copy the day's briefing")
-    expect (tab.copied() else "").lines().has("{turbine}: {title}")
-    tab.click(css(".title", text: title))
-    tab.click("Copy briefing")
-    expect (tab.copied() else "").starts_with("{turbine}: {title} (")
+    expect day_briefing_on(tab).has("{turbine}: {title}")
+    open_job(tab, title)
+    expect briefing_on(tab)[0].starts_with("{turbine}: {title} (")
   }
 }
 
 test "a turbine's name of 24 characters is saved whole, and one of 25 is refused" {
   tab = open_tab("/")
-  begin_edit(tab, "Swap the pitch motor")
+  begin_edit(tab, pitch_motor)
   paste_over(tab, "Turbine", "NORTHBANK-EAST-WTG-A-001")
   tab.click("Save")
   expect tab.has_text(css(".open .summary"), "NORTHBANK-EAST-WTG-A-001 · ")
-  saved = tab.stored(:local, "desk")
+  saved = saved_text(tab)
 
   tab.click("Edit job")
   paste_over(tab, "Turbine", "NORTHBANK-EAST-WTG-A-0012")
   tab.click("Save")
   expect tab.value("Turbine") == "NORTHBANK-EAST-WTG-A-0012"
   expect tab.texts(css(".field-error")) == ["Use 24 characters or fewer. This has 25."]
-  expect tab.stored(:local, "desk") == saved
+  expect saved_text(tab) == saved
 }

@@ -1,6 +1,6 @@
 import test_tabs { BrowserTab, css, in_row, open_tab }
 import ../helpers { day_of, desk_for, job_with }
-import ../page_helpers { drawn, open_desk }
+import ../page_helpers { drawn, hours_grid, listed, open_desk, pitch_motor, slider }
 
 with test_tabs
 
@@ -60,7 +60,7 @@ test "no control in the lists is under the slider while it has the focus, at any
   tab.resize(each(360, 820, 1280), 640)
   tab.click(css(first_row))
   tab.focus(css("#left-off .job:last-child .summary"))
-  while not tab.is_focused("Percent worse than forecast") {
+  while not tab.is_focused(slider) {
     expect not tab.bounding_box(css(":focus")).overlaps(tab.bounding_box(worse_panel))
     tab.press("shift+tab")
   }
@@ -68,7 +68,7 @@ test "no control in the lists is under the slider while it has the focus, at any
 
 test "a job in any list can be left out, and keeps its place with a mark" {
   tab = open_tab("/")
-  tab.type("Percent worse than forecast", "8")
+  tab.type(slider, "8")
   titles = tab.texts(css(".title"))
   list = each("fits", "lost", "left-off")
   tab.click(css("#{list} .job:first-child .summary"))
@@ -85,14 +85,14 @@ fn open_windy_day(calm_again: Int) -> BrowserTab {
   tab.click("Type or paste")
   rows =
     List.filled_by(24, hour => if [9, 10, calm_again].has(hour) { "5\t1.0" } else { "12\t1.0" })
-  tab.paste(css("[role=grid]"), rows.join("\n"))
+  tab.paste(hours_grid, rows.join("\n"))
   tab.click("Done")
   tab.type("Sail from", "05:00")
   tab.type("Home by", "13:00")
   tab
 }
 
-const pitch_motors_reason = in_row("Swap the pitch motor", css(".reason"))
+const pitch_motors_reason = in_row(pitch_motor, css(".reason"))
 
 test "the shift isn't blamed when the wind would hold the crew up until the day is nearly over" {
   expect open_windy_day(23).texts(pitch_motors_reason) == ["Couldn't finish in time"]
@@ -102,5 +102,5 @@ test "the shift is blamed when a later one would outlast the wind" {
   tab = open_windy_day(14)
   expect tab.texts(pitch_motors_reason) == ["Runs out of shift"]
   tab.type("Home by", "17:00")
-  expect tab.texts(css("#fits .title")).has("Swap the pitch motor")
+  expect listed(tab).has(pitch_motor)
 }

@@ -1,10 +1,7 @@
-import test_tabs { BoundingBox, BrowserTab, css, open_blank_tab }
+import test_tabs { BoundingBox, BrowserTab, css, open_tab }
+import ../page_helpers { open_on_touch_screen, slider }
 
 with test_tabs
-
-fn overlaps(a: BoundingBox, b: BoundingBox) -> Bool {
-  a.x < b.x + b.width and b.x < a.x + a.width and a.y < b.y + b.height and b.y < a.y + a.height
-}
 
 // The square that each rotor's blades turn in. A blade is 43 long where its hub is 5.6 across.
 fn sweeps(tab: BrowserTab) -> List<BoundingBox> {
@@ -17,12 +14,10 @@ fn sweeps(tab: BrowserTab) -> List<BoundingBox> {
 
 test "no button lies over a turbine, the boat or the advice" {
   set_time_limit(2m)
-  tab = open_blank_tab()
-  if each(true, false) { tab.add_touch_screen() }
-  tab.visit("/")
+  tab = if each(true, false) { open_on_touch_screen() } else { open_tab("/") }
 
   // The advice is long on the first screen, and is one short sentence at +50%.
-  tab.type("Percent worse than forecast", each("0", "50"))
+  tab.type(slider, each("0", "50"))
 
   // A phone that's on its side is 844 wide.
   for width in [320, 390, 667, 819, 844, 1280] {
@@ -32,7 +27,7 @@ test "no button lies over a turbine, the boat or the advice" {
       + tab.bounding_boxes(css(".masthead :is(.platform, .steel, .boat, .words):not(.rotor *)"))
     expect buttons.size == 3 and sweeps(tab).size == 5 and tab.count(css(".masthead .boat")) == 1
     for button in buttons {
-      expect (width, others.filter(other => overlaps(button, other))) == (width, [])
+      expect (width, others.filter(other => button.overlaps(other))) == (width, [])
       expect 0.0 <= button.x and button.x + button.width <= F64(width)
     }
   }

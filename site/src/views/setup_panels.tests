@@ -1,4 +1,5 @@
 import test_tabs { css, open_tab }
+import ../page_helpers { listed, pitch_motor, slip_ring }
 
 with test_tabs
 
@@ -15,7 +16,7 @@ test "each boat says how many jobs it could do, and choosing it lists those" {
 test "a skill brings its jobs onto the list, and takes them off again" {
   tab = open_tab("/")
   tab.click("High voltage")
-  expect tab.texts(css("#fits .title"))[..2] == ["Swap the pitch motor", "Remake the cable joint"]
+  expect listed(tab)[..2] == [pitch_motor, "Remake the cable joint"]
   tab.click("Electrical")
   expect tab.texts(css("#left-off .reason")).count(reason => reason == "Needs electrical") == 4
 }
@@ -31,7 +32,7 @@ test "a short shift leaves only the job that takes no longer" {
   tab = open_tab("/")
   tab.type("Sail from", "09:00")
   tab.type("Home by", "13:00")
-  expect tab.texts(css("#fits .title")) == ["Clean the slip ring"]
+  expect listed(tab) == [slip_ring]
   expect tab.texts(css("#fits .times")) == ["09:00–13:00"]
 }
 

@@ -1,11 +1,9 @@
 import test_tabs { BrowserTab, css, open_tab }
 import ../helpers { day_of, desk_for, job_with }
-import ../page_helpers { open_desk }
+import ../page_helpers { advice_on, charted, converter, listed, open_desk, pitch_motor, slider }
 import ../weather { Waves }
 
 with test_tabs
-
-const slider = "Percent worse than forecast"
 
 test "a fragile job stays until its margin, and is lost just after" {
   tab = open_tab("/")
@@ -15,19 +13,19 @@ test "a fragile job stays until its margin, and is lost just after" {
   tab.type(slider, "7")
   expect tab.count(css("#lost")) == 0
   tab.type(slider, "8")
-  expect tab.texts(css("#lost .title")) == ["Swap the pitch motor", "Change the gearbox oil"]
+  expect tab.texts(css("#lost .title")) == [pitch_motor, "Change the gearbox oil"]
   expect tab.is_visible("Lost at 8% worse") and tab.is_visible("7 of 9 left")
-  expect tab.texts(css("#fits .title"))[0] == "Reset the tripped converter"
+  expect listed(tab)[0] == converter
   expect tab.count(css("#left-off .title")) == 3
 }
 
 test "the charts show the worse weather, and the forecast comes back untouched" {
   tab = open_tab("/")
   tab.type(slider, "25")
-  expect tab.texts(css("[data-measure=wind] .value"))[12] == "13.0"
-  expect tab.texts(css("[data-measure=waves] .value"))[13] == "1.5"
+  expect charted(tab, "wind")[12] == "13.0"
+  expect charted(tab, "waves")[13] == "1.5"
   tab.type(slider, "0")
-  expect tab.texts(css("[data-measure=wind] .value"))[12] == "10.4"
+  expect charted(tab, "wind")[12] == "10.4"
   expect tab.is_visible("9 on the list")
 }
 
@@ -36,10 +34,10 @@ test "no step of the slider adds a job, in any sample forecast" {
   for outlook in ["Closing window", "Midday squall", "Easing swell"] {
     tab.click(outlook)
     tab.type(slider, "0")
-    var before = tab.texts(css("#fits .title"))
+    var before = listed(tab)
     for percent in 5..=50 by 5 {
       tab.type(slider, "{percent}")
-      after = tab.texts(css("#fits .title"))
+      after = listed(tab)
       expect after.all(title => before.has(title))
       before = after
     }
@@ -77,16 +75,15 @@ fn open_rising_sea(later_waves: Waves) -> BrowserTab {
 
 test "a sturdy job whose shortest trip has nothing to spare says so" {
   tab = open_rising_sea(1.2)
-  expect tab.texts(css(".advice")) == [
-    "Best: “Job 1” at A01, sailing at 07:30 to save 480 MWh. That sailing time is fragile. Move the slider up for a safer one.",
-  ]
+  expect advice_on(tab)
+    == "Best: “Job 1” at A01, sailing at 07:30 to save 480 MWh. That sailing time is fragile. Move the slider up for a safer one."
 
   // The crew that sails at 06:00 is aboard in 12 m/s, and can leave in up to 16.
   expect tab.texts(css(".job .margin")) == ["Sturdy · to +33%"]
   expect tab.texts(css(".job .sailing-margin")) == ["Sailing at 07:30, only to +0%"]
 
   tab.type(slider, "1")
-  expect tab.texts(css(".advice")) == ["Best: “Job 1” at A01, sailing at 06:00 to save 480 MWh."]
+  expect advice_on(tab) == "Best: “Job 1” at A01, sailing at 06:00 to save 480 MWh."
   expect tab.count(css(".sailing-margin")) == 0
 }
 
