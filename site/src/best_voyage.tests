@@ -63,8 +63,9 @@ test "a search that's allowed too few steps gives up, and doesn't settle for les
   expect best_voyage(candidates, setup, 1) fails TooLong {}
 }
 
-// A slow model, from the ticket's words. It follows every state that the boat and the teams could
-// be in, as the boat waits, sails or makes a transfer. `at` is the job whose turbine it's at.
+// A slow model of README.md's rules for the day, which shares no code with the search. It follows
+// every state that the boat and the teams could be in, as the boat waits, sails or makes a
+// transfer. `at` is the job whose turbine it's at.
 type TeamState = unbegun | aboard(stage: Int, done: Int) | fetched
 data State { at: Int, teams: List<TeamState> }
 

@@ -76,6 +76,18 @@ pub fn charted(tab: BrowserTab, measure: Str) -> List<Text> {
   tab.texts(css("[data-measure={measure}] .value"))
 }
 
+pub fn day_shows(tab: BrowserTab, part: Str) -> Text { tab.texts(css("#day {part}")).join(" | ") }
+
+// The day has lanes for just these jobs, which are also the ones that are marked in the list.
+pub fn is_day_of(tab: BrowserTab, titles: [Str]) -> Bool {
+  expected = titles.map(title => Text(title)).sorted()
+  marked = List
+    .filled_by(tab.count(css("#fits .job")), i => "#fits .job:nth-child({i + 1})")
+    .filter(row => tab.count(css("{row} .in-day")) == 1)
+    .flat_map(row => tab.texts(css("{row} .title")))
+  tab.texts(css(".day-job")).sorted() == expected and marked.sorted() == expected
+}
+
 // These three are of the job that's open.
 pub fn verdict(tab: BrowserTab) -> Text { tab.texts(css(".verdict")).join(" | ") }
 pub fn stage_times(tab: BrowserTab) -> List<Text> { tab.texts(css(".stages .stage-times")) }

@@ -1,8 +1,6 @@
-import json
-import test_tabs { css, open_tab, role }
-import ./entry_helpers { Entry, desk_with, enter, first_desk }
+import test_tabs { open_tab, role }
 import ./helpers { day_of, desk_for }
-import ./page_helpers { open_desk, open_job, save_new_job, saved_text, slider }
+import ./page_helpers { open_desk, save_new_job, slider }
 
 with test_tabs
 
@@ -45,51 +43,12 @@ test "there's nothing to start over from, once a job that was added is undone" {
   expect tab.is_disabled("Start over")
 }
 
-test "two tabs share the desk, and neither can undo the other's change" {
-  (first, second) = (open_tab("/"), open_tab("/"))
-  first.click("Midday squall")
-  second.click("Settled")
-  expect first.is_visible(when_settled) and first.is_disabled("Undo")
-}
-
-test "a damaged save is owned up to" {
-  tab = open_tab("/")
-  expect tab.count(css(".alert")) == 0
-  tab.store(:local, "desk", `{"forecast":{"hours":[]}}`)
-  tab.reload()
-  expect tab.has_text(css(".alert"), "couldn't be read") and tab.is_visible(as_sampled)
-}
-
-test "Undo keeps a change from another tab that this one hadn't yet heard of" {
-  (tab, other) = (open_tab("/"), open_tab("/", browser: "other"))
-  other.click("High voltage")
-  tab.store(:local, "desk", saved_text(other), is_heard: false)
-  tab.click("Settled")
-  tab.click("Undo")
-  expect tab.is_checked("High voltage")
-}
-
 test "starting over puts the slider back too" {
   tab = open_tab("/")
   tab.click("Settled")
   tab.type(slider, "30")
   tab.click("Start over")
   expect tab.is_visible(as_sampled) and tab.is_visible("As forecast")
-}
-
-// The proofs rely on these, and a save is the one way in for a desk that the code didn't make.
-test "a save is refused if it repeats an id, would reuse one, or has no such boat or shift" {
-  (good, bad) = each(
-    (`"id":2,`, `"id":1,`),
-    (`"next_id":13`, `"next_id":12`),
-    (`"chosen_boat":0`, `"chosen_boat":3`),
-    (`"end":20`, `"end":25`),
-  )
-  tab = open_tab("/")
-  tab.click("Settled")
-  tab.store(:local, "desk", saved_text(tab).replace(good, bad))
-  tab.reload()
-  expect tab.has_text(css(".alert"), "couldn't be read") and tab.is_visible(as_sampled)
 }
 
 test "Undo goes back 200 changes, and no further" {
@@ -112,25 +71,4 @@ test "changes and Undo go on working while nothing can be saved, and the page sa
   expect tab.is_visible(when_settled) and tab.has_text(role(:alert), "couldn't be saved")
   tab.click("Redo")
   expect tab.is_visible("12 of 12 jobs fit tomorrow")
-}
-
-test "whatever has been changed in a form outlasts Escape, and can still be saved" {
-  set_time_limit(5m)
-  entry = each(Entry.all.filter(entry => entry.needs_save()))
-  tab = open_desk(first_desk())
-  enter(tab, entry, () => {})
-  tab.press("escape")
-  expect tab.is_visible("Keep editing")
-  tab.click("Keep editing")
-  tab.click("Save")
-  expect saved_text(tab) == json.encode(desk_with([entry]))
-}
-
-test "Escape closes a form that hasn't been changed, without asking" {
-  tab = open_tab("/")
-  open_job(tab, "Remake the cable joint")
-  tab.click(each("Speed and limits", "Add a job", "Edit job"))
-  expect tab.is_visible(role(:dialog))
-  tab.press("escape")
-  expect tab.count(css("dialog")) == 0
 }

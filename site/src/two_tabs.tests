@@ -5,11 +5,19 @@ import ./desk { Desk }
 import ./entry_helpers { Entry, desk_with, enter, first_desk }
 import ./helpers { day_of, desk_for, test_today }
 import ./page_helpers {
-  begin_edit, charted, open_desk, point_at_wind, save_new_job, saved_desk, saved_text,
+  begin_edit, begin_new_job, charted, open_desk, open_job, point_at_wind, save_new_job, saved_desk,
+  saved_text,
 }
 import ./plan { Shift }
 
 with test_tabs
+
+test "two tabs share the desk, and neither can undo the other's change" {
+  (first, second) = (open_tab("/"), open_tab("/"))
+  first.click("Midday squall")
+  second.click("Settled")
+  expect first.is_visible("11 of 12 jobs fit tomorrow") and first.is_disabled("Undo")
+}
 
 test "renaming a boat keeps a limit that another tab has lowered meanwhile" {
   (tab, other) = (open_tab("/"), open_tab("/"))
@@ -30,6 +38,15 @@ test "a line that ends keeps the rest of a forecast that another tab has saved m
   other.click("Midday squall")
   tab.pointer_up()
   expect charted(other, "wind")[10..13] == ["9.8", "12.0", "17.6"]
+}
+
+test "Undo keeps a change from another tab that this one hadn't yet heard of" {
+  (tab, other) = (open_tab("/"), open_tab("/", browser: "other"))
+  other.click("High voltage")
+  tab.store(:local, "desk", saved_text(other), is_heard: false)
+  tab.click("Settled")
+  tab.click("Undo")
+  expect tab.is_checked("High voltage")
 }
 
 test "Undo doesn't erase a change that was made while this tab was frozen" {
@@ -69,6 +86,22 @@ test "a shift isn't moved past the other end that another tab has just given it"
   tab.store(:local, "desk", json.encode(theirs), is_heard: false)
   tab.type(field, hour)
   expect (tab.value("Sail from"), tab.value("Home by")) == ("8", "10")
+}
+
+test "two tabs that add, edit and remove at once lose nothing" {
+  (first, second) = (open_tab("/"), open_tab("/"))
+  begin_new_job(first, "From the first")
+  begin_new_job(second, "From the second")
+  first.click("Save")
+  second.click("Save")
+  expect first.is_visible("11 of 14 jobs fit tomorrow")
+
+  begin_edit(first, "From the first")
+  open_job(second, "From the first")
+  second.click("Remove job")
+  first.type("Job", "Edited")
+  first.click("Save")
+  expect second.is_visible("Edited") and second.is_visible("From the second")
 }
 
 test "an edit to a job that another tab has undone doesn't land on the next job that's added" {

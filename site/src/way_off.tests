@@ -1,10 +1,10 @@
-// The owner's cases for a crew's way off the turbine, each from the sample desk.
+// A crew is never on a turbine when it couldn't leave. This is what that does to the sample desk.
 import test_tabs { BrowserTab, css, open_tab }
 import ./desk { Desk }
 import ./helpers { test_today }
 import ./page_helpers {
-  briefing_on, converter, leak, listed, open_desk, open_job, pitch_motor, slider, slip_ring,
-  stage_times, verdict, wind_vane,
+  converter, leak, listed, open_desk, open_job, pitch_motor, slider, slip_ring, stage_times,
+  verdict, wind_vane,
 }
 import ./weather { Forecast, Waves, Weather }
 
@@ -34,15 +34,6 @@ test "the squall leaves only the jobs that fit on one side of it" {
   expect tab.has_text(css(".advice"), "Best: “Reset the tripped converter”")
   tab.type(slider, "1")
   expect tab.texts(css("#lost .title")) == [leak, "Patch the eroded blade"]
-}
-
-test "after the squall, the pitch motor only runs out of shift" {
-  tab = open_tab("/")
-  tab.click("Midday squall")
-  expect tab.texts(css("#left-off .title"))[0] == pitch_motor
-  expect tab.texts(css("#left-off .reason"))[0] == "Runs out of shift"
-  tab.type("Home by", "22:00")
-  expect listed(tab)[0] == pitch_motor
 }
 
 test "a crew waits out the squall in the boat, and climbs in waves that it couldn't leave in" {
@@ -88,7 +79,7 @@ test "a job that the sea would cut off says from when, and marks those hours on 
   expect marked == [0, 0, 1, 1, 1, 0, 0]
 }
 
-test "the closing window keeps its nine jobs, but two have less margin" {
+test "in the closing window, the way off rules out no job but sets two jobs' margins" {
   tab = open_tab("/")
   expect listed(tab).size == 9
   expect margin_of(tab, converter) == "Sturdy · to +40%"
@@ -101,36 +92,4 @@ test "the hours with no way off follow the slider" {
   expect tab.count(css("[data-tip='No way off, 16:00–24:00']")) == 1
   tab.type(slider, "5")
   expect tab.count(css("[data-tip='No way off, 15:00–24:00']")) == 1
-}
-
-// What an opened job says of its last chance, which its briefing has to say too.
-fn last_chance_on(tab: BrowserTab) -> Text {
-  shown = tab.texts(css(".last-chance")).join("")
-  expect briefing_on(tab).has(shown)
-  shown
-}
-
-test "the last chance to leave comes before the sea rises, and sooner if it's worse" {
-  tab = open_tab("/")
-  open_job(tab, pitch_motor)
-  expect last_chance_on(tab)
-    == "The last chance to leave is 15:30, which is 1 h 45 min in hand after the planned 13:45."
-  tab.type(slider, "5")
-  expect verdict(tab).starts_with("Sail at 07:30")
-  expect last_chance_on(tab)
-    == "The last chance to leave is 14:30, which is 45 min in hand after the planned 13:45."
-}
-
-test "on a settled day, the last chance to leave is set by the end of the shift" {
-  tab = open_tab("/")
-  tab.click("Settled")
-  open_job(tab, pitch_motor)
-  tab.type("Sailing time", "24")
-  expect last_chance_on(tab)
-    == "The last chance to leave is 18:30, which is 6 h 15 min in hand after the planned 12:15."
-  tab.type("Sailing time", "49")
-  expect last_chance_on(tab)
-    == "The last chance to leave is 18:30, as planned, so there's no time in hand."
-  tab.type("Sailing time", "50")
-  expect tab.count(css(".last-chance")) == 0
 }

@@ -51,21 +51,3 @@ test "both limits can be seen on a phone" {
   (field, form) = (tab.bounding_box("Leaving: waves limit"), tab.bounding_box(css("dialog form")))
   expect field.x + field.width <= form.x + form.width + 0.5
 }
-
-test "Escape asks about limits that Save has refused, and Keep editing leaves them as typed" {
-  limits = [
-    ("Sailing", "2,0"), ("Climbing aboard", "1,3"), ("Lifting", "1,4"), ("Work inside", "2,0"),
-    ("Work outside", "1,6"), ("Leaving", "1,2"),
-  ]
-  tab = open_tab("/")
-  tab.click("Speed and limits")
-  for (activity, typed) in limits { tab.type("{activity}: waves limit", typed) }
-  tab.click("Save")
-  tab.press("escape")
-  expect tab.is_visible("Discard your changes?")
-  tab.click("Keep editing")
-  for (activity, typed) in limits { expect tab.value("{activity}: waves limit") == typed }
-  for (activity, typed) in limits { tab.type("{activity}: waves limit", typed.replace(",", ".")) }
-  tab.click("Save")
-  expect tab.is_visible("7 of 12 jobs fit tomorrow")
-}

@@ -1,7 +1,7 @@
 import test_tabs { BrowserTab, css, open_tab }
 import ../desk { Desk }
 import ../helpers { date_of, test_today }
-import ../page_helpers { advice_on, briefing_on, charted, listed, open_desk, open_job, open_saved }
+import ../page_helpers { advice_on, open_desk }
 
 with test_tabs
 
@@ -52,33 +52,6 @@ test "another tab's date is shown, and passing through the field doesn't put the
   tab.focus("Type or paste")
   expect shown(tab) == ("2027-03-01", "Monday 1 March") and shown(other) == shown(tab)
   expect tab.is_visible("9 of 12 jobs fit today")
-}
-
-// This is as the release before dates wrote it, with the wind drawn up to 12 m/s at 08:00.
-fn undated_save() -> Text {
-  calm = `{"wind":5.0,"waves":1.0}`
-  hours = List.filled_by(24, hour => if hour == 8 { `{"wind":12.0,"waves":1.0}` } else { calm })
-  `{"forecast":{"hours":[`
-    + hours.join(",")
-    + `]},"fleet":[{"name":"Test","knots":20,"limits":{"sailing":{"wind":18.0,"waves":2.5},"climbing":{"wind":15.0,"waves":1.5},"lifting":{"wind":10.0,"waves":1.8},"inside":{"wind":17.0,"waves":3.0},"outside":{"wind":8.0,"waves":2.8},"leaving":{"wind":16.0,"waves":1.2}}}],"chosen_boat":0,"crew":{"hands":2,"skills":["mechanical"]},"shift":{"start":6,"end":12},"days_to_next":5,"backlog":{"jobs":[{"id":1,"title":"Her own job","turbine":"A01","miles":20,"percent_lost":100,"hands":2,"skills":["mechanical"],"work":[{"name":"Work","activity":"inside","length":4,"can_pause":false}]}],"next_id":2}}`
-}
-
-test "a desk that was saved without a date keeps its entries, and warns until it's given one" {
-  tab = open_saved(undated_save())
-  expect listed(tab) == ["Her own job"]
-  expect charted(tab, "wind")[7..10] == ["5.0", "12.0", "5.0"]
-  expect shown(tab) == ("", "No date yet") and tab.is_visible("1 of 1 job fits this forecast")
-  expect advice_on(tab).starts_with("This forecast has no date")
-  open_job(tab, "Her own job")
-  expect briefing_on(tab)[..3] == [advice_on(tab), "", "A01: Her own job (Test)"]
-
-  // Another entry doesn't date it.
-  tab.click("Rigging")
-  tab.reload()
-  expect advice_on(tab).starts_with("This forecast has no date")
-  tab.type("Date", "2027-03-02")
-  expect advice_on(tab).starts_with("Best: “Her own job”")
-  expect tab.is_visible("1 of 1 job fits tomorrow")
 }
 
 test "a day that the month hasn't got is refused, and she's told which date stands" {

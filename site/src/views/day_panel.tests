@@ -1,26 +1,13 @@
-// The owner's cases for the day, each from the sample desk, and then what else the panel shows.
 import test_tabs { BrowserTab, css, open_tab, wait }
 import ../desk { Desk }
 import ../helpers { day_of, desk_for, job_with }
 import ../job { Job }
 import ../page_helpers {
-  advice_on, begin_edit, converter, day_briefing_on, drawn, leak, leave_out, listed, open_desk,
-  open_saved, pitch_motor, slider, slip_ring, wind_vane,
+  advice_on, begin_edit, converter, day_briefing_on, day_shows, drawn, is_day_of, leak, leave_out,
+  listed, open_desk, pitch_motor, slider, slip_ring, wind_vane,
 }
 
 with test_tabs
-
-fn shown(tab: BrowserTab, part: Str) -> Text { tab.texts(css("#day {part}")).join(" | ") }
-
-// The day has lanes for just these jobs, which are also the ones that are marked in the list.
-fn is_day_of(tab: BrowserTab, titles: [Str]) -> Bool {
-  expected = titles.map(title => Text(title)).sorted()
-  marked = List
-    .filled_by(tab.count(css("#fits .job")), i => "#fits .job:nth-child({i + 1})")
-    .filter(row => tab.count(css("{row} .in-day")) == 1)
-    .flat_map(row => tab.texts(css("{row} .title")))
-  tab.texts(css(".day-job")).sorted() == expected and marked.sorted() == expected
-}
 
 fn calls(tab: BrowserTab) -> Text {
   tab.texts(css(".calls li")).map(call => Text(call.cut_text(": ").0)).join(", ")
@@ -34,13 +21,14 @@ fn set_miles_across(tab: BrowserTab, miles: Int) {
 test "in the closing window, the converter is done before the pitch motor" {
   tab = open_tab("/")
   expect is_day_of(tab, [converter, pitch_motor])
-  expect shown(tab, ".day-saved") == "976 MWh" and shown(tab, ".margin") == "Fragile · to +0%"
+  expect day_shows(tab, ".day-saved") == "976 MWh"
+    and day_shows(tab, ".margin") == "Fragile · to +0%"
   expect tab.texts(css(".calls li")) == [
     "06:00 Sail", "06:45 Drop off at A03: {converter}", "09:15 Fetch at A03: {converter}",
     "10:15 Drop off at B07: {pitch_motor}", "15:30 Fetch at B07: {pitch_motor}", "17:00 Home",
   ]
-  expect shown(tab, ".chance") == "Last chance 15:30 | Last chance 15:30"
-  expect shown(tab, ".in-hand") == "6 h 15 min in hand | No time in hand"
+  expect day_shows(tab, ".chance") == "Last chance 15:30 | Last chance 15:30"
+  expect day_shows(tab, ".in-hand") == "6 h 15 min in hand | No time in hand"
 }
 
 test "the day follows the slider" {
@@ -48,34 +36,35 @@ test "the day follows the slider" {
   for percent in [1, 16] {
     tab.type(slider, "{percent}")
     expect is_day_of(tab, [converter, leak, slip_ring])
-    expect shown(tab, ".day-saved") == "845 MWh" and shown(tab, ".margin") == "Fair · to +16%"
+    expect day_shows(tab, ".day-saved") == "845 MWh"
+      and day_shows(tab, ".margin") == "Fair · to +16%"
   }
 
   for percent in [17, 27] {
     tab.type(slider, "{percent}")
-    expect is_day_of(tab, [converter, leak]) and shown(tab, ".day-saved") == "709 MWh"
+    expect is_day_of(tab, [converter, leak]) and day_shows(tab, ".day-saved") == "709 MWh"
   }
 
   for (percent, title) in [(28, converter), (40, converter), (41, slip_ring), (50, slip_ring)] {
     tab.type(slider, "{percent}")
     expect is_day_of(tab, [title])
-    expect shown(tab, ".day-times").starts_with(tab.texts(css("#fits .times"))[0])
+    expect day_shows(tab, ".day-times").starts_with(tab.texts(css("#fits .times"))[0])
   }
 }
 
 test "everyone waits out the squall in the boat" {
   tab = open_tab("/")
   tab.click("Midday squall")
-  expect is_day_of(tab, [converter, leak, slip_ring]) and shown(tab, ".day-saved") == "845 MWh"
+  expect is_day_of(tab, [converter, leak, slip_ring]) and day_shows(tab, ".day-saved") == "845 MWh"
   expect calls(tab)
     == "07:15 Sail, 08:00 Drop off at A03, 10:30 Fetch at A03, 14:30 Drop off at C02, 15:30 Drop off at A12, 17:30 Fetch at A12, 18:30 Fetch at C02, 20:00 Home"
-  expect shown(tab, ".in-hand") == "No time in hand | No time in hand | No time in hand"
+  expect day_shows(tab, ".in-hand") == "No time in hand | No time in hand | No time in hand"
 }
 
 test "a fifth technician lets four jobs into the closing window" {
   tab = open_tab("/")
   tab.type("Technicians", "5")
-  expect shown(tab, ".day-saved") == "1,421 MWh"
+  expect day_shows(tab, ".day-saved") == "1,421 MWh"
   expect calls(tab)
     == "06:00 Sail, 06:45 Drop off at A03, 07:45 Drop off at C02, 09:15 Fetch at A03, 10:15 Drop off at B07, 11:30 Fetch at C02, 12:30 Drop off at A12, 14:30 Fetch at A12, 15:30 Fetch at B07, 17:00 Home"
   expect tab.texts(css(".day-job")) == [converter, leak, pitch_motor, slip_ring]
@@ -95,21 +84,22 @@ test "each holder of a skill lets another team out, while there are the hands" {
   tab.click("Settled")
   tab.type("Technicians", "6")
   tab.type("Home by", "12:00")
-  expect is_day_of(tab, [converter]) and shown(tab, ".day-saved") == "400 MWh"
+  expect is_day_of(tab, [converter]) and day_shows(tab, ".day-saved") == "400 MWh"
   tab.type("How many hold Electrical", "2")
-  expect is_day_of(tab, [converter, slip_ring]) and shown(tab, ".day-saved") == "536 MWh"
-  expect shown(tab, ".day-times").ends_with(" · 5 h 15 min at sea")
+  expect is_day_of(tab, [converter, slip_ring]) and day_shows(tab, ".day-saved") == "536 MWh"
+  expect day_shows(tab, ".day-times").ends_with(" · 5 h 15 min at sea")
   tab.type("How many hold Electrical", "3")
-  expect is_day_of(tab, [converter, slip_ring, wind_vane]) and shown(tab, ".day-saved") == "596 MWh"
-  expect shown(tab, ".day-times") == "06:00–12:00 · 6 h at sea"
+  expect is_day_of(tab, [converter, slip_ring, wind_vane])
+    and day_shows(tab, ".day-saved") == "596 MWh"
+  expect day_shows(tab, ".day-times") == "06:00–12:00 · 6 h at sea"
   tab.type("Technicians", "4")
-  expect shown(tab, ".day-saved") == "536 MWh"
+  expect day_shows(tab, ".day-saved") == "536 MWh"
 }
 
 fn has_four_short_jobs(tab: BrowserTab, time_at_sea: Str) -> Bool {
   is_day_of(tab, [converter, leak, slip_ring, wind_vane])
-    and shown(tab, ".day-saved") == "906 MWh"
-    and shown(tab, ".day-times").ends_with(" · {time_at_sea} at sea")
+    and day_shows(tab, ".day-saved") == "906 MWh"
+    and day_shows(tab, ".day-times").ends_with(" · {time_at_sea} at sea")
 }
 
 test "a longer hop, or a shared turbine, takes the pitch motor out of the day" {
@@ -151,43 +141,8 @@ test "with every job left out there's no day, and the page says why" {
   for title in listed(tab) { leave_out(tab, title) }
   expect is_day_of(tab, []) and tab.count(css("#day .lane")) == 0
   expect not tab.is_visible("Copy the day's briefing")
-  expect shown(tab, ".no-day") == "There's no day to plan, because every job that fits is left out."
-}
-
-// This is as the last release wrote it, for a date that has passed.
-fn open_older_desk() -> BrowserTab {
-  limit = `{"wind":15,"waves":1.5}`
-  limits = ["sailing", "climbing", "lifting", "inside", "outside", "leaving"].map(
-    activity => "\"{activity}\":{limit}"
-  )
-  hours = List.filled(24, `{"wind":5,"waves":1}`)
-  parts: List<Text> = [
-    `{"forecast":{"hours":[`,
-    hours.join(","),
-    `]},"date":"2027-02-27",`,
-    `"fleet":[{"name":"Petrel","knots":20,"limits":{`,
-    limits.join(","),
-    `}}],"chosen_boat":0,`,
-    `"crew":{"hands":5,"skills":["mechanical","rigging"]},"shift":{"start":7,"end":15},`,
-    `"days_to_next":4,"backlog":{"jobs":[{"id":13,"title":"Her own job","turbine":"F01","miles":20,`,
-    `"percent_lost":100,"hands":2,"skills":["rigging"],"work":[{"name":"Work","activity":"inside",`,
-    `"length":4,"can_pause":false}]}],"next_id":14}}`,
-  ]
-  open_saved(parts.join(""))
-}
-
-test "an older desk opens with its entries and the starting values, and its day is drawn" {
-  tab = open_older_desk()
-  expect tab.count(css(".alert")) == 0 and tab.is_checked("Petrel")
-  expect [
-    "Technicians", "Sail from", "Home by", "Days to next trip", "Miles across",
-    "How many hold Mechanical", "How many hold Rigging",
-  ].map(field => tab.value(field)) == ["5", "7", "15", "4", "3", "1", "1"]
-  expect tab.count(css(".left-out")) == 0
-  expect is_day_of(tab, ["Her own job"]) and shown(tab, ".day-saved") == "384 MWh"
-  warning = advice_on(tab)
-  expect warning.starts_with("This forecast was for Saturday 27 February, which has passed.")
-  expect day_briefing_on(tab)[0] == warning
+  expect day_shows(tab, ".no-day")
+    == "There's no day to plan, because every job that fits is left out."
 }
 
 test "the day's briefing has the calls, and all that each team needs" {
@@ -247,9 +202,9 @@ test "the day warns if its sailing time gives out before its jobs do" {
   }
 
   tab = open_desk(desk_for(day, [job_with(1, :lifting, 4), job_with(2, :lifting, 4)]))
-  expect shown(tab, ".margin") == "Sturdy · to +33%"
-  expect shown(tab, ".sailing-margin") == "Sailing at 07:30, only to +25%"
-  expect shown(open_tab("/", browser: "other"), ".sailing-margin") == ""
+  expect day_shows(tab, ".margin") == "Sturdy · to +33%"
+  expect day_shows(tab, ".sailing-margin") == "Sailing at 07:30, only to +25%"
+  expect day_shows(open_tab("/", browser: "other"), ".sailing-margin") == ""
 }
 
 test "only the first twenty candidates count, and the page says so" {
@@ -260,20 +215,6 @@ test "only the first twenty candidates count, and the page says so" {
   expect is_day_of(tab, ["Job 1"]) and tab.has_text(css(".too-many"), "only the first 20 count")
   leave_out(tab, "Job 20")
   expect is_day_of(tab, ["Job 1", "Quick"]) and tab.count(css(".too-many")) == 0
-}
-
-test "a chart or the slider stays put while it's dragged, though the advice gets much shorter" {
-  tab = open_tab("/")
-  tab.resize(each(390, 1000), 1200)
-  target = each(css("[data-measure=waves] .bars"), css("[aria-label='{slider}']"))
-  (box, room) = (tab.bounding_box(target), tab.bounding_box(css(".room")))
-  tab.point_at(target, box.width * 0.3, 2.0)
-  tab.pointer_down()
-  tab.point_at(target, box.width * 0.7, 2.0)
-  expect not tab.has_text(css(".advice"), "A safer bet")
-  expect tab.bounding_box(css(".room")).height == room.height
-  tab.pointer_up()
-  expect tab.bounding_box(css(".room")).height < room.height
 }
 
 // Any four of these save the same, so every four have to be tried for the least time at sea.
@@ -287,11 +228,11 @@ fn desk_of_ties() -> Desk {
 test "a day that takes long to find comes later, and no older one is shown meanwhile" {
   set_time_limit(5m)
   tab = open_desk(desk_of_ties())
-  expect shown(tab, ".no-day") == "Working out the day…" and is_day_of(tab, [])
+  expect day_shows(tab, ".no-day") == "Working out the day…" and is_day_of(tab, [])
   expect advice_on(tab) == "Working out the day…"
   wait(1s)
   expect is_day_of(tab, ["Job 1", "Job 2", "Job 3", "Job 4"])
-  expect shown(tab, ".day-saved") == "1,920 MWh" and tab.has_text(css(".advice"), "1,920 MWh")
+  expect day_shows(tab, ".day-saved") == "1,920 MWh" and tab.has_text(css(".advice"), "1,920 MWh")
 
   tab.type(slider, "1")
   expect is_day_of(tab, []) and not tab.is_visible("Copy the day's briefing")

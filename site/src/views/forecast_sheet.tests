@@ -4,6 +4,8 @@ import ../samples { Outlook }
 
 with test_tabs
 
+const cell_editor = css("[role=grid] input")
+
 fn open_sheet() -> BrowserTab {
   tab = open_tab("/")
   tab.click("Type or paste")
@@ -25,7 +27,7 @@ fn go_to_waves_at(tab: BrowserTab, hour: Int) {
 test "a number that's typed is kept by Done, without Enter" {
   tab = open_sheet()
   tab.double_click(css("td", text: "12.0"))
-  tab.type(css("[role=grid] input"), "31.5")
+  tab.type(cell_editor, "31.5")
   tab.click("Done")
   expect not tab.is_visible(role(:dialog))
   expect charted(tab, "wind")[..3] == ["12.4", "31.5", "11.5"]
@@ -123,7 +125,7 @@ test "typed waves that are over a limit by any amount change the day" {
   tab = open_sheet()
   go_to_waves_at(tab, 15)
   tab.press("enter")
-  tab.type(css("[role=grid] input"), each("1,47", "1.41"))
+  tab.type(cell_editor, each("1,47", "1.41"))
   tab.click("Done")
   expect not tab.is_visible(role(:dialog)) and charted(tab, "waves")[15] == "1.5"
   expect tab.is_visible("9 of 12 jobs fit tomorrow") and tab.texts(css(".day-saved")) == ["845 MWh"]
@@ -168,11 +170,11 @@ test "a typed cell that won't do is named, and stays open until it's mended" {
   tab = open_sheet()
   go_to_waves_at(tab, 15)
   tab.press("enter")
-  tab.type(css("[role=grid] input"), each("20,01", "calm", ""))
+  tab.type(cell_editor, each("20,01", "calm", ""))
   if each(true, false) { tab.press("enter") } else { tab.click("Done") }
   expect news(tab) == "In 15:00, Waves (m): needs a number from 0 to 20."
   expect charted(tab, "waves")[15] == "1.4"
-  tab.type(css("[role=grid] input"), "2,01")
+  tab.type(cell_editor, "2,01")
   tab.press("enter")
   expect not news(tab).contains("needs") and charted(tab, "waves")[15] == "2.1"
 }
@@ -180,7 +182,7 @@ test "a typed cell that won't do is named, and stays open until it's mended" {
 test "a typed cell that won't do is named when she goes to another" {
   tab = open_sheet()
   tab.double_click(css("td", text: "12.0"))
-  tab.type(css("[role=grid] input"), "gale")
+  tab.type(cell_editor, "gale")
   tab.click(css("td", text: "10.1"))
   expect news(tab) == "“gale” wasn't kept. In 01:00, Wind (m/s): needs a number from 0 to 60."
   tab.paste(hours_grid, "7,46")
@@ -215,8 +217,6 @@ test "the hint says that numbers are rounded" {
     .texts(css("dialog small"))[0]
     .ends_with("in each of the 24 hours. Numbers are rounded up to a tenth.")
 }
-
-const cell_editor = css("[role=grid] input")
 
 fn type_waves_at_three(text: Str) -> BrowserTab {
   tab = open_sheet()

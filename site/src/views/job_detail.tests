@@ -9,6 +9,8 @@ import ../samples { Outlook, sample_fleet }
 
 with test_tabs
 
+const own_trip = "These times are for this job as a trip of its own. In a day with other jobs, go by the day's briefing."
+
 test "a job opens to show each stage's times, and closes again" {
   tab = open_tab("/")
   open_job(tab, pitch_motor)
@@ -60,6 +62,38 @@ test "the briefing that's copied is the plan that's shown" {
     own_trip,
     "Sail at 08:00, home at 15:45, with no waiting.",
   ]
+}
+
+// What an opened job says of its last chance, which its briefing has to say too.
+fn last_chance_on(tab: BrowserTab) -> Text {
+  shown = tab.texts(css(".last-chance")).join("")
+  expect briefing_on(tab).has(shown)
+  shown
+}
+
+test "the last chance to leave comes before the sea rises, and sooner if it's worse" {
+  tab = open_tab("/")
+  open_job(tab, pitch_motor)
+  expect last_chance_on(tab)
+    == "The last chance to leave is 15:30, which is 1 h 45 min in hand after the planned 13:45."
+  tab.type(slider, "5")
+  expect verdict(tab).starts_with("Sail at 07:30")
+  expect last_chance_on(tab)
+    == "The last chance to leave is 14:30, which is 45 min in hand after the planned 13:45."
+}
+
+test "on a settled day, the last chance to leave is set by the end of the shift" {
+  tab = open_tab("/")
+  tab.click("Settled")
+  open_job(tab, pitch_motor)
+  tab.type("Sailing time", "24")
+  expect last_chance_on(tab)
+    == "The last chance to leave is 18:30, which is 6 h 15 min in hand after the planned 12:15."
+  tab.type("Sailing time", "49")
+  expect last_chance_on(tab)
+    == "The last chance to leave is 18:30, as planned, so there's no time in hand."
+  tab.type("Sailing time", "50")
+  expect tab.count(css(".last-chance")) == 0
 }
 
 test "a job stays open when the slider takes it off the list" {
@@ -135,8 +169,6 @@ test "a paused stage is drawn on each side of the hour that the slider has turne
     }
   }
 }
-
-const own_trip = "These times are for this job as a trip of its own. In a day with other jobs, go by the day's briefing."
 
 test "a job that's in the day says that its own times are for a trip alone" {
   tab = open_tab("/")

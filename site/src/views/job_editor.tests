@@ -1,8 +1,5 @@
 import test_tabs { css, open_tab, role }
-import ../page_helpers {
-  begin_edit, begin_new_job, briefing_on, converter, day_briefing_on, open_job, paste_over,
-  pitch_motor, saved_text, stage_times, wind_vane,
-}
+import ../page_helpers { begin_edit, begin_new_job, open_job, stage_times, wind_vane }
 
 with test_tabs
 
@@ -83,88 +80,4 @@ test "every job can be removed, and Undo brings the last one back" {
   expect tab.is_visible("The backlog is empty. Add a job to see whether it fits.")
   tab.click("Undo")
   expect tab.texts(css(".title")) == ["Mend the lightning strike"]
-}
-
-test "two tabs that add, edit and remove at once lose nothing" {
-  (first, second) = (open_tab("/"), open_tab("/"))
-  begin_new_job(first, "From the first")
-  begin_new_job(second, "From the second")
-  first.click("Save")
-  second.click("Save")
-  expect first.is_visible("11 of 14 jobs fit tomorrow")
-
-  begin_edit(first, "From the first")
-  open_job(second, "From the first")
-  second.click("Remove job")
-  first.type("Job", "Edited")
-  first.click("Save")
-  expect second.is_visible("Edited") and second.is_visible("From the second")
-}
-
-test "Escape asks before it throws away a job that's being typed in" {
-  tab = open_tab("/")
-  begin_new_job(tab, "Free the yaw drive")
-  for _ in 0..4 { tab.press("escape") }
-  expect tab.value("Job") == "Free the yaw drive"
-  tab.press("escape")
-  tab.click("Discard")
-  expect not tab.is_visible(role(:dialog)) and tab.is_disabled("Undo")
-}
-
-test "Escape asks about miles that couldn't be saved, and Discard leaves nothing to undo" {
-  tab = open_tab("/")
-  if each(true, false) { begin_edit(tab, pitch_motor) } else { tab.click("Add a job") }
-  tab.type("Nautical miles out", each("45.5", ""))
-  tab.press("escape")
-  expect tab.is_visible("Discard your changes?")
-  tab.click("Discard")
-  expect tab.count(css("dialog")) == 0 and tab.is_disabled("Undo")
-}
-
-test "a number that won't do stays in its field while stages are added and removed" {
-  tab = open_tab("/")
-  begin_edit(tab, pitch_motor)
-  tab.type("Nautical miles out", "45.5")
-  for button in ["Add a stage", "Remove stage 4", "Save"] {
-    tab.click(button)
-    expect tab.value("Nautical miles out") == "45.5"
-  }
-}
-
-test "two turbines whose names only differ at the end stay two, and are named whole" {
-  tab = open_tab("/")
-  jobs = [(pitch_motor, "WTG-A-001"), (converter, "WTG-A-002")]
-  for (title, turbine) in jobs {
-    begin_edit(tab, title)
-    paste_over(tab, "Turbine", turbine)
-    tab.click("Save")
-  }
-
-  if each(false, true) { tab.reload() }
-  expect tab.texts(css(".day-job")) == [converter, pitch_motor]
-  expect tab.texts(css(".day-saved")) == ["976 MWh"]
-  expect tab.texts(css(".day-times"))[0].starts_with("06:00–17:00")
-  for (title, turbine) in jobs {
-    expect tab.has_text(css(".summary", showing: title), "{turbine} · ")
-    expect tab.has_text(css(".advice"), "“{title}” at {turbine}")
-    expect day_briefing_on(tab).has("{turbine}: {title}")
-    open_job(tab, title)
-    expect briefing_on(tab)[0].starts_with("{turbine}: {title} (")
-  }
-}
-
-test "a turbine's name of 24 characters is saved whole, and one of 25 is refused" {
-  tab = open_tab("/")
-  begin_edit(tab, pitch_motor)
-  paste_over(tab, "Turbine", "NORTHBANK-EAST-WTG-A-001")
-  tab.click("Save")
-  expect tab.has_text(css(".open .summary"), "NORTHBANK-EAST-WTG-A-001 · ")
-  saved = saved_text(tab)
-
-  tab.click("Edit job")
-  paste_over(tab, "Turbine", "NORTHBANK-EAST-WTG-A-0012")
-  tab.click("Save")
-  expect tab.value("Turbine") == "NORTHBANK-EAST-WTG-A-0012"
-  expect tab.texts(css(".field-error")) == ["Use 24 characters or fewer. This has 25."]
-  expect saved_text(tab) == saved
 }

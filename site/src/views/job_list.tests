@@ -104,3 +104,12 @@ test "the shift is blamed when a later one would outlast the wind" {
   tab.type("Home by", "17:00")
   expect listed(tab).has(pitch_motor)
 }
+
+test "after the squall, the pitch motor only runs out of shift" {
+  tab = open_tab("/")
+  tab.click("Midday squall")
+  expect tab.texts(css("#left-off .title"))[0] == pitch_motor
+  expect tab.texts(css("#left-off .reason"))[0] == "Runs out of shift"
+  tab.type("Home by", "22:00")
+  expect listed(tab)[0] == pitch_motor
+}

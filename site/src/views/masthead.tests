@@ -32,3 +32,17 @@ test "no button lies over a turbine, the boat or the advice" {
     }
   }
 }
+
+test "a chart or the slider stays put while it's dragged, though the advice gets much shorter" {
+  tab = open_tab("/")
+  tab.resize(each(390, 1000), 1200)
+  target = each(css("[data-measure=waves] .bars"), css("[aria-label='{slider}']"))
+  (box, room) = (tab.bounding_box(target), tab.bounding_box(css(".room")))
+  tab.point_at(target, box.width * 0.3, 2.0)
+  tab.pointer_down()
+  tab.point_at(target, box.width * 0.7, 2.0)
+  expect not tab.has_text(css(".advice"), "A safer bet")
+  expect tab.bounding_box(css(".room")).height == room.height
+  tab.pointer_up()
+  expect tab.bounding_box(css(".room")).height < room.height
+}
