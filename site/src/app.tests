@@ -1,4 +1,4 @@
-import test_tabs { css, open_tab }
+import test_tabs { css, in_row, open_tab }
 import ./board { Board, Survey }
 import ./desk { Desk }
 import ./helpers { test_today }
@@ -6,7 +6,8 @@ import ./job { Job }
 import ./margin { grade_of }
 import ./obstacle { attempt_from, obstacle_to }
 import ./page_helpers {
-  advice_on, converter, leak, listed, open_desk, open_job, pitch_motor, slider, stage_times,
+  advice_on, converter, day_shows, leak, listed, open_desk, open_job, pitch_motor, slider,
+  stage_times,
 }
 import ./plan { Stage }
 import ./room { plan_at }
@@ -39,6 +40,16 @@ test "the advice follows the slider" {
   tab.type(slider, "12")
   expect tab.is_visible("6 of 12 jobs fit if it's 12% worse")
   expect tab.has_text(css(".advice"), "Best: “Reset the tripped converter” at A03")
+}
+
+test "with too short a shift for any job, the top, the day and each row say why" {
+  tab = open_tab("/")
+  tab.type("Home by", "09:00")
+  expect tab.is_visible("No job fits tomorrow")
+  expect advice_on(tab) == "Try another boat, a longer shift or more skills."
+  expect day_shows(tab, ".no-day") == "There's no day to plan, because no job fits."
+  expect tab.texts(in_row("Remake the cable joint", css(".reason"))) == ["Needs high voltage"]
+  expect tab.texts(css(".reason")).count(reason => reason == "Longer than the shift") == 11
 }
 
 type SampleBoat = Int where 0 <= it < 3

@@ -61,6 +61,21 @@ test "everyone waits out the squall in the boat" {
   expect day_shows(tab, ".in-hand") == "No time in hand | No time in hand | No time in hand"
 }
 
+test "in the easing swell, a heavier boat gets out sooner and takes the pitch motor" {
+  tab = open_tab("/")
+  tab.click("Easing swell")
+  expect listed(tab).size == 10 and is_day_of(tab, [converter, leak, slip_ring])
+  expect day_shows(tab, ".day-saved") == "845 MWh"
+  expect day_shows(tab, ".day-times") == "11:45–19:30 · 7 h 45 min at sea"
+  expect day_shows(tab, ".margin") == "Fragile · to +7%"
+
+  tab.click("Heavy SWATH")
+  expect listed(tab).size == 11 and is_day_of(tab, [pitch_motor, converter])
+  expect day_shows(tab, ".day-saved") == "976 MWh"
+  expect day_shows(tab, ".day-times") == "08:00–19:45 · 11 h 45 min at sea"
+  expect day_shows(tab, ".margin") == "Fair · to +11%"
+}
+
 test "a fifth technician lets four jobs into the closing window" {
   tab = open_tab("/")
   tab.type("Technicians", "5")
@@ -94,6 +109,21 @@ test "each holder of a skill lets another team out, while there are the hands" {
   expect day_shows(tab, ".day-times") == "06:00–12:00 · 6 h at sea"
   tab.type("Technicians", "4")
   expect day_shows(tab, ".day-saved") == "536 MWh"
+}
+
+test "a job that needs no skill doesn't wait for the only electrician" {
+  tab = open_tab("/")
+  tab.click("Settled")
+  tab.type("Home by", "12:00")
+  expect day_shows(tab, ".day-saved") == "400 MWh"
+  begin_edit(tab, slip_ring)
+  tab.click(css("dialog label", text: "Electrical"))
+  tab.click("Save")
+  expect is_day_of(tab, [converter, slip_ring]) and day_shows(tab, ".day-saved") == "536 MWh"
+  expect day_shows(tab, ".day-times") == "06:00–11:15 · 5 h 15 min at sea"
+  expect day_briefing_on(tab)
+    .join("\n")
+    .contains("A12: {slip_ring}\n2 technicians. Skills: none needed.\n")
 }
 
 fn has_four_short_jobs(tab: BrowserTab, time_at_sea: Str) -> Bool {

@@ -2,8 +2,8 @@ import test_tabs { BrowserTab, css, open_tab }
 import ../desk { Desk }
 import ../helpers { day_of, day_with_winds, desk_for, job_with, roped_lift }
 import ../page_helpers {
-  briefing_on, converter, day_briefing_on, leak, listed, open_desk, open_job, pitch_motor, slider,
-  stage_times, verdict,
+  begin_edit, briefing_on, converter, day_briefing_on, day_shows, leak, listed, open_desk, open_job,
+  pitch_motor, slider, slip_ring, stage_times, verdict, wind_vane,
 }
 import ../samples { Outlook, sample_fleet }
 
@@ -51,6 +51,15 @@ test "sailing early means waiting, and sailing late means being stuck on the tur
   expect stage_times(tab)[5] == "No room" and not tab.is_visible("Copy briefing")
   tab.click("Back to 07:30")
   expect stage_times(tab)[0] == "07:30–08:30"
+}
+
+test "a sailing time that's too rough to leave harbor says so" {
+  tab = open_tab("/")
+  tab.click("Easing swell")
+  open_job(tab, slip_ring)
+  tab.type("Sailing time", "24")
+  expect verdict(tab)
+    == "Sailing at 06:00 doesn't work. “Sail out” needs 45 min unbroken, with wind up to 18.0 m/s and waves up to 2.2 m. It's rougher than that at 06:00."
 }
 
 test "the briefing that's copied is the plan that's shown" {
@@ -116,6 +125,18 @@ test "the detail shows how the saving is worked out" {
   expect tab.texts(css(".facts")) == [
     "It takes 2 technicians (Electrical), 17 nautical miles out. The fault costs 70% of the turbine's output, or 403 MWh in 6 days. Stopping it for the work gives up 3.6 MWh.",
   ]
+}
+
+test "a job that costs more than it saves is listed last, with the sum that shows it" {
+  tab = open_tab("/")
+  begin_edit(tab, wind_vane)
+  tab.type("Percent of output lost", "1")
+  tab.click("Save")
+  expect listed(tab).size == 9 and listed(tab).last() == wind_vane
+  expect tab.texts(css("#fits .saved")).last() == "−4.1 MWh"
+  expect tab.texts(css(".facts"))[0]
+    .ends_with("or 5.8 MWh in 6 days. Stopping it for the work gives up 9.9 MWh.")
+  expect day_shows(tab, ".day-saved") == "976 MWh"
 }
 
 test "a lift that's put off to a calmer hour has that hour in the stages and in the briefing" {

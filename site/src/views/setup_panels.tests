@@ -1,5 +1,5 @@
 import test_tabs { css, open_tab }
-import ../page_helpers { listed, pitch_motor, slip_ring }
+import ../page_helpers { day_shows, listed, pitch_motor, slip_ring }
 
 with test_tabs
 
@@ -71,4 +71,30 @@ test "each skill aboard has a count from 1 to 12, which starts at 1 and can be u
   expect (tab.value("How many hold Rigging"), tab.value("How many hold Electrical")) == ("12", "1")
   tab.click("Undo")
   expect tab.value("How many hold Rigging") == "1"
+}
+
+test "a skill's count is hidden while the skill is unticked, and is kept through a reload" {
+  tab = open_tab("/")
+  tab.click("Settled")
+  tab.type("Home by", "12:00")
+  tab.type("How many hold Electrical", "2")
+  expect day_shows(tab, ".day-saved") == "536 MWh"
+  tab.click("Electrical")
+  expect tab.is_visible("No job fits tomorrow") and not tab.is_visible("How many hold Electrical")
+  tab.reload()
+  tab.click("Electrical")
+  expect tab.value("How many hold Electrical") == "2" and day_shows(tab, ".day-saved") == "536 MWh"
+}
+
+test "on a phone, a link above the forecast sums up the boat, the crew and the shift" {
+  (tab, link) = (open_tab("/"), css(".setup-link span"))
+  tab.resize(390, 800)
+  expect tab.texts(link) == ["Catamaran · crew of 4 · 06:00–20:00"]
+  expect tab.bounding_box(link).y < tab.bounding_box(css("#forecast")).y
+  tab.click("Fast launch")
+  tab.type("Technicians", "5")
+  tab.type("Home by", "18:00")
+  expect tab.is_visible(link) and tab.texts(link) == ["Fast launch · crew of 5 · 06:00–18:00"]
+  tab.resize(1280, 800)
+  expect not tab.is_visible(link)
 }
