@@ -1,20 +1,20 @@
 import ./board { Board, Survey }
-import ./helpers { day_of, desk_for, for_tomorrow, job_with }
+import ./helpers { conditions_of, desk_for, for_tomorrow, job_with }
 import ./job { Job }
-import ./plan { Day }
+import ./plan { Conditions }
 import ./proposal { proposal_however_long }
 
-fn advice_for(backlog: [Job], day: Day) -> Text {
-  survey = Survey(desk_for(day, backlog))
+fn advice_for(backlog: [Job], conditions: Conditions) -> Text {
+  survey = Survey(desk_for(conditions, backlog))
   board = Board(survey, 0)
   advice(proposal_however_long(board, survey), board.choices, 5, for_tomorrow)
 }
 
 // A job that takes the whole shift has to climb aboard in the gust, which leaves it 7% to spare.
-fn gusty_day() -> Day {
-  var day = day_of("......")
-  day.forecast.hours[7].wind = 14
-  day
+fn gusty_conditions() -> Conditions {
+  var conditions = conditions_of("......")
+  conditions.forecast.hours[7].wind = 14
+  conditions
 }
 
 test "the tally reads well for none, one and many" {
@@ -32,27 +32,28 @@ test "the tally reads well for none, one and many" {
 test "the best job is named, and a safer one too if it's fragile" {
   (long, short) = (job_with(1, :inside, 12), job_with(2, :inside, 2, percent_lost: 50))
   opening = "Best: “Job 1” at A01, sailing at 06:00 to save 480 MWh."
-  expect advice_for([long, short], day_of("......")) == opening
-  expect advice_for([long, short], gusty_day())
+  expect advice_for([long, short], conditions_of("......")) == opening
+  expect advice_for([long, short], gusty_conditions())
     == "{opening} It's fragile. A safer bet, at +10%: “Job 2” at A02, sailing at 07:00 to save 237 MWh."
-  expect advice_for([long], gusty_day()).ends_with("It's fragile, and at +10% there's no day.")
+  expect advice_for([long], gusty_conditions())
+    .ends_with("It's fragile, and at +10% there's no day.")
 }
 
 test "a job that costs more than it saves is never recommended" {
-  expect advice_for([job_with(1, :inside, 4, percent_lost: 1)], day_of("......"))
+  expect advice_for([job_with(1, :inside, 4, percent_lost: 1)], conditions_of("......"))
     .starts_with("None is worth")
 }
 
 test "a job that costs more than it saves isn't offered as the safer bet" {
   (fragile, costly) = (job_with(1, :inside, 12), job_with(2, :inside, 2, percent_lost: 1))
-  expect advice_for([fragile, costly], gusty_day())
+  expect advice_for([fragile, costly], gusty_conditions())
     .ends_with("It's fragile, and at +10% there's no day.")
 }
 
 test "a job that's left out is neither advised nor offered as the safer bet" {
   (long, short) = (job_with(1, :inside, 12), Job { ..job_with(2, :inside, 2), is_left_out: true })
-  expect advice_for([long, short], gusty_day())
+  expect advice_for([long, short], gusty_conditions())
     == "Best: “Job 1” at A01, sailing at 06:00 to save 480 MWh. It's fragile, and at +10% there's no day."
-  expect advice_for([short], gusty_day())
+  expect advice_for([short], gusty_conditions())
     == "There's no day to plan, because every job that fits is left out."
 }

@@ -89,10 +89,11 @@ test "the page shows what the rules give, for any boat, slider and sailing time"
     stages = setup.trip(choice.job)
     open_job(tab, choice.job.title)
     tab.type("Sailing time", "{departure}")
-    times = attempt_from(departure, stages, setup.day()).bookings
+    times = attempt_from(departure, stages, setup.conditions()).bookings
       .map(booking => times_of(booking.quarters))
     expect stage_times(tab).filter(text => text.contains(":")) == times
-    expect tab.is_visible("Copy briefing") == (plan_at(departure, stages, setup.day()) is not none)
+    expect tab.is_visible("Copy briefing")
+      == (plan_at(departure, stages, setup.conditions()) is not none)
   }
 }
 

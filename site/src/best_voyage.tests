@@ -1,6 +1,6 @@
 import random
 import ./candidates { candidates_of }
-import ./helpers { Sky, day_of, day_with, job_with, setup_for }
+import ./helpers { Sky, conditions_of, conditions_with, job_with, setup_for }
 import ./job { Holders, Job, Skill }
 import ./limits { Activity }
 import ./plan { Stage }
@@ -13,7 +13,7 @@ fn best_of(jobs: [Job], setup: Setup) -> Voyage? {
 }
 
 fn ids_in(jobs: [Job], marks: Str) -> List<Int> {
-  best_of(jobs, setup_for(day_of(marks)))?.jobs().map(job => job.id) else []
+  best_of(jobs, setup_for(conditions_of(marks)))?.jobs().map(job => job.id) else []
 }
 
 test "two lesser jobs are chosen over the best one, if they save more together" {
@@ -44,21 +44,21 @@ test "two jobs at one turbine aren't both taken, whatever the capitals" {
 test "the candidates are the first twenty that save something and aren't left out" {
   var jobs = List.filled_by(22, i => job_with(i + 1, :inside, 4, percent_lost: 100 - i))
   jobs[0].is_left_out = true
-  setup = setup_for(day_of("...."))
+  setup = setup_for(conditions_of("...."))
   expect candidates_of(shortlist(jobs, setup)).map(choice => choice.job.id)
     == List.filled_by(20, i => i + 2)
   expect ids_in([job_with(1, :inside, 4, percent_lost: 1)], "....").is_empty()
 }
 
 test "of the sailing times that tie, the day takes the one that stands the worst weather" {
-  var day = day_of("..........")
-  day.forecast.hours[7].wind = 14.9
-  voyage = best_of([job_with(1, :inside, 4), job_with(2, :inside, 4)], setup_for(day))
+  var conditions = conditions_of("..........")
+  conditions.forecast.hours[7].wind = 14.9
+  voyage = best_of([job_with(1, :inside, 4), job_with(2, :inside, 4)], setup_for(conditions))
   expect voyage?.departure() == 28
 }
 
 test "a search that's allowed too few steps gives up, and doesn't settle for less" {
-  setup = setup_for(day_of("........"))
+  setup = setup_for(conditions_of("........"))
   candidates = shortlist([job_with(1, :inside, 4), job_with(2, :inside, 4)], setup)
   expect best_voyage(candidates, setup, 1) fails TooLong {}
 }
@@ -188,7 +188,7 @@ test "the day saves as much, in as little time, as the best that a slow model fi
   var rng = random.new(seed)
   skies = List.filled_by(5 + rng.below(6), _ => Sky.all.get(rng.below(14)) else Sky.calm)
   jobs = List.filled_by(5, i => random_job(i + 1, edit rng))
-  var setup = setup_for(day_with(skies))
+  var setup = setup_for(conditions_with(skies))
   setup.miles_across = 1 + rng.below(7)
   setup.crew.hands = 3 + rng.below(6)
   setup.crew.skills = [:mechanical, :rigging]

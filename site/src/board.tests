@@ -1,4 +1,4 @@
-import ./helpers { day_of, desk_for, job_with }
+import ./helpers { conditions_of, desk_for, job_with }
 import ./stroke { Point }
 
 fn lists(desk: Desk, stroke: Stroke?, percent: Worsening) -> [List<Int>; 3] {
@@ -12,9 +12,9 @@ fn lists(desk: Desk, stroke: Stroke?, percent: Worsening) -> [List<Int>; 3] {
 
 // The work has to be done between 07:30 and 08:30, and the wind gets up to 9.5 m/s at 08:00.
 fn breezy_desk() -> Desk {
-  var day = day_of("....")
-  day.forecast.hours[8].wind = 9.5
-  desk_for(day, [
+  var conditions = conditions_of("....")
+  conditions.forecast.hours[8].wind = 9.5
+  desk_for(conditions, [
     job_with(1, :outside, 4, percent_lost: 50),
     job_with(2, :lifting, 4, percent_lost: 50),
     job_with(3, :inside, 4),
@@ -33,4 +33,4 @@ test "a line that's being drawn counts as the forecast, so what it rules out isn
   expect lists(breezy_desk(), stroke, 6) == [[3], [], [4, 5, 1, 2]]
 }
 
-expect lists(desk_for(day_of("."), []), none, 50) == [[], [], []]
+expect lists(desk_for(conditions_of("."), []), none, 50) == [[], [], []]

@@ -23,7 +23,7 @@ pub fn outline(plan: Plan) -> Text {
 }
 
 pub fn closest_call(plan: Plan, job: Job, setup: Setup) -> Text {
-  pinch = tightest(plan, setup.trip(job), setup.day())
+  pinch = tightest(plan, setup.trip(job), setup.conditions())
   (activity, measure, unit) =
     (unicode.lower(pinch.activity.label), pinch.measure.name, pinch.measure.unit)
   when = "at {time_of(pinch.quarter)}, in {measure} of {pinch.value} {unit} against a limit of {pinch.limit} {unit}"
@@ -37,7 +37,7 @@ pub fn closest_call(plan: Plan, job: Job, setup: Setup) -> Text {
 }
 
 pub fn time_in_hand(plan: Plan, job: Job, setup: Setup) -> Text {
-  last_chance_in_words(last_chance(plan, setup.trip(job), setup.day()), plan)
+  last_chance_in_words(last_chance(plan, setup.trip(job), setup.conditions()), plan)
 }
 
 fn last_chance_in_words(latest: Int, plan: Plan) -> Text {
@@ -48,8 +48,8 @@ fn last_chance_in_words(latest: Int, plan: Plan) -> Text {
 
 // It names the date, since "tomorrow" would be wrong by the time that the crew reads it.
 fn heading(subject: Str, setup: Setup, dating: Dating) -> Text {
-  day = if dating.date is some(date) { ", {name_of(date, dating.today)}" } else { "" }
-  "{subject} ({setup.boat.name}){day}"
+  dated = if dating.date is some(date) { ", {name_of(date, dating.today)}" } else { "" }
+  "{subject} ({setup.boat.name}){dated}"
 }
 
 fn stage_lines(plan: Plan, job: Job, setup: Setup) -> List<Text> {

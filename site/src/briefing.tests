@@ -1,11 +1,11 @@
-import ./helpers { day_of, for_tomorrow, job_with, setup_for }
+import ./helpers { conditions_of, for_tomorrow, job_with, setup_for }
 import ./plan { Stage }
 import ./shortlist { shortlist }
 
 test "a briefing gives each piece of a paused stage, the waiting and the closest call" {
   work = Stage { name: "Hoist", activity: :lifting, length: 4, can_pause: true }
   job = Job { ..job_with(1, :lifting, 4), work: [work] }
-  setup = setup_for(day_of("..w..")).worsened(10)
+  setup = setup_for(conditions_of("..w..")).worsened(10)
   expect briefing(shortlist([job], setup)[0].plan, job, setup, 10, for_tomorrow) == """
     A01: Job 1 (Test), Tuesday 2 March
     These times are for this job as a trip of its own. In a day with other jobs, go by the day's briefing.

@@ -3,7 +3,7 @@ import clock { FakeClock }
 import test_tabs { BrowserTab, css, open_blank_tab, role, wait }
 import ./desk { Desk }
 import ./entry_helpers { Entry, enter, first_desk }
-import ./helpers { date_of, day_of, desk_for, job_with }
+import ./helpers { date_of, conditions_of, desk_for, job_with }
 import ./job { Job }
 import ./page_helpers {
   advice_on, briefing_on, open_desk, open_job, pitch_motor, saved_desk, saved_text,
@@ -106,6 +106,6 @@ test "drawing and pasting leave a date that has passed, and its warning" {
 
 test "the warning shows even if nothing fits, or the backlog is empty" {
   jobs: List<Job> = if each(true, false) { [] } else { [job_with(1, :inside, 4)] }
-  tab = open_tuesdays(desk_for(day_of("XXXX"), jobs))
+  tab = open_tuesdays(desk_for(conditions_of("XXXX"), jobs))
   expect tab.texts(role(:alert)) == [passed]
 }

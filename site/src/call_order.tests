@@ -1,5 +1,5 @@
 import ./clock { time_of }
-import ./helpers { day_of, job_with, setup_for }
+import ./helpers { conditions_of, job_with, setup_for }
 import ./job { Hands, Job }
 
 // Each job is an hour from harbor, and a quarter of an hour from the others.
@@ -12,7 +12,7 @@ fn calls_of(jobs: [Job], setup: Setup) -> List<Text> {
 }
 
 fn with_crew(marks: Str, hands: Hands, mechanics: Int) -> Setup {
-  var setup = setup_for(day_of(marks))
+  var setup = setup_for(conditions_of(marks))
   setup.crew.hands = hands
   setup.crew.holders.mechanical = mechanics
   setup

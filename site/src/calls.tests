@@ -1,6 +1,6 @@
 import ./clock { time_of }
 import ./ferry { shortest_voyage }
-import ./helpers { day_of, job_with, setup_for }
+import ./helpers { conditions_of, job_with, setup_for }
 import ./job { Hands, Job }
 import ./last_chance { last_chance_of }
 
@@ -8,7 +8,7 @@ import ./last_chance { last_chance_of }
 const jobs = [Job { ..job_with(1, :inside, 2), miles: 15 }, job_with(2, :inside, 12)]
 
 fn planned(marks: Str, hands: Hands) -> (Voyage, Setup) {
-  var setup = setup_for(day_of(marks))
+  var setup = setup_for(conditions_of(marks))
   setup.crew.hands = hands
   setup.crew.holders.mechanical = 2
   (shortest_voyage(jobs, 97, setup) else panic("they fit"), setup)

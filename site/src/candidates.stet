@@ -13,8 +13,8 @@ pub spec fn are_listed(choices: [Choice], setup: Setup) -> Bool {
   every choice in choices {
     setup.crew.can_do(choice.job)
       and choice.kwh_saved == choice.job.worth(setup.days_to_next)
-      and is_safe(choice.plan, setup.trip(choice.job), setup.day())
-      and is_best(choice.plan, setup.trip(choice.job), setup.day())
+      and is_safe(choice.plan, setup.trip(choice.job), setup.conditions())
+      and is_best(choice.plan, setup.trip(choice.job), setup.conditions())
   }
     and every j in 0..choices.size {
       every i in 0..j {

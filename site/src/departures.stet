@@ -14,14 +14,14 @@ pub fn any_timetable(errands: [Errand], setup: Setup, edit steps: Int) -> Timeta
     if rival.is_safe(errands, setup) { result is not none }
   }
 
-  day = setup.day()
-  var departure = day.shift.first_quarter()
-  while departure < day.shift.end_quarter() {
+  conditions = setup.conditions()
+  var departure = conditions.shift.first_quarter()
+  while departure < conditions.shift.end_quarter() {
     invariant every rival: Rival {
       if rival.is_safe(errands, setup) { departure <= rival.departure }
     }
 
-    home_by = deadline_for(departure, day)
+    home_by = deadline_for(departure, conditions)
     found = timetable_from(departure, home_by, errands, setup, :any_at_all, edit steps)
     if found is not none { return found }
     departure = max(departure + 1, home_by)
@@ -101,10 +101,10 @@ pub fn shortest_timetable(
 
   least = (try timetable_from(0, to_beat - 1, calm, setup, :soonest, edit steps)).home
 
-  day = setup.day()
-  var best: Timetable? = none, shortest = to_beat, departure = day.shift.first_quarter()
-  while departure < day.shift.end_quarter() and least < shortest {
-    invariant day.shift.first_quarter() <= departure and shortest <= to_beat
+  conditions = setup.conditions()
+  var best: Timetable? = none, shortest = to_beat, departure = conditions.shift.first_quarter()
+  while departure < conditions.shift.end_quarter() and least < shortest {
+    invariant conditions.shift.first_quarter() <= departure and shortest <= to_beat
     invariant match best {
       some(found) => found.is_safe(errands, setup)
         and found.home - found.departure == shortest
@@ -118,7 +118,7 @@ pub fn shortest_timetable(
       }
     }
 
-    home_by = deadline_for(departure, day)
+    home_by = deadline_for(departure, conditions)
     soonest = timetable_from(departure, home_by, errands, setup, :soonest, edit steps) else {
       departure = max(departure + 1, home_by)
       continue

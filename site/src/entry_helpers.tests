@@ -1,7 +1,7 @@
 // Each thing that the lead can enter: how it's done on the page, and what it does to the desk.
 import test_tabs { BrowserTab, css }
 import ./desk { Desk }
-import ./helpers { date_of, day_of, desk_for, job_with }
+import ./helpers { date_of, conditions_of, desk_for, job_with }
 import ./job { Boat, Skill }
 import ./page_helpers { begin_edit, hours_grid, open_job, point_at_wind }
 
@@ -40,7 +40,7 @@ pub table Entry | form: Form {
 pub fn Entry.needs_save(self) -> Bool { @form is :boat | :job }
 
 pub fn first_desk() -> Desk {
-  var desk = desk_for(day_of("......"), [job_with(1, :inside, 4), job_with(2, :inside, 4)])
+  var desk = desk_for(conditions_of("......"), [job_with(1, :inside, 4), job_with(2, :inside, 4)])
   desk.fleet.push(Boat { ..desk.fleet[0], name: "Spare" })
   desk
 }

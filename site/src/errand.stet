@@ -2,7 +2,7 @@
 // when it could then be fetched.
 import ./clock { quarters_in_day }
 import ./job { Hands, Job, Miles, Skill, passage_length, transfer_length }
-import ./plan { Booking, Day, Length, Plan, Stage, is_safe, is_sound, is_trip }
+import ./plan { Booking, Conditions, Length, Plan, Stage, is_safe, is_sound, is_trip }
 import ./schedule { allowed_until, book }
 import ./setup { Setup }
 
@@ -11,10 +11,10 @@ pub type Stay { pub readonly climb: Int, pub readonly ready: Int, pub readonly l
   claim 0 <= @climb and @climb + transfer_length <= @ready <= @last <= quarters_in_day
 
 // The weather is fit for the climb, and the team has a way off until it has left.
-pub spec fn is_fit_to_stay(climb: Int, leave: Int, day: Day) -> Bool {
-  every quarter in climb..climb + transfer_length { day.allows(:climbing, quarter) }
+pub spec fn is_fit_to_stay(climb: Int, leave: Int, conditions: Conditions) -> Bool {
+  every quarter in climb..climb + transfer_length { conditions.allows(:climbing, quarter) }
     and every quarter in climb + transfer_length..leave + transfer_length {
-      day.allows(:leaving, quarter)
+      conditions.allows(:leaving, quarter)
     }
 }
 
@@ -73,12 +73,17 @@ pub proof fn a_calm_covers_any_time(errand: Errand, climb: Int, leave: Int, soon
 }
 
 // Books a trip's work, each stage as early as it can be, between `aboard` and `deadline`.
-pub fn book_work(stages: [Stage], day: Day, aboard: Int, deadline: Int) -> List<Booking>? {
+pub fn book_work(
+  stages: [Stage],
+  conditions: Conditions,
+  aboard: Int,
+  deadline: Int,
+) -> List<Booking>? {
   proved require is_trip(stages)
   claim if result is some(work) {
     work.size == stages.size - 4
       and every i, booking in work {
-        is_sound(booking, stages[i + 2], day)
+        is_sound(booking, stages[i + 2], conditions)
           and aboard <= booking.start()
           and booking.end() <= deadline
       }
@@ -89,7 +94,9 @@ pub fn book_work(stages: [Stage], day: Day, aboard: Int, deadline: Int) -> List<
 
   // No safe plan that's aboard this late is ready to leave any sooner.
   claim every other: Plan {
-    if is_safe(other, stages, day) and aboard <= other.aboard() and other.leaving() <= deadline {
+    if is_safe(other, stages, conditions)
+        and aboard <= other.aboard()
+        and other.leaving() <= deadline {
       result is some(work) and (work.last()?.end() else aboard) <= other.leaving()
     }
   }
@@ -98,12 +105,12 @@ pub fn book_work(stages: [Stage], day: Day, aboard: Int, deadline: Int) -> List<
   for at in 2..stages.size - 2 {
     invariant work.size == at - 2 and ready == (work.last()?.end() else aboard) and aboard <= ready
     invariant every other: Plan {
-      if is_safe(other, stages, day) and aboard <= other.aboard() {
+      if is_safe(other, stages, conditions) and aboard <= other.aboard() {
         ready <= other.bookings[at].start()
       }
     }
 
-    booking = try book(stages[at], day, ready, deadline)
+    booking = try book(stages[at], conditions, ready, deadline)
     ready = booking.end()
     work.push(booking)
   }
@@ -111,16 +118,16 @@ pub fn book_work(stages: [Stage], day: Day, aboard: Int, deadline: Int) -> List<
   work
 }
 
-fn stay_from(climb: Int, stages: [Stage], day: Day) -> Stay? {
+fn stay_from(climb: Int, stages: [Stage], conditions: Conditions) -> Stay? {
   proved require is_trip(stages)
     and has_half_hour_transfers(stages)
     and 0 <= climb < quarters_in_day
   claim if result is some(stay) {
-    stay.climb == climb and is_fit_to_stay(climb, stay.last, day)
+    stay.climb == climb and is_fit_to_stay(climb, stay.last, conditions)
   }
 
   claim every other: Plan {
-    if is_safe(other, stages, day) and climb <= other.climbing() {
+    if is_safe(other, stages, conditions) and climb <= other.climbing() {
       match result {
         some(stay) => stay.leads(other.climbing(), other.leaving())
         none => climb < other.climbing()
@@ -129,10 +136,11 @@ fn stay_from(climb: Int, stages: [Stage], day: Day) -> Stay? {
   }
 
   aboard = climb + transfer_length
-  if allowed_until(:climbing, climb, aboard, day) < aboard { return none }
-  last = allowed_until(:leaving, aboard, day.shift.end_quarter(), day) - transfer_length
+  if allowed_until(:climbing, climb, aboard, conditions) < aboard { return none }
+  last =
+    allowed_until(:leaving, aboard, conditions.shift.end_quarter(), conditions) - transfer_length
   if last < aboard { return none }
-  work = try book_work(stages, day, aboard, last)
+  work = try book_work(stages, conditions, aboard, last)
   Stay { climb, ready: work.last()?.end() else aboard, last }
 }
 
@@ -149,21 +157,25 @@ pub spec fn Errand.is_for(self, job: Job, setup: Setup) -> Bool {
     and @hands == job.hands
     and @skills == job.skills
     and every arrival: Int {
-      if @first_stay(arrival) is some(stay) { is_fit_to_stay(stay.climb, stay.last, setup.day()) }
+      if @first_stay(arrival) is some(stay) {
+        is_fit_to_stay(stay.climb, stay.last, setup.conditions())
+      }
     }
     and every plan: Plan {
-      if is_safe(plan, setup.trip(job), setup.day()) { @covers(plan.climbing(), plan.leaving()) }
+      if is_safe(plan, setup.trip(job), setup.conditions()) {
+        @covers(plan.climbing(), plan.leaving())
+      }
     }
 }
 
-fn stays_for(stages: [Stage], day: Day) -> List<Stay> {
+fn stays_for(stages: [Stage], conditions: Conditions) -> List<Stay> {
   proved require is_trip(stages) and has_half_hour_transfers(stages)
   claim every arrival, stay in result {
-    arrival <= stay.climb and is_fit_to_stay(stay.climb, stay.last, day)
+    arrival <= stay.climb and is_fit_to_stay(stay.climb, stay.last, conditions)
   }
 
   claim every plan: Plan {
-    if is_safe(plan, stages, day) {
+    if is_safe(plan, stages, conditions) {
       0 <= plan.climbing() < result.size and every arrival in 0..=plan.climbing() {
         result[arrival].leads(plan.climbing(), plan.leaving())
       }
@@ -171,9 +183,9 @@ fn stays_for(stages: [Stage], day: Day) -> List<Stay> {
   }
 
   var stays = List<Stay>()
-  for climb in day.shift.first_quarter()..day.shift.end_quarter() {
+  for climb in conditions.shift.first_quarter()..conditions.shift.end_quarter() {
     invariant every plan: Plan {
-      if is_safe(plan, stages, day) {
+      if is_safe(plan, stages, conditions) {
         (climb <= plan.climbing() or plan.climbing() < stays.size)
           and every arrival, stay in stays {
             if arrival <= plan.climbing() { stay.leads(plan.climbing(), plan.leaving()) }
@@ -181,7 +193,9 @@ fn stays_for(stages: [Stage], day: Day) -> List<Stay> {
       }
     }
 
-    if stay_from(climb, stages, day) is some(stay) { stays.grow_by(climb + 1 - stays.size, stay) }
+    if stay_from(climb, stages, conditions) is some(stay) {
+      stays.grow_by(climb + 1 - stays.size, stay)
+    }
   }
 
   stays
@@ -190,7 +204,7 @@ fn stays_for(stages: [Stage], day: Day) -> List<Stay> {
 pub fn Errand.new(job: Job, setup: Setup) -> Errand {
   claim result.is_for(job, setup)
 
-  stays = stays_for(setup.trip(job), setup.day())
+  stays = stays_for(setup.trip(job), setup.conditions())
   Errand {
     miles: job.miles,
     passage: passage_length(job.miles, setup.boat.knots),

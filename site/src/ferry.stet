@@ -33,18 +33,18 @@ fn unbroken(start: Int, length: Length) -> Booking {
 // The team does its work as early as it can, and then waits to be fetched.
 fn plan_for(job: Job, visit: Visit, departure: Int, home: Int, setup: Setup) -> Plan {
   spec each_way = passage_length(job.miles, setup.boat.knots)
-  proved require can_be_at_sea(departure, home, setup.day())
+  proved require can_be_at_sea(departure, home, setup.conditions())
   proved require departure + each_way <= visit.climb and visit.leave + 2 + each_way <= home
   proved require visit.climb + 2 <= visit.leave
-    and is_fit_to_stay(visit.climb, visit.leave, setup.day())
-  claim is_safe(result, setup.trip(job), setup.day())
+    and is_fit_to_stay(visit.climb, visit.leave, setup.conditions())
+  claim is_safe(result, setup.trip(job), setup.conditions())
   claim result.departure() == departure and result.home() == home
   claim result.climbing() == visit.climb
     and result.leaving() == visit.leave
     and result.off() == visit.leave + 2
 
   passage = passage_length(job.miles, setup.boat.knots)
-  work = book_work(setup.trip(job), setup.day(), visit.climb + transfer_length, visit.leave)
+  work = book_work(setup.trip(job), setup.conditions(), visit.climb + transfer_length, visit.leave)
     else panic("a visit has time for its work")
   var bookings: List<Booking> = [
     unbroken(departure, passage),
@@ -66,7 +66,7 @@ pub fn voyage_by(timetable: Timetable, jobs: [Job], errands: [Errand], setup: Se
   for at, job in jobs {
     invariant teams.size == at and every i, team in teams {
       team.job == jobs[i]
-        and is_safe(team.plan, setup.trip(team.job), setup.day())
+        and is_safe(team.plan, setup.trip(team.job), setup.conditions())
         and team.plan.departure() == timetable.departure
         and team.plan.home() == timetable.home
         and keeps_to(team.plan, timetable.visits[i])
@@ -133,10 +133,10 @@ pub spec fn as_rival(voyage: Voyage, jobs: [Job]) -> Rival {
 }
 
 proof fn a_safe_plan_is_covered(plan: Plan, job: Job, errand: Errand, setup: Setup) {
-  require is_safe(plan, setup.trip(job), setup.day()) and errand.is_for(job, setup)
+  require is_safe(plan, setup.trip(job), setup.conditions()) and errand.is_for(job, setup)
   claim keeps_to(plan, visit_of(plan)) and errand.covers(plan.climbing(), plan.leaving())
   claim visit_of(plan).is_between(plan.departure(), plan.home(), errand)
-  claim can_be_at_sea(plan.departure(), plan.home(), setup.day())
+  claim can_be_at_sea(plan.departure(), plan.home(), setup.conditions())
   claim errand.miles == job.miles and errand.hands == job.hands and errand.skills == job.skills
 }
 
@@ -212,7 +212,7 @@ pub fn any_voyage(jobs: [Job], departure: Int?, setup: Setup) -> Voyage? {
     some(time) if time < setup.shift.first_quarter() => return none
     some(time) => try timetable_from(
       time,
-      deadline_for(time, setup.day()),
+      deadline_for(time, setup.conditions()),
       errands,
       setup,
       :any_at_all,

@@ -1,5 +1,5 @@
 import ./clock { time_of }
-import ./helpers { day_of, job_with, setup_for }
+import ./helpers { conditions_of, job_with, setup_for }
 import ./span { times_of }
 
 const two_jobs = [job_with(1, :lifting, 4), job_with(2, :inside, 4)]
@@ -10,11 +10,11 @@ fn times_at_sea(voyage: Voyage?) -> Text {
 }
 
 fn shortest_in(marks: Str, to_beat: Int = 97) -> Text {
-  times_at_sea(shortest_voyage(two_jobs, to_beat, setup_for(day_of(marks))))
+  times_at_sea(shortest_voyage(two_jobs, to_beat, setup_for(conditions_of(marks))))
 }
 
 test "each team's plan has the trip's own start and end, and its stages between" {
-  voyage = shortest_voyage(two_jobs, 97, setup_for(day_of("......."))) else panic("it fits")
+  voyage = shortest_voyage(two_jobs, 97, setup_for(conditions_of("......."))) else panic("it fits")
   expect voyage.teams.map(team => team.plan.bookings.map(it => times_of(it.quarters)).join(" "))
     == [
       "06:00–07:00 07:00–07:30 07:30–08:30 08:30–09:00 11:15–12:15",
@@ -30,7 +30,8 @@ test "the boat waits in harbor if that makes the trip shorter" {
 test "the boat waits at sea if it must, but never through a storm" {
   expect shortest_in("...ss...") == "06:00-14:00"
   expect shortest_in("...sX...") == "none"
-  expect times_at_sea(any_voyage(two_jobs, none, setup_for(day_of("..X.......")))) == "09:00-15:15"
+  expect times_at_sea(any_voyage(two_jobs, none, setup_for(conditions_of("..X......."))))
+    == "09:00-15:15"
 }
 
 test "a trip that only ties with the one to beat isn't offered" {
@@ -39,7 +40,7 @@ test "a trip that only ties with the one to beat isn't offered" {
 }
 
 test "a given sailing time is kept, if it's in the shift and leaves the time" {
-  setup = setup_for(day_of("ss......."))
+  setup = setup_for(conditions_of("ss......."))
   expect [23, 24, 35, 36].map(departure => times_at_sea(any_voyage(two_jobs, departure, setup)))
     == ["none", "06:00-13:15", "08:45-15:00", "none"]
 }

@@ -1,4 +1,4 @@
-// Days and jobs that tests can write down in a line.
+// Conditions and jobs that tests can write down in a line.
 import time { Date }
 import ./backlog { Backlog }
 import ./dating { Dating }
@@ -6,7 +6,7 @@ import ./desk { Desk }
 import ./job { Boat, Crew, Job, Percent }
 import ./setup { Setup }
 import ./limits { Activity, Limits }
-import ./plan { Day, Length, Shift, Stage }
+import ./plan { Conditions, Length, Shift, Stage }
 import ./weather { Forecast, Limit, Weather, WindLimit }
 
 pub fn date_of(text: Str) -> Date { Date.parse(text) else panic("it's a date") }
@@ -33,10 +33,10 @@ pub table Sky | mark: Char | weather: Weather {
   storm       | 'X'        | Weather { wind: 5, waves: 2.6 }  // This stops sailing.
 }
 
-// A day whose shift begins at 06:00, and has an hour for each of `skies`. The night is calm.
-pub fn day_with(skies: [Sky]) -> Day {
+// The shift begins at 06:00, and has an hour for each of `skies`. The night is calm.
+pub fn conditions_with(skies: [Sky]) -> Conditions {
   hours = List.filled_by(24, hour => (skies.get(hour - 6) else Sky.calm).weather)
-  Day {
+  Conditions {
     forecast: Forecast { hours },
     limits: test_limits,
     shift: Shift { start: 6, end: 6 + skies.size },
@@ -44,13 +44,13 @@ pub fn day_with(skies: [Sky]) -> Day {
 }
 
 // The same, with each hour written as its Sky's mark, as in "..ww.X".
-pub fn day_of(marks: Str) -> Day {
+pub fn conditions_of(marks: Str) -> Conditions {
   var skies = List<Sky>()
   for mark in marks.chars {
     skies.push(Sky.all.first_where(sky => sky.mark == mark) else panic("no sky has this mark"))
   }
 
-  day_with(skies)
+  conditions_with(skies)
 }
 
 // A job that's an hour's sail away at 20 knots, and has one stage of work.
@@ -81,27 +81,27 @@ pub fn roped_lift() -> Job {
 
 // A shift until 13:00, with these winds from 08:00. Three hours of more than 8 m/s keep a roped
 // lift's crew aboard from before 08:00 until after 11:00.
-pub fn day_with_winds(winds: [WindLimit]) -> Day {
-  var day = day_of(".......")
-  for i, wind in winds { day.forecast.hours[8 + i].wind = wind }
-  day
+pub fn conditions_with_winds(winds: [WindLimit]) -> Conditions {
+  var conditions = conditions_of(".......")
+  for i, wind in winds { conditions.forecast.hours[8 + i].wind = wind }
+  conditions
 }
 
 // Two mechanics in a boat that makes 20 knots, with five days until the next chance.
-pub fn setup_for(day: Day) -> Setup {
+pub fn setup_for(conditions: Conditions) -> Setup {
   Setup {
-    forecast: day.forecast,
-    boat: Boat { name: "Test", knots: 20, limits: day.limits },
+    forecast: conditions.forecast,
+    boat: Boat { name: "Test", knots: 20, limits: conditions.limits },
     crew: Crew { hands: 2, skills: [:mechanical] },
-    shift: day.shift,
+    shift: conditions.shift,
     days_to_next: 5,
     miles_across: 3,
   }
 }
 
 // The same as a desk, on which the jobs are numbered from 1.
-pub fn desk_for(day: Day, jobs: [Job]) -> Desk {
-  Setup { forecast, boat, crew, shift, days_to_next, miles_across } = setup_for(day)
+pub fn desk_for(conditions: Conditions, jobs: [Job]) -> Desk {
+  Setup { forecast, boat, crew, shift, days_to_next, miles_across } = setup_for(conditions)
   Desk {
     forecast,
     date: for_tomorrow.date,

@@ -1,17 +1,17 @@
 // How long a crew could stay on the turbine, if its work overran.
 import ./job { passage_length, transfer_length }
-import ./plan { Day, Plan, Stage, is_trip }
+import ./plan { Conditions, Plan, Stage, is_trip }
 import ./schedule { allowed_until, deadline_for }
 import ./setup { Setup }
 import ./voyage { Team, Voyage, can_share_the_boat, is_safe_voyage, turbine_key }
 
 // The latest time at which the plan's crew, having stayed aboard, could start leaving and get home.
-pub fn last_chance(plan: Plan, stages: [Stage], day: Day) -> Int {
+pub fn last_chance(plan: Plan, stages: [Stage], conditions: Conditions) -> Int {
   require is_trip(stages)
 
   (leaving, passage) = (stages[stages.size - 2].length, stages[stages.size - 1].length)
-  off_by = deadline_for(plan.departure(), day) - passage
-  allowed_until(:leaving, plan.aboard(), off_by, day) - leaving
+  off_by = deadline_for(plan.departure(), conditions) - passage
+  allowed_until(:leaving, plan.aboard(), off_by, conditions) - leaving
 }
 
 // The team, and the others who are out at its planned leaving, in the order that they leave.
@@ -29,18 +29,18 @@ pub fn fetched_from(team: Team, voyage: Voyage) -> List<Team> {
 // `departure`, could then fetch the rest in order and get home. None leaves before it's planned to.
 pub spec fn can_fetch(teams: [Team], start: Int, departure: Int, setup: Setup) -> Bool {
   team = teams.first() else return false
-  (day, off) = (setup.day(), start + transfer_length)
+  (conditions, off) = (setup.conditions(), start + transfer_length)
   home = off + passage_length(team.job.miles, setup.boat.knots)
   team.plan.leaving() <= start
-    and off <= day.shift.end_quarter()
-    and every quarter in team.plan.aboard()..off { day.allows(:leaving, quarter) }
+    and off <= conditions.shift.end_quarter()
+    and every quarter in team.plan.aboard()..off { conditions.allows(:leaving, quarter) }
     and match teams.get(1) {
       some(next) => any later: Int {
         off + setup.hop(team.job.miles, next.job.miles) <= later
           and can_fetch(teams[1..], later, departure, setup)
       }
-      none => home <= day.shift.end_quarter()
-        and every quarter in departure..home { day.allows(:sailing, quarter) }
+      none => home <= conditions.shift.end_quarter()
+        and every quarter in departure..home { conditions.allows(:sailing, quarter) }
     }
 }
 
@@ -56,12 +56,12 @@ spec fn leave_in_turn(teams: [Team], departure: Int, setup: Setup) -> Bool {
 }
 
 spec fn can_leave_as_planned(team: Team, departure: Int, setup: Setup) -> Bool {
-  (plan, day) = (team.plan, setup.day())
+  (plan, conditions) = (team.plan, setup.conditions())
   0 <= departure <= plan.aboard() <= plan.leaving()
     and plan.off() == plan.leaving() + transfer_length
     and plan.off() + passage_length(team.job.miles, setup.boat.knots)
-      <= deadline_for(departure, day)
-    and every quarter in plan.aboard()..plan.off() { day.allows(:leaving, quarter) }
+      <= deadline_for(departure, conditions)
+    and every quarter in plan.aboard()..plan.off() { conditions.allows(:leaving, quarter) }
 }
 
 fn latest_leaving(teams: [Team], departure: Int, setup: Setup) -> Int {
@@ -72,7 +72,7 @@ fn latest_leaving(teams: [Team], departure: Int, setup: Setup) -> Int {
     }
   }
 
-  (team, day) = (teams[0], setup.day())
+  (team, conditions) = (teams[0], setup.conditions())
   off_by = if teams.get(1) is some(next) {
     latest = latest_leaving(teams[1..], departure, setup)
     prove if leave_in_turn(teams, departure, setup) {
@@ -82,10 +82,10 @@ fn latest_leaving(teams: [Team], departure: Int, setup: Setup) -> Int {
 
     latest - setup.hop(team.job.miles, next.job.miles)
   } else {
-    deadline_for(departure, day) - passage_length(team.job.miles, setup.boat.knots)
+    deadline_for(departure, conditions) - passage_length(team.job.miles, setup.boat.knots)
   }
 
-  allowed_until(:leaving, team.plan.aboard(), off_by, day) - transfer_length
+  allowed_until(:leaving, team.plan.aboard(), off_by, conditions) - transfer_length
 }
 
 proof fn those_who_are_out_leave_in_turn(team: Team, voyage: Voyage, teams: [Team], setup: Setup) {

@@ -1,12 +1,12 @@
 import ./clock { time_of }
-import ./helpers { day_of, job_with, setup_for }
+import ./helpers { conditions_of, job_with, setup_for }
 import ./room { plan_at }
 
 // The crew sails at 06:00, and plans to start leaving at 08:00. The passage takes an hour.
 fn last_chance_in(marks: Str) -> Text {
-  day = day_of(marks)
-  stages = setup_for(day).trip(job_with(1, :inside, 2))
-  time_of(last_chance(plan_at(24, stages, day) else panic("it fits"), stages, day))
+  conditions = conditions_of(marks)
+  stages = setup_for(conditions).trip(job_with(1, :inside, 2))
+  time_of(last_chance(plan_at(24, stages, conditions) else panic("it fits"), stages, conditions))
 }
 
 test last_chance_in {

@@ -24,8 +24,8 @@ spec fn Entry.is_valid(self, setup: Setup) -> Bool {
     and @errand.is_for(job, setup)
     and setup.crew.can_do(job)
     and 0 < @choice.kwh_saved == job.worth(setup.days_to_next)
-    and is_safe(@choice.plan, setup.trip(job), setup.day())
-    and is_best(@choice.plan, setup.trip(job), setup.day())
+    and is_safe(@choice.plan, setup.trip(job), setup.conditions())
+    and is_best(@choice.plan, setup.trip(job), setup.conditions())
 }
 
 pub fn errands_of(picks: [Entry]) -> List<Errand> { picks.map(entry => entry.errand) }

@@ -8,7 +8,7 @@ import ./weather { Worsening, max_worsening, worsening_never_calms }
 pub fn fits(job: Job, setup: Setup) -> Bool {
   claim result == is_possible(job, setup)
 
-  setup.crew.can_do(job) and not all_plans(setup.trip(job), setup.day()).is_empty()
+  setup.crew.can_do(job) and not all_plans(setup.trip(job), setup.conditions()).is_empty()
 }
 
 // The furthest that the slider can go with the job still listed, or none if it isn't listed at all.
@@ -79,10 +79,10 @@ pub fn sailing_margin(departure: Int, job: Job, setup: Setup) -> Worsening? {
       if percent > most { not can_sail_at(departure, job, setup.worsened(percent)) }
     }
 
-    if plan_from(departure, stages, setup.worsened(most).day()) is some(plan) {
+    if plan_from(departure, stages, setup.worsened(most).conditions()) is some(plan) {
       // The same plan is safe in all the calmer weather.
       prove every less: Worsening {
-        if less <= most { is_safe(plan, stages, setup.worsened(less).day()) }
+        if less <= most { is_safe(plan, stages, setup.worsened(less).conditions()) }
       } by {
         if less <= most { worsening_never_calms(setup.forecast, less, most) }
       }

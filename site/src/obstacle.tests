@@ -1,10 +1,10 @@
-import ./helpers { Sky, day_of, day_with, job_with, roped_lift, setup_for }
+import ./helpers { Sky, conditions_of, conditions_with, job_with, roped_lift, setup_for }
 import ./limits { Activity }
 import ./schedule { plan_from }
 import ./shortlist { shortlist }
 
 fn reason_for(job: Job, marks: Str) -> Reason {
-  setup = setup_for(day_of(marks))
+  setup = setup_for(conditions_of(marks))
   expect shortlist([job], setup).is_empty()
   obstacle_to(job, setup).reason(job, setup)
 }
@@ -39,13 +39,13 @@ test "a job that only runs out of shift says that, whichever stage it has got to
 }
 
 test "the shift isn't blamed if the weather would have stopped the crew just after it" {
-  var setup = setup_for(day_of("X..."))
+  var setup = setup_for(conditions_of("X..."))
   setup.forecast.hours[10] = Sky.storm.weather
   expect obstacle_to(lift, setup).reason(lift, setup).headline == "Couldn't get home"
 }
 
 test "wind that only stops work inside is named as that" {
-  var setup = setup_for(day_of("...."))
+  var setup = setup_for(conditions_of("...."))
   setup.boat.limits.inside.wind = 4
   job = job_with(1, :inside, 4)
   expect obstacle_to(job, setup).reason(job, setup).headline == "No window for work inside"
@@ -66,7 +66,7 @@ test "an attempt that would have no way off says from when" {
 }
 
 test "a stage that has no window anyway keeps the headline, though the way off ends the attempt" {
-  var setup = setup_for(day_of("...cc"))
+  var setup = setup_for(conditions_of("...cc"))
   setup.boat.limits.lifting.wind = 4
   reason = obstacle_to(lift, setup).reason(lift, setup)
   expect reason.headline == "No window for lifting"
@@ -74,14 +74,14 @@ test "a stage that has no window anyway keeps the headline, though the way off e
 }
 
 test "an attempt waits in the boat for a later way off, if it gets further that way" {
-  day = day_of("..c...")
-  attempt = attempt_from(24, setup_for(day).trip(job_with(1, :inside, 8)), day)
+  conditions = conditions_of("..c...")
+  attempt = attempt_from(24, setup_for(conditions).trip(job_with(1, :inside, 8)), conditions)
   expect attempt.bookings.map(booking => time_of(booking.start()))
     == ["06:00", "08:30", "09:00", "11:00"]
 }
 
 test "every job that's left off has a reason" (skies: [Sky; 6], activity: Activity) {
-  (job, setup) = (job_with(1, activity, 7), setup_for(day_with(skies)))
+  (job, setup) = (job_with(1, activity, 7), setup_for(conditions_with(skies)))
   if shortlist([job], setup).is_empty() {
     expect not obstacle_to(job, setup).reason(job, setup).detail.is_empty()
   }
@@ -111,22 +111,22 @@ test "the headline is about the first stage that no calm is long enough for" {
 
 // An evening's skies from 16:00, with a shift from then until `end`. It can be moved to an earlier
 // hour, to see what would become of a trip if midnight didn't cut it short.
-fn evening_of(skies: [Sky], end: Int, earlier_by: Int = 0) -> Day {
-  var day = day_with([Sky.calm])
-  for i, sky in skies { day.forecast.hours[16 - earlier_by + i] = sky.weather }
-  day.shift = Shift { start: 16 - earlier_by, end }
-  day
+fn evening_of(skies: [Sky], end: Int, earlier_by: Int = 0) -> Conditions {
+  var conditions = conditions_with([Sky.calm])
+  for i, sky in skies { conditions.forecast.hours[16 - earlier_by + i] = sky.weather }
+  conditions.shift = Shift { start: 16 - earlier_by, end }
+  conditions
 }
 
 test "the shift is blamed just when staying later would do, or only midnight is in the way" {
   set_time_limit(2m)
   (bad, hours) = (each(Sky.windy, Sky.choppy, Sky.swell, Sky.storm), each(0..256))
   skies = List.filled_by(8, hour => if (hours >> hour) & 1 == 1 { bad } else { Sky.calm })
-  stages = setup_for(day_of(".")).trip(roped_lift())
+  stages = setup_for(conditions_of(".")).trip(roped_lift())
   for end in 20..=24 {
-    day = evening_of(skies, end)
+    conditions = evening_of(skies, end)
     for departure in 16 * 4..end * 4 by 3 {
-      attempt = attempt_from(departure, stages, day)
+      attempt = attempt_from(departure, stages, conditions)
       left = stages[attempt.bookings.size..].map(stage => Int(stage.length))
       if left.is_empty() { continue }
       is_cut_by_shift = left.size < stages.size
@@ -135,7 +135,7 @@ test "the shift is blamed just when staying later would do, or only midnight is 
       fits_later = plan_from(departure, stages, evening_of(skies, 24)) is not none
       never_waits = plan_from(departure - 40, stages, evening_of(skies, 24, earlier_by: 10))?.home()
         == attempt.ready + left.sum() - 40
-      expect (end, departure, attempt.reason(stages, day).headline == "Runs out of shift")
+      expect (end, departure, attempt.reason(stages, conditions).headline == "Runs out of shift")
         == (end, departure, is_cut_by_shift and (fits_later or never_waits))
     }
   }

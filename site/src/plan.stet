@@ -27,10 +27,10 @@ pub fn Shift.first_quarter(self) -> Int { @start * quarters_in_hour }
 pub fn Shift.end_quarter(self) -> Int { @end * quarters_in_hour }
 
 // All that a plan has to fit into.
-pub data Day { forecast: Forecast, limits: Limits, shift: Shift }
+pub data Conditions { forecast: Forecast, limits: Limits, shift: Shift }
 
 // Nothing is allowed outside the forecast, where the weather isn't known.
-pub fn Day.allows(self, activity: Activity, quarter: Int) -> Bool {
+pub fn Conditions.allows(self, activity: Activity, quarter: Int) -> Bool {
   0 <= quarter < quarters_in_day
     and @limits.of(activity).allows(@forecast.hours[quarter / quarters_in_hour])
 }
@@ -63,10 +63,10 @@ pub fn Plan.waiting(self) -> Int {
 
 // The stage gets all the time that it needs, within its own limits, and in one piece unless it can
 // be paused.
-pub spec fn is_sound(booking: Booking, stage: Stage, day: Day) -> Bool {
+pub spec fn is_sound(booking: Booking, stage: Stage, conditions: Conditions) -> Bool {
   quarters = booking.quarters
   quarters.size == stage.length
-    and every quarter in quarters { day.allows(stage.activity, quarter) }
+    and every quarter in quarters { conditions.allows(stage.activity, quarter) }
     and every i in 0..quarters.size {
       every j in i + 1..quarters.size { quarters[i] < quarters[j] }
     }
@@ -76,15 +76,15 @@ pub spec fn is_sound(booking: Booking, stage: Stage, day: Day) -> Bool {
 // Every stage is soundly booked, one after another, inside the shift. The boat stands by while the
 // crew works or waits, so the weather has to be fit for sailing from departure until it's home.
 // Someone may have to be fetched at any moment, so it has to be fit for leaving for the whole stay.
-pub spec fn is_safe(plan: Plan, stages: [Stage], day: Day) -> Bool {
+pub spec fn is_safe(plan: Plan, stages: [Stage], conditions: Conditions) -> Bool {
   bookings = plan.bookings
   bookings.size == stages.size
-    and every i in 0..stages.size { is_sound(bookings[i], stages[i], day) }
+    and every i in 0..stages.size { is_sound(bookings[i], stages[i], conditions) }
     and every i in 0..stages.size {
       every j in i + 1..stages.size { bookings[i].end() <= bookings[j].start() }
     }
-    and day.shift.first_quarter() <= plan.departure()
-    and plan.home() <= day.shift.end_quarter()
-    and every quarter in plan.departure()..plan.home() { day.allows(:sailing, quarter) }
-    and every quarter in plan.aboard()..plan.off() { day.allows(:leaving, quarter) }
+    and conditions.shift.first_quarter() <= plan.departure()
+    and plan.home() <= conditions.shift.end_quarter()
+    and every quarter in plan.departure()..plan.home() { conditions.allows(:sailing, quarter) }
+    and every quarter in plan.aboard()..plan.off() { conditions.allows(:leaving, quarter) }
 }

@@ -50,7 +50,7 @@ pub proof fn every_stage_stays_within_its_limits(backlog: [Job], setup: Setup) {
 // The scheduler is no stricter than the limits either, so no job is missed for a good hour that was
 // taken for a bad one.
 pub proof fn only_the_limits_rule_an_hour_out(setup: Setup, activity: Activity, quarter: Int) {
-  claim setup.day().allows(activity, quarter)
+  claim setup.conditions().allows(activity, quarter)
     == is_within(limit_for(activity, setup.boat.limits), setup.forecast, quarter)
 }
 
@@ -166,7 +166,7 @@ pub proof fn a_listed_crew_can_always_be_fetched(backlog: [Job], setup: Setup) {
 pub proof fn a_drawn_crew_can_always_be_fetched(job: Job, setup: Setup, departure: Int) {
   require setup.shift.first_quarter() <= departure
 
-  spec attempt = attempt_from(departure, setup.trip(job), setup.day())
+  spec attempt = attempt_from(departure, setup.trip(job), setup.conditions())
   claim keeps_a_way_off(attempt.bookings, job, setup)
   claim if 2 <= attempt.bookings.size < job.work.size + 3 {
     every quarter in attempt.bookings[1].end()..attempt.deadline {
@@ -179,8 +179,8 @@ pub proof fn a_drawn_crew_can_always_be_fetched(job: Job, setup: Setup, departur
 pub proof fn the_last_chance_is_the_last_that_gets_home(job: Job, setup: Setup, departure: Int) {
   spec trip = setup.trip(job)
   spec limits = setup.boat.limits
-  claim if plan_at(departure, trip, setup.day()) is some(plan) {
-    latest = last_chance(plan, trip, setup.day())
+  claim if plan_at(departure, trip, setup.conditions()) is some(plan) {
+    latest = last_chance(plan, trip, setup.conditions())
     plan.leaving() <= latest and every start: Int {
       (off, home) = (start + 2, start + 2 + trip[trip.size - 1].length)
       if start >= plan.leaving() {
@@ -239,7 +239,7 @@ pub proof fn the_slider_raises_every_hour_in_full(
   claim every quarter in 0..96 {
     entered = setup.forecast.hours[quarter / 4]
     limit = limit_for(activity, setup.boat.limits)
-    setup.worsened(percent).day().allows(activity, quarter)
+    setup.worsened(percent).conditions().allows(activity, quarter)
       == (entered.wind.units * (100 + percent) <= limit.wind.units * 100
         and entered.waves.units * (100 + percent) <= limit.waves.units * 100)
   }
@@ -336,12 +336,12 @@ pub proof fn a_grade_says_what_a_job_survives(survey: Survey) {
 pub proof fn an_opened_job_shows_the_listed_plan(backlog: [Job], setup: Setup) {
   claim every choice in shortlist(backlog, setup) {
     (departure, stages) = (choice.plan.departure(), setup.trip(choice.job))
-    plan_at(departure, stages, setup.day()) == choice.plan
-      and attempt_from(departure, stages, setup.day()).bookings == choice.plan.bookings
+    plan_at(departure, stages, setup.conditions()) == choice.plan
+      and attempt_from(departure, stages, setup.conditions()).bookings == choice.plan.bookings
   }
 }
 
 pub proof fn the_green_sailing_times_are_those_that_work(job: Job, setup: Setup, departure: Int) {
-  claim all_plans(setup.trip(job), setup.day()).any(plan => plan.departure() == departure)
-    == (plan_at(departure, setup.trip(job), setup.day()) is not none)
+  claim all_plans(setup.trip(job), setup.conditions()).any(plan => plan.departure() == departure)
+    == (plan_at(departure, setup.trip(job), setup.conditions()) is not none)
 }

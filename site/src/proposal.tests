@@ -1,6 +1,6 @@
 import ./desk { Desk }
 import ./figures { megawatt_hours }
-import ./helpers { day_of, desk_for, job_with, test_today }
+import ./helpers { conditions_of, desk_for, job_with, test_today }
 import ./job { Job }
 import ./margin { sailing_margin }
 
@@ -49,7 +49,7 @@ test "with no candidates there's no day, and the reason is given" {
     ([costly], "no job that fits would save anything."),
   ]
   for (jobs, reason) in cases {
-    desk = desk_for(day_of("......"), jobs)
+    desk = desk_for(conditions_of("......"), jobs)
     expect proposed(desk, 0) is none
     expect why_no_day(Board(Survey(desk), 0).choices) == "There's no day to plan, because {reason}"
   }

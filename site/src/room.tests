@@ -1,10 +1,10 @@
 import ./clock { time_of }
-import ./helpers { day_of, day_with_winds, job_with, roped_lift, setup_for }
+import ./helpers { conditions_of, conditions_with_winds, job_with, roped_lift, setup_for }
 
 // When a lift of an hour begins, with these winds from 08:00 on, if the boat sails at 06:15.
 fn lift_begins(winds: [WindLimit]) -> Text {
-  day = day_with_winds(winds)
-  plan = plan_at(25, setup_for(day).trip(roped_lift()), day) else return "no plan"
+  conditions = conditions_with_winds(winds)
+  plan = plan_at(25, setup_for(conditions).trip(roped_lift()), conditions) else return "no plan"
   time_of(plan.bookings[3].start())
 }
 
@@ -23,8 +23,9 @@ test "the boat isn't kept out longer for the sake of a calmer hour" {
 
 test "a crew that has to wait anyway stays in the boat while its way off is a close call" {
   // There's no lifting until 09:00. The crew could be aboard at 07:30, in waves right at the limit.
-  var day = day_of(".ww...")
-  day.forecast.hours[7].waves = 1.2
-  plan = plan_at(24, setup_for(day).trip(job_with(1, :lifting, 4)), day) else panic("it fits")
+  var conditions = conditions_of(".ww...")
+  conditions.forecast.hours[7].waves = 1.2
+  plan = plan_at(24, setup_for(conditions).trip(job_with(1, :lifting, 4)), conditions)
+    else panic("it fits")
   expect (time_of(plan.aboard()), time_of(plan.home())) == ("08:00", "11:30")
 }

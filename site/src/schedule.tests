@@ -1,5 +1,5 @@
 import ./clock { time_of }
-import ./helpers { Sky, day_of, day_with }
+import ./helpers { Sky, conditions_of, conditions_with }
 import ./limits { Activity }
 
 // An hour for each of sailing out, climbing aboard, leaving and sailing home, with a lift between.
@@ -14,7 +14,7 @@ fn trip_with_lift(hours: Int, can_pause: Bool = false) -> List<Stage> {
 }
 
 fn first_times(stages: [Stage], marks: Str) -> Text {
-  plan = all_plans(stages, day_of(marks)).first() else return "no plan"
+  plan = all_plans(stages, conditions_of(marks)).first() else return "no plan"
   plan.bookings.map(booking => "{time_of(booking.start())}-{time_of(booking.end())}").join(" ")
 }
 
@@ -31,7 +31,7 @@ test "a lift that can't pause waits until it has one clear run" {
 }
 
 test "a stage that can pause sits out the bad hour" {
-  plans = all_plans(trip_with_lift(2, can_pause: true), day_of("...w..."))
+  plans = all_plans(trip_with_lift(2, can_pause: true), conditions_of("...w..."))
   expect plans.map(plan => plan.bookings[2].quarters) == [[32, 33, 34, 35, 40, 41, 42, 43]]
 }
 
@@ -61,25 +61,29 @@ test "the crew waits in the boat, and climbs so as to be aboard just as there's 
 }
 
 test "a trip can end with the forecast, but not run past it" {
-  expect all_plans(trip_with_lift(1), day_of("XXXXXXXXXXXXX.....")).map(plan => plan.home()) == [96]
-  expect all_plans(trip_with_lift(1), day_of("XXXXXXXXXXXXXX....")).is_empty()
+  expect all_plans(trip_with_lift(1), conditions_of("XXXXXXXXXXXXX.....")).map(plan => plan.home())
+    == [96]
+  expect all_plans(trip_with_lift(1), conditions_of("XXXXXXXXXXXXXX....")).is_empty()
 }
 
 // A slow model, which follows every state that the crew could be in from one quarter to the next. A
 // state is a stage's position and how many of its quarters are done. It gives the soonest that a
 // boat which sails at `departure` can be home. The crew is on the turbine once it has finished the
 // second stage, until it has finished the last but one.
-fn model_home(departure: Int, stages: [Stage], day: Day) -> Int? {
+fn model_home(departure: Int, stages: [Stage], conditions: Conditions) -> Int? {
   var states = Set.of([(0, 0)])
-  for quarter in departure..day.shift.end * 4 {
-    weather = day.forecast.hours[quarter / 4]
-    if not day.limits.sailing.allows(weather) { return none }
+  for quarter in departure..conditions.shift.end * 4 {
+    weather = conditions.forecast.hours[quarter / 4]
+    if not conditions.limits.sailing.allows(weather) { return none }
     var next = Set<(Int, Int)>()
     for (at, done) in states {
       stage = stages[at]
-      if at > 1 and at + 1 < stages.size and not day.limits.leaving.allows(weather) { continue }
+      if at > 1 and at + 1 < stages.size and not conditions.limits.leaving.allows(weather) {
+        continue
+      }
+
       if quarter > departure and (done == 0 or stage.can_pause) { next.add((at, done)) }
-      if not day.limits.of(stage.activity).allows(weather) { continue }
+      if not conditions.limits.of(stage.activity).allows(weather) { continue }
       if done + 1 == stage.length and at + 1 == stages.size { return quarter + 1 }
       next.add(if done + 1 == stage.length { (at + 1, 0) } else { (at, done + 1) })
     }
@@ -98,9 +102,9 @@ test "the sailing times and the times home are the ones that a slow model finds"
   work: [(Activity, Short, Bool); 3],
 ) {
   // Three skies in five leave no way off, so with no more calms than that, little would fit.
-  day = each(
-    day_with(skies),
-    day_with(List.filled_by(10, i => if calms[i] { Sky.calm } else { skies[i] })),
+  conditions = each(
+    conditions_with(skies),
+    conditions_with(List.filled_by(10, i => if calms[i] { Sky.calm } else { skies[i] })),
   )
   var stages: List<Stage> = [
     Stage { name: "Out", activity: :sailing, length: 2 },
@@ -115,8 +119,8 @@ test "the sailing times and the times home are the ones that a slow model finds"
 
   var expected = List<(Int, Int)>()
   for departure in 24..64 {
-    if model_home(departure, stages, day) is some(home) { expected.push((departure, home)) }
+    if model_home(departure, stages, conditions) is some(home) { expected.push((departure, home)) }
   }
 
-  expect all_plans(stages, day).map(plan => (plan.departure(), plan.home())) == expected
+  expect all_plans(stages, conditions).map(plan => (plan.departure(), plan.home())) == expected
 }

@@ -1,7 +1,7 @@
 // All that the lead enters, apart from the backlog.
 import ./clock { quarters_in_hour }
 import ./job { Boat, Crew, Days, Job, Miles, MilesAcross }
-import ./plan { Day, Plan, Shift, Stage, is_safe }
+import ./plan { Conditions, Plan, Shift, Stage, is_safe }
 import ./weather { Forecast, Worsening, is_no_calmer }
 
 // `days_to_next` is how long a job that's left undone will have to wait. `miles_across` is how far
@@ -15,11 +15,11 @@ pub data Setup {
   miles_across: MilesAcross,
 }
 
-pub fn Setup.day(self) -> Day {
+pub fn Setup.conditions(self) -> Conditions {
   claim result.shift.first_quarter() == @shift.start * 4
   claim result.shift.end_quarter() == @shift.end * 4
 
-  Day { forecast: @forecast, limits: @boat.limits, shift: @shift }
+  Conditions { forecast: @forecast, limits: @boat.limits, shift: @shift }
 }
 
 pub fn Setup.trip(self, job: Job) -> List<Stage> { job.trip(@boat.knots) }
@@ -43,15 +43,15 @@ pub fn Setup.worsened(self, percent: Worsening) -> Setup {
   Setup { ..self, forecast: @forecast.worsened(percent) }
 }
 
-// The crew can do the job, and there's some safe way to fit it into the day.
+// The crew can do the job, and there's some safe plan for it.
 pub spec fn is_possible(job: Job, setup: Setup) -> Bool {
-  setup.crew.can_do(job) and any plan: Plan { is_safe(plan, setup.trip(job), setup.day()) }
+  setup.crew.can_do(job) and any plan: Plan { is_safe(plan, setup.trip(job), setup.conditions()) }
 }
 
 // Some safe plan for the job sails at `departure`.
 pub spec fn can_sail_at(departure: Int, job: Job, setup: Setup) -> Bool {
   any plan: Plan {
-    is_safe(plan, setup.trip(job), setup.day()) and plan.departure() == departure
+    is_safe(plan, setup.trip(job), setup.conditions()) and plan.departure() == departure
   }
 }
 

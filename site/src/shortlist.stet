@@ -1,7 +1,7 @@
 // The backlog, narrowed to the jobs that fit and ranked by the energy that they save.
 import ./job { Days, Job }
 import ./pinch { tightest }
-import ./plan { Day, Plan, Stage, is_safe, is_trip }
+import ./plan { Conditions, Plan, Stage, is_safe, is_trip }
 import ./room { is_as_good, plan_at, roomiest }
 import ./schedule { all_plans }
 import ./setup { Setup, is_possible }
@@ -9,48 +9,48 @@ import ./setup { Setup, is_possible }
 pub data Choice { job: Job, plan: Plan, kwh_saved: Int }
 
 // No safe plan has less time at sea, and none that ties stays further inside its limits.
-pub spec fn is_best(plan: Plan, stages: [Stage], day: Day) -> Bool {
+pub spec fn is_best(plan: Plan, stages: [Stage], conditions: Conditions) -> Bool {
   every other: Plan {
-    if is_safe(other, stages, day) { is_as_good(plan, other, stages, day) }
+    if is_safe(other, stages, conditions) { is_as_good(plan, other, stages, conditions) }
   }
 }
 
 // The roomiest plan for each sailing time that gives the least time at sea.
-fn shortest_plans(stages: [Stage], day: Day) -> List<Plan> {
+fn shortest_plans(stages: [Stage], conditions: Conditions) -> List<Plan> {
   proved require is_trip(stages)
   claim every plan in result {
-    is_safe(plan, stages, day) and plan_at(plan.departure(), stages, day) == plan
+    is_safe(plan, stages, conditions) and plan_at(plan.departure(), stages, conditions) == plan
   }
 
   claim every plan in result { plan.time_at_sea() == result[0].time_at_sea() }
   claim every other: Plan {
-    if is_safe(other, stages, day) {
-      any plan in result { is_as_good(plan, other, stages, day) }
+    if is_safe(other, stages, conditions) {
+      any plan in result { is_as_good(plan, other, stages, conditions) }
     }
   }
 
-  plans = all_plans(stages, day)
+  plans = all_plans(stages, conditions)
   least = plans.map(plan => plan.time_at_sea()).min() else return []
   shortest = plans.filter(plan => plan.time_at_sea() == least)
 
   // Any safe plan is longer than these, or is no shorter than the one that sails with it.
   prove shortest.size > 0 and every other: Plan {
-    if is_safe(other, stages, day) {
+    if is_safe(other, stages, conditions) {
       least < other.home() - other.departure() or any plan in shortest {
         plan.departure() == other.departure() and plan.home() == other.home()
       }
     }
   }
 
-  roomy = shortest.map(plan => roomiest(plan, stages, day))
+  roomy = shortest.map(plan => roomiest(plan, stages, conditions))
   prove every i, plan in shortest {
     roomy[i].departure() == plan.departure()
       and roomy[i].home() <= plan.home()
       and every other: Plan {
-        if is_safe(other, stages, day)
+        if is_safe(other, stages, conditions)
             and plan.departure() == other.departure()
             and plan.home() == other.home() {
-          is_as_good(roomy[i], other, stages, day)
+          is_as_good(roomy[i], other, stages, conditions)
         }
       }
   }
@@ -59,15 +59,18 @@ fn shortest_plans(stages: [Stage], day: Day) -> List<Plan> {
 }
 
 // Of the best plans, this is the first to sail.
-fn best_plan(stages: [Stage], day: Day) -> Plan? {
+fn best_plan(stages: [Stage], conditions: Conditions) -> Plan? {
   proved require is_trip(stages)
-  claim if result is some(plan) { is_safe(plan, stages, day) and is_best(plan, stages, day) }
-  claim if result is some(plan) { plan_at(plan.departure(), stages, day) == plan }
-  claim if result is none {
-    every other: Plan { not is_safe(other, stages, day) }
+  claim if result is some(plan) {
+    is_safe(plan, stages, conditions) and is_best(plan, stages, conditions)
   }
 
-  shortest_plans(stages, day).min_by(plan => tightest(plan, stages, day).strain())
+  claim if result is some(plan) { plan_at(plan.departure(), stages, conditions) == plan }
+  claim if result is none {
+    every other: Plan { not is_safe(other, stages, conditions) }
+  }
+
+  shortest_plans(stages, conditions).min_by(plan => tightest(plan, stages, conditions).strain())
 }
 
 fn choice_for(job: Job, setup: Setup) -> Choice? {
@@ -76,13 +79,13 @@ fn choice_for(job: Job, setup: Setup) -> Choice? {
     choice.job == job
       and choice.kwh_saved == job.kwh_saved(setup.days_to_next)
       and choice.kwh_saved == job.worth(setup.days_to_next)
-      and is_safe(choice.plan, setup.trip(job), setup.day())
-      and is_best(choice.plan, setup.trip(job), setup.day())
-      and plan_at(choice.plan.departure(), setup.trip(job), setup.day()) == choice.plan
+      and is_safe(choice.plan, setup.trip(job), setup.conditions())
+      and is_best(choice.plan, setup.trip(job), setup.conditions())
+      and plan_at(choice.plan.departure(), setup.trip(job), setup.conditions()) == choice.plan
   }
 
   if not setup.crew.can_do(job) { return none }
-  plan = try best_plan(setup.trip(job), setup.day())
+  plan = try best_plan(setup.trip(job), setup.conditions())
   Choice { job, plan, kwh_saved: job.kwh_saved(setup.days_to_next) }
 }
 
@@ -101,10 +104,16 @@ pub fn shortlist(backlog: [Job], setup: Setup) -> List<Choice> {
   }
 
   claim every choice in result { backlog.has(choice.job) and is_possible(choice.job, setup) }
-  claim every choice in result { is_safe(choice.plan, setup.trip(choice.job), setup.day()) }
-  claim every choice in result { is_best(choice.plan, setup.trip(choice.job), setup.day()) }
   claim every choice in result {
-    plan_at(choice.plan.departure(), setup.trip(choice.job), setup.day()) == choice.plan
+    is_safe(choice.plan, setup.trip(choice.job), setup.conditions())
+  }
+
+  claim every choice in result {
+    is_best(choice.plan, setup.trip(choice.job), setup.conditions())
+  }
+
+  claim every choice in result {
+    plan_at(choice.plan.departure(), setup.trip(choice.job), setup.conditions()) == choice.plan
   }
 
   // None is listed twice.

@@ -1,5 +1,5 @@
 import test_tabs { open_tab, role }
-import ./helpers { day_of, desk_for }
+import ./helpers { conditions_of, desk_for }
 import ./page_helpers { open_desk, save_new_job, slider }
 
 with test_tabs
@@ -53,7 +53,7 @@ test "starting over puts the slider back too" {
 
 test "Undo goes back 200 changes, and no further" {
   set_time_limit(120s)
-  tab = open_desk(desk_for(day_of("."), []))
+  tab = open_desk(desk_for(conditions_of("."), []))
   for _ in 0..201 { tab.click("Rigging") }
   for _ in 0..199 { tab.click("Undo") }
   expect not tab.is_disabled("Undo")

@@ -2,7 +2,7 @@
 // is left to call_order.stet and departures.stet.
 import ./errand { Errand }
 import ./job { transfer_length }
-import ./plan { Day }
+import ./plan { Conditions }
 import ./setup { Setup }
 import ./voyage { Need, are_apart }
 
@@ -67,17 +67,17 @@ pub spec fn Rival.works(self, errands: [Errand], setup: Setup) -> Bool {
   }
 }
 
-pub spec fn can_be_at_sea(departure: Int, home: Int, day: Day) -> Bool {
-  day.shift.first_quarter() <= departure < home <= day.shift.end_quarter()
-    and every quarter in departure..home { day.allows(:sailing, quarter) }
+pub spec fn can_be_at_sea(departure: Int, home: Int, conditions: Conditions) -> Bool {
+  conditions.shift.first_quarter() <= departure < home <= conditions.shift.end_quarter()
+    and every quarter in departure..home { conditions.allows(:sailing, quarter) }
 }
 
 pub spec fn Timetable.is_safe(self, errands: [Errand], setup: Setup) -> Bool {
-  @works(errands, setup) and can_be_at_sea(@departure, @home, setup.day())
+  @works(errands, setup) and can_be_at_sea(@departure, @home, setup.conditions())
 }
 
 pub spec fn Rival.is_safe(self, errands: [Errand], setup: Setup) -> Bool {
-  @works(errands, setup) and can_be_at_sea(@departure, @home, setup.day())
+  @works(errands, setup) and can_be_at_sea(@departure, @home, setup.conditions())
 }
 
 pub spec fn Visit.sooner_by(self, quarters: Int) -> Visit {

@@ -3,7 +3,7 @@ import json
 import test_tabs { css, open_tab }
 import ./desk { Desk }
 import ./entry_helpers { Entry, desk_with, enter, first_desk }
-import ./helpers { day_of, desk_for, test_today }
+import ./helpers { conditions_of, desk_for, test_today }
 import ./page_helpers {
   begin_edit, begin_new_job, charted, open_desk, open_job, point_at_wind, save_new_job, saved_desk,
   saved_text,
@@ -105,7 +105,7 @@ test "two tabs that add, edit and remove at once lose nothing" {
 }
 
 test "an edit to a job that another tab has undone doesn't land on the next job that's added" {
-  (tab, other) = (open_desk(desk_for(day_of("......"), [])), open_tab("/"))
+  (tab, other) = (open_desk(desk_for(conditions_of("......"), [])), open_tab("/"))
   save_new_job(other, "Old job")
   begin_edit(tab, "Old job")
   tab.type("Job", "Old job, renamed")

@@ -93,7 +93,7 @@ pub spec fn is_safe_voyage(voyage: Voyage, setup: Setup) -> Bool {
   teams.size <= max_teams
     and every team in teams {
       setup.crew.can_do(team.job)
-        and is_safe(team.plan, setup.trip(team.job), setup.day())
+        and is_safe(team.plan, setup.trip(team.job), setup.conditions())
         and team.plan.departure() == voyage.departure()
         and team.plan.home() == voyage.home()
     }

@@ -1,6 +1,6 @@
 import test_tabs { BrowserTab, css, open_tab, wait }
 import ../desk { Desk }
-import ../helpers { day_of, desk_for, job_with }
+import ../helpers { conditions_of, desk_for, job_with }
 import ../job { Job }
 import ../page_helpers {
   advice_on, begin_edit, converter, day_briefing_on, day_shows, drawn, is_day_of, leak, leave_out,
@@ -226,12 +226,12 @@ test "the lanes draw the boat's legs and transfers, and each team's stay and las
 test "the day warns if its sailing time gives out before its jobs do" {
   // To be off before the sea rises, a team is either aboard in the 12 m/s at 08:00, against a limit
   // of 16, or takes a shorter trip and climbs in it, against a limit of 15.
-  var day = day_of("..w...........")
+  var conditions = conditions_of("..w...........")
   for hour in 0..24 {
-    day.forecast.hours[hour].waves = if hour < 13 { 0.5 } else { 1.2 }
+    conditions.forecast.hours[hour].waves = if hour < 13 { 0.5 } else { 1.2 }
   }
 
-  tab = open_desk(desk_for(day, [job_with(1, :lifting, 4), job_with(2, :lifting, 4)]))
+  tab = open_desk(desk_for(conditions, [job_with(1, :lifting, 4), job_with(2, :lifting, 4)]))
   expect day_shows(tab, ".margin") == "Sturdy · to +33%"
   expect day_shows(tab, ".sailing-margin") == "Sailing at 07:30, only to +25%"
   expect day_shows(open_tab("/", browser: "other"), ".sailing-margin") == ""
@@ -241,7 +241,7 @@ test "only the first twenty candidates count, and the page says so" {
   // The last job is the only one that's quick enough to be done as well as another.
   var jobs = List.filled_by(20, i => job_with(i + 1, :inside, 10))
   jobs.push(Job { ..job_with(21, :inside, 1, percent_lost: 50), title: "Quick" })
-  tab = open_desk(desk_for(day_of("......."), jobs))
+  tab = open_desk(desk_for(conditions_of("......."), jobs))
   expect is_day_of(tab, ["Job 1"]) and tab.has_text(css(".too-many"), "only the first 20 count")
   leave_out(tab, "Job 20")
   expect is_day_of(tab, ["Job 1", "Quick"]) and tab.count(css(".too-many")) == 0
@@ -249,7 +249,8 @@ test "only the first twenty candidates count, and the page says so" {
 
 // Any four of these save the same, so every four have to be tried for the least time at sea.
 fn desk_of_ties() -> Desk {
-  var desk = desk_for(day_of(".........."), List.filled_by(20, i => job_with(i + 1, :inside, 4)))
+  var desk =
+    desk_for(conditions_of(".........."), List.filled_by(20, i => job_with(i + 1, :inside, 4)))
   desk.crew.hands = 12
   desk.crew.holders.mechanical = 12
   desk

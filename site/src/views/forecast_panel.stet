@@ -106,8 +106,8 @@ fn height_of(value: Tenths, measure: Measure) -> F64 {
 }
 
 view Windows(activity: Activity) {
-  live day = state.setup.day()
-  live spans = spans_where(quarter => @day.allows(activity, quarter))
+  live conditions = state.setup.conditions()
+  live spans = spans_where(quarter => @conditions.allows(activity, quarter))
 
   <li class="track" data-activity={activity.name}>
     <span class="activity">{activity.label}</span>
@@ -122,6 +122,6 @@ view Windows(activity: Activity) {
         />
       }
     </Lane>
-    <small class="limit">"≤ {@day.limits.of(activity).text()}"</small>
+    <small class="limit">"≤ {@conditions.limits.of(activity).text()}"</small>
   </li>
 }

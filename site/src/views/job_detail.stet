@@ -20,13 +20,15 @@ import ./lane { Block, Lane, StageBlocks }
 pub view TripDetail(job: Job, suggested: Int) {
   var tried: Int? = none
 
-  live day = state.setup.day()
+  live conditions = state.setup.conditions()
   live stages = state.setup.trip(job)
-  live departure =
-    (@tried else suggested).clamp(@day.shift.first_quarter(), @day.shift.end_quarter() - 1)
-  live plan = plan_at(@departure, @stages, @day)
-  live attempt = attempt_from(@departure, @stages, @day)
-  live workable = all_plans(@stages, @day).map(plan => plan.departure())
+  live departure = (@tried else suggested).clamp(
+    @conditions.shift.first_quarter(),
+    @conditions.shift.end_quarter() - 1,
+  )
+  live plan = plan_at(@departure, @stages, @conditions)
+  live attempt = attempt_from(@departure, @stages, @conditions)
+  live workable = all_plans(@stages, @conditions).map(plan => plan.departure())
   live shares_the_day = state.is_in_day(job) and state.day?.voyage.teams.size != 1
 
   <div class="detail">
@@ -46,7 +48,7 @@ pub view TripDetail(job: Job, suggested: Int) {
           "Sailing at {time_of(@departure)} doesn't work."
         }
         <p class="verdict">
-          <strong class="alarm">{opening}</strong> " {@attempt.reason(@stages, @day).detail}"
+          <strong class="alarm">{opening}</strong> " {@attempt.reason(@stages, @conditions).detail}"
         </p>
       }
       <Facts job={job}/>
@@ -158,17 +160,18 @@ view StageRows(stages: [Stage], attempt: Attempt?) {
 }
 
 view OverLimits(stage: Stage) {
-  live day = state.setup.day()
+  live conditions = state.setup.conditions()
 
-  for span in spans_where(quarter => not @day.allows(stage.activity, quarter)) key span.start {
+  for span in spans_where(quarter => not @conditions.allows(stage.activity, quarter))
+      key span.start {
     <Block class="over-limits" span={span} data-tip="Over the limits, {span.text()}"/>
   }
 }
 
 view NoWayOff() {
-  live day = state.setup.day()
+  live conditions = state.setup.conditions()
 
-  for span in spans_where(quarter => not @day.allows(:leaving, quarter)) key span.start {
+  for span in spans_where(quarter => not @conditions.allows(:leaving, quarter)) key span.start {
     <Block class="no-way-off" span={span} data-tip="No way off, {span.text()}"/>
   }
 }

@@ -1,6 +1,6 @@
 import test_tabs { BrowserTab, css, open_tab }
 import ../desk { Desk }
-import ../helpers { day_of, day_with_winds, desk_for, job_with, roped_lift }
+import ../helpers { conditions_of, conditions_with_winds, desk_for, job_with, roped_lift }
 import ../page_helpers {
   begin_edit, briefing_on, converter, day_briefing_on, day_shows, leak, listed, open_desk, open_job,
   pitch_motor, slider, slip_ring, stage_times, verdict, wind_vane,
@@ -140,7 +140,7 @@ test "a job that costs more than it saves is listed last, with the sum that show
 }
 
 test "a lift that's put off to a calmer hour has that hour in the stages and in the briefing" {
-  tab = open_desk(desk_for(day_with_winds([10, 9, 9]), [roped_lift()]))
+  tab = open_desk(desk_for(conditions_with_winds([10, 9, 9]), [roped_lift()]))
   open_job(tab, "Job 1")
   for departure in ["25", "24"] {
     tab.type("Sailing time", departure)
@@ -154,10 +154,10 @@ test "a lift that's put off to a calmer hour has that hour in the stages and in 
 // The slider takes the 9.5 m/s at 08:00 over the limit for lifting. The boat that's chosen is the
 // second, and the first is slower and could lift in that.
 fn open_interrupted_lift() -> BrowserTab {
-  var day = day_of("....."), job = job_with(1, :lifting, 4)
-  day.forecast.hours[8].wind = 9.5
+  var conditions = conditions_of("....."), job = job_with(1, :lifting, 4)
+  conditions.forecast.hours[8].wind = 9.5
   job.work[0].can_pause = true
-  desk = desk_for(day, [job])
+  desk = desk_for(conditions, [job])
   tab = open_desk(Desk { ..desk, fleet: [sample_fleet[1], desk.fleet[0]], chosen_boat: 1 })
   open_job(tab, "Job 1")
   tab.type(slider, "10")
@@ -234,7 +234,7 @@ test "an opened job says that its times are its own just when it shares the day 
 }
 
 test "a day of one job has that job's own times, so the page doesn't warn of them" {
-  tab = open_desk(desk_for(day_of("......"), [job_with(1, :inside, 4)]))
+  tab = open_desk(desk_for(conditions_of("......"), [job_with(1, :inside, 4)]))
   open_job(tab, "Job 1")
   expect tab.is_visible("In the day") and not tab.is_visible(own_trip)
   expect briefing_on(tab)[1] == own_trip

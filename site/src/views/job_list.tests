@@ -1,5 +1,5 @@
 import test_tabs { BrowserTab, css, in_row, open_tab }
-import ../helpers { day_of, desk_for, job_with }
+import ../helpers { conditions_of, desk_for, job_with }
 import ../page_helpers { drawn, hours_grid, listed, open_desk, pitch_motor, slider }
 
 with test_tabs
@@ -27,7 +27,7 @@ test "a stuck attempt is marked from when the crew is ready until it would have 
 }
 
 test "a crew that can't climb aboard is marked as stuck until the boat has to be in" {
-  tab = open_desk(desk_for(day_of("ssssXX"), [job_with(1, :inside, 4)]))
+  tab = open_desk(desk_for(conditions_of("ssssXX"), [job_with(1, :inside, 4)]))
   expect drawn(tab, "#left-off .job", ".stuck") == [(28, 40)]
 }
 

@@ -1,5 +1,5 @@
 import test_tabs { BrowserTab, css, open_tab }
-import ../helpers { day_of, desk_for, job_with }
+import ../helpers { conditions_of, desk_for, job_with }
 import ../page_helpers { advice_on, charted, converter, listed, open_desk, pitch_motor, slider }
 import ../weather { Waves }
 
@@ -64,13 +64,13 @@ test "the activities' windows and the boats' counts follow the slider" {
 // Sailing at 06:00 means waiting out the wind at 08:00. Sailing at 07:30 saves that wait, but the
 // crew then leaves at 10:00, when the waves have risen to `later_waves`.
 fn open_rising_sea(later_waves: Waves) -> BrowserTab {
-  var day = day_of("..w......."), job = job_with(1, :lifting, 4)
+  var conditions = conditions_of("..w......."), job = job_with(1, :lifting, 4)
   for hour in 0..24 {
-    day.forecast.hours[hour].waves = if hour < 10 { 0.5 } else { later_waves }
+    conditions.forecast.hours[hour].waves = if hour < 10 { 0.5 } else { later_waves }
   }
 
   job.work[0].can_pause = true
-  open_desk(desk_for(day, [job]))
+  open_desk(desk_for(conditions, [job]))
 }
 
 test "a sturdy job whose shortest trip has nothing to spare says so" {
