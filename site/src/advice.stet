@@ -5,7 +5,7 @@ import ./dating { Dating }
 import ./figures { megawatt_hours }
 import ./job { Days }
 import ./margin { grade_of }
-import ./proposal { Proposal, safer_at, still_planning, why_no_day }
+import ./proposal { Proposal, safer_at, still_planning, why_no_voyage }
 import ./shortlist { Choice }
 import ./voyage { Voyage }
 import ./weather { Worsening }
@@ -18,12 +18,13 @@ pub fn tally(fitting: Int, total: Int, worsening: Worsening, dating: Dating) -> 
   "{fitting} of {total.with_noun("job", "jobs")} {verb} {when}"
 }
 
-// `choices` are the listed jobs, and `day` is the one that's proposed for them, if it's ready.
-pub fn advice(day: Proposal?, choices: [Choice], days: Days, dating: Dating) -> Text {
+// `choices` are the listed jobs, and `proposal` is the one for them, if it's ready.
+pub fn advice(proposal: Proposal?, choices: [Choice], days: Days, dating: Dating) -> Text {
   claim if dating.warning() is some(warning) { result == warning }
 
   if dating.warning() is some(warning) { return warning }
-  Proposal { voyage, margin, sailing_margin, safer } = day else return without_a_day(choices)
+  Proposal { voyage, margin, sailing_margin, safer } =
+    proposal else return without_a_voyage(choices)
   opening = "Best: {summary_of(voyage, days)}."
   if grade_of(sailing_margin) != :fragile { return opening }
   if grade_of(margin) != :fragile {
@@ -34,10 +35,10 @@ pub fn advice(day: Proposal?, choices: [Choice], days: Days, dating: Dating) -> 
   "{opening} It's fragile. A safer bet, at +{safer_at}%: {summary_of(other, days)}."
 }
 
-fn without_a_day(choices: [Choice]) -> Str {
+fn without_a_voyage(choices: [Choice]) -> Str {
   if choices.is_empty() { return "Try another boat, a longer shift or more skills." }
   if choices.any(is_wanted) { return still_planning }
-  if choices.any(choice => choice.kwh_saved > 0) { return why_no_day(choices) }
+  if choices.any(choice => choice.kwh_saved > 0) { return why_no_voyage(choices) }
   "None is worth going out for: stopping the turbine would cost more than the job saves."
 }
 

@@ -14,9 +14,9 @@ import ./timetable { Timetable }
 import ./voyage { Team, Voyage, is_safe_voyage, safe_in_calmer_weather }
 import ./weather { Worsening, max_worsening, worsening_never_calms }
 
-// It's safe, no safe day of the candidates is better, and if it has one job then it has that job's
-// own plan.
-pub spec fn is_the_day(voyage: Voyage, candidates: [Choice], setup: Setup) -> Bool {
+// It's safe, no safe voyage of the candidates is better, and if it has one job then it has that
+// job's own plan.
+pub spec fn is_best_voyage(voyage: Voyage, candidates: [Choice], setup: Setup) -> Bool {
   opaque
   is_safe_voyage(voyage, setup)
     and is_among(voyage, candidates)
@@ -35,7 +35,7 @@ pub fn best_voyage(candidates: [Choice], setup: Setup, patience: Int?) -> Voyage
   proved require are_listed(candidates, setup)
     and every choice in candidates { choice.kwh_saved > 0 }
   claim if patience is none { succeeds }
-  claim if succeeds { is_the_day(result, candidates, setup) }
+  claim if succeeds { is_best_voyage(result, candidates, setup) }
 
   var steps = 0
   leaders = leaders_of(candidates, setup, patience, edit steps)
@@ -89,7 +89,7 @@ fn quickest(
     best = (picks, found)
   }
 
-  best else panic("a candidate fits into a day by itself")
+  best else panic("a candidate fits into a voyage by itself")
 }
 
 spec fn is_a_leader(

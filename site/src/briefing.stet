@@ -1,4 +1,4 @@
-// A plan, or the whole day, in words.
+// A plan, or a whole voyage, in words.
 import unicode
 import ./calls { calls_of }
 import ./clock { length_of, time_of }
@@ -82,7 +82,7 @@ pub const about_own_trip = "These times are for this job as a trip of its own. I
 pub fn briefing(plan: Plan, job: Job, setup: Setup, worsening: Worsening, dating: Dating) -> Text {
   claim if dating.warning() is some(warning) { result.starts_with(warning) }
 
-  // Before it gives any time, it tells the crew that it isn't the day's.
+  // Before it gives any time, it tells the crew that it's for a trip of its own.
   spec top = "{heading("{job.turbine}: {job.title}", setup, dating)}\n{about_own_trip}\n"
   claim match dating.warning() {
     some(warning) => result.starts_with("{warning}\n\n{top}")
@@ -102,8 +102,8 @@ pub fn briefing(plan: Plan, job: Job, setup: Setup, worsening: Worsening, dating
 
 pub const about_last_chances = "A team's last chance allows for fetching the others who are out. Jobs not yet begun would be given up."
 
-// The same for the whole day.
-pub fn day_briefing(voyage: Voyage, setup: Setup, worsening: Worsening, dating: Dating) -> Text {
+// The same for a whole voyage.
+pub fn voyage_briefing(voyage: Voyage, setup: Setup, worsening: Worsening, dating: Dating) -> Text {
   claim if dating.warning() is some(warning) { result.starts_with(warning) }
 
   var lines: List<Text> = [

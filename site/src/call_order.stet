@@ -1,7 +1,8 @@
 // Finds a timetable for a sailing time, by trying the boat's calls in every order.
 import ./errand { Errand }
 import ./progress {
-  Progress, are_sound, calls_for, home_after, is_followed, keep_up, next_among, taken, waiting_for,
+  Progress, are_sound, branches_for, home_after, is_followed, keep_up, next_among, taken,
+  waiting_for,
 }
 import ./setup { Setup }
 import ./timetable { Rival, Timetable, Visit, in_use }
@@ -11,8 +12,8 @@ import ./voyage { Need }
 // soonest.
 pub type Aim = any_at_all | soonest
 
-// How things could stand after one more call.
-fn next_calls(
+// Each way that things could stand after one more call, for any team.
+fn all_branches(
   teams: [Progress],
   departure: Int,
   errands: [Errand],
@@ -28,19 +29,19 @@ fn next_calls(
     }
   }
 
-  var nexts = List<List<Progress>>()
+  var branches = List<List<Progress>>()
   for at in 0..teams.size {
     invariant every rival: Rival {
       if is_followed(rival, teams, errands, setup, home_by)
           and next_among(teams.size, teams, rival) < at {
-        any next in nexts { keep_up(next, rival) }
+        any next in branches { keep_up(next, rival) }
       }
     }
 
-    nexts.append(calls_for(at, teams, departure, errands, setup, home_by))
+    branches.append(branches_for(at, teams, departure, errands, setup, home_by))
   }
 
-  nexts
+  branches
 }
 
 // The soonest that the boat could be home.
@@ -95,9 +96,9 @@ fn finish(
   if home_of(teams, errands) > home_by { return none }
   if teams.all(team => team.phase == :fetched) { return teams }
 
-  nexts = next_calls(teams, departure, errands, setup, home_by)
+  branches = all_branches(teams, departure, errands, setup, home_by)
   var best: List<Progress>? = none, deadline = home_by
-  for at, next in nexts {
+  for at, next in branches {
     invariant match best {
       some(found) => are_finished(found, departure, errands, setup, home_by)
         and deadline == home_of(found, errands) - 1
@@ -105,7 +106,9 @@ fn finish(
     }
 
     invariant every rival: Rival {
-      every k in 0..at { not is_followed(rival, nexts[k], errands, setup, deadline) }
+      every k in 0..at {
+        not is_followed(rival, branches[k], errands, setup, deadline)
+      }
     }
 
     // allow(may-not-terminate): each level makes a call, and an errand only has two.

@@ -1,4 +1,4 @@
-// The listed jobs that the day may be made of.
+// The listed jobs that the voyage may be made of.
 import ./plan { is_safe }
 import ./setup { Setup }
 import ./shortlist { Choice, is_best }

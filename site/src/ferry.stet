@@ -10,7 +10,7 @@ import ./sums { part_is_no_more }
 import ./timetable { Rival, Timetable, Visit, can_be_at_sea, in_use }
 import ./voyage { Need, Team, Voyage, can_share_the_boat, is_safe_voyage, max_teams, turbine_key }
 
-// Only the weather and the time could keep these jobs out of one day.
+// Only the weather and the time could keep these jobs out of one voyage.
 pub spec fn go_together(jobs: [Job], setup: Setup) -> Bool {
   1 <= jobs.size <= max_teams
     and every job in jobs { setup.crew.can_do(job) }

@@ -64,7 +64,7 @@ pub data Crew { hands: Hands, skills: List<Skill>, holders: Holders = Holders {}
 pub data Boat { name: Text, knots: Knots, limits: Limits }
 
 // `percent_lost` is how much of the turbine's output the fault costs, and `work` is what's done
-// between climbing aboard and leaving. A job that `is_left_out` is listed, but isn't in the day.
+// between climbing aboard and leaving. A job that `is_left_out` is listed, but isn't in the voyage.
 pub data Job {
   key id: Int,
   title: Text,

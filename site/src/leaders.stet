@@ -1,6 +1,6 @@
-// Finds the sets of candidates that save the most. A day that can't be done can't be with another
-// job added either, so sets are built up from the best job, and given up as soon as they fail or
-// can't catch up.
+// Finds the sets of candidates that save the most. A voyage that can't be done can't be with
+// another job added either, so sets are built up from the best job, and given up as soon as they
+// fail or can't catch up.
 import ./candidates { are_listed, is_among }
 import ./departures { any_timetable }
 import ./errand { Errand }
@@ -33,7 +33,7 @@ pub fn jobs_of(picks: [Entry]) -> List<Job> { picks.map(entry => entry.choice.jo
 
 pub spec fn kwh_of(picks: [Entry]) -> Int { picks.sum(entry => entry.choice.kwh_saved) }
 
-// These are no more than a day's worth of the candidates, at different turbines.
+// These are no more than a voyage's worth of the candidates, at different turbines.
 pub spec fn are_picks(picks: [Entry], candidates: [Choice], setup: Setup) -> Bool {
   picks.size <= max_teams
     and every entry in picks { entry.is_valid(setup) and candidates.has(entry.choice) }
@@ -54,7 +54,7 @@ pub proof fn has_to_be_matched(voyage: Voyage, picks: [Entry], candidates: [Choi
   a_voyage_is_a_rival(voyage, jobs_of(picks), errands_of(picks), setup)
 }
 
-fn fit_a_day(picks: [Entry], candidates: [Choice], setup: Setup, edit steps: Int) -> Bool {
+fn fit_a_voyage(picks: [Entry], candidates: [Choice], setup: Setup, edit steps: Int) -> Bool {
   proved require are_picks(picks, candidates, setup) and picks.size > 0
   claim every other: Voyage {
     if includes(other, picks, setup) { result }
@@ -70,7 +70,7 @@ fn fit_a_day(picks: [Entry], candidates: [Choice], setup: Setup, edit steps: Int
   any_timetable(errands, setup, edit steps) is not none
 }
 
-// The sets of candidates that save the most, of those that have been found to fit into a day.
+// The sets of candidates that save the most, of those that have been found to fit into a voyage.
 pub data Leaders { kwh: Int = 0, sets: List<List<Entry>> = [] }
 
 fn Leaders.offer(edit self, picks: [Entry], kwh: Int) {
@@ -183,7 +183,7 @@ fn extend(
   }
 
   if picks.all(pick => pick.turbine != next.turbine)
-      and fit_a_day(more, candidates, setup, edit steps) {
+      and fit_a_voyage(more, candidates, setup, edit steps) {
     leaders.offer(more, more_kwh)
     prove every other: Voyage {
       if includes(other, more, setup) { leaders.match_up_to(other, more_kwh, setup) }

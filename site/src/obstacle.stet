@@ -56,7 +56,7 @@ fn furthest_attempt(stages: [Stage], conditions: Conditions) -> Attempt {
   var best = attempt_from(conditions.shift.first_quarter(), stages, conditions)
   for departure in conditions.shift.first_quarter() + 1..conditions.shift.end_quarter() {
     attempt = attempt_from(departure, stages, conditions)
-    if attempt.progress() >= best.progress() { best = attempt }
+    if attempt.reach() >= best.reach() { best = attempt }
   }
 
   best
@@ -111,7 +111,7 @@ pub fn attempt_from(departure: Int, stages: [Stage], conditions: Conditions) -> 
     aboard_from = next_way_off(aboard_from, home_by, conditions)
     if aboard_from == home_by { break }
     attempt = stuck_attempt(departure, aboard_from, home_by, stages, conditions)
-    if attempt.progress() > best.progress() { best = attempt }
+    if attempt.reach() > best.reach() { best = attempt }
   }
 
   best
@@ -157,7 +157,7 @@ fn stuck_attempt(
 }
 
 // The time until the boat has to be home settles ties between attempts that have no way off at all.
-fn Attempt.progress(self) -> (Int, Int, Int) {
+fn Attempt.reach(self) -> (Int, Int, Int) {
   (@bookings.size, @deadline - @ready, @home_by - @ready)
 }
 

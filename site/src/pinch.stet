@@ -65,7 +65,7 @@ fn pinch_at(quarter: Int, activity: Activity, conditions: Conditions) -> Pinch {
 
 pub fn tightest(plan: Plan, stages: [Stage], conditions: Conditions) -> Pinch {
   require plan.bookings.size == stages.size
-  require every booking in plan.bookings { is_in_day(booking.quarters) }
+  require every booking in plan.bookings { are_in_forecast(booking.quarters) }
   claim never panics
   claim if is_safe(plan, stages, conditions) {
     result.value <= result.limit and 0 <= result.strain() <= 1000
@@ -124,7 +124,7 @@ fn tighter_between(
 
 // The tightest of these quarters, unless `so_far` is as tight.
 fn tighter_in(quarters: [Int], activity: Activity, conditions: Conditions, so_far: Pinch) -> Pinch {
-  require is_in_day(quarters)
+  require are_in_forecast(quarters)
   claim every share: Share {
     (result.strain() < share)
       == (so_far.strain() < share
@@ -140,4 +140,6 @@ fn tighter_in(quarters: [Int], activity: Activity, conditions: Conditions, so_fa
   worst
 }
 
-fn is_in_day(quarters: [Int]) -> Bool { quarters.all(quarter => 0 <= quarter < quarters_in_day) }
+fn are_in_forecast(quarters: [Int]) -> Bool {
+  quarters.all(quarter => 0 <= quarter < quarters_in_day)
+}

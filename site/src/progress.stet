@@ -364,8 +364,8 @@ proof fn a_call_is_sound(
   }
 }
 
-// Adds how things could stand after the next call for the team at `at`.
-pub fn calls_for(
+// The search's branches for the team at `at`: each way that things could stand after its next call.
+pub fn branches_for(
   at: Size,
   teams: [Progress],
   departure: Int,
@@ -403,20 +403,20 @@ pub fn calls_for(
   if not can_spare(errands[at], teams, errands, setup.crew) { return [] }
 
   // A stay has to fit into one spell of weather that the team could leave in, so each is tried.
-  var nexts = List<List<Progress>>(), waiting = team
+  var branches = List<List<Progress>>(), waiting = team
   loop {
     invariant every rival: Rival {
       if is_followed(rival, teams, errands, setup, home_by) and is_next(at, teams, rival) {
-        waiting.keeps_up_with(rival.visits[at]) or any next in nexts { keep_up(next, rival) }
+        waiting.keeps_up_with(rival.visits[at]) or any next in branches { keep_up(next, rival) }
       }
     }
 
     aboard = Progress { ..waiting, phase: :out }
     next = after_call(teams, at, aboard, errands, setup, home_by) else break
     proof a_call_is_sound(next, teams, at, aboard, departure, errands, setup)
-    nexts.push(next)
+    branches.push(next)
     waiting = waiting_for(errands[at], waiting.last + 1) else break
   }
 
-  nexts
+  branches
 }

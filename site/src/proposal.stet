@@ -1,5 +1,5 @@
-// The day that the page proposes, with all that it says about it.
-import ./best_voyage { best_voyage, is_the_day }
+// The voyage that the page proposes, with all that it says about it.
+import ./best_voyage { best_voyage, is_best_voyage }
 import ./board { Board, Survey }
 import ./candidates { candidates_of, is_wanted }
 import ./ferry { its_jobs_go_together }
@@ -10,16 +10,16 @@ import ./voyage { Voyage }
 import ./voyage_margin { fit_one_trip, voyage_margin }
 import ./weather { Worsening }
 
-// The margins are counted from the forecast as it was entered. If the day is fragile, `safer` is
-// the best one at +10%.
+// The margins are counted from the forecast as it was entered. If the voyage is fragile, `safer`
+// is the best one at +10%.
 pub data Proposal { voyage: Voyage, margin: Worsening, sailing_margin: Worsening, safer: Voyage? }
 
-// A day that this much worsening rules out is fragile.
+// A voyage that this much worsening rules out is fragile.
 pub const safer_at = 10
 
 pub spec fn Proposal.is_for(self, board: Board, survey: Survey) -> Bool {
   (jobs, safer_board) = (@voyage.jobs(), Board(survey, safer_at))
-  is_the_day(@voyage, candidates_of(board.choices), board.setup)
+  is_best_voyage(@voyage, candidates_of(board.choices), board.setup)
     and every percent: Worsening {
       worse = survey.as_forecast.worsened(percent)
       fit_one_trip(jobs, none, worse) == (percent <= @margin)
@@ -27,7 +27,7 @@ pub spec fn Proposal.is_for(self, board: Board, survey: Survey) -> Bool {
     }
     and match @safer {
       some(safer) => @margin < safer_at
-        and is_the_day(safer, candidates_of(safer_board.choices), safer_board.setup)
+        and is_best_voyage(safer, candidates_of(safer_board.choices), safer_board.setup)
       none => @margin >= safer_at or not safer_board.choices.any(is_wanted)
     }
 }
@@ -36,7 +36,7 @@ fn voyage_on(board: Board, patience: Int?) -> Voyage? fails TooLong {
   claim if patience is none { succeeds }
   claim if succeeds { (result is none) == not board.choices.any(is_wanted) }
   claim if succeeds and result is some(voyage) {
-    is_the_day(voyage, candidates_of(board.choices), board.setup)
+    is_best_voyage(voyage, candidates_of(board.choices), board.setup)
   }
 
   candidates = candidates_of(board.choices)
@@ -55,9 +55,9 @@ pub fn proposal_for(board: Board, survey: Survey, patience: Int?) -> Proposal? f
   jobs = voyage.jobs()
   proof its_jobs_go_together(voyage, jobs, board.setup)
   margin =
-    voyage_margin(jobs, none, survey.as_forecast) else panic("the day is safe in the forecast")
+    voyage_margin(jobs, none, survey.as_forecast) else panic("the voyage is safe in the forecast")
   sailing_margin = voyage_margin(jobs, voyage.departure(), survey.as_forecast)
-    else panic("the day is safe in the forecast")
+    else panic("the voyage is safe in the forecast")
   prove (grade_of(margin) == :fragile) == (margin < safer_at)
   safer = if grade_of(margin) == :fragile {
     voyage_on(Board(survey, safer_at), patience)
@@ -78,7 +78,7 @@ pub fn proposal_however_long(board: Board, survey: Survey) -> Proposal? {
 pub const still_planning = "Working out the day…"
 
 // `choices` are the listed jobs, of which none is a candidate.
-pub fn why_no_day(choices: [Choice]) -> Str {
+pub fn why_no_voyage(choices: [Choice]) -> Str {
   if choices.is_empty() { return "There's no day to plan, because no job fits." }
   if choices.all(choice => choice.job.is_left_out) {
     return "There's no day to plan, because every job that fits is left out."

@@ -13,8 +13,8 @@ fn turbines(voyage: Voyage) -> Text { voyage.jobs().map(job => job.turbine).join
 
 test "the sample day changes its jobs just past each margin" {
   percent = each(0..=50)
-  day = proposed(Desk.sample(test_today), percent) else panic("the slip ring always fits")
-  expect (turbines(day.voyage), Int(day.margin)) == match percent {
+  proposal = proposed(Desk.sample(test_today), percent) else panic("the slip ring always fits")
+  expect (turbines(proposal.voyage), Int(proposal.margin)) == match percent {
     0 => ("B07 A03", 0)
     1..=16 => ("A03 C02 A12", 16)
     17..=27 => ("A03 C02", 27)
@@ -31,11 +31,12 @@ test "only a fragile day comes with a safer one" {
 
 test "a day of one job has its row's plan and margins" {
   (percent, survey) = (each(28..=50), Survey(Desk.sample(test_today)))
-  day = proposed(Desk.sample(test_today), percent) else panic("the slip ring always fits")
+  proposal = proposed(Desk.sample(test_today), percent) else panic("the slip ring always fits")
   row = Board(survey, percent).choices[0]
-  expect day.voyage.teams.map(team => team.plan) == [row.plan]
-  expect survey.margins.get(row.job.id) == day.margin
-  expect sailing_margin(row.plan.departure(), row.job, survey.as_forecast) == day.sailing_margin
+  expect proposal.voyage.teams.map(team => team.plan) == [row.plan]
+  expect survey.margins.get(row.job.id) == proposal.margin
+  expect sailing_margin(row.plan.departure(), row.job, survey.as_forecast)
+    == proposal.sailing_margin
 }
 
 test "with no candidates there's no day, and the reason is given" {
@@ -51,6 +52,7 @@ test "with no candidates there's no day, and the reason is given" {
   for (jobs, reason) in cases {
     desk = desk_for(conditions_of("......"), jobs)
     expect proposed(desk, 0) is none
-    expect why_no_day(Board(Survey(desk), 0).choices) == "There's no day to plan, because {reason}"
+    expect why_no_voyage(Board(Survey(desk), 0).choices)
+      == "There's no day to plan, because {reason}"
   }
 }

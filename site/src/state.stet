@@ -68,7 +68,7 @@ type Planning = done(Proposal?) | under_way
 live at_once: Planning = :done(proposal_for(@board, @survey, patience)) catch _ { :under_way }
 
 // The worker's answer, with what it was asked.
-data Answer { survey: Survey, worsening: Worsening, day: Proposal? }
+data Answer { survey: Survey, worsening: Worsening, proposal: Proposal? }
 
 var answer: Answer? = none
 
@@ -83,23 +83,23 @@ task plan_in_a_worker {
 }
 
 fn answer_for(entered: Survey, percent: Worsening) -> Answer {
-  proposal = proposal_however_long(Board(entered, percent), entered)
-  Answer { survey: entered, worsening: percent, day: proposal }
+  found = proposal_however_long(Board(entered, percent), entered)
+  Answer { survey: entered, worsening: percent, proposal: found }
 }
 
 // A day for any other weather or entries may not be safe, so it's never shown meanwhile.
 live planning: Planning = match @answer {
   some(it) if @at_once is :under_way and it.worsening == @worsening and it.survey == @survey =>
-    :done(it.day)
+    :done(it.proposal)
   else => @at_once
 }
 
 pub live is_planning = @planning is :under_way
-pub live day: Proposal? = if @planning is :done(proposal) { proposal } else { none }
-pub live advised = advice(@day, @choices, @setup.days_to_next, @dating)
+pub live proposal: Proposal? = if @planning is :done(found) { found } else { none }
+pub live advised = advice(@proposal, @choices, @setup.days_to_next, @dating)
 
-pub fn is_in_day(job: Job) -> Bool {
-  @day is some(day) and day.voyage.teams.any(team => team.job.id == job.id)
+pub fn is_in_voyage(job: Job) -> Bool {
+  @proposal is some(it) and it.voyage.teams.any(team => team.job.id == job.id)
 }
 
 // The advice as it was when a chart or the slider was taken hold of. It keeps its room until she

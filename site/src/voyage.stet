@@ -1,5 +1,5 @@
 // What the page calls the day: one trip for several jobs, and what makes one safe. Finding one is
-// left to ferry.stet and best_voyage.stet.
+// left to best_voyage.stet, which has a map of the search.
 import unicode
 import ./job { Crew, Days, Hands, Job, Skill, transfer_length }
 import ./plan { Plan, is_safe }

@@ -1,4 +1,4 @@
-// How much worse the forecast can get before the day's jobs no longer fit into one trip.
+// How much worse the forecast can get before a voyage's jobs no longer fit into one trip.
 import ./ferry { any_voyage, go_together }
 import ./job { Job }
 import ./setup { Setup }

@@ -1,12 +1,12 @@
 // The day: a lane for the boat and one for each team, and the boat's calls.
 import icons { Icon }
-import ../briefing { about_last_chances, day_briefing }
+import ../briefing { about_last_chances, voyage_briefing }
 import ../calls { calls_of, legs_of }
 import ../candidates { has_too_many, max_candidates }
 import ../clock { length_of, time_of }
 import ../figures { megawatt_hours }
 import ../last_chance { last_chance_of }
-import ../proposal { Proposal, still_planning, why_no_day }
+import ../proposal { Proposal, still_planning, why_no_voyage }
 import ../span { Span }
 import ../state
 import ../voyage { Team, Voyage }
@@ -19,28 +19,28 @@ pub view DayPanel() {
     <header class="track">
       <h2>"The day"</h2><HourAxis/>
       <span class="figures-title">
-        if state.day is not none { "Energy saved" }
+        if state.proposal is not none { "Energy saved" }
       </span>
     </header>
-    if state.day is some(day) {
-      <BoatLane day={day}/>
+    if state.proposal is some(proposal) {
+      <BoatLane proposal={proposal}/>
       <ol class="teams">
-        for team in day.voyage.teams_by_climb() key team.job.id {
-          <TeamLane team={team} voyage={day.voyage}/>
+        for team in proposal.voyage.teams_by_climb() key team.job.id {
+          <TeamLane team={team} voyage={proposal.voyage}/>
         }
       </ol>
-      <Calls voyage={day.voyage}/>
-      <Notes voyage={day.voyage}/>
+      <Calls voyage={proposal.voyage}/>
+      <Notes voyage={proposal.voyage}/>
     } else if state.is_planning {
       <p class="no-day planning" role="status"><span class="spinner"></span>{still_planning}</p>
     } else {
-      <p class="no-day">{why_no_day(state.choices)}</p>
+      <p class="no-day">{why_no_voyage(state.choices)}</p>
     }
   </section>
 }
 
-view BoatLane(day: Proposal) {
-  (voyage, setup) = (day.voyage, state.setup)
+view BoatLane(proposal: Proposal) {
+  (voyage, setup) = (proposal.voyage, state.setup)
   at_sea = Span { start: voyage.departure(), end: voyage.home() }
 
   <div class="track boat-lane">
@@ -52,8 +52,8 @@ view BoatLane(day: Proposal) {
           <span class="day-times">
             "{at_sea.text()} · {length_of(voyage.time_at_sea())} at sea"
           </span>
-          if day.sailing_margin < day.margin {
-            <SailingWarning departure={voyage.departure()} percent={day.sailing_margin}/>
+          if proposal.sailing_margin < proposal.margin {
+            <SailingWarning departure={voyage.departure()} percent={proposal.sailing_margin}/>
           }
         </small>
       </span>
@@ -74,7 +74,7 @@ view BoatLane(day: Proposal) {
     </Lane>
     <span class="figures">
       <strong class="day-saved">{megawatt_hours(voyage.kwh_saved(setup.days_to_next))}</strong>
-      <MarginBadge percent={day.margin}/>
+      <MarginBadge percent={proposal.margin}/>
     </span>
   </div>
 }
@@ -136,7 +136,7 @@ view Notes(voyage: Voyage) {
     <button
       class="small primary"
       on.click={
-        await copy_briefing(dating => day_briefing(voyage, state.setup, state.worsening, dating))
+        await copy_briefing(dating => voyage_briefing(voyage, state.setup, state.worsening, dating))
       }
     >
       <Icon name={icons.clipboard_list}/>"Copy the day's briefing"

@@ -29,14 +29,14 @@ pub view TripDetail(job: Job, suggested: Int) {
   live plan = plan_at(@departure, @stages, @conditions)
   live attempt = attempt_from(@departure, @stages, @conditions)
   live workable = all_plans(@stages, @conditions).map(plan => plan.departure())
-  live shares_the_day = state.is_in_day(job) and state.day?.voyage.teams.size != 1
+  live shares_a_voyage = state.is_in_voyage(job) and state.proposal?.voyage.teams.size != 1
 
   <div class="detail">
     <DepartureSlider departure={@departure} workable={@workable} on.slide={@tried = value}/>
     <StageRows stages={@stages} attempt={@attempt}/>
     <div class="notes">
       if @plan is some(plan) {
-        if @shares_the_day { <p class="own-trip">{about_own_trip}</p> }
+        if @shares_a_voyage { <p class="own-trip">{about_own_trip}</p> }
         <p class="verdict">
           <strong>{outline(plan)}</strong> " {closest_call(plan, job, state.setup)}"
         </p>

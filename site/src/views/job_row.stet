@@ -12,7 +12,7 @@ var open_id: Int? = none
 // A job that doesn't fit has no rank.
 pub view JobRow(job: Job, rank: Int?, kwh: Int, subtitle: view(), blocks: view(), detail: view()) {
   live is_open = @open_id == job.id
-  live is_in_day = state.is_in_day(job)
+  live is_in_voyage = state.is_in_voyage(job)
 
   <li class="job" class.open={@is_open} class.unranked={rank is none}>
     <button
@@ -28,7 +28,7 @@ pub view JobRow(job: Job, rank: Int?, kwh: Int, subtitle: view(), blocks: view()
           <strong class="title">{job.title}</strong>
           <small>
             "{job.turbine} · " subtitle()
-            if @is_in_day { <span class="badge primary in-day">"In the day"</span> }
+            if @is_in_voyage { <span class="badge primary in-day">"In the day"</span> }
             if job.is_left_out { <span class="badge warning left-out">"Left out"</span> }
           </small>
         </span>

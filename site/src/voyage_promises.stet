@@ -1,7 +1,7 @@
-// The owner's rules for the day, and the harms that they're there to prevent. Nothing here runs.
-// `stet prove` proves it for every backlog, boat, crew and forecast.
+// The rules for the voyage that the page calls the day, and the harms that they're there to
+// prevent. Nothing here runs. `stet prove` proves it for every backlog, boat, crew and forecast.
 import unicode
-import ./best_voyage { is_the_day }
+import ./best_voyage { is_best_voyage }
 import ./board { Board, Survey }
 import ./candidates { candidates_of, is_among, is_wanted }
 import ./job { Job, Miles, Skill, passage_length }
@@ -15,28 +15,28 @@ import ./voyage { Need, Team, Voyage, is_safe_voyage, safe_in_calmer_weather }
 import ./voyage_margin { fit_one_trip }
 import ./weather { Forecast, Worsening, is_no_calmer }
 
-// This ties the promises below to the page, which has a day just when some job is a candidate.
-pub proof fn the_page_proposes_the_day(survey: Survey, percent: Worsening) {
+// This ties the promises below to the page, which has a voyage just when some job is a candidate.
+pub proof fn the_page_proposes_the_best_voyage(survey: Survey, percent: Worsening) {
   spec board = Board(survey, percent)
   spec candidates = candidates_of(board.choices)
-  claim if proposal_however_long(board, survey) returns proposal {
-    match proposal {
-      some(day) => is_the_day(day.voyage, candidates, board.setup)
+  claim if proposal_however_long(board, survey) returns found {
+    match found {
+      some(proposal) => is_best_voyage(proposal.voyage, candidates, board.setup)
       none => candidates.is_empty()
     }
   }
 }
 
-pub proof fn no_safe_day_saves_more(
-  day: Voyage,
+pub proof fn no_safe_voyage_saves_more(
+  best: Voyage,
   other: Voyage,
   candidates: [Choice],
   setup: Setup,
 ) {
-  require is_the_day(day, candidates, setup)
-  claim is_safe_voyage(day, setup) and is_among(day, candidates)
+  require is_best_voyage(best, candidates, setup)
+  claim is_safe_voyage(best, setup) and is_among(best, candidates)
   claim if is_safe_voyage(other, setup) and is_among(other, candidates) {
-    other.worth(setup.days_to_next) <= day.worth(setup.days_to_next)
+    other.worth(setup.days_to_next) <= best.worth(setup.days_to_next)
   }
 }
 
@@ -98,8 +98,8 @@ pub proof fn the_boat_is_in_one_place_at_a_time(
   prove later - sooner - 1 >= setup.hop(here.miles, there.miles)
 }
 
-// A safe day leaves time for the direct way between any two calls, and not just those that follow
-// one another. That rules out no day, since going by way of another turbine is never quicker.
+// A safe voyage leaves time for the direct way between any two calls, and not just those that
+// follow one another. That rules out none, since going by way of another turbine is never quicker.
 pub proof fn no_detour_is_quicker(setup: Setup, from: Miles, via: Miles, to: Miles) {
   spec knots = setup.boat.knots
   claim setup.hop(from, to) <= setup.hop(from, via) + setup.hop(via, to)
@@ -142,47 +142,47 @@ pub proof fn worse_weather_never_saves_more(
   backlog: [Job],
   setup: Setup,
   worse: Forecast,
-  day: Voyage,
-  worse_day: Voyage,
+  best: Voyage,
+  worse_best: Voyage,
 ) {
   spec rough = Setup { ..setup, forecast: worse }
   spec listed = shortlist(backlog, setup)
 
   require is_no_calmer(worse, setup.forecast) and listed.count(is_wanted) <= 20
-  require is_the_day(worse_day, candidates_of(shortlist(backlog, rough)), rough)
+  require is_best_voyage(worse_best, candidates_of(shortlist(backlog, rough)), rough)
 
   claim listed.any(is_wanted)
-  claim if is_the_day(day, candidates_of(listed), setup) {
-    worse_day.worth(setup.days_to_next) <= day.worth(setup.days_to_next)
+  claim if is_best_voyage(best, candidates_of(listed), setup) {
+    worse_best.worth(setup.days_to_next) <= best.worth(setup.days_to_next)
   }
 
-  // The worse day is safe in the calmer weather too, where each of its jobs is still a candidate.
-  safe_in_calmer_weather(worse_day, setup, worse)
+  // The worse weather's voyage is safe in the calmer too, where its jobs are still candidates.
+  safe_in_calmer_weather(worse_best, setup, worse)
   only_wanted_jobs_are_candidates(backlog, rough)
-  prove every team in worse_day.teams {
+  prove every team in worse_best.teams {
     backlog.has(team.job)
       and is_possible(team.job, setup)
       and not team.job.is_left_out
       and team.job.worth(setup.days_to_next) > 0
   }
 
-  prove every team in worse_day.teams {
+  prove every team in worse_best.teams {
     any choice in listed { choice.job == team.job and is_wanted(choice) }
   }
 
-  prove is_among(worse_day, candidates_of(listed))
+  prove is_among(worse_best, candidates_of(listed))
 }
 
-// A crew is only sent out without a warning if it could still do the day's jobs and get home, from
-// that sailing time, on a day that's 10% worse.
-pub proof fn a_grade_says_what_the_day_survives(survey: Survey, percent: Worsening) {
-  claim if proposal_however_long(Board(survey, percent), survey) is some(day) {
-    (jobs, departure) = (day.voyage.jobs(), day.voyage.departure())
-    (grade_of(day.sailing_margin) == :fragile)
+// A crew is only sent out without a warning if it could still do the voyage's jobs and get home,
+// from that sailing time, in weather that's 10% worse.
+pub proof fn a_grade_says_what_a_voyage_survives(survey: Survey, percent: Worsening) {
+  claim if proposal_however_long(Board(survey, percent), survey) is some(proposal) {
+    (jobs, departure) = (proposal.voyage.jobs(), proposal.voyage.departure())
+    (grade_of(proposal.sailing_margin) == :fragile)
         == not fit_one_trip(jobs, departure, survey.as_forecast.worsened(10))
-      and (grade_of(day.margin) == :fragile)
+      and (grade_of(proposal.margin) == :fragile)
         == not fit_one_trip(jobs, none, survey.as_forecast.worsened(10))
-      and (grade_of(day.margin) == :sturdy)
+      and (grade_of(proposal.margin) == :sturdy)
         == fit_one_trip(jobs, none, survey.as_forecast.worsened(25))
   }
 }
