@@ -1,4 +1,21 @@
-// Chooses the day: of the sets of jobs that save the most, the one with the least time at sea.
+// Chooses the voyage: of the sets of jobs that save the most, the one with the least time at sea.
+//
+// This is the top of the search. Each level makes one choice, and asks the next whether it works.
+//
+//   leaders.stet      chooses which jobs to do, and keeps the sets that save the most.
+//   departures.stet   chooses when to sail, for one set of jobs.
+//   call_order.stet   chooses the order of the boat's calls, for one sailing time.
+//   progress.stet     makes one call as early as it can be, and says how the teams then stand.
+//
+// The lower levels never see a job's stages. Three files lead into them and out again.
+//
+//   errand.stet       boils a job down to when its team could be dropped off and fetched.
+//   timetable.stet    is what they find: when the boat sails, makes each call and is home.
+//   ferry.stet        books the stages into a timetable, which makes it a Voyage. It also runs the
+//                     lower levels for jobs that are already chosen, as the margins need.
+//
+// The proofs that nothing is missed go by a `Rival`, which stands for any timetable that works.
+// Each level claims to do at least as well as every rival.
 import ./candidates { are_listed, is_among }
 import ./clock { quarters_in_day }
 import ./departures { shortest_timetable }
