@@ -1,15 +1,17 @@
 import test_tabs { css, in_row, open_tab }
+import ./attempt { attempt_from }
 import ./board { Board, Survey }
 import ./desk { Desk }
 import ./helpers { test_today }
 import ./job { Job }
 import ./margin { grade_of }
-import ./obstacle { attempt_from, obstacle_to }
+import ./obstacle { obstacle_to }
 import ./page_helpers {
   advice_on, converter, day_shows, leak, listed, open_desk, open_job, pitch_motor, slider,
   stage_times,
 }
 import ./plan { Stage }
+import ./reason { reason_for }
 import ./room { plan_at }
 import ./samples { Outlook }
 import ./span { Span, times_of }
@@ -77,8 +79,9 @@ test "the page shows what the rules give, for any boat, slider and sailing time"
   )
   for (id, jobs) in [("lost", lost), ("left-off", left_off)] {
     expect tab.texts(css("#{id} .title")) == jobs.map(job => job.title)
-    expect tab.texts(css("#{id} .reason"))
-      == jobs.map(job => obstacle_to(job, setup).reason(job, setup).headline)
+    expect tab.texts(css("#{id} .reason")) == jobs.map(
+      job => reason_for(obstacle_to(job, setup) else panic("it's left off"), job, setup).headline
+    )
   }
 
   margins = (choices.map(choice => choice.job) + lost).filter_map(job => survey.margins.get(job.id))
@@ -89,7 +92,8 @@ test "the page shows what the rules give, for any boat, slider and sailing time"
     stages = setup.trip(choice.job)
     open_job(tab, choice.job.title)
     tab.type("Sailing time", "{departure}")
-    times = attempt_from(departure, stages, setup.conditions()).bookings
+    times = attempt_from(departure, stages, setup.conditions())
+      .bookings()
       .map(booking => times_of(booking.quarters))
     expect stage_times(tab).filter(text => text.contains(":")) == times
     expect tab.is_visible("Copy briefing")

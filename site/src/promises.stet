@@ -1,5 +1,6 @@
 // The rules of SPEC.md, and the harms that they're there to prevent, said of the list that the page
 // shows. Nothing here runs. `stet prove` proves it for every backlog, boat, crew and forecast.
+import ./attempt { attempt_from }
 import ./backlog { Backlog }
 import ./board { Board, Survey, as_drawn }
 import ./clock { quarters_in_day, quarters_in_hour }
@@ -8,7 +9,6 @@ import ./job { Job }
 import ./last_chance { last_chance }
 import ./limits { Activity, Limits }
 import ./margin { grade_of }
-import ./obstacle { attempt_from }
 import ./plan { Booking }
 import ./room { plan_at }
 import ./schedule { all_plans }
@@ -167,9 +167,9 @@ pub proof fn a_drawn_crew_can_always_be_fetched(job: Job, setup: Setup, departur
   require setup.shift.first_quarter() <= departure
 
   spec attempt = attempt_from(departure, setup.trip(job), setup.conditions())
-  claim keeps_a_way_off(attempt.bookings, job, setup)
-  claim if 2 <= attempt.bookings.size < job.work.size + 3 {
-    every quarter in attempt.bookings[1].end()..attempt.deadline {
+  claim keeps_a_way_off(attempt.bookings(), job, setup)
+  claim if attempt is :stuck(trip) and 2 <= trip.bookings.size < job.work.size + 3 {
+    every quarter in trip.bookings[1].end()..trip.deadline {
       is_within(setup.boat.limits.leaving, setup.forecast, quarter)
     }
   }
@@ -337,7 +337,7 @@ pub proof fn an_opened_job_shows_the_listed_plan(backlog: [Job], setup: Setup) {
   claim every choice in shortlist(backlog, setup) {
     (departure, stages) = (choice.plan.departure(), setup.trip(choice.job))
     plan_at(departure, stages, setup.conditions()) == choice.plan
-      and attempt_from(departure, stages, setup.conditions()).bookings == choice.plan.bookings
+      and attempt_from(departure, stages, setup.conditions()) == :works(choice.plan)
   }
 }
 

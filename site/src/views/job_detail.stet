@@ -2,13 +2,13 @@
 // gets stuck.
 import icons { Icon }
 import widgets/toasts
+import ../attempt { Attempt, attempt_from }
 import ../briefing { about_own_trip, briefing, closest_call, outline, time_in_hand }
 import ../clock { length_of, quarters_in_day, time_of }
 import ../figures { megawatt_hours }
 import ../job { Job }
-import ../obstacle { Attempt, Reason, attempt_from }
 import ../plan { Stage, is_aboard_for }
-import ../room { plan_at }
+import ../reason { Reason, detail_for }
 import ../schedule { all_plans }
 import ../span { Span, spans_of, spans_where, times_of }
 import ../state
@@ -26,7 +26,6 @@ pub view TripDetail(job: Job, suggested: Int) {
     @conditions.shift.first_quarter(),
     @conditions.shift.end_quarter() - 1,
   )
-  live plan = plan_at(@departure, @stages, @conditions)
   live attempt = attempt_from(@departure, @stages, @conditions)
   live workable = all_plans(@stages, @conditions).map(plan => plan.departure())
   live shares_a_voyage = state.is_in_voyage(job) and state.proposal?.voyage.teams.size != 1
@@ -35,25 +34,28 @@ pub view TripDetail(job: Job, suggested: Int) {
     <DepartureSlider departure={@departure} workable={@workable} on.slide={@tried = value}/>
     <StageRows stages={@stages} attempt={@attempt}/>
     <div class="notes">
-      if @plan is some(plan) {
-        if @shares_a_voyage { <p class="own-trip">{about_own_trip}</p> }
-        <p class="verdict">
-          <strong>{outline(plan)}</strong> " {closest_call(plan, job, state.setup)}"
-        </p>
-        <p class="last-chance">{time_in_hand(plan, job, state.setup)}</p>
-      } else {
-        opening = if @workable.is_empty() {
-          "No sailing time works."
-        } else {
-          "Sailing at {time_of(@departure)} doesn't work."
+      match @attempt {
+        :works(plan) => {
+          if @shares_a_voyage { <p class="own-trip">{about_own_trip}</p> }
+          <p class="verdict">
+            <strong>{outline(plan)}</strong> " {closest_call(plan, job, state.setup)}"
+          </p>
+          <p class="last-chance">{time_in_hand(plan, job, state.setup)}</p>
         }
-        <p class="verdict">
-          <strong class="alarm">{opening}</strong> " {@attempt.reason(@stages, @conditions).detail}"
-        </p>
+        :stuck(trip) => {
+          opening = if @workable.is_empty() {
+            "No sailing time works."
+          } else {
+            "Sailing at {time_of(@departure)} doesn't work."
+          }
+          <p class="verdict">
+            <strong class="alarm">{opening}</strong> " {detail_for(trip, @stages, @conditions)}"
+          </p>
+        }
       }
       <Facts job={job}/>
       <div class="buttons">
-        if @plan is some(plan) {
+        if @attempt is :works(plan) {
           <button
             class="small primary"
             on.click={
@@ -131,7 +133,7 @@ view DepartureSlider(departure: Int, workable: [Int], on.slide: Int) {
 view StageRows(stages: [Stage], attempt: Attempt?) {
   <ol class="stages">
     for i, stage in stages key i {
-      booking = copy attempt?.bookings.get(i)
+      booking = copy attempt?.bookings().get(i)
       <li class="track" data-activity={stage.activity.name}>
         <span class="stage-name">
           <span class="activity">{stage.name}</span>
@@ -143,14 +145,14 @@ view StageRows(stages: [Stage], attempt: Attempt?) {
           if is_aboard_for(i, stages) and stage.activity != :leaving { <NoWayOff/> }
           <OverLimits stage={stage}/>
           if booking is some(booked) { <StageBlocks stage={stage} booking={booked}/> }
-          if attempt is some(stuck) and stuck.bookings.size == i {
-            <Block class="stuck" span={Span { start: stuck.ready, end: stuck.deadline }}/>
+          if attempt is some(:stuck(trip)) and trip.bookings.size == i {
+            <Block class="stuck" span={Span { start: trip.ready, end: trip.deadline }}/>
           }
         </Lane>
         <small class="stage-times">
           if booking is some(booked) {
             {times_of(booked.quarters)}
-          } else if attempt?.bookings.size == i {
+          } else if attempt?.bookings().size == i {
             <span class="alarm">"No room"</span>
           }
         </small>

@@ -3,6 +3,7 @@ import icons { Icon }
 import ../job { Job }
 import ../margin { sailing_margin }
 import ../obstacle { obstacle_to }
+import ../reason { reason_for }
 import ../shortlist { Choice }
 import ../span { Span }
 import ../state
@@ -79,20 +80,20 @@ view SailingMargin(job: Job, departure: Int) {
 }
 
 view LeftOffJob(job: Job) {
-  live obstacle = obstacle_to(job, state.setup)
-  live reason = @obstacle.reason(job, state.setup)
+  live obstacle = obstacle_to(job, state.setup) else panic("a job that fits is listed")
+  live reason = reason_for(@obstacle, job, state.setup)
 
   <JobRow job={job} rank={none} kwh={job.kwh_saved(state.setup.days_to_next)}>
     view subtitle() { <span class="reason">{@reason.headline}</span> }
     view blocks() {
-      if @obstacle is :weather(attempt) {
-        <TripBlocks stages={state.setup.trip(job)} bookings={attempt.bookings}/>
-        <Block class="stuck" span={Span { start: attempt.ready, end: attempt.deadline }}/>
+      if @obstacle is :weather(trip) {
+        <TripBlocks stages={state.setup.trip(job)} bookings={trip.bookings}/>
+        <Block class="stuck" span={Span { start: trip.ready, end: trip.deadline }}/>
       }
     }
     view detail() {
-      if @obstacle is :weather(attempt) {
-        <TripDetail job={job} suggested={attempt.departure}/>
+      if @obstacle is :weather(trip) {
+        <TripDetail job={job} suggested={trip.departure}/>
       } else {
         <RuledOutDetail job={job} reason={@reason}/>
       }
