@@ -1,11 +1,11 @@
 // The page's answer, in a sentence or two.
-import ./candidates { is_wanted }
 import ./clock { time_of }
 import ./dating { Dating }
 import ./figures { megawatt_hours }
 import ./job { Days }
 import ./margin { grade_of }
-import ./proposal { Proposal, safer_at, still_planning, why_no_voyage }
+import ./no_voyage { why_no_voyage }
+import ./proposal { Proposal, safer_at }
 import ./shortlist { Choice }
 import ./voyage { Voyage }
 import ./weather { Worsening }
@@ -24,7 +24,7 @@ pub fn advice(proposal: Proposal?, choices: [Choice], days: Days, dating: Dating
 
   if dating.warning() is some(warning) { return warning }
   Proposal { voyage, margin, sailing_margin, safer } =
-    proposal else return without_a_voyage(choices)
+    proposal else return why_no_voyage(choices).as_advice()
   opening = "Best: {summary_of(voyage, days)}."
   if grade_of(sailing_margin) != :fragile { return opening }
   if grade_of(margin) != :fragile {
@@ -33,13 +33,6 @@ pub fn advice(proposal: Proposal?, choices: [Choice], days: Days, dating: Dating
 
   other = safer else return "{opening} It's fragile, and at +{safer_at}% there's no day."
   "{opening} It's fragile. A safer bet, at +{safer_at}%: {summary_of(other, days)}."
-}
-
-fn without_a_voyage(choices: [Choice]) -> Str {
-  if choices.is_empty() { return "Try another boat, a longer shift or more skills." }
-  if choices.any(is_wanted) { return still_planning }
-  if choices.any(choice => choice.kwh_saved > 0) { return why_no_voyage(choices) }
-  "None is worth going out for: stopping the turbine would cost more than the job saves."
 }
 
 fn summary_of(voyage: Voyage, days: Days) -> Text {

@@ -57,3 +57,8 @@ test "a job that's left out is neither advised nor offered as the safer bet" {
   expect advice_for([short], gusty_conditions())
     == "There's no day to plan, because every job that fits is left out."
 }
+
+test "if no job would save anything, the advice says that even when they're all left out" {
+  costly = Job { ..job_with(1, :inside, 4, percent_lost: 1), is_left_out: true }
+  expect advice_for([costly], conditions_of("......")).starts_with("None is worth")
+}

@@ -5,7 +5,6 @@ import ./candidates { candidates_of, is_wanted }
 import ./ferry { its_jobs_go_together }
 import ./leaders { TooLong }
 import ./margin { grade_of }
-import ./shortlist { Choice }
 import ./voyage { Voyage }
 import ./voyage_margin { fit_one_trip, voyage_margin }
 import ./weather { Worsening }
@@ -73,20 +72,4 @@ pub fn proposal_however_long(board: Board, survey: Survey) -> Proposal? {
   claim if result is some(proposal) { proposal.is_for(board, survey) }
 
   proposal_for(board, survey, none) catch _ { panic("it has no limit") }
-}
-
-pub const still_planning = "Working out the day…"
-
-// `choices` are the listed jobs, of which none is a candidate.
-pub fn why_no_voyage(choices: [Choice]) -> Str {
-  if choices.is_empty() { return "There's no day to plan, because no job fits." }
-  if choices.all(choice => choice.job.is_left_out) {
-    return "There's no day to plan, because every job that fits is left out."
-  }
-
-  if choices.any(choice => choice.kwh_saved > 0) {
-    return "There's no day to plan, because every job that fits and saves something is left out."
-  }
-
-  "There's no day to plan, because no job that fits would save anything."
 }

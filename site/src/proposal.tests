@@ -3,6 +3,7 @@ import ./figures { megawatt_hours }
 import ./helpers { conditions_of, desk_for, job_with, test_today }
 import ./job { Job }
 import ./margin { sailing_margin }
+import ./no_voyage { why_no_voyage }
 
 fn proposed(desk: Desk, percent: Worsening) -> Proposal? {
   survey = Survey(desk)
@@ -46,13 +47,14 @@ test "with no candidates there's no day, and the reason is given" {
     ([], "no job fits."),
     ([job_with(1, :inside, 40)], "no job fits."),
     ([left_out], "every job that fits is left out."),
+    ([Job { ..costly, is_left_out: true }], "every job that fits is left out."),
     ([left_out, costly], "every job that fits and saves something is left out."),
     ([costly], "no job that fits would save anything."),
   ]
   for (jobs, reason) in cases {
     desk = desk_for(conditions_of("......"), jobs)
     expect proposed(desk, 0) is none
-    expect why_no_voyage(Board(Survey(desk), 0).choices)
+    expect why_no_voyage(Board(Survey(desk), 0).choices).in_the_panel()
       == "There's no day to plan, because {reason}"
   }
 }

@@ -94,7 +94,6 @@ live planning: Planning = match @answer {
   else => @at_once
 }
 
-pub live is_planning = @planning is :under_way
 pub live proposal: Proposal? = if @planning is :done(found) { found } else { none }
 pub live advised = advice(@proposal, @choices, @setup.days_to_next, @dating)
 

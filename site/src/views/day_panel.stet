@@ -6,7 +6,8 @@ import ../candidates { has_too_many, max_candidates }
 import ../clock { length_of, time_of }
 import ../figures { megawatt_hours }
 import ../last_chance { last_chance_of }
-import ../proposal { Proposal, still_planning, why_no_voyage }
+import ../no_voyage { why_no_voyage }
+import ../proposal { Proposal }
 import ../span { Span }
 import ../state
 import ../voyage { Team, Voyage }
@@ -31,10 +32,15 @@ pub view DayPanel() {
       </ol>
       <Calls voyage={proposal.voyage}/>
       <Notes voyage={proposal.voyage}/>
-    } else if state.is_planning {
-      <p class="no-day planning" role="status"><span class="spinner"></span>{still_planning}</p>
     } else {
-      <p class="no-day">{why_no_voyage(state.choices)}</p>
+      why = why_no_voyage(state.choices)
+      if why == :still_planning {
+        <p class="no-day planning" role="status">
+          <span class="spinner"></span>{why.in_the_panel()}
+        </p>
+      } else {
+        <p class="no-day">{why.in_the_panel()}</p>
+      }
     }
   </section>
 }
