@@ -37,7 +37,7 @@ pub fn closest_call(plan: Plan, job: Job, setup: Setup) -> Text {
 }
 
 pub fn time_in_hand(plan: Plan, job: Job, setup: Setup) -> Text {
-  last_chance_in_words(last_chance(plan, setup.trip(job), setup.conditions()), plan)
+  last_chance_in_words(last_chance(plan, job, setup), plan)
 }
 
 fn last_chance_in_words(latest: Int, plan: Plan) -> Text {
@@ -80,9 +80,7 @@ pub const about_own_trip = "These times are for this job as a trip of its own. I
 
 // The text to send to the crew. `setup` already has the worsening applied.
 pub fn briefing(plan: Plan, job: Job, setup: Setup, worsening: Worsening, dating: Dating) -> Text {
-  claim if dating.warning() is some(warning) { result.starts_with(warning) }
-
-  // Before it gives any time, it tells the crew that it's for a trip of its own.
+  // It begins with any warning, and says that it's for a trip of its own before it gives any time.
   spec top = "{heading("{job.turbine}: {job.title}", setup, dating)}\n{about_own_trip}\n"
   claim match dating.warning() {
     some(warning) => result.starts_with("{warning}\n\n{top}")

@@ -1,18 +1,9 @@
 // How long a crew could stay on the turbine, if its work overran.
-import ./job { passage_length, transfer_length }
-import ./plan { Conditions, Plan, Stage, is_trip }
+import ./job { Job, passage_length, transfer_length }
+import ./plan { Plan }
 import ./schedule { allowed_until, deadline_for }
 import ./setup { Setup }
 import ./voyage { Team, Voyage, can_share_the_boat, is_safe_voyage, turbine_key }
-
-// The latest time at which the plan's crew, having stayed aboard, could start leaving and get home.
-pub fn last_chance(plan: Plan, stages: [Stage], conditions: Conditions) -> Int {
-  require is_trip(stages)
-
-  (leaving, passage) = (stages[stages.size - 2].length, stages[stages.size - 1].length)
-  off_by = deadline_for(plan.departure(), conditions) - passage
-  allowed_until(:leaving, plan.aboard(), off_by, conditions) - leaving
-}
 
 // The team, and the others who are out at its planned leaving, in the order that they leave.
 pub fn fetched_from(team: Team, voyage: Voyage) -> List<Team> {
@@ -64,6 +55,7 @@ spec fn can_leave_as_planned(team: Team, departure: Int, setup: Setup) -> Bool {
     and every quarter in plan.aboard()..plan.off() { conditions.allows(:leaving, quarter) }
 }
 
+// The latest that the first of these teams could start leaving, with the rest fetched after it.
 fn latest_leaving(teams: [Team], departure: Int, setup: Setup) -> Int {
   require teams.size > 0
   claim if leave_in_turn(teams, departure, setup) {
@@ -116,6 +108,11 @@ proof fn those_who_are_out_leave_in_turn(team: Team, voyage: Voyage, teams: [Tea
 
   prove teams.has(team)
   prove every i in 0..teams.size { teams[0].plan.leaving() <= teams[i].plan.leaving() }
+}
+
+// The latest time at which the plan's crew, having stayed aboard, could start leaving and get home.
+pub fn last_chance(plan: Plan, job: Job, setup: Setup) -> Int {
+  latest_leaving([Team { job, plan }], plan.departure(), setup)
 }
 
 // The same for one of a voyage's teams. Any jobs that aren't yet begun are given up.

@@ -4,9 +4,9 @@ import ./room { plan_at }
 
 // The crew sails at 06:00, and plans to start leaving at 08:00. The passage takes an hour.
 fn last_chance_in(marks: Str) -> Text {
-  conditions = conditions_of(marks)
-  stages = setup_for(conditions).trip(job_with(1, :inside, 2))
-  time_of(last_chance(plan_at(24, stages, conditions) else panic("it fits"), stages, conditions))
+  (job, setup) = (job_with(1, :inside, 2), setup_for(conditions_of(marks)))
+  plan = plan_at(24, setup.trip(job), setup.conditions()) else panic("it fits")
+  time_of(last_chance(plan, job, setup))
 }
 
 test last_chance_in {

@@ -122,14 +122,13 @@ pub fn margins_of(backlog: [Job], setup: Setup) -> Map<Int, Worsening> {
   margins
 }
 
-pub table Grade | label: Str {
-  fragile       | "Fragile"
-  fair          | "Fair"
-  sturdy        | "Sturdy"
+pub table Grade | label: Str | least_margin: Worsening {
+  fragile       | "Fragile"  | 0
+  fair          | "Fair"     | 10
+  sturdy        | "Sturdy"   | 25
 }
 
-pub table grade_of(percent: Worsening) -> Grade {
-  0..=9   => :fragile
-  10..=24 => :fair
-  else    => :sturdy
+pub fn grade_of(percent: Worsening) -> Grade {
+  if percent >= Grade.sturdy.least_margin { return :sturdy }
+  if percent >= Grade.fair.least_margin { :fair } else { :fragile }
 }

@@ -77,6 +77,8 @@ pub fn blame_for(trip: StuckTrip, stages: [Stage], conditions: Conditions) -> Bl
 
 // The rest of the forecast wouldn't stop a crew that stayed out after its shift.
 fn could_go_on(trip: StuckTrip, stages: [Stage], conditions: Conditions) -> Bool {
+  proved require trip.bookings.size < stages.size
+
   // Asking the crew to stay later isn't in vain, so long as what's left would fit before midnight.
   spec left = stages[trip.bookings.size..].sum(stage => Int(stage.length))
   spec all_evening = Conditions {

@@ -180,7 +180,7 @@ pub proof fn the_last_chance_is_the_last_that_gets_home(job: Job, setup: Setup, 
   spec trip = setup.trip(job)
   spec limits = setup.boat.limits
   claim if plan_at(departure, trip, setup.conditions()) is some(plan) {
-    latest = last_chance(plan, trip, setup.conditions())
+    latest = last_chance(plan, job, setup)
     plan.leaving() <= latest and every start: Int {
       (off, home) = (start + 2, start + 2 + trip[trip.size - 1].length)
       if start >= plan.leaving() {

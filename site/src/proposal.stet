@@ -4,17 +4,17 @@ import ./board { Board, Survey }
 import ./candidates { candidates_of, is_wanted }
 import ./ferry { its_jobs_go_together }
 import ./leaders { TooLong }
-import ./margin { grade_of }
+import ./margin { Grade, grade_of }
 import ./voyage { Voyage }
 import ./voyage_margin { fit_one_trip, voyage_margin }
 import ./weather { Worsening }
 
 // The margins are counted from the forecast as it was entered. If the voyage is fragile, `safer`
-// is the best one at +10%.
+// is the best one with the slider at `safer_at`.
 pub data Proposal { voyage: Voyage, margin: Worsening, sailing_margin: Worsening, safer: Voyage? }
 
 // A voyage that this much worsening rules out is fragile.
-pub const safer_at = 10
+pub const safer_at = Grade.fair.least_margin
 
 pub spec fn Proposal.is_for(self, board: Board, survey: Survey) -> Bool {
   (jobs, safer_board) = (@voyage.jobs(), Board(survey, safer_at))
@@ -57,7 +57,6 @@ pub fn proposal_for(board: Board, survey: Survey, patience: Int?) -> Proposal? f
     voyage_margin(jobs, none, survey.as_forecast) else panic("the voyage is safe in the forecast")
   sailing_margin = voyage_margin(jobs, voyage.departure(), survey.as_forecast)
     else panic("the voyage is safe in the forecast")
-  prove (grade_of(margin) == :fragile) == (margin < safer_at)
   safer = if grade_of(margin) == :fragile {
     voyage_on(Board(survey, safer_at), patience)
   } else {

@@ -122,7 +122,6 @@ pub fn shortlist(backlog: [Job], setup: Setup) -> List<Choice> {
   // The job that saves the most comes first, and jobs that tie keep the backlog's order.
   claim every choice in result { choice.kwh_saved == choice.job.kwh_saved(setup.days_to_next) }
   claim every choice in result { choice.kwh_saved == choice.job.worth(setup.days_to_next) }
-  claim every i in 1..result.size { result[i - 1].kwh_saved >= result[i].kwh_saved }
   claim every j in 0..result.size {
     every i in 0..j {
       outranks(result[i].job, result[j].job, backlog, setup.days_to_next)
