@@ -305,7 +305,7 @@ test "a refusal lasts while she types in the next cell, until that's kept" {
   leave_cell(tab, :other_cells_editor)
   tab.type(cell_editor, "9")
   expect news(tab) == "“2,47 m” wasn't kept. In 15:00, Waves (m): needs a number from 0 to 20."
-  tab.press("enter")
+  leave_cell(tab, each(WayOut.enter, WayOut.heading))
   expect not news(tab).contains("needs") and charted(tab, "wind")[14] == "9.0"
 }
 
