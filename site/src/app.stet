@@ -2,7 +2,9 @@ import widgets/dialog
 import widgets/shortcuts
 import widgets/toasts
 import widgets/tooltips
-import ./state
+import ./state/drawing
+import ./state/edits
+import ./state/saving
 import ./views/day_panel { DayPanel }
 import ./views/forecast_panel { ForecastPanel }
 import ./views/job_editor { JobEditor }
@@ -22,11 +24,11 @@ view Page() {
   var listener = shortcuts.Listener()
 
   fn press(event: KeyEvent) {
-    if event.key == "Escape" { state.cancel_stroke() }
+    if event.key == "Escape" { drawing.cancel() }
     chosen = @listener.press(event, commands) else return
     match chosen {
-      :undo => state.step_back()
-      :redo => state.step_forward()
+      :undo => edits.undo()
+      :redo => edits.redo()
     }
   }
 
@@ -34,7 +36,7 @@ view Page() {
     <Masthead/>
     <SetupPanels/>
     <main class="board">
-      if state.is_unreadable {
+      if saving.is_unreadable {
         <p class="alert warning" role="alert">
           "What was saved here couldn't be read, so this is the sample day. Check the boat's limits before you rely on it."
         </p>

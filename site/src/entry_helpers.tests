@@ -1,7 +1,7 @@
 // Each thing that the lead can enter: how it's done on the page, and what it does to the desk.
 import test_tabs { BrowserTab, css }
 import ./desk { Desk }
-import ./helpers { date_of, conditions_of, desk_for, job_with }
+import ./helpers { conditions_of, date_of, desk_for, job_with }
 import ./job { Boat, Skill }
 import ./page_helpers { begin_edit, hours_grid, open_job, point_at_wind }
 

@@ -5,7 +5,8 @@ import extra/data_table
 import widgets/dialog
 import ../job { Boat, Knots }
 import ../limits { Activity }
-import ../state
+import ../state/edits
+import ../state/saving
 import ../weather { Limit, WavesLimit, WindLimit }
 import ./discarding { may_discard }
 import ./name_field { NameField }
@@ -23,7 +24,7 @@ fn rows_of(boat: Boat) -> List<LimitRow> {
 }
 
 pub view BoatDialog(position: Size, on.close) {
-  var seen = copy state.desk.fleet[position]
+  var seen = copy saving.desk.fleet[position]
   live opened = BoatEntry { name: @seen.name, knots: @seen.knots, rows: rows_of(@seen) }
 
   // allow(unchecked-edit): only what she changed is saved, as merge.stet says.
@@ -42,7 +43,7 @@ pub view BoatDialog(position: Size, on.close) {
       boat.limits.set(row.activity, Limit { wind: row.wind, waves: row.waves })
     }
 
-    state.update_boat(position, @seen, boat)
+    edits.update_boat(position, @seen, boat)
     on.close()
   }
 

@@ -1,28 +1,35 @@
 // The forecast's date, to read and to change.
 import time { Date }
 import widgets/toasts
-import ../calendar
 import ../dating { name_of }
-import ../state
+import ../state/calendar
+import ../state/current
+import ../state/saving
 
 pub view DateField() {
   // The field is none while it's half filled in, which leaves the desk's date as it is.
-  var entered: Date? = state.desk.date
+  var entered: Date? = saving.desk.date
   var is_typing = false
 
   task follow_the_desk {
-    restart on state.desk.date
+    restart on saving.desk.date
 
-    @entered = state.desk.date
+    @entered = saving.desk.date
   }
 
   fn save() {
     date = @entered else return
-    if @is_typing { state.type_date(date) } else { state.change(desk => desk.date = date) }
+
+    // Each key changes the date, so typing "14" passes through the 1st.
+    if @is_typing {
+      saving.change_by_key(desk => desk.date = date)
+    } else {
+      saving.change(desk => desk.date = date)
+    }
   }
 
   fn finish() {
-    if @entered is none and state.desk.date is some(date) {
+    if @entered is none and saving.desk.date is some(date) {
       toasts.show(
         "That isn't a date, so the forecast is for {name_of(date, calendar.today)}.",
         kind: :error,
@@ -30,8 +37,8 @@ pub view DateField() {
     }
 
     @is_typing = false
-    @entered = state.desk.date
-    state.end_typing()
+    @entered = saving.desk.date
+    saving.end_typing()
   }
 
   <div class="date">
@@ -46,8 +53,8 @@ pub view DateField() {
         on.blur={finish()}
       />
     </label>
-    <span class="date-name" class.alarm={state.dating.warning() is not none}>
-      if state.desk.date is some(date) { {name_of(date, calendar.today)} } else { "No date yet" }
+    <span class="date-name" class.alarm={current.dating.warning() is not none}>
+      if saving.desk.date is some(date) { {name_of(date, calendar.today)} } else { "No date yet" }
     </span>
   </div>
 }

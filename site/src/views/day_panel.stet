@@ -9,7 +9,8 @@ import ../last_chance { last_chance_of }
 import ../no_voyage { why_no_voyage }
 import ../proposal { Proposal }
 import ../span { Span }
-import ../state
+import ../state/current
+import ../state/planning
 import ../voyage { Team, Voyage }
 import ./copying { copy_briefing }
 import ./lane { Block, HourAxis, Lane, StageBlocks }
@@ -20,10 +21,10 @@ pub view DayPanel() {
     <header class="track">
       <h2>"The day"</h2><HourAxis/>
       <span class="figures-title">
-        if state.proposal is not none { "Energy saved" }
+        if planning.proposal is not none { "Energy saved" }
       </span>
     </header>
-    if state.proposal is some(proposal) {
+    if planning.proposal is some(proposal) {
       <BoatLane proposal={proposal}/>
       <ol class="teams">
         for team in proposal.voyage.teams_by_climb() key team.job.id {
@@ -33,7 +34,7 @@ pub view DayPanel() {
       <Calls voyage={proposal.voyage}/>
       <Notes voyage={proposal.voyage}/>
     } else {
-      why = why_no_voyage(state.choices)
+      why = why_no_voyage(current.choices)
       if why == :still_planning {
         <p class="no-day planning" role="status">
           <span class="spinner"></span>{why.in_the_panel()}
@@ -46,7 +47,7 @@ pub view DayPanel() {
 }
 
 view BoatLane(proposal: Proposal) {
-  (voyage, setup) = (proposal.voyage, state.setup)
+  (voyage, setup) = (proposal.voyage, current.setup)
   at_sea = Span { start: voyage.departure(), end: voyage.home() }
 
   <div class="track boat-lane">
@@ -87,7 +88,7 @@ view BoatLane(proposal: Proposal) {
 
 view TeamLane(team: Team, voyage: Voyage) {
   (job, plan) = (team.job, team.plan)
-  latest = last_chance_of(team, voyage, state.setup)
+  latest = last_chance_of(team, voyage, current.setup)
   in_hand = latest - plan.leaving()
 
   <li class="track">
@@ -100,7 +101,7 @@ view TeamLane(team: Team, voyage: Voyage) {
     </span>
     <Lane>
       <Block class="afloat" span={Span { start: plan.climbing(), end: plan.off() }}/>
-      for i, stage in state.setup.trip(job) key i {
+      for i, stage in current.setup.trip(job) key i {
         if 0 < i < plan.bookings.size - 1 {
           <StageBlocks stage={stage} booking={plan.bookings[i]}/>
         }
@@ -134,7 +135,7 @@ view Calls(voyage: Voyage) {
 
 view Notes(voyage: Voyage) {
   <footer>
-    if has_too_many(state.choices) {
+    if has_too_many(current.choices) {
       <p class="too-many">
         "More than {max_candidates} jobs could be in the day, and only the first {max_candidates} count. Leave some out to let others in."
       </p>
@@ -142,7 +143,9 @@ view Notes(voyage: Voyage) {
     <button
       class="small primary"
       on.click={
-        await copy_briefing(dating => voyage_briefing(voyage, state.setup, state.worsening, dating))
+        await copy_briefing(
+          dating => voyage_briefing(voyage, current.setup, current.worsening, dating)
+        )
       }
     >
       <Icon name={icons.clipboard_list}/>"Copy the day's briefing"

@@ -4,7 +4,10 @@ import ../clock { time_of_hour }
 import ../limits { Activity }
 import ../samples { Outlook }
 import ../span { spans_where }
-import ../state
+import ../state/current
+import ../state/drawing
+import ../state/edits
+import ../state/saving
 import ../stroke { Point, chart_top, point_on }
 import ../weather { Measure, Tenths }
 import ./date_field { DateField }
@@ -14,19 +17,19 @@ import ./lane { Block, HourAxis, Lane }
 pub view ForecastPanel() {
   var is_typing = false
 
-  <section class="panel" id="forecast" aria-label={state.dating.title()}>
+  <section class="panel" id="forecast" aria-label={current.dating.title()}>
     <header>
       <h2>
-        {state.dating.title()}
-        if state.worsening > 0 { <span class="worse">", {state.worsening}% worse"</span> }
+        {current.dating.title()}
+        if current.worsening > 0 { <span class="worse">", {current.worsening}% worse"</span> }
       </h2>
       <small class="wide-only" aria-hidden="true">"Samples"</small>
       <div class="segmented" role="group" aria-label="Sample forecasts">
         for outlook in Outlook.all {
           <button
             class="small"
-            aria-pressed={state.desk.forecast == outlook.forecast()}
-            on.click={state.choose_sample(outlook)}
+            aria-pressed={saving.desk.forecast == outlook.forecast()}
+            on.click={edits.choose_sample(outlook)}
           >
             {outlook.label}
           </button>
@@ -47,7 +50,7 @@ pub view ForecastPanel() {
 }
 
 view Chart(measure: Measure) {
-  live values = state.setup.forecast.hours.map(weather => weather.of(measure))
+  live values = current.setup.forecast.hours.map(weather => weather.of(measure))
 
   fn point_at(event: PointerEvent) -> Point {
     point_on(measure, event.x / event.width, 1.0 - event.y / event.height)
@@ -67,15 +70,13 @@ view Chart(measure: Measure) {
         class="bars"
         role="img"
         aria-label="{measure.label} by the hour"
-        on.pointerdown={
-          if event.button == 0 { state.begin_stroke(event.id, measure, point_at(event)) }
-        }
-        on.pointermove={if state.is_drawing(event.id) { state.extend_stroke(point_at(event)) }}
-        on.pointerup={if state.is_drawing(event.id) { state.end_stroke() }}
-        on.pointercancel={if state.is_drawing(event.id) { state.cancel_stroke() }}
+        on.pointerdown={if event.button == 0 { drawing.begin(event.id, measure, point_at(event)) }}
+        on.pointermove={if drawing.is_by(event.id) { drawing.extend_to(point_at(event)) }}
+        on.pointerup={if drawing.is_by(event.id) { drawing.end() }}
+        on.pointercancel={if drawing.is_by(event.id) { drawing.cancel() }}
       >
         for hour, value in @values key hour {
-          entered = state.as_forecast.forecast.hours[hour].of(measure)
+          entered = current.as_forecast.forecast.hours[hour].of(measure)
           <span class="hour">
             <span
               class="bar"
@@ -106,7 +107,7 @@ fn height_of(value: Tenths, measure: Measure) -> F64 {
 }
 
 view Windows(activity: Activity) {
-  live conditions = state.setup.conditions()
+  live conditions = current.setup.conditions()
   live spans = spans_where(quarter => @conditions.allows(activity, quarter))
 
   <li class="track" data-activity={activity.name}>

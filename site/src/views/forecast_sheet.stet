@@ -5,13 +5,13 @@ import extra/data_table/grid
 import widgets/dialog
 import ../clock { hours_in_day, time_of_hour }
 import ../merge { merged_weather }
-import ../state
+import ../state/saving
 import ./hour_row { HourRow }
 import ./sheet_message { sheet_message }
 
 pub view ForecastSheet(on.close) {
   live rows = List.filled_by(hours_in_day, hour => {
-    weather = state.desk.forecast.hours[hour]
+    weather = saving.desk.forecast.hours[hour]
     HourRow { hour, time: time_of_hour(hour), wind: "{weather.wind}", waves: "{weather.waves}" }
   })
 
@@ -54,7 +54,7 @@ pub view ForecastSheet(on.close) {
 
 // A paste may change many hours, and is one step for Undo.
 fn save(edits: [grid.Edit<HourRow>]) {
-  state.change(desk => {
+  saving.change(desk => {
     for change in edits {
       edit saved = desk.forecast.hours[change.after.hour]
       saved = merged_weather(change.before.weather(), change.after.weather(), saved)

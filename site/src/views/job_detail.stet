@@ -11,7 +11,9 @@ import ../plan { Stage, is_aboard_for }
 import ../reason { Reason, detail_for }
 import ../schedule { all_plans }
 import ../span { Span, spans_of, spans_where, times_of }
-import ../state
+import ../state/current
+import ../state/edits
+import ../state/planning
 import ./copying { copy_briefing }
 import ./job_editor
 import ./lane { Block, Lane, StageBlocks }
@@ -20,15 +22,15 @@ import ./lane { Block, Lane, StageBlocks }
 pub view TripDetail(job: Job, suggested: Int) {
   var tried: Int? = none
 
-  live conditions = state.setup.conditions()
-  live stages = state.setup.trip(job)
+  live conditions = current.setup.conditions()
+  live stages = current.setup.trip(job)
   live departure = (@tried else suggested).clamp(
     @conditions.shift.first_quarter(),
     @conditions.shift.end_quarter() - 1,
   )
   live attempt = attempt_from(@departure, @stages, @conditions)
   live workable = all_plans(@stages, @conditions).map(plan => plan.departure())
-  live shares_a_voyage = state.is_in_voyage(job) and state.proposal?.voyage.teams.size != 1
+  live shares_a_voyage = planning.is_in_voyage(job) and planning.proposal?.voyage.teams.size != 1
 
   <div class="detail">
     <DepartureSlider departure={@departure} workable={@workable} on.slide={@tried = value}/>
@@ -38,9 +40,9 @@ pub view TripDetail(job: Job, suggested: Int) {
         :works(plan) => {
           if @shares_a_voyage { <p class="own-trip">{about_own_trip}</p> }
           <p class="verdict">
-            <strong>{outline(plan)}</strong> " {closest_call(plan, job, state.setup)}"
+            <strong>{outline(plan)}</strong> " {closest_call(plan, job, current.setup)}"
           </p>
-          <p class="last-chance">{time_in_hand(plan, job, state.setup)}</p>
+          <p class="last-chance">{time_in_hand(plan, job, current.setup)}</p>
         }
         :stuck(trip) => {
           opening = if @workable.is_empty() {
@@ -60,7 +62,7 @@ pub view TripDetail(job: Job, suggested: Int) {
             class="small primary"
             on.click={
               await copy_briefing(
-                dating => briefing(plan, job, state.setup, state.worsening, dating)
+                dating => briefing(plan, job, current.setup, current.worsening, dating)
               )
             }
           >
@@ -82,7 +84,7 @@ pub view TripDetail(job: Job, suggested: Int) {
 // A job that the crew or the shift rules out, whatever the weather.
 pub view RuledOutDetail(job: Job, reason: Reason) {
   <div class="detail">
-    <StageRows stages={state.setup.trip(job)} attempt={none}/>
+    <StageRows stages={current.setup.trip(job)} attempt={none}/>
     <div class="notes">
       <p class="verdict"><strong class="alarm">{reason.detail}</strong></p>
       <Facts job={job}/>
@@ -93,7 +95,7 @@ pub view RuledOutDetail(job: Job, reason: Reason) {
 
 view JobButtons(job: Job) {
   <label class="leave-out">
-    <input type="checkbox" checked={job.is_left_out} on.change={state.mark_job(job.id, checked)}/>
+    <input type="checkbox" checked={job.is_left_out} on.change={edits.mark_job(job.id, checked)}/>
     "Leave out"
   </label>
   <button class="small" on.click={job_editor.open(job)}>
@@ -104,7 +106,7 @@ view JobButtons(job: Job) {
 
 fn remove(job: Job) {
   toasts.show("“{job.title}” is removed. Undo brings it back.")
-  state.remove_job(job.id)
+  edits.remove_job(job.id)
 }
 
 view DepartureSlider(departure: Int, workable: [Int], on.slide: Int) {
@@ -162,7 +164,7 @@ view StageRows(stages: [Stage], attempt: Attempt?) {
 }
 
 view OverLimits(stage: Stage) {
-  live conditions = state.setup.conditions()
+  live conditions = current.setup.conditions()
 
   for span in spans_where(quarter => not @conditions.allows(stage.activity, quarter))
       key span.start {
@@ -171,7 +173,7 @@ view OverLimits(stage: Stage) {
 }
 
 view NoWayOff() {
-  live conditions = state.setup.conditions()
+  live conditions = current.setup.conditions()
 
   for span in spans_where(quarter => not @conditions.allows(:leaving, quarter)) key span.start {
     <Block class="no-way-off" span={span} data-tip="No way off, {span.text()}"/>
@@ -179,7 +181,7 @@ view NoWayOff() {
 }
 
 view Facts(job: Job) {
-  days = state.setup.days_to_next
+  days = current.setup.days_to_next
 
   <p class="facts">
     "It takes {job.hands} technicians"

@@ -4,7 +4,8 @@ import widgets/dialog
 import widgets/toasts
 import ../job { Job }
 import ../plan { Stage }
-import ../state
+import ../state/current
+import ../state/edits
 import ./discarding { may_discard }
 import ./name_field { NameField }
 import ./skill_chips { SkillChips }
@@ -36,16 +37,16 @@ pub view JobEditor() {
       key={job.id}
       heading="Edit job"
       job={job}
-      on.save={state.update_job(job, value)}
+      on.save={edits.update_job(job, value)}
     />
   }
 }
 
 // The new row may be far down the page, so the toast says where it went.
 fn add(job: Job) {
-  state.add_job(job)
-  added = state.backlog.last() else return
-  toasts.show(match state.choices.find_where(choice => choice.job.id == added.id) {
+  edits.add_job(job)
+  added = current.backlog.last() else return
+  toasts.show(match current.choices.find_where(choice => choice.job.id == added.id) {
     some(at) => "“{job.title}” fits, at number {at + 1}."
     none => "“{job.title}” is added, but doesn't fit."
   })

@@ -6,7 +6,7 @@ import ../obstacle { obstacle_to }
 import ../reason { reason_for }
 import ../shortlist { Choice }
 import ../span { Span }
-import ../state
+import ../state/current
 import ./job_detail { RuledOutDetail, TripDetail }
 import ./job_editor
 import ./job_row { JobRow }
@@ -16,13 +16,15 @@ import ./margins { SailingWarning }
 pub view JobList() {
   <section class="panel" id="fits" aria-label="Jobs that fit">
     <Heading title="Jobs that fit" figures="Energy saved"/>
-    if state.backlog.is_empty() {
+    if current.backlog.is_empty() {
       <p class="nothing">"The backlog is empty. Add a job to see whether it fits."</p>
-    } else if state.choices.is_empty() {
+    } else if current.choices.is_empty() {
       <p class="nothing">"Nothing fits. The boat stays in harbor."</p>
     }
     <ol>
-      for i, choice in state.choices key choice.job.id { <ChosenJob rank={i + 1} choice={choice}/> }
+      for i, choice in current.choices key choice.job.id {
+        <ChosenJob rank={i + 1} choice={choice}/>
+      }
     </ol>
     <footer>
       <button class="small" on.click={job_editor.open_new()}>
@@ -33,8 +35,8 @@ pub view JobList() {
       </small>
     </footer>
   </section>
-  <LeftOffJobs id="lost" title="Lost at {state.worsening}% worse" jobs={state.lost}/>
-  <LeftOffJobs id="left-off" title="Jobs that don't fit" jobs={state.left_off}/>
+  <LeftOffJobs id="lost" title="Lost at {current.worsening}% worse" jobs={current.lost}/>
+  <LeftOffJobs id="left-off" title="Jobs that don't fit" jobs={current.left_off}/>
 }
 
 view Heading(title: Str, figures: Str) {
@@ -63,7 +65,7 @@ view ChosenJob(rank: Int, choice: Choice) {
       <SailingMargin job={job} departure={plan.departure()}/>
     }
     view blocks() {
-      <TripBlocks stages={state.setup.trip(job)} bookings={plan.bookings}/>
+      <TripBlocks stages={current.setup.trip(job)} bookings={plan.bookings}/>
     }
     view detail() { <TripDetail job={job} suggested={plan.departure()}/> }
   </JobRow>
@@ -72,22 +74,22 @@ view ChosenJob(rank: Int, choice: Choice) {
 // The badge is for the job's sturdiest plan, so this warns if the row's sailing time gives out
 // sooner.
 view SailingMargin(job: Job, departure: Int) {
-  live margin = sailing_margin(departure, job, state.as_forecast)
+  live margin = sailing_margin(departure, job, current.as_forecast)
 
-  if @margin is some(percent) and @margin != state.margins.get(job.id) {
+  if @margin is some(percent) and @margin != current.margins.get(job.id) {
     <SailingWarning departure={departure} percent={percent}/>
   }
 }
 
 view LeftOffJob(job: Job) {
-  live obstacle = obstacle_to(job, state.setup) else panic("a job that fits is listed")
-  live reason = reason_for(@obstacle, job, state.setup)
+  live obstacle = obstacle_to(job, current.setup) else panic("a job that fits is listed")
+  live reason = reason_for(@obstacle, job, current.setup)
 
-  <JobRow job={job} rank={none} kwh={job.kwh_saved(state.setup.days_to_next)}>
+  <JobRow job={job} rank={none} kwh={job.kwh_saved(current.setup.days_to_next)}>
     view subtitle() { <span class="reason">{@reason.headline}</span> }
     view blocks() {
       if @obstacle is :weather(trip) {
-        <TripBlocks stages={state.setup.trip(job)} bookings={trip.bookings}/>
+        <TripBlocks stages={current.setup.trip(job)} bookings={trip.bookings}/>
         <Block class="stuck" span={Span { start: trip.ready, end: trip.deadline }}/>
       }
     }

@@ -2,7 +2,8 @@
 import icons { Icon }
 import ../figures { megawatt_hours }
 import ../job { Job }
-import ../state
+import ../state/current
+import ../state/planning
 import ./lane { Lane }
 import ./margins { MarginBadge }
 
@@ -12,7 +13,7 @@ var open_id: Int? = none
 // A job that doesn't fit has no rank.
 pub view JobRow(job: Job, rank: Int?, kwh: Int, subtitle: view(), blocks: view(), detail: view()) {
   live is_open = @open_id == job.id
-  live is_in_voyage = state.is_in_voyage(job)
+  live is_in_voyage = planning.is_in_voyage(job)
 
   <li class="job" class.open={@is_open} class.unranked={rank is none}>
     <button
@@ -37,7 +38,7 @@ pub view JobRow(job: Job, rank: Int?, kwh: Int, subtitle: view(), blocks: view()
       <Lane>blocks()</Lane>
       <span class="figures">
         <strong class="saved">{megawatt_hours(kwh)}</strong>
-        if state.margins.get(job.id) is some(percent) { <MarginBadge percent={percent}/> }
+        if current.margins.get(job.id) is some(percent) { <MarginBadge percent={percent}/> }
       </span>
     </button>
     if @is_open { detail() }

@@ -2,10 +2,10 @@
 import ../clock { hours_in_day, quarters_in_day }
 import ../plan { Booking, Stage }
 import ../span { Span, spans_of }
-import ../state
+import ../state/current
 
 pub view Lane(children: view(), ...span) {
-  shift = state.setup.shift
+  shift = current.setup.shift
   <span class="lane" ...>
     <Block class="off-shift" span={Span { start: 0, end: shift.first_quarter() }}/>
     <Block class="off-shift" span={Span { start: shift.end_quarter(), end: quarters_in_day }}/>

@@ -2,9 +2,13 @@
 import icons { Icon }
 import widgets/toasts
 import ../advice { tally }
-import ../calendar
 import ../desk { Desk }
-import ../state
+import ../state/advice_room
+import ../state/calendar
+import ../state/current
+import ../state/edits
+import ../state/planning
+import ../state/saving
 import ./seascape { Seascape }
 
 pub view Masthead() {
@@ -12,17 +16,17 @@ pub view Masthead() {
     <div class="words">
       <h1>"Jobs for the Weather Window"</h1>
       <p class="tally" role="status">
-        {tally(state.choices.size, state.backlog.size, state.worsening, state.dating)}
+        {tally(current.choices.size, current.backlog.size, current.worsening, current.dating)}
       </p>
-      is_warning = state.dating.warning() is not none
-      if is_warning or not state.backlog.is_empty() {
-        <div class="room" data-held={if is_warning { none } else { state.advice_when_grabbed }}>
+      is_warning = current.dating.warning() is not none
+      if is_warning or not current.backlog.is_empty() {
+        <div class="room" data-held={if is_warning { none } else { advice_room.held_for }}>
           <p
             class="advice"
             class.out-of-date={is_warning}
             role={if is_warning { "alert" } else { none }}
           >
-            {state.advised}
+            {planning.advised}
           </p>
         </div>
       }
@@ -32,8 +36,8 @@ pub view Masthead() {
         class="ghost icon"
         aria-label="Undo"
         data-tip="Undo"
-        disabled={not state.can_undo}
-        on.click={state.step_back()}
+        disabled={not saving.can_undo}
+        on.click={edits.undo()}
       >
         <Icon name={icons.undo_2}/>
       </button>
@@ -41,12 +45,16 @@ pub view Masthead() {
         class="ghost icon"
         aria-label="Redo"
         data-tip="Redo"
-        disabled={not state.can_redo}
-        on.click={state.step_forward()}
+        disabled={not saving.can_redo}
+        on.click={edits.redo()}
       >
         <Icon name={icons.redo_2}/>
       </button>
-      <button class="ghost" disabled={state.desk.is_sample(calendar.today)} on.click={start_over()}>
+      <button
+        class="ghost"
+        disabled={saving.desk.is_sample(calendar.today)}
+        on.click={start_over()}
+      >
         "Start over"
       </button>
     </div>
@@ -56,7 +64,7 @@ pub view Masthead() {
 
 fn start_over() {
   sample = Desk.sample(calendar.checked_today())
-  state.change(desk => desk = desk.replaced_by(sample))
-  state.set_worsening(0)
+  saving.change(desk => desk = desk.replaced_by(sample))
+  current.set_worsening(0)
   toasts.show("The sample day is back. Undo brings back yours.")
 }

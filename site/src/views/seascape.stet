@@ -1,9 +1,9 @@
 // A picture of the farm in the shift's average weather. It's only decoration.
-import ../state
+import ../state/current
 import ../weather { Measure }
 
 fn shift_average(measure: Measure) -> F64 {
-  (forecast, shift) = (state.setup.forecast, state.setup.shift)
+  (forecast, shift) = (current.setup.forecast, current.setup.shift)
   hours = forecast.hours[shift.start..shift.end]
   F64(hours.sum(weather => weather.of(measure).units)) / F64(hours.size) / 10.0
 }
@@ -20,7 +20,7 @@ pub view Seascape() {
     </g>
     <Turbine x={240} size={0.72} seconds={@seconds_a_turn * 0.97}/>
     <Turbine x={430} size={0.95} seconds={@seconds_a_turn}/>
-    if not state.choices.is_empty() { <Boat/> }
+    if not current.choices.is_empty() { <Boat/> }
     <Swell class="behind" height={@swell * 0.7} level={112}/>
     <Swell height={@swell} level={120}/>
   </svg>

@@ -5,7 +5,8 @@ import ../job { Boat, Days, MilesAcross, Skill, max_hands, min_hands }
 import ../margin { fits }
 import ../merge { merged_skills }
 import ../setup { Setup }
-import ../state
+import ../state/current
+import ../state/saving
 import ./boat_dialog { BoatDialog }
 import ./skill_chips { SkillChips }
 
@@ -15,7 +16,7 @@ pub view SetupPanels() {
 
 // On a narrow screen the panels are below the list, so this sums them up and leads to them.
 pub view SetupLink() {
-  setup = state.setup
+  setup = current.setup
 
   <a class="panel setup-link" href="#setup">
     <span>
@@ -28,16 +29,16 @@ pub view SetupLink() {
 view BoatPanel() {
   var editing: Size? = none
 
-  fn set_miles_across(miles: MilesAcross) { state.change(desk => desk.miles_across = miles) }
+  fn set_miles_across(miles: MilesAcross) { saving.change(desk => desk.miles_across = miles) }
 
   <section class="panel">
     <h2><Icon name={icons.ship}/>"Boat"</h2>
     <div class="boats" role="radiogroup" aria-label="Boat">
-      for position, boat in state.desk.fleet key position {
+      for position, boat in saving.desk.fleet key position {
         <BoatChoice position={position} boat={boat}/>
       }
     </div>
-    <button on.click={@editing = state.desk.chosen_boat}>
+    <button on.click={@editing = saving.desk.chosen_boat}>
       <Icon name={icons.sliders_horizontal}/>"Speed and limits"
     </button>
     if @editing is some(position) {
@@ -47,7 +48,7 @@ view BoatPanel() {
       "Miles across"
       <input
         inputmode="numeric"
-        value={state.desk.miles_across}
+        value={saving.desk.miles_across}
         on.change={set_miles_across(value)}
       />
     </label>
@@ -58,16 +59,16 @@ view BoatPanel() {
 }
 
 view BoatChoice(position: Size, boat: Boat) {
-  live with_this_boat = Setup { ..state.setup, boat }
-  live count = state.backlog.count(job => fits(job, @with_this_boat))
+  live with_this_boat = Setup { ..current.setup, boat }
+  live count = current.backlog.count(job => fits(job, @with_this_boat))
 
   <label class="boat">
     <input
       type="radio"
       name="boat"
       aria-label={boat.name}
-      checked={state.desk.chosen_boat == position}
-      on.change={state.change(desk => desk.chosen_boat = position)}
+      checked={saving.desk.chosen_boat == position}
+      on.change={saving.change(desk => desk.chosen_boat = position)}
     />
     <span>
       <strong>{boat.name}</strong>
@@ -78,20 +79,20 @@ view BoatChoice(position: Size, boat: Boat) {
 }
 
 view CrewPanel() {
-  crew = state.desk.crew
+  crew = saving.desk.crew
 
   <section class="panel">
     <h2><Icon name={icons.hard_hat}/>"Crew"</h2>
     <label class="inline">
       "Technicians"
-      <select value={Int(crew.hands)} on.change={state.change(desk => desk.crew.hands = value)}>
+      <select value={Int(crew.hands)} on.change={saving.change(desk => desk.crew.hands = value)}>
         for hands in min_hands..=max_hands { <option value="{hands}">{hands}</option> }
       </select>
     </label>
     <SkillChips
       legend="Skills aboard"
       skills={crew.skills}
-      on.pick={state.change(
+      on.pick={saving.change(
         desk => desk.crew.skills = merged_skills(crew.skills, value, desk.crew.skills)
       )}
     />
@@ -111,8 +112,8 @@ view HoldersField(skill: Skill) {
     {skill.label}
     <select
       aria-label="How many hold {skill.label}"
-      value={Int(state.desk.crew.holders.of(skill))}
-      on.change={state.change(desk => desk.crew.holders.set(skill, value))}
+      value={Int(saving.desk.crew.holders.of(skill))}
+      on.change={saving.change(desk => desk.crew.holders.set(skill, value))}
     >
       for count in 1..=max_hands { <option value="{count}">{count}</option> }
     </select>
@@ -122,16 +123,16 @@ view HoldersField(skill: Skill) {
 view ShiftPanel() {
   // Another tab may only just have moved the other end past this hour.
   fn set_start(hour: Int) {
-    state.change(desk => if hour < desk.shift.end { desk.shift.start = hour })
+    saving.change(desk => if hour < desk.shift.end { desk.shift.start = hour })
   }
 
   fn set_end(hour: Int) {
-    state.change(desk => if hour > desk.shift.start { desk.shift.end = hour })
+    saving.change(desk => if hour > desk.shift.start { desk.shift.end = hour })
   }
 
-  fn set_days(days: Days) { state.change(desk => desk.days_to_next = days) }
+  fn set_days(days: Days) { saving.change(desk => desk.days_to_next = days) }
 
-  shift = state.desk.shift
+  shift = saving.desk.shift
 
   <section class="panel">
     <h2><Icon name={icons.clock}/>"Shift"</h2>
@@ -151,7 +152,7 @@ view ShiftPanel() {
     </label>
     <label class="inline">
       "Days to next trip"
-      <input inputmode="numeric" value={state.desk.days_to_next} on.change={set_days(value)}/>
+      <input inputmode="numeric" value={saving.desk.days_to_next} on.change={set_days(value)}/>
     </label>
     <small>
       "A job saves what its fault would cost until then, less what's lost while the turbine is stopped for the work."

@@ -1,11 +1,11 @@
 // The forecast's date, on a page whose device is given a clock and a time zone.
 import clock { FakeClock }
 import test_tabs { BrowserTab, css, open_blank_tab, role, wait }
-import ./desk { Desk }
-import ./entry_helpers { Entry, enter, first_desk }
-import ./helpers { date_of, conditions_of, desk_for, job_with }
-import ./job { Job }
-import ./page_helpers {
+import ../desk { Desk }
+import ../entry_helpers { Entry, enter, first_desk }
+import ../helpers { conditions_of, date_of, desk_for, job_with }
+import ../job { Job }
+import ../page_helpers {
   advice_on, briefing_on, open_desk, open_job, pitch_motor, saved_desk, saved_text,
 }
 

@@ -1,37 +1,12 @@
-// Opening a save that this page didn't write. The older ones are written out by hand, so that they
-// don't change with the code.
-import test_tabs { BrowserTab, css, open_tab }
+// Desks that earlier versions saved. They're written out by hand, so that they don't change with
+// the code.
+import test_tabs { BrowserTab, css }
 import ./page_helpers {
   advice_on, briefing_on, charted, day_briefing_on, day_shows, is_day_of, listed, open_job,
-  open_saved, saved_text,
+  open_saved,
 }
 
 with test_tabs
-
-const as_sampled = "9 of 12 jobs fit tomorrow"
-
-test "a damaged save is owned up to" {
-  tab = open_tab("/")
-  expect tab.count(css(".alert")) == 0
-  tab.store(:local, "desk", `{"forecast":{"hours":[]}}`)
-  tab.reload()
-  expect tab.has_text(css(".alert"), "couldn't be read") and tab.is_visible(as_sampled)
-}
-
-// The proofs rely on these, and a save is the one way in for a desk that the code didn't make.
-test "a save is refused if it repeats an id, would reuse one, or has no such boat or shift" {
-  (good, bad) = each(
-    (`"id":2,`, `"id":1,`),
-    (`"next_id":13`, `"next_id":12`),
-    (`"chosen_boat":0`, `"chosen_boat":3`),
-    (`"end":20`, `"end":25`),
-  )
-  tab = open_tab("/")
-  tab.click("Settled")
-  tab.store(:local, "desk", saved_text(tab).replace(good, bad))
-  tab.reload()
-  expect tab.has_text(css(".alert"), "couldn't be read") and tab.is_visible(as_sampled)
-}
 
 // This is in the layout of saved/0001, which had no date. The wind is drawn up to 12 m/s at 08:00.
 fn undated_save() -> Text {

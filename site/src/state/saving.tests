@@ -1,6 +1,6 @@
-import test_tabs { open_tab, role }
-import ./helpers { conditions_of, desk_for }
-import ./page_helpers { open_desk, save_new_job, slider }
+import test_tabs { css, open_tab, role }
+import ../helpers { conditions_of, desk_for }
+import ../page_helpers { open_desk, save_new_job, saved_text, slider }
 
 with test_tabs
 
@@ -71,4 +71,27 @@ test "changes and Undo go on working while nothing can be saved, and the page sa
   expect tab.is_visible(when_settled) and tab.has_text(role(:alert), "couldn't be saved")
   tab.click("Redo")
   expect tab.is_visible("12 of 12 jobs fit tomorrow")
+}
+
+test "a damaged save is owned up to" {
+  tab = open_tab("/")
+  expect tab.count(css(".alert")) == 0
+  tab.store(:local, "desk", `{"forecast":{"hours":[]}}`)
+  tab.reload()
+  expect tab.has_text(css(".alert"), "couldn't be read") and tab.is_visible(as_sampled)
+}
+
+// The proofs rely on these, and a save is the one way in for a desk that the code didn't make.
+test "a save is refused if it repeats an id, would reuse one, or has no such boat or shift" {
+  (good, bad) = each(
+    (`"id":2,`, `"id":1,`),
+    (`"next_id":13`, `"next_id":12`),
+    (`"chosen_boat":0`, `"chosen_boat":3`),
+    (`"end":20`, `"end":25`),
+  )
+  tab = open_tab("/")
+  tab.click("Settled")
+  tab.store(:local, "desk", saved_text(tab).replace(good, bad))
+  tab.reload()
+  expect tab.has_text(css(".alert"), "couldn't be read") and tab.is_visible(as_sampled)
 }
