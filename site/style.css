@@ -47,6 +47,13 @@ html, body { background: var(--paper); font-variant-numeric: tabular-nums }
 .panel { background: var(--panel); border: 1px solid var(--rule); border-radius: 12px }
 .panel h2 { margin: 0; font-size: 15px; font-weight: 650 }
 
+/* A dialog may be drawn inside a panel, but keeps the look's own small text. */
+:where(.panel small:not(dialog *)), .fine-print { font-size: 12px; color: var(--muted-foreground) }
+:where(.panel) :is(ol, ul) { margin: 0; padding: 0; list-style: none }
+
+.alarm { color: var(--alarm) }
+.worse { color: var(--worse) }
+
 /* A row of the board. */
 .track {
   display: grid;
@@ -55,6 +62,8 @@ html, body { background: var(--paper); font-variant-numeric: tabular-nums }
   align-items: center;
   padding-inline: 16px;
 }
+
+.figures { display: grid; justify-items: end; gap: 1px }
 
 /* An activity's name, after a dot of its color. */
 .activity { display: flex; align-items: center; gap: 8px }

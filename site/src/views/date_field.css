@@ -2,7 +2,6 @@
 .date label { display: flex; align-items: center; gap: 10px; margin: 0 }
 .date input { width: auto }
 .date-name { font-weight: 600 }
-.alarm { color: var(--alarm) }
 
 @media (width < 820px) {
   .date { padding-inline: 12px }

@@ -1,19 +1,10 @@
-.panel { overflow: clip; border-color: color-mix(in srgb, var(--primary) 55%, var(--rule)) }
-
-/* The slider sticks to the top of the window, and mustn't cover the control that gets the focus. */
-.panel button { scroll-margin-top: 8rem }
-
-header { padding-block: 12px 8px }
-small, .figures-title { font-size: 12px; color: var(--muted-foreground) }
-.figures-title { text-align: end }
-.no-day { margin: 0; padding: 28px 16px; text-align: center; color: var(--muted-foreground) }
+.day-panel { border-color: color-mix(in srgb, var(--primary) 55%, var(--rule)) }
 
 /* It's about as tall as the day that it waits for, so that the lists don't jump. */
 .planning { display: flex; align-items: center; justify-content: center; gap: 10px; min-height: 27rem }
 
-ol { margin: 0; padding: 0; list-style: none }
 li { margin: 0 }
-.boat-lane, .teams li, .calls, footer { border-top: 1px solid var(--rule) }
+.boat-lane, .teams li, .calls { border-top: 1px solid var(--rule) }
 .boat-lane { background: color-mix(in srgb, var(--primary) 5%, transparent) }
 
 .name { display: flex; align-items: center; gap: 10px; min-width: 0; padding-block: 7px; overflow-wrap: anywhere }
@@ -21,13 +12,11 @@ li { margin: 0 }
 .name strong { font-weight: 600 }
 .name small { display: block }
 
-.figures { display: grid; justify-items: end; gap: 1px; white-space: nowrap }
+.figures { white-space: nowrap }
 .day-saved { font-size: 17px }
 .chance strong { color: var(--foreground) }
-.alarm { color: var(--alarm); font-weight: 550 }
+.in-hand.alarm { font-weight: 550 }
 
-.afloat { height: 0; border-top: 2px dotted var(--muted-foreground) }
-.leg { background: var(--activity); border-inline: 0.5px solid var(--panel); border-radius: 4px }
 .latest { height: calc(var(--block-height, 20px) + 8px); border-left: 2px solid var(--foreground) }
 
 .calls { columns: 22rem; padding: 10px 16px; font-size: 13px }
@@ -43,18 +32,11 @@ li { margin: 0 }
 
 .calls strong { margin-inline-end: 0.3em }
 
-footer {
-  display: flex;
-  flex-wrap: wrap;
-  align-items: center;
-  gap: 8px 14px;
-  padding: 10px 16px;
-}
-
-footer small { flex: 1 1 20rem }
+.day-notes { column-gap: 14px }
+.day-notes small { flex: 1 1 20rem }
 .too-many { flex: 1 0 100%; margin: 0; font-size: 13px; color: var(--worse) }
 
 @media (width < 820px) {
   .boat-lane, .teams li { grid-template-rows: auto 28px; padding-bottom: 8px }
-  .calls, footer { padding-inline: 12px }
+  .calls, .day-notes { padding-inline: 12px }
 }

@@ -13,17 +13,14 @@ import ../state/current
 import ../state/planning
 import ../voyage { Team, Voyage }
 import ./copying { copy_briefing }
-import ./lane { Block, HourAxis, Lane, StageBlocks }
+import ./lane { Block, Lane, StageBlocks }
+import ./lane_panel { LanePanel, NoRows, PanelFooter }
 import ./margins { MarginBadge, SailingWarning }
 
 pub view DayPanel() {
-  <section class="panel" id="day" aria-label="The day">
-    <header class="track">
-      <h2>"The day"</h2><HourAxis/>
-      <span class="figures-title">
-        if planning.proposal is not none { "Energy saved" }
-      </span>
-    </header>
+  figures = if planning.proposal is none { "" } else { "Energy saved" }
+
+  <LanePanel id="day" class="day-panel" title="The day" figures={figures}>
     if planning.proposal is some(proposal) {
       <BoatLane proposal={proposal}/>
       <ol class="teams">
@@ -36,14 +33,14 @@ pub view DayPanel() {
     } else {
       why = why_no_voyage(current.choices)
       if why == :still_planning {
-        <p class="no-day planning" role="status">
+        <NoRows class="no-day planning" role="status">
           <span class="spinner"></span>{why.in_the_panel()}
-        </p>
+        </NoRows>
       } else {
-        <p class="no-day">{why.in_the_panel()}</p>
+        <NoRows class="no-day">{why.in_the_panel()}</NoRows>
       }
     }
-  </section>
+  </LanePanel>
 }
 
 view BoatLane(proposal: Proposal) {
@@ -134,7 +131,7 @@ view Calls(voyage: Voyage) {
 }
 
 view Notes(voyage: Voyage) {
-  <footer>
+  <PanelFooter class="day-notes">
     if has_too_many(current.choices) {
       <p class="too-many">
         "More than {max_candidates} jobs could be in the day, and only the first {max_candidates} count. Leave some out to let others in."
@@ -151,5 +148,5 @@ view Notes(voyage: Voyage) {
       <Icon name={icons.clipboard_list}/>"Copy the day's briefing"
     </button>
     <small>"Upright lines mark the last chances to leave. {about_last_chances}"</small>
-  </footer>
+  </PanelFooter>
 }

@@ -16,7 +16,6 @@
 .measure { display: flex; align-items: center; gap: 10px }
 .measure :global(svg) { width: 26px; height: 22px; color: var(--primary-text) }
 .measure small { display: block }
-small { font-size: 12px; color: var(--muted-foreground) }
 small strong { color: var(--foreground) }
 .peak, .limit { text-align: end; white-space: nowrap }
 
@@ -37,7 +36,6 @@ small strong { color: var(--foreground) }
 .bar { position: absolute; inset: auto 1px 0; border-radius: 2px 2px 0 0 }
 .bar.entered { background: var(--bar) }
 .bar.raised { background: color-mix(in srgb, var(--worse) 70%, transparent) }
-.worse { color: var(--worse) }
 
 .value {
   position: absolute;
@@ -52,7 +50,7 @@ small strong { color: var(--foreground) }
 
 .hours { padding-block: 3px }
 
-.windows { margin: 0; padding: 0; list-style: none; --block-height: 8px }
+.windows { --block-height: 8px }
 .windows li { margin: 0; line-height: 17px }
 .window { border-radius: 4px; background: var(--activity) }
 

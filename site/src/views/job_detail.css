@@ -1,8 +1,5 @@
 .detail { padding-block: 4px 14px; border-top: 1px dashed var(--rule); --block-height: 14px }
-small { font-size: 12px; color: var(--muted-foreground) }
-.alarm { color: var(--alarm) }
 
-.stages { margin: 0; padding: 0; list-style: none }
 .stages li { margin: 0 }
 
 .stage-name {

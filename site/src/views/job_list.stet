@@ -10,49 +10,42 @@ import ../state/current
 import ./job_detail { RuledOutDetail, TripDetail }
 import ./job_editor
 import ./job_row { JobRow }
-import ./lane { Block, HourAxis, TripBlocks }
+import ./lane { Block, TripBlocks }
+import ./lane_panel { LanePanel, NoRows, PanelFooter }
 import ./margins { SailingWarning }
 
 pub view JobList() {
-  <section class="panel" id="fits" aria-label="Jobs that fit">
-    <Heading title="Jobs that fit" figures="Energy saved"/>
+  <LanePanel id="fits" title="Jobs that fit" figures="Energy saved">
     if current.backlog.is_empty() {
-      <p class="nothing">"The backlog is empty. Add a job to see whether it fits."</p>
+      <NoRows>"The backlog is empty. Add a job to see whether it fits."</NoRows>
     } else if current.choices.is_empty() {
-      <p class="nothing">"Nothing fits. The boat stays in harbor."</p>
+      <NoRows>"Nothing fits. The boat stays in harbor."</NoRows>
     }
     <ol>
       for i, choice in current.choices key choice.job.id {
         <ChosenJob rank={i + 1} choice={choice}/>
       }
     </ol>
-    <footer>
+    <PanelFooter>
       <button class="small" on.click={job_editor.open_new()}>
         <Icon name={icons.plus}/>"Add a job"
       </button>
       <small>
         "Here each job is judged as a trip of its own. Striped stages can pause, and dots are waiting."
       </small>
-    </footer>
-  </section>
+    </PanelFooter>
+  </LanePanel>
   <LeftOffJobs id="lost" title="Lost at {current.worsening}% worse" jobs={current.lost}/>
   <LeftOffJobs id="left-off" title="Jobs that don't fit" jobs={current.left_off}/>
 }
 
-view Heading(title: Str, figures: Str) {
-  <header class="track">
-    <h2>{title}</h2><HourAxis/><span class="figures-title">{figures}</span>
-  </header>
-}
-
 view LeftOffJobs(id: HtmlName, title: Str, jobs: [Job]) {
   if not jobs.is_empty() {
-    <section class="panel" id={id} aria-label={title}>
-      <Heading title={title} figures="Energy missed"/>
+    <LanePanel id={id} class="left-off-panel" title={title} figures="Energy missed">
       <ul>
         for job in jobs { <LeftOffJob job={job}/> }
       </ul>
-    </section>
+    </LanePanel>
   }
 }
 
@@ -86,7 +79,7 @@ view LeftOffJob(job: Job) {
   live reason = reason_for(@obstacle, job, current.setup)
 
   <JobRow job={job} rank={none} kwh={job.kwh_saved(current.setup.days_to_next)}>
-    view subtitle() { <span class="reason">{@reason.headline}</span> }
+    view subtitle() { <span class="reason alarm">{@reason.headline}</span> }
     view blocks() {
       if @obstacle is :weather(trip) {
         <TripBlocks stages={current.setup.trip(job)} bookings={trip.bookings}/>

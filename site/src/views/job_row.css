@@ -4,7 +4,7 @@
 .summary { width: 100%; border-radius: 0; text-align: start; cursor: pointer; outline-offset: -2px }
 
 .job-name { display: flex; align-items: center; gap: 10px; padding-block: 8px; min-width: 0; overflow-wrap: anywhere }
-.job-name small { display: block; font-size: 12px; color: var(--muted-foreground) }
+.job-name small { display: block }
 .title { font-weight: 600 }
 .job-name .badge { margin-inline-start: 6px; padding-block: 0; font-size: 11px; line-height: 16px }
 
@@ -25,8 +25,6 @@
 
 .chevron { flex: none; margin-inline-start: auto; color: var(--muted-foreground) }
 .open .chevron { rotate: 180deg }
-
-.figures { display: grid; justify-items: end; gap: 1px }
 
 .unranked .title { font-weight: 500 }
 .unranked .saved { font-weight: 400; color: var(--muted-foreground) }

@@ -8,10 +8,11 @@
 
 .block { position: absolute; top: 50%; height: var(--block-height, 20px); translate: 0 -50% }
 .off-shift { height: 100%; background: var(--night) }
-.at-sea { height: 0; border-top: 2px dotted var(--muted-foreground) }
-.at-sea, .stage { transition: left 0.18s, width 0.18s }
 
-.stage { background: var(--activity); border-inline: 0.5px solid var(--panel); border-radius: 4px }
+/* A job's blocks slide to their new times. The day's `afloat` and `leg` look the same, but jump. */
+.at-sea, .afloat { height: 0; border-top: 2px dotted var(--muted-foreground) }
+.stage, .leg { background: var(--activity); border-inline: 0.5px solid var(--panel); border-radius: 4px }
+.at-sea, .stage { transition: left 0.18s, width 0.18s }
 
 /* Stripes mark a stage that can be paused. */
 .stage.can-pause {

@@ -3,7 +3,7 @@ aside { display: grid; gap: 12px; align-content: start }
 .panel { display: grid; gap: 10px; align-content: start; padding: 14px }
 h2 { display: flex; align-items: center; gap: 8px }
 h2 :global(svg) { color: var(--primary-text) }
-small { display: block; font-size: 12px; font-weight: 400; color: var(--muted-foreground) }
+small { display: block; font-weight: 400 }
 
 .boats { display: grid; gap: 6px }
 

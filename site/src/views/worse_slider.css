@@ -6,7 +6,7 @@
   box-shadow: 0 4px 14px -8px #0c2b4066;
 }
 
-small { display: block; font-size: 12px; color: var(--muted-foreground) }
+small { display: block }
 
 .slider { display: grid }
 .slider input { width: 100%; height: 18px; min-height: 0; margin: 0; padding: 0 }
@@ -27,7 +27,6 @@ small { display: block; font-size: 12px; color: var(--muted-foreground) }
 
 .reading { text-align: end }
 .reading strong { font-size: 17px }
-.worse { color: var(--worse) }
 
 @media (width < 820px) {
   .question small { display: none }
