@@ -1,128 +1,134 @@
 # Jobs for the Weather Window
 
-A page for the lead of an offshore wind farm's technicians. It narrows the maintenance backlog to the jobs that the crew can start, finish and get home from within a day's forecast, ranks them by the energy that they save, and plans the one trip of up to four jobs that saves the most. It has no server, and keeps what's entered in the browser. The farm, its jobs, the boats and their limits are made up, so don't go to sea on them.
+This page is for the lead of an offshore wind farm's technicians. She enters a day's forecast, her boat and her crew. The page lists the maintenance jobs that the crew can start, finish and get home from, and ranks them by the energy that they save. It then plans *the day*, which is the one trip of up to four jobs that saves the most.
 
-It's written in Stet, whose pages are experimental. This one has only been tried in Chromium.
+It has no server, and keeps what she enters in the browser. The farm, its jobs, the boats and their limits are made up, so don't go to sea on them. It's written in Stet, whose pages are experimental, and it has only been tried in Chromium.
 
-    stet run --watch    # serves it at http://127.0.0.1:8080, and needs Node 22.15 or later
-    stet test
-    stet prove
-    stet release        # writes the site to site/dist
+## Plan a day
 
-## The owner's decisions
+You need Stet, and Node 22.15 or later. Run this in the project's folder, and open http://127.0.0.1:8080.
 
-1. **A crew is never on a turbine when it couldn't leave.** The limits for leaving hold from the end of climbing aboard to the end of leaving, whether the crew works or waits, on top of each stage's own limits and the boat's. The climb keeps only its own and the boat's, and the crew may wait in the boat before it.
-2. **A forecast is for a date,** by the device's own calendar. Once that has passed, a warning takes the place of the advice and heads any briefing, even in a page that was left open. The lists are still shown. A desk that was saved without a date has such a warning until it's given one. The date changes no plan, so **hours of today that have already gone are not ruled out.**
-3. **No slack is required, but the crew is told what it has.** An opened job and its briefing give the last chance to leave, and how long that is after the plan starts leaving. It's the latest that the crew, having stayed aboard, could start leaving and still get home under all the rules, with the slider applied. A crew that waits anyway still works in the calmer hour.
-4. **The plan that's shown is the shortest,** and not the sturdiest. Its row warns if its sailing time gives out before the job does.
-5. **The energy sum keeps its 4 MW, and doesn't count waiting** as time that the turbine is stopped.
+    stet run --watch
 
-## The day
+A first visit shows the sample desk, with four technicians in the Catamaran and the forecast *Closing window*. If you've been here before, *Start over* brings it back.
 
-The day is one trip, in which the boat drops off and fetches teams for up to four jobs.
+1. **Read the day.** The top says "9 of 12 jobs fit tomorrow". The day resets the converter and swaps the pitch motor, from 06:00 to 17:00, and saves 976 MWh. It's marked "Fragile · to +0%", so it only fits if the weather is no worse than forecast.
+2. **Ask what happens if it's worse.** Move the slider to +10%. The day is now the converter, the leak and the slip ring. It saves 845 MWh from 06:15 to 14:00, and is "Fair · to +16%".
+3. **Change the forecast and the boat.** Move the slider back, and choose *Easing swell* and *Heavy SWATH*. Eleven jobs fit, and the day saves 976 MWh from 08:00 to 19:45.
+4. **Tell the crew.** *Copy the day's briefing* copies the boat's calls, and each team's stages and last chance to leave.
 
-- The boat sails once, inside the shift and its sailing limits until it's home, and may wait. Each job keeps every rule that it has alone, its team's way off included.
-- Only climbing and leaving need the boat at the turbine, and it makes one transfer at a time.
-- **Hops are estimates.** The page has no map, so a hop between turbines is the difference in their miles from harbor, plus the *miles across*, rounded up like a passage.
-- A team is out from the start of its climb to the end of its leaving, and may then take another job. Teams that are out together never need more technicians than the crew has, and no more of them need a skill than there are people who hold it.
-- **The page doesn't know who holds two skills.** If the only electrician is also the only rigger, it may still plan two teams at once that each need one of those.
-- No two jobs are at one turbine, going by its name, whatever the capitals.
-- The candidates are the listed jobs that save something and aren't marked *Leave out*. Only the first twenty count.
-- The day is the safe one that saves the most, with the slider applied. Ties go to the least time at sea, and a day of one job has that job's own plan.
-- A team's last chance is the latest that it could start leaving, with the boat then fetching the others who are out at its planned leaving, in their planned order, and getting home under all the rules. Jobs not yet begun would be given up.
-
-Where the owner left a choice, these were decided:
-
-- Of the sets of jobs that tie on energy and time at sea, the day takes the one with the higher-ranked jobs. Of that set's trips that tie, it takes the one that stands the worst weather.
-- In a day of several jobs, a team works as early as it can and then waits to be fetched, and the boat hops as soon as a transfer ends.
-- A count may be more than the crew's size. It's kept while its skill is unticked.
-- **Some days take a moment to find,** as when many candidates save exactly the same. The page then says that it's working the day out, and shows none until it has, which took up to four seconds on the hardest desks that were tried. It never settles for a worse day, or leaves an older one showing.
-
-## Typing and pasting the forecast
-
-- A wind or a wave height may have any number of decimals, after a point or a comma. A comma never separates thousands or columns, so 1,300 is 1.3, and a cell with two marks is refused. It may have an exponent, as in 7.46E+00.
-- It's rounded to one decimal, which is what's shown, saved and planned by. A number that's exactly a tenth, however it's written, is kept as that tenth.
-- The ranges are 0 to 60 m/s and 0 to 20 m, going by the number as it was given, so 60.01 and -0.01 are refused. So is a blank or a word.
-- A paste is taken whole or not at all, changes no cell outside it, and is one step for Undo. A refusal names the first bad cell's hour and column, going along each row in turn, and says what it needs.
-- Any way of closing the sheet, such as a click or a tap outside it, does what *Done* does. It keeps a good number and closes, or stays open with her text and the refusal. Escape in a cell gives up that edit. Going to another cell drops a bad number, and the sheet says so until the next entry.
-
-The owner didn't say which way to round. **Numbers are rounded up,** and not to the nearest tenth, because the spec keeps every stage within its limits. Waves of 1.44 m are over a limit of 1.4 m, and would pass it if they became 1.4. Every digit counts, so even a spreadsheet's 1.4000000000000001 becomes 1.5. The slider raises the rounded number.
-
-## Using it
-
-1. **Enter the forecast.** Drag over the wind and wave bars, or choose *Type or paste* for numbers from a spreadsheet, which are rounded up to one decimal. There are four samples to play with. A first visit, *Start over* and choosing a sample set its date to tomorrow. Drawing, typing and pasting leave the date alone, so change it by the chart. A date that's typed is one step for Undo, and it can't be left blank. If you leave one that's unfinished or doesn't exist, a notice gives the date that stands, which is the last real one that the field held.
-2. **Choose the boat, the crew's skills and the shift.** *Speed and limits* has each boat's limits for sailing, climbing aboard, lifting, working inside and outside, and leaving. The miles across go with the boat, and each skill aboard has its count.
-3. **Read the day.** It has a lane for the boat and for each team, the boat's calls, each team's last chance, and one briefing to copy. Its jobs are marked in the list.
-4. **Read the list.** Open a job to see its stages against the bad hours, slide its sailing time, read its last chance to leave, copy a briefing, or mark it *Leave out*. On its stages of work, the red hours include those with no way off. A job that doesn't fit shows where its best attempt gets stuck.
-5. **Ask what happens if it's worse.** The slider raises every hour's wind and waves by up to 50%. A job is *fragile* if 10% would rule it out, and *sturdy* if it survives 25%. If the sailing time that's shown gives out sooner than the job, its row says so. The day is graded in the same way, for its jobs in one trip, and if it's fragile the advice adds the best day at +10%.
-
-Jobs can be added, edited and removed, and Undo takes back the changes made since the page was opened, up to 200. Escape asks before it discards a form that's been changed, whether or not it could be saved, but Cancel and a reload don't. What a form won't take stays in its field as it was typed, and Save says why below it.
-
-A turbine's name may have up to 24 characters, a job's 60, a stage's 40 and a boat's 24. A longer one is never cut: it stays in its field, and Save refuses it with a message that gives the limit. Spaces at either end are trimmed and don't count, and a letter with its accents counts as one.
-
-Tabs share what's entered, and each saves only what was changed in it. If two change the same thing, the later save wins, and a job's list of stages counts as one thing. A change in another tab clears this one's Undo.
-
-## The rules
-
-From [the spec](SPEC.md):
-
-- Every stage, including the trip home, stays within its own weather limits for its whole duration.
-- A stage that can't be interrupted is never split across a bad hour.
-- Making the forecast worse never adds a job to the list.
-
-From the owner's decisions:
-
-- No plan that the page shows has the crew on a turbine in weather in which it couldn't leave, and every job that has a safe plan is listed. No stuck attempt is drawn with the crew working or waiting aboard in such weather either.
-- A forecast whose date has passed is never advised on, or copied into a briefing without a warning.
-- Every day that's shown is safe: nobody, the boat included, is needed in two places at once, and every team always has a way off.
-- No safe day of the candidates saves more.
-- With twenty candidates or fewer, making the forecast worse never raises what the day saves.
-
-Where those are silent, these were decided:
-
-- **In the lists, each job is judged as a trip of its own.** Only the day says that several fit into one. A job's own times may not be those that it has in the day, so its briefing says, directly under its heading, that they're for a trip of its own. So does an opened job that shows a plan, if it's in a day of several jobs.
-- **The boat stands by.** The crew may wait between stages, or in one that can pause, but the boat's sailing limits hold from departure until it's home.
-- A sailing time that doesn't work shows the attempt that gets furthest, which may wait in the boat for a later spell. If it ends because the crew would have no way off, the opened job says so, and from when. Its row does too, unless the stage that it's stuck at had no room anyway.
-- A row says "Runs out of shift" if the shift ends before its attempt's next stage could, and the rest of the forecast wouldn't have stopped it. That's when a later *Home by* would make it fit, even with a wait, or when the weather would let the crew go straight on until the forecast ends at midnight.
-- A first visit saves the sample desk, so that its date doesn't move on at the next visit. A date's year is only given when it isn't this one.
-- The forecast is one day of 24 hours, with one wind speed and one wave height for each. Weather that's exactly at a limit is within it. Plans are in quarter hours, and passages are rounded up. Climbing aboard and leaving take half an hour each.
-- A crew can do a job if it has enough people, and each skill is aboard.
-- The plan that's shown has the least time at sea. Of those that tie, it's the one that stays furthest inside its limits, going by its closest call in thousandths of the limit. That counts the limits for leaving over the whole stay. So a crew that has to wait anyway may do its waiting first, and the work in a calmer hour. A job's margin is for the job, and reaching it may take another sailing time. A sailing time's margin supposes that the crew moves its stages to suit the weather once it's out.
-- A job saves what its fault would cost until the next trip, less what's lost while the turbine is stopped for the transfers and the work. A healthy turbine is taken to average 4 MW, whatever the forecast, so the slider never reorders the list. A job that costs more than it saves is still listed, but isn't recommended.
+For your own day, drag over the wind and wave bars or choose *Type or paste*, and set the date by the chart. Then set the crew and the shift, and each boat's *Speed and limits*. Jobs can be added, edited and removed. Open one to see its stages against the bad hours, slide its sailing time, copy its own briefing, or mark it *Leave out*.
 
 ## What's proved, and what's only tested
 
-The middle column is proved for every backlog, boat, crew, shift and forecast. **The proofs cover the calculations, and not the page.** It's only tested that the page hands them what was entered, and prints and draws their answers correctly. Most proofs also assume that the calculation finishes without an error.
+The calculations are proved for every backlog, boat, crew, shift and forecast. **The page itself is only tested:** that it hands them what was entered, and prints and draws their answers correctly. Most proofs also assume that the calculation finishes without an error. The terms here are defined in [the rules](#the-rules).
 
-Most of the proved rules are stated in [promises.stet](site/src/promises.stet), [day_promises.stet](site/src/day_promises.stet), [shortlist.stet](site/src/shortlist.stet) and [typed_weather.stet](site/src/typed_weather.stet). What makes a plan safe is in [plan.stet](site/src/plan.stet), and a day in [voyage.stet](site/src/voyage.stet).
+- **Safety.** It's proved that every listed plan does its stages in order, each with its full time and within its limits, inside the shift. No stage that can't pause is split, the boat is never out beyond its limits, and the crew always has a way off.
+- **The lists.** It's proved that a job is listed just when the crew can do it and it has a safe plan, and that each job is in exactly one list, the right one. The jobs that fit are in the right order. The order of the other two lists, the rounding to MWh, and the counts beside the boats and the slider are only tested.
+- **The plan that's shown.** It's proved that no safe plan is shorter, and that none as short has more room under its limits. Which is taken if they tie on both, and what's named as the closest call, are only tested.
+- **Worse weather.** It's proved that the slider raises every hour by its full percentage and changes nothing else, and that its rounding never moves the weather across a limit. It never reorders the list. Neither it nor any other change that lowers no hour's wind or waves adds a job. Every margin and grade is exact, though it may be for another plan than the one that's shown. When a row or the day shows its warning is only tested.
+- **A safe day.** It's proved that each of the day's jobs is as safe as it would be alone, that they're at different turbines, and that the boat has time for each estimated hop. The teams that are out never need more technicians or holders of a skill than the crew has, though one person with two skills may be counted twice. That a team has time for its work is checked on every call. Ignoring capitals in a turbine's name, and the boat's legs between its calls, are only tested.
+- **The best day.** It's proved that there's a day whenever there's a candidate, that no safe day of the candidates saves more, and that none which ties is shorter. A day of one job has its row's plan, and a fragile day comes with the best one at +10%, if there is one. Worse weather never raises what it saves, unless the calmer weather had more than twenty jobs that could be candidates. The other ties, why there's no day, the note about twenty, and that an older day is never shown are only tested.
+- **Last chances.** It's proved that a crew or a team could start leaving at any time from the planned one up to its last chance, and at none later. The time in hand is only tested.
+- **An opened job.** It's proved that it has the row's plan at the row's sailing time, and that it draws a safe plan at just the green times. At any other time, the crew is never drawn working or waiting aboard with no way off. Its briefing says that its times are its own. The red hours, and when the page says the same, are only tested.
+- **A job that doesn't fit.** It's proved that a skill, the crew's size or the shift's length really falls short if it's blamed, and that the weather is only blamed when none does. If an opened job's attempt is cut short for want of a way off, there really is none then. If an attempt is judged to run out of shift, and what's left of it would fit before midnight, a shift until midnight has a safe plan that sails then. The rest of what's blamed, which attempt a row shows, and that the crew has a way off in that one are only tested.
+- **The date.** It's proved that there's a warning just when the forecast has no date or a past one. The advice is then that warning alone, and every briefing begins with it. The date has no say in the list. Reading today from the device, noticing midnight, and setting and naming the date are only tested.
+- **Typed numbers.** It's proved that a wind or a wave height, once read, is taken just when it's in range, and is rounded up to a tenth. With the slider at 0, that never moves the weather across a limit. Reading the text, refusals and pasting are only tested.
+- **What's entered.** It's proved that the list is for the desk as it stands, with any line that's being drawn and the slider. A line changes only its own measure, in the hours that it crosses. Changing one job leaves the others alone, and no two share an id. The pointer, the forms, saving, Undo, two tabs, and that an id is never used again are only tested.
 
-| About | Proved | Only tested |
-|-|-|-|
-| The spec | Its three rules hold of the list. No job is added by the slider, or by any change to the forecast that lowers no hour's wind or waves. | |
-| A listed trip | It sails out, climbs aboard, does the work in order, leaves and sails home, inside the shift. Each transfer gets half an hour, and each passage its time at the boat's speed, rounded up. The boat is never out beyond its sailing limits, even while it waits. From the end of the climb to the end of leaving, the weather is always within the limits for leaving. | |
-| The lists | If the crew can do a job and any safe plan in quarter hours exists, it's listed. Each job is in exactly one of the three lists, once, and it's *lost* exactly when it would fit without the slider but doesn't with it. | The counts beside the boats and the slider |
-| The ranking | The jobs that fit are in order of energy saved, by the sum above, and ties keep the backlog's order. The slider never reorders them. | The order of the other two lists, and rounding to MWh |
-| The plan that's shown | No safe plan has less time at sea, and none that ties has more room under its limits, counting those for leaving over the whole stay. | Which is taken if they tie on both, and the hour and activity that are named as the closest call |
-| The slider | It raises every hour's wind and waves by its full percentage, and changes nothing else. Rounding up, and stopping at the top of the scale, never move the weather to the other side of a limit. | |
-| Margins | A job's margin is the last position of the slider at which it has some safe plan. A sailing time's is the last at which some safe plan sails then. **That needn't be the plan that's shown,** whose own times may give out much sooner, and the same goes for the day. A job is *fragile* if 10% worse rules it out, and *sturdy* if it survives 25%. | When a row shows its warning |
-| A safe day | It has up to four jobs, at different turbines, in one trip. Each keeps every rule of a listed trip, its way off included. The boat has time for the estimated hop between any two transfers. The teams that are out never need more technicians than the crew has, or more holders of any one skill, though one person with two skills may be counted twice. That a team has time for its work is checked on every call, as the work is booked. | That names which differ only in capitals are one turbine, and the boat's legs between its calls |
-| Which day | The candidates are the first twenty listed jobs that save something and aren't left out. There's a day whenever there's a candidate. No safe day of them saves more, and none that ties has less time at sea. A day of one job has its row's plan. Worse weather never raises what it saves, unless more than twenty jobs could have been candidates in the calmer weather. | The other ties, why there's no day, the note about twenty, and that a day which took a moment to find is only shown if nothing has changed meanwhile |
-| The day's margins | Its margin is the last position of the slider at which its jobs fit into one trip, in any order. Its sailing time's is the last at which they do from that time. The grades mean what they do for a job. A fragile day comes with the best one at +10%, if there is one. | The words of the advice, and when the day shows its warning |
-| A team's last chance | The team could start leaving at any time from the planned one up to its last chance, and no later. The boat could then fetch the others who are out at the team's planned leaving, in their planned order, and get home. **That leaves out teams that are dropped off later,** whose jobs would be given up. | The time in hand, and the words of the day's briefing |
-| An opened job | At its row's sailing time, it has the row's plan. At any time that has a safe plan, it has one that sails then, and the stages that it draws are that plan's. The green times are exactly those. Even at a time that doesn't work, the crew is never shown working or waiting aboard with no way off. Its briefing says, directly under its heading, that its times are for a trip of its own. | The other words of the briefing, the verdict, when the page says that the times aren't the day's, and the red hours |
-| The last chance to leave | Having stayed aboard, the crew could start leaving at any time from the planned one up to its last chance, and get home within the limits and the shift. At any later time it couldn't. | The time in hand |
-| The date | There's a warning exactly when the forecast has no date, or one before today. The advice is then that warning and nothing else, and a briefing, for a job or the day, begins with it. The date has no say in the list. | Reading today from the device, noticing midnight, what sets the date, and how it's named |
-| A job that doesn't fit | If a skill, the crew's size or the shift is blamed, it really falls short. The weather is only blamed when none of them does. If an opened job's attempt is cut short for want of a way off, the weather then really is over the limits for leaving. When an attempt is judged only to run out of shift, and what's left of it would take no longer than until midnight, a shift until midnight has a safe plan that sails then. | Which stuck attempt its row shows, that the crew has a way off in that one, the rest of the rule for "Runs out of shift", and the reason's words |
-| A typed or pasted number | Once it's been read, it's taken exactly when it's in range before rounding, and is rounded up to a tenth. An exact tenth is kept. With the slider at 0, rounding never moves the weather to the other side of a limit. Above 0, it may rule out an hour that the number as given would pass. | Reading the text as a number, with its point or comma. Refusals, and that a paste is taken whole and changes only its own cells |
-| What's entered | The list is for the desk's backlog, chosen boat, crew, shift and miles across, in its forecast or the line that's being drawn, with the slider applied. A line changes only its own measure, in the hours that it crosses. Adding, editing, marking or removing a job leaves the others alone, and no two jobs share an id. | The pointer, pasting, the forms, saving, Undo, merging two tabs' changes, and that an id is never used again |
+All other words of the advice, the reasons and the briefings are only tested. The tests read back figures that were worked out by hand, and compare the page with the rules on generated choices. They also compare the sailing times and the day with slow models. The example above is one of them.
 
-No proof is about state.stet, calendar.stet or a view. One test compares the page with the rules over generated choices of sample forecast, boat, slider and sailing time, and others read back figures that were worked out by hand. The owner's cases for the way off, the date, the day, pasted numbers, typing that mustn't be lost, long names and the phone's buttons are page tests. Others try each way of leaving a cell in the sheet, and Escape and a long paste in each text field of each form. The sailing times that work, and their times home, are also compared with a slow model on generated days, and so are the day's energy and time at sea. Another test makes each kind of entry just after a second tab has changed all the others.
+## The rules
 
-A saved desk is checked at run time, as it's read. If a number is out of range, an id is repeated or the chosen boat doesn't exist, the page says that it couldn't be read and shows the sample day.
+The rules marked **Always** must always hold. They come from [the spec](SPEC.md) and from the owner, and they outrank the rest.
+
+### A trip
+
+- **Always:** Every stage, including the trip home, stays within its own weather limits for its whole duration.
+- **Always:** A stage that can't be interrupted is never split across a bad hour.
+- **Always:** No plan or stuck attempt that's shown has the crew on a turbine when it couldn't leave. This *way off* means that the limits for leaving hold from the end of climbing aboard to the end of leaving, whether the crew works or waits. The climb keeps only its own limits and the boat's, and the crew may wait in the boat before it.
+- A trip sails out, climbs aboard, does the work in order, leaves and sails home, inside the shift. Plans are in quarter hours. Passages are rounded up, and climbing aboard and leaving take half an hour each.
+- The crew may wait between stages, or in one that can pause. The boat stands by, so its sailing limits hold from departure until it's home.
+- The forecast is 24 hours, with one wind speed and one wave height for each. Weather that's exactly at a limit is within it.
+- No slack is required, but an opened job and its briefing give the *last chance* to leave, and how long that is after the plan starts leaving. It's the latest that the crew, having stayed aboard, could start leaving and get home under all the rules, with the slider applied.
+
+### The lists
+
+- **Always:** Every job that the crew can do, and that has a safe plan, is listed. A crew can do a job if it has enough people and each skill is aboard.
+- Each job is judged as a trip of its own, so its times may not be those that it has in the day. Its briefing says so directly under its heading. So does an opened job that shows a plan, if it's in a day of several jobs.
+- Jobs are ranked by what they save, and ties keep the backlog's order. A job saves what its fault would cost until the next trip, less what's lost while the turbine is stopped for the transfers and the work. Waiting doesn't count as stopped, and a healthy turbine is taken to average 4 MW whatever the forecast. A job that costs more than it saves is listed, but isn't recommended.
+- The plan that's shown has the least time at sea, **and needn't be the sturdiest.** Of those that tie, it has the most room at its closest call, in thousandths of the limit, counting the way off. So a crew that has to wait anyway may wait first, and work in a calmer hour.
+
+### A job that doesn't fit
+
+- A missing skill is blamed first, then too few people, then a shift that's shorter than the trip, and then the weather.
+- For the weather, the job shows the attempt that gets furthest, which may wait in the boat for a later spell. So does a sailing time that doesn't work. On a stage of work, the red hours include those with no way off.
+- If the attempt ends because the crew would have no way off, the opened job says so, and from when. Its row does too, unless the stage that it's stuck at had no room anyway.
+- A row says "Runs out of shift" if the shift ends before the attempt's next stage could, and the rest of the forecast wouldn't have stopped it. That's when a later *Home by* would make it fit, even with a wait, or when the crew could go straight on until the forecast ends at midnight.
+
+### Worse weather
+
+- **Always:** Making the forecast worse never adds a job to the list.
+- **Always:** With twenty candidates or fewer, making the forecast worse never raises what the day saves.
+- The slider raises every hour's wind and waves by up to 50%. A job is *lost* if it only fits without the slider.
+- A job's *margin* is the last position of the slider at which it has some safe plan. The day's is the last at which its jobs fit into one trip, in any order. Either is *fragile* if 10% would rule it out, and *sturdy* if it survives 25%. If the day is fragile, the advice adds the best day at +10%.
+- **A margin needn't be that of the plan that's shown,** whose own times may give out much sooner. Reaching it may take another sailing time, so a row or the day warns if its sailing time gives out first. Even a sailing time's margin supposes that the crew moves its stages to suit the weather once it's out.
+
+### The day
+
+- **Always:** Every day that's shown is safe. Each job keeps every rule of a trip, and nobody, the boat included, is needed in two places at once.
+- **Always:** No safe day of the candidates saves more, with the slider applied. The *candidates* are the listed jobs that save something and aren't marked *Leave out*. **Only the first twenty count.**
+- Ties go to the least time at sea, then to the set with the higher-ranked jobs, and then to that set's trip that stands the worst weather. A day of one job has that job's own plan, and a day's jobs are marked in the list.
+- The boat sails once, and may wait. Only climbing and leaving need it at a turbine, and it makes one transfer at a time. No two jobs are at one turbine, going by its name, whatever the capitals.
+- **Hops are estimates.** The page has no map, so a hop between turbines is the difference in their miles from harbor, plus the *miles across*, rounded up like a passage.
+- A team is out from the start of its climb to the end of its leaving, and may then take another job. Teams that are out together never need more technicians than the crew has, and no more of them need a skill than there are people who hold it. That count may be more than the crew's size, and it's kept while its skill is unticked.
+- **The page doesn't know who holds two skills.** If the only electrician is also the only rigger, it may still plan two teams at once that each need one of those.
+- In a day of several jobs, a team works as early as it can and then waits to be fetched. The boat hops as soon as a transfer ends.
+- A team's last chance allows for then fetching the others who are out at its planned leaving, in their planned order. **It leaves out teams that are dropped off later,** whose jobs would be given up.
+- **Some days take a moment to find,** as when many candidates save exactly the same. The hardest desks that were tried took up to four seconds. Meanwhile the page says that it's working the day out. It never settles for a worse day, or leaves an older one showing.
+
+### The date
+
+- **Always:** A forecast whose date has passed, by the device's own calendar, is never advised on or copied into a briefing without a warning. The warning takes the place of the advice and heads any briefing, even in a page that was left open. The lists are still shown. A desk that was saved without a date has such a warning until it's given one.
+- The date changes no plan, so **hours of today that have already gone are not ruled out.**
+- A first visit, *Start over* and choosing a sample set the date to tomorrow, but drawing, typing or pasting a forecast doesn't. A first visit saves the sample desk, so that its date doesn't move on. A date's year is only given when it isn't this one.
+- A date that's typed is one step for Undo, and can't be left blank. If she leaves one that's unfinished or doesn't exist, a notice gives the date that stands, which is the last real one that the field held.
+
+### Typing and pasting the forecast
+
+- A number may have any number of decimals, after a point or a comma, and an exponent, as in 7.46E+00. A comma never separates thousands or columns, so 1,300 is 1.3. A blank, a word or a cell with two marks is refused.
+- The ranges are 0 to 60 m/s and 0 to 20 m, going by the number as it was given, so 60.01 and -0.01 are refused.
+- **A number is rounded up to a tenth,** which is what's shown, saved and planned by. The nearest tenth won't do, since waves of 1.44 m would then pass a limit of 1.4 m. An exact tenth is kept however it's written, but every digit counts, so a spreadsheet's 1.4000000000000001 becomes 1.5. The slider raises the rounded number, so it may rule out an hour that the number as given would pass.
+- A paste is taken whole or not at all, changes no cell outside it, and is one step for Undo. A refusal names the first bad cell's hour and column, going along each row in turn, and says what it needs.
+- Any way of closing the sheet does what *Done* does. It keeps a good number and closes, or stays open with her text and the refusal. Escape in a cell gives up that edit. Going to another cell drops a bad number, and the sheet says so until the next entry.
+
+### Forms, Undo and saving
+
+- What a form won't take stays in its field as it was typed, and Save says why below it. Escape asks before it discards a form that's been changed, whether or not it could be saved, but **Cancel and a reload don't ask.**
+- A turbine's name may have up to 24 characters, a job's 60, a stage's 40 and a boat's 24. A longer one is never cut, and Save's refusal gives the limit. Spaces at either end are trimmed and don't count, and a letter with its accents counts as one.
+- Undo takes back up to 200 of the changes made since the page was opened.
+- Tabs share the desk, and each saves only what was changed in it. If two change the same thing the later save wins, and a job's list of stages counts as one thing. A change in another tab clears this one's Undo.
+- A saved desk is checked as it's read. If a number is out of range, an id is repeated or the chosen boat doesn't exist, the page says that it couldn't be read and shows the sample desk.
 
 ## The code
 
-The files in site/src are rules, with no vars or views, apart from state.stet, app.stet and calendar.stet, which follows the device's date. [board.stet](site/src/board.stet) leads from the saved desk to the three lists, and [proposal.stet](site/src/proposal.stet) from those to the day, which the code calls a *voyage*. Its search picks sets of jobs in leaders.stet, sailing times in departures.stet, and the order of the boat's calls in call_order.stet. The views and their styles are in site/src/views.
+    stet test       # takes some minutes, and needs Chromium
+    stet prove
+    stet release    # writes the site to site/dist
+
+[app.stet](site/src/app.stet) is the page. The views and their styles are in site/src/views, and the state that they share is in site/src/state. No proof is about those. The other files in site/src are the rules, and have no vars or views.
+
+What the page calls the day is a `Voyage` in the code. In the rules and the state, "day" in a name means a day of the calendar.
+
+| To see | Read |
+|-|-|
+| What makes a plan or a voyage safe | [plan.stet](site/src/plan.stet) and [voyage.stet](site/src/voyage.stet) |
+| Most of what's proved | [promises.stet](site/src/promises.stet), [voyage_promises.stet](site/src/voyage_promises.stet), [shortlist.stet](site/src/shortlist.stet) and [typed_weather.stet](site/src/typed_weather.stet) |
+| How a desk becomes the three lists | [board.stet](site/src/board.stet) |
+| How the lists become a voyage | [proposal.stet](site/src/proposal.stet), and then [best_voyage.stet](site/src/best_voyage.stet), which begins with a map of the search |
+| Why a job doesn't fit | [attempt.stet](site/src/attempt.stet) for how far it gets, [obstacle.stet](site/src/obstacle.stet) for what's to blame, and [reason.stet](site/src/reason.stet) for the words |
+
+Tests are beside the file that they're about, or else are named for their subject, as forms.tests is. The page tests share [page_helpers.tests](site/src/page_helpers.tests). The spec functions, the promises' own readings of the limits, the slow models and the hand-written old saves look like copies on purpose, so don't merge them with the code that they check.
 
 The page uses Stet's look, icons, dialogs, toasts, tooltips and shortcuts, with extra/data_table for the limits and the forecast, extra/sortable for a job's stages, and extra/undo. It leaves these:
 

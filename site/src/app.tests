@@ -1,4 +1,4 @@
-import test_tabs { css, in_row, open_tab }
+import test_tabs { BrowserTab, css, in_row, open_tab }
 import ./attempt { attempt_from }
 import ./board { Board, Survey }
 import ./desk { Desk }
@@ -7,8 +7,8 @@ import ./job { Job }
 import ./margin { grade_of }
 import ./obstacle { obstacle_to }
 import ./page_helpers {
-  advice_on, converter, day_shows, leak, listed, open_desk, open_job, pitch_motor, slider,
-  stage_times,
+  advice_on, converter, day_briefing_on, day_shows, is_day_of, leak, listed, open_desk, open_job,
+  pitch_motor, slider, slip_ring, stage_times,
 }
 import ./plan { Stage }
 import ./reason { reason_for }
@@ -18,6 +18,25 @@ import ./span { Span, times_of }
 import ./weather { Worsening }
 
 with test_tabs
+
+fn day_in_short(tab: BrowserTab) -> Text { day_shows(tab, ":is(.day-times, .day-saved, .margin)") }
+
+test "README.md's example runs as shown" {
+  tab = open_tab("/")
+  expect tab.is_visible("9 of 12 jobs fit tomorrow") and is_day_of(tab, [converter, pitch_motor])
+  expect day_in_short(tab) == "06:00–17:00 · 11 h at sea | 976 MWh | Fragile · to +0%"
+
+  tab.type(slider, "10")
+  expect is_day_of(tab, [converter, leak, slip_ring])
+  expect day_in_short(tab) == "06:15–14:00 · 7 h 45 min at sea | 845 MWh | Fair · to +16%"
+
+  tab.type(slider, "0")
+  tab.click("Easing swell")
+  tab.click("Heavy SWATH")
+  expect tab.is_visible("11 of 12 jobs fit tomorrow")
+  expect day_in_short(tab) == "08:00–19:45 · 11 h 45 min at sea | 976 MWh | Fair · to +11%"
+  expect day_briefing_on(tab)[0] == "The day: 2 jobs (Heavy SWATH), Tuesday 2 March"
+}
 
 test "the jobs that fit are ranked by the energy that they save" {
   tab = open_tab("/")
